@@ -1,0 +1,13 @@
+# Notes
+
+## Open questions about the spec
+- **Do definitions have to be declared?** The spec only speaks of calls. Here the caller also gives each definition's number of arguments, and a call that names anything else is refused. Otherwise a misspelled callee would look like a definition that calls nothing, and a loop would be accepted.
+- **May two calls have the same site?** The spec doesn't say. Here they may, since one site can reach several definitions, or shrink different arguments in different cases. So a cycle holds whole calls, and not just their sites.
+
+## Rules that must always hold
+1. If my definitions are accepted, they can't call each other forever.
+2. If they're rejected, I get a real cycle of my own calls, and nothing that I stated stops it from repeating forever.
+3. Definitions that always descend are accepted, even when their arguments swap places.
+4. The order in which I list my calls doesn't change the verdict.
+5. Saying more about sizes never turns acceptance into rejection.
+6. A mistake in a name or an argument's position is reported, and never gets a verdict.
