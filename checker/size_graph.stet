@@ -1,0 +1,74 @@
+// A size-change graph, which holds all that's known about sizes across a call or a chain of calls.
+
+import graph
+import ../sizechange { Change }
+
+// The changes are sorted by `sort_key`, and there's at most one for each pair of arguments. A graph
+// takes no room for an argument that it doesn't mention.
+pub type SizeGraph { pub readonly changes: List<Change> }
+
+// Of two changes about the same pair of arguments, the strict one comes first.
+fn sort_key(change: Change) -> (Size, Size, Bool) {
+  (change.caller_argument, change.callee_argument, change.relation is :no_larger)
+}
+
+fn says_as_much(change: Change, other: Change) -> Bool {
+  change.caller_argument == other.caller_argument
+    and change.callee_argument == other.callee_argument
+    and (change.relation is :smaller or other.relation is :no_larger)
+}
+
+pub fn SizeGraph.of(take changes: List<Change>) -> SizeGraph {
+  changes.sort_by(sort_key)
+  var kept = List<Change>()
+  kept.reserve(changes.size)
+  for change in changes {
+    if not (kept.last() is some(last) and says_as_much(last, change)) { kept.push(change) }
+  }
+
+  SizeGraph { changes: kept }
+}
+
+// Returns the changes that compare something with this argument of the caller.
+fn SizeGraph.changes_from(self, argument: Size) -> [Change] {
+  start = @changes.partition_point(change => change.caller_argument < argument)
+  var end = start
+  while end < @changes.size and @changes[end].caller_argument == argument { end += 1 }
+  @changes[start..end]
+}
+
+// Returns the graph of these calls followed by those of `next`.
+pub fn SizeGraph.then(self, next: SizeGraph) -> SizeGraph {
+  var changes = List<Change>()
+  changes.reserve(@changes.size)
+  for first in @changes {
+    for second in next.changes_from(first.callee_argument) { changes.push(joined(first, second)) }
+  }
+
+  SizeGraph.of(changes)
+}
+
+fn joined(first: Change, second: Change) -> Change {
+  Change {
+    callee_argument: second.callee_argument,
+    relation: if first.relation is :smaller { :smaller } else { second.relation },
+    caller_argument: first.caller_argument,
+  }
+}
+
+// For the graph of a cycle of calls, says whether repeating it forever makes some value shrink
+// forever. That's so if changes lead from an argument back to itself, and one of them is strict.
+// They may take several repetitions to get back, as when arguments swap places.
+pub fn SizeGraph.descends(self) -> Bool {
+  for change in @changes {
+    if change.relation is :no_larger { continue }
+    if @bounded_by(change.callee_argument).has(change.caller_argument) { return true }
+  }
+
+  false
+}
+
+// Returns this argument, and those that are no larger than it after some number of repetitions.
+fn SizeGraph.bounded_by(self, argument: Size) -> Set<Size> {
+  graph.reachable([argument], from => @changes_from(from).map(change => change.callee_argument))
+}

@@ -1,0 +1,35 @@
+import ../sizechange { no_larger, smaller }
+
+test "a graph keeps the strongest change for each pair of arguments, whatever their order" {
+  stated = [
+    no_larger(0, than: 1),
+    no_larger(1, than: 0),
+    smaller(0, than: 1),
+    no_larger(1, than: 0),
+  ]
+  strongest = [no_larger(1, than: 0), smaller(0, than: 1)]
+  expect SizeGraph.of(stated).changes == strongest
+  expect SizeGraph.of(stated.reversed()).changes == strongest
+}
+
+test "composing follows a value through the middle definition, and drops one that's lost there" {
+  first = SizeGraph.of([smaller(2, than: 0), no_larger(0, than: 1), no_larger(1, than: 2)])
+  second = SizeGraph.of([no_larger(0, than: 2), no_larger(1, than: 0), smaller(2, than: 3)])
+  expect first.then(second).changes == [smaller(0, than: 0), no_larger(1, than: 1)]
+}
+
+test "of two routes between the same arguments, the strict one counts" {
+  first = SizeGraph.of([no_larger(0, than: 0), no_larger(1, than: 0)])
+  second = SizeGraph.of([no_larger(0, than: 0), smaller(0, than: 1)])
+  expect first.then(second).changes == [smaller(0, than: 0)]
+}
+
+test "descent needs a strict change that leads back to where it started" {
+  expect SizeGraph.of([smaller(0, than: 0)]).descends()
+  expect SizeGraph.of([smaller(1, than: 0), no_larger(2, than: 1), no_larger(0, than: 2)])
+    .descends()
+  expect not SizeGraph.of([]).descends()
+  expect not SizeGraph.of([no_larger(0, than: 1), no_larger(1, than: 0)]).descends()
+  expect not SizeGraph.of([no_larger(0, than: 0), smaller(1, than: 0), no_larger(1, than: 1)])
+    .descends()
+}
