@@ -3,6 +3,10 @@
 
 pub module
 
+import ./checker/closure
+import ./checker/edge { Edge }
+import ./checker/size_graph { SizeGraph }
+
 pub type Relation = smaller | no_larger
 
 // Says how one of the callee's arguments compares with one of the caller's. Positions start at 0.
@@ -16,4 +20,72 @@ pub fn smaller(position: Size, than: Size) -> Change {
 // The callee's argument at `position` is no larger than the caller's at `than`.
 pub fn no_larger(position: Size, than: Size) -> Change {
   Change { callee_argument: position, relation: :no_larger, caller_argument: than }
+}
+
+// A call that one definition may make to another, or to itself. `Name` and `Site` are your own
+// identifiers. Nothing is assumed about a pair of arguments that `changes` doesn't mention.
+pub data Call<Name, Site> { site: Site, caller: Name, callee: Name, changes: List<Change> }
+
+pub type Verdict<Name, Site> =
+  // No infinite chain of calls exists, if the changes are true and values can't shrink forever.
+  | terminates
+  // Each of these calls leads to the next, and the last leads to the first. Nothing that was stated
+  // stops them from repeating forever, though the real program may still terminate.
+  | may_loop(List<Call<Name, Site>>)
+
+// The call at `site` names a definition that wasn't given, or an argument that it doesn't have.
+pub type InvalidCall<Name, Site> =
+  | unknown_definition(site: Site, name: Name)
+  | unknown_argument(site: Site, name: Name, position: Size)
+
+// Decides whether these calls always stop. `arities` has each definition's number of arguments. It
+// fails for the first call that doesn't fit them.
+pub fn check<Name: Key + Copy + Owned, Site: Copy + Owned>(
+  arities: Map<Name, Size>,
+  calls: [Call<Name, Site>],
+) -> Verdict<Name, Site> fails InvalidCall<Name, Site> {
+  for call in calls { validate(arities, call) }
+
+  edges = edges_of(calls)
+  for edge in edges {
+    if closure.find_cycle_through(edges, edge.caller) is some(cycle) {
+      return :may_loop(cycle.map(id => calls[id]))
+    }
+  }
+
+  :terminates
+}
+
+fn validate<Name: Key + Copy + Owned, Site: Copy + Owned>(
+  arities: Map<Name, Size>,
+  call: Call<Name, Site>,
+) fails InvalidCall<Name, Site> {
+  caller_arity = arities.get(call.caller) else fail :unknown_definition(call.site, call.caller)
+  callee_arity = arities.get(call.callee) else fail :unknown_definition(call.site, call.callee)
+  for change in call.changes {
+    if change.caller_argument >= caller_arity {
+      fail :unknown_argument(call.site, call.caller, change.caller_argument)
+    }
+
+    if change.callee_argument >= callee_arity {
+      fail :unknown_argument(call.site, call.callee, change.callee_argument)
+    }
+  }
+}
+
+fn edges_of<Name: Key + Copy + Owned, Site>(calls: [Call<Name, Site>]) -> List<Edge> {
+  var numbers = Map<Name, Size>(), edges = List<Edge>()
+  for call in calls {
+    caller = number(edit numbers, call.caller)
+    callee = number(edit numbers, call.callee)
+    edges.push(Edge { caller, callee, graph: SizeGraph.of(call.changes) })
+  }
+
+  edges
+}
+
+// Returns a name's number, giving it the next one if it has none yet.
+fn number<Name: Key + Copy + Owned>(edit numbers: Map<Name, Size>, name: Name) -> Size {
+  next = numbers.size
+  numbers.get_or_insert(name, next)
 }

@@ -1,0 +1,122 @@
+// Most of these definitions are the examples in Lee, Jones and Ben-Amram's paper.
+
+import sizechange { Call, Change, InvalidCall, check, no_larger, smaller }
+
+type Named = Call<Text, Int>
+
+fn call(site: Int, caller: Str, callee: Str, take changes: List<Change>) -> Named {
+  Call { site, caller, callee, changes }
+}
+
+fn arities(pairs: [(Str, Size)]) -> Map<Text, Size> { Map.of(pairs, pair => (copy pair.0, pair.1)) }
+
+test "with no calls there's nothing to repeat" {
+  expect check(arities([]), List<Named>()) is :terminates
+}
+
+test "calls that never come back need no descent" {
+  calls = [call(1, "f", "g", []), call(2, "g", "h", []), call(3, "f", "h", [])]
+  expect check(arities([("f", 0), ("g", 0), ("h", 0)]), calls) is :terminates
+}
+
+test "Ackermann's function descends in lexicographic order" {
+  calls = [
+    call(1, "ack", "ack", [smaller(0, than: 0)]),
+    call(2, "ack", "ack", [no_larger(0, than: 0), smaller(1, than: 1)]),
+  ]
+
+  expect check(arities([("ack", 2)]), calls) is :terminates
+}
+
+test "one descent is enough for a cycle through several definitions" {
+  calls = [
+    call(1, "f", "g", [smaller(0, than: 0), no_larger(1, than: 1), no_larger(2, than: 0)]),
+    call(2, "g", "f", [no_larger(0, than: 0)]),
+  ]
+
+  expect check(arities([("f", 2), ("g", 3)]), calls) is :terminates
+}
+
+test "arguments may swap places" {
+  calls = [
+    call(1, "p", "p", [no_larger(0, than: 0), smaller(1, than: 2), no_larger(2, than: 1)]),
+    call(2, "p", "p", [no_larger(0, than: 2), smaller(1, than: 1), no_larger(2, than: 0)]),
+  ]
+
+  expect check(arities([("p", 3)]), calls) is :terminates
+}
+
+test "arguments may swap places and be dropped" {
+  calls = [
+    call(1, "f", "f", [no_larger(0, than: 1), smaller(1, than: 1)]),
+    call(2, "f", "f", [no_larger(0, than: 1), smaller(1, than: 0)]),
+  ]
+
+  expect check(arities([("f", 2)]), calls) is :terminates
+}
+
+test "a swap alone is no descent" {
+  swaps = call(1, "f", "f", [no_larger(0, than: 1), no_larger(1, than: 0)])
+  expect check(arities([("f", 2)]), [swaps]) == :may_loop([swaps])
+}
+
+test "a smaller value that's never used again is no descent" {
+  drops = call(1, "f", "f", [no_larger(0, than: 0), smaller(1, than: 0)])
+  expect check(arities([("f", 2)]), [drops]) == :may_loop([drops])
+}
+
+test "a loop is found beside definitions that are fine, even if nothing calls it" {
+  calls = [call(1, "f", "f", [smaller(0, than: 0)]), call(2, "g", "g", []), call(3, "g", "f", [])]
+  expect check(arities([("f", 1), ("g", 0)]), calls) == :may_loop([calls[1]])
+}
+
+test "calls that share a site are kept apart" {
+  calls = [call(7, "f", "f", [smaller(0, than: 0)]), call(7, "f", "f", [no_larger(0, than: 0)])]
+  expect check(arities([("f", 1)]), calls) == :may_loop([calls[1]])
+}
+
+test "an argument's position costs nothing, however large it is" {
+  last = (1 << 56) - 1
+  swaps = call(1, "f", "f", [smaller(0, than: last), no_larger(last, than: 0)])
+  expect check(arities([("f", last + 1)]), [swaps]) is :terminates
+}
+
+type Rule = restock | reorder
+data Place { file: Text, line: Int }
+
+test "names and sites can be the caller's own types" {
+  site = Place { file: "stock.rules", line: 3 }
+  repeats = Call { site, caller: Rule.reorder, callee: Rule.reorder, changes: [] }
+  rules = Map.of(Rule.all, rule => (rule, Size(1)))
+  expect check(rules, [repeats]) == :may_loop([repeats])
+}
+
+test "a misspelled definition is refused" {
+  known = arities([("even", 1)])
+  expect check(known, [call(1, "even", "evne", [])]) fails :unknown_definition(1, "evne")
+  expect check(known, [call(2, "evne", "even", [])]) fails :unknown_definition(2, "evne")
+}
+
+test "an argument that a definition doesn't have is refused, even after a loop" {
+  known = arities([("f", 1), ("g", 2)])
+  loops = call(1, "f", "f", [])
+  expect check(known, [call(2, "f", "g", [smaller(1, than: 0)])]) is :terminates
+  expect check(known, [loops, call(2, "f", "g", [smaller(2, than: 0)])]) fails :unknown_argument(
+    2,
+    "g",
+    2,
+  )
+  expect check(known, [loops, call(2, "f", "g", [smaller(0, than: 1)])]) fails :unknown_argument(
+    2,
+    "f",
+    1,
+  )
+}
+
+test "a refusal says where the mistake is" {
+  misspelled: InvalidCall<Text, Int> = :unknown_definition(4, "evne")
+  expect "{misspelled}" == `unknown_definition(4, "evne")`
+
+  too_far: InvalidCall<Text, Int> = :unknown_argument(4, "even", 1)
+  expect "{too_far}" == `unknown_argument(4, "even", 1)`
+}
