@@ -1,0 +1,114 @@
+// Tries the rules in NOTES.md on many systems of calls.
+
+import random { Rng }
+import sizechange { Call, Change, check, no_larger, smaller }
+import ./textbook { Numbered }
+
+// Definitions are known by their positions in `arities`.
+data System { arities: List<Size>, calls: List<Numbered> }
+
+// Returns the package's verdict, after comparing it and any cycle with the textbook's.
+fn is_accepted(system: System) -> Bool {
+  width = system.arities.max() else 0
+  var arities = Map<Int, Size>()
+  for name, arity in system.arities { arities[name] = arity }
+
+  verdict = check(arities, system.calls) catch e { panic("a valid call was refused: {e}") }
+  expect (verdict is :terminates) == textbook.accepts(system.calls, width)
+  if verdict is :may_loop(cycle) {
+    expect cycle.all(call => system.calls.has(call))
+    expect textbook.is_endless_cycle(cycle, width)
+  }
+
+  verdict is :terminates
+}
+
+// Evenly random changes nearly always give a short cycle with no descent. So these calls mostly
+// pass their arguments on in some order, which makes close cases common.
+fn random_system(edit rng: Rng) -> System {
+  usual_arity = 1 + rng.below(4)
+  arities = List.filled_by(1 + rng.below(5), _ => {
+    Size(if rng.below(6) == 0 { rng.below(5) } else { usual_arity })
+  })
+
+  calls = List.filled_by(1 + rng.below(arities.size + 3), site => {
+    (caller, callee) = (Int(rng.below(arities.size)), Int(rng.below(arities.size)))
+    Call {
+      site: Int(site),
+      caller,
+      callee,
+      changes: random_changes(edit rng, arities[caller], arities[callee]),
+    }
+  })
+
+  System { arities, calls }
+}
+
+fn random_changes(edit rng: Rng, caller_arity: Size, callee_arity: Size) -> List<Change> {
+  var sources = List.filled_by(caller_arity, position => Size(position)), changes = List<Change>()
+  if rng.below(2) == 0 { rng.shuffle(edit sources) }
+  for position, source in sources.first_items(callee_arity) {
+    if rng.below(8) > 0 { changes.push(random_change(edit rng, position, source)) }
+    if rng.below(6) == 0 {
+      changes.push(random_change(edit rng, position, rng.below(caller_arity)))
+    }
+  }
+
+  rng.shuffle(edit changes)
+  changes
+}
+
+fn random_change(edit rng: Rng, position: Size, than: Size) -> Change {
+  if rng.below(2) == 0 { smaller(position, than) } else { no_larger(position, than) }
+}
+
+// Returns a call from definition 0 to itself. Each of four digits in base 3 says what's known about
+// one pair of arguments.
+fn call_numbered(code: Int) -> Numbered {
+  var changes = List<Change>()
+  for pair in 0..4 {
+    digit = code / 3.pow(pair) % 3
+    if digit == 1 { changes.push(no_larger(pair % 2, than: pair / 2)) }
+    if digit == 2 { changes.push(smaller(pair % 2, than: pair / 2)) }
+  }
+
+  Call { site: code, caller: 0, callee: 0, changes }
+}
+
+test "every pair of calls on two arguments gets the textbook's verdict" {
+  for first in 0..81 {
+    for second in 0..81 {
+      _ = is_accepted(System { arities: [2], calls: [call_numbered(first), call_numbered(second)] })
+    }
+  }
+}
+
+test "random systems get the textbook's verdict, and both verdicts are common" {
+  set_time_limit(120s)
+  var rng = random.new(1), accepted = 0
+  for _ in 0..3000 {
+    if is_accepted(random_system(edit rng)) { accepted += 1 }
+  }
+
+  expect 1000 <= accepted <= 2000
+}
+
+test "the order of the calls doesn't change the verdict" (seed: u64) {
+  var rng = random.new(seed), system = random_system(edit rng)
+  verdict = is_accepted(system)
+  rng.shuffle(edit system.calls)
+  expect is_accepted(system) == verdict
+}
+
+test "more size information never turns acceptance into rejection" (seed: u64) {
+  var rng = random.new(seed), system = random_system(edit rng)
+  for at in 0..system.calls.size {
+    was_accepted = is_accepted(system)
+    edit call = system.calls[at]
+    (from, to) = (system.arities[call.caller], system.arities[call.callee])
+    if from == 0 or to == 0 { continue }
+
+    call.changes.push(random_change(edit rng, rng.below(to), rng.below(from)))
+    expect is_accepted(system) or not was_accepted
+  }
+}
