@@ -3,8 +3,8 @@
 
 pub module
 
-import ./checker/closure
 import ./checker/edge { Edge }
+import ./checker/groups
 import ./checker/size_graph { SizeGraph }
 
 pub type Relation = smaller | no_larger
@@ -46,14 +46,8 @@ pub fn check<Name: Key + Copy + Owned, Site: Copy + Owned>(
 ) -> Verdict<Name, Site> fails InvalidCall<Name, Site> {
   for call in calls { validate(arities, call) }
 
-  edges = edges_of(calls)
-  for edge in edges {
-    if closure.find_cycle_through(edges, edge.caller) is some(cycle) {
-      return :may_loop(cycle.map(id => calls[id]))
-    }
-  }
-
-  :terminates
+  cycle = groups.find_cycle(edges_of(calls)) else return :terminates
+  :may_loop(cycle.map(id => calls[id]))
 }
 
 fn validate<Name: Key + Copy + Owned, Site: Copy + Owned>(

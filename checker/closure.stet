@@ -14,9 +14,10 @@ type Closure {
   seen: Set<(Size, SizeGraph)> = Set(),
 }
 
-// Returns the edges of a cycle from `start` back to it that has no descent, if there is one.
-pub fn find_cycle_through(edges: [Edge], start: Size) -> List<Size>? {
-  outgoing = List.filled_by(edges.size, id => Size(id)).group_by(id => edges[id].caller)
+// Returns the edges of a cycle from `start` back to it that has no descent, if there is one. It
+// only follows the edges in `group`.
+pub fn find_cycle_through(edges: [Edge], group: [Size], start: Size) -> List<Size>? {
+  outgoing = group.group_by(id => edges[id].caller)
   var closure = Closure {}
   for id in try outgoing.get(start) {
     chain = Chain { previous: none, last_edge: id, end: edges[id].callee, graph: edges[id].graph }

@@ -1,0 +1,96 @@
+// Checks large systems of several shapes, and prints how long each takes.
+
+import random
+import sizechange { Call, Change, Verdict, check, no_larger, smaller }
+
+// Definitions are numbered from 0, and all have the same number of arguments.
+data System { arity: Size, definitions: Size, calls: List<Call<Int, Int>> = [] }
+
+data WrongVerdict { title: Text }
+
+fn System.add(edit self, caller: Int, callee: Int, take changes: List<Change>) {
+  @calls.push(Call { site: @calls.size, caller, callee, changes })
+}
+
+fn System.timed_check(self, title: Str) -> Verdict<Int, Int> {
+  var arities = Map<Int, Size>()
+  for name in 0..@definitions { arities[name] = @arity }
+
+  start = Clock.monotonic()
+  verdict = check(arities, @calls)
+  Console.print("{(Clock.monotonic() - start).ms()} ms: {title}")
+  verdict
+}
+
+fn expect_accepted(title: Str, system: System) {
+  if system.timed_check(title) is not :terminates { fail WrongVerdict { title } }
+}
+
+fn expect_cycle(title: Str, system: System, length: Size) {
+  if not (system.timed_check(title) is :may_loop(cycle) and cycle.size == length) {
+    fail WrongVerdict { title }
+  }
+}
+
+// Each definition calls itself and the next.
+fn layers(definitions: Size) -> System {
+  var system = System { arity: 1, definitions }
+  for name in 0..definitions {
+    system.add(name, name, [smaller(0, than: 0)])
+    if name > 0 { system.add(name - 1, name, []) }
+  }
+
+  system
+}
+
+// Each definition calls the next, and the last calls the first with `closing`.
+fn ring(definitions: Size, closing: Change) -> System {
+  var system = System { arity: 1, definitions }
+  for name in 1..definitions { system.add(name - 1, name, [no_larger(0, than: 0)]) }
+  system.add(definitions - 1, 0, [closing])
+  system
+}
+
+// Each definition calls both of its neighbors.
+fn row(definitions: Size) -> System {
+  var system = System { arity: 1, definitions }
+  for name in 1..definitions {
+    system.add(name - 1, name, [no_larger(0, than: 0)])
+    system.add(name, name - 1, [smaller(0, than: 0)])
+  }
+
+  system
+}
+
+// Definitions call each other at random, and descend in lexicographic order.
+fn tangle(definitions: Size, calls: Size) -> System {
+  var system = System { arity: 4, definitions }, rng = random.new(1)
+  for _ in 0..calls {
+    shrinking = rng.below(system.arity)
+    kept = List.filled_by(shrinking, at => no_larger(at, than: at))
+    system.add(
+      rng.below(definitions),
+      rng.below(definitions),
+      kept + [smaller(shrinking, than: shrinking)],
+    )
+  }
+
+  system
+}
+
+// A rotation and a swap put the arguments in every order, which is the exponential case.
+fn shuffles(arity: Size) -> System {
+  var system = System { arity, definitions: 1 }
+  system.add(0, 0, List.filled_by(arity, at => smaller(at, than: (at + 1) % arity)))
+  system.add(0, 0, List.filled_by(arity, at => smaller(at, than: if at < 2 { 1 - at } else { at })))
+  system
+}
+
+fn main() {
+  expect_accepted("100,000 recursive definitions in layers", layers(100_000))
+  expect_accepted("a ring of 100,000 definitions", ring(100_000, smaller(0, than: 0)))
+  expect_cycle("the same with no descent", ring(100_000, no_larger(0, than: 0)), 100_000)
+  expect_accepted("a row of 20,000 definitions", row(20_000))
+  expect_accepted("3,000 random calls among 1,000 definitions", tangle(1000, 3000))
+  expect_accepted("8 arguments in every order", shuffles(8))
+}
