@@ -37,6 +37,10 @@ fn SizeGraph.changes_from(self, argument: Size) -> [Change] {
   @changes[start..end]
 }
 
+pub fn SizeGraph.implies_change(self, change: Change) -> Bool {
+  @changes_from(change.caller_argument).any(known => says_as_much(known, change))
+}
+
 // Returns the graph of these calls followed by those of `next`.
 pub fn SizeGraph.then(self, next: SizeGraph) -> SizeGraph {
   var changes = List<Change>()
