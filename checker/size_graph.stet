@@ -41,6 +41,11 @@ pub fn SizeGraph.implies_change(self, change: Change) -> Bool {
   @changes_from(change.caller_argument).any(known => says_as_much(known, change))
 }
 
+// Measures how much the graph says. One that implies another has at least its strength.
+pub fn SizeGraph.strength(self) -> Int {
+  @changes.size + @changes.count(change => change.relation is :smaller)
+}
+
 // Returns the graph of these calls followed by those of `next`.
 pub fn SizeGraph.then(self, next: SizeGraph) -> SizeGraph {
   var changes = List<Change>()

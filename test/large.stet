@@ -86,6 +86,37 @@ fn shuffles(arity: Size) -> System {
   system
 }
 
+// Each call shrinks one argument, and keeps the rest. Any subset of them may shrink on a cycle.
+fn counters(arity: Size) -> System {
+  var system = System { arity, definitions: 1 }
+  for shrinking in 0..arity {
+    kept = List.filled_by(arity, at => no_larger(at, than: at))
+    system.add(0, 0, kept + [smaller(shrinking, than: shrinking)])
+  }
+
+  system
+}
+
+// Each call uses up some of argument 0, and overwrites one other. Any subset of those may be lost.
+fn overwrites(arity: Size) -> System {
+  var system = System { arity, definitions: 1 }
+  for lost in 1..arity {
+    var changes = List.filled_by(arity, at => no_larger(at, than: at))
+    changes[lost] = smaller(0, than: 0)
+    system.add(0, 0, changes)
+  }
+
+  system
+}
+
+// One call moves every argument along by one place, and shrinks just one of them.
+fn rotation(arity: Size) -> System {
+  var system = System { arity, definitions: 1 }
+  moved = List.filled_by(arity, at => no_larger(at, than: (at + 1) % arity))
+  system.add(0, 0, moved + [smaller(arity - 1, than: 0)])
+  system
+}
+
 fn main() {
   expect_accepted("100,000 recursive definitions in layers", layers(100_000))
   expect_accepted("a ring of 100,000 definitions", ring(100_000, smaller(0, than: 0)))
@@ -93,4 +124,7 @@ fn main() {
   expect_accepted("a row of 20,000 definitions", row(20_000))
   expect_accepted("3,000 random calls among 1,000 definitions", tangle(1000, 3000))
   expect_accepted("8 arguments in every order", shuffles(8))
+  expect_accepted("100 arguments that each count down", counters(100))
+  expect_accepted("100 arguments that are overwritten", overwrites(100))
+  expect_accepted("1,000 arguments that rotate", rotation(1000))
 }
