@@ -1,11 +1,15 @@
 // A size-change graph, which holds all that's known about sizes across a call or a chain of calls.
 
+part proofs/size_graph
+
 import graph
+import ../meaning { Sizes, obeys }
 import ../sizechange { Change }
 
 // The changes are sorted by `sort_key`, and there's at most one for each pair of arguments. A graph
 // takes no room for an argument that it doesn't mention.
 pub type SizeGraph { pub readonly changes: List<Change> }
+  claim is_by_caller(@changes)
 
 // Of two changes about the same pair of arguments, the strict one comes first.
 fn sort_key(change: Change) -> (Size, Size, Bool) {
@@ -19,10 +23,18 @@ fn says_as_much(change: Change, other: Change) -> Bool {
 }
 
 pub fn SizeGraph.of(take changes: List<Change>) -> SizeGraph {
+  claim every change in result.changes { (old changes).has(change) }
+  claim says_all(result.changes, old changes)
+
   changes.sort_by(sort_key)
+  prove is_by_caller(changes)
   var kept = List<Change>()
   kept.reserve(changes.size)
-  for change in changes {
+  for at, change in changes {
+    invariant every each in kept { changes[..at].has(each) }
+    invariant says_all(kept, changes[..at])
+    invariant is_by_caller(kept)
+
     if not (kept.last() is some(last) and says_as_much(last, change)) { kept.push(change) }
   }
 
@@ -31,6 +43,11 @@ pub fn SizeGraph.of(take changes: List<Change>) -> SizeGraph {
 
 // Returns the changes that compare something with this argument of the caller.
 fn SizeGraph.changes_from(self, argument: Size) -> [Change] {
+  claim every change in result { @changes.has(change) and change.caller_argument == argument }
+  claim every change in @changes {
+    if change.caller_argument == argument { result.has(change) }
+  }
+
   start = @changes.partition_point(change => change.caller_argument < argument)
   var end = start
   while end < @changes.size and @changes[end].caller_argument == argument { end += 1 }
@@ -38,7 +55,17 @@ fn SizeGraph.changes_from(self, argument: Size) -> [Change] {
 }
 
 pub fn SizeGraph.implies_change(self, change: Change) -> Bool {
+  claim result == any known in @changes { says_as_much(known, change) }
+
   @changes_from(change.caller_argument).any(known => says_as_much(known, change))
+}
+
+pub fn SizeGraph.implies(self, other: SizeGraph) -> Bool {
+  claim if result { entails(@changes, other.changes) }
+
+  is_implied = other.changes.all(change => @implies_change(change))
+  proof if is_implied { saying_all_entails(@changes, other.changes) }
+  is_implied
 }
 
 // Measures how much the graph says. One that implies another has at least its strength.
@@ -48,13 +75,30 @@ pub fn SizeGraph.strength(self) -> Int {
 
 // Returns the graph of these calls followed by those of `next`.
 pub fn SizeGraph.then(self, next: SizeGraph) -> SizeGraph {
+  claim follows_from(result.changes, @changes, next.changes)
+  claim loses_nothing(result.changes, @changes, next.changes)
+
   var changes = List<Change>()
   changes.reserve(@changes.size)
-  for first in @changes {
-    for second in next.changes_from(first.callee_argument) { changes.push(joined(first, second)) }
+  for at, first in @changes {
+    invariant every change in changes { is_joined(change, @changes, next.changes) }
+    invariant has_joins(changes, @changes[..at], next.changes)
+
+    seconds = next.changes_from(first.callee_argument)
+    for done, second in seconds {
+      invariant every change in changes { is_joined(change, @changes, next.changes) }
+      invariant has_joins(changes, @changes[..at], next.changes)
+      invariant every each in seconds[..done] { changes.has(joined(first, each)) }
+
+      changes.push(joined(first, second))
+    }
   }
 
-  SizeGraph.of(changes)
+  spec joins = changes
+  composed = SizeGraph.of(changes)
+  proof joins_follow(composed.changes, @changes, next.changes)
+  proof joins_lose_nothing(composed.changes, joins, @changes, next.changes)
+  composed
 }
 
 fn joined(first: Change, second: Change) -> Change {
@@ -69,15 +113,31 @@ fn joined(first: Change, second: Change) -> Change {
 // forever. That's so if changes lead from an argument back to itself, and one of them is strict.
 // They may take several repetitions to get back, as when arguments swap places.
 pub fn SizeGraph.descends(self) -> Bool {
-  for change in @changes {
+  claim result == not can_repeat(@changes)
+
+  spec var sizes = Sizes { values: [] }
+  for at, change in @changes {
+    invariant obeys_by(@changes, sizes, sizes, 0) and obeys(@changes[..at], sizes, sizes)
+
     if change.relation is :no_larger { continue }
-    if @bounded_by(change.callee_argument).has(change.caller_argument) { return true }
+    bounded = @bounded_by(change.callee_argument)
+    if bounded.has(change.caller_argument) { return true }
+    spec sizes = raised_except(sizes, bounded)
   }
+
+  prove obeys(@changes, sizes, sizes)
 
   false
 }
 
 // Returns this argument, and those that are no larger than it after some number of repetitions.
 fn SizeGraph.bounded_by(self, argument: Size) -> Set<Size> {
+  claim result.has(argument)
+  claim every change in @changes {
+    if result.has(change.caller_argument) { result.has(change.callee_argument) }
+  }
+
+  claim every position in result { is_bounded(@changes, position, argument) }
+
   graph.reachable([argument], from => @changes_from(from).map(change => change.callee_argument))
 }

@@ -1,0 +1,118 @@
+// What a graph's operations mean for real sizes.
+
+part of size_graph
+
+// Any sizes that fit `changes` also fit `weaker`.
+pub spec fn entails(changes: [Change], weaker: [Change]) -> Bool {
+  opaque
+  every before: Sizes {
+    every after: Sizes {
+      if obeys(changes, before, after) { obeys(weaker, before, after) }
+    }
+  }
+}
+
+// `whole` is true of any call that fits `first`, followed by any that fits `second`.
+pub spec fn follows_from(whole: [Change], first: [Change], second: [Change]) -> Bool {
+  opaque
+  every before: Sizes {
+    every middle: Sizes {
+      every after: Sizes {
+        if obeys(first, before, middle) and obeys(second, middle, after) {
+          obeys(whole, before, after)
+        }
+      }
+    }
+  }
+}
+
+// `whole` says all that `first` and then `second` say about the two ends.
+pub spec fn loses_nothing(whole: [Change], first: [Change], second: [Change]) -> Bool {
+  opaque
+  every a in first {
+    every b in second {
+      if a.callee_argument == b.caller_argument {
+        any known in whole { says_as_much(known, joined(a, b)) }
+      }
+    }
+  }
+}
+
+// Some sizes fit these changes as both the caller's and the callee's.
+pub spec fn can_repeat(changes: [Change]) -> Bool {
+  any sizes: Sizes { obeys(changes, sizes, sizes) }
+}
+
+// Like `obeys`, but what's smaller is smaller by at least `gap`.
+pub spec fn obeys_by(changes: [Change], before: Sizes, after: Sizes, gap: Int) -> Bool {
+  every change in changes {
+    after.at(change.callee_argument) + (if change.relation is :smaller { gap } else { 0 })
+      <= before.at(change.caller_argument)
+  }
+}
+
+pub spec fn says_all(changes: [Change], others: [Change]) -> Bool {
+  every other in others {
+    any known in changes { says_as_much(known, other) }
+  }
+}
+
+spec fn is_by_caller(changes: [Change]) -> Bool {
+  every j in 0..changes.size {
+    every i in 0..j { changes[i].caller_argument <= changes[j].caller_argument }
+  }
+}
+
+spec fn is_joined(change: Change, first: [Change], second: [Change]) -> Bool {
+  any a in first {
+    any b in second {
+      a.callee_argument == b.caller_argument and change == joined(a, b)
+    }
+  }
+}
+
+spec fn has_joins(changes: [Change], first: [Change], second: [Change]) -> Bool {
+  every a in first {
+    every b in second {
+      if a.callee_argument == b.caller_argument { changes.has(joined(a, b)) }
+    }
+  }
+}
+
+// In any sizes that repeat, the argument at `position` is no larger than the one at `bound`.
+spec fn is_bounded(changes: [Change], position: Int, bound: Int) -> Bool {
+  every sizes: Sizes {
+    if obeys(changes, sizes, sizes) { sizes.at(position) <= sizes.at(bound) }
+  }
+}
+
+// Sizes may be as long as a proof likes, so these list every position that a change could name.
+spec fn positions() -> [Int] { range_list(0, (1 << 56) + 1) }
+
+spec fn raised_except(sizes: Sizes, kept: Set<Size>) -> Sizes {
+  opaque
+
+  claim every position: Size {
+    result.at(position) == sizes.at(position) + if kept.has(position) { 0 } else { 1 }
+  }
+
+  Sizes {
+    values: positions()
+      .map(at => sizes.at(at) + if kept.keys().any(each => each == at) { 0 } else { 1 }),
+  }
+}
+
+pub proof fn saying_all_entails(changes: [Change], weaker: [Change]) {
+  require says_all(changes, weaker)
+  claim entails(changes, weaker)
+}
+
+proof fn joins_follow(whole: [Change], first: [Change], second: [Change]) {
+  require every change in whole { is_joined(change, first, second) }
+  claim follows_from(whole, first, second)
+}
+
+proof fn joins_lose_nothing(whole: [Change], joins: [Change], first: [Change], second: [Change]) {
+  require has_joins(joins, first, second), says_all(whole, joins)
+  claim loses_nothing(whole, first, second)
+}
