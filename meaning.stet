@@ -24,3 +24,14 @@ pub spec fn obeys(changes: [Change], before: Sizes, after: Sizes) -> Bool {
     }
   }
 }
+
+// One moment in a chain of calls: the definition that's running, and the sizes that it was given.
+pub spec data State<Name> { definition: Name, sizes: Sizes }
+
+// The states that a chain of calls goes through, in order.
+pub spec data Run<Name> { states: List<State<Name>> }
+
+// Whether the run makes at least one call, and ends just as it began. It can then repeat forever.
+pub spec fn Run.is_closed<Name: Equal>(self) -> Bool {
+  @states.size >= 2 and @states[0] == @states[@states.size - 1]
+}

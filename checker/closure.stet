@@ -4,9 +4,12 @@
 // the two go on, if the weaker one descends then so does the stronger. Extending the weakest first
 // therefore saves most of the work.
 
-import ./edge { Edge }
+part proofs/closure_finds
+
+import ../meaning { Run, Sizes, State, obeys }
+import ./edge { Edge, allows, can_step, is_loop, no_loop_visits }
 import ./graph_index { GraphIndex }
-import ./size_graph { SizeGraph }
+import ./size_graph { SizeGraph, can_repeat, entails, follows_from }
 
 // A chain of calls from the start to the definition `end`. It's the chain at `previous`, if there
 // is one, followed by `last_edge`.
@@ -28,30 +31,73 @@ fn goes_first(a: Waiting, b: Waiting) -> Bool { (a.strength, a.chain) < (b.stren
 // Returns the edges of a cycle from `start` back to it that has no descent, if there is one. It
 // only follows the edges in `group`.
 pub fn find_cycle_through(edges: [Edge], group: [Size], start: Size) -> List<Size>? {
+  claim if result is none { no_loop_visits(edges, group, start) }
+
   outgoing = group.group_by(id => edges[id].caller)
   var closure = Closure {}
-  for id in try outgoing.get(start) {
+  prove every id in group {
+    edges.get(id) is some(edge) and outgoing.get(edge.caller) is some(ids) and ids.has(id)
+  }
+
+  firsts = edges_from(outgoing, start)
+  for done, id in firsts {
+    invariant all_cycles_descend(closure.chains, start)
+    invariant every at in 0..closure.chains.size { closure.is_waiting(at) }
+    invariant every each in firsts[..done] { has_edge(closure.chains, edges[each]) }
+
     chain = Chain { previous: none, last_edge: id, end: edges[id].callee, graph: edges[id].graph }
     if closure.add(chain, start) is some(cycle) { return cycle }
   }
 
   while closure.waiting.pop(goes_first) is some(next) {
+    invariant all_cycles_descend(closure.chains, start)
+    invariant every each in firsts { has_edge(closure.chains, edges[each]) }
+    invariant every each in 0..closure.chains.size {
+      closure.is_waiting(each) or is_done(edges, group, closure.chains, each)
+    }
+
     at = next.chain
 
     // A weaker chain may have appeared while this one waited.
     if closure.has_weaker(closure.chains[at], min_id: at + 1) { continue }
-    for id in outgoing.get(closure.chains[at].end) else continue {
+    nexts = edges_from(outgoing, closure.chains[at].end)
+    spec extended = closure.chains[at]
+    for done, id in nexts {
+      invariant at < closure.chains.size and identical(closure.chains[at], extended)
+      invariant all_cycles_descend(closure.chains, start)
+      invariant every each in firsts { has_edge(closure.chains, edges[each]) }
+      invariant every each in 0..closure.chains.size {
+        each == at or closure.is_waiting(each) or is_done(edges, group, closure.chains, each)
+      }
+
+      invariant every each in nexts[..done] { has_extension(closure.chains, extended, edges[each]) }
+
       graph = closure.chains[at].graph.then(edges[id].graph)
       chain = Chain { previous: at, last_edge: id, end: edges[id].callee, graph }
       if closure.add(chain, start) is some(cycle) { return cycle }
     }
   }
 
+  proof closure_rules_out_loops(edges, group, start, closure.chains)
   none
+}
+
+fn edges_from(outgoing: Map<Size, List<Size>>, caller: Size) -> [Size] {
+  outgoing.get(caller) else return []
 }
 
 // Keeps a chain if it's new. Returns its edges if it's also a cycle that has no descent.
 fn Closure.add(edit self, take chain: Chain, start: Size) -> List<Size>? {
+  claim @chains == old @chains or @chains == old @chains + [old chain]
+  claim any kept in @chains { stands_for(kept, old chain) }
+  claim every at in 0..@chains.size {
+    if at >= old @chains.size or (old self).is_waiting(at) { @is_waiting(at) }
+  }
+
+  claim if result is none and all_cycles_descend(old @chains, start) {
+    all_cycles_descend(@chains, start)
+  }
+
   if @has_weaker(chain, min_id: 0) { return none }
 
   at = @chains.size
@@ -63,8 +109,15 @@ fn Closure.add(edit self, take chain: Chain, start: Size) -> List<Size>? {
 }
 
 fn Closure.has_weaker(self, chain: Chain, min_id: Size) -> Bool {
+  claim if result {
+    any at in min_id..@chains.size { stands_for(@chains[at], chain) }
+  }
+
   index = @indexes.get(chain.end) else return false
-  index.find_weaker(chain.graph, min_id) is not none
+  at = index.find_weaker(chain.graph, min_id) else return false
+
+  // The index's answer is confirmed, so that a fault in it couldn't change a verdict.
+  at >= min_id and @chains[at].end == chain.end and chain.graph.implies(@chains[at].graph)
 }
 
 fn edges_of(chains: [Chain], last: Size) -> List<Size> {
