@@ -4,12 +4,12 @@
 // the two go on, if the weaker one descends then so does the stronger. Extending the weakest first
 // therefore saves most of the work.
 
-part proofs/closure_finds
+part proofs/closure_finds, proofs/closure_cycles
 
 import ../meaning { Run, Sizes, State, obeys }
-import ./edge { Edge, allows, can_step, is_loop, no_loop_visits }
+import ./edge { Edge, allows, can_step, is_endless, is_loop, no_loop_visits, takes }
 import ./graph_index { GraphIndex }
-import ./size_graph { SizeGraph, can_repeat, entails, follows_from }
+import ./size_graph { SizeGraph, can_repeat, entails, follows_from, loses_nothing, obeys_by }
 
 // A chain of calls from the start to the definition `end`. It's the chain at `previous`, if there
 // is one, followed by `last_edge`.
@@ -32,6 +32,7 @@ fn goes_first(a: Waiting, b: Waiting) -> Bool { (a.strength, a.chain) < (b.stren
 // only follows the edges in `group`.
 pub fn find_cycle_through(edges: [Edge], group: [Size], start: Size) -> List<Size>? {
   claim if result is none { no_loop_visits(edges, group, start) }
+  claim if result is some(cycle) { is_endless(edges, cycle) }
 
   outgoing = group.group_by(id => edges[id].caller)
   var closure = Closure {}
@@ -41,15 +42,20 @@ pub fn find_cycle_through(edges: [Edge], group: [Size], start: Size) -> List<Siz
 
   firsts = edges_from(outgoing, start)
   for done, id in firsts {
+    invariant are_exact(edges, start, closure.chains)
     invariant all_cycles_descend(closure.chains, start)
     invariant every at in 0..closure.chains.size { closure.is_waiting(at) }
     invariant every each in firsts[..done] { has_edge(closure.chains, edges[each]) }
 
     chain = Chain { previous: none, last_edge: id, end: edges[id].callee, graph: edges[id].graph }
-    if closure.add(chain, start) is some(cycle) { return cycle }
+    if closure.add(chain, start) {
+      proof last_is_endless(edges, start, closure.chains)
+      return edges_of_last(closure.chains)
+    }
   }
 
   while closure.waiting.pop(goes_first) is some(next) {
+    invariant are_exact(edges, start, closure.chains)
     invariant all_cycles_descend(closure.chains, start)
     invariant every each in firsts { has_edge(closure.chains, edges[each]) }
     invariant every each in 0..closure.chains.size {
@@ -64,6 +70,7 @@ pub fn find_cycle_through(edges: [Edge], group: [Size], start: Size) -> List<Siz
     spec extended = closure.chains[at]
     for done, id in nexts {
       invariant at < closure.chains.size and identical(closure.chains[at], extended)
+      invariant are_exact(edges, start, closure.chains)
       invariant all_cycles_descend(closure.chains, start)
       invariant every each in firsts { has_edge(closure.chains, edges[each]) }
       invariant every each in 0..closure.chains.size {
@@ -74,7 +81,10 @@ pub fn find_cycle_through(edges: [Edge], group: [Size], start: Size) -> List<Siz
 
       graph = closure.chains[at].graph.then(edges[id].graph)
       chain = Chain { previous: at, last_edge: id, end: edges[id].callee, graph }
-      if closure.add(chain, start) is some(cycle) { return cycle }
+      if closure.add(chain, start) {
+        proof last_is_endless(edges, start, closure.chains)
+        return edges_of_last(closure.chains)
+      }
     }
   }
 
@@ -86,26 +96,30 @@ fn edges_from(outgoing: Map<Size, List<Size>>, caller: Size) -> [Size] {
   outgoing.get(caller) else return []
 }
 
-// Keeps a chain if it's new. Returns its edges if it's also a cycle that has no descent.
-fn Closure.add(edit self, take chain: Chain, start: Size) -> List<Size>? {
+// Keeps a chain if it's new. Returns true if it's also a cycle that has no descent.
+fn Closure.add(edit self, take chain: Chain, start: Size) -> Bool {
   claim @chains == old @chains or @chains == old @chains + [old chain]
   claim any kept in @chains { stands_for(kept, old chain) }
   claim every at in 0..@chains.size {
     if at >= old @chains.size or (old self).is_waiting(at) { @is_waiting(at) }
   }
 
-  claim if result is none and all_cycles_descend(old @chains, start) {
+  claim if result {
+    @chains == old @chains + [old chain] and is_undescending_cycle(old chain, start)
+  }
+
+  claim if not result and all_cycles_descend(old @chains, start) {
     all_cycles_descend(@chains, start)
   }
 
-  if @has_weaker(chain, min_id: 0) { return none }
+  if @has_weaker(chain, min_id: 0) { return false }
 
   at = @chains.size
-  is_endless = chain.end == start and not chain.graph.descends()
+  may_repeat = chain.end == start and not chain.graph.descends()
   @waiting.push(Waiting { strength: chain.graph.strength(), chain: at }, goes_first)
   @indexes.get_or_insert_by(chain.end, () => GraphIndex()).add(chain.graph, at)
   @chains.push(chain)
-  if is_endless { edges_of(@chains, at) } else { none }
+  may_repeat
 }
 
 fn Closure.has_weaker(self, chain: Chain, min_id: Size) -> Bool {
@@ -120,9 +134,15 @@ fn Closure.has_weaker(self, chain: Chain, min_id: Size) -> Bool {
   at >= min_id and @chains[at].end == chain.end and chain.graph.implies(@chains[at].graph)
 }
 
-fn edges_of(chains: [Chain], last: Size) -> List<Size> {
-  var ids = List<Size>(), next: Size? = last
+fn edges_of_last(chains: [Chain]) -> List<Size> {
+  proved require are_linked(chains)
+  claim result == route(chains, chains.size - 1)
+
+  var ids = List<Size>(), next: Size? = chains.size - 1
   while next is some(at) {
+    invariant route(chains, chains.size - 1)
+      == (if next is some(rest) { route(chains, rest) } else { [] }) + ids.reversed()
+
     ids.push(chains[at].last_edge)
     next = chains[at].previous
   }

@@ -12,8 +12,12 @@ spec fn stands_for(weaker: Chain, chain: Chain) -> Bool {
   weaker.end == chain.end and entails(chain.graph.changes, weaker.graph.changes)
 }
 
+spec fn is_undescending_cycle(chain: Chain, start: Size) -> Bool {
+  chain.end == start and can_repeat(chain.graph.changes)
+}
+
 spec fn all_cycles_descend(chains: [Chain], start: Size) -> Bool {
-  every chain in chains { chain.end != start or not can_repeat(chain.graph.changes) }
+  every chain in chains { not is_undescending_cycle(chain, start) }
 }
 
 spec fn has_edge(chains: [Chain], edge: Edge) -> Bool {

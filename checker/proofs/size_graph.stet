@@ -116,3 +116,66 @@ proof fn joins_lose_nothing(whole: [Change], joins: [Change], first: [Change], s
   require has_joins(joins, first, second), says_all(whole, joins)
   claim loses_nothing(whole, first, second)
 }
+
+// The least size that the caller's argument at `position` can have, if the callee has `after`.
+spec fn least_size(changes: [Change], after: Sizes, position: Int) -> Int {
+  claim result >= 0
+  claim every change in changes {
+    if change.caller_argument == position { needed_by(change, after) <= result }
+  }
+
+  claim result == 0 or any change in changes {
+    change.caller_argument == position and needed_by(change, after) == result
+  }
+
+  last = changes.last() else return 0
+  others = least_size(changes[..changes.size - 1], after, position)
+  if last.caller_argument == position { max(others, needed_by(last, after)) } else { others }
+}
+
+spec fn needed_by(change: Change, after: Sizes) -> Int {
+  after.at(change.callee_argument) + if change.relation is :smaller { 1 } else { 0 }
+}
+
+pub spec fn least_sizes(changes: [Change], after: Sizes) -> Sizes {
+  opaque
+
+  claim every position: Size { result.at(position) == least_size(changes, after, position) }
+
+  Sizes { values: positions().map(at => least_size(changes, after, at)) }
+}
+
+pub spec fn is_at_least(sizes: Sizes, floor: Int) -> Bool {
+  every position: Size { sizes.at(position) >= floor }
+}
+
+// Sizes that fit a composed graph, with one more to spare, leave room for a state in the middle.
+pub proof fn middle_fits(
+  whole: [Change],
+  first: [Change],
+  second: [Change],
+  before: Sizes,
+  after: Sizes,
+  gap: Int,
+) {
+  require loses_nothing(whole, first, second), gap >= 0
+  require is_at_least(before, gap), obeys_by(whole, before, after, gap + 1)
+  claim obeys_by(first, before, least_sizes(second, after), gap)
+  claim obeys(second, least_sizes(second, after), after)
+}
+
+// The same sizes, with at least `gap` below the smallest and between any two that differ.
+pub spec fn spread(sizes: Sizes, gap: Int) -> Sizes {
+  opaque
+
+  require gap >= 0
+  claim every position: Size { result.at(position) == (sizes.at(position) + 1) * gap }
+
+  Sizes { values: positions().map(at => (sizes.at(at) + 1) * gap) }
+}
+
+pub proof fn spread_fits(changes: [Change], sizes: Sizes, gap: Int) {
+  require obeys(changes, sizes, sizes), gap >= 0
+  claim is_at_least(spread(sizes, gap), gap)
+  claim obeys_by(changes, spread(sizes, gap), spread(sizes, gap), gap)
+}
