@@ -46,7 +46,9 @@ pub fn check<Name: Key + Copy + Owned, Site: Copy + Owned>(
 ) -> Verdict<Name, Site> fails InvalidCall<Name, Site> {
   for call in calls { validate(arities, call) }
 
-  cycle = groups.find_cycle(edges_of(calls)) else return :terminates
+  edges = edges_of(calls)
+  ids = List.filled_by(calls.size, id => Size(id))
+  cycle = groups.find_cycle(edges, ids) else return :terminates
   :may_loop(cycle.map(id => calls[id]))
 }
 

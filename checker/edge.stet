@@ -40,3 +40,8 @@ pub spec fn no_loop_visits(edges: [Edge], ids: [Size], definition: Size) -> Bool
     }
   }
 }
+
+pub spec fn has_loop(edges: [Edge], ids: [Size]) -> Bool {
+  opaque
+  any run: Run<Size> { is_loop(edges, ids, run) }
+}

@@ -1,0 +1,109 @@
+// Why splitting the edges into groups loses no loop.
+
+part of groups
+
+spec fn never_rises(edges: [Edge], ids: [Size], ranks: Map<Size, Size>) -> Bool {
+  every id in ids {
+    edges.get(id) is some(edge)
+      and ranks.get(edge.caller) is some(from)
+      and ranks.get(edge.callee) is some(to)
+      and to <= from
+  }
+}
+
+// An edge within a component is in that component's group.
+spec fn are_grouped(
+  edges: [Edge],
+  ids: [Size],
+  ranks: Map<Size, Size>,
+  by_rank: Map<Size, List<Size>>,
+) -> Bool {
+  every id in ids {
+    if edges.get(id) is some(edge)
+        and ranks.get(edge.caller) is some(rank)
+        and ranks.get(edge.callee) == rank {
+      by_rank.get(rank) is some(group) and group.has(id)
+    }
+  }
+}
+
+spec fn rank_at(ranks: Map<Size, Size>, run: Run<Size>, at: Int) -> Size {
+  require 0 <= at < run.states.size
+
+  ranks.get(run.states[at].definition) else 0
+}
+
+proof fn rank_falls(
+  edges: [Edge],
+  ids: [Size],
+  ranks: Map<Size, Size>,
+  run: Run<Size>,
+  from: Int,
+  to: Int,
+) {
+  require never_rises(edges, ids, ranks),
+    is_loop(edges, ids, run),
+    0 <= from <= to < run.states.size
+  decreases to
+  claim rank_at(ranks, run, to) <= rank_at(ranks, run, from)
+
+  if from < to {
+    rank_falls(edges, ids, ranks, run, from, to - 1)
+    prove can_step(edges, ids, run.states[to - 1], run.states[to])
+  }
+}
+
+// A loop's rank never rises, and ends where it began, so it never changes.
+proof fn loop_is_grouped(
+  edges: [Edge],
+  ids: [Size],
+  ranks: Map<Size, Size>,
+  by_rank: Map<Size, List<Size>>,
+  run: Run<Size>,
+) {
+  require never_rises(edges, ids, ranks),
+    are_grouped(edges, ids, ranks, by_rank),
+    is_loop(edges, ids, run)
+  claim by_rank.get(rank_at(ranks, run, 0)) is some(group) and has_loop(edges, group)
+
+  prove every at in 0..run.states.size { rank_at(ranks, run, at) == rank_at(ranks, run, 0) } by {
+    rank_falls(edges, ids, ranks, run, 0, at)
+    rank_falls(edges, ids, ranks, run, at, run.states.size - 1)
+  }
+
+  prove can_step(edges, ids, run.states[0], run.states[1])
+  prove by_rank.get(rank_at(ranks, run, 0)) is some(group) and is_loop(edges, group, run)
+}
+
+proof fn loops_are_grouped(
+  edges: [Edge],
+  ids: [Size],
+  ranks: Map<Size, Size>,
+  by_rank: Map<Size, List<Size>>,
+) {
+  require never_rises(edges, ids, ranks), are_grouped(edges, ids, ranks, by_rank)
+  claim if has_loop(edges, ids) {
+    any _, group in by_rank { has_loop(edges, group) }
+  }
+
+  prove every run: Run<Size> {
+    if is_loop(edges, ids, run) {
+      any _, group in by_rank { has_loop(edges, group) }
+    }
+  } by {
+    loop_is_grouped(edges, ids, ranks, by_rank, run)
+  }
+}
+
+proof fn loops_remain(edges: [Edge], group: [Size], start: Size, rest: [Size]) {
+  require no_loop_visits(edges, group, start)
+  require every id in group {
+    if edges.get(id) is some(edge) and edge.caller != start { rest.has(id) }
+  }
+
+  claim if has_loop(edges, group) { has_loop(edges, rest) }
+
+  prove every run: Run<Size> {
+    if is_loop(edges, group, run) { is_loop(edges, rest, run) }
+  }
+}
