@@ -44,44 +44,28 @@ pub fn check<Name: Key + Copy + Owned, Site: Copy + Owned>(
   arities: Map<Name, Size>,
   calls: [Call<Name, Site>],
 ) -> Verdict<Name, Site> fails InvalidCall<Name, Site> {
-  for call in calls { validate(arities, call) }
-
-  edges = edges_of(calls)
+  edges = calls.map(call => edge_of(arities, call))
   ids = List.filled_by(calls.size, id => Size(id))
   cycle = groups.find_cycle(edges, ids) else return :terminates
   :may_loop(cycle.map(id => calls[id]))
 }
 
-fn validate<Name: Key + Copy + Owned, Site: Copy + Owned>(
+// A definition's number is its position in `arities`.
+fn edge_of<Name: Key + Copy + Owned, Site: Copy + Owned>(
   arities: Map<Name, Size>,
   call: Call<Name, Site>,
-) fails InvalidCall<Name, Site> {
-  caller_arity = arities.get(call.caller) else fail :unknown_definition(call.site, call.caller)
-  callee_arity = arities.get(call.callee) else fail :unknown_definition(call.site, call.callee)
+) -> Edge fails InvalidCall<Name, Site> {
+  caller = arities.position(call.caller) else fail :unknown_definition(call.site, call.caller)
+  callee = arities.position(call.callee) else fail :unknown_definition(call.site, call.callee)
   for change in call.changes {
-    if change.caller_argument >= caller_arity {
+    if change.caller_argument >= arities.value_at(caller) {
       fail :unknown_argument(call.site, call.caller, change.caller_argument)
     }
 
-    if change.callee_argument >= callee_arity {
+    if change.callee_argument >= arities.value_at(callee) {
       fail :unknown_argument(call.site, call.callee, change.callee_argument)
     }
   }
-}
 
-fn edges_of<Name: Key + Copy + Owned, Site>(calls: [Call<Name, Site>]) -> List<Edge> {
-  var numbers = Map<Name, Size>(), edges = List<Edge>()
-  for call in calls {
-    caller = number(edit numbers, call.caller)
-    callee = number(edit numbers, call.callee)
-    edges.push(Edge { caller, callee, graph: SizeGraph.of(call.changes) })
-  }
-
-  edges
-}
-
-// Returns a name's number, giving it the next one if it has none yet.
-fn number<Name: Key + Copy + Owned>(edit numbers: Map<Name, Size>, name: Name) -> Size {
-  next = numbers.size
-  numbers.get_or_insert(name, next)
+  Edge { caller, callee, graph: SizeGraph.of(call.changes) }
 }
