@@ -3,7 +3,7 @@
 
 pub module
 
-import ./sizechange { Change }
+import ./sizechange { Call, Change }
 
 // The size of each argument of a definition, by position. There's no upper limit.
 pub spec data Sizes { values: List<Int> }
@@ -34,4 +34,61 @@ pub spec data Run<Name> { states: List<State<Name>> }
 // Whether the run makes at least one call, and ends just as it began. It can then repeat forever.
 pub spec fn Run.is_closed<Name: Equal>(self) -> Bool {
   @states.size >= 2 and @states[0] == @states[@states.size - 1]
+}
+
+// Whether the run makes at least one call, and ends in the definition where it began.
+pub spec fn Run.comes_back<Name: Equal>(self) -> Bool {
+  @states.size >= 2 and @states[0].definition == @states[@states.size - 1].definition
+}
+
+// Whether some argument is smaller at the run's end than the one in that position was at its start.
+pub spec fn Run.shrinks(self) -> Bool {
+  @states.size >= 2 and any position: Size {
+    @states[@states.size - 1].sizes.at(position) < @states[0].sizes.at(position)
+  }
+}
+
+pub spec fn call_allows<Name: Equal, Site>(
+  call: Call<Name, Site>,
+  from: State<Name>,
+  to: State<Name>,
+) -> Bool {
+  call.caller == from.definition
+    and call.callee == to.definition
+    and obeys(call.changes, from.sizes, to.sizes)
+}
+
+// Whether one of these calls allows each step of the run.
+pub spec fn is_run_of<Name: Equal, Site>(calls: [Call<Name, Site>], run: Run<Name>) -> Bool {
+  every at in 1..run.states.size {
+    any call in calls { call_allows(call, run.states[at - 1], run.states[at]) }
+  }
+}
+
+// Whenever a run of these calls comes back to a definition, one of its arguments is smaller than it
+// was. No infinite run can manage that between every two of its visits, by Dickson's lemma.
+pub spec fn always_shrinks<Name: Equal, Site>(calls: [Call<Name, Site>]) -> Bool {
+  every run: Run<Name> {
+    if is_run_of(calls, run) and run.comes_back() { run.shrinks() }
+  }
+}
+
+// Whether the run makes exactly these calls, in this order.
+pub spec fn makes<Name: Equal, Site>(run: Run<Name>, calls: [Call<Name, Site>]) -> Bool {
+  run.states.size == calls.size + 1
+    and every at, call in calls { call_allows(call, run.states[at], run.states[at + 1]) }
+}
+
+// There are sizes for which these calls, made in this order, lead back to the very same sizes.
+pub spec fn can_repeat_forever<Name: Equal, Site>(cycle: [Call<Name, Site>]) -> Bool {
+  any run: Run<Name> { run.is_closed() and makes(run, cycle) }
+}
+
+// Whether the call names only definitions and arguments that exist.
+pub spec fn fits<Name: Key, Site>(arities: Map<Name, Size>, call: Call<Name, Site>) -> Bool {
+  arities.get(call.caller) is some(caller_arity)
+    and arities.get(call.callee) is some(callee_arity)
+    and every change in call.changes {
+      change.caller_argument < caller_arity and change.callee_argument < callee_arity
+    }
 }

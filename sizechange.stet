@@ -3,9 +3,12 @@
 
 pub module
 
+part checker/proofs/naming
+
 import ./checker/edge { Edge }
 import ./checker/groups
 import ./checker/size_graph { SizeGraph }
+import ./meaning { Run, State, always_shrinks, can_repeat_forever, fits }
 
 pub type Relation = smaller | no_larger
 
@@ -44,10 +47,29 @@ pub fn check<Name: Key + Copy + Owned, Site: Copy + Owned>(
   arities: Map<Name, Size>,
   calls: [Call<Name, Site>],
 ) -> Verdict<Name, Site> fails InvalidCall<Name, Site> {
+  // It gives a verdict exactly when every call fits.
+  claim succeeds == every call in calls { fits(arities, call) }
+
+  // Accepted calls never come back to a definition without shrinking one of its arguments.
+  claim if succeeds and result is :terminates { always_shrinks(calls) }
+
+  // A cycle is made of the given calls, and could repeat forever for all that they say.
+  claim if succeeds and result is :may_loop(cycle) {
+    can_repeat_forever(cycle) and every call in cycle {
+      any given in calls { identical(call, given) }
+    }
+  }
+
   edges = calls.map(call => edge_of(arities, call))
   ids = List.filled_by(calls.size, id => Size(id))
-  cycle = groups.find_cycle(edges, ids) else return :terminates
-  :may_loop(cycle.map(id => calls[id]))
+  cycle_ids = groups.find_cycle(edges, ids) else {
+    proof no_loop_means_shrinking(arities, calls, edges, ids)
+    return :terminates
+  }
+
+  cycle = cycle_ids.map(id => calls[id])
+  proof endless_edges_repeat(arities, calls, edges, cycle_ids, cycle)
+  :may_loop(cycle)
 }
 
 // A definition's number is its position in `arities`.
@@ -55,6 +77,9 @@ fn edge_of<Name: Key + Copy + Owned, Site: Copy + Owned>(
   arities: Map<Name, Size>,
   call: Call<Name, Site>,
 ) -> Edge fails InvalidCall<Name, Site> {
+  claim succeeds == fits(arities, call)
+  claim if succeeds { is_edge_of(arities, call, result) }
+
   caller = arities.position(call.caller) else fail :unknown_definition(call.site, call.caller)
   callee = arities.position(call.callee) else fail :unknown_definition(call.site, call.callee)
   for change in call.changes {
@@ -67,5 +92,8 @@ fn edge_of<Name: Key + Copy + Owned, Site: Copy + Owned>(
     }
   }
 
-  Edge { caller, callee, graph: SizeGraph.of(call.changes) }
+  graph = SizeGraph.of(call.changes)
+  proof size_graph.saying_all_entails(graph.changes, call.changes)
+  proof size_graph.saying_all_entails(call.changes, graph.changes)
+  Edge { caller, callee, graph }
 }

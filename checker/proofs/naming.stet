@@ -1,0 +1,155 @@
+// Carries what's proved about numbered edges over to the user's calls, and back.
+
+part of sizechange
+
+spec fn is_edge_of<Name: Key, Site>(
+  arities: Map<Name, Size>,
+  call: Call<Name, Site>,
+  edge: Edge,
+) -> Bool {
+  arities.position(call.caller) == edge.caller
+    and arities.position(call.callee) == edge.callee
+    and size_graph.entails(call.changes, edge.graph.changes)
+    and size_graph.entails(edge.graph.changes, call.changes)
+}
+
+spec fn are_edges_of<Name: Key, Site>(
+  arities: Map<Name, Size>,
+  calls: [Call<Name, Site>],
+  edges: [Edge],
+) -> Bool {
+  edges.size == calls.size and every id, call in calls { is_edge_of(arities, call, edges[id]) }
+}
+
+spec fn numbered<Name: Key>(arities: Map<Name, Size>, state: State<Name>) -> State<Size> {
+  State { definition: arities.position(state.definition) else 0, sizes: state.sizes }
+}
+
+// If a run comes back with nothing smaller, its first call could be made from its last state too.
+// That closes it into a loop.
+proof fn loop_unless_shrinking<Name: Key, Site>(
+  arities: Map<Name, Size>,
+  calls: [Call<Name, Site>],
+  edges: [Edge],
+  ids: [Size],
+  run: Run<Name>,
+) {
+  require are_edges_of(arities, calls, edges),
+    ids.size == calls.size,
+    every at, id in ids { id == at }
+  require meaning.is_run_of(calls, run), run.comes_back(), not run.shrinks()
+  claim edge.has_loop(edges, ids)
+
+  last = run.states[run.states.size - 1]
+  closed = Run { states: run.states.with_item_at(0, last) }
+  prove every call in calls {
+    if meaning.call_allows(call, run.states[0], run.states[1]) {
+      meaning.call_allows(call, last, run.states[1])
+    }
+  }
+
+  prove meaning.is_run_of(calls, closed)
+
+  states = closed.states.map(state => numbered(arities, state))
+  prove every at in 1..states.size { edge.can_step(edges, ids, states[at - 1], states[at]) } by {
+    step_is_numbered(arities, calls, edges, ids, closed.states[at - 1], closed.states[at])
+  }
+
+  prove edge.is_loop(edges, ids, Run { states })
+}
+
+proof fn step_is_numbered<Name: Key, Site>(
+  arities: Map<Name, Size>,
+  calls: [Call<Name, Site>],
+  edges: [Edge],
+  ids: [Size],
+  from: State<Name>,
+  to: State<Name>,
+) {
+  require are_edges_of(arities, calls, edges),
+    ids.size == calls.size,
+    every at, id in ids { id == at }
+  require any call in calls { meaning.call_allows(call, from, to) }
+  claim edge.can_step(edges, ids, numbered(arities, from), numbered(arities, to))
+
+  prove every at, call in calls {
+    if meaning.call_allows(call, from, to) {
+      edge.allows(edges, ids[at], numbered(arities, from), numbered(arities, to))
+    }
+  }
+}
+
+proof fn no_loop_means_shrinking<Name: Key, Site>(
+  arities: Map<Name, Size>,
+  calls: [Call<Name, Site>],
+  edges: [Edge],
+  ids: [Size],
+) {
+  require are_edges_of(arities, calls, edges),
+    ids.size == calls.size,
+    every at, id in ids { id == at }
+  require not edge.has_loop(edges, ids)
+  claim always_shrinks(calls)
+
+  prove every run: Run<Name> {
+    if meaning.is_run_of(calls, run) and run.comes_back() { run.shrinks() }
+  } by {
+    loop_unless_shrinking(arities, calls, edges, ids, run)
+  }
+}
+
+spec fn is_selection<Name, Site>(
+  calls: [Call<Name, Site>],
+  ids: [Size],
+  chosen: [Call<Name, Site>],
+) -> Bool {
+  chosen.size == ids.size
+    and every at, id in ids { id < calls.size and identical(chosen[at], calls[id]) }
+}
+
+proof fn run_is_named<Name: Key, Site>(
+  arities: Map<Name, Size>,
+  calls: [Call<Name, Site>],
+  edges: [Edge],
+  ids: [Size],
+  cycle: [Call<Name, Site>],
+  run: Run<Size>,
+) {
+  require are_edges_of(arities, calls, edges), is_selection(calls, ids, cycle)
+  require run.is_closed(), edge.takes(edges, ids, run.states)
+  claim can_repeat_forever(cycle)
+
+  prove every at in 0..ids.size {
+    edge.allows(edges, ids[at], run.states[at], run.states[at + 1])
+  }
+
+  named = Run {
+    states: run.states.map(state => {
+      State {
+        definition: arities.entry_list().get(state.definition)?.key else cycle[0].caller,
+        sizes: state.sizes,
+      }
+    }),
+  }
+
+  prove named.is_closed() and meaning.makes(named, cycle)
+}
+
+proof fn endless_edges_repeat<Name: Key, Site>(
+  arities: Map<Name, Size>,
+  calls: [Call<Name, Site>],
+  edges: [Edge],
+  ids: [Size],
+  cycle: [Call<Name, Site>],
+) {
+  require are_edges_of(arities, calls, edges),
+    is_selection(calls, ids, cycle),
+    edge.is_endless(edges, ids)
+  claim can_repeat_forever(cycle)
+
+  prove every run: Run<Size> {
+    if run.is_closed() and edge.takes(edges, ids, run.states) { can_repeat_forever(cycle) }
+  } by {
+    run_is_named(arities, calls, edges, ids, cycle, run)
+  }
+}
