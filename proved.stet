@@ -45,7 +45,6 @@ pub proof fn more_information_keeps_acceptance(
   }
 
   verdict_is_exact(arities, calls)
-  verdict_is_exact(arities, refined)
 }
 
 // `call` links the same definitions as `original`, and has each of its changes or the strict form.
@@ -60,12 +59,6 @@ pub spec fn says_no_less(call: Named, original: Named) -> Bool {
 proof fn cycle_does_not_shrink(calls: [Named], cycle: [Named]) {
   require can_repeat_forever(cycle), every call in cycle { calls.has(call) }
   claim not always_shrinks(calls)
-
-  prove every run: Run<Text> {
-    if run.is_closed() and makes(run, cycle) {
-      is_run_of(calls, run) and run.comes_back() and not run.shrinks()
-    }
-  }
 }
 
 // A generic function is proved for the types that it's given, so this adds numbers to texts.

@@ -92,8 +92,5 @@ fn edge_of<Name: Key + Copy + Owned, Site: Copy + Owned>(
     }
   }
 
-  graph = SizeGraph.of(call.changes)
-  proof size_graph.saying_all_entails(graph.changes, call.changes)
-  proof size_graph.saying_all_entails(call.changes, graph.changes)
-  Edge { caller, callee, graph }
+  Edge { caller, callee, graph: SizeGraph.of(call.changes) }
 }

@@ -27,13 +27,10 @@ pub fn SizeGraph.of(take changes: List<Change>) -> SizeGraph {
   claim says_all(result.changes, old changes)
 
   changes.sort_by(sort_key)
-  prove is_by_caller(changes)
   var kept = List<Change>()
   kept.reserve(changes.size)
   for at, change in changes {
-    invariant every each in kept { changes[..at].has(each) }
     invariant says_all(kept, changes[..at])
-    invariant is_by_caller(kept)
 
     if not (kept.last() is some(last) and says_as_much(last, change)) { kept.push(change) }
   }
@@ -63,9 +60,7 @@ pub fn SizeGraph.implies_change(self, change: Change) -> Bool {
 pub fn SizeGraph.implies(self, other: SizeGraph) -> Bool {
   claim if result { entails(@changes, other.changes) }
 
-  is_implied = other.changes.all(change => @implies_change(change))
-  proof if is_implied { saying_all_entails(@changes, other.changes) }
-  is_implied
+  other.changes.all(change => @implies_change(change))
 }
 
 // Measures how much the graph says. One that implies another has at least its strength.
@@ -81,12 +76,8 @@ pub fn SizeGraph.then(self, next: SizeGraph) -> SizeGraph {
   var changes = List<Change>()
   changes.reserve(@changes.size)
   for at, first in @changes {
-    invariant every change in changes { is_joined(change, @changes, next.changes) }
-    invariant has_joins(changes, @changes[..at], next.changes)
-
     seconds = next.changes_from(first.callee_argument)
     for done, second in seconds {
-      invariant every change in changes { is_joined(change, @changes, next.changes) }
       invariant has_joins(changes, @changes[..at], next.changes)
       invariant every each in seconds[..done] { changes.has(joined(first, each)) }
 
@@ -94,10 +85,8 @@ pub fn SizeGraph.then(self, next: SizeGraph) -> SizeGraph {
     }
   }
 
-  spec joins = changes
   composed = SizeGraph.of(changes)
   proof joins_follow(composed.changes, @changes, next.changes)
-  proof joins_lose_nothing(composed.changes, joins, @changes, next.changes)
   composed
 }
 
@@ -115,6 +104,8 @@ fn joined(first: Change, second: Change) -> Change {
 pub fn SizeGraph.descends(self) -> Bool {
   claim result == not can_repeat(@changes)
 
+  // If no strict change leads back to itself, this builds sizes that repeat. For each one it raises
+  // all that its target doesn't bound, which makes that change hold and keeps the others true.
   spec var sizes = Sizes { values: [] }
   for at, change in @changes {
     invariant obeys_by(@changes, sizes, sizes, 0) and obeys(@changes[..at], sizes, sizes)
@@ -124,8 +115,6 @@ pub fn SizeGraph.descends(self) -> Bool {
     if bounded.has(change.caller_argument) { return true }
     spec sizes = raised_except(sizes, bounded)
   }
-
-  prove obeys(@changes, sizes, sizes)
 
   false
 }

@@ -76,6 +76,8 @@ proof fn states_fit(
   chain = chains[at]
   if chain.previous is some(previous) {
     step = edges[chain.last_edge].graph.changes
+
+    // The last edge gets as little as it needs, which leaves enough for those before it.
     size_graph.middle_fits(
       chain.graph.changes,
       chains[previous].graph.changes,
@@ -96,10 +98,10 @@ proof fn last_repeats_with(edges: [Edge], start: Size, chains: [Chain], sizes: S
 
   at = chains.size - 1
   roomy = size_graph.spread(sizes, chains.size)
+
+  // Spreading the sizes out makes room for a strict change at every edge.
   size_graph.spread_fits(chains[at].graph.changes, sizes, chains.size)
   states_fit(edges, start, chains, at, roomy, roomy, chains.size)
-  run = Run { states: states_along(edges, start, chains, at, roomy, roomy) }
-  prove run.is_closed() and takes(edges, route(chains, at), run.states)
 }
 
 proof fn last_is_endless(edges: [Edge], start: Size, chains: [Chain]) {

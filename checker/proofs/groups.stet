@@ -47,10 +47,7 @@ proof fn rank_falls(
   decreases to
   claim rank_at(ranks, run, to) <= rank_at(ranks, run, from)
 
-  if from < to {
-    rank_falls(edges, ids, ranks, run, from, to - 1)
-    prove can_step(edges, ids, run.states[to - 1], run.states[to])
-  }
+  if from < to { rank_falls(edges, ids, ranks, run, from, to - 1) }
 }
 
 // A loop's rank never rises, and ends where it began, so it never changes.
@@ -67,11 +64,11 @@ proof fn loop_is_grouped(
   claim by_rank.get(rank_at(ranks, run, 0)) is some(group) and has_loop(edges, group)
 
   prove every at in 0..run.states.size { rank_at(ranks, run, at) == rank_at(ranks, run, 0) } by {
+    // It's at most the first rank, and at least the last.
     rank_falls(edges, ids, ranks, run, 0, at)
     rank_falls(edges, ids, ranks, run, at, run.states.size - 1)
   }
 
-  prove can_step(edges, ids, run.states[0], run.states[1])
   prove by_rank.get(rank_at(ranks, run, 0)) is some(group) and is_loop(edges, group, run)
 }
 
@@ -102,8 +99,4 @@ proof fn loops_remain(edges: [Edge], group: [Size], start: Size, rest: [Size]) {
   }
 
   claim if has_loop(edges, group) { has_loop(edges, rest) }
-
-  prove every run: Run<Size> {
-    if is_loop(edges, group, run) { is_loop(edges, rest, run) }
-  }
 }

@@ -42,13 +42,6 @@ proof fn loop_unless_shrinking<Name: Key, Site>(
 
   last = run.states[run.states.size - 1]
   closed = Run { states: run.states.with_item_at(0, last) }
-  prove every call in calls {
-    if meaning.call_allows(call, run.states[0], run.states[1]) {
-      meaning.call_allows(call, last, run.states[1])
-    }
-  }
-
-  prove meaning.is_run_of(calls, closed)
 
   states = closed.states.map(state => numbered(arities, state))
   prove every at in 1..states.size { edge.can_step(edges, ids, states[at - 1], states[at]) } by {
@@ -71,12 +64,6 @@ proof fn step_is_numbered<Name: Key, Site>(
     every at, id in ids { id == at }
   require any call in calls { meaning.call_allows(call, from, to) }
   claim edge.can_step(edges, ids, numbered(arities, from), numbered(arities, to))
-
-  prove every at, call in calls {
-    if meaning.call_allows(call, from, to) {
-      edge.allows(edges, ids[at], numbered(arities, from), numbered(arities, to))
-    }
-  }
 }
 
 proof fn no_loop_means_shrinking<Name: Key, Site>(
@@ -118,10 +105,6 @@ proof fn run_is_named<Name: Key, Site>(
   require are_edges_of(arities, calls, edges), is_selection(calls, ids, cycle)
   require run.is_closed(), edge.takes(edges, ids, run.states)
   claim can_repeat_forever(cycle)
-
-  prove every at in 0..ids.size {
-    edge.allows(edges, ids[at], run.states[at], run.states[at + 1])
-  }
 
   named = Run {
     states: run.states.map(state => {

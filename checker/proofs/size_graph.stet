@@ -51,7 +51,7 @@ pub spec fn obeys_by(changes: [Change], before: Sizes, after: Sizes, gap: Int) -
   }
 }
 
-pub spec fn says_all(changes: [Change], others: [Change]) -> Bool {
+spec fn says_all(changes: [Change], others: [Change]) -> Bool {
   every other in others {
     any known in changes { says_as_much(known, other) }
   }
@@ -102,19 +102,9 @@ spec fn raised_except(sizes: Sizes, kept: Set<Size>) -> Sizes {
   }
 }
 
-pub proof fn saying_all_entails(changes: [Change], weaker: [Change]) {
-  require says_all(changes, weaker)
-  claim entails(changes, weaker)
-}
-
 proof fn joins_follow(whole: [Change], first: [Change], second: [Change]) {
   require every change in whole { is_joined(change, first, second) }
   claim follows_from(whole, first, second)
-}
-
-proof fn joins_lose_nothing(whole: [Change], joins: [Change], first: [Change], second: [Change]) {
-  require has_joins(joins, first, second), says_all(whole, joins)
-  claim loses_nothing(whole, first, second)
 }
 
 // The least size that the caller's argument at `position` can have, if the callee has `after`.
