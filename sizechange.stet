@@ -36,17 +36,32 @@ pub type Verdict<Name, Site> =
   // stops them from repeating forever, though the real program may still terminate.
   | may_loop(List<Call<Name, Site>>)
 
-// The call at `site` names a definition that wasn't given, or an argument that it doesn't have.
-pub type InvalidCall<Name, Site> =
-  | unknown_definition(site: Site, name: Name)
-  | unknown_argument(site: Site, name: Name, position: Size)
+// The call at `index` in your list names something that doesn't exist.
+pub data InvalidCall { index: Size, problem: Problem }
+
+pub type Problem =
+  | unknown_caller
+  | unknown_callee
+  | unknown_caller_argument(position: Size)
+  | unknown_callee_argument(position: Size)
+
+pub InvalidCall is Shown {
+  fn text(self) -> LogLine {
+    match @problem {
+      :unknown_caller => "call {@index}'s caller isn't defined"
+      :unknown_callee => "call {@index}'s callee isn't defined"
+      :unknown_caller_argument(position) => "call {@index}'s caller has no argument {position}"
+      :unknown_callee_argument(position) => "call {@index}'s callee has no argument {position}"
+    }
+  }
+}
 
 // Decides whether these calls always stop. `arities` has each definition's number of arguments. It
 // fails for the first call that doesn't fit them.
 pub fn check<Name: Key + Copy + Owned, Site: Copy + Owned>(
   arities: Map<Name, Size>,
   calls: [Call<Name, Site>],
-) -> Verdict<Name, Site> fails InvalidCall<Name, Site> {
+) -> Verdict<Name, Site> fails InvalidCall {
   // It gives a verdict exactly when every call fits.
   claim succeeds == every call in calls { fits(arities, call) }
 
@@ -60,8 +75,8 @@ pub fn check<Name: Key + Copy + Owned, Site: Copy + Owned>(
     }
   }
 
-  edges = calls.map(call => edge_of(arities, call))
   ids = List.filled_by(calls.size, id => Size(id))
+  edges = ids.map(id => edge_of(arities, calls[id], id))
   cycle_ids = groups.find_cycle(edges, ids) else {
     proof no_loop_means_shrinking(arities, calls, edges, ids)
     return :terminates
@@ -73,22 +88,20 @@ pub fn check<Name: Key + Copy + Owned, Site: Copy + Owned>(
 }
 
 // A definition's number is its position in `arities`.
-fn edge_of<Name: Key + Copy + Owned, Site: Copy + Owned>(
-  arities: Map<Name, Size>,
-  call: Call<Name, Site>,
-) -> Edge fails InvalidCall<Name, Site> {
+fn edge_of<Name: Key, Site>(arities: Map<Name, Size>, call: Call<Name, Site>, index: Size) -> Edge
+    fails InvalidCall {
   claim succeeds == fits(arities, call)
   claim if succeeds { is_edge_of(arities, call, result) }
 
-  caller = arities.position(call.caller) else fail :unknown_definition(call.site, call.caller)
-  callee = arities.position(call.callee) else fail :unknown_definition(call.site, call.callee)
+  caller = arities.position(call.caller) else fail InvalidCall { index, problem: :unknown_caller }
+  callee = arities.position(call.callee) else fail InvalidCall { index, problem: :unknown_callee }
   for change in call.changes {
     if change.caller_argument >= arities.value_at(caller) {
-      fail :unknown_argument(call.site, call.caller, change.caller_argument)
+      fail InvalidCall { index, problem: :unknown_caller_argument(change.caller_argument) }
     }
 
     if change.callee_argument >= arities.value_at(callee) {
-      fail :unknown_argument(call.site, call.callee, change.callee_argument)
+      fail InvalidCall { index, problem: :unknown_callee_argument(change.callee_argument) }
     }
   }
 

@@ -1,6 +1,6 @@
 // Most of these definitions are the examples in Lee, Jones and Ben-Amram's paper.
 
-import sizechange { Call, Change, InvalidCall, check, no_larger, smaller }
+import sizechange { Call, Change, InvalidCall, Problem, check, no_larger, smaller }
 
 type Named = Call<Text, Int>
 
@@ -91,32 +91,33 @@ test "names and sites can be the caller's own types" {
   expect check(rules, [repeats]) == :may_loop([repeats])
 }
 
-test "a misspelled definition is refused" {
+test "a misspelled definition is refused, and the first one is reported" {
   known = arities([("even", 1)])
-  expect check(known, [call(1, "even", "evne", [])]) fails :unknown_definition(1, "evne")
-  expect check(known, [call(2, "evne", "even", [])]) fails :unknown_definition(2, "evne")
+  (to_typo, from_typo) = (call(1, "even", "evne", []), call(2, "evne", "even", []))
+  expect check(known, [to_typo, from_typo]) fails InvalidCall { index: 0, problem: :unknown_callee }
+  expect check(known, [from_typo, to_typo]) fails InvalidCall { index: 0, problem: :unknown_caller }
 }
 
 test "an argument that a definition doesn't have is refused, even after a loop" {
   known = arities([("f", 1), ("g", 2)])
   loops = call(1, "f", "f", [])
   expect check(known, [call(2, "f", "g", [smaller(1, than: 0)])]) is :terminates
-  expect check(known, [loops, call(2, "f", "g", [smaller(2, than: 0)])]) fails :unknown_argument(
-    2,
-    "g",
-    2,
-  )
-  expect check(known, [loops, call(2, "f", "g", [smaller(0, than: 1)])]) fails :unknown_argument(
-    2,
-    "f",
-    1,
-  )
+  expect check(known, [loops, call(2, "f", "g", [smaller(2, than: 0)])]) fails InvalidCall {
+    index: 1,
+    problem: :unknown_callee_argument(2),
+  }
+
+  expect check(known, [loops, call(2, "f", "g", [smaller(0, than: 1)])]) fails InvalidCall {
+    index: 1,
+    problem: :unknown_caller_argument(1),
+  }
 }
 
-test "a refusal says where the mistake is" {
-  misspelled: InvalidCall<Text, Int> = :unknown_definition(4, "evne")
-  expect "{misspelled}" == `unknown_definition(4, "evne")`
+fn message(problem: Problem) -> Text { "{InvalidCall { index: 4, problem }}" }
 
-  too_far: InvalidCall<Text, Int> = :unknown_argument(4, "even", 1)
-  expect "{too_far}" == `unknown_argument(4, "even", 1)`
+test "a refusal says where the mistake is" {
+  expect message(:unknown_caller) == "call 4's caller isn't defined"
+  expect message(:unknown_callee) == "call 4's callee isn't defined"
+  expect message(:unknown_caller_argument(1)) == "call 4's caller has no argument 1"
+  expect message(:unknown_callee_argument(2)) == "call 4's callee has no argument 2"
 }
