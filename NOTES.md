@@ -11,3 +11,9 @@
 4. The order in which I list my calls doesn't change the verdict.
 5. Saying more about sizes never turns acceptance into rejection.
 6. A mistake in a name or an argument's position is reported, and never gets a verdict.
+
+## Other rules that a user would notice
+- Every call counts, whether or not anything reaches it. There's no entry point.
+- A change may be repeated. If a pair of arguments is stated both ways, the strict one counts.
+- The first invalid call in the list is the one that's reported, even if an earlier call loops.
+- The same input always gives the same cycle, but it may not be the shortest, and it may have a call more than once. Reordering the calls or the definitions can give another cycle.
