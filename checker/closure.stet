@@ -81,10 +81,14 @@ pub fn find_cycle_through(edges: [Edge], group: [Size], start: Size) -> List<Siz
 
       graph = closure.chains[at].graph.then(edges[id].graph)
       chain = Chain { previous: at, last_edge: id, end: edges[id].callee, graph }
+      spec longer = chain
       if closure.add(chain, start) {
         proof last_is_endless(edges, start, closure.chains)
         return edges_of_last(closure.chains)
       }
+
+      // The chain was kept, or a weaker one was there already.
+      proof weaker_is_extension(closure.chains, extended, edges[id], longer)
     }
   }
 

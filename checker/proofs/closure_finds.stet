@@ -63,6 +63,13 @@ spec fn is_described(chains: [Chain], first: Sizes, state: State<Size>) -> Bool 
   any at in 0..chains.size { describes(chains[at], first, state) }
 }
 
+proof fn weaker_is_extension(chains: [Chain], chain: Chain, edge: Edge, longer: Chain) {
+  require longer.end == edge.callee
+  require follows_from(longer.graph.changes, chain.graph.changes, edge.graph.changes)
+  require any kept in chains { stands_for(kept, longer) }
+  claim has_extension(chains, chain, edge)
+}
+
 proof fn step_is_described(
   edges: [Edge],
   group: [Size],
