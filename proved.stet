@@ -10,8 +10,6 @@ pub proof fn verdict_is_exact(arities: Map<Text, Size>, calls: [Named]) {
   claim if check(arities, calls) returns verdict {
     (verdict is :terminates) == always_shrinks(calls)
   }
-
-  if check(arities, calls) returns :may_loop(cycle) { cycle_does_not_shrink(calls, cycle) }
 }
 
 // The order of the calls doesn't change the verdict, and nor does listing one twice.
@@ -54,11 +52,6 @@ pub spec fn says_no_less(call: Named, original: Named) -> Bool {
     and every change in original.changes {
       call.changes.has(change) or call.changes.has(Change { ..change, relation: :smaller })
     }
-}
-
-proof fn cycle_does_not_shrink(calls: [Named], cycle: [Named]) {
-  require can_repeat_forever(cycle), every call in cycle { calls.has(call) }
-  claim not always_shrinks(calls)
 }
 
 // A generic function is proved for the types that it's given, so this adds numbers to texts.

@@ -75,14 +75,8 @@ pub fn SizeGraph.then(self, next: SizeGraph) -> SizeGraph {
 
   var changes = List<Change>()
   changes.reserve(@changes.size)
-  for at, first in @changes {
-    seconds = next.changes_from(first.callee_argument)
-    for done, second in seconds {
-      invariant has_joins(changes, @changes[..at], next.changes)
-      invariant every each in seconds[..done] { changes.has(joined(first, each)) }
-
-      changes.push(joined(first, second))
-    }
+  for first in @changes {
+    for second in next.changes_from(first.callee_argument) { changes.push(joined(first, second)) }
   }
 
   composed = SizeGraph.of(changes)

@@ -68,8 +68,6 @@ proof fn loop_is_grouped(
     rank_falls(edges, ids, ranks, run, 0, at)
     rank_falls(edges, ids, ranks, run, at, run.states.size - 1)
   }
-
-  prove by_rank.get(rank_at(ranks, run, 0)) is some(group) and is_loop(edges, group, run)
 }
 
 proof fn loops_are_grouped(

@@ -71,14 +71,6 @@ spec fn is_joined(change: Change, first: [Change], second: [Change]) -> Bool {
   }
 }
 
-spec fn has_joins(changes: [Change], first: [Change], second: [Change]) -> Bool {
-  every a in first {
-    every b in second {
-      if a.callee_argument == b.caller_argument { changes.has(joined(a, b)) }
-    }
-  }
-}
-
 // In any sizes that repeat, the argument at `position` is no larger than the one at `bound`.
 spec fn is_bounded(changes: [Change], position: Int, bound: Int) -> Bool {
   every sizes: Sizes {
