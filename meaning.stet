@@ -3,7 +3,7 @@
 
 pub module
 
-import ./sizechange { Call, Change }
+import ./sizechange { Call, Change, Problem }
 
 // The size of each argument of a definition, by position. There's no upper limit.
 pub spec data Sizes { values: List<Int> }
@@ -91,4 +91,22 @@ pub spec fn fits<Name: Key, Site>(arities: Map<Name, Size>, call: Call<Name, Sit
     and every change in call.changes {
       change.caller_argument < caller_arity and change.callee_argument < callee_arity
     }
+}
+
+// Whether the call really mentions the definition or the argument that's said not to exist.
+pub spec fn has_problem<Name: Key, Site>(
+  arities: Map<Name, Size>,
+  call: Call<Name, Site>,
+  problem: Problem,
+) -> Bool {
+  match problem {
+    :unknown_caller => not arities.has(call.caller)
+    :unknown_callee => not arities.has(call.callee)
+    :unknown_caller_argument(position) => arities.get(call.caller) is some(arity)
+      and position >= arity
+      and any change in call.changes { change.caller_argument == position }
+    :unknown_callee_argument(position) => arities.get(call.callee) is some(arity)
+      and position >= arity
+      and any change in call.changes { change.callee_argument == position }
+  }
 }

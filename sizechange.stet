@@ -8,7 +8,7 @@ part checker/proofs/naming
 import ./checker/edge { Edge }
 import ./checker/groups
 import ./checker/size_graph { SizeGraph }
-import ./meaning { Run, State, always_shrinks, can_repeat_forever, fits }
+import ./meaning { Run, Sizes, State, always_shrinks, can_repeat_forever, fits, has_problem, obeys }
 
 pub type Relation = smaller | no_larger
 
@@ -17,11 +17,25 @@ pub data Change { callee_argument: Size, relation: Relation, caller_argument: Si
 
 // The callee's argument at `position` is strictly smaller than the caller's at `than`.
 pub fn smaller(position: Size, than: Size) -> Change {
+  claim result.callee_argument == position and result.caller_argument == than
+  claim every before: Sizes {
+    every after: Sizes {
+      obeys([result], before, after) == (after.at(position) < before.at(than))
+    }
+  }
+
   Change { callee_argument: position, relation: :smaller, caller_argument: than }
 }
 
 // The callee's argument at `position` is no larger than the caller's at `than`.
 pub fn no_larger(position: Size, than: Size) -> Change {
+  claim result.callee_argument == position and result.caller_argument == than
+  claim every before: Sizes {
+    every after: Sizes {
+      obeys([result], before, after) == (after.at(position) <= before.at(than))
+    }
+  }
+
   Change { callee_argument: position, relation: :no_larger, caller_argument: than }
 }
 
@@ -65,6 +79,13 @@ pub fn check<Name: Key + Copy + Owned, Site: Copy + Owned>(
   // It gives a verdict exactly when every call fits.
   claim succeeds == every call in calls { fits(arities, call) }
 
+  // A refusal names the first call that doesn't fit, and something that's really wrong with it.
+  claim if fails InvalidCall { index, problem } {
+    index < calls.size
+      and has_problem(arities, calls[index], problem)
+      and every call in calls[..index] { fits(arities, call) }
+  }
+
   // Accepted calls never come back to a definition without shrinking one of its arguments.
   claim if succeeds and result is :terminates { always_shrinks(calls) }
 
@@ -92,6 +113,9 @@ fn edge_of<Name: Key, Site>(arities: Map<Name, Size>, call: Call<Name, Site>, in
     fails InvalidCall {
   claim succeeds == fits(arities, call)
   claim if succeeds { is_edge_of(arities, call, result) }
+  claim if fails InvalidCall { index: reported, problem } {
+    reported == index and has_problem(arities, call, problem)
+  }
 
   caller = arities.position(call.caller) else fail InvalidCall { index, problem: :unknown_caller }
   callee = arities.position(call.callee) else fail InvalidCall { index, problem: :unknown_callee }
