@@ -15,6 +15,12 @@ import ./size_graph { SizeGraph, can_repeat, entails, follows_from, loses_nothin
 // is one, followed by `last_edge`.
 type Chain { previous: Size?, last_edge: Size, end: Size, graph: SizeGraph }
 
+spec fn are_linked(chains: [Chain]) -> Bool {
+  every at, chain in chains {
+    if chain.previous is some(previous) { previous < at }
+  }
+}
+
 type Closure {
   chains: List<Chain> = [],
   // The chains that haven't been extended yet.

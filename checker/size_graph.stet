@@ -11,6 +11,12 @@ import ../sizechange { Change }
 pub type SizeGraph { pub readonly changes: List<Change> }
   claim is_by_caller(@changes)
 
+spec fn is_by_caller(changes: [Change]) -> Bool {
+  every j in 0..changes.size {
+    every i in 0..j { changes[i].caller_argument <= changes[j].caller_argument }
+  }
+}
+
 // Of two changes about the same pair of arguments, the strict one comes first.
 fn sort_key(change: Change) -> (Size, Size, Bool) {
   (change.caller_argument, change.callee_argument, change.relation is :no_larger)

@@ -3,12 +3,6 @@
 
 part of closure
 
-spec fn are_linked(chains: [Chain]) -> Bool {
-  every at, chain in chains {
-    if chain.previous is some(previous) { previous < at }
-  }
-}
-
 spec fn route(chains: [Chain], at: Int) -> [Size] {
   decreases max(at, 0)
 

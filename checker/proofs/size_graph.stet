@@ -57,12 +57,6 @@ spec fn says_all(changes: [Change], others: [Change]) -> Bool {
   }
 }
 
-spec fn is_by_caller(changes: [Change]) -> Bool {
-  every j in 0..changes.size {
-    every i in 0..j { changes[i].caller_argument <= changes[j].caller_argument }
-  }
-}
-
 spec fn is_joined(change: Change, first: [Change], second: [Change]) -> Bool {
   any a in first {
     any b in second {
