@@ -45,9 +45,9 @@ Most systems are far cheaper. A ring of 100,000 definitions takes 0.1 s, and so 
 ## What's proved
 The proofs are about real runs, in which each argument has a size that's a natural number, and each call obeys its stated changes (meaning.stet).
 
-- If calls are accepted, then whenever a run comes back to a definition, one of its arguments is smaller than it was. No infinite run can do that, by Dickson's lemma. That last step is standard mathematics, and isn't proved here.
+- If calls are accepted, no infinite chain of them exists. Whenever a run comes back to a definition, one of its arguments is smaller than it was.
 - Calls that always shrink something in that way are never rejected.
-- A returned cycle is made of your calls, and there are sizes that it leads back to unchanged, so it could repeat forever.
+- A returned cycle is made of your calls, and there are sizes that it leads back to unchanged, so repeating it makes an infinite chain.
 - Reordering calls doesn't change the verdict. Adding changes, or making them strict, never turns acceptance into rejection.
 - `check` fails exactly when a call names a definition or an argument that doesn't exist. It reports the first such call, and a problem that this call really has.
 - `smaller` and `no_larger` say of the sizes just what the table above does.

@@ -3,8 +3,40 @@
 
 pub module
 
-import ./meaning { Run, always_shrinks, is_run_of }
+part checker/proofs/dickson, checker/proofs/infinite_chains
+
+import ./meaning {
+  Link, Run, State, Unbounded, always_shrinks, call_allows, is_infinite_chain, is_run_of, leads_to,
+  makes,
+}
 import ./sizechange { Call, Change, check }
+
+// If calls are accepted, no infinite chain of them exists. `chain` may be any function at all.
+pub proof fn acceptance_rules_out_infinite_chains<Name: Key + Copy + Owned, Site: Copy + Owned>(
+  arities: Map<Name, Size>,
+  calls: [Call<Name, Site>],
+  chain: fn(Int) -> Link,
+) {
+  require fits_in_memory(calls)
+  claim if check(arities, calls) returns :terminates { not is_infinite_chain(calls, chain) }
+
+  if is_infinite_chain(calls, chain) { infinite_chain_stops_shrinking(calls, chain) }
+}
+
+// The run that `check` promises of a returned cycle can be repeated into an infinite chain.
+pub proof fn closed_run_is_infinite_chain<Name: Equal, Site>(
+  cycle: [Call<Name, Site>],
+  run: Run<Name>,
+) {
+  require run.is_closed(), makes(run, cycle)
+  claim is_infinite_chain(cycle, at => link_of_repeated(run, at))
+
+  prove every at: Unbounded {
+    leads_to(cycle, link_of_repeated(run, at.value), link_of_repeated(run, at.value + 1))
+  } by {
+    repetition_goes_on(cycle, run, at.value)
+  }
+}
 
 // Calls are accepted exactly when they always shrink something, so none are rejected needlessly.
 pub proof fn verdict_is_exact<Name: Key + Copy + Owned, Site: Copy + Owned>(
@@ -53,6 +85,13 @@ pub proof fn more_information_keeps_acceptance<Name: Key + Copy + Owned, Site: C
   }
 
   verdict_is_exact(arities, calls)
+}
+
+pub spec fn link_of_repeated<Name>(run: Run<Name>, at: Int) -> Link {
+  require run.states.size >= 2
+
+  call = at.floor_mod(run.states.size - 1)
+  Link { call, sizes: run.states[call].sizes }
 }
 
 // A proof's lists may be any length, but those that `check` takes are real ones, which all pass

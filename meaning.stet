@@ -65,8 +65,32 @@ pub spec fn is_run_of<Name: Equal, Site>(calls: [Call<Name, Site>], run: Run<Nam
   }
 }
 
+// A whole number with no limit. `every n: Int` would only cover 64 bits, and so only a finite
+// chain.
+pub spec data Unbounded { value: Int }
+
+// One link in a chain: the index of the call that's made, and the sizes that its caller has.
+pub spec data Link { call: Int, sizes: Sizes }
+
+pub spec fn leads_to<Name: Equal, Site>(calls: [Call<Name, Site>], link: Link, next: Link) -> Bool {
+  calls.get(link.call) is some(call)
+    and calls.get(next.call) is some(next_call)
+    and call.callee == next_call.caller
+    and obeys(call.changes, link.sizes, next.sizes)
+}
+
+// Whether `chain(0)` leads to `chain(1)`, that to `chain(2)`, and so on forever.
+pub spec fn is_infinite_chain<Name: Equal, Site>(
+  calls: [Call<Name, Site>],
+  chain: fn(Int) -> Link,
+) -> Bool {
+  every at: Unbounded {
+    if at.value >= 0 { leads_to(calls, chain(at.value), chain(at.value + 1)) }
+  }
+}
+
 // Whenever a run of these calls comes back to a definition, one of its arguments is smaller than it
-// was. No infinite run can manage that between every two of its visits, by Dickson's lemma.
+// was. No infinite chain can manage that between every two of its visits, as laws.stet proves.
 pub spec fn always_shrinks<Name: Equal, Site>(calls: [Call<Name, Site>]) -> Bool {
   every run: Run<Name> {
     if is_run_of(calls, run) and run.comes_back() { run.shrinks() }

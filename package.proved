@@ -1,5 +1,5 @@
 stet 20270105-b000e3838
-source sha384:4b8a111b1d91966e7a9c1d8636e9b597ff01a30dbbb9b8425c24c8ca0d6d940dcac5c569ca8d7dc2c806bc0c0661f1a5
+source sha384:4064b53742242ce23345cfdfee0591127364739c64cf451fb1034fd76890bc33ee16006c64e6d6d33f76010625c7e64e
 with graph
 
 version 5
@@ -102,11 +102,38 @@ version 5
   spread_fits
 ./laws
   (its check supposed facts of unnamed instances)
+  Limit.and_then
+  acceptance_rules_out_infinite_chains owes ./checker/size_graph.SizeGraph owes room for claim 2843083310069043588
   are_among
+  cell_of
+  closed_run_is_infinite_chain
+  column_count
+  comes_near
   fits_in_memory
+  has_limit
+  has_rise
+  infinite_chain_stops_shrinking
+  is_below
+  is_limit
+  is_natural
+  is_near
+  limit_exists
+  limit_extends
+  link_is_allowed
+  link_of_repeated
   more_information_keeps_acceptance owes ./checker/size_graph.SizeGraph owes room for claim 1697692310191573884
+  near_row_rises
   order_is_ignored owes ./checker/size_graph.SizeGraph owes room for claim 879973380367708629
+  passes
+  passes_any_floor
+  repeats_nothing
+  repetition_goes_on
+  rise_is_no_shrinking
+  rises
+  row_has_bound
   says_no_less
+  some_row_rises
+  state_of
   verdict_is_exact owes ./checker/size_graph.SizeGraph owes room for claim 607550955989464400
 ./meaning
   (its check supposed facts of unnamed instances)
@@ -119,13 +146,18 @@ version 5
   can_repeat_forever
   fits
   has_problem
+  is_infinite_chain
   is_run_of
+  leads_to
   makes
   obeys
 ./proved
   (its check supposed facts of unnamed instances)
   Item.name#cells
   Item.word_#cells
+  accepted_numbers_stop owes ./checker/size_graph.SizeGraph owes room for claim 2843083310069043588
+  accepted_records_stop owes ./checker/size_graph.SizeGraph owes room for claim 2843083310069043588
+  accepted_texts_stop owes ./checker/size_graph.SizeGraph owes room for claim 2843083310069043588
   check_numbers owes ./checker/closure.edges_of_last() owes ./checker/size_graph.SizeGraph owes graph/graph.Graph
   check_records owes ./checker/closure.edges_of_last() owes ./checker/size_graph.SizeGraph owes graph/graph.Graph
   check_texts owes ./checker/closure.edges_of_last() owes ./checker/size_graph.SizeGraph owes graph/graph.Graph

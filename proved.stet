@@ -2,6 +2,7 @@
 // kind of identifier that a user is likely to have.
 
 import ./laws
+import ./meaning { Link, is_infinite_chain }
 import ./sizechange { Call, Verdict, check }
 
 // A name with a record, a variant, a list and an optional in it.
@@ -35,4 +36,38 @@ fn check_with_laws<Name: Key + Copy + Owned, Site: Copy + Owned>(
   }
 
   check(arities, calls)
+}
+
+// Code can't be given a chain, so the law about those is cited by lemmas.
+pub proof fn accepted_texts_stop(
+  arities: Map<Text, Size>,
+  calls: [Call<Text, Text>],
+  chain: fn(Int) -> Link,
+) {
+  require laws.fits_in_memory(calls)
+  claim if check(arities, calls) returns :terminates { not is_infinite_chain(calls, chain) }
+
+  laws.acceptance_rules_out_infinite_chains(arities, calls, chain)
+}
+
+pub proof fn accepted_numbers_stop(
+  arities: Map<Int, Size>,
+  calls: [Call<Int, Int>],
+  chain: fn(Int) -> Link,
+) {
+  require laws.fits_in_memory(calls)
+  claim if check(arities, calls) returns :terminates { not is_infinite_chain(calls, chain) }
+
+  laws.acceptance_rules_out_infinite_chains(arities, calls, chain)
+}
+
+pub proof fn accepted_records_stop(
+  arities: Map<Path, Size>,
+  calls: [Call<Path, Place>],
+  chain: fn(Int) -> Link,
+) {
+  require laws.fits_in_memory(calls)
+  claim if check(arities, calls) returns :terminates { not is_infinite_chain(calls, chain) }
+
+  laws.acceptance_rules_out_infinite_chains(arities, calls, chain)
 }
