@@ -2,7 +2,6 @@
 
 part proofs/size_graph
 
-import graph
 import ../meaning { Sizes, obeys }
 import ../sizechange { Change }
 
@@ -121,6 +120,7 @@ pub fn SizeGraph.descends(self) -> Bool {
 
 // Returns this argument, and those that are no larger than it after some number of repetitions.
 fn SizeGraph.bounded_by(self, argument: Size) -> Set<Size> {
+  claim terminates
   claim result.has(argument)
   claim every change in @changes {
     if result.has(change.caller_argument) { result.has(change.callee_argument) }
@@ -128,5 +128,42 @@ fn SizeGraph.bounded_by(self, argument: Size) -> Set<Size> {
 
   claim every position in result { is_bounded(@changes, position, argument) }
 
-  graph.reachable([argument], from => @changes_from(from).map(change => change.callee_argument))
+  // `graph.reachable` does this too, but can't be proved to end.
+  var bounded = Set.of([argument]), unvisited: List<Size> = [argument]
+  while unvisited.pop() is some(from) {
+    invariant bounded.has(argument) and every position in unvisited { bounded.has(position) }
+    invariant every position in bounded { is_bounded(@changes, position, argument) }
+    invariant every change in @changes {
+      if bounded.has(change.caller_argument) {
+        unvisited.has(change.caller_argument) or bounded.has(change.callee_argument)
+      }
+    }
+
+    decreases unvisited.size + unreached(@changes, bounded)
+
+    spec work_left = unvisited.size + unreached(@changes, bounded)
+    nexts = @changes_from(from)
+    for done, next in nexts {
+      invariant bounded.has(argument)
+        and bounded.has(from)
+        and every position in unvisited { bounded.has(position) }
+      invariant every position in bounded { is_bounded(@changes, position, argument) }
+      invariant every change in nexts[..done] { bounded.has(change.callee_argument) }
+      invariant every change in @changes {
+        if bounded.has(change.caller_argument) and change.caller_argument != from {
+          unvisited.has(change.caller_argument) or bounded.has(change.callee_argument)
+        }
+      }
+
+      invariant unvisited.size + unreached(@changes, bounded) <= work_left
+
+      spec before = bounded
+      if bounded.add(next.callee_argument) {
+        proof fewer_are_unreached(@changes, before, bounded, next)
+        unvisited.push(next.callee_argument)
+      }
+    }
+  }
+
+  bounded
 }

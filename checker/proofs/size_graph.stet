@@ -72,6 +72,23 @@ spec fn is_bounded(changes: [Change], position: Int, bound: Int) -> Bool {
   }
 }
 
+spec fn unreached(changes: [Change], reached: Set<Size>) -> Int {
+  changes.count(change => not reached.has(change.callee_argument))
+}
+
+proof fn fewer_are_unreached(
+  changes: [Change],
+  before: Set<Size>,
+  after: Set<Size>,
+  followed: Change,
+) {
+  require every position in before { after.has(position) }
+  require changes.has(followed),
+    after.has(followed.callee_argument),
+    not before.has(followed.callee_argument)
+  claim unreached(changes, after) < unreached(changes, before)
+}
+
 // Sizes may be as long as a proof likes, so these list every position that a change could name.
 spec fn positions() -> [Int] { range_list(0, (1 << 56) + 1) }
 
