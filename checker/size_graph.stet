@@ -27,6 +27,12 @@ fn says_as_much(change: Change, other: Change) -> Bool {
     and (change.relation is :smaller or other.relation is :no_larger)
 }
 
+pub spec fn says_all(changes: [Change], others: [Change]) -> Bool {
+  every other in others {
+    any known in changes { says_as_much(known, other) }
+  }
+}
+
 pub fn SizeGraph.of(take changes: List<Change>) -> SizeGraph {
   claim every change in result.changes { (old changes).has(change) }
   claim says_all(result.changes, old changes)

@@ -51,12 +51,6 @@ pub spec fn obeys_by(changes: [Change], before: Sizes, after: Sizes, gap: Int) -
   }
 }
 
-spec fn says_all(changes: [Change], others: [Change]) -> Bool {
-  every other in others {
-    any known in changes { says_as_much(known, other) }
-  }
-}
-
 spec fn is_joined(change: Change, first: [Change], second: [Change]) -> Bool {
   any a in first {
     any b in second {
