@@ -4,12 +4,15 @@
 // the two go on, if the weaker one descends then so does the stronger. Extending the weakest first
 // therefore saves most of the work.
 
-part proofs/closure_finds, proofs/closure_cycles
+part proofs/closure_finds, proofs/closure_cycles, proofs/closure_ends
 
 import ../meaning { Run, Sizes, State, obeys }
+import ../sizechange { Change }
 import ./edge { Edge, allows, can_step, is_endless, is_loop, no_loop_visits, takes }
 import ./graph_index { GraphIndex }
-import ./size_graph { SizeGraph, can_repeat, entails, follows_from, loses_nothing, obeys_by }
+import ./size_graph {
+  SizeGraph, can_repeat, entails, follows_from, loses_nothing, obeys_by, says_all,
+}
 
 // A chain of calls from the start to the definition `end`. It's the chain at `previous`, if there
 // is one, followed by `last_edge`.
@@ -28,6 +31,36 @@ type Closure {
   // The graphs of the chains that end at each definition.
   indexes: Map<Size, GraphIndex> = Map(),
 }
+  claim every waiting in @waiting.items() { waiting.chain < @chains.size }
+  claim are_indexed(@chains, @indexes), are_all_new(@chains)
+
+// The indexes hold each chain's graph under its end, and nothing else.
+spec fn are_indexed(chains: [Chain], indexes: Map<Size, GraphIndex>) -> Bool {
+  opaque
+  (every chain in chains {
+    indexes.get(chain.end) is some(index)
+      and any entry in index.entries { entry.changes == chain.graph.changes }
+  })
+    and every end, index in indexes {
+      every entry in index.entries {
+        chains.get(entry.id) is some(chain)
+          and chain.end == end
+          and chain.graph.changes == entry.changes
+      }
+    }
+}
+
+// `chain` reaches the same definition as `other`, and says all that it does.
+spec fn repeats(chain: Chain, other: Chain) -> Bool {
+  chain.end == other.end and says_all(chain.graph.changes, other.graph.changes)
+}
+
+spec fn are_all_new(chains: [Chain]) -> Bool {
+  opaque
+  every later in 0..chains.size {
+    every earlier in 0..later { not repeats(chains[later], chains[earlier]) }
+  }
+}
 
 type Waiting { strength: Int, chain: Size }
 
@@ -37,6 +70,7 @@ fn goes_first(a: Waiting, b: Waiting) -> Bool { (a.strength, a.chain) < (b.stren
 // Returns the edges of a cycle from `start` back to it that has no descent, if there is one. It
 // only follows the edges in `group`.
 pub fn find_cycle_through(edges: [Edge], group: [Size], start: Size) -> List<Size>? {
+  claim terminates
   claim if result is none { no_loop_visits(edges, group, start) }
   claim if result is some(cycle) { is_endless(edges, cycle) }
 
@@ -48,7 +82,7 @@ pub fn find_cycle_through(edges: [Edge], group: [Size], start: Size) -> List<Siz
 
   firsts = edges_from(outgoing, start)
   for done, id in firsts {
-    invariant are_exact(edges, start, closure.chains)
+    invariant are_exact(edges, start, closure.chains), are_within(edges, closure.chains)
     invariant all_cycles_descend(closure.chains, start)
     invariant every at in 0..closure.chains.size { closure.is_waiting(at) }
     invariant every each in firsts[..done] { has_edge(closure.chains, edges[each]) }
@@ -61,22 +95,28 @@ pub fn find_cycle_through(edges: [Edge], group: [Size], start: Size) -> List<Siz
   }
 
   while closure.waiting.pop(goes_first) is some(next) {
-    invariant are_exact(edges, start, closure.chains)
+    invariant are_exact(edges, start, closure.chains), are_within(edges, closure.chains)
     invariant all_cycles_descend(closure.chains, start)
     invariant every each in firsts { has_edge(closure.chains, edges[each]) }
     invariant every each in 0..closure.chains.size {
       closure.is_waiting(each) or is_done(edges, group, closure.chains, each)
     }
 
+    decreases chain_limit(edges) - closure.extended_count()
+
+    // Each chain waits once, and there are only so many that are new.
+    prove closure.chains.size <= chain_limit(edges) by { chains_are_limited(edges, closure.chains) }
     at = next.chain
 
     // A weaker chain may have appeared while this one waited.
     if closure.has_weaker(closure.chains[at], min_id: at + 1) { continue }
     nexts = edges_from(outgoing, closure.chains[at].end)
     spec extended = closure.chains[at]
+    spec extended_count = closure.extended_count()
     for done, id in nexts {
       invariant at < closure.chains.size and identical(closure.chains[at], extended)
-      invariant are_exact(edges, start, closure.chains)
+      invariant closure.extended_count() == extended_count
+      invariant are_exact(edges, start, closure.chains), are_within(edges, closure.chains)
       invariant all_cycles_descend(closure.chains, start)
       invariant every each in firsts { has_edge(closure.chains, edges[each]) }
       invariant every each in 0..closure.chains.size {
@@ -110,6 +150,7 @@ fn edges_from(outgoing: Map<Size, List<Size>>, caller: Size) -> [Size] {
 fn Closure.add(edit self, take chain: Chain, start: Size) -> Bool {
   claim @chains == old @chains or @chains == old @chains + [old chain]
   claim any kept in @chains { stands_for(kept, old chain) }
+  claim @extended_count() == (old self).extended_count()
   claim every at in 0..@chains.size {
     if at >= old @chains.size or (old self).is_waiting(at) { @is_waiting(at) }
   }
@@ -137,11 +178,12 @@ fn Closure.has_weaker(self, chain: Chain, min_id: Size) -> Bool {
     any at in min_id..@chains.size { stands_for(@chains[at], chain) }
   }
 
-  index = @indexes.get(chain.end) else return false
-  at = index.find_weaker(chain.graph, min_id) else return false
+  claim if not result and min_id == 0 {
+    every kept in @chains { not repeats(chain, kept) }
+  }
 
-  // The index's answer is confirmed, so that a fault in it couldn't change a verdict.
-  at >= min_id and @chains[at].end == chain.end and chain.graph.implies(@chains[at].graph)
+  index = @indexes.get(chain.end) else return false
+  index.find_weaker(chain.graph, min_id) is not none
 }
 
 fn edges_of_last(chains: [Chain]) -> List<Size> {
@@ -152,6 +194,8 @@ fn edges_of_last(chains: [Chain]) -> List<Size> {
   while next is some(at) {
     invariant route(chains, chains.size - 1)
       == (if next is some(rest) { route(chains, rest) } else { [] }) + ids.reversed()
+
+    decreases if next is some(rest) { rest + 1 } else { 0 }
 
     ids.push(chains[at].last_edge)
     next = chains[at].previous

@@ -68,12 +68,6 @@ pub fn SizeGraph.implies_change(self, change: Change) -> Bool {
   @changes_from(change.caller_argument).any(known => says_as_much(known, change))
 }
 
-pub fn SizeGraph.implies(self, other: SizeGraph) -> Bool {
-  claim if result { entails(@changes, other.changes) }
-
-  other.changes.all(change => @implies_change(change))
-}
-
 // Measures how much the graph says. One that implies another has at least its strength.
 pub fn SizeGraph.strength(self) -> Int {
   @changes.size + @changes.count(change => change.relation is :smaller)
@@ -83,6 +77,10 @@ pub fn SizeGraph.strength(self) -> Int {
 pub fn SizeGraph.then(self, next: SizeGraph) -> SizeGraph {
   claim follows_from(result.changes, @changes, next.changes)
   claim loses_nothing(result.changes, @changes, next.changes)
+  claim every change in result.changes {
+    (any first in @changes { first.caller_argument == change.caller_argument })
+      and any second in next.changes { second.callee_argument == change.callee_argument }
+  }
 
   var changes = List<Change>()
   changes.reserve(@changes.size)
