@@ -52,7 +52,7 @@ The proofs are about real runs, in which each argument has a size that's a natur
 - `check` fails exactly when a call names a definition or an argument that doesn't exist. It reports the first such call, and a problem that this call really has.
 - `smaller` and `no_larger` say of the sizes just what the table above does.
 
-These hold whenever `check` returns. `stet prove` proves them for names and sites that are texts, numbers and records (proved.stet), and slow/any_identifiers.sh proves them for every type. To use one in a proof of your own, see laws.stet. They rely on one thing that's checked on every call, with a panic if it's wrong: that the graph library puts groups of definitions in the right order.
+These hold whenever `check` returns. `stet prove` proves them for names and sites that are texts, numbers and records (proved.stet), and slow/any_identifiers.sh proves them for every type. To use one in a proof of your own, see laws.stet.
 
 ## What's only tested
 - That `check` finishes, and doesn't panic. Its verdicts and cycles are compared with the textbook algorithm's on about 10,000 small systems, and test/large.stet runs large ones.

@@ -37,7 +37,7 @@ fn recursive_groups(edges: [Edge], ids: [Size]) -> List<List<Size>> {
     any group in result { has_loop(edges, group) }
   }
 
-  ranks = component_ranks(edges, ids)
+  ranks = confirmed_ranks(edges, ids, component_ranks(edges, ids))
   by_rank = ids
     .filter(id => ranks[edges[id].caller] == ranks[edges[id].callee])
     .group_by(id => ranks[edges[id].caller])
@@ -45,23 +45,42 @@ fn recursive_groups(edges: [Edge], ids: [Size]) -> List<List<Size>> {
   by_rank.values()
 }
 
-// Numbers each definition's component, so that no call leads to a higher number.
-fn component_ranks(edges: [Edge], ids: [Size]) -> Map<Size, Size> {
+// Numbers each definition's component, so that no call should lead to a higher number. Returns none
+// if there are too many calls for the library.
+fn component_ranks(edges: [Edge], ids: [Size]) -> Map<Size, Size>? {
+  var nodes = Map<Size, Int>()
+  pairs =
+    ids.map(id => (node_of(edit nodes, edges[id].caller), node_of(edit nodes, edges[id].callee)))
+  components = (try graph.Graph.from_edges(nodes.size, pairs)).strongly_connected_components()
+  var ranks = Map<Size, Size>()
+  for node, label in components.labels { ranks[nodes.key_at(node)] = label }
+  ranks
+}
+
+fn node_of(edit nodes: Map<Size, Int>, definition: Size) -> Int {
+  nodes.get_or_insert(definition, nodes.size)
+}
+
+// The library doesn't prove that its ranks are in order, and a verdict depends on it. If they
+// aren't, all definitions get the same rank. That's only slower, since they're searched together.
+fn confirmed_ranks(edges: [Edge], ids: [Size], take proposed: Map<Size, Size>?) -> Map<Size, Size> {
   claim never_rises(edges, ids, result)
 
-  callers = ids.map(id => edges[id].caller)
-  pairs = ids.map(id => (edges[id].caller, edges[id].callee))
-  var ranks = Map<Size, Size>()
-  for rank, members in graph.strongly_connected_components(callers, pairs) {
-    for definition in members { ranks[definition] = rank }
+  if take proposed is some(ranks) and ids.all(id => is_downward(edges[id], ranks)) { return ranks }
+
+  var same = Map<Size, Size>()
+  for done, id in ids {
+    invariant never_rises(edges, ids[..done], same) and every _, rank in same { rank == 0 }
+
+    same[edges[id].caller] = 0
+    same[edges[id].callee] = 0
   }
 
-  // The library doesn't prove this, and a verdict depends on it.
-  if ids.any(id => ranks[edges[id].caller] < ranks[edges[id].callee]) {
-    panic("a component comes after those that it calls")
-  }
+  same
+}
 
-  ranks
+fn is_downward(edge: Edge, ranks: Map<Size, Size>) -> Bool {
+  ranks.get(edge.caller) is some(from) and ranks.get(edge.callee) is some(to) and to <= from
 }
 
 // Any definition would give the same verdict, but leaving out a busy one breaks the most cycles.

@@ -19,3 +19,36 @@ test "the search starts from the definition that the others go through" {
   edges = edges_between([(0, 2), (2, 0), (1, 2), (2, 1), (3, 2), (2, 3)])
   expect busiest_definition(edges, [0, 1, 2, 3, 4, 5]) == 2
 }
+
+test "ranks that are out of order, incomplete or missing are replaced by a single one" {
+  edges = edges_between([(0, 1), (1, 2)])
+  single: Map<Size, Size> = Map.of_pairs([(0, 0), (1, 0), (2, 0)])
+  expect confirmed_ranks(edges, [0, 1], Map.of_pairs([(0, 2), (1, 0), (2, 1)])) == single
+  expect confirmed_ranks(edges, [0, 1], Map.of_pairs([(0, 2), (1, 1)])) == single
+  expect confirmed_ranks(edges, [0, 1], none) == single
+}
+
+type Few = Size where it < 5
+
+fn reaches(pairs: [(Size, Size)], from: Size, to: Size) -> Bool {
+  var reached = Set.of([from])
+  for _ in pairs {
+    for (caller, callee) in pairs {
+      if reached.has(caller) { reached.add(callee) }
+    }
+  }
+
+  reached.has(to)
+}
+
+// No verdict would show it if the groups were too large, but a large system would take far longer.
+test "calls share a group exactly when each leads to the other" (drawn: List<(Few, Few)>) {
+  pairs = drawn.first_items(10).map(((caller, callee)) => (Size(caller), Size(callee)))
+  groups = recursive_groups(edges_between(pairs), List.filled_by(pairs.size, id => Size(id)))
+  for first, (a, b) in pairs {
+    for second, (c, d) in pairs {
+      is_shared = groups.any(group => group.has(first) and group.has(second))
+      expect is_shared == (reaches(pairs, b, c) and reaches(pairs, d, a))
+    }
+  }
+}
