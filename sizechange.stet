@@ -3,6 +3,8 @@
 
 pub module
 
+must terminate
+
 part checker/proofs/naming
 
 import ./checker/edge { Edge }
@@ -76,6 +78,8 @@ pub fn check<Name: Key + Copy + Owned, Site: Copy + Owned>(
   arities: Map<Name, Size>,
   calls: [Call<Name, Site>],
 ) -> Verdict<Name, Site> fails InvalidCall {
+  claim terminates
+
   // It gives a verdict exactly when every call fits.
   claim succeeds == every call in calls { fits(arities, call) }
 

@@ -12,6 +12,7 @@ import ./edge { Edge, can_step, has_loop, is_endless, is_loop, no_loop_visits }
 
 // Returns the edges of a cycle that has no descent, if there is one among `ids`.
 pub fn find_cycle(edges: [Edge], ids: [Size]) -> List<Size>? {
+  claim terminates
   claim if result is none { not has_loop(edges, ids) }
   claim if result is some(cycle) { is_endless(edges, cycle) }
 
@@ -20,6 +21,8 @@ pub fn find_cycle(edges: [Edge], ids: [Size]) -> List<Size>? {
     invariant if has_loop(edges, ids) {
       any each in groups { has_loop(edges, each) }
     }
+
+    decreases edge_count(groups)
 
     start = busiest_definition(edges, group)
     if closure.find_cycle_through(edges, group, start) is some(cycle) { return cycle }
@@ -37,10 +40,18 @@ fn recursive_groups(edges: [Edge], ids: [Size]) -> List<List<Size>> {
     any group in result { has_loop(edges, group) }
   }
 
+  claim edge_count(result) <= ids.size
+
   ranks = confirmed_ranks(edges, ids, component_ranks(edges, ids))
-  by_rank = ids
-    .filter(id => ranks[edges[id].caller] == ranks[edges[id].callee])
-    .group_by(id => ranks[edges[id].caller])
+  inner = ids.filter(id => ranks[edges[id].caller] == ranks[edges[id].callee])
+  by_rank = inner.group_by(id => ranks[edges[id].caller])
+  prove every rank, group in by_rank {
+    group.size == inner.count(id => caller_rank(edges, ranks, id) == rank)
+  } by {
+    prove group.size == inner.count(id => ranks[edges[id].caller] == rank)
+  }
+
+  proof groups_share_out(edges, inner, ranks, by_rank.entry_list())
   proof loops_are_grouped(edges, ids, ranks, by_rank)
   by_rank.values()
 }
@@ -87,6 +98,8 @@ fn is_downward(edge: Edge, ranks: Map<Size, Size>) -> Bool {
 // Ties go by a hash, so that a long row of alike definitions is split somewhere in the middle and
 // not worn down from one end.
 fn busiest_definition(edges: [Edge], group: [Size]) -> Size {
+  claim any id in group { edges.get(id) is some(edge) and edge.caller == result }
+
   var call_counts = Map<Size, Int>()
   for id in group {
     call_counts.increment(edges[id].caller)

@@ -1,4 +1,4 @@
-// Why splitting the edges into groups loses no loop.
+// Why splitting the edges into groups loses no loop, and comes to an end.
 
 part of groups
 
@@ -97,4 +97,31 @@ proof fn loops_remain(edges: [Edge], group: [Size], start: Size, rest: [Size]) {
   }
 
   claim if has_loop(edges, group) { has_loop(edges, rest) }
+}
+
+spec fn edge_count(groups: [List<Size>]) -> Int { groups.sum(group => Int(group.size)) }
+
+spec fn caller_rank(edges: [Edge], ranks: Map<Size, Size>, id: Size) -> Size? {
+  ranks.get((try edges.get(id)).caller)
+}
+
+// No edge is in two groups, so together they hold no more than they were given.
+proof fn groups_share_out(
+  edges: [Edge],
+  ids: [Size],
+  ranks: Map<Size, Size>,
+  groups: [MapEntry<Size, List<Size>>],
+) {
+  require groups.all_distinct(group => group.key)
+  require every group in groups {
+    group.value.size == ids.count(id => caller_rank(edges, ranks, id) == group.key)
+  }
+
+  decreases groups.size
+  claim edge_count(groups.map(group => group.value)) <= ids.size
+
+  if groups.last() is some(last) {
+    others = ids.filter(id => caller_rank(edges, ranks, id) != last.key)
+    groups_share_out(edges, others, ranks, groups[..groups.size - 1])
+  }
 }
