@@ -4,10 +4,10 @@
 
 part proofs/groups
 
-import graph
 import splitmix
 import ../meaning { Run }
 import ./closure
+import ./components
 import ./edge { Edge, can_step, has_loop, is_endless, is_loop, no_loop_visits }
 
 // Returns the edges of a cycle that has no descent, if there is one among `ids`.
@@ -42,7 +42,7 @@ fn recursive_groups(edges: [Edge], ids: [Size]) -> List<List<Size>> {
 
   claim edge_count(result) <= ids.size
 
-  ranks = confirmed_ranks(edges, ids, component_ranks(edges, ids))
+  ranks = component_ranks(edges, ids)
   inner = ids.filter(id => ranks[edges[id].caller] == ranks[edges[id].callee])
   by_rank = inner.group_by(id => ranks[edges[id].caller])
   prove every rank, group in by_rank {
@@ -56,42 +56,31 @@ fn recursive_groups(edges: [Edge], ids: [Size]) -> List<List<Size>> {
   by_rank.values()
 }
 
-// Numbers each definition's component, so that no call should lead to a higher number. Returns none
-// if there are too many calls for the library.
-fn component_ranks(edges: [Edge], ids: [Size]) -> Map<Size, Size>? {
-  var nodes = Map<Size, Int>()
-  pairs =
-    ids.map(id => (node_of(edit nodes, edges[id].caller), node_of(edit nodes, edges[id].callee)))
-  components = (try graph.Graph.from_edges(nodes.size, pairs)).strongly_connected_components()
-  var ranks = Map<Size, Size>()
-  for node, label in components.labels { ranks[nodes.key_at(node)] = label }
-  ranks
-}
-
-fn node_of(edit nodes: Map<Size, Int>, definition: Size) -> Int {
-  nodes.get_or_insert(definition, nodes.size)
-}
-
-// The library doesn't prove that its ranks are in order, and a verdict depends on it. If they
-// aren't, all definitions get the same rank. That's only slower, since they're searched together.
-fn confirmed_ranks(edges: [Edge], ids: [Size], take proposed: Map<Size, Size>?) -> Map<Size, Size> {
+// Numbers each definition's component, so that no call leads to a higher number.
+fn component_ranks(edges: [Edge], ids: [Size]) -> Map<Size, Size> {
   claim never_rises(edges, ids, result)
 
-  if take proposed is some(ranks) and ids.all(id => is_downward(edges[id], ranks)) { return ranks }
-
-  var same = Map<Size, Size>()
+  // Each definition's node is its position here.
+  var ranks = Map<Size, Size>(), arrows = List<(Size, Size)>()
   for done, id in ids {
-    invariant never_rises(edges, ids[..done], same) and every _, rank in same { rank == 0 }
+    invariant arrows.size == done and components.are_between(arrows, ranks.size)
+    invariant are_arrows_of(edges, ids[..done], ranks, arrows)
 
-    same[edges[id].caller] = 0
-    same[edges[id].callee] = 0
+    from = ranks.position_or_insert(edges[id].caller, 0)
+    to = ranks.position_or_insert(edges[id].callee, 0)
+    arrows.push((from, to))
   }
 
-  same
-}
+  spec nodes = ranks
+  found = components.ranks(ranks.size, arrows)
+  for node, rank in found {
+    invariant ranks.keys() == nodes.keys()
+    invariant every each in 0..node { ranks.value_at(each) == found[each] }
 
-fn is_downward(edge: Edge, ranks: Map<Size, Size>) -> Bool {
-  ranks.get(edge.caller) is some(from) and ranks.get(edge.callee) is some(to) and to <= from
+    ranks.value_at(node) = rank
+  }
+
+  ranks
 }
 
 // Any definition would give the same verdict, but leaving out a busy one breaks the most cycles.

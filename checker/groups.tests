@@ -20,14 +20,6 @@ test "the search starts from the definition that the others go through" {
   expect busiest_definition(edges, [0, 1, 2, 3, 4, 5]) == 2
 }
 
-test "ranks that are out of order, incomplete or missing are replaced by a single one" {
-  edges = edges_between([(0, 1), (1, 2)])
-  single: Map<Size, Size> = Map.of_pairs([(0, 0), (1, 0), (2, 0)])
-  expect confirmed_ranks(edges, [0, 1], Map.of_pairs([(0, 2), (1, 0), (2, 1)])) == single
-  expect confirmed_ranks(edges, [0, 1], Map.of_pairs([(0, 2), (1, 1)])) == single
-  expect confirmed_ranks(edges, [0, 1], none) == single
-}
-
 type Few = Size where it < 5
 
 fn reaches(pairs: [(Size, Size)], from: Size, to: Size) -> Bool {

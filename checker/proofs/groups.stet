@@ -11,6 +11,19 @@ spec fn never_rises(edges: [Edge], ids: [Size], ranks: Map<Size, Size>) -> Bool 
   }
 }
 
+spec fn are_arrows_of(
+  edges: [Edge],
+  ids: [Size],
+  nodes: Map<Size, Size>,
+  arrows: [(Size, Size)],
+) -> Bool {
+  arrows.size == ids.size and every at, id in ids {
+    edges.get(id) is some(edge)
+      and nodes.position(edge.caller) == arrows[at].0
+      and nodes.position(edge.callee) == arrows[at].1
+  }
+}
+
 // An edge within a component is in that component's group.
 spec fn are_grouped(
   edges: [Edge],
