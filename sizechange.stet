@@ -3,6 +3,7 @@
 
 pub module
 
+must not panic
 must terminate
 
 part checker/proofs/naming
@@ -79,6 +80,7 @@ pub fn check<Name: Key + Copy + Owned, Site: Copy + Owned>(
   calls: [Call<Name, Site>],
 ) -> Verdict<Name, Site> fails InvalidCall {
   claim terminates
+  claim never panics
 
   // It gives a verdict exactly when every call fits.
   claim succeeds == every call in calls { fits(arities, call) }

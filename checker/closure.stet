@@ -8,7 +8,7 @@ part proofs/closure_finds, proofs/closure_cycles, proofs/closure_ends
 
 import ../meaning { Run, Sizes, State, obeys }
 import ../sizechange { Change }
-import ./edge { Edge, allows, can_step, is_endless, is_loop, no_loop_visits, takes }
+import ./edge { Edge, allows, are_ids, can_step, is_endless, is_loop, no_loop_visits, takes }
 import ./graph_index { GraphIndex }
 import ./size_graph {
   SizeGraph, can_repeat, entails, follows_from, loses_nothing, obeys_by, says_all,
@@ -70,16 +70,13 @@ fn goes_first(a: Waiting, b: Waiting) -> Bool { (a.strength, a.chain) < (b.stren
 // Returns the edges of a cycle from `start` back to it that has no descent, if there is one. It
 // only follows the edges in `group`.
 pub fn find_cycle_through(edges: [Edge], group: [Size], start: Size) -> List<Size>? {
+  proved require are_ids(edges, group)
   claim terminates
   claim if result is none { no_loop_visits(edges, group, start) }
   claim if result is some(cycle) { is_endless(edges, cycle) }
 
-  outgoing = group.group_by(id => edges[id].caller)
+  outgoing = by_caller(edges, group)
   var closure = Closure {}
-  prove every id in group {
-    edges.get(id) is some(edge) and outgoing.get(edge.caller) is some(ids) and ids.has(id)
-  }
-
   firsts = edges_from(outgoing, start)
   for done, id in firsts {
     invariant are_exact(edges, start, closure.chains), are_within(edges, closure.chains)
@@ -142,6 +139,16 @@ pub fn find_cycle_through(edges: [Edge], group: [Size], start: Size) -> List<Siz
   none
 }
 
+fn by_caller(edges: [Edge], group: [Size]) -> Map<Size, List<Size>> {
+  proved require are_ids(edges, group)
+  claim every id in group { result.get(edges[id].caller) is some(ids) and ids.has(id) }
+  claim every caller, ids in result {
+    every id in ids { id < edges.size and edges[id].caller == caller }
+  }
+
+  group.group_by(id => edges[id].caller)
+}
+
 fn edges_from(outgoing: Map<Size, List<Size>>, caller: Size) -> [Size] {
   outgoing.get(caller) else return []
 }
@@ -187,7 +194,7 @@ fn Closure.has_weaker(self, chain: Chain, min_id: Size) -> Bool {
 }
 
 fn edges_of_last(chains: [Chain]) -> List<Size> {
-  proved require are_linked(chains)
+  proved require chains.size > 0 and are_linked(chains)
   claim result == route(chains, chains.size - 1)
 
   var ids = List<Size>(), next: Size? = chains.size - 1

@@ -5,6 +5,10 @@ import ./size_graph { SizeGraph }
 // in the list of all of them, which is also the position of the call that it came from.
 pub data Edge { caller: Size, callee: Size, graph: SizeGraph }
 
+pub spec fn are_ids(edges: [Edge], ids: [Size]) -> Bool {
+  every id in ids { id < edges.size }
+}
+
 pub spec fn allows(edges: [Edge], id: Int, from: State<Size>, to: State<Size>) -> Bool {
   edges.get(id) is some(edge)
     and edge.caller == from.definition

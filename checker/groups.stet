@@ -8,16 +8,18 @@ import splitmix
 import ../meaning { Run }
 import ./closure
 import ./components
-import ./edge { Edge, can_step, has_loop, is_endless, is_loop, no_loop_visits }
+import ./edge { Edge, are_ids, can_step, has_loop, is_endless, is_loop, no_loop_visits }
 
 // Returns the edges of a cycle that has no descent, if there is one among `ids`.
 pub fn find_cycle(edges: [Edge], ids: [Size]) -> List<Size>? {
+  proved require are_ids(edges, ids)
   claim terminates
   claim if result is none { not has_loop(edges, ids) }
   claim if result is some(cycle) { is_endless(edges, cycle) }
 
   var groups = recursive_groups(edges, ids)
   while groups.pop() is some(group) {
+    invariant every each in groups { each.size > 0 and are_ids(edges, each) }
     invariant if has_loop(edges, ids) {
       any each in groups { has_loop(edges, each) }
     }
@@ -36,10 +38,12 @@ pub fn find_cycle(edges: [Edge], ids: [Size]) -> List<Size>? {
 
 // Returns the edges within each strongly connected component, and drops those between two.
 fn recursive_groups(edges: [Edge], ids: [Size]) -> List<List<Size>> {
+  proved require are_ids(edges, ids)
   claim if has_loop(edges, ids) {
     any group in result { has_loop(edges, group) }
   }
 
+  claim every group in result { group.size > 0 and are_ids(edges, group) }
   claim edge_count(result) <= ids.size
 
   ranks = component_ranks(edges, ids)
@@ -58,6 +62,7 @@ fn recursive_groups(edges: [Edge], ids: [Size]) -> List<List<Size>> {
 
 // Numbers each definition's component, so that no call leads to a higher number.
 fn component_ranks(edges: [Edge], ids: [Size]) -> Map<Size, Size> {
+  proved require are_ids(edges, ids)
   claim never_rises(edges, ids, result)
 
   // Each definition's node is its position here.
@@ -87,15 +92,17 @@ fn component_ranks(edges: [Edge], ids: [Size]) -> Map<Size, Size> {
 // Ties go by a hash, so that a long row of alike definitions is split somewhere in the middle and
 // not worn down from one end.
 fn busiest_definition(edges: [Edge], group: [Size]) -> Size {
+  proved require group.size > 0 and are_ids(edges, group)
   claim any id in group { edges.get(id) is some(edge) and edge.caller == result }
 
   var call_counts = Map<Size, Int>()
-  for id in group {
+  for done, id in group {
+    invariant every each in group[..done] { call_counts.has(edges[each].caller) }
+
     call_counts.increment(edges[id].caller)
     call_counts.increment(edges[id].callee)
   }
 
   callers = group.map(id => edges[id].caller)
-  callers.max_by(caller => (call_counts[caller], splitmix.mix(u64(caller))))
-    else panic("a group has at least one edge")
+  callers.max_by(caller => (call_counts[caller], splitmix.mix(u64(caller)))) else never
 }
