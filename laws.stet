@@ -57,6 +57,7 @@ pub proof fn order_is_ignored<Name: Key + Copy + Owned, Site: Copy + Owned>(
 ) {
   require fits_in_memory(calls), fits_in_memory(reordered)
   require are_among(calls, reordered), are_among(reordered, calls)
+  claim (check(arities, calls) succeeds) == (check(arities, reordered) succeeds)
   claim if check(arities, calls) returns first and check(arities, reordered) returns second {
     (first is :terminates) == (second is :terminates)
   }
