@@ -30,12 +30,6 @@ pub proof fn closed_run_is_infinite_chain<Name: Equal, Site>(
 ) {
   require run.is_closed(), makes(run, cycle)
   claim is_infinite_chain(cycle, at => link_of_repeated(run, at))
-
-  prove every at: Unbounded {
-    leads_to(cycle, link_of_repeated(run, at.value), link_of_repeated(run, at.value + 1))
-  } by {
-    repetition_goes_on(cycle, run, at.value)
-  }
 }
 
 // Calls are accepted exactly when they always shrink something, so none are rejected needlessly.

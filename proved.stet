@@ -24,11 +24,11 @@ pub fn check_records(arities: Map<Path, Size>, calls: [Call<Path, Place>]) -> Ve
   check_with_laws(arities, calls)
 }
 
-// Citing a law here has it proved for each of those types.
 fn check_with_laws<Name: Key + Copy + Owned, Site: Copy + Owned>(
   arities: Map<Name, Size>,
   calls: [Call<Name, Site>],
 ) -> Verdict<Name, Site> {
+  // Citing a law here has it proved for each of those types.
   proof {
     laws.verdict_is_exact(arities, calls)
     laws.order_is_ignored(arities, calls, calls)

@@ -81,7 +81,6 @@ pub fn find_cycle_through(edges: [Edge], group: [Size], start: Size) -> List<Siz
   for done, id in firsts {
     invariant are_exact(edges, start, closure.chains), are_within(edges, closure.chains)
     invariant all_cycles_descend(closure.chains, start)
-    invariant every at in 0..closure.chains.size { closure.is_waiting(at) }
     invariant every each in firsts[..done] { has_edge(closure.chains, edges[each]) }
 
     chain = Chain { previous: none, last_edge: id, end: edges[id].callee, graph: edges[id].graph }
@@ -92,9 +91,12 @@ pub fn find_cycle_through(edges: [Edge], group: [Size], start: Size) -> List<Siz
   }
 
   while closure.waiting.pop(goes_first) is some(next) {
+    // Each chain is a real one, made of these edges.
     invariant are_exact(edges, start, closure.chains), are_within(edges, closure.chains)
+
+    // Every cycle so far descends, and each of the start's own calls is accounted for.
     invariant all_cycles_descend(closure.chains, start)
-    invariant every each in firsts { has_edge(closure.chains, edges[each]) }
+      and every each in firsts { has_edge(closure.chains, edges[each]) }
     invariant every each in 0..closure.chains.size {
       closure.is_waiting(each) or is_done(edges, group, closure.chains, each)
     }
@@ -114,8 +116,6 @@ pub fn find_cycle_through(edges: [Edge], group: [Size], start: Size) -> List<Siz
       invariant at < closure.chains.size and identical(closure.chains[at], extended)
       invariant closure.extended_count() == extended_count
       invariant are_exact(edges, start, closure.chains), are_within(edges, closure.chains)
-      invariant all_cycles_descend(closure.chains, start)
-      invariant every each in firsts { has_edge(closure.chains, edges[each]) }
       invariant every each in 0..closure.chains.size {
         each == at or closure.is_waiting(each) or is_done(edges, group, closure.chains, each)
       }

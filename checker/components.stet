@@ -20,8 +20,6 @@ pub fn ranks(node_count: Size, arrows: [(Size, Size)]) -> List<Size> {
 
   var forward = List.filled(node_count, List<Size>()), backward = copy forward
   for done, (from, to) in arrows {
-    invariant forward.size == node_count and is_graph(forward)
-    invariant backward.size == node_count and is_graph(backward)
     invariant every (source, target) in arrows[..done] { forward[source].has(target) }
 
     forward[from].push(to)
@@ -41,9 +39,7 @@ fn postorder(targets: [List<Size>]) -> List<Size> {
 
   var order = List<Size>(), is_seen = List.filled(targets.size, false)
   var visits = List.filled_by(targets.size, node => Visit.enter(node))
-  prove every node in 0..targets.size { visits[node] == :enter(node) }
   while visits.pop() is some(visit) {
-    invariant is_seen.size == targets.size and every node in order { node < targets.size }
     invariant every each in visits {
       match each {
         :enter(node) | :leave(node) => node < targets.size
@@ -86,18 +82,14 @@ fn rank_by_reach(targets: [List<Size>], roots: [Size]) -> List<Size> {
   unranked: Size = roots.size
   var found = List.filled(targets.size, unranked), reached = List<Size>()
   for rank, root in roots {
-    invariant found.size == targets.size and reached.size == 0
-    invariant every each in found { each < rank or each == unranked }
-    invariant every each in roots[..rank] { found[each] != unranked }
+    // Being unranked counts as the highest rank, so what a ranked node leads to is ranked too.
     invariant every node, each in targets {
       every target in each { found[target] <= found[node] }
     }
 
     reached.push(root)
     while reached.pop() is some(node) {
-      invariant found.size == targets.size and every each in reached { each < targets.size }
       invariant every each in found { each <= rank or each == unranked }
-      invariant every each in roots[..rank] { found[each] != unranked }
       invariant found[root] != unranked or reached.has(root)
       invariant every source, each in targets {
         every target in each {

@@ -103,13 +103,6 @@ proof fn same_code_repeats(chain: Chain, other: Chain, width: Int) {
   code_keeps_bits(chain, other, width, change_count(width))
   prove every change in other.graph.changes { chain.graph.changes.has(change) } by {
     numbers_differ(change, change, width)
-    prove has_numbered(other, width, number_of(change, width))
-    prove has_numbered(chain, width, number_of(change, width))
-    prove every known in chain.graph.changes {
-      if number_of(known, width) == number_of(change, width) { known == change }
-    } by {
-      numbers_differ(known, change, width)
-    }
   }
 }
 

@@ -54,11 +54,8 @@ proof fn passes_any_floor(cell: fn(Int, Int) -> Int, limit: Limit, far: Int, flo
   decreases max(floor, 0)
   claim passes(cell, limit, far, floor)
 
-  if floor <= 0 {
-    prove comes_near(cell, limit, Unbounded { value: far }.value)
-  } else {
+  if floor > 0 {
     below = limit.and_then(Unbounded { value: floor - 1 }.value)
-    prove not is_limit(cell, below)
     prove every beyond: Unbounded {
       if not comes_near(cell, below, beyond.value) { passes(cell, limit, far, floor) }
     } by {
@@ -75,8 +72,6 @@ proof fn limit_extends(cell: fn(Int, Int) -> Int, limit: Limit) {
     prove every far: Unbounded { comes_near(cell, limit.and_then(none), far.value) } by {
       passes_any_floor(cell, limit, far.value, far.value)
     }
-
-    prove is_limit(cell, limit.and_then(none))
   }
 }
 
@@ -85,10 +80,7 @@ proof fn limit_exists(cell: fn(Int, Int) -> Int, width: Int) {
   decreases width
   claim has_limit(cell, width)
 
-  if width == 0 {
-    prove every far: Unbounded { is_near(cell, Limit { columns: [] }, far.value, far.value) }
-    prove is_limit(cell, Limit { columns: [] })
-  } else {
+  if width > 0 {
     limit_exists(cell, width - 1)
     prove every limit: Limit {
       if limit.columns.size == width - 1 and is_limit(cell, limit) { has_limit(cell, width) }
@@ -139,14 +131,6 @@ proof fn near_row_rises(cell: fn(Int, Int) -> Int, limit: Limit, first: Unbounde
   claim has_rise(cell, limit.columns.size)
 
   row_has_bound(cell, first.value, limit.columns.size)
-  prove every far: Unbounded {
-    every second: Unbounded {
-      if is_below(cell, first.value, limit.columns.size, far.value)
-          and is_near(cell, limit, far.value, second.value) {
-        rises(cell, limit.columns.size, first.value, second.value)
-      }
-    }
-  }
 }
 
 proof fn some_row_rises(cell: fn(Int, Int) -> Int, width: Int) {
@@ -157,7 +141,6 @@ proof fn some_row_rises(cell: fn(Int, Int) -> Int, width: Int) {
   prove every limit: Limit {
     if limit.columns.size == width and is_limit(cell, limit) { has_rise(cell, width) }
   } by {
-    prove comes_near(cell, limit, Unbounded { value: 0 }.value)
     prove every first: Unbounded {
       if is_near(cell, limit, 0, first.value) { has_rise(cell, width) }
     } by {
