@@ -6,7 +6,7 @@ pub module
 part checker/proofs/dickson, checker/proofs/infinite_chains
 
 import ./meaning {
-  Link, Run, State, Unbounded, always_shrinks, call_allows, is_infinite_chain, is_run_of, leads_to,
+  Link, Run, State, Unbounded, always_shrinks, call_allows, fits, is_infinite_chain, is_run_of,
   makes,
 }
 import ./sizechange { Call, Change, check }
@@ -51,13 +51,25 @@ pub proof fn order_is_ignored<Name: Key + Copy + Owned, Site: Copy + Owned>(
 ) {
   require fits_in_memory(calls), fits_in_memory(reordered)
   require are_among(calls, reordered), are_among(reordered, calls)
-  claim (check(arities, calls) succeeds) == (check(arities, reordered) succeeds)
   claim if check(arities, calls) returns first and check(arities, reordered) returns second {
     (first is :terminates) == (second is :terminates)
   }
 
   more_information_keeps_acceptance(arities, calls, reordered)
   more_information_keeps_acceptance(arities, reordered, calls)
+}
+
+// Nor does their order change whether they're refused, since `check` takes any calls that fit.
+pub proof fn refusal_ignores_order<Name: Key + Copy + Owned, Site: Copy + Owned>(
+  arities: Map<Name, Size>,
+  calls: [Call<Name, Site>],
+  reordered: [Call<Name, Site>],
+) {
+  require fits_in_memory(calls), fits_in_memory(reordered)
+  require are_among(calls, reordered), are_among(reordered, calls)
+  claim if check(arities, calls) returns _ {
+    every call in reordered { fits(arities, call) }
+  }
 }
 
 // Accepted calls stay accepted if changes are added or made strict, or if calls are removed.

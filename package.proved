@@ -1,28 +1,44 @@
 stet 20270105-b000e3838
-source sha384:4064b53742242ce23345cfdfee0591127364739c64cf451fb1034fd76890bc33ee16006c64e6d6d33f76010625c7e64e
-with graph
+source sha384:b8fd29a341bd57331d335027307fe312b52a1877f4c8beb7d1605d44b4a66216cdd44d48f15bb254339b9a7ba487e3ee
 
 version 5
 ./checker/closure
   (its check supposed facts of unnamed instances)
-  Closure.add owes ./checker/size_graph.SizeGraph
+  Closure.add owes ./checker/closure.Closure owes ./checker/graph_index.GraphIndex owes ./checker/size_graph.SizeGraph
   Closure.chains#default
-  Closure.has_weaker owes ./checker/size_graph.SizeGraph
+  Closure.extended_count owes ./checker/closure.Closure owes ./checker/graph_index.GraphIndex owes ./checker/size_graph.SizeGraph
+  Closure.has_weaker owes ./checker/closure.Closure owes ./checker/graph_index.GraphIndex owes ./checker/size_graph.SizeGraph
   Closure.indexes#default
-  Closure.is_waiting owes ./checker/size_graph.SizeGraph
+  Closure.is_waiting owes ./checker/closure.Closure owes ./checker/graph_index.GraphIndex owes ./checker/size_graph.SizeGraph
   Closure.waiting#default
   all_cycles_descend owes ./checker/size_graph.SizeGraph
   any_step_is_described owes ./checker/size_graph.SizeGraph
+  are_all_new owes ./checker/size_graph.SizeGraph
   are_exact owes ./checker/size_graph.SizeGraph
+  are_indexed owes ./checker/graph_index.GraphIndex owes ./checker/size_graph.SizeGraph
   are_linked owes ./checker/size_graph.SizeGraph
+  are_within owes ./checker/size_graph.SizeGraph
+  argument_count owes ./checker/size_graph.SizeGraph
+  by_caller owes ./checker/closure.by_caller() owes ./checker/size_graph.SizeGraph
+  chain_limit owes ./checker/size_graph.SizeGraph
+  chains_are_limited owes ./checker/size_graph.SizeGraph
+  change_count
   closure_rules_out_loops owes ./checker/size_graph.SizeGraph
+  code_is_limited owes ./checker/size_graph.SizeGraph
+  code_keeps_bits owes ./checker/size_graph.SizeGraph
+  code_of owes ./checker/size_graph.SizeGraph
+  definition_count owes ./checker/size_graph.SizeGraph
   describes owes ./checker/size_graph.SizeGraph
+  doubled
   edges_from
   edges_of_last owes ./checker/closure.edges_of_last() owes ./checker/size_graph.SizeGraph
-  find_cycle_through owes ./checker/closure.edges_of_last() owes ./checker/size_graph.SizeGraph
+  find_cycle_through owes ./checker/closure.Closure owes ./checker/closure.by_caller() owes ./checker/closure.edges_of_last() owes ./checker/closure.find_cycle_through() owes ./checker/graph_index.GraphIndex owes ./checker/size_graph.SizeGraph
+  find_cycle_through never panics owes ./checker/closure.Closure owes ./checker/closure.by_caller() owes ./checker/closure.edges_of_last() owes ./checker/closure.find_cycle_through() owes ./checker/graph_index.GraphIndex owes ./checker/size_graph.SizeGraph
   goes_first
   has_edge owes ./checker/size_graph.SizeGraph
   has_extension owes ./checker/size_graph.SizeGraph
+  has_numbered owes ./checker/size_graph.SizeGraph
+  is_below
   is_complete owes ./checker/size_graph.SizeGraph
   is_described owes ./checker/size_graph.SizeGraph
   is_done owes ./checker/size_graph.SizeGraph
@@ -31,17 +47,33 @@ version 5
   is_undescending_cycle owes ./checker/size_graph.SizeGraph
   last_is_endless owes ./checker/size_graph.SizeGraph
   last_repeats_with owes ./checker/size_graph.SizeGraph
+  number_of
+  numbers_differ
+  repeats owes ./checker/size_graph.SizeGraph
   route owes ./checker/size_graph.SizeGraph
   run_is_described owes ./checker/size_graph.SizeGraph
+  same_code_repeats owes ./checker/size_graph.SizeGraph
   stands_for owes ./checker/size_graph.SizeGraph
   states_along owes ./checker/size_graph.SizeGraph
   states_fit owes ./checker/size_graph.SizeGraph
   step_is_described owes ./checker/size_graph.SizeGraph
   visit_is_described owes ./checker/size_graph.SizeGraph
   weaker_is_extension owes ./checker/size_graph.SizeGraph
+  width_of
+./checker/components
+  (its check supposed facts of unnamed instances)
+  Visit.name#cells
+  Visit.word_#cells
+  are_between
+  is_graph
+  postorder owes ./checker/components.postorder()
+  rank_by_reach owes ./checker/components.rank_by_reach()
+  ranks owes ./checker/components.postorder() owes ./checker/components.rank_by_reach() owes ./checker/components.ranks()
+  ranks never panics owes ./checker/components.postorder() owes ./checker/components.rank_by_reach() owes ./checker/components.ranks()
 ./checker/edge
   (its check supposed facts of unnamed instances)
   allows owes ./checker/size_graph.SizeGraph
+  are_ids owes ./checker/size_graph.SizeGraph
   can_step owes ./checker/size_graph.SizeGraph
   has_loop owes ./checker/size_graph.SizeGraph
   is_endless owes ./checker/size_graph.SizeGraph
@@ -50,36 +82,58 @@ version 5
   takes owes ./checker/size_graph.SizeGraph
 ./checker/graph_index
   (its check supposed facts of unnamed instances)
-  GraphIndex.add
-  GraphIndex.find_weaker
-  GraphIndex.new
+  GraphIndex.add owes ./checker/graph_index.GraphIndex owes ./checker/size_graph.SizeGraph
+  GraphIndex.add never panics owes ./checker/graph_index.GraphIndex owes ./checker/size_graph.SizeGraph
+  GraphIndex.find_weaker owes ./checker/graph_index.GraphIndex owes ./checker/size_graph.SizeGraph
+  GraphIndex.find_weaker never panics owes ./checker/graph_index.GraphIndex owes ./checker/size_graph.SizeGraph
+  GraphIndex.new owes ./checker/graph_index.GraphIndex
+  GraphIndex.new never panics owes ./checker/graph_index.GraphIndex
   Node.branches#default
   Node.id#default
+  every_id_is_reached owes ./checker/size_graph.SizeGraph
+  has_all
+  has_only
+  has_parent
+  is_trie
+  leads_to_id owes ./checker/size_graph.SizeGraph
+  root_leads_to_id owes ./checker/size_graph.SizeGraph
+  size_below
+  subtree_size
 ./checker/groups
   (its check supposed facts of unnamed instances)
+  are_arrows_of owes ./checker/size_graph.SizeGraph
   are_grouped owes ./checker/size_graph.SizeGraph
-  busiest_definition
-  component_ranks owes ./checker/size_graph.SizeGraph owes graph/graph.Graph
-  find_cycle owes ./checker/closure.edges_of_last() owes ./checker/size_graph.SizeGraph owes graph/graph.Graph
+  busiest_definition owes ./checker/groups.busiest_definition() owes ./checker/size_graph.SizeGraph
+  caller_rank owes ./checker/size_graph.SizeGraph
+  component_ranks owes ./checker/components.postorder() owes ./checker/components.rank_by_reach() owes ./checker/components.ranks() owes ./checker/groups.component_ranks() owes ./checker/size_graph.SizeGraph
+  edge_count
+  find_cycle owes ./checker/closure.Closure owes ./checker/closure.by_caller() owes ./checker/closure.edges_of_last() owes ./checker/closure.find_cycle_through() owes ./checker/components.postorder() owes ./checker/components.rank_by_reach() owes ./checker/components.ranks() owes ./checker/graph_index.GraphIndex owes ./checker/groups.busiest_definition() owes ./checker/groups.component_ranks() owes ./checker/groups.find_cycle() owes ./checker/groups.recursive_groups() owes ./checker/size_graph.SizeGraph
+  find_cycle never panics owes ./checker/closure.Closure owes ./checker/closure.by_caller() owes ./checker/closure.edges_of_last() owes ./checker/closure.find_cycle_through() owes ./checker/components.postorder() owes ./checker/components.rank_by_reach() owes ./checker/components.ranks() owes ./checker/graph_index.GraphIndex owes ./checker/groups.busiest_definition() owes ./checker/groups.component_ranks() owes ./checker/groups.find_cycle() owes ./checker/groups.recursive_groups() owes ./checker/size_graph.SizeGraph
+  groups_share_out owes ./checker/size_graph.SizeGraph
   loop_is_grouped owes ./checker/size_graph.SizeGraph
   loops_are_grouped owes ./checker/size_graph.SizeGraph
   loops_remain owes ./checker/size_graph.SizeGraph
   never_rises owes ./checker/size_graph.SizeGraph
   rank_at
   rank_falls owes ./checker/size_graph.SizeGraph
-  recursive_groups owes ./checker/size_graph.SizeGraph owes graph/graph.Graph
+  recursive_groups owes ./checker/components.postorder() owes ./checker/components.rank_by_reach() owes ./checker/components.ranks() owes ./checker/groups.component_ranks() owes ./checker/groups.recursive_groups() owes ./checker/size_graph.SizeGraph
 ./checker/size_graph
   (its check supposed facts of unnamed instances)
   SizeGraph.bounded_by owes ./checker/size_graph.SizeGraph
   SizeGraph.changes_from owes ./checker/size_graph.SizeGraph
   SizeGraph.descends owes ./checker/size_graph.SizeGraph
-  SizeGraph.implies owes ./checker/size_graph.SizeGraph
+  SizeGraph.descends never panics owes ./checker/size_graph.SizeGraph
   SizeGraph.implies_change owes ./checker/size_graph.SizeGraph
+  SizeGraph.implies_change never panics owes ./checker/size_graph.SizeGraph
   SizeGraph.of owes ./checker/size_graph.SizeGraph
+  SizeGraph.of never panics owes ./checker/size_graph.SizeGraph
   SizeGraph.strength
+  SizeGraph.strength never panics
   SizeGraph.then owes ./checker/size_graph.SizeGraph
+  SizeGraph.then never panics owes ./checker/size_graph.SizeGraph
   can_repeat
   entails
+  fewer_are_unreached
   follows_from
   is_at_least
   is_bounded
@@ -100,10 +154,11 @@ version 5
   sort_key
   spread
   spread_fits
+  unreached
 ./laws
   (its check supposed facts of unnamed instances)
   Limit.and_then
-  acceptance_rules_out_infinite_chains owes ./checker/size_graph.SizeGraph owes room for claim 2843083310069043588
+  acceptance_rules_out_infinite_chains owes ./checker/closure.Closure owes ./checker/closure.find_cycle_through() owes ./checker/components.rank_by_reach() owes ./checker/components.ranks() owes ./checker/graph_index.GraphIndex owes ./checker/groups.component_ranks() owes ./checker/groups.find_cycle() owes ./checker/groups.recursive_groups() owes ./checker/size_graph.SizeGraph owes room for claim 2843083310069043588
   are_among
   cell_of
   closed_run_is_infinite_chain
@@ -119,22 +174,21 @@ version 5
   is_near
   limit_exists
   limit_extends
-  link_is_allowed
   link_of_repeated
-  more_information_keeps_acceptance owes ./checker/size_graph.SizeGraph owes room for claim 1697692310191573884
+  more_information_keeps_acceptance owes ./checker/closure.Closure owes ./checker/closure.find_cycle_through() owes ./checker/components.rank_by_reach() owes ./checker/components.ranks() owes ./checker/graph_index.GraphIndex owes ./checker/groups.component_ranks() owes ./checker/groups.find_cycle() owes ./checker/groups.recursive_groups() owes ./checker/size_graph.SizeGraph owes room for claim 1697692310191573884
   near_row_rises
-  order_is_ignored owes ./checker/size_graph.SizeGraph owes room for claim 879973380367708629
+  order_is_ignored owes ./checker/closure.Closure owes ./checker/closure.find_cycle_through() owes ./checker/components.rank_by_reach() owes ./checker/components.ranks() owes ./checker/graph_index.GraphIndex owes ./checker/groups.component_ranks() owes ./checker/groups.find_cycle() owes ./checker/groups.recursive_groups() owes ./checker/size_graph.SizeGraph owes room for claim 879973380367708629
   passes
   passes_any_floor
+  refusal_ignores_order owes ./checker/closure.Closure owes ./checker/closure.find_cycle_through() owes ./checker/components.rank_by_reach() owes ./checker/components.ranks() owes ./checker/graph_index.GraphIndex owes ./checker/groups.component_ranks() owes ./checker/groups.find_cycle() owes ./checker/groups.recursive_groups() owes ./checker/size_graph.SizeGraph owes room for claim 4110005182732684582
   repeats_nothing
-  repetition_goes_on
   rise_is_no_shrinking
   rises
   row_has_bound
   says_no_less
   some_row_rises
   state_of
-  verdict_is_exact owes ./checker/size_graph.SizeGraph owes room for claim 607550955989464400
+  verdict_is_exact owes ./checker/closure.Closure owes ./checker/closure.find_cycle_through() owes ./checker/components.rank_by_reach() owes ./checker/components.ranks() owes ./checker/graph_index.GraphIndex owes ./checker/groups.component_ranks() owes ./checker/groups.find_cycle() owes ./checker/groups.recursive_groups() owes ./checker/size_graph.SizeGraph owes room for claim 607550955989464400
 ./meaning
   (its check supposed facts of unnamed instances)
   Run.comes_back
@@ -155,16 +209,17 @@ version 5
   (its check supposed facts of unnamed instances)
   Item.name#cells
   Item.word_#cells
-  accepted_numbers_stop owes ./checker/size_graph.SizeGraph owes room for claim 2843083310069043588
-  accepted_records_stop owes ./checker/size_graph.SizeGraph owes room for claim 2843083310069043588
-  accepted_texts_stop owes ./checker/size_graph.SizeGraph owes room for claim 2843083310069043588
-  check_numbers owes ./checker/closure.edges_of_last() owes ./checker/size_graph.SizeGraph owes graph/graph.Graph
-  check_records owes ./checker/closure.edges_of_last() owes ./checker/size_graph.SizeGraph owes graph/graph.Graph
-  check_texts owes ./checker/closure.edges_of_last() owes ./checker/size_graph.SizeGraph owes graph/graph.Graph
-  check_with_laws owes ./checker/closure.edges_of_last() owes ./checker/size_graph.SizeGraph owes graph/graph.Graph
+  accepted_numbers_stop owes ./checker/closure.Closure owes ./checker/closure.find_cycle_through() owes ./checker/components.rank_by_reach() owes ./checker/components.ranks() owes ./checker/graph_index.GraphIndex owes ./checker/groups.component_ranks() owes ./checker/groups.find_cycle() owes ./checker/groups.recursive_groups() owes ./checker/size_graph.SizeGraph owes room for claim 2843083310069043588
+  accepted_records_stop owes ./checker/closure.Closure owes ./checker/closure.find_cycle_through() owes ./checker/components.rank_by_reach() owes ./checker/components.ranks() owes ./checker/graph_index.GraphIndex owes ./checker/groups.component_ranks() owes ./checker/groups.find_cycle() owes ./checker/groups.recursive_groups() owes ./checker/size_graph.SizeGraph owes room for claim 2843083310069043588
+  accepted_texts_stop owes ./checker/closure.Closure owes ./checker/closure.find_cycle_through() owes ./checker/components.rank_by_reach() owes ./checker/components.ranks() owes ./checker/graph_index.GraphIndex owes ./checker/groups.component_ranks() owes ./checker/groups.find_cycle() owes ./checker/groups.recursive_groups() owes ./checker/size_graph.SizeGraph owes room for claim 2843083310069043588
+  check_numbers owes ./checker/closure.Closure owes ./checker/closure.by_caller() owes ./checker/closure.edges_of_last() owes ./checker/closure.find_cycle_through() owes ./checker/components.postorder() owes ./checker/components.rank_by_reach() owes ./checker/components.ranks() owes ./checker/graph_index.GraphIndex owes ./checker/groups.busiest_definition() owes ./checker/groups.component_ranks() owes ./checker/groups.find_cycle() owes ./checker/groups.recursive_groups() owes ./checker/size_graph.SizeGraph
+  check_records owes ./checker/closure.Closure owes ./checker/closure.by_caller() owes ./checker/closure.edges_of_last() owes ./checker/closure.find_cycle_through() owes ./checker/components.postorder() owes ./checker/components.rank_by_reach() owes ./checker/components.ranks() owes ./checker/graph_index.GraphIndex owes ./checker/groups.busiest_definition() owes ./checker/groups.component_ranks() owes ./checker/groups.find_cycle() owes ./checker/groups.recursive_groups() owes ./checker/size_graph.SizeGraph
+  check_texts owes ./checker/closure.Closure owes ./checker/closure.by_caller() owes ./checker/closure.edges_of_last() owes ./checker/closure.find_cycle_through() owes ./checker/components.postorder() owes ./checker/components.rank_by_reach() owes ./checker/components.ranks() owes ./checker/graph_index.GraphIndex owes ./checker/groups.busiest_definition() owes ./checker/groups.component_ranks() owes ./checker/groups.find_cycle() owes ./checker/groups.recursive_groups() owes ./checker/size_graph.SizeGraph
+  check_with_laws owes ./checker/closure.Closure owes ./checker/closure.by_caller() owes ./checker/closure.edges_of_last() owes ./checker/closure.find_cycle_through() owes ./checker/components.postorder() owes ./checker/components.rank_by_reach() owes ./checker/components.ranks() owes ./checker/graph_index.GraphIndex owes ./checker/groups.busiest_definition() owes ./checker/groups.component_ranks() owes ./checker/groups.find_cycle() owes ./checker/groups.recursive_groups() owes ./checker/size_graph.SizeGraph
 ./sizechange
   (its check supposed facts of unnamed instances)
   InvalidCall.text#meets#Shown
+  InvalidCall.text#meets#Shown never panics
   Problem.name#cells
   Problem.word_#cells
   Relation.all
@@ -173,15 +228,17 @@ version 5
   Verdict.name#cells
   Verdict.word_#cells
   are_edges_of owes ./checker/size_graph.SizeGraph
-  check owes ./checker/closure.edges_of_last() owes ./checker/size_graph.SizeGraph owes graph/graph.Graph
+  check owes ./checker/closure.Closure owes ./checker/closure.by_caller() owes ./checker/closure.edges_of_last() owes ./checker/closure.find_cycle_through() owes ./checker/components.postorder() owes ./checker/components.rank_by_reach() owes ./checker/components.ranks() owes ./checker/graph_index.GraphIndex owes ./checker/groups.busiest_definition() owes ./checker/groups.component_ranks() owes ./checker/groups.find_cycle() owes ./checker/groups.recursive_groups() owes ./checker/size_graph.SizeGraph
   edge_of owes ./checker/size_graph.SizeGraph
   endless_edges_repeat owes ./checker/size_graph.SizeGraph
   is_edge_of owes ./checker/size_graph.SizeGraph
   is_selection
   loop_unless_shrinking owes ./checker/size_graph.SizeGraph
   no_larger
+  no_larger never panics
   no_loop_means_shrinking owes ./checker/size_graph.SizeGraph
   numbered
   run_is_named owes ./checker/size_graph.SizeGraph
   smaller
+  smaller never panics
   step_is_numbered owes ./checker/size_graph.SizeGraph

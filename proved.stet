@@ -32,6 +32,7 @@ fn check_with_laws<Name: Key + Copy + Owned, Site: Copy + Owned>(
   proof {
     laws.verdict_is_exact(arities, calls)
     laws.order_is_ignored(arities, calls, calls)
+    laws.refusal_ignores_order(arities, calls, calls)
     laws.more_information_keeps_acceptance(arities, calls, calls)
   }
 
