@@ -91,6 +91,19 @@ test "names and sites can be the caller's own types" {
   expect check(rules, [repeats]) == :may_loop([repeats])
 }
 
+type Nested = top | inside(List<Nested>)
+
+test "a name may be a tree, and a site needn't be equal to itself" {
+  (outer, inner) = (Nested.top, Nested.inside([Nested.top]))
+  calls: List<Call<Nested, F64>> = [
+    Call { site: 0.0 / 0.0, caller: outer, callee: inner, changes: [] },
+    Call { site: 0.0 / 0.0, caller: inner, callee: inner, changes: [] },
+  ]
+
+  verdict = check(Map.of([outer, inner], name => (name, Size(0))), calls)
+  expect verdict is :may_loop([only]) and only.caller == inner and only.site.is_nan()
+}
+
 test "a misspelled definition is refused, and the first one is reported" {
   known = arities([("even", 1)])
   (to_typo, from_typo) = (call(1, "even", "evne", []), call(2, "evne", "even", []))
