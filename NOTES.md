@@ -11,6 +11,7 @@
 4. The order in which I list my calls doesn't change the verdict.
 5. Saying more about sizes never turns acceptance into rejection.
 6. A mistake in a name or an argument's position is reported, and never gets a verdict.
+7. Given enough time and memory, I always get a verdict or that report, and never a crash.
 
 ## Other rules that a user would notice
 - Every call counts, whether or not anything reaches it. There's no entry point.

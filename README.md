@@ -45,15 +45,24 @@ Most systems are far cheaper. A ring of 100,000 definitions takes 0.1 s, and so 
 ## What's proved
 The proofs are about real runs, in which each argument has a size that's a natural number, and each call obeys its stated changes (meaning.stet).
 
+- `check` always finishes, and never panics.
 - If calls are accepted, no infinite chain of them exists. Whenever a run comes back to a definition, one of its arguments is smaller than it was.
 - Calls that always shrink something in that way are never rejected.
-- A returned cycle is made of your calls, and there are sizes that it leads back to unchanged, so repeating it makes an infinite chain.
-- Reordering calls doesn't change the verdict. Adding changes, or making them strict, never turns acceptance into rejection.
+- A returned cycle is made of your calls, and there are sizes that it leads back to unchanged, so it could repeat forever.
+- Reordering calls doesn't change the verdict, or whether they're refused. Adding changes, or making them strict, never turns acceptance into rejection.
 - `check` fails exactly when a call names a definition or an argument that doesn't exist. It reports the first such call, and a problem that this call really has.
 - `smaller` and `no_larger` say of the sizes just what the table above does.
 
-These hold whenever `check` returns. `stet prove` proves them for names and sites that are texts, numbers and records (proved.stet), and slow/any_identifiers.sh proves them for every type. To use one in a proof of your own, see laws.stet.
+They hold for names and sites of any type. `stet prove` proves them for texts, numbers and records (proved.stet). slow/any_identifiers.sh proves them for every type, and takes about two minutes, so run it after changing a claim or any generic code. To use a rule in a proof of your own, cite it from laws.stet.
+
+`stet add` takes most of a minute, since it proves that the package can't panic. It also counts 7 loops that "may not terminate", because it doesn't look at their proofs. Those are all proved, so a program that says `must terminate` can use the package.
+
+## Where the proofs stop
+- They don't limit time or memory, so a large enough system can still use up either. A name that's a very deep tree could also use up the stack when it's hashed or compared.
+- Sizes are natural numbers. That the verdict also holds for other orders in which values can't shrink forever is the paper's theorem, and isn't proved here.
+- Nothing checks that the changes that you state are true of your program.
 
 ## What's only tested
-- That `check` finishes, and doesn't panic. Its verdicts and cycles are compared with the textbook algorithm's on about 10,000 small systems, and test/large.stet runs large ones.
+- That the search is quick. It splits the definitions into the smallest groups and skips the chains that it needn't extend, and the verdict would be the same if it did less of either. The groups are compared with a plain search's, and test/large.stet runs large systems.
+- That meaning.stet agrees with the paper. Verdicts and cycles are compared with the textbook algorithm's on about 10,000 small systems.
 - The wording of an `InvalidCall`'s message.
