@@ -1,6 +1,7 @@
 // Systems with many arguments that a user could well have. A search through every combination of
 // their calls would run into a test's time limit.
 
+import random { Rng }
 import sizechange { Call, Change, check, no_larger, smaller }
 
 // A rule that uses up some of one argument, may raise another, and leaves the rest alone.
@@ -16,4 +17,70 @@ test "thirty rules that each turn their own input into their own output are acce
   })
 
   expect check(Map.of_pairs([(0, Size(60))]), calls) is :terminates
+}
+
+const variable_count = 50
+
+// Each definition has the same variables, and `positions[definition]` says where it keeps them.
+data Program { positions: List<List<Size>>, calls: List<Call<Int, Int>> = [] }
+
+// Adds a call whose changes are about variables, and not positions.
+fn Program.add(edit self, caller: Int, callee: Int, changes: [Change]) {
+  placed = changes.map(change => Change {
+    ..change,
+    callee_argument: @positions[callee][change.callee_argument],
+    caller_argument: @positions[caller][change.caller_argument],
+  })
+
+  @calls.push(Call { site: @calls.size, caller, callee, changes: placed })
+}
+
+fn Program.is_accepted(self) -> Bool {
+  arities = Map.of_pairs(List.filled_by(@positions.size, name => (Int(name), Size(variable_count))))
+  check(arities, @calls) is :terminates
+}
+
+// Each call shrinks one variable and keeps the earlier ones. Of the later ones it overwrites one,
+// may swap two, and may give one a second bound.
+fn lexicographic_program(edit rng: Rng) -> Program {
+  definitions = 1 + rng.below(4)
+  var program = Program {
+    positions: List.filled_by(definitions, _ => {
+      var order = List.filled_by(variable_count, at => Size(at))
+      rng.shuffle(edit order)
+      order
+    }),
+  }
+
+  for used in 0..variable_count - 1 {
+    later = List.filled_by(5, _ => Size(used + 1 + rng.below(variable_count - used - 1)))
+    var changes = rule(variable_count, used, raised: later[0])
+    if rng.below(4) == 0 {
+      for edit change in changes {
+        if change.callee_argument == later[1] { change.caller_argument = later[2] }
+        if change.callee_argument == later[2] { change.caller_argument = later[1] }
+      }
+    }
+
+    if rng.below(4) == 0 { changes.push(no_larger(later[3], than: later[4])) }
+    program.add(rng.below(definitions), rng.below(definitions), changes)
+  }
+
+  rng.shuffle(edit program.calls)
+  program
+}
+
+test "calls that descend in lexicographic order are accepted quickly" (seed: u64) {
+  var rng = random.new(seed)
+  expect lexicographic_program(edit rng).is_accepted()
+}
+
+test "two rules that feed each other are found quickly among them" (seed: u64) {
+  var rng = random.new(seed), program = lexicographic_program(edit rng)
+  definition = rng.below(program.positions.size)
+  first = rng.below(variable_count - 1)
+  second = first + 1 + rng.below(variable_count - first - 1)
+  program.add(definition, definition, rule(variable_count, used: first, raised: second))
+  program.add(definition, definition, rule(variable_count, used: second, raised: first))
+  expect not program.is_accepted()
 }
