@@ -1,6 +1,7 @@
 // Breaks the search for a cycle into small ones. A cycle stays within one group of mutually
-// recursive definitions. Once those through one definition have been searched, its calls can be
-// left out, and what remains usually falls apart into smaller groups.
+// recursive definitions. Calls that a measure rules out can be left out of it. Failing that, so can
+// one definition's calls, once the cycles through it have been searched. What remains usually falls
+// apart into smaller groups.
 
 part proofs/groups
 
@@ -9,6 +10,7 @@ import ../meaning { Run }
 import ./closure
 import ./components
 import ./edge { Edge, are_ids, can_step, has_loop, is_endless, is_loop, no_loop_visits }
+import ./measures
 
 // Returns the edges of a cycle that has no descent, if there is one among `ids`.
 pub fn find_cycle(edges: [Edge], ids: [Size]) -> List<Size>? {
@@ -26,10 +28,14 @@ pub fn find_cycle(edges: [Edge], ids: [Size]) -> List<Size>? {
 
     decreases edge_count(groups)
 
-    start = busiest_definition(edges, group)
-    if closure.find_cycle_through(edges, group, start) is some(cycle) { return cycle }
-    rest = group.filter(id => edges[id].caller != start)
-    proof loops_remain(edges, group, start, rest)
+    var rest = measures.remaining_edges(edges, group)
+    if rest.size == group.size {
+      start = busiest_definition(edges, group)
+      if closure.find_cycle_through(edges, group, start) is some(cycle) { return cycle }
+      rest = group.filter(id => edges[id].caller != start)
+      proof loops_remain(edges, group, start, rest)
+    }
+
     groups.append(recursive_groups(edges, rest))
   }
 

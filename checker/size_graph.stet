@@ -68,6 +68,13 @@ pub fn SizeGraph.implies_change(self, change: Change) -> Bool {
   @changes_from(change.caller_argument).any(known => says_as_much(known, change))
 }
 
+// Returns an argument of the caller that bounds this one of the callee. Of several, the one in the
+// same position is likeliest to be where its value came from.
+pub fn SizeGraph.source_of(self, argument: Size) -> Size? {
+  if @changes_from(argument).any(change => change.callee_argument == argument) { return argument }
+  @changes.first_where(change => change.callee_argument == argument)?.caller_argument
+}
+
 // Measures how much the graph says. One that implies another has at least its strength.
 pub fn SizeGraph.strength(self) -> Int {
   @changes.size + @changes.count(change => change.relation is :smaller)

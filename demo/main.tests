@@ -8,7 +8,7 @@ test "the functions are accepted, and the warehouse's rules aren't" {
     "Ackermann: terminates",
     "Interleave: terminates",
     "Warehouse: nothing has to shrink when these calls repeat",
-    "  ship -> restock at low stock",
     "  restock -> ship at delivery",
+    "  ship -> restock at low stock",
   ]
 }
