@@ -117,6 +117,41 @@ fn rotation(arity: Size) -> System {
   system
 }
 
+// Each call uses up its own input and raises its own output. No two sets of them say the same.
+fn independent(rules: Size) -> System {
+  var system = System { arity: 2 * rules, definitions: 1 }
+  for rule in 0..rules {
+    var changes = List.filled_by(system.arity, at => no_larger(at, than: at))
+    changes[2 * rule + 1] = smaller(2 * rule, than: 2 * rule)
+    system.add(0, 0, changes)
+  }
+
+  system
+}
+
+// Makes two of each argument, which swap places unless a call goes to a later definition. The
+// verdict is the same, but no one argument is a measure, so it takes the full search.
+fn crossed(plain: System) -> System {
+  var system = System { arity: 2 * plain.arity, definitions: plain.definitions }
+  for call in plain.calls {
+    var changes = List<Change>()
+    for change in call.changes {
+      for twin in 0..2 {
+        changes.push(Change {
+          callee_argument: 2 * change.callee_argument + twin,
+          relation: change.relation,
+          caller_argument: 2 * change.caller_argument
+            + if call.callee > call.caller { twin } else { 1 - twin },
+        })
+      }
+    }
+
+    system.add(call.caller, call.callee, changes)
+  }
+
+  system
+}
+
 fn main() {
   expect_accepted("100,000 recursive definitions in layers", layers(100_000))
   expect_accepted("a ring of 100,000 definitions", ring(100_000, smaller(0, than: 0)))
@@ -127,4 +162,11 @@ fn main() {
   expect_accepted("100 arguments that each count down", counters(100))
   expect_accepted("100 arguments that are overwritten", overwrites(100))
   expect_accepted("1,000 arguments that rotate", rotation(1000))
+  expect_accepted("500 independent rules", independent(500))
+  expect_accepted("30,000 random calls among 10,000 definitions", tangle(10_000, 30_000))
+  expect_accepted("the ring, crossed", crossed(ring(100_000, smaller(0, than: 0))))
+  expect_accepted("the row, crossed", crossed(row(20_000)))
+  expect_accepted("the 3,000 random calls, crossed", crossed(tangle(1000, 3000)))
+  expect_accepted("the 100 that count down, crossed", crossed(counters(100)))
+  expect_accepted("the 100 that are overwritten, crossed", crossed(overwrites(100)))
 }
