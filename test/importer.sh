@@ -1,0 +1,27 @@
+#!/bin/sh
+# Releases a library that imports this package and rules out panics. Generic code is checked again
+# there, with less help from the claims, so nothing in this project shows whether that works.
+set -eu
+cd "$(dirname "$0")/.."
+package=$PWD
+scratch=$(mktemp -d)
+trap 'rm -rf "$scratch"' EXIT
+
+cd "$scratch"
+stet new . package empty --name vetter
+stet add "$package" local/sizechange
+
+cat > vetter.stet <<'END'
+pub module
+
+must not panic
+must terminate
+
+import local/sizechange { Call, InvalidCall, check }
+
+pub fn vet(arities: Map<Text, Size>, calls: [Call<Text, Text>]) -> Bool fails InvalidCall {
+  check(arities, calls) is :terminates
+}
+END
+
+stet release
