@@ -109,7 +109,9 @@ pub fn check<Name: Key + Copy + Owned, Site: Copy + Owned>(
     return :terminates
   }
 
-  cycle = cycle_ids.map(id => calls[id])
+  // It's proved that every id has a call. A library that imports this one can't use that proof, so
+  // `calls[id]` would leave a guard that stops its release.
+  cycle = cycle_ids.filter_map(id => calls.get(id))
   proof endless_edges_repeat(arities, calls, edges, cycle_ids, cycle)
   :may_loop(cycle)
 }
