@@ -56,6 +56,8 @@ pub proof fn order_is_ignored<Name: Key + Copy + Owned, Site: Copy + Owned>(
   }
 
   more_information_keeps_acceptance(arities, calls, reordered)
+
+  // Each list says no less than the other, so the same holds the other way around.
   more_information_keeps_acceptance(arities, reordered, calls)
 }
 

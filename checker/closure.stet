@@ -80,8 +80,10 @@ pub fn find_cycle_through(edges: [Edge], group: [Size], start: Size) -> List<Siz
   firsts = edges_from(outgoing, start)
   for done, id in firsts {
     invariant are_exact(edges, start, closure.chains), are_within(edges, closure.chains)
+
+    // Every cycle so far descends, and the calls so far are accounted for.
     invariant all_cycles_descend(closure.chains, start)
-    invariant every each in firsts[..done] { has_edge(closure.chains, edges[each]) }
+      and every each in firsts[..done] { has_edge(closure.chains, edges[each]) }
 
     chain = Chain { previous: none, last_edge: id, end: edges[id].callee, graph: edges[id].graph }
     if closure.add(chain, start) {
