@@ -38,14 +38,18 @@ That prints `it terminates`. With `no_larger` in place of `smaller`, it prints `
 | `InvalidCall { index, problem }` | `check` fails with this if `calls[index]` names a definition or an argument that doesn't exist. |
 
 ## Cost
-The worst case is exponential in the number of arguments, and there's no limit on time or memory. Calls that put 8 arguments in every possible order take 0.1 s. With 9 they take 2 s, and with 10 about 30 s and 2 GB.
+Calls that descend in lexicographic order are cheap, whatever happens to their other arguments. That's when no call raises some argument, the calls that don't shrink it never raise a second one, and so on. 500 rules that each use up their own input take under 0.1 s, and so do 30,000 random calls among 10,000 definitions. If one of those arguments moves to another position and has several bounds there, the order may be missed.
 
-Most systems are far cheaper. A ring of 100,000 definitions takes 0.1 s, and so do 100 arguments that each count down. Time grows at least with the square of a group's size if its definitions call each other at random: 0.1 s for 1,000 of them with three calls each, and 20 s for 10,000.
+The calls that this doesn't settle get a full search. Its worst case is exponential in the number of arguments, and there's no limit on time or memory.
+- Calls that put 8 arguments in every possible order take 0.1 s. With 9 they take 2 s, and with 10 about 30 s and 2 GB.
+- If every call also swaps its arguments in pairs, 12 of those rules take 0.2 s, and 18 take 35 s.
+- With such swaps, definitions that call each other at random take 0.5 s for 1,000 and 100 s for 10,000. A ring of 100,000 takes 0.2 s.
+- A plain loop may not be reported until a slow search of other definitions has finished.
 
 ## What's proved
 The proofs are about real runs, in which each argument has a size that's a natural number, and each call obeys its stated changes (meaning.stet).
 
-- `check` always finishes, and never panics.
+- `check` always finishes, and never panics, within the limits under "Where the proofs stop".
 - If calls are accepted, no infinite chain of them exists. Whenever a run comes back to a definition, one of its arguments is smaller than it was.
 - Calls that always shrink something in that way are never rejected.
 - A returned cycle is made of your calls, and there are sizes that it leads back to unchanged, so it could repeat forever.
@@ -58,11 +62,13 @@ They hold for names and sites of any type. `stet prove` proves them for texts, n
 `stet add` takes most of a minute, since it proves that the package can't panic. It also counts 7 loops that "may not terminate", because it doesn't look at their proofs. Those are all proved, so a program that says `must terminate` can use the package.
 
 ## Where the proofs stop
-- They don't limit time or memory, so a large enough system can still use up either. A name that's a very deep tree could also use up the stack when it's hashed or compared.
+- They don't limit time or memory, so a large enough system can still use up either.
+- If your names are of a recursive type, a very deep one can use up the stack when it's hashed or compared, which is a panic. A million levels worked, and ten million didn't. Stet refuses such a type in code that says `must not panic`.
 - Sizes are natural numbers. That the verdict also holds for other orders in which values can't shrink forever is the paper's theorem, and isn't proved here.
 - Nothing checks that the changes that you state are true of your program.
 
 ## What's only tested
-- That the search is quick. It splits the definitions into the smallest groups and skips the chains that it needn't extend, and the verdict would be the same if it did less of either. The groups are compared with a plain search's, and test/large.stet runs large systems.
+- That the search is quick. It finds lexicographic orders, splits the definitions into the smallest groups and skips the chains that it needn't extend, and the verdict would be the same if it did less of each. tests/cost.tests draws systems with 50 arguments, the groups are compared with a plain search's, and test/large.stet runs large systems.
+- That a library which imports this one and says `must not panic` can be released (test/importer.sh).
 - That meaning.stet agrees with the paper. Verdicts and cycles are compared with the textbook algorithm's on about 10,000 small systems.
 - The wording of an `InvalidCall`'s message.
