@@ -1,5 +1,5 @@
 stet 20270105-b000e3838
-source sha384:b8fd29a341bd57331d335027307fe312b52a1877f4c8beb7d1605d44b4a66216cdd44d48f15bb254339b9a7ba487e3ee
+source sha384:4d1bf08d559c2d0e0ca1fea16a814e7493e9e437ce8afad696dac9aadb669f852d583c8799b1292c713069b6f9c13227
 
 version 5
 ./checker/closure
@@ -107,8 +107,8 @@ version 5
   caller_rank owes ./checker/size_graph.SizeGraph
   component_ranks owes ./checker/components.postorder() owes ./checker/components.rank_by_reach() owes ./checker/components.ranks() owes ./checker/groups.component_ranks() owes ./checker/size_graph.SizeGraph
   edge_count
-  find_cycle owes ./checker/closure.Closure owes ./checker/closure.by_caller() owes ./checker/closure.edges_of_last() owes ./checker/closure.find_cycle_through() owes ./checker/components.postorder() owes ./checker/components.rank_by_reach() owes ./checker/components.ranks() owes ./checker/graph_index.GraphIndex owes ./checker/groups.busiest_definition() owes ./checker/groups.component_ranks() owes ./checker/groups.find_cycle() owes ./checker/groups.recursive_groups() owes ./checker/size_graph.SizeGraph
-  find_cycle never panics owes ./checker/closure.Closure owes ./checker/closure.by_caller() owes ./checker/closure.edges_of_last() owes ./checker/closure.find_cycle_through() owes ./checker/components.postorder() owes ./checker/components.rank_by_reach() owes ./checker/components.ranks() owes ./checker/graph_index.GraphIndex owes ./checker/groups.busiest_definition() owes ./checker/groups.component_ranks() owes ./checker/groups.find_cycle() owes ./checker/groups.recursive_groups() owes ./checker/size_graph.SizeGraph
+  find_cycle owes ./checker/closure.Closure owes ./checker/closure.by_caller() owes ./checker/closure.edges_of_last() owes ./checker/closure.find_cycle_through() owes ./checker/components.postorder() owes ./checker/components.rank_by_reach() owes ./checker/components.ranks() owes ./checker/graph_index.GraphIndex owes ./checker/groups.busiest_definition() owes ./checker/groups.component_ranks() owes ./checker/groups.find_cycle() owes ./checker/groups.recursive_groups() owes ./checker/measures.remaining_edges() owes ./checker/measures.traced_back() owes ./checker/size_graph.SizeGraph
+  find_cycle never panics owes ./checker/closure.Closure owes ./checker/closure.by_caller() owes ./checker/closure.edges_of_last() owes ./checker/closure.find_cycle_through() owes ./checker/components.postorder() owes ./checker/components.rank_by_reach() owes ./checker/components.ranks() owes ./checker/graph_index.GraphIndex owes ./checker/groups.busiest_definition() owes ./checker/groups.component_ranks() owes ./checker/groups.find_cycle() owes ./checker/groups.recursive_groups() owes ./checker/measures.remaining_edges() owes ./checker/measures.traced_back() owes ./checker/size_graph.SizeGraph
   groups_share_out owes ./checker/size_graph.SizeGraph
   loop_is_grouped owes ./checker/size_graph.SizeGraph
   loops_are_grouped owes ./checker/size_graph.SizeGraph
@@ -117,6 +117,16 @@ version 5
   rank_at
   rank_falls owes ./checker/size_graph.SizeGraph
   recursive_groups owes ./checker/components.postorder() owes ./checker/components.rank_by_reach() owes ./checker/components.ranks() owes ./checker/groups.component_ranks() owes ./checker/groups.recursive_groups() owes ./checker/size_graph.SizeGraph
+./checker/measures
+  (its check supposed facts of unnamed instances)
+  loops_are_level owes ./checker/size_graph.SizeGraph
+  measure_falls owes ./checker/size_graph.SizeGraph
+  measured
+  never_grows owes ./checker/size_graph.SizeGraph
+  remaining_edges owes ./checker/measures.remaining_edges() owes ./checker/measures.traced_back() owes ./checker/size_graph.SizeGraph
+  remaining_edges never panics owes ./checker/measures.remaining_edges() owes ./checker/measures.traced_back() owes ./checker/size_graph.SizeGraph
+  says
+  traced_back owes ./checker/measures.traced_back()
 ./checker/size_graph
   (its check supposed facts of unnamed instances)
   SizeGraph.bounded_by owes ./checker/size_graph.SizeGraph
@@ -127,6 +137,8 @@ version 5
   SizeGraph.implies_change never panics owes ./checker/size_graph.SizeGraph
   SizeGraph.of owes ./checker/size_graph.SizeGraph
   SizeGraph.of never panics owes ./checker/size_graph.SizeGraph
+  SizeGraph.source_of
+  SizeGraph.source_of never panics
   SizeGraph.strength
   SizeGraph.strength never panics
   SizeGraph.then owes ./checker/size_graph.SizeGraph
@@ -158,7 +170,7 @@ version 5
 ./laws
   (its check supposed facts of unnamed instances)
   Limit.and_then
-  acceptance_rules_out_infinite_chains owes ./checker/closure.Closure owes ./checker/closure.find_cycle_through() owes ./checker/components.rank_by_reach() owes ./checker/components.ranks() owes ./checker/graph_index.GraphIndex owes ./checker/groups.component_ranks() owes ./checker/groups.find_cycle() owes ./checker/groups.recursive_groups() owes ./checker/size_graph.SizeGraph owes room for claim 2843083310069043588
+  acceptance_rules_out_infinite_chains owes ./checker/closure.Closure owes ./checker/closure.find_cycle_through() owes ./checker/components.rank_by_reach() owes ./checker/components.ranks() owes ./checker/graph_index.GraphIndex owes ./checker/groups.component_ranks() owes ./checker/groups.find_cycle() owes ./checker/groups.recursive_groups() owes ./checker/measures.remaining_edges() owes ./checker/size_graph.SizeGraph owes room for claim 2843083310069043588
   are_among
   cell_of
   closed_run_is_infinite_chain
@@ -175,12 +187,12 @@ version 5
   limit_exists
   limit_extends
   link_of_repeated
-  more_information_keeps_acceptance owes ./checker/closure.Closure owes ./checker/closure.find_cycle_through() owes ./checker/components.rank_by_reach() owes ./checker/components.ranks() owes ./checker/graph_index.GraphIndex owes ./checker/groups.component_ranks() owes ./checker/groups.find_cycle() owes ./checker/groups.recursive_groups() owes ./checker/size_graph.SizeGraph owes room for claim 1697692310191573884
+  more_information_keeps_acceptance owes ./checker/closure.Closure owes ./checker/closure.find_cycle_through() owes ./checker/components.rank_by_reach() owes ./checker/components.ranks() owes ./checker/graph_index.GraphIndex owes ./checker/groups.component_ranks() owes ./checker/groups.find_cycle() owes ./checker/groups.recursive_groups() owes ./checker/measures.remaining_edges() owes ./checker/size_graph.SizeGraph owes room for claim 1697692310191573884
   near_row_rises
-  order_is_ignored owes ./checker/closure.Closure owes ./checker/closure.find_cycle_through() owes ./checker/components.rank_by_reach() owes ./checker/components.ranks() owes ./checker/graph_index.GraphIndex owes ./checker/groups.component_ranks() owes ./checker/groups.find_cycle() owes ./checker/groups.recursive_groups() owes ./checker/size_graph.SizeGraph owes room for claim 879973380367708629
+  order_is_ignored owes ./checker/closure.Closure owes ./checker/closure.find_cycle_through() owes ./checker/components.rank_by_reach() owes ./checker/components.ranks() owes ./checker/graph_index.GraphIndex owes ./checker/groups.component_ranks() owes ./checker/groups.find_cycle() owes ./checker/groups.recursive_groups() owes ./checker/measures.remaining_edges() owes ./checker/size_graph.SizeGraph owes room for claim 879973380367708629
   passes
   passes_any_floor
-  refusal_ignores_order owes ./checker/closure.Closure owes ./checker/closure.find_cycle_through() owes ./checker/components.rank_by_reach() owes ./checker/components.ranks() owes ./checker/graph_index.GraphIndex owes ./checker/groups.component_ranks() owes ./checker/groups.find_cycle() owes ./checker/groups.recursive_groups() owes ./checker/size_graph.SizeGraph owes room for claim 4110005182732684582
+  refusal_ignores_order owes ./checker/closure.Closure owes ./checker/closure.find_cycle_through() owes ./checker/components.rank_by_reach() owes ./checker/components.ranks() owes ./checker/graph_index.GraphIndex owes ./checker/groups.component_ranks() owes ./checker/groups.find_cycle() owes ./checker/groups.recursive_groups() owes ./checker/measures.remaining_edges() owes ./checker/size_graph.SizeGraph owes room for claim 4110005182732684582
   repeats_nothing
   rise_is_no_shrinking
   rises
@@ -188,7 +200,7 @@ version 5
   says_no_less
   some_row_rises
   state_of
-  verdict_is_exact owes ./checker/closure.Closure owes ./checker/closure.find_cycle_through() owes ./checker/components.rank_by_reach() owes ./checker/components.ranks() owes ./checker/graph_index.GraphIndex owes ./checker/groups.component_ranks() owes ./checker/groups.find_cycle() owes ./checker/groups.recursive_groups() owes ./checker/size_graph.SizeGraph owes room for claim 607550955989464400
+  verdict_is_exact owes ./checker/closure.Closure owes ./checker/closure.find_cycle_through() owes ./checker/components.rank_by_reach() owes ./checker/components.ranks() owes ./checker/graph_index.GraphIndex owes ./checker/groups.component_ranks() owes ./checker/groups.find_cycle() owes ./checker/groups.recursive_groups() owes ./checker/measures.remaining_edges() owes ./checker/size_graph.SizeGraph owes room for claim 607550955989464400
 ./meaning
   (its check supposed facts of unnamed instances)
   Run.comes_back
@@ -209,13 +221,13 @@ version 5
   (its check supposed facts of unnamed instances)
   Item.name#cells
   Item.word_#cells
-  accepted_numbers_stop owes ./checker/closure.Closure owes ./checker/closure.find_cycle_through() owes ./checker/components.rank_by_reach() owes ./checker/components.ranks() owes ./checker/graph_index.GraphIndex owes ./checker/groups.component_ranks() owes ./checker/groups.find_cycle() owes ./checker/groups.recursive_groups() owes ./checker/size_graph.SizeGraph owes room for claim 2843083310069043588
-  accepted_records_stop owes ./checker/closure.Closure owes ./checker/closure.find_cycle_through() owes ./checker/components.rank_by_reach() owes ./checker/components.ranks() owes ./checker/graph_index.GraphIndex owes ./checker/groups.component_ranks() owes ./checker/groups.find_cycle() owes ./checker/groups.recursive_groups() owes ./checker/size_graph.SizeGraph owes room for claim 2843083310069043588
-  accepted_texts_stop owes ./checker/closure.Closure owes ./checker/closure.find_cycle_through() owes ./checker/components.rank_by_reach() owes ./checker/components.ranks() owes ./checker/graph_index.GraphIndex owes ./checker/groups.component_ranks() owes ./checker/groups.find_cycle() owes ./checker/groups.recursive_groups() owes ./checker/size_graph.SizeGraph owes room for claim 2843083310069043588
-  check_numbers owes ./checker/closure.Closure owes ./checker/closure.by_caller() owes ./checker/closure.edges_of_last() owes ./checker/closure.find_cycle_through() owes ./checker/components.postorder() owes ./checker/components.rank_by_reach() owes ./checker/components.ranks() owes ./checker/graph_index.GraphIndex owes ./checker/groups.busiest_definition() owes ./checker/groups.component_ranks() owes ./checker/groups.find_cycle() owes ./checker/groups.recursive_groups() owes ./checker/size_graph.SizeGraph
-  check_records owes ./checker/closure.Closure owes ./checker/closure.by_caller() owes ./checker/closure.edges_of_last() owes ./checker/closure.find_cycle_through() owes ./checker/components.postorder() owes ./checker/components.rank_by_reach() owes ./checker/components.ranks() owes ./checker/graph_index.GraphIndex owes ./checker/groups.busiest_definition() owes ./checker/groups.component_ranks() owes ./checker/groups.find_cycle() owes ./checker/groups.recursive_groups() owes ./checker/size_graph.SizeGraph
-  check_texts owes ./checker/closure.Closure owes ./checker/closure.by_caller() owes ./checker/closure.edges_of_last() owes ./checker/closure.find_cycle_through() owes ./checker/components.postorder() owes ./checker/components.rank_by_reach() owes ./checker/components.ranks() owes ./checker/graph_index.GraphIndex owes ./checker/groups.busiest_definition() owes ./checker/groups.component_ranks() owes ./checker/groups.find_cycle() owes ./checker/groups.recursive_groups() owes ./checker/size_graph.SizeGraph
-  check_with_laws owes ./checker/closure.Closure owes ./checker/closure.by_caller() owes ./checker/closure.edges_of_last() owes ./checker/closure.find_cycle_through() owes ./checker/components.postorder() owes ./checker/components.rank_by_reach() owes ./checker/components.ranks() owes ./checker/graph_index.GraphIndex owes ./checker/groups.busiest_definition() owes ./checker/groups.component_ranks() owes ./checker/groups.find_cycle() owes ./checker/groups.recursive_groups() owes ./checker/size_graph.SizeGraph
+  accepted_numbers_stop owes ./checker/closure.Closure owes ./checker/closure.find_cycle_through() owes ./checker/components.rank_by_reach() owes ./checker/components.ranks() owes ./checker/graph_index.GraphIndex owes ./checker/groups.component_ranks() owes ./checker/groups.find_cycle() owes ./checker/groups.recursive_groups() owes ./checker/measures.remaining_edges() owes ./checker/size_graph.SizeGraph owes room for claim 2843083310069043588
+  accepted_records_stop owes ./checker/closure.Closure owes ./checker/closure.find_cycle_through() owes ./checker/components.rank_by_reach() owes ./checker/components.ranks() owes ./checker/graph_index.GraphIndex owes ./checker/groups.component_ranks() owes ./checker/groups.find_cycle() owes ./checker/groups.recursive_groups() owes ./checker/measures.remaining_edges() owes ./checker/size_graph.SizeGraph owes room for claim 2843083310069043588
+  accepted_texts_stop owes ./checker/closure.Closure owes ./checker/closure.find_cycle_through() owes ./checker/components.rank_by_reach() owes ./checker/components.ranks() owes ./checker/graph_index.GraphIndex owes ./checker/groups.component_ranks() owes ./checker/groups.find_cycle() owes ./checker/groups.recursive_groups() owes ./checker/measures.remaining_edges() owes ./checker/size_graph.SizeGraph owes room for claim 2843083310069043588
+  check_numbers owes ./checker/closure.Closure owes ./checker/closure.by_caller() owes ./checker/closure.edges_of_last() owes ./checker/closure.find_cycle_through() owes ./checker/components.postorder() owes ./checker/components.rank_by_reach() owes ./checker/components.ranks() owes ./checker/graph_index.GraphIndex owes ./checker/groups.busiest_definition() owes ./checker/groups.component_ranks() owes ./checker/groups.find_cycle() owes ./checker/groups.recursive_groups() owes ./checker/measures.remaining_edges() owes ./checker/measures.traced_back() owes ./checker/size_graph.SizeGraph
+  check_records owes ./checker/closure.Closure owes ./checker/closure.by_caller() owes ./checker/closure.edges_of_last() owes ./checker/closure.find_cycle_through() owes ./checker/components.postorder() owes ./checker/components.rank_by_reach() owes ./checker/components.ranks() owes ./checker/graph_index.GraphIndex owes ./checker/groups.busiest_definition() owes ./checker/groups.component_ranks() owes ./checker/groups.find_cycle() owes ./checker/groups.recursive_groups() owes ./checker/measures.remaining_edges() owes ./checker/measures.traced_back() owes ./checker/size_graph.SizeGraph
+  check_texts owes ./checker/closure.Closure owes ./checker/closure.by_caller() owes ./checker/closure.edges_of_last() owes ./checker/closure.find_cycle_through() owes ./checker/components.postorder() owes ./checker/components.rank_by_reach() owes ./checker/components.ranks() owes ./checker/graph_index.GraphIndex owes ./checker/groups.busiest_definition() owes ./checker/groups.component_ranks() owes ./checker/groups.find_cycle() owes ./checker/groups.recursive_groups() owes ./checker/measures.remaining_edges() owes ./checker/measures.traced_back() owes ./checker/size_graph.SizeGraph
+  check_with_laws owes ./checker/closure.Closure owes ./checker/closure.by_caller() owes ./checker/closure.edges_of_last() owes ./checker/closure.find_cycle_through() owes ./checker/components.postorder() owes ./checker/components.rank_by_reach() owes ./checker/components.ranks() owes ./checker/graph_index.GraphIndex owes ./checker/groups.busiest_definition() owes ./checker/groups.component_ranks() owes ./checker/groups.find_cycle() owes ./checker/groups.recursive_groups() owes ./checker/measures.remaining_edges() owes ./checker/measures.traced_back() owes ./checker/size_graph.SizeGraph
 ./sizechange
   (its check supposed facts of unnamed instances)
   InvalidCall.text#meets#Shown
@@ -228,7 +240,7 @@ version 5
   Verdict.name#cells
   Verdict.word_#cells
   are_edges_of owes ./checker/size_graph.SizeGraph
-  check owes ./checker/closure.Closure owes ./checker/closure.by_caller() owes ./checker/closure.edges_of_last() owes ./checker/closure.find_cycle_through() owes ./checker/components.postorder() owes ./checker/components.rank_by_reach() owes ./checker/components.ranks() owes ./checker/graph_index.GraphIndex owes ./checker/groups.busiest_definition() owes ./checker/groups.component_ranks() owes ./checker/groups.find_cycle() owes ./checker/groups.recursive_groups() owes ./checker/size_graph.SizeGraph
+  check owes ./checker/closure.Closure owes ./checker/closure.by_caller() owes ./checker/closure.edges_of_last() owes ./checker/closure.find_cycle_through() owes ./checker/components.postorder() owes ./checker/components.rank_by_reach() owes ./checker/components.ranks() owes ./checker/graph_index.GraphIndex owes ./checker/groups.busiest_definition() owes ./checker/groups.component_ranks() owes ./checker/groups.find_cycle() owes ./checker/groups.recursive_groups() owes ./checker/measures.remaining_edges() owes ./checker/measures.traced_back() owes ./checker/size_graph.SizeGraph
   edge_of owes ./checker/size_graph.SizeGraph
   endless_edges_repeat owes ./checker/size_graph.SizeGraph
   is_edge_of owes ./checker/size_graph.SizeGraph
