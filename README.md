@@ -38,11 +38,11 @@ That prints `it terminates`. With `no_larger` in place of `smaller`, it prints `
 | `InvalidCall { index, problem }` | `check` fails with this if `calls[index]` names a definition or an argument that doesn't exist. |
 
 ## Cost
-Calls that descend in lexicographic order are cheap, whatever happens to their other arguments. That's when no call raises some argument, the calls that don't shrink it never raise a second one, and so on. 500 rules that each use up their own input take under 0.1 s, and so do 30,000 random calls among 10,000 definitions. If each of those rules feeds the next, they take 3 s. The order may be missed if an argument in it moves to another position and has several bounds there.
+Calls that descend in lexicographic order are cheap, whatever happens to their other arguments. In such an order, each call shrinks one argument and doesn't raise those that come before it. 500 rules that each use up their own input take under 0.1 s, and so do 30,000 random calls among 10,000 definitions. If each of those rules feeds the next, they take 3 s. The order may be missed if an argument in it moves to another position and has several bounds there.
 
 The calls that this doesn't settle get a full search. Its worst case is exponential in the number of arguments, and there's no limit on time or memory.
 - Calls that put 8 arguments in every possible order take 0.1 s. With 9 they take 2 s, and with 10 about 30 s and 2 GB.
-- If every call also swaps its arguments in pairs, 12 of those rules take 0.2 s, and 18 take 35 s.
+- If the rules above swap their arguments in pairs on every call, 12 of them take 0.2 s, and 18 take 35 s.
 - With such swaps, definitions that call each other at random take 0.5 s for 1,000 and 100 s for 10,000. A ring of 100,000 takes 0.2 s.
 - A plain loop may not be reported until a slow search of other definitions has finished.
 
