@@ -19,6 +19,38 @@ test "thirty rules that each turn their own input into their own output are acce
   expect check(Map.of_pairs([(0, Size(60))]), calls) is :terminates
 }
 
+// Definition 0 keeps its fuel in argument 12, and calls 1 in two ways that shuffle its other
+// arguments. Definition 1 keeps the fuel in argument 0, and calls 0 back.
+fn fueled_shuffle() -> List<Call<Int, Int>> {
+  burns: List<Change> = [smaller(0, than: 12)]
+  rotates = List.filled_by(12, at => no_larger(at + 1, than: (at + 1) % 12))
+  swaps = List.filled_by(12, at => no_larger(at + 1, than: if at < 2 { 1 - at } else { at }))
+  moves_back = List.filled_by(13, at => no_larger(at, than: (at + 1) % 13))
+  [
+    Call { site: 0, caller: 0, callee: 1, changes: burns + rotates },
+    Call { site: 1, caller: 0, callee: 1, changes: burns + swaps },
+    Call { site: 2, caller: 1, callee: 0, changes: moves_back },
+  ]
+}
+
+const fueled_arities: Map<Int, Size> = Map.of_pairs([(0, 13), (1, 13)])
+
+test "fuel is followed to another position, where it has a second bound" {
+  var calls = fueled_shuffle()
+  calls[0].changes.push(no_larger(0, than: 0))
+  expect check(fueled_arities, calls) is :terminates
+}
+
+test "fuel is followed when every call gives it a second bound, in any order of the calls" {
+  var calls = fueled_shuffle()
+  calls[0].changes.push(no_larger(0, than: 0))
+  calls[1].changes.push(no_larger(0, than: 0))
+  calls[2].changes.push(no_larger(12, than: 12))
+  calls.swap(0, each(0..3))
+  calls.swap(1, each(1..3))
+  expect check(fueled_arities, calls) is :terminates
+}
+
 const variable_count = 50
 
 // Each definition has the same variables, and `positions[definition]` says where it keeps them.
