@@ -14,7 +14,7 @@
 5. Saying more about sizes never turns acceptance into rejection.
 6. A mistake in a name or an argument's position is reported, and never gets a verdict.
 7. Given enough time, memory and stack, I always get a verdict or that report, and never a crash.
-8. If my calls descend in a plain lexicographic order, I don't wait for a search through their combinations.
+8. Calls that descend in lexicographic order are accepted with no search, whatever else I state about them.
 
 ## Other rules that a user would notice
 - Every call counts, whether or not anything reaches it. There's no entry point.

@@ -38,7 +38,7 @@ That prints `it terminates`. With `no_larger` in place of `smaller`, it prints `
 | `InvalidCall { index, problem }` | `check` fails with this if `calls[index]` names a definition or an argument that doesn't exist. |
 
 ## Cost
-Calls that descend in lexicographic order are cheap, whatever happens to their other arguments. In such an order, each call shrinks one argument and doesn't raise those that come before it. 500 rules that each use up their own input take under 0.1 s, and so do 30,000 random calls among 10,000 definitions. If each of those rules feeds the next, they take 3 s. The order may be missed if an argument in it moves to another position and has several bounds there.
+Calls that descend in lexicographic order are accepted with no search, whatever else they state. In such an order, each definition has an equally long list of its arguments, in any positions, and each call states that one entry is smaller and that all before it are no larger. 500 rules that each use up their own input take under 0.1 s, and so do 30,000 random calls among 10,000 definitions. If each of those rules feeds the next, they take 3 s.
 
 The calls that this doesn't settle get a full search. Its worst case is exponential in the number of arguments, and there's no limit on time or memory.
 - Calls that put 8 arguments in every possible order take 0.1 s. With 9 they take 2 s, and with 10 about 30 s and 2 GB.

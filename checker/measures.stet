@@ -7,6 +7,7 @@ part proofs/measures
 import ../meaning { Run, State }
 import ../sizechange { Change, Relation }
 import ./edge { Edge, allows, are_ids, can_step, has_loop, is_loop }
+import ./narrowing
 
 // The position of the chosen argument, for each definition.
 type Measure = Map<Size, Size>
@@ -34,7 +35,11 @@ pub fn remaining_edges(edges: [Edge], group: [Size]) -> List<Size> {
     }
   }
 
-  remaining
+  if remaining.size < group.size { return remaining }
+
+  // Tracing is quick, but it can follow the wrong one of an argument's bounds.
+  arguments = Set.of(edges[sparsest].graph.changes.map(change => change.callee_argument))
+  narrowing.remaining_edges(edges, group, edges[sparsest].callee, arguments.keys())
 }
 
 // Whether the edge says at least this of the measure.

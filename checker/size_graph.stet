@@ -50,7 +50,7 @@ pub fn SizeGraph.of(take changes: List<Change>) -> SizeGraph {
 }
 
 // Returns the changes that compare something with this argument of the caller.
-fn SizeGraph.changes_from(self, argument: Size) -> [Change] {
+pub fn SizeGraph.changes_from(self, argument: Size) -> [Change] {
   claim every change in result { @changes.has(change) and change.caller_argument == argument }
   claim every change in @changes {
     if change.caller_argument == argument { result.has(change) }

@@ -1,0 +1,157 @@
+// Finds calls that shrink a measure, without guessing which arguments it's made of.
+//
+// Picking one argument of each definition is NP-hard, so this keeps a choice of all that could be
+// picked. It drops an argument when some call has no change between that one and the choice at its
+// other end. Every call then passes the choice on, so the largest of its sizes never grows. A call
+// that passes it on by strict changes alone shrinks that size, and so can't be part of a loop.
+
+import ../sizechange { Change, Relation }
+import ./edge { Edge, are_ids }
+
+// The positions of some arguments of each definition. One that's left out hasn't been reached yet,
+// and could still use any of its arguments.
+type Choice = Map<Size, Set<Size>>
+
+// Asks that the edge `id` pass a choice on by just those of its changes that have this relation.
+type Demand { id: Size, relation: Relation }
+
+// `touching` has the ids of the edges that lead from or to each definition.
+type Group { ids: List<Size>, touching: Map<Size, List<Size>> }
+
+// Returns `ids` without the edges that are ruled out by trying each of these arguments of `start`.
+pub fn remaining_edges(edges: [Edge], ids: [Size], start: Size, arguments: [Size]) -> List<Size> {
+  proved require are_ids(edges, ids)
+
+  var group = Group(edges, ids)
+  for argument in arguments {
+    seed = Map.of_pairs([(start, Set.of([argument]))])
+    choice =
+      group.narrowed(edges, Choice(), seed, group.edges_at(start), demand: none) else continue
+    level = group.level_edges(edges, choice)
+    if level.size < group.ids.size { group = Group(edges, level) }
+  }
+
+  group.ids
+}
+
+fn Group.new(edges: [Edge], ids: [Size]) -> Group {
+  proved require are_ids(edges, ids)
+
+  var touching = Map<Size, List<Size>>()
+  for id in ids {
+    edge = edges[id]
+    touching.get_or_insert(edge.caller, []).push(id)
+    if edge.callee != edge.caller { touching.get_or_insert(edge.callee, []).push(id) }
+  }
+
+  Group { ids, touching }
+}
+
+fn Group.edges_at(self, definition: Size) -> [Size] { @touching.get(definition) else return [] }
+
+// Tries to make each edge in turn shrink the choice, and returns those that don't.
+fn Group.level_edges(self, edges: [Edge], take choice: Choice) -> List<Size> {
+  var level = List<Size>()
+  for at, id in @ids {
+    if @meet(edges, edit choice, Demand { id, relation: :smaller }) { continue }
+
+    // No measure in the choice uses this edge's strict changes, then. Dropping the arguments that
+    // rely on them saves later edges from failing in the same way.
+    if not @meet(edges, edit choice, Demand { id, relation: :no_larger }) {
+      return level + @ids[at..]
+    }
+
+    level.push(id)
+  }
+
+  level
+}
+
+// Narrows the choice until it meets the demand. If it can't, it returns false and changes nothing.
+fn Group.meet(self, edges: [Edge], edit choice: Choice, demand: Demand) -> Bool {
+  edge = edges[demand.id]
+  step = next_step(edge, choice.get(edge.caller), choice.get(edge.callee), demand.relation)
+  if step is not :narrow(_, _) { return step is :done }
+
+  changed = @narrowed(edges, choice, Choice(), [demand.id], demand) else return false
+  for definition, arguments in changed { choice[definition] = arguments }
+  true
+}
+
+// Narrows a choice until every edge passes it on, which those in `unsure` may not do yet. It leaves
+// `base` alone and adds to `changed`, so that an attempt costs no more than the edges it reaches.
+fn Group.narrowed(
+  self,
+  edges: [Edge],
+  base: Choice,
+  take changed: Choice,
+  unsure: [Size],
+  demand: Demand?,
+) -> Choice? {
+  var waiting = copy unsure
+  while waiting.pop() is some(id) {
+    from = chosen(base, changed, edges[id].caller)
+    to = chosen(base, changed, edges[id].callee)
+    match next_step(edges[id], from, to, demanded_of(demand, id)) {
+      :done => {}
+      :impossible => return none
+      :narrow(definition, arguments) => {
+        changed[definition] = arguments
+        waiting.extend(@edges_at(definition))
+      }
+    }
+  }
+
+  changed
+}
+
+fn chosen(base: Choice, changed: Choice, definition: Size) -> read Set<Size>? {
+  changed.get(definition) else base.get(definition)
+}
+
+fn demanded_of(demand: Demand?, id: Size) -> Relation? {
+  if demand is some(asked) and asked.id == id { asked.relation } else { none }
+}
+
+type Step = done | impossible | narrow(definition: Size, arguments: Set<Size>)
+
+// Says what has to change for this edge to pass `from` on to `to`.
+fn next_step(edge: Edge, from: read Set<Size>?, to: read Set<Size>?, only: Relation?) -> Step {
+  // Most definitions are left with one argument, and that needs no new sets.
+  if from is some(single) and single.size == 1 and to?.size == 1 {
+    changes = edge.graph.changes_from(single.key_at(0))
+    return if changes.any(change => leads_into(change, to, only)) { :done } else { :impossible }
+  }
+
+  links = links_of(edge, from, to, only)
+  if links.is_empty() { return :impossible }
+
+  sources = Set.of(links.map(link => link.caller_argument))
+  if from?.size != sources.size { return :narrow(edge.caller, sources) }
+
+  targets = Set.of(links.map(link => link.callee_argument))
+  if to?.size != targets.size { return :narrow(edge.callee, targets) }
+
+  :done
+}
+
+fn links_of(
+  edge: Edge,
+  from: read Set<Size>?,
+  to: read Set<Size>?,
+  only: Relation?,
+) -> List<Change> {
+  sources = from else return edge.graph.changes.filter(change => leads_into(change, to, only))
+  var links = List<Change>()
+  for source in sources {
+    for change in edge.graph.changes_from(source) {
+      if leads_into(change, to, only) { links.push(change) }
+    }
+  }
+
+  links
+}
+
+fn leads_into(change: Change, to: read Set<Size>?, only: Relation?) -> Bool {
+  (only is none or only == change.relation) and (to?.has(change.callee_argument) else true)
+}
