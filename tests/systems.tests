@@ -1,0 +1,17 @@
+// Calls that several files of tests use.
+
+import sizechange { Call, Change, no_larger, smaller }
+
+// A call from definition 0 to itself.
+pub fn self_call(site: Int, take changes: List<Change>) -> Call<Int, Int> {
+  Call { site, caller: 0, callee: 0, changes }
+}
+
+// A rotation and a swap, which put the arguments in every order. Each lowers the sum of the sizes.
+pub fn shuffle(arity: Size) -> List<Call<Int, Int>> {
+  var rotates = List.filled_by(arity, at => no_larger(at, than: (at + 1) % arity))
+  var swaps = List.filled_by(arity, at => no_larger(at, than: if at == 1 { 0 } else { at }))
+  rotates[0] = smaller(0, than: 1)
+  swaps[0] = smaller(0, than: 1)
+  [self_call(0, rotates), self_call(1, swaps)]
+}
