@@ -108,6 +108,13 @@ pub spec fn can_repeat_forever<Name: Equal, Site>(cycle: [Call<Name, Site>]) -> 
   any run: Run<Name> { run.is_closed() and makes(run, cycle) }
 }
 
+// Whether `calls[at]` could repeat forever all by itself, and no earlier call could.
+pub spec fn is_first_to_loop_alone<Name: Equal, Site>(calls: [Call<Name, Site>], at: Int) -> Bool {
+  calls.get(at) is some(call)
+    and can_repeat_forever([call])
+    and every earlier in calls[..at] { not can_repeat_forever([earlier]) }
+}
+
 // Whether the call names only definitions and arguments that exist.
 pub spec fn fits<Name: Key, Site>(arities: Map<Name, Size>, call: Call<Name, Site>) -> Bool {
   arities.get(call.caller) is some(caller_arity)

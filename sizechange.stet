@@ -11,7 +11,10 @@ part checker/proofs/naming
 import ./checker/edge { Edge }
 import ./checker/groups
 import ./checker/size_graph { SizeGraph }
-import ./meaning { Run, Sizes, State, always_shrinks, can_repeat_forever, fits, has_problem, obeys }
+import ./meaning {
+  Run, Sizes, State, always_shrinks, can_repeat_forever, fits, has_problem, is_first_to_loop_alone,
+  obeys,
+}
 
 pub type Relation = smaller | no_larger
 
@@ -99,6 +102,13 @@ pub fn check<Name: Key + Copy + Owned, Site: Copy + Owned>(
   claim if succeeds and result is :may_loop(cycle) {
     can_repeat_forever(cycle) and every call in cycle {
       any given in calls { identical(call, given) }
+    }
+  }
+
+  // The first call that could repeat forever alone is the whole cycle.
+  claim every at, call in calls {
+    if succeeds and is_first_to_loop_alone(calls, at) {
+      result is :may_loop([only]) and identical(only, call)
     }
   }
 

@@ -7,13 +7,17 @@ import ./textbook { Numbered }
 // Definitions are known by their positions in `arities`.
 data System { arities: List<Size>, calls: List<Numbered> }
 
+fn System.declared(self) -> Map<Int, Size> {
+  Map.of_pairs(List.filled_by(@arities.size, name => (Int(name), @arities[name])))
+}
+
 // Returns the package's verdict, after comparing it and any cycle with the textbook's.
 fn is_accepted(system: System) -> Bool {
   width = system.arities.max() else 0
-  var arities = Map<Int, Size>()
-  for name, arity in system.arities { arities[name] = arity }
+  verdict = check(system.declared(), system.calls) catch e {
+    panic("a valid call was refused: {e}")
+  }
 
-  verdict = check(arities, system.calls) catch e { panic("a valid call was refused: {e}") }
   expect (verdict is :terminates) == textbook.accepts(system.calls, width)
   if verdict is :may_loop(cycle) {
     expect cycle.all(call => system.calls.has(call))
@@ -111,4 +115,17 @@ test "more size information never turns acceptance into rejection" (seed: u64) {
     call.changes.push(random_change(edit rng, rng.below(to), rng.below(from)))
     expect is_accepted(system) or not was_accepted
   }
+}
+
+test "the first call that could repeat forever alone is the whole cycle" {
+  var rng = random.new(2), found = 0
+  for _ in 0..1000 {
+    system = random_system(edit rng)
+    width = system.arities.max() else 0
+    first = system.calls.first_where(call => textbook.is_endless_cycle([call], width)) else continue
+    expect check(system.declared(), system.calls) == :may_loop([first])
+    found += 1
+  }
+
+  expect found >= 200
 }
