@@ -15,6 +15,7 @@
 6. A mistake in a name or an argument's position is reported, and never gets a verdict.
 7. Given enough time, memory and stack, I always get a verdict or that report, and never a crash.
 8. Calls that descend in lexicographic order are accepted with no search, whatever else I state about them.
+9. If any of my calls could repeat forever alone, the first of them is the whole cycle, with no search.
 
 ## Other rules that a user would notice
 - Every call counts, whether or not anything reaches it. There's no entry point.

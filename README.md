@@ -40,11 +40,13 @@ That prints `it terminates`. With `no_larger` in place of `smaller`, it prints `
 ## Cost
 Calls that descend in lexicographic order are accepted with no search, whatever else they state. In such an order, each definition has an equally long list of its arguments, in any positions, and each call states that one entry is smaller and that all before it are no larger. 500 rules that each use up their own input take under 0.1 s, and so do 30,000 random calls among 10,000 definitions. If each of those rules feeds the next, they take 3 s.
 
-The calls that this doesn't settle get a full search. Its worst case is exponential in the number of arguments, and there's no limit on time or memory.
+If any call from a definition to itself could repeat forever alone, the first such call in your list is the whole cycle, with no search.
+
+The calls that neither rule settles get a full search. Its worst case is exponential in the number of arguments, and there's no limit on time or memory.
 - Calls that put 8 arguments in every possible order take 0.1 s. With 9 they take 2 s, and with 10 about 30 s and 2 GB.
 - If the rules above swap their arguments in pairs on every call, 12 of them take 0.2 s, and 18 take 35 s.
 - With such swaps, definitions that call each other at random take 0.5 s for 1,000 and 100 s for 10,000. A ring of 100,000 takes 0.2 s.
-- A plain loop may not be reported until a slow search of other definitions has finished.
+- A loop of two or more calls may still wait until a slow search of other calls has finished.
 
 ## What's proved
 The proofs are about real runs, in which each argument has a size that's a natural number, and each call obeys its stated changes (meaning.stet).

@@ -9,7 +9,7 @@ must terminate
 part checker/proofs/naming
 
 import ./checker/edge { Edge }
-import ./checker/groups
+import ./checker/search
 import ./checker/size_graph { SizeGraph }
 import ./meaning {
   Run, Sizes, State, always_shrinks, can_repeat_forever, fits, has_problem, is_first_to_loop_alone,
@@ -114,7 +114,7 @@ pub fn check<Name: Key + Copy + Owned, Site: Copy + Owned>(
 
   ids = List.filled_by(calls.size, id => Size(id))
   edges = ids.map(id => edge_of(arities, calls[id], id))
-  cycle_ids = groups.find_cycle(edges, ids) else {
+  cycle_ids = search.find_cycle(edges) else {
     proof no_loop_means_shrinking(arities, calls, edges, ids)
     return :terminates
   }

@@ -114,6 +114,13 @@ fn joined(first: Change, second: Change) -> Change {
 pub fn SizeGraph.descends(self) -> Bool {
   claim result == not can_repeat(@changes)
 
+  // Every call from a definition to itself is asked this, and most shrink an argument in place.
+  for change in @changes {
+    if change.relation is :smaller and change.callee_argument == change.caller_argument {
+      return true
+    }
+  }
+
   // If no strict change leads back to itself, this builds sizes that repeat. For each one it raises
   // all that its target doesn't bound, which makes that change hold and keeps the others true.
   spec var sizes = Sizes { values: [] }
