@@ -56,6 +56,15 @@ pub type Verdict<Name, Site> =
   // stops them from repeating forever, though the real program may still terminate.
   | may_loop(List<Call<Name, Site>>)
 
+// How many times two size-change graphs may be composed, in a whole check.
+pub type Limit = Int where it >= 0
+
+pub type Answer<Name, Site> =
+  // The verdict that `check` gives.
+  | decided(Verdict<Name, Site>)
+  // The limit was too low to tell whether the calls stop.
+  | gave_up
+
 // The call at `index` in your list names something that doesn't exist.
 pub data InvalidCall { index: Size, problem: Problem }
 
@@ -112,18 +121,36 @@ pub fn check<Name: Key + Copy + Owned, Site: Copy + Owned>(
     }
   }
 
-  ids = List.filled_by(calls.size, id => Size(id))
-  edges = ids.map(id => edge_of(arities, calls[id], id))
-  cycle_ids = search.find_cycle(edges) else {
-    proof no_loop_means_shrinking(arities, calls, edges, ids)
-    return :terminates
-  }
+  edges = edges_of(arities, calls)
+  verdict_of(calls, search.find_cycle(edges))
+}
+
+// Like `check`, but it gives up if it would have to compose size-change graphs more than `limit`
+// times. Its time and memory are polynomial in the limit and the size of the input.
+pub fn check_within<Name: Key + Copy + Owned, Site: Copy + Owned>(
+  arities: Map<Name, Size>,
+  calls: [Call<Name, Site>],
+  limit: Limit,
+) -> Answer<Name, Site> fails InvalidCall {
+  edges = edges_of(arities, calls)
+  found = search.find_cycle_within(edges, limit) catch _ { return :gave_up }
+  :decided(verdict_of(calls, found))
+}
+
+fn verdict_of<Name: Copy + Owned, Site: Copy + Owned>(
+  calls: [Call<Name, Site>],
+  found: List<Size>?,
+) -> Verdict<Name, Site> {
+  cycle_ids = found else return :terminates
 
   // It's proved that every id has a call. A library that imports this one can't use that proof, so
   // `calls[id]` would leave a guard that stops its release.
-  cycle = cycle_ids.filter_map(id => calls.get(id))
-  proof endless_edges_repeat(arities, calls, edges, cycle_ids, cycle)
-  :may_loop(cycle)
+  :may_loop(cycle_ids.filter_map(id => calls.get(id)))
+}
+
+fn edges_of<Name: Key, Site>(arities: Map<Name, Size>, calls: [Call<Name, Site>]) -> List<Edge>
+    fails InvalidCall {
+  List.filled_by(calls.size, id => Size(id)).map(id => edge_of(arities, calls[id], id))
 }
 
 // A definition's number is its position in `arities`.

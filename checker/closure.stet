@@ -8,6 +8,7 @@ part proofs/closure_finds, proofs/closure_cycles, proofs/closure_ends
 
 import ../meaning { Run, Sizes, State, obeys }
 import ../sizechange { Change }
+import ./budget { Budget, OverBudget }
 import ./edge { Edge, allows, are_ids, can_step, is_endless, is_loop, no_loop_visits, takes }
 import ./graph_index { GraphIndex }
 import ./size_graph {
@@ -69,11 +70,16 @@ fn goes_first(a: Waiting, b: Waiting) -> Bool { (a.strength, a.chain) < (b.stren
 
 // Returns the edges of a cycle from `start` back to it that has no descent, if there is one. It
 // only follows the edges in `group`.
-pub fn find_cycle_through(edges: [Edge], group: [Size], start: Size) -> List<Size>? {
+pub fn find_cycle_through(
+  edges: [Edge],
+  group: [Size],
+  start: Size,
+  edit budget: Budget,
+) -> List<Size>? fails OverBudget {
   proved require are_ids(edges, group)
   claim terminates
-  claim if result is none { no_loop_visits(edges, group, start) }
-  claim if result is some(cycle) { is_endless(edges, cycle) }
+  claim if succeeds and result is none { no_loop_visits(edges, group, start) }
+  claim if succeeds and result is some(cycle) { is_endless(edges, cycle) }
 
   outgoing = by_caller(edges, group)
   var closure = Closure {}
@@ -124,6 +130,7 @@ pub fn find_cycle_through(edges: [Edge], group: [Size], start: Size) -> List<Siz
 
       invariant every each in nexts[..done] { has_extension(closure.chains, extended, edges[each]) }
 
+      budget.spend()
       graph = closure.chains[at].graph.then(edges[id].graph)
       chain = Chain { previous: at, last_edge: id, end: edges[id].callee, graph }
       spec longer = chain

@@ -7,17 +7,18 @@ part proofs/groups
 
 import splitmix
 import ../meaning { Run }
+import ./budget { Budget, OverBudget }
 import ./closure
 import ./components
 import ./edge { Edge, are_ids, can_step, has_loop, is_endless, is_loop, no_loop_visits }
 import ./measures
 
 // Returns the edges of a cycle that has no descent, if there is one among `ids`.
-pub fn find_cycle(edges: [Edge], ids: [Size]) -> List<Size>? {
+pub fn find_cycle(edges: [Edge], ids: [Size], edit budget: Budget) -> List<Size>? fails OverBudget {
   proved require are_ids(edges, ids)
   claim terminates
-  claim if result is none { not has_loop(edges, ids) }
-  claim if result is some(cycle) { is_endless(edges, cycle) }
+  claim if succeeds and result is none { not has_loop(edges, ids) }
+  claim if succeeds and result is some(cycle) { is_endless(edges, cycle) }
 
   var groups = recursive_groups(edges, ids)
   while groups.pop() is some(group) {
@@ -31,7 +32,10 @@ pub fn find_cycle(edges: [Edge], ids: [Size]) -> List<Size>? {
     var rest = measures.remaining_edges(edges, group)
     if rest.size == group.size {
       start = busiest_definition(edges, group)
-      if closure.find_cycle_through(edges, group, start) is some(cycle) { return cycle }
+      if closure.find_cycle_through(edges, group, start, edit budget) is some(cycle) {
+        return cycle
+      }
+
       rest = group.filter(id => edges[id].caller != start)
       proof loops_remain(edges, group, start, rest)
     }

@@ -2,7 +2,8 @@
 // their calls would run into a test's time limit.
 
 import random { Rng }
-import sizechange { Call, Change, check, no_larger, smaller }
+import sizechange { Call, Change, check, check_within, no_larger, smaller }
+import ./systems { verdict_without_search }
 
 // A rule that uses up some of one argument, may raise another, and leaves the rest alone.
 fn rule(arity: Size, used: Size, raised: Size) -> List<Change> {
@@ -16,7 +17,7 @@ test "thirty rules that each turn their own input into their own output are acce
     Call { site, caller: 0, callee: 0, changes: rule(60, used: 2 * site, raised: 2 * site + 1) }
   })
 
-  expect check(Map.of_pairs([(0, Size(60))]), calls) is :terminates
+  expect verdict_without_search(Map.of_pairs([(0, Size(60))]), calls) is :terminates
 }
 
 // Definition 0 keeps its fuel in argument 12, and calls 1 in two ways that shuffle its other
@@ -38,7 +39,7 @@ const fueled_arities: Map<Int, Size> = Map.of_pairs([(0, 13), (1, 13)])
 test "fuel is followed to another position, where it has a second bound" {
   var calls = fueled_shuffle()
   calls[0].changes.push(no_larger(0, than: 0))
-  expect check(fueled_arities, calls) is :terminates
+  expect verdict_without_search(fueled_arities, calls) is :terminates
 }
 
 test "fuel is followed when every call gives it a second bound, in any order of the calls" {
@@ -48,7 +49,7 @@ test "fuel is followed when every call gives it a second bound, in any order of 
   calls[2].changes.push(no_larger(12, than: 12))
   calls.swap(0, each(0..3))
   calls.swap(1, each(1..3))
-  expect check(fueled_arities, calls) is :terminates
+  expect verdict_without_search(fueled_arities, calls) is :terminates
 }
 
 const variable_count = 50
@@ -67,9 +68,8 @@ fn Program.add(edit self, caller: Int, callee: Int, changes: [Change]) {
   @calls.push(Call { site: @calls.size, caller, callee, changes: placed })
 }
 
-fn Program.is_accepted(self) -> Bool {
-  arities = Map.of_pairs(List.filled_by(@positions.size, name => (Int(name), Size(variable_count))))
-  check(arities, @calls) is :terminates
+fn Program.arities(self) -> Map<Int, Size> {
+  Map.of_pairs(List.filled_by(@positions.size, name => (Int(name), Size(variable_count))))
 }
 
 // Each call shrinks one variable and keeps the earlier ones. Of the later ones it overwrites one,
@@ -104,7 +104,23 @@ fn lexicographic_program(edit rng: Rng) -> Program {
 
 test "calls that descend in lexicographic order are accepted quickly" (seed: u64) {
   var rng = random.new(seed)
-  expect lexicographic_program(edit rng).is_accepted()
+  program = lexicographic_program(edit rng)
+  expect verdict_without_search(program.arities(), program.calls) is :terminates
+}
+
+test "they still need no search when every call says much more" (seed: u64) {
+  set_time_limit(120s)
+  var rng = random.new(seed), program = lexicographic_program(edit rng)
+  for edit call in program.calls {
+    for at in 0..variable_count {
+      if rng.below(2) == 0 { call.changes.push(no_larger(at, than: at)) }
+      if rng.below(8) == 0 {
+        call.changes.push(smaller(at, than: rng.below(variable_count)))
+      }
+    }
+  }
+
+  expect check_within(program.arities(), program.calls, 0) is :decided(:terminates)
 }
 
 test "two rules that feed each other are found quickly among them" (seed: u64) {
@@ -114,5 +130,5 @@ test "two rules that feed each other are found quickly among them" (seed: u64) {
   second = first + 1 + rng.below(variable_count - first - 1)
   program.add(definition, definition, rule(variable_count, used: first, raised: second))
   program.add(definition, definition, rule(variable_count, used: second, raised: first))
-  expect not program.is_accepted()
+  expect check(program.arities(), program.calls) is :may_loop(_)
 }

@@ -1,7 +1,8 @@
 // Tries the rules in NOTES.md on many systems of calls.
 
 import random { Rng }
-import sizechange { Call, Change, check, no_larger, smaller }
+import sizechange { Call, Change, check, check_within, no_larger, smaller }
+import ./systems { verdict_without_search }
 import ./textbook { Numbered }
 
 // Definitions are known by their positions in `arities`.
@@ -123,9 +124,29 @@ test "the first call that could repeat forever alone is the whole cycle" {
     system = random_system(edit rng)
     width = system.arities.max() else 0
     first = system.calls.first_where(call => textbook.is_endless_cycle([call], width)) else continue
-    expect check(system.declared(), system.calls) == :may_loop([first])
+    expect verdict_without_search(system.declared(), system.calls) == :may_loop([first])
     found += 1
   }
 
   expect found >= 200
+}
+
+test "a rising limit gives up until it gives just what `check` does, and then always gives that" {
+  set_time_limit(120s)
+  var rng = random.new(3), searched = List<Bool>()
+  for _ in 0..3000 {
+    system = random_system(edit rng)
+    verdict = check(system.declared(), system.calls)
+    var needed = 0
+    while check_within(system.declared(), system.calls, needed) is :gave_up { needed += 1 }
+    for limit in [needed, needed + 1, 2 * needed + 2, Int.max_value()] {
+      expect check_within(system.declared(), system.calls, limit) == :decided(verdict)
+    }
+
+    if needed > 0 { searched.push(verdict is :terminates) }
+  }
+
+  // Both verdicts often took a search.
+  expect searched.count(accepted => accepted) >= 50
+    and searched.count(accepted => not accepted) >= 50
 }

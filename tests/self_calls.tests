@@ -1,14 +1,14 @@
 // A call that could repeat forever alone is the whole cycle, whatever else is in the list.
 
-import sizechange { Call, check, no_larger, smaller }
-import ./systems { self_call, shuffle }
+import sizechange { Call, no_larger, smaller }
+import ./systems { self_call, shuffle, verdict_without_search }
 
 test "a plain loop doesn't wait for a slow search, wherever it's listed" {
   spin = Call { site: 2, caller: 1, callee: 1, changes: [no_larger(0, than: 0)] }
   var calls = shuffle(12)
   calls.insert(each(0..3), spin)
   arities: Map<Int, Size> = Map.of_pairs([(0, 12), (1, 1)])
-  expect check(arities, calls) == :may_loop([spin])
+  expect verdict_without_search(arities, calls) == :may_loop([spin])
 }
 
 test "of several calls that loop alone, the first is the cycle" {
@@ -19,5 +19,5 @@ test "of several calls that loop alone, the first is the cycle" {
   ]
 
   arities: Map<Int, Size> = Map.of_pairs([(0, 2)])
-  expect check(arities, calls) == :may_loop([calls[1]])
+  expect verdict_without_search(arities, calls) == :may_loop([calls[1]])
 }

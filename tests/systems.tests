@@ -1,6 +1,16 @@
-// Calls that several files of tests use.
+// Calls and checks that several files of tests use.
 
-import sizechange { Call, Change, no_larger, smaller }
+import sizechange { Call, Change, Verdict, check, check_within, no_larger, smaller }
+
+// Returns the verdict at limit 0, after comparing it with that of `check`.
+pub fn verdict_without_search(
+  arities: Map<Int, Size>,
+  calls: [Call<Int, Int>],
+) -> Verdict<Int, Int> {
+  :decided(verdict) = check_within(arities, calls, 0) else panic("it needed a search")
+  expect check(arities, calls) == verdict
+  verdict
+}
 
 // A call from definition 0 to itself.
 pub fn self_call(site: Int, take changes: List<Change>) -> Call<Int, Int> {

@@ -1,0 +1,24 @@
+// Counts the compositions that a check may still make. The search can't read the count, so a limit
+// can stop it but can't steer it to another answer.
+
+import ../sizechange { Limit }
+
+// None is no limit.
+pub type Budget { left: Limit? }
+
+pub data OverBudget {}
+
+pub fn Budget.new(limit: Limit?) -> Budget {
+  claim result.remaining() == limit
+
+  Budget { left: limit }
+}
+
+pub spec fn Budget.remaining(self) -> Int? { @left }
+
+// Pays for one composition.
+pub fn Budget.spend(edit self) fails OverBudget {
+  left = @left else return
+  if left == 0 { fail OverBudget {} }
+  @left = left - 1
+}
