@@ -3,7 +3,7 @@
 
 pub module
 
-import ./sizechange { Call, Change, Problem }
+import ./sizechange { Call, Change, Problem, Verdict }
 
 // The size of each argument of a definition, by position. There's no upper limit.
 pub spec data Sizes { values: List<Int> }
@@ -113,6 +113,35 @@ pub spec fn is_first_to_loop_alone<Name: Equal, Site>(calls: [Call<Name, Site>],
   calls.get(at) is some(call)
     and can_repeat_forever([call])
     and every earlier in calls[..at] { not can_repeat_forever([earlier]) }
+}
+
+// All that `check` promises of its verdict.
+pub spec fn is_right_verdict<Name: Equal, Site>(
+  calls: [Call<Name, Site>],
+  verdict: Verdict<Name, Site>,
+) -> Bool {
+  is_true = match verdict {
+    :terminates => always_shrinks(calls)
+    :may_loop(cycle) => can_repeat_forever(cycle) and every call in cycle {
+      any given in calls { identical(call, given) }
+    }
+  }
+
+  is_true and every at, call in calls {
+    if is_first_to_loop_alone(calls, at) { verdict is :may_loop([only]) and identical(only, call) }
+  }
+}
+
+// Whether `calls[index]` is the first call that doesn't fit, and really has this problem.
+pub spec fn is_right_refusal<Name: Key, Site>(
+  arities: Map<Name, Size>,
+  calls: [Call<Name, Site>],
+  index: Size,
+  problem: Problem,
+) -> Bool {
+  index < calls.size
+    and has_problem(arities, calls[index], problem)
+    and every call in calls[..index] { fits(arities, call) }
 }
 
 // Whether the call names only definitions and arguments that exist.

@@ -13,7 +13,7 @@ import ./checker/search
 import ./checker/size_graph { SizeGraph }
 import ./meaning {
   Run, Sizes, State, always_shrinks, can_repeat_forever, fits, has_problem, is_first_to_loop_alone,
-  obeys,
+  is_right_refusal, is_right_verdict, obeys,
 }
 
 pub type Relation = smaller | no_larger
@@ -121,8 +121,13 @@ pub fn check<Name: Key + Copy + Owned, Site: Copy + Owned>(
     }
   }
 
+  claim if any call in calls { can_repeat_forever([call]) } { SizeGraph.then never called }
+
   edges = edges_of(arities, calls)
-  verdict_of(calls, search.find_cycle(edges))
+  found = search.find_cycle(edges)
+  verdict = verdict_of(calls, found)
+  proof verdict_is_right(arities, calls, edges, found, verdict)
+  verdict
 }
 
 // Like `check`, but it gives up if it would have to compose size-change graphs more than `limit`
@@ -132,15 +137,31 @@ pub fn check_within<Name: Key + Copy + Owned, Site: Copy + Owned>(
   calls: [Call<Name, Site>],
   limit: Limit,
 ) -> Answer<Name, Site> fails InvalidCall {
+  claim terminates
+  claim never panics
+  claim SizeGraph.then.calls.size <= limit
+
+  // The limit changes no refusal, and a verdict means all that one from `check` does.
+  claim succeeds == every call in calls { fits(arities, call) }
+  claim if fails InvalidCall { index, problem } { is_right_refusal(arities, calls, index, problem) }
+  claim if succeeds and result is :decided(verdict) { is_right_verdict(calls, verdict) }
+
+  // A call that could repeat forever alone is found at any limit.
+  claim if succeeds and any call in calls { can_repeat_forever([call]) } { result is :decided(_) }
+
   edges = edges_of(arities, calls)
   found = search.find_cycle_within(edges, limit) catch _ { return :gave_up }
-  :decided(verdict_of(calls, found))
+  verdict = verdict_of(calls, found)
+  proof verdict_is_right(arities, calls, edges, found, verdict)
+  :decided(verdict)
 }
 
 fn verdict_of<Name: Copy + Owned, Site: Copy + Owned>(
   calls: [Call<Name, Site>],
   found: List<Size>?,
 ) -> Verdict<Name, Site> {
+  claim is_verdict_of(calls, found, result)
+
   cycle_ids = found else return :terminates
 
   // It's proved that every id has a call. A library that imports this one can't use that proof, so
@@ -150,7 +171,16 @@ fn verdict_of<Name: Copy + Owned, Site: Copy + Owned>(
 
 fn edges_of<Name: Key, Site>(arities: Map<Name, Size>, calls: [Call<Name, Site>]) -> List<Edge>
     fails InvalidCall {
-  List.filled_by(calls.size, id => Size(id)).map(id => edge_of(arities, calls[id], id))
+  claim succeeds == every call in calls { fits(arities, call) }
+  claim if fails InvalidCall { index, problem } { is_right_refusal(arities, calls, index, problem) }
+  claim if succeeds {
+    are_edges_of(arities, calls, result) and loop_alike(calls, result)
+  }
+
+  ids = List.filled_by(calls.size, id => Size(id))
+  edges = ids.map(id => edge_of(arities, calls[id], id))
+  proof edges_loop_alike(arities, calls, edges)
+  edges
 }
 
 // A definition's number is its position in `arities`.

@@ -8,13 +8,15 @@ pub type Budget { left: Limit? }
 
 pub data OverBudget {}
 
-pub fn Budget.new(limit: Limit?) -> Budget {
-  claim result.remaining() == limit
+pub fn Budget.new(limit: Limit?) -> Budget { Budget { left: limit } }
 
-  Budget { left: limit }
+pub spec fn Budget.is_limited(self) -> Bool { @left is not none }
+
+// This is what's left of `earlier` after that many compositions.
+pub spec fn Budget.is_after(self, earlier: Budget, compositions: Int) -> Bool {
+  had = earlier.left else return @left is none
+  @left is some(left) and left + compositions == had
 }
-
-pub spec fn Budget.remaining(self) -> Int? { @left }
 
 // Pays for one composition.
 pub fn Budget.spend(edit self) fails OverBudget {

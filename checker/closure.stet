@@ -78,6 +78,9 @@ pub fn find_cycle_through(
 ) -> List<Size>? fails OverBudget {
   proved require are_ids(edges, group)
   claim terminates
+  claim budget.is_after(old budget, SizeGraph.then.calls.size)
+  claim budget.is_limited() == (old budget).is_limited()
+  claim succeeds or budget.is_limited()
   claim if succeeds and result is none { no_loop_visits(edges, group, start) }
   claim if succeeds and result is some(cycle) { is_endless(edges, cycle) }
 
@@ -109,6 +112,8 @@ pub fn find_cycle_through(
       closure.is_waiting(each) or is_done(edges, group, closure.chains, each)
     }
 
+    invariant budget.is_after(old budget, SizeGraph.then.calls.size)
+    invariant budget.is_limited() == (old budget).is_limited()
     decreases chain_limit(edges) - closure.extended_count()
 
     // Each chain waits once, and there are only so many that are new.
@@ -122,6 +127,8 @@ pub fn find_cycle_through(
     spec extended_count = closure.extended_count()
     for done, id in nexts {
       invariant at < closure.chains.size and identical(closure.chains[at], extended)
+      invariant budget.is_after(old budget, SizeGraph.then.calls.size)
+      invariant budget.is_limited() == (old budget).is_limited()
       invariant closure.extended_count() == extended_count
       invariant are_exact(edges, start, closure.chains), are_within(edges, closure.chains)
       invariant every each in 0..closure.chains.size {

@@ -12,11 +12,15 @@ import ./closure
 import ./components
 import ./edge { Edge, are_ids, can_step, has_loop, is_endless, is_loop, no_loop_visits }
 import ./measures
+import ./size_graph { SizeGraph }
 
 // Returns the edges of a cycle that has no descent, if there is one among `ids`.
 pub fn find_cycle(edges: [Edge], ids: [Size], edit budget: Budget) -> List<Size>? fails OverBudget {
   proved require are_ids(edges, ids)
   claim terminates
+  claim budget.is_after(old budget, SizeGraph.then.calls.size)
+  claim budget.is_limited() == (old budget).is_limited()
+  claim succeeds or budget.is_limited()
   claim if succeeds and result is none { not has_loop(edges, ids) }
   claim if succeeds and result is some(cycle) { is_endless(edges, cycle) }
 
@@ -27,6 +31,8 @@ pub fn find_cycle(edges: [Edge], ids: [Size], edit budget: Budget) -> List<Size>
       any each in groups { has_loop(edges, each) }
     }
 
+    invariant budget.is_after(old budget, SizeGraph.then.calls.size)
+    invariant budget.is_limited() == (old budget).is_limited()
     decreases edge_count(groups)
 
     var rest = measures.remaining_edges(edges, group)

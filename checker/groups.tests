@@ -1,5 +1,3 @@
-import ./size_graph { SizeGraph }
-
 fn edges_between(pairs: [(Size, Size)]) -> List<Edge> {
   pairs.map(((caller, callee)) => Edge { caller, callee, graph: SizeGraph.of([]) })
 }

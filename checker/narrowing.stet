@@ -5,8 +5,11 @@
 // other end. Every call then passes the choice on, so the largest of its sizes never grows. A call
 // that passes it on by strict changes alone shrinks that size, and so can't be part of a loop.
 
+part proofs/narrowing
+
+import ../meaning { Run, Sizes, State }
 import ../sizechange { Change, Relation }
-import ./edge { Edge, are_ids }
+import ./edge { Edge, allows, are_ids, has_loop, is_loop }
 
 // The positions of some arguments of each definition. One that's left out hasn't been reached yet,
 // and could still use any of its arguments.
@@ -21,13 +24,20 @@ type Group { ids: List<Size>, touching: Map<Size, List<Size>> }
 // Returns `ids` without the edges that are ruled out by trying each of these arguments of `start`.
 pub fn remaining_edges(edges: [Edge], ids: [Size], start: Size, arguments: [Size]) -> List<Size> {
   proved require are_ids(edges, ids)
+  claim terminates
+  claim are_ids(edges, result) and result.size <= ids.size
+  claim if has_loop(edges, ids) { has_loop(edges, result) }
 
   var group = Group(edges, ids)
   for argument in arguments {
+    invariant group.is_of(edges) and group.ids.size <= ids.size
+    invariant if has_loop(edges, ids) { has_loop(edges, group.ids) }
+
     seed = Map.of_pairs([(start, Set.of([argument]))])
     choice =
       group.narrowed(edges, Choice(), seed, group.edges_at(start), demand: none) else continue
     level = group.level_edges(edges, choice)
+    proof loops_are_level(edges, group.ids, level)
     if level.size < group.ids.size { group = Group(edges, level) }
   }
 
@@ -36,9 +46,19 @@ pub fn remaining_edges(edges: [Edge], ids: [Size], start: Size, arguments: [Size
 
 fn Group.new(edges: [Edge], ids: [Size]) -> Group {
   proved require are_ids(edges, ids)
+  claim result.ids == ids and result.is_of(edges)
 
   var touching = Map<Size, List<Size>>()
-  for id in ids {
+  for done, id in ids {
+    invariant every each in ids[..done] {
+      is_listed(touching, edges[each].caller, each)
+        and is_listed(touching, edges[each].callee, each)
+    }
+
+    invariant every _, listed in touching {
+      every each in listed { ids.has(each) }
+    }
+
     edge = edges[id]
     touching.get_or_insert(edge.caller, []).push(id)
     if edge.callee != edge.caller { touching.get_or_insert(edge.callee, []).push(id) }
@@ -51,9 +71,19 @@ fn Group.edges_at(self, definition: Size) -> [Size] { @touching.get(definition) 
 
 // Tries to make each edge in turn shrink the choice, and returns those that don't.
 fn Group.level_edges(self, edges: [Edge], take choice: Choice) -> List<Size> {
+  proved require @is_of(edges) and never_grows(edges, @ids, choice)
+  claim are_ids(edges, result) and result.size <= @ids.size
+  claim every id in @ids { result.has(id) or is_ruled_out(edges, @ids, id) }
+
   var level = List<Size>()
   for at, id in @ids {
-    if @meet(edges, edit choice, Demand { id, relation: :smaller }) { continue }
+    invariant never_grows(edges, @ids, choice), are_ids(edges, level), level.size <= at
+    invariant every each in @ids[..at] { level.has(each) or is_ruled_out(edges, @ids, each) }
+
+    if @meet(edges, edit choice, Demand { id, relation: :smaller }) {
+      proof strict_edge_is_ruled_out(edges, @ids, choice, id)
+      continue
+    }
 
     // No measure in the choice uses this edge's strict changes, then. Dropping the arguments that
     // rely on them saves later edges from failing in the same way.
@@ -69,12 +99,20 @@ fn Group.level_edges(self, edges: [Edge], take choice: Choice) -> List<Size> {
 
 // Narrows the choice until it meets the demand. If it can't, it returns false and changes nothing.
 fn Group.meet(self, edges: [Edge], edit choice: Choice, demand: Demand) -> Bool {
+  proved require @is_of(edges) and @ids.has(demand.id) and never_grows(edges, @ids, choice)
+  claim never_grows(edges, @ids, choice)
+  claim if result {
+    keeps(edges, demand.id, choice, demand.relation)
+  } else {
+    identical(choice, old choice)
+  }
+
   edge = edges[demand.id]
   step = next_step(edge, choice.get(edge.caller), choice.get(edge.callee), demand.relation)
   if step is not :narrow(_, _) { return step is :done }
 
   changed = @narrowed(edges, choice, Choice(), [demand.id], demand) else return false
-  for definition, arguments in changed { choice[definition] = arguments }
+  overwrite(edit choice, changed)
   true
 }
 
@@ -88,15 +126,34 @@ fn Group.narrowed(
   unsure: [Size],
   demand: Demand?,
 ) -> Choice? {
+  proved require @is_of(edges) and every id in unsure { @ids.has(id) }
+  proved require every id in @ids {
+    unsure.has(id) or is_settled(edges, id, base, changed, demanded_of(demand, id))
+  }
+
+  claim terminates
+  claim if result is some(found) {
+    every id in @ids { is_settled(edges, id, base, found, demanded_of(demand, id)) }
+  }
+
   var waiting = copy unsure
   while waiting.pop() is some(id) {
+    invariant every each in waiting { @ids.has(each) }
+    invariant every each in @ids {
+      waiting.has(each) or is_settled(edges, each, base, changed, demanded_of(demand, each))
+    }
+
+    decreases (unchanged_count(@touching, changed), argument_count(changed), waiting.size)
+
     from = chosen(base, changed, edges[id].caller)
     to = chosen(base, changed, edges[id].callee)
     match next_step(edges[id], from, to, demanded_of(demand, id)) {
       :done => {}
       :impossible => return none
       :narrow(definition, arguments) => {
+        spec before = changed
         changed[definition] = arguments
+        proof fewer_are_unchanged(@touching, before, changed, definition)
         waiting.extend(@edges_at(definition))
       }
     }
@@ -109,6 +166,14 @@ fn chosen(base: Choice, changed: Choice, definition: Size) -> read Set<Size>? {
   changed.get(definition) else base.get(definition)
 }
 
+fn overwrite(edit base: Choice, changed: Choice) {
+  claim every definition: Size {
+    identical(base.get(definition), chosen(old base, changed, definition))
+  }
+
+  for definition, arguments in changed { base[definition] = arguments }
+}
+
 fn demanded_of(demand: Demand?, id: Size) -> Relation? {
   if demand is some(asked) and asked.id == id { asked.relation } else { none }
 }
@@ -117,6 +182,12 @@ type Step = done | impossible | narrow(definition: Size, arguments: Set<Size>)
 
 // Says what has to change for this edge to pass `from` on to `to`.
 fn next_step(edge: Edge, from: read Set<Size>?, to: read Set<Size>?, only: Relation?) -> Step {
+  claim if result is :done { passes_on(edge, from, to, only) }
+  claim if result is :narrow(definition, arguments) {
+    (definition == edge.caller and is_narrower(arguments, from))
+      or (definition == edge.callee and is_narrower(arguments, to))
+  }
+
   // Most definitions are left with one argument, and that needs no new sets.
   if from is some(single) and single.size == 1 and to?.size == 1 {
     changes = edge.graph.changes_from(single.key_at(0))
@@ -127,9 +198,11 @@ fn next_step(edge: Edge, from: read Set<Size>?, to: read Set<Size>?, only: Relat
   if links.is_empty() { return :impossible }
 
   sources = Set.of(links.map(link => link.caller_argument))
+  proof subset_is_smaller(sources, from)
   if from?.size != sources.size { return :narrow(edge.caller, sources) }
 
   targets = Set.of(links.map(link => link.callee_argument))
+  proof subset_is_smaller(targets, to)
   if to?.size != targets.size { return :narrow(edge.callee, targets) }
 
   :done
@@ -141,10 +214,29 @@ fn links_of(
   to: read Set<Size>?,
   only: Relation?,
 ) -> List<Change> {
+  claim every link in result {
+    edge.graph.changes.has(link) and is_link(link, from, to, only)
+  }
+
+  claim every change in edge.graph.changes {
+    if is_link(change, from, to, only) { result.has(change) }
+  }
+
   sources = from else return edge.graph.changes.filter(change => leads_into(change, to, only))
   var links = List<Change>()
   for source in sources {
-    for change in edge.graph.changes_from(source) {
+    invariant every change in edge.graph.changes {
+      if is_link(change, from, to, only) { links.has(change) or _rest.has(change.caller_argument) }
+    }
+
+    spec earlier = links
+    changes = edge.graph.changes_from(source)
+    for done, change in changes {
+      invariant every each in earlier { links.has(each) }
+      invariant every each in changes[..done] {
+        if leads_into(each, to, only) { links.has(each) }
+      }
+
       if leads_into(change, to, only) { links.push(change) }
     }
   }

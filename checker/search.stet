@@ -1,21 +1,71 @@
 // Looks for a cycle that has no descent, starting with the plainest kind.
 
+import ../meaning { Run, Sizes, State, obeys }
 import ../sizechange { Limit }
 import ./budget { Budget, OverBudget }
-import ./edge { Edge }
+import ./edge { Edge, has_loop, is_endless, takes }
 import ./groups
+import ./size_graph { SizeGraph, can_repeat }
+
+pub spec fn are_all_ids(edges: [Edge], ids: [Size]) -> Bool {
+  ids.size == edges.size and every at, id in ids { id == at }
+}
+
+pub spec fn loops_alone(edge: Edge) -> Bool {
+  edge.caller == edge.callee and can_repeat(edge.graph.changes)
+}
+
+// `found` is an endless cycle, or is none if there's no loop at all.
+pub spec fn is_true_of(edges: [Edge], found: List<Size>?) -> Bool {
+  if found is some(cycle) { return is_endless(edges, cycle) }
+  any ids: List<Size> { are_all_ids(edges, ids) and not has_loop(edges, ids) }
+}
+
+// If any edge loops alone, `found` is just the first that does.
+pub spec fn is_plainest(edges: [Edge], found: List<Size>?) -> Bool {
+  every id, edge in edges {
+    if loops_alone(edge) and every earlier in 0..id { not loops_alone(edges[earlier]) } {
+      found is some([only]) and only == id
+    }
+  }
+}
 
 // Returns the edges of such a cycle, if there is one. It fails if that would take more compositions
 // than `limit`.
 pub fn find_cycle_within(edges: [Edge], limit: Limit?) -> List<Size>? fails OverBudget {
-  if edges.find_where(loops_alone) is some(id) { return [id] }
+  claim terminates
+  claim if succeeds { is_true_of(edges, result) and is_plainest(edges, result) }
+  claim if limit is none { succeeds }
+  claim if limit is some(most) { SizeGraph.then.calls.size <= most }
+  claim if any edge in edges { loops_alone(edge) } { succeeds and SizeGraph.then never called }
+
+  alone = edges.find_where(edge => edge.caller == edge.callee and not edge.graph.descends())
+  if alone is some(id) {
+    proof lone_loop_is_endless(edges, id)
+    return [id]
+  }
 
   var budget = Budget(limit)
   groups.find_cycle(edges, List.filled_by(edges.size, id => Size(id)), edit budget)
 }
 
 pub fn find_cycle(edges: [Edge]) -> List<Size>? {
+  claim terminates
+  claim is_true_of(edges, result) and is_plainest(edges, result)
+  claim if any edge in edges { loops_alone(edge) } { SizeGraph.then never called }
+
   find_cycle_within(edges, none) catch _ { never }
 }
 
-pub fn loops_alone(edge: Edge) -> Bool { edge.caller == edge.callee and not edge.graph.descends() }
+proof fn lone_loop_is_endless(edges: [Edge], id: Size) {
+  require id < edges.size, loops_alone(edges[id])
+  claim is_endless(edges, [id])
+
+  prove every sizes: Sizes {
+    if obeys(edges[id].graph.changes, sizes, sizes) { is_endless(edges, [id]) }
+  } by {
+    state = State { definition: edges[id].caller, sizes }
+    run = Run { states: [state, state] }
+    prove run.is_closed() and takes(edges, [id], run.states)
+  }
+}

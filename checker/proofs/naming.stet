@@ -136,3 +136,81 @@ proof fn endless_edges_repeat<Name: Key, Site>(
     run_is_named(arities, calls, edges, ids, cycle, run)
   }
 }
+
+spec fn loop_alike<Name: Equal, Site>(calls: [Call<Name, Site>], edges: [Edge]) -> Bool {
+  edges.size == calls.size
+    and every id, call in calls { can_repeat_forever([call]) == search.loops_alone(edges[id]) }
+}
+
+proof fn edge_loops_alike<Name: Key, Site>(
+  arities: Map<Name, Size>,
+  call: Call<Name, Site>,
+  edge: Edge,
+) {
+  require is_edge_of(arities, call, edge)
+  claim can_repeat_forever([call]) == search.loops_alone(edge)
+
+  prove every sizes: Sizes {
+    if edge.caller == edge.callee and obeys(edge.graph.changes, sizes, sizes) {
+      can_repeat_forever([call])
+    }
+  } by {
+    state = State { definition: call.caller, sizes }
+    run = Run { states: [state, state] }
+    prove run.is_closed() and meaning.makes(run, [call])
+  }
+
+  prove every run: Run<Name> {
+    if run.is_closed() and meaning.makes(run, [call]) { search.loops_alone(edge) }
+  } by {
+    prove meaning.call_allows(call, run.states[0], run.states[1])
+    prove obeys(edge.graph.changes, run.states[0].sizes, run.states[0].sizes)
+  }
+}
+
+proof fn edges_loop_alike<Name: Key, Site>(
+  arities: Map<Name, Size>,
+  calls: [Call<Name, Site>],
+  edges: [Edge],
+) {
+  require are_edges_of(arities, calls, edges)
+  claim loop_alike(calls, edges)
+
+  prove every id, call in calls { can_repeat_forever([call]) == search.loops_alone(edges[id]) } by {
+    edge_loops_alike(arities, call, edges[id])
+  }
+}
+
+spec fn is_verdict_of<Name, Site>(
+  calls: [Call<Name, Site>],
+  found: List<Size>?,
+  verdict: Verdict<Name, Site>,
+) -> Bool {
+  ids = found else return verdict is :terminates
+  verdict is :may_loop(cycle)
+    and if every id in ids { id < calls.size } { is_selection(calls, ids, cycle) }
+}
+
+proof fn verdict_is_right<Name: Key, Site>(
+  arities: Map<Name, Size>,
+  calls: [Call<Name, Site>],
+  edges: [Edge],
+  found: List<Size>?,
+  verdict: Verdict<Name, Site>,
+) {
+  require are_edges_of(arities, calls, edges), loop_alike(calls, edges)
+  require search.is_true_of(edges, found), search.is_plainest(edges, found)
+  require is_verdict_of(calls, found, verdict)
+  claim is_right_verdict(calls, verdict)
+
+  if found is some(ids) and verdict is :may_loop(cycle) {
+    prove every id in ids { id < calls.size }
+    endless_edges_repeat(arities, calls, edges, ids, cycle)
+  } else {
+    prove every ids: List<Size> {
+      if search.are_all_ids(edges, ids) and not edge.has_loop(edges, ids) { always_shrinks(calls) }
+    } by {
+      no_loop_means_shrinking(arities, calls, edges, ids)
+    }
+  }
+}

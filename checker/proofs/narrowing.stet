@@ -1,0 +1,189 @@
+// Why narrowing ends, and why an edge that passes a choice on strictly is in no loop.
+
+part of narrowing
+
+spec fn Group.is_of(self, edges: [Edge]) -> Bool {
+  (every id in @ids {
+    edges.get(id) is some(edge)
+      and is_listed(@touching, edge.caller, id)
+      and is_listed(@touching, edge.callee, id)
+  })
+    and every _, listed in @touching {
+      every id in listed { @ids.has(id) }
+    }
+}
+
+spec fn is_listed(touching: Map<Size, List<Size>>, definition: Size, id: Size) -> Bool {
+  touching.get(definition) is some(listed) and listed.has(id)
+}
+
+spec fn is_link(
+  change: Change,
+  from: read Set<Size>?,
+  to: read Set<Size>?,
+  only: Relation?,
+) -> Bool {
+  (from?.has(change.caller_argument) else true) and leads_into(change, to, only)
+}
+
+// There's an argument in `to`, and each is bounded by one in `from`.
+spec fn passes_on(edge: Edge, from: read Set<Size>?, to: read Set<Size>?, only: Relation?) -> Bool {
+  opaque
+  from is not none and to is some(targets) and targets.size > 0 and every target in targets {
+    any change in edge.graph.changes {
+      change.callee_argument == target and is_link(change, from, to, only)
+    }
+  }
+}
+
+spec fn is_narrower(arguments: Set<Size>, before: read Set<Size>?) -> Bool {
+  if before is some(wider) { arguments.size < wider.size }
+}
+
+// An edge needs no more work if it passes the choice on, or nothing is asked of it yet.
+spec fn is_settled(
+  edges: [Edge],
+  id: Size,
+  base: Choice,
+  changed: Choice,
+  only: Relation?,
+) -> Bool {
+  edge = edges.get(id) else return false
+  to = chosen(base, changed, edge.callee)
+  (to is none and only is none) or passes_on(edge, chosen(base, changed, edge.caller), to, only)
+}
+
+spec fn keeps(edges: [Edge], id: Size, choice: Choice, only: Relation?) -> Bool {
+  edge = edges.get(id) else return false
+  to = choice.get(edge.callee)
+  (to is none and only is none) or passes_on(edge, choice.get(edge.caller), to, only)
+}
+
+spec fn never_grows(edges: [Edge], ids: [Size], choice: Choice) -> Bool {
+  every id in ids { keeps(edges, id, choice, none) }
+}
+
+spec fn unchanged_count(touching: Map<Size, List<Size>>, changed: Choice) -> Int {
+  touching.keys().count(definition => not changed.has(definition))
+}
+
+spec fn argument_count(choice: Choice) -> Int {
+  choice.values().sum(arguments => Int(arguments.size))
+}
+
+proof fn fewer_are_unchanged(
+  touching: Map<Size, List<Size>>,
+  before: Choice,
+  after: Choice,
+  definition: Size,
+) {
+  require touching.has(definition)
+  require every other: Size {
+    after.has(other) == (before.has(other) or other == definition)
+  }
+
+  claim unchanged_count(touching, after) <= unchanged_count(touching, before)
+  claim if not before.has(definition) {
+    unchanged_count(touching, after) < unchanged_count(touching, before)
+  }
+}
+
+proof fn subset_is_smaller(subset: Set<Size>, before: read Set<Size>?) {
+  require every argument in subset { before?.has(argument) else true }
+  claim if before is some(whole) and subset.size >= whole.size {
+    subset.size == whole.size and every argument in whole { subset.has(argument) }
+  }
+
+  if before is some(whole) {
+    pigeonhole(subset.keys(), argument => argument, whole.keys())
+  }
+}
+
+spec fn largest(arguments: [Size], sizes: Sizes) -> Int {
+  claim result >= 0 and every argument in arguments { sizes.at(argument) <= result }
+  claim if arguments.size == 0 {
+    result == 0
+  } else {
+    any argument in arguments { sizes.at(argument) == result }
+  }
+
+  last = arguments.last() else return 0
+  max(largest(arguments[..arguments.size - 1], sizes), sizes.at(last))
+}
+
+spec fn measured(choice: Choice, state: State<Size>) -> Int {
+  opaque
+  arguments = choice.get(state.definition) else return 0
+  largest(arguments.keys(), state.sizes)
+}
+
+proof fn step_falls(
+  edges: [Edge],
+  id: Size,
+  choice: Choice,
+  only: Relation?,
+  from: State<Size>,
+  to: State<Size>,
+) {
+  require keeps(edges, id, choice, only), allows(edges, id, from, to)
+  claim measured(choice, to) <= measured(choice, from)
+  claim if only is some(:smaller) { measured(choice, to) < measured(choice, from) }
+}
+
+proof fn measure_falls(
+  edges: [Edge],
+  ids: [Size],
+  choice: Choice,
+  run: Run<Size>,
+  from: Int,
+  to: Int,
+) {
+  require never_grows(edges, ids, choice), is_loop(edges, ids, run)
+  require 0 <= from <= to < run.states.size
+  decreases to
+  claim measured(choice, run.states[to]) <= measured(choice, run.states[from])
+
+  if from < to {
+    measure_falls(edges, ids, choice, run, from, to - 1)
+    if ids.first_where(id => allows(edges, id, run.states[to - 1], run.states[to])) is some(id) {
+      step_falls(edges, id, choice, none, run.states[to - 1], run.states[to])
+    }
+  }
+}
+
+// No loop among `ids` takes the edge `id`.
+spec fn is_ruled_out(edges: [Edge], ids: [Size], id: Size) -> Bool {
+  opaque
+  every run: Run<Size> {
+    every at in 1..run.states.size {
+      if is_loop(edges, ids, run) { not allows(edges, id, run.states[at - 1], run.states[at]) }
+    }
+  }
+}
+
+// A loop ends with the measure that it began with, and nothing could make up for a fall.
+proof fn strict_edge_is_ruled_out(edges: [Edge], ids: [Size], choice: Choice, id: Size) {
+  require never_grows(edges, ids, choice), keeps(edges, id, choice, :smaller)
+  claim is_ruled_out(edges, ids, id)
+
+  prove every run: Run<Size> {
+    every at in 1..run.states.size {
+      if is_loop(edges, ids, run) { not allows(edges, id, run.states[at - 1], run.states[at]) }
+    }
+  } by {
+    if is_loop(edges, ids, run) and allows(edges, id, run.states[at - 1], run.states[at]) {
+      measure_falls(edges, ids, choice, run, 0, at - 1)
+      step_falls(edges, id, choice, :smaller, run.states[at - 1], run.states[at])
+      measure_falls(edges, ids, choice, run, at, run.states.size - 1)
+    }
+  }
+}
+
+proof fn loops_are_level(edges: [Edge], ids: [Size], level: [Size]) {
+  require every id in ids { level.has(id) or is_ruled_out(edges, ids, id) }
+  claim if has_loop(edges, ids) { has_loop(edges, level) }
+
+  prove every run: Run<Size> {
+    if is_loop(edges, ids, run) { is_loop(edges, level, run) }
+  }
+}
