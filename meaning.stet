@@ -115,6 +115,51 @@ pub spec fn is_first_to_loop_alone<Name: Equal, Site>(calls: [Call<Name, Site>],
     and every earlier in calls[..at] { not can_repeat_forever([earlier]) }
 }
 
+// A list of argument positions for each definition. The lists needn't be equally long.
+pub spec data Order<Name: Key> { lists: Map<Name, List<Size>> }
+
+pub spec fn Order.position(self, definition: Name, entry: Int) -> Size? {
+  list = try @lists.get(definition)
+  list.get(entry)
+}
+
+// Whether the change compares this entry of the callee's list with the same one of the caller's.
+pub spec fn Order.compares<Name: Key, Site>(
+  self,
+  call: Call<Name, Site>,
+  change: Change,
+  entry: Int,
+) -> Bool {
+  @position(call.caller, entry) == change.caller_argument
+    and @position(call.callee, entry) == change.callee_argument
+}
+
+pub spec fn Order.is_kept_by<Name: Key, Site>(self, call: Call<Name, Site>, entry: Int) -> Bool {
+  any change in call.changes { @compares(call, change, entry) }
+}
+
+pub spec fn Order.is_shrunk_by<Name: Key, Site>(self, call: Call<Name, Site>, entry: Int) -> Bool {
+  any change in call.changes {
+    @compares(call, change, entry) and change.relation is :smaller
+  }
+}
+
+// Whether the call states that this entry is smaller, and that all before it are no larger.
+pub spec fn Order.descends_at<Name: Key, Site>(self, call: Call<Name, Site>, entry: Int) -> Bool {
+  @is_shrunk_by(call, entry) and every earlier in 0..entry { @is_kept_by(call, earlier) }
+}
+
+pub spec fn Order.fits<Name: Key, Site>(self, calls: [Call<Name, Site>]) -> Bool {
+  every call in calls {
+    any entry: Size { @descends_at(call, entry) }
+  }
+}
+
+// Whether the calls descend in some lexicographic order, whatever else they state.
+pub spec fn is_lexicographic<Name: Key, Site>(calls: [Call<Name, Site>]) -> Bool {
+  any order: Order<Name> { order.fits(calls) }
+}
+
 // All that `check` promises of its verdict.
 pub spec fn is_right_verdict<Name: Equal, Site>(
   calls: [Call<Name, Site>],

@@ -1,9 +1,9 @@
-// Stet proves generic code for the types that it's given. This file gives `check` and its laws each
-// kind of identifier that a user is likely to have.
+// Stet proves generic code for the types that it's given. This file gives both checks and the laws
+// each kind of identifier that a user is likely to have.
 
 import ./laws
 import ./meaning { Link, is_infinite_chain }
-import ./sizechange { Call, Verdict, check }
+import ./sizechange { Answer, Call, Limit, Verdict, check, check_within }
 
 // A name with a record, a variant, a list and an optional in it.
 pub data Path { modules: List<Text>, item: Item, instance: Int? }
@@ -22,6 +22,30 @@ pub fn check_numbers(arities: Map<Int, Size>, calls: [Call<Int, Int>]) -> Verdic
 
 pub fn check_records(arities: Map<Path, Size>, calls: [Call<Path, Place>]) -> Verdict<Path, Place> {
   check_with_laws(arities, calls)
+}
+
+pub fn check_texts_within(
+  arities: Map<Text, Size>,
+  calls: [Call<Text, Text>],
+  limit: Limit,
+) -> Answer<Text, Text> {
+  check_within(arities, calls, limit)
+}
+
+pub fn check_numbers_within(
+  arities: Map<Int, Size>,
+  calls: [Call<Int, Int>],
+  limit: Limit,
+) -> Answer<Int, Int> {
+  check_within(arities, calls, limit)
+}
+
+pub fn check_records_within(
+  arities: Map<Path, Size>,
+  calls: [Call<Path, Place>],
+  limit: Limit,
+) -> Answer<Path, Place> {
+  check_within(arities, calls, limit)
 }
 
 fn check_with_laws<Name: Key + Copy + Owned, Site: Copy + Owned>(

@@ -6,14 +6,14 @@ pub module
 must not panic
 must terminate
 
-part checker/proofs/naming
+part checker/proofs/naming, checker/proofs/orders
 
-import ./checker/edge { Edge }
+import ./checker/edge { Edge, Pick }
 import ./checker/search
 import ./checker/size_graph { SizeGraph }
 import ./meaning {
-  Run, Sizes, State, always_shrinks, can_repeat_forever, fits, has_problem, is_first_to_loop_alone,
-  is_right_refusal, is_right_verdict, obeys,
+  Order, Run, Sizes, State, always_shrinks, can_repeat_forever, fits, has_problem,
+  is_first_to_loop_alone, is_lexicographic, is_right_refusal, is_right_verdict, obeys,
 }
 
 pub type Relation = smaller | no_larger
@@ -123,6 +123,10 @@ pub fn check<Name: Key + Copy + Owned, Site: Copy + Owned>(
 
   claim if any call in calls { can_repeat_forever([call]) } { SizeGraph.then never called }
 
+  // Calls that descend in lexicographic order are accepted with no search.
+  claim if succeeds and is_lexicographic(calls) { result is :terminates }
+  claim if is_lexicographic(calls) { SizeGraph.then never called }
+
   edges = edges_of(arities, calls)
   found = search.find_cycle(edges)
   verdict = verdict_of(calls, found)
@@ -146,8 +150,9 @@ pub fn check_within<Name: Key + Copy + Owned, Site: Copy + Owned>(
   claim if fails InvalidCall { index, problem } { is_right_refusal(arities, calls, index, problem) }
   claim if succeeds and result is :decided(verdict) { is_right_verdict(calls, verdict) }
 
-  // A call that could repeat forever alone is found at any limit.
+  // A call that could repeat forever alone is found at any limit, and so is a lexicographic order.
   claim if succeeds and any call in calls { can_repeat_forever([call]) } { result is :decided(_) }
+  claim if succeeds and is_lexicographic(calls) { result is :decided(:terminates) }
 
   edges = edges_of(arities, calls)
   found = search.find_cycle_within(edges, limit) catch _ { return :gave_up }
@@ -177,9 +182,12 @@ fn edges_of<Name: Key, Site>(arities: Map<Name, Size>, calls: [Call<Name, Site>]
     are_edges_of(arities, calls, result) and loop_alike(calls, result)
   }
 
+  claim if succeeds and is_lexicographic(calls) { edge.always_has_measure(result) }
+
   ids = List.filled_by(calls.size, id => Size(id))
   edges = ids.map(id => edge_of(arities, calls[id], id))
   proof edges_loop_alike(arities, calls, edges)
+  proof order_gives_measures(arities, calls, edges)
   edges
 }
 
@@ -188,6 +196,7 @@ fn edge_of<Name: Key, Site>(arities: Map<Name, Size>, call: Call<Name, Site>, in
     fails InvalidCall {
   claim succeeds == fits(arities, call)
   claim if succeeds { is_edge_of(arities, call, result) }
+  claim if succeeds { size_graph.says_all(result.graph.changes, call.changes) }
   claim if fails InvalidCall { index: reported, problem } {
     reported == index and has_problem(arities, call, problem)
   }

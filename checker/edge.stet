@@ -1,4 +1,5 @@
 import ../meaning { Run, State, obeys }
+import ../sizechange { Relation }
 import ./size_graph { SizeGraph }
 
 // A call whose definitions have been given numbers. The checker refers to an edge by its position
@@ -48,4 +49,39 @@ pub spec fn no_loop_visits(edges: [Edge], ids: [Size], definition: Size) -> Bool
 pub spec fn has_loop(edges: [Edge], ids: [Size]) -> Bool {
   opaque
   any run: Run<Size> { is_loop(edges, ids, run) }
+}
+
+// The position of one argument of each definition, such as an entry of a lexicographic order.
+pub spec data Pick { positions: List<Size> }
+
+// The edge has a change between the picked arguments. If `only` is given, that's its relation.
+pub spec fn follows(edge: Edge, pick: Pick, only: Relation?) -> Bool {
+  any change in edge.graph.changes {
+    pick.positions.get(edge.caller) == change.caller_argument
+      and pick.positions.get(edge.callee) == change.callee_argument
+      and (only is none or only == change.relation)
+  }
+}
+
+pub spec fn all_follow(edges: [Edge], ids: [Size], pick: Pick) -> Bool {
+  every id in ids { edges.get(id) is some(edge) and follows(edge, pick, none) }
+}
+
+// None of these edges lets the picked argument grow, and at least one shrinks it.
+pub spec fn is_measure(edges: [Edge], ids: [Size], pick: Pick) -> Bool {
+  all_follow(edges, ids, pick) and any id in ids {
+    edges.get(id) is some(edge) and follows(edge, pick, :smaller)
+  }
+}
+
+pub spec fn has_measure(edges: [Edge], ids: [Size]) -> Bool {
+  opaque
+  any pick: Pick { is_measure(edges, ids, pick) }
+}
+
+// Whichever edges are left, there's a measure for them.
+pub spec fn always_has_measure(edges: [Edge]) -> Bool {
+  every ids: List<Size> {
+    if ids.size > 0 and are_ids(edges, ids) { has_measure(edges, ids) }
+  }
 }

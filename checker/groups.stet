@@ -10,7 +10,9 @@ import ../meaning { Run }
 import ./budget { Budget, OverBudget }
 import ./closure
 import ./components
-import ./edge { Edge, are_ids, can_step, has_loop, is_endless, is_loop, no_loop_visits }
+import ./edge {
+  Edge, always_has_measure, are_ids, can_step, has_loop, is_endless, is_loop, no_loop_visits,
+}
 import ./measures
 import ./size_graph { SizeGraph }
 
@@ -23,6 +25,8 @@ pub fn find_cycle(edges: [Edge], ids: [Size], edit budget: Budget) -> List<Size>
   claim succeeds or budget.is_limited()
   claim if succeeds and result is none { not has_loop(edges, ids) }
   claim if succeeds and result is some(cycle) { is_endless(edges, cycle) }
+  claim if always_has_measure(edges) { succeeds and result is none }
+  claim if always_has_measure(edges) { SizeGraph.then never called }
 
   var groups = recursive_groups(edges, ids)
   while groups.pop() is some(group) {
@@ -33,10 +37,12 @@ pub fn find_cycle(edges: [Edge], ids: [Size], edit budget: Budget) -> List<Size>
 
     invariant budget.is_after(old budget, SizeGraph.then.calls.size)
     invariant budget.is_limited() == (old budget).is_limited()
+    invariant if always_has_measure(edges) { SizeGraph.then never called }
     decreases edge_count(groups)
 
     var rest = measures.remaining_edges(edges, group)
     if rest.size == group.size {
+      prove not always_has_measure(edges)
       start = busiest_definition(edges, group)
       if closure.find_cycle_through(edges, group, start, edit budget) is some(cycle) {
         return cycle

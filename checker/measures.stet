@@ -6,7 +6,7 @@ part proofs/measures
 
 import ../meaning { Run, State }
 import ../sizechange { Change, Relation }
-import ./edge { Edge, allows, are_ids, can_step, has_loop, is_loop }
+import ./edge { Edge, allows, are_ids, can_step, has_loop, has_measure, is_loop }
 import ./narrowing
 
 // The position of the chosen argument, for each definition.
@@ -17,6 +17,7 @@ pub fn remaining_edges(edges: [Edge], group: [Size]) -> List<Size> {
   proved require are_ids(edges, group)
   claim are_ids(edges, result) and result.size <= group.size
   claim if has_loop(edges, group) { has_loop(edges, result) }
+  claim if has_measure(edges, group) { result.size < group.size }
 
   // Every call has to mention a measure, so the one that says least leaves the fewest to try.
   sparsest = group.min_by(id => edges[id].graph.changes.size) else return []

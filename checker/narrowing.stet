@@ -9,7 +9,7 @@ part proofs/narrowing
 
 import ../meaning { Run, Sizes, State }
 import ../sizechange { Change, Relation }
-import ./edge { Edge, allows, are_ids, has_loop, is_loop }
+import ./edge { Edge, Pick, allows, are_ids, follows, has_loop, is_loop, is_measure }
 
 // The positions of some arguments of each definition. One that's left out hasn't been reached yet,
 // and could still use any of its arguments.
@@ -27,11 +27,26 @@ pub fn remaining_edges(edges: [Edge], ids: [Size], start: Size, arguments: [Size
   claim terminates
   claim are_ids(edges, result) and result.size <= ids.size
   claim if has_loop(edges, ids) { has_loop(edges, result) }
+  claim every pick: Pick {
+    if is_measure(edges, ids, pick)
+        and pick.positions.get(start) is some(picked)
+        and arguments.has(picked) {
+      result.size < ids.size
+    }
+  }
 
   var group = Group(edges, ids)
-  for argument in arguments {
+  for done, argument in arguments {
     invariant group.is_of(edges) and group.ids.size <= ids.size
     invariant if has_loop(edges, ids) { has_loop(edges, group.ids) }
+    invariant group.ids.size < ids.size or group.ids == ids
+    invariant every pick: Pick {
+      if is_measure(edges, ids, pick)
+          and pick.positions.get(start) is some(picked)
+          and arguments[..done].has(picked) {
+        group.ids.size < ids.size
+      }
+    }
 
     seed = Map.of_pairs([(start, Set.of([argument]))])
     choice =
@@ -74,11 +89,22 @@ fn Group.level_edges(self, edges: [Edge], take choice: Choice) -> List<Size> {
   proved require @is_of(edges) and never_grows(edges, @ids, choice)
   claim are_ids(edges, result) and result.size <= @ids.size
   claim every id in @ids { result.has(id) or is_ruled_out(edges, @ids, id) }
+  claim every pick: Pick {
+    if is_measure(edges, @ids, pick) and contains(old choice, pick) { result.size < @ids.size }
+  }
 
   var level = List<Size>()
   for at, id in @ids {
     invariant never_grows(edges, @ids, choice), are_ids(edges, level), level.size <= at
     invariant every each in @ids[..at] { level.has(each) or is_ruled_out(edges, @ids, each) }
+
+    // Until an edge is ruled out, no measure has been dropped or has shrunk.
+    invariant every pick: Pick {
+      if level.size == at and is_measure(edges, @ids, pick) and contains(old choice, pick) {
+        contains(choice, pick)
+          and every each in @ids[..at] { not follows(edges[each], pick, :smaller) }
+      }
+    }
 
     if @meet(edges, edit choice, Demand { id, relation: :smaller }) {
       proof strict_edge_is_ruled_out(edges, @ids, choice, id)
@@ -105,6 +131,12 @@ fn Group.meet(self, edges: [Edge], edit choice: Choice, demand: Demand) -> Bool 
     keeps(edges, demand.id, choice, demand.relation)
   } else {
     identical(choice, old choice)
+  }
+
+  claim every pick: Pick {
+    if meets(edges, @ids, pick, demand) and contains(old choice, pick) {
+      result and contains(choice, pick)
+    }
   }
 
   edge = edges[demand.id]
@@ -136,11 +168,23 @@ fn Group.narrowed(
     every id in @ids { is_settled(edges, id, base, found, demanded_of(demand, id)) }
   }
 
+  claim every pick: Pick {
+    if meets(edges, @ids, pick, demand) and contains(base, pick) and contains(old changed, pick) {
+      result is some(found) and contains(found, pick)
+    }
+  }
+
   var waiting = copy unsure
   while waiting.pop() is some(id) {
     invariant every each in waiting { @ids.has(each) }
     invariant every each in @ids {
       waiting.has(each) or is_settled(edges, each, base, changed, demanded_of(demand, each))
+    }
+
+    invariant every pick: Pick {
+      if meets(edges, @ids, pick, demand) and contains(base, pick) and contains(old changed, pick) {
+        contains(changed, pick)
+      }
     }
 
     decreases (unchanged_count(@touching, changed), argument_count(changed), waiting.size)
@@ -186,6 +230,14 @@ fn next_step(edge: Edge, from: read Set<Size>?, to: read Set<Size>?, only: Relat
   claim if result is :narrow(definition, arguments) {
     (definition == edge.caller and is_narrower(arguments, from))
       or (definition == edge.callee and is_narrower(arguments, to))
+  }
+
+  claim every pick: Pick {
+    if follows(edge, pick, only)
+        and has_picked(from, pick, edge.caller)
+        and has_picked(to, pick, edge.callee) {
+      spares(result, pick)
+    }
   }
 
   // Most definitions are left with one argument, and that needs no new sets.

@@ -3,7 +3,7 @@
 import ../meaning { Run, Sizes, State, obeys }
 import ../sizechange { Limit }
 import ./budget { Budget, OverBudget }
-import ./edge { Edge, has_loop, is_endless, takes }
+import ./edge { Edge, always_has_measure, has_loop, is_endless, takes }
 import ./groups
 import ./size_graph { SizeGraph, can_repeat }
 
@@ -30,6 +30,10 @@ pub spec fn is_plainest(edges: [Edge], found: List<Size>?) -> Bool {
   }
 }
 
+pub spec fn needs_no_search(edges: [Edge]) -> Bool {
+  always_has_measure(edges) or any edge in edges { loops_alone(edge) }
+}
+
 // Returns the edges of such a cycle, if there is one. It fails if that would take more compositions
 // than `limit`.
 pub fn find_cycle_within(edges: [Edge], limit: Limit?) -> List<Size>? fails OverBudget {
@@ -37,7 +41,9 @@ pub fn find_cycle_within(edges: [Edge], limit: Limit?) -> List<Size>? fails Over
   claim if succeeds { is_true_of(edges, result) and is_plainest(edges, result) }
   claim if limit is none { succeeds }
   claim if limit is some(most) { SizeGraph.then.calls.size <= most }
-  claim if any edge in edges { loops_alone(edge) } { succeeds and SizeGraph.then never called }
+  claim if any edge in edges { loops_alone(edge) } { succeeds }
+  claim if always_has_measure(edges) { succeeds and result is none }
+  claim if needs_no_search(edges) { SizeGraph.then never called }
 
   alone = edges.find_where(edge => edge.caller == edge.callee and not edge.graph.descends())
   if alone is some(id) {
@@ -52,7 +58,8 @@ pub fn find_cycle_within(edges: [Edge], limit: Limit?) -> List<Size>? fails Over
 pub fn find_cycle(edges: [Edge]) -> List<Size>? {
   claim terminates
   claim is_true_of(edges, result) and is_plainest(edges, result)
-  claim if any edge in edges { loops_alone(edge) } { SizeGraph.then never called }
+  claim if always_has_measure(edges) { result is none }
+  claim if needs_no_search(edges) { SizeGraph.then never called }
 
   find_cycle_within(edges, none) catch _ { never }
 }

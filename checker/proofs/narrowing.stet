@@ -1,4 +1,5 @@
-// Why narrowing ends, and why an edge that passes a choice on strictly is in no loop.
+// Why narrowing ends, why an edge that passes a choice on strictly is in no loop, and why no
+// measure is missed.
 
 part of narrowing
 
@@ -185,5 +186,31 @@ proof fn loops_are_level(edges: [Edge], ids: [Size], level: [Size]) {
 
   prove every run: Run<Size> {
     if is_loop(edges, ids, run) { is_loop(edges, level, run) }
+  }
+}
+
+spec fn has_picked(arguments: read Set<Size>?, pick: Pick, definition: Size) -> Bool {
+  if arguments is some(kept) {
+    pick.positions.get(definition) is some(position) and kept.has(position)
+  }
+}
+
+// None of the picked arguments has been dropped.
+spec fn contains(choice: Choice, pick: Pick) -> Bool {
+  every definition: Size { has_picked(choice.get(definition), pick, definition) }
+}
+
+spec fn meets(edges: [Edge], ids: [Size], pick: Pick, demand: Demand?) -> Bool {
+  every id in ids {
+    edges.get(id) is some(edge) and follows(edge, pick, demanded_of(demand, id))
+  }
+}
+
+// The step isn't a failure, and drops none of the picked arguments.
+spec fn spares(step: Step, pick: Pick) -> Bool {
+  match step {
+    :done => true
+    :impossible => false
+    :narrow(definition, arguments) => has_picked(arguments, pick, definition)
   }
 }
