@@ -1,7 +1,7 @@
 // Checks large systems of several shapes, and prints how long each takes.
 
 import random
-import sizechange { Call, Change, Verdict, check, no_larger, smaller }
+import sizechange { Call, Change, Limit, Verdict, check, check_within, no_larger, smaller }
 
 // Definitions are numbered from 0, and all have the same number of arguments.
 data System { arity: Size, definitions: Size, calls: List<Call<Int, Int>> = [] }
@@ -12,10 +12,12 @@ fn System.add(edit self, caller: Int, callee: Int, take changes: List<Change>) {
   @calls.push(Call { site: @calls.size, caller, callee, changes })
 }
 
-fn System.timed_check(self, title: Str) -> Verdict<Int, Int> {
-  var arities = Map<Int, Size>()
-  for name in 0..@definitions { arities[name] = @arity }
+fn System.arities(self) -> Map<Int, Size> {
+  Map.of_pairs(List.filled_by(@definitions, name => (Int(name), @arity)))
+}
 
+fn System.timed_check(self, title: Str) -> Verdict<Int, Int> {
+  arities = @arities()
   start = Clock.monotonic()
   verdict = check(arities, @calls)
   Console.print("{(Clock.monotonic() - start).ms()} ms: {title}")
@@ -30,6 +32,13 @@ fn expect_cycle(title: Str, system: System, length: Size) {
   if not (system.timed_check(title) is :may_loop(cycle) and cycle.size == length) {
     fail WrongVerdict { title }
   }
+}
+
+fn expect_to_give_up(title: Str, system: System, limit: Limit) {
+  start = Clock.monotonic()
+  answer = check_within(system.arities(), system.calls, limit)
+  Console.print("{(Clock.monotonic() - start).ms()} ms: {title}")
+  if answer is not :gave_up { fail WrongVerdict { title } }
 }
 
 // Each definition calls itself and the next.
@@ -152,6 +161,25 @@ fn crossed(plain: System) -> System {
   system
 }
 
+// Moves each definition's arguments to other positions, and adds random bounds to each call. An
+// order is still there, but can't be found by following one bound of each argument.
+fn obscured(take system: System, extra_bounds: Size) -> System {
+  var rng = random.new(2)
+  arity = system.arity
+  for edit call in system.calls {
+    for edit change in call.changes {
+      change.callee_argument = (change.callee_argument + call.callee) % arity
+      change.caller_argument = (change.caller_argument + call.caller) % arity
+    }
+
+    for _ in 0..extra_bounds {
+      call.changes.push(no_larger(rng.below(arity), than: rng.below(arity)))
+    }
+  }
+
+  system
+}
+
 fn main() {
   expect_accepted("100,000 recursive definitions in layers", layers(100_000))
   expect_accepted("a ring of 100,000 definitions", ring(100_000, smaller(0, than: 0)))
@@ -169,4 +197,9 @@ fn main() {
   expect_accepted("the 3,000 random calls, crossed", crossed(tangle(1000, 3000)))
   expect_accepted("the 100 that count down, crossed", crossed(counters(100)))
   expect_accepted("the 100 that are overwritten, crossed", crossed(overwrites(100)))
+  expect_accepted("the 3,000 random calls, obscured", obscured(tangle(1000, 3000), 16))
+  expect_accepted("the 30,000 random calls, obscured", obscured(tangle(10_000, 30_000), 3))
+  expect_to_give_up("12 arguments in every order, with a limit", shuffles(12), 10_000)
+  expect_to_give_up("30 arguments in every order, with a limit", shuffles(30), 10_000)
+  expect_to_give_up("100 arguments in every order, with a limit", shuffles(100), 10_000)
 }
