@@ -21,6 +21,68 @@ type Demand { id: Size, relation: Relation }
 // `touching` has the ids of the edges that lead from or to each definition.
 type Group { ids: List<Size>, touching: Map<Size, List<Size>> }
 
+// An importer proves each `proved require` again, and those use the next six functions. If one were
+// in the proofs folder, or called this module's code, the importer couldn't be released.
+spec fn Group.is_of(self, edges: [Edge]) -> Bool {
+  (every id in @ids {
+    edges.get(id) is some(edge)
+      and is_listed(@touching, edge.caller, id)
+      and is_listed(@touching, edge.callee, id)
+  })
+    and every _, listed in @touching {
+      every id in listed { @ids.has(id) }
+    }
+}
+
+spec fn is_listed(touching: Map<Size, List<Size>>, definition: Size, id: Size) -> Bool {
+  touching.get(definition) is some(listed) and listed.has(id)
+}
+
+spec fn is_link(
+  change: Change,
+  from: read Set<Size>?,
+  to: read Set<Size>?,
+  only: Relation?,
+) -> Bool {
+  (from?.has(change.caller_argument) else true)
+    and (to?.has(change.callee_argument) else true)
+    and (only is none or only == change.relation)
+}
+
+// There's an argument in `to`, and each is bounded by one in `from`.
+spec fn passes_on(edge: Edge, from: read Set<Size>?, to: read Set<Size>?, only: Relation?) -> Bool {
+  opaque
+  from is not none and to is some(targets) and targets.size > 0 and every target in targets {
+    any change in edge.graph.changes {
+      change.callee_argument == target and is_link(change, from, to, only)
+    }
+  }
+}
+
+// An edge needs no more work if it passes the choice on, or nothing is asked of it yet.
+spec fn is_settled(
+  edges: [Edge],
+  id: Size,
+  base: Choice,
+  changed: Choice,
+  only: Relation?,
+) -> Bool {
+  edge = edges.get(id) else return false
+  from = changed.get(edge.caller) else base.get(edge.caller)
+  to = changed.get(edge.callee) else base.get(edge.callee)
+  (to is none and only is none) or passes_on(edge, from, to, only)
+}
+
+spec fn keeps(edges: [Edge], id: Size, choice: Choice, only: Relation?) -> Bool {
+  edge = edges.get(id) else return false
+  to = choice.get(edge.callee)
+  (to is none and only is none) or passes_on(edge, choice.get(edge.caller), to, only)
+}
+
+spec fn never_grows(edges: [Edge], ids: [Size], choice: Choice) -> Bool {
+  every id in ids { keeps(edges, id, choice, none) }
+}
+
 // Returns `ids` without the edges that are ruled out by trying each of these arguments of `start`.
 pub fn remaining_edges(edges: [Edge], ids: [Size], start: Size, arguments: [Size]) -> List<Size> {
   proved require are_ids(edges, ids)
@@ -160,7 +222,7 @@ fn Group.narrowed(
 ) -> Choice? {
   proved require @is_of(edges) and every id in unsure { @ids.has(id) }
   proved require every id in @ids {
-    unsure.has(id) or is_settled(edges, id, base, changed, demanded_of(demand, id))
+    unsure.has(id) or (demand?.id != id and is_settled(edges, id, base, changed, none))
   }
 
   claim terminates

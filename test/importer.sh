@@ -25,3 +25,13 @@ pub fn vet(arities: Map<Text, Size>, calls: [Call<Text, Text>]) -> Bool fails In
 END
 
 stet release
+
+# Other functions can hide a guard of `check`, so this one is only added now.
+cat >> vetter.stet <<'END'
+
+pub fn gives_up(arities: Map<Text, Size>, calls: [Call<Text, Text>]) -> Bool fails InvalidCall {
+  sizechange.check_within(arities, calls, 10_000) is :gave_up
+}
+END
+
+stet release

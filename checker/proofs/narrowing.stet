@@ -3,65 +3,8 @@
 
 part of narrowing
 
-spec fn Group.is_of(self, edges: [Edge]) -> Bool {
-  (every id in @ids {
-    edges.get(id) is some(edge)
-      and is_listed(@touching, edge.caller, id)
-      and is_listed(@touching, edge.callee, id)
-  })
-    and every _, listed in @touching {
-      every id in listed { @ids.has(id) }
-    }
-}
-
-spec fn is_listed(touching: Map<Size, List<Size>>, definition: Size, id: Size) -> Bool {
-  touching.get(definition) is some(listed) and listed.has(id)
-}
-
-spec fn is_link(
-  change: Change,
-  from: read Set<Size>?,
-  to: read Set<Size>?,
-  only: Relation?,
-) -> Bool {
-  (from?.has(change.caller_argument) else true) and leads_into(change, to, only)
-}
-
-// There's an argument in `to`, and each is bounded by one in `from`.
-spec fn passes_on(edge: Edge, from: read Set<Size>?, to: read Set<Size>?, only: Relation?) -> Bool {
-  opaque
-  from is not none and to is some(targets) and targets.size > 0 and every target in targets {
-    any change in edge.graph.changes {
-      change.callee_argument == target and is_link(change, from, to, only)
-    }
-  }
-}
-
 spec fn is_narrower(arguments: Set<Size>, before: read Set<Size>?) -> Bool {
   if before is some(wider) { arguments.size < wider.size }
-}
-
-// An edge needs no more work if it passes the choice on, or nothing is asked of it yet.
-spec fn is_settled(
-  edges: [Edge],
-  id: Size,
-  base: Choice,
-  changed: Choice,
-  only: Relation?,
-) -> Bool {
-  edge = edges.get(id) else return false
-  to = chosen(base, changed, edge.callee)
-  (to is none and only is none) or passes_on(edge, chosen(base, changed, edge.caller), to, only)
-}
-
-spec fn keeps(edges: [Edge], id: Size, choice: Choice, only: Relation?) -> Bool {
-  edge = edges.get(id) else return false
-  to = choice.get(edge.callee)
-  (to is none and only is none) or passes_on(edge, choice.get(edge.caller), to, only)
-}
-
-spec fn never_grows(edges: [Edge], ids: [Size], choice: Choice) -> Bool {
-  every id in ids { keeps(edges, id, choice, none) }
 }
 
 spec fn unchanged_count(touching: Map<Size, List<Size>>, changed: Choice) -> Int {
