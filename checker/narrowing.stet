@@ -158,6 +158,8 @@ fn Group.level_edges(self, edges: [Edge], take choice: Choice) -> List<Size> {
   var level = List<Size>()
   for at, id in @ids {
     invariant never_grows(edges, @ids, choice), are_ids(edges, level), level.size <= at
+
+    // An edge stays ruled out, even if it doesn't shrink what the choice is narrowed to later.
     invariant every each in @ids[..at] { level.has(each) or is_ruled_out(edges, @ids, each) }
 
     // Until an edge is ruled out, no measure has been dropped or has shrunk.

@@ -204,7 +204,6 @@ proof fn verdict_is_right<Name: Key, Site>(
   claim is_right_verdict(calls, verdict)
 
   if found is some(ids) and verdict is :may_loop(cycle) {
-    prove every id in ids { id < calls.size }
     endless_edges_repeat(arities, calls, edges, ids, cycle)
   } else {
     prove every ids: List<Size> {

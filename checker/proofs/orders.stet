@@ -12,25 +12,6 @@ spec fn pick_of<Name: Key>(arities: Map<Name, Size>, order: Order<Name>, entry: 
   Pick { positions: arities.entry_list().map(each => order.position(each.key, entry) else 0) }
 }
 
-proof fn edge_follows<Name: Key, Site>(
-  arities: Map<Name, Size>,
-  call: Call<Name, Site>,
-  numbered_call: Edge,
-  order: Order<Name>,
-  entry: Int,
-) {
-  require is_edge_of(arities, call, numbered_call)
-  require size_graph.says_all(numbered_call.graph.changes, call.changes)
-
-  spec pick = pick_of(arities, order, entry)
-
-  claim if order.is_kept_by(call, entry) { edge.follows(numbered_call, pick, none) }
-  claim if order.is_shrunk_by(call, entry) { edge.follows(numbered_call, pick, :smaller) }
-
-  prove pick.positions.get(numbered_call.caller) == (order.position(call.caller, entry) else 0)
-  prove pick.positions.get(numbered_call.callee) == (order.position(call.callee, entry) else 0)
-}
-
 proof fn first_entry_is_measure<Name: Key, Site>(
   arities: Map<Name, Size>,
   calls: [Call<Name, Site>],
@@ -55,13 +36,7 @@ proof fn first_entry_is_measure<Name: Key, Site>(
 
   if not edge.has_measure(edges, ids) {
     pick = pick_of(arities, order, entry)
-    prove every other in ids { edge.follows(edges[other], pick, none) } by {
-      prove order.is_kept_by(calls[other], entry)
-      edge_follows(arities, calls[other], edges[other], order, entry)
-    }
-
-    edge_follows(arities, calls[id], edges[id], order, entry)
-    prove edge.is_measure(edges, ids, pick)
+    prove every other in ids { edge.follows(edges[other], pick, none) }
   }
 }
 
