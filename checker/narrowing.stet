@@ -21,8 +21,9 @@ type Demand { id: Size, relation: Relation }
 // `touching` has the ids of the edges that lead from or to each definition.
 type Group { ids: List<Size>, touching: Map<Size, List<Size>> }
 
-// An importer proves each `proved require` again, and those use the next six functions. If one were
-// in the proofs folder, or called this module's code, the importer couldn't be released.
+// An importer proves each `proved require` again, so this can't be in the proofs folder. What the
+// methods need of a choice is an `if` in their claims, since requiring it stops importers'
+// releases.
 spec fn Group.is_of(self, edges: [Edge]) -> Bool {
   (every id in @ids {
     edges.get(id) is some(edge)
@@ -36,51 +37,6 @@ spec fn Group.is_of(self, edges: [Edge]) -> Bool {
 
 spec fn is_listed(touching: Map<Size, List<Size>>, definition: Size, id: Size) -> Bool {
   touching.get(definition) is some(listed) and listed.has(id)
-}
-
-spec fn is_link(
-  change: Change,
-  from: read Set<Size>?,
-  to: read Set<Size>?,
-  only: Relation?,
-) -> Bool {
-  (from?.has(change.caller_argument) else true)
-    and (to?.has(change.callee_argument) else true)
-    and (only is none or only == change.relation)
-}
-
-// There's an argument in `to`, and each is bounded by one in `from`.
-spec fn passes_on(edge: Edge, from: read Set<Size>?, to: read Set<Size>?, only: Relation?) -> Bool {
-  opaque
-  from is not none and to is some(targets) and targets.size > 0 and every target in targets {
-    any change in edge.graph.changes {
-      change.callee_argument == target and is_link(change, from, to, only)
-    }
-  }
-}
-
-// An edge needs no more work if it passes the choice on, or nothing is asked of it yet.
-spec fn is_settled(
-  edges: [Edge],
-  id: Size,
-  base: Choice,
-  changed: Choice,
-  only: Relation?,
-) -> Bool {
-  edge = edges.get(id) else return false
-  from = changed.get(edge.caller) else base.get(edge.caller)
-  to = changed.get(edge.callee) else base.get(edge.callee)
-  (to is none and only is none) or passes_on(edge, from, to, only)
-}
-
-spec fn keeps(edges: [Edge], id: Size, choice: Choice, only: Relation?) -> Bool {
-  edge = edges.get(id) else return false
-  to = choice.get(edge.callee)
-  (to is none and only is none) or passes_on(edge, choice.get(edge.caller), to, only)
-}
-
-spec fn never_grows(edges: [Edge], ids: [Size], choice: Choice) -> Bool {
-  every id in ids { keeps(edges, id, choice, none) }
 }
 
 // Returns `ids` without the edges that are ruled out by trying each of these arguments of `start`.
@@ -111,8 +67,10 @@ pub fn remaining_edges(edges: [Edge], ids: [Size], start: Size, arguments: [Size
     }
 
     seed = Map.of_pairs([(start, Set.of([argument]))])
+    prove are_settled_except(edges, group.ids, Choice(), seed, none, group.edges_at(start))
     choice =
       group.narrowed(edges, Choice(), seed, group.edges_at(start), demand: none) else continue
+    prove never_grows(edges, group.ids, choice)
     level = group.level_edges(edges, choice)
     proof loops_are_level(edges, group.ids, level)
     if level.size < group.ids.size { group = Group(edges, level) }
@@ -148,19 +106,25 @@ fn Group.edges_at(self, definition: Size) -> [Size] { @touching.get(definition) 
 
 // Tries to make each edge in turn shrink the choice, and returns those that don't.
 fn Group.level_edges(self, edges: [Edge], take choice: Choice) -> List<Size> {
-  proved require @is_of(edges) and never_grows(edges, @ids, choice)
+  proved require @is_of(edges)
   claim are_ids(edges, result) and result.size <= @ids.size
-  claim every id in @ids { result.has(id) or is_ruled_out(edges, @ids, id) }
+  claim if never_grows(edges, @ids, old choice) {
+    every id in @ids { result.has(id) or is_ruled_out(edges, @ids, id) }
+  }
+
   claim every pick: Pick {
     if is_measure(edges, @ids, pick) and contains(old choice, pick) { result.size < @ids.size }
   }
 
   var level = List<Size>()
   for at, id in @ids {
-    invariant never_grows(edges, @ids, choice), are_ids(edges, level), level.size <= at
+    invariant are_ids(edges, level), level.size <= at
+    invariant if never_grows(edges, @ids, old choice) { never_grows(edges, @ids, choice) }
 
     // An edge stays ruled out, even if it doesn't shrink what the choice is narrowed to later.
-    invariant every each in @ids[..at] { level.has(each) or is_ruled_out(edges, @ids, each) }
+    invariant if never_grows(edges, @ids, old choice) {
+      every each in @ids[..at] { level.has(each) or is_ruled_out(edges, @ids, each) }
+    }
 
     // Until an edge is ruled out, no measure has been dropped or has shrunk.
     invariant every pick: Pick {
@@ -171,7 +135,10 @@ fn Group.level_edges(self, edges: [Edge], take choice: Choice) -> List<Size> {
     }
 
     if @meet(edges, edit choice, Demand { id, relation: :smaller }) {
-      proof strict_edge_is_ruled_out(edges, @ids, choice, id)
+      prove if never_grows(edges, @ids, old choice) { is_ruled_out(edges, @ids, id) } by {
+        strict_edge_is_ruled_out(edges, @ids, choice, id)
+      }
+
       continue
     }
 
@@ -189,12 +156,11 @@ fn Group.level_edges(self, edges: [Edge], take choice: Choice) -> List<Size> {
 
 // Narrows the choice until it meets the demand. If it can't, it returns false and changes nothing.
 fn Group.meet(self, edges: [Edge], edit choice: Choice, demand: Demand) -> Bool {
-  proved require @is_of(edges) and @ids.has(demand.id) and never_grows(edges, @ids, choice)
-  claim never_grows(edges, @ids, choice)
-  claim if result {
-    keeps(edges, demand.id, choice, demand.relation)
-  } else {
-    identical(choice, old choice)
+  proved require @is_of(edges) and @ids.has(demand.id)
+  claim result or identical(choice, old choice)
+  claim if never_grows(edges, @ids, old choice) {
+    never_grows(edges, @ids, choice)
+      and if result { keeps(edges, demand.id, choice, demand.relation) }
   }
 
   claim every pick: Pick {
@@ -223,13 +189,12 @@ fn Group.narrowed(
   demand: Demand?,
 ) -> Choice? {
   proved require @is_of(edges) and every id in unsure { @ids.has(id) }
-  proved require every id in @ids {
-    unsure.has(id) or (demand?.id != id and is_settled(edges, id, base, changed, none))
-  }
+
+  spec was_settled = are_settled_except(edges, @ids, base, old changed, demand, unsure)
 
   claim terminates
-  claim if result is some(found) {
-    every id in @ids { is_settled(edges, id, base, found, demanded_of(demand, id)) }
+  claim if was_settled and result is some(found) {
+    are_settled_except(edges, @ids, base, found, demand, [])
   }
 
   claim every pick: Pick {
@@ -241,8 +206,8 @@ fn Group.narrowed(
   var waiting = copy unsure
   while waiting.pop() is some(id) {
     invariant every each in waiting { @ids.has(each) }
-    invariant every each in @ids {
-      waiting.has(each) or is_settled(edges, each, base, changed, demanded_of(demand, each))
+    invariant if was_settled {
+      are_settled_except(edges, @ids, base, changed, demand, waiting)
     }
 
     invariant every pick: Pick {

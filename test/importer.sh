@@ -35,3 +35,25 @@ pub fn gives_up(arities: Map<Text, Size>, calls: [Call<Text, Text>]) -> Bool fai
 END
 
 stet release
+
+# A program proves the package's preconditions in another way than a library does.
+mkdir -p src/vet
+cat > src/vet/main.stet <<'END'
+must terminate
+
+import local/sizechange { Call, check }
+import local/sizechange/laws
+
+fn main() {
+  arities: Map<Text, Size> = Map.of_pairs([("f", 0)])
+  calls: List<Call<Text, Text>> = [Call { site: "f", caller: "f", callee: "f", changes: [] }]
+  proof laws.verdict_is_exact(arities, calls)
+  match check(arities, calls) {
+    :terminates => Console.print("it terminates")
+    :may_loop(_) => Console.print("it may loop")
+  }
+}
+END
+
+stet release
+test "$(out/vet)" = "it may loop"

@@ -3,6 +3,64 @@
 
 part of narrowing
 
+spec fn is_link(
+  change: Change,
+  from: read Set<Size>?,
+  to: read Set<Size>?,
+  only: Relation?,
+) -> Bool {
+  (from?.has(change.caller_argument) else true)
+    and (to?.has(change.callee_argument) else true)
+    and (only is none or only == change.relation)
+}
+
+// There's an argument in `to`, and each is bounded by one in `from`.
+spec fn passes_on(edge: Edge, from: read Set<Size>?, to: read Set<Size>?, only: Relation?) -> Bool {
+  opaque
+  from is not none and to is some(targets) and targets.size > 0 and every target in targets {
+    any change in edge.graph.changes {
+      change.callee_argument == target and is_link(change, from, to, only)
+    }
+  }
+}
+
+// An edge needs no more work if it passes the choice on, or nothing is asked of it yet.
+spec fn is_settled(
+  edges: [Edge],
+  id: Size,
+  base: Choice,
+  changed: Choice,
+  only: Relation?,
+) -> Bool {
+  edge = edges.get(id) else return false
+  from = changed.get(edge.caller) else base.get(edge.caller)
+  to = changed.get(edge.callee) else base.get(edge.callee)
+  (to is none and only is none) or passes_on(edge, from, to, only)
+}
+
+spec fn keeps(edges: [Edge], id: Size, choice: Choice, only: Relation?) -> Bool {
+  edge = edges.get(id) else return false
+  to = choice.get(edge.callee)
+  (to is none and only is none) or passes_on(edge, choice.get(edge.caller), to, only)
+}
+
+spec fn never_grows(edges: [Edge], ids: [Size], choice: Choice) -> Bool {
+  every id in ids { keeps(edges, id, choice, none) }
+}
+
+spec fn are_settled_except(
+  edges: [Edge],
+  ids: [Size],
+  base: Choice,
+  changed: Choice,
+  demand: Demand?,
+  unsure: [Size],
+) -> Bool {
+  every id in ids {
+    unsure.has(id) or is_settled(edges, id, base, changed, demanded_of(demand, id))
+  }
+}
+
 spec fn is_narrower(arguments: Set<Size>, before: read Set<Size>?) -> Bool {
   if before is some(wider) { arguments.size < wider.size }
 }
