@@ -1,8 +1,12 @@
 // Stet proves generic code for the types that it's given. This file gives both checks and the laws
 // each kind of identifier that a user is likely to have.
+//
+// The claims that count compositions, which `SizeGraph.then` makes, are here too. They can't be on
+// the generic functions, since an unknown type's own code might run a check of its own.
 
+import ./checker/size_graph { SizeGraph }
 import ./laws
-import ./meaning { Link, is_infinite_chain }
+import ./meaning { Link, can_repeat_forever, is_infinite_chain, is_lexicographic }
 import ./sizechange { Answer, Call, Limit, Verdict, check, check_within }
 
 // A name with a record, a variant, a list and an optional in it.
@@ -12,15 +16,25 @@ pub type Item = function(Text) | lambda(u32) | top_level
 // A site that can't be a key, and may not even be equal to itself.
 pub data Place { file: Text, span: (Int, Int), weight: F64, notes: Map<Text, Text> }
 
+pub spec fn needs_no_search<Name: Key, Site>(calls: [Call<Name, Site>]) -> Bool {
+  is_lexicographic(calls) or any call in calls { can_repeat_forever([call]) }
+}
+
 pub fn check_texts(arities: Map<Text, Size>, calls: [Call<Text, Text>]) -> Verdict<Text, Text> {
+  claim if needs_no_search(calls) { SizeGraph.then never called }
+
   check_with_laws(arities, calls)
 }
 
 pub fn check_numbers(arities: Map<Int, Size>, calls: [Call<Int, Int>]) -> Verdict<Int, Int> {
+  claim if needs_no_search(calls) { SizeGraph.then never called }
+
   check_with_laws(arities, calls)
 }
 
 pub fn check_records(arities: Map<Path, Size>, calls: [Call<Path, Place>]) -> Verdict<Path, Place> {
+  claim if needs_no_search(calls) { SizeGraph.then never called }
+
   check_with_laws(arities, calls)
 }
 
@@ -29,6 +43,8 @@ pub fn check_texts_within(
   calls: [Call<Text, Text>],
   limit: Limit,
 ) -> Answer<Text, Text> {
+  claim SizeGraph.then.calls.size <= limit
+
   check_within(arities, calls, limit)
 }
 
@@ -37,6 +53,8 @@ pub fn check_numbers_within(
   calls: [Call<Int, Int>],
   limit: Limit,
 ) -> Answer<Int, Int> {
+  claim SizeGraph.then.calls.size <= limit
+
   check_within(arities, calls, limit)
 }
 
@@ -45,6 +63,8 @@ pub fn check_records_within(
   calls: [Call<Path, Place>],
   limit: Limit,
 ) -> Answer<Path, Place> {
+  claim SizeGraph.then.calls.size <= limit
+
   check_within(arities, calls, limit)
 }
 

@@ -121,11 +121,8 @@ pub fn check<Name: Key + Copy + Owned, Site: Copy + Owned>(
     }
   }
 
-  claim if any call in calls { can_repeat_forever([call]) } { SizeGraph.then never called }
-
-  // Calls that descend in lexicographic order are accepted with no search.
+  // Calls that descend in lexicographic order are accepted.
   claim if succeeds and is_lexicographic(calls) { result is :terminates }
-  claim if is_lexicographic(calls) { SizeGraph.then never called }
 
   edges = edges_of(arities, calls)
   found = search.find_cycle(edges)
@@ -143,7 +140,6 @@ pub fn check_within<Name: Key + Copy + Owned, Site: Copy + Owned>(
 ) -> Answer<Name, Site> fails InvalidCall {
   claim terminates
   claim never panics
-  claim SizeGraph.then.calls.size <= limit
 
   // The limit changes no refusal, and a verdict means all that one from `check` does.
   claim succeeds == every call in calls { fits(arities, call) }
