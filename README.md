@@ -35,14 +35,41 @@ That prints `it terminates`. With `no_larger` in place of `smaller`, it prints `
 | `check(arities, calls)` | Returns the verdict. `arities` gives each definition's number of arguments. |
 | `:terminates` | No infinite chain exists, if your changes are true and your values can't shrink forever. |
 | `:may_loop(cycle)` | Each of these calls leads to the next, and the last to the first. Nothing that you stated stops them from repeating, though the real program may still terminate. |
-| `InvalidCall { index, problem }` | `check` fails with this if `calls[index]` names a definition or an argument that doesn't exist. |
+| `check_within(arities, calls, limit)` | Returns `:decided(verdict)`, or `:gave_up` if the limit was too low. |
+| `InvalidCall { index, problem }` | Either check fails with this if `calls[index]` names a definition or an argument that doesn't exist. |
+
+## Limiting the work
+`check` has no limit, and two calls can make it use up your memory. If you check whatever a user types, use `check_within`. In the program above:
+
+```stet
+match sizechange.check_within(arities, calls, limit: 10_000) {
+  :decided(:terminates) => Console.print("it terminates")
+  :decided(:may_loop(cycle)) => Console.print("it may loop at {cycle[0].site}")
+  :gave_up => Console.print("it's too hard to tell")
+}
+```
+
+The limit is an Int from 0 up. It's how many times two size-change graphs may be composed in the whole check, and if one more is needed, the answer is `:gave_up`. That says nothing about whether the calls stop.
+- Any other answer is just what `check` gives, cycle included. Every higher limit gives it too, and a high enough limit always does.
+- No clock is read, so the same input and limit always give the same answer. Reordering calls or adding changes may change whether it gives up.
+- Limit 0 is enough for a refusal, for calls with no cycle, for a lexicographic order and for a call that could repeat forever alone.
+- Time and memory grow at most polynomially with the limit and the size of the input.
+
+**For an editor, try 10,000.** These all give up at that limit. The memory is the whole process's.
+
+| Calls | Time | Memory |
+|-|-|-|
+| Two that put 12 arguments in every order | 20 ms | 13 MB |
+| The same with 30 arguments | 60 ms | 24 MB |
+| The same with 100 arguments | 170 ms | 95 MB |
+| 25 rules that swap their 100 arguments in pairs | 55 ms | 17 MB |
 
 ## Cost
-Calls that descend in lexicographic order are accepted with no search, whatever else they state. In such an order, each definition has an equally long list of its arguments, in any positions, and each call states that one entry is smaller and that all before it are no larger. 500 rules that each use up their own input take under 0.1 s, and so do 30,000 random calls among 10,000 definitions. If each of those rules feeds the next, they take 3 s.
+Calls that descend in lexicographic order are accepted with no search, whatever else they state. In such an order, each definition has an equally long list of its arguments, in any positions, and each call states that one entry is smaller and that all before it are no larger. 500 rules that each use up their own input take under 0.1 s, and so do 30,000 random calls among 10,000 definitions. If each of those rules feeds the next, they take 3 s. An order takes longer to find if its arguments move and have several bounds: with random bounds added, those 30,000 calls took from 0.2 s to 8 s.
 
 If any call from a definition to itself could repeat forever alone, the first such call in your list is the whole cycle, with no search.
 
-The calls that neither rule settles get a full search. Its worst case is exponential in the number of arguments, and there's no limit on time or memory.
+The calls that neither rule settles get a full search. Its worst case is exponential in the number of arguments, and `check` puts no limit on it.
 - Calls that put 8 arguments in every possible order take 0.1 s. With 9 they take 2 s, and with 10 about 30 s and 2 GB.
 - If the rules above swap their arguments in pairs on every call, 12 of them take 0.2 s, and 18 take 35 s.
 - With such swaps, definitions that call each other at random take 0.5 s for 1,000 and 100 s for 10,000. A ring of 100,000 takes 0.2 s.
@@ -51,26 +78,30 @@ The calls that neither rule settles get a full search. Its worst case is exponen
 ## What's proved
 The proofs are about real runs, in which each argument has a size that's a natural number, and each call obeys its stated changes (meaning.stet).
 
-- `check` always finishes, and never panics, within the limits under "Where the proofs stop".
+- Both checks always finish, and never panic, within the limits under "Where the proofs stop".
 - If calls are accepted, no infinite chain of them exists. Whenever a run comes back to a definition, one of its arguments is smaller than it was.
 - Calls that always shrink something in that way are never rejected.
 - A returned cycle is made of your calls, and there are sizes that it leads back to unchanged, so it could repeat forever.
 - Reordering calls doesn't change the verdict, or whether they're refused. Adding changes, or making them strict, never turns acceptance into rejection.
 - `check` fails exactly when a call names a definition or an argument that doesn't exist. It reports the first such call, and a problem that this call really has.
+- Valid calls that descend in lexicographic order are accepted, and no graphs are composed.
+- If the calls are valid and one could repeat forever alone, the first such call is the whole cycle, and no graphs are composed.
+- `check_within` composes no more graphs than its limit. It refuses the same call as `check`, and all of the above holds of any verdict that it gives, so it never accepts what `check` rejects, or the reverse. It never gives up on a lexicographic order, or on a call that could repeat forever alone.
 - `smaller` and `no_larger` say of the sizes just what the table above does.
 
-They hold for names and sites of any type. `stet prove` proves them for texts, numbers and records (proved.stet). slow/any_identifiers.sh proves them for every type, and takes about two minutes, so run it after changing a claim or any generic code. To use a rule in a proof of your own, cite it from laws.stet.
+They hold for names and sites of any type. `stet prove` proves them for texts, numbers and records (proved.stet). slow/any_identifiers.sh proves them for every type, and takes about three minutes, so run it after changing a claim or any generic code. The counts of compositions are the exception: they're proved for those three kinds, and of the search that every type shares (checker/search.stet). To use a rule in a proof of your own, cite it from laws.stet.
 
-`stet add` takes most of a minute, since it proves that the package can't panic. It also counts 7 loops that "may not terminate", because it doesn't look at their proofs. Those are all proved, so a program that says `must terminate` can use the package.
+`stet add` takes about a minute, since it proves that the package can't panic. It also counts 8 loops that "may not terminate", because it doesn't look at their proofs. Those are all proved, so a program that says `must terminate` can use the package.
 
 ## Where the proofs stop
-- They don't limit time or memory, so a large enough system can still use up either.
+- They count compositions, and not time or memory, so a large enough system can still use up either.
 - If your names are of a recursive type, a very deep one can use up the stack when it's hashed or compared, which is a panic. A million levels worked, and ten million didn't. Stet refuses such a type in code that says `must not panic`.
 - Sizes are natural numbers. That the verdict also holds for other orders in which values can't shrink forever is the paper's theorem, and isn't proved here.
 - Nothing checks that the changes that you state are true of your program.
 
 ## What's only tested
-- That the search is quick. It finds lexicographic orders, splits the definitions into the smallest groups and skips the chains that it needn't extend, and the verdict would be the same if it did less of each. tests/cost.tests draws systems with 50 arguments, the groups are compared with a plain search's, and test/large.stet runs large systems.
-- That a library which imports this one and says `must not panic` can be released (test/importer.sh).
+- That `check_within` returns the very same cycle as `check`, that it only gives up when it needs one more composition, that higher limits keep an answer, and that calls with no cycle are accepted at limit 0. Both checks run one search, which can't read the limit.
+- That the search is quick, and that a limit keeps its time and memory small. It splits the definitions into the smallest groups and skips the chains that it needn't extend, and the verdict would be the same if it did less of either. tests/cost.tests draws systems with 50 arguments, the groups are compared with a plain search's, and test/large.stet runs large systems.
+- That a library which imports this one and says `must not panic` can be released, and so can a program that says `must terminate` (test/importer.sh).
 - That meaning.stet agrees with the paper. Verdicts and cycles are compared with the textbook algorithm's on about 10,000 small systems.
 - The wording of an `InvalidCall`'s message.
