@@ -119,6 +119,8 @@ fn Group.level_edges(self, edges: [Edge], take choice: Choice) -> List<Size> {
   var level = List<Size>()
   for at, id in @ids {
     invariant are_ids(edges, level), level.size <= at
+
+    // However far the choice is narrowed, no edge lets it grow.
     invariant if never_grows(edges, @ids, old choice) { never_grows(edges, @ids, choice) }
 
     // An edge stays ruled out, even if it doesn't shrink what the choice is narrowed to later.
