@@ -1,7 +1,15 @@
 stet 20270105-b000e3838
-source sha384:4d1bf08d559c2d0e0ca1fea16a814e7493e9e437ce8afad696dac9aadb669f852d583c8799b1292c713069b6f9c13227
+source sha384:2851421ef736d4de3716ba47c013c35f49cd4c7f27a2224f7e079e9ec97ddb9eb1386754c33a0272e21463ec267a3943
 
 version 5
+./checker/budget
+  (its check supposed facts of unnamed instances)
+  Budget.is_after
+  Budget.is_limited
+  Budget.new
+  Budget.new never panics
+  Budget.spend
+  Budget.spend never panics
 ./checker/closure
   (its check supposed facts of unnamed instances)
   Closure.add owes ./checker/closure.Closure owes ./checker/graph_index.GraphIndex owes ./checker/size_graph.SizeGraph
@@ -72,12 +80,17 @@ version 5
   ranks never panics owes ./checker/components.postorder() owes ./checker/components.rank_by_reach() owes ./checker/components.ranks()
 ./checker/edge
   (its check supposed facts of unnamed instances)
+  all_follow owes ./checker/size_graph.SizeGraph
   allows owes ./checker/size_graph.SizeGraph
+  always_has_measure owes ./checker/size_graph.SizeGraph
   are_ids owes ./checker/size_graph.SizeGraph
   can_step owes ./checker/size_graph.SizeGraph
+  follows owes ./checker/size_graph.SizeGraph
   has_loop owes ./checker/size_graph.SizeGraph
+  has_measure owes ./checker/size_graph.SizeGraph
   is_endless owes ./checker/size_graph.SizeGraph
   is_loop owes ./checker/size_graph.SizeGraph
+  is_measure owes ./checker/size_graph.SizeGraph
   no_loop_visits owes ./checker/size_graph.SizeGraph
   takes owes ./checker/size_graph.SizeGraph
 ./checker/graph_index
@@ -107,8 +120,8 @@ version 5
   caller_rank owes ./checker/size_graph.SizeGraph
   component_ranks owes ./checker/components.postorder() owes ./checker/components.rank_by_reach() owes ./checker/components.ranks() owes ./checker/groups.component_ranks() owes ./checker/size_graph.SizeGraph
   edge_count
-  find_cycle owes ./checker/closure.Closure owes ./checker/closure.by_caller() owes ./checker/closure.edges_of_last() owes ./checker/closure.find_cycle_through() owes ./checker/components.postorder() owes ./checker/components.rank_by_reach() owes ./checker/components.ranks() owes ./checker/graph_index.GraphIndex owes ./checker/groups.busiest_definition() owes ./checker/groups.component_ranks() owes ./checker/groups.find_cycle() owes ./checker/groups.recursive_groups() owes ./checker/measures.remaining_edges() owes ./checker/measures.traced_back() owes ./checker/size_graph.SizeGraph
-  find_cycle never panics owes ./checker/closure.Closure owes ./checker/closure.by_caller() owes ./checker/closure.edges_of_last() owes ./checker/closure.find_cycle_through() owes ./checker/components.postorder() owes ./checker/components.rank_by_reach() owes ./checker/components.ranks() owes ./checker/graph_index.GraphIndex owes ./checker/groups.busiest_definition() owes ./checker/groups.component_ranks() owes ./checker/groups.find_cycle() owes ./checker/groups.recursive_groups() owes ./checker/measures.remaining_edges() owes ./checker/measures.traced_back() owes ./checker/size_graph.SizeGraph
+  find_cycle owes ./checker/closure.Closure owes ./checker/closure.by_caller() owes ./checker/closure.edges_of_last() owes ./checker/closure.find_cycle_through() owes ./checker/components.postorder() owes ./checker/components.rank_by_reach() owes ./checker/components.ranks() owes ./checker/graph_index.GraphIndex owes ./checker/groups.busiest_definition() owes ./checker/groups.component_ranks() owes ./checker/groups.find_cycle() owes ./checker/groups.recursive_groups() owes ./checker/measures.remaining_edges() owes ./checker/measures.traced_back() owes ./checker/narrowing.Group.level_edges() owes ./checker/narrowing.Group.meet() owes ./checker/narrowing.Group.narrowed() owes ./checker/narrowing.Group.new() owes ./checker/narrowing.remaining_edges() owes ./checker/size_graph.SizeGraph
+  find_cycle never panics owes ./checker/closure.Closure owes ./checker/closure.by_caller() owes ./checker/closure.edges_of_last() owes ./checker/closure.find_cycle_through() owes ./checker/components.postorder() owes ./checker/components.rank_by_reach() owes ./checker/components.ranks() owes ./checker/graph_index.GraphIndex owes ./checker/groups.busiest_definition() owes ./checker/groups.component_ranks() owes ./checker/groups.find_cycle() owes ./checker/groups.recursive_groups() owes ./checker/measures.remaining_edges() owes ./checker/measures.traced_back() owes ./checker/narrowing.Group.level_edges() owes ./checker/narrowing.Group.meet() owes ./checker/narrowing.Group.narrowed() owes ./checker/narrowing.Group.new() owes ./checker/narrowing.remaining_edges() owes ./checker/size_graph.SizeGraph
   groups_share_out owes ./checker/size_graph.SizeGraph
   loop_is_grouped owes ./checker/size_graph.SizeGraph
   loops_are_grouped owes ./checker/size_graph.SizeGraph
@@ -123,14 +136,68 @@ version 5
   measure_falls owes ./checker/size_graph.SizeGraph
   measured
   never_grows owes ./checker/size_graph.SizeGraph
-  remaining_edges owes ./checker/measures.remaining_edges() owes ./checker/measures.traced_back() owes ./checker/size_graph.SizeGraph
-  remaining_edges never panics owes ./checker/measures.remaining_edges() owes ./checker/measures.traced_back() owes ./checker/size_graph.SizeGraph
+  remaining_edges owes ./checker/measures.remaining_edges() owes ./checker/measures.traced_back() owes ./checker/narrowing.Group.level_edges() owes ./checker/narrowing.Group.meet() owes ./checker/narrowing.Group.narrowed() owes ./checker/narrowing.Group.new() owes ./checker/narrowing.remaining_edges() owes ./checker/size_graph.SizeGraph
+  remaining_edges never panics owes ./checker/measures.remaining_edges() owes ./checker/measures.traced_back() owes ./checker/narrowing.Group.level_edges() owes ./checker/narrowing.Group.meet() owes ./checker/narrowing.Group.narrowed() owes ./checker/narrowing.Group.new() owes ./checker/narrowing.remaining_edges() owes ./checker/size_graph.SizeGraph
   says
   traced_back owes ./checker/measures.traced_back()
+./checker/narrowing
+  (its check supposed facts of unnamed instances)
+  Group.edges_at
+  Group.is_of owes ./checker/size_graph.SizeGraph
+  Group.level_edges owes ./checker/narrowing.Group.level_edges() owes ./checker/narrowing.Group.meet() owes ./checker/narrowing.Group.narrowed() owes ./checker/size_graph.SizeGraph
+  Group.meet owes ./checker/narrowing.Group.meet() owes ./checker/narrowing.Group.narrowed() owes ./checker/size_graph.SizeGraph
+  Group.narrowed owes ./checker/narrowing.Group.narrowed() owes ./checker/size_graph.SizeGraph
+  Group.new owes ./checker/narrowing.Group.new() owes ./checker/size_graph.SizeGraph
+  Step.name#cells
+  Step.word_#cells
+  are_settled_except owes ./checker/size_graph.SizeGraph
+  argument_count
+  chosen
+  contains
+  demanded_of
+  fewer_are_unchanged owes room for claim 2319445559076416533 owes room for claim 267082241454906818
+  has_picked
+  is_link
+  is_listed
+  is_narrower
+  is_ruled_out owes ./checker/size_graph.SizeGraph
+  is_settled owes ./checker/size_graph.SizeGraph
+  keeps owes ./checker/size_graph.SizeGraph
+  largest
+  leads_into
+  links_of owes ./checker/size_graph.SizeGraph
+  loops_are_level owes ./checker/size_graph.SizeGraph
+  measure_falls owes ./checker/size_graph.SizeGraph owes room for claim 1083842334330457182
+  measured
+  meets owes ./checker/size_graph.SizeGraph
+  never_grows owes ./checker/size_graph.SizeGraph
+  next_step owes ./checker/size_graph.SizeGraph
+  overwrite
+  passes_on owes ./checker/size_graph.SizeGraph
+  remaining_edges owes ./checker/narrowing.Group.level_edges() owes ./checker/narrowing.Group.meet() owes ./checker/narrowing.Group.narrowed() owes ./checker/narrowing.Group.new() owes ./checker/narrowing.remaining_edges() owes ./checker/size_graph.SizeGraph
+  remaining_edges never panics owes ./checker/narrowing.Group.level_edges() owes ./checker/narrowing.Group.meet() owes ./checker/narrowing.Group.narrowed() owes ./checker/narrowing.Group.new() owes ./checker/narrowing.remaining_edges() owes ./checker/size_graph.SizeGraph
+  spares
+  step_falls owes ./checker/size_graph.SizeGraph owes room for claim 3894805624218983954 owes room for claim 568432041891864208
+  strict_edge_is_ruled_out owes ./checker/size_graph.SizeGraph
+  subset_is_smaller
+  unchanged_count
+./checker/search
+  (its check supposed facts of unnamed instances)
+  are_all_ids owes ./checker/size_graph.SizeGraph
+  find_cycle owes ./checker/closure.Closure owes ./checker/closure.by_caller() owes ./checker/closure.edges_of_last() owes ./checker/closure.find_cycle_through() owes ./checker/components.postorder() owes ./checker/components.rank_by_reach() owes ./checker/components.ranks() owes ./checker/graph_index.GraphIndex owes ./checker/groups.busiest_definition() owes ./checker/groups.component_ranks() owes ./checker/groups.find_cycle() owes ./checker/groups.recursive_groups() owes ./checker/measures.remaining_edges() owes ./checker/measures.traced_back() owes ./checker/narrowing.Group.level_edges() owes ./checker/narrowing.Group.meet() owes ./checker/narrowing.Group.narrowed() owes ./checker/narrowing.Group.new() owes ./checker/narrowing.remaining_edges() owes ./checker/size_graph.SizeGraph
+  find_cycle never panics owes ./checker/closure.Closure owes ./checker/closure.by_caller() owes ./checker/closure.edges_of_last() owes ./checker/closure.find_cycle_through() owes ./checker/components.postorder() owes ./checker/components.rank_by_reach() owes ./checker/components.ranks() owes ./checker/graph_index.GraphIndex owes ./checker/groups.busiest_definition() owes ./checker/groups.component_ranks() owes ./checker/groups.find_cycle() owes ./checker/groups.recursive_groups() owes ./checker/measures.remaining_edges() owes ./checker/measures.traced_back() owes ./checker/narrowing.Group.level_edges() owes ./checker/narrowing.Group.meet() owes ./checker/narrowing.Group.narrowed() owes ./checker/narrowing.Group.new() owes ./checker/narrowing.remaining_edges() owes ./checker/size_graph.SizeGraph
+  find_cycle_within owes ./checker/closure.Closure owes ./checker/closure.by_caller() owes ./checker/closure.edges_of_last() owes ./checker/closure.find_cycle_through() owes ./checker/components.postorder() owes ./checker/components.rank_by_reach() owes ./checker/components.ranks() owes ./checker/graph_index.GraphIndex owes ./checker/groups.busiest_definition() owes ./checker/groups.component_ranks() owes ./checker/groups.find_cycle() owes ./checker/groups.recursive_groups() owes ./checker/measures.remaining_edges() owes ./checker/measures.traced_back() owes ./checker/narrowing.Group.level_edges() owes ./checker/narrowing.Group.meet() owes ./checker/narrowing.Group.narrowed() owes ./checker/narrowing.Group.new() owes ./checker/narrowing.remaining_edges() owes ./checker/size_graph.SizeGraph
+  find_cycle_within never panics owes ./checker/closure.Closure owes ./checker/closure.by_caller() owes ./checker/closure.edges_of_last() owes ./checker/closure.find_cycle_through() owes ./checker/components.postorder() owes ./checker/components.rank_by_reach() owes ./checker/components.ranks() owes ./checker/graph_index.GraphIndex owes ./checker/groups.busiest_definition() owes ./checker/groups.component_ranks() owes ./checker/groups.find_cycle() owes ./checker/groups.recursive_groups() owes ./checker/measures.remaining_edges() owes ./checker/measures.traced_back() owes ./checker/narrowing.Group.level_edges() owes ./checker/narrowing.Group.meet() owes ./checker/narrowing.Group.narrowed() owes ./checker/narrowing.Group.new() owes ./checker/narrowing.remaining_edges() owes ./checker/size_graph.SizeGraph
+  is_plainest owes ./checker/size_graph.SizeGraph
+  is_true_of owes ./checker/size_graph.SizeGraph
+  lone_loop_is_endless owes ./checker/size_graph.SizeGraph
+  loops_alone owes ./checker/size_graph.SizeGraph
+  needs_no_search owes ./checker/size_graph.SizeGraph
 ./checker/size_graph
   (its check supposed facts of unnamed instances)
   SizeGraph.bounded_by owes ./checker/size_graph.SizeGraph
   SizeGraph.changes_from owes ./checker/size_graph.SizeGraph
+  SizeGraph.changes_from never panics owes ./checker/size_graph.SizeGraph
   SizeGraph.descends owes ./checker/size_graph.SizeGraph
   SizeGraph.descends never panics owes ./checker/size_graph.SizeGraph
   SizeGraph.implies_change owes ./checker/size_graph.SizeGraph
@@ -170,7 +237,7 @@ version 5
 ./laws
   (its check supposed facts of unnamed instances)
   Limit.and_then
-  acceptance_rules_out_infinite_chains owes ./checker/closure.Closure owes ./checker/closure.find_cycle_through() owes ./checker/components.rank_by_reach() owes ./checker/components.ranks() owes ./checker/graph_index.GraphIndex owes ./checker/groups.component_ranks() owes ./checker/groups.find_cycle() owes ./checker/groups.recursive_groups() owes ./checker/measures.remaining_edges() owes ./checker/size_graph.SizeGraph owes room for claim 2843083310069043588
+  acceptance_rules_out_infinite_chains owes ./checker/closure.Closure owes ./checker/closure.find_cycle_through() owes ./checker/components.rank_by_reach() owes ./checker/components.ranks() owes ./checker/graph_index.GraphIndex owes ./checker/groups.component_ranks() owes ./checker/groups.find_cycle() owes ./checker/groups.recursive_groups() owes ./checker/measures.remaining_edges() owes ./checker/narrowing.Group.level_edges() owes ./checker/narrowing.Group.meet() owes ./checker/narrowing.remaining_edges() owes ./checker/size_graph.SizeGraph owes room for claim 2843083310069043588
   are_among
   cell_of
   closed_run_is_infinite_chain
@@ -187,12 +254,12 @@ version 5
   limit_exists
   limit_extends
   link_of_repeated
-  more_information_keeps_acceptance owes ./checker/closure.Closure owes ./checker/closure.find_cycle_through() owes ./checker/components.rank_by_reach() owes ./checker/components.ranks() owes ./checker/graph_index.GraphIndex owes ./checker/groups.component_ranks() owes ./checker/groups.find_cycle() owes ./checker/groups.recursive_groups() owes ./checker/measures.remaining_edges() owes ./checker/size_graph.SizeGraph owes room for claim 1697692310191573884
+  more_information_keeps_acceptance owes ./checker/closure.Closure owes ./checker/closure.find_cycle_through() owes ./checker/components.rank_by_reach() owes ./checker/components.ranks() owes ./checker/graph_index.GraphIndex owes ./checker/groups.component_ranks() owes ./checker/groups.find_cycle() owes ./checker/groups.recursive_groups() owes ./checker/measures.remaining_edges() owes ./checker/narrowing.Group.level_edges() owes ./checker/narrowing.Group.meet() owes ./checker/narrowing.remaining_edges() owes ./checker/size_graph.SizeGraph owes room for claim 1697692310191573884
   near_row_rises
-  order_is_ignored owes ./checker/closure.Closure owes ./checker/closure.find_cycle_through() owes ./checker/components.rank_by_reach() owes ./checker/components.ranks() owes ./checker/graph_index.GraphIndex owes ./checker/groups.component_ranks() owes ./checker/groups.find_cycle() owes ./checker/groups.recursive_groups() owes ./checker/measures.remaining_edges() owes ./checker/size_graph.SizeGraph owes room for claim 879973380367708629
+  order_is_ignored owes ./checker/closure.Closure owes ./checker/closure.find_cycle_through() owes ./checker/components.rank_by_reach() owes ./checker/components.ranks() owes ./checker/graph_index.GraphIndex owes ./checker/groups.component_ranks() owes ./checker/groups.find_cycle() owes ./checker/groups.recursive_groups() owes ./checker/measures.remaining_edges() owes ./checker/narrowing.Group.level_edges() owes ./checker/narrowing.Group.meet() owes ./checker/narrowing.remaining_edges() owes ./checker/size_graph.SizeGraph owes room for claim 879973380367708629
   passes
   passes_any_floor
-  refusal_ignores_order owes ./checker/closure.Closure owes ./checker/closure.find_cycle_through() owes ./checker/components.rank_by_reach() owes ./checker/components.ranks() owes ./checker/graph_index.GraphIndex owes ./checker/groups.component_ranks() owes ./checker/groups.find_cycle() owes ./checker/groups.recursive_groups() owes ./checker/measures.remaining_edges() owes ./checker/size_graph.SizeGraph owes room for claim 4110005182732684582
+  refusal_ignores_order owes ./checker/closure.Closure owes ./checker/closure.find_cycle_through() owes ./checker/components.rank_by_reach() owes ./checker/components.ranks() owes ./checker/graph_index.GraphIndex owes ./checker/groups.component_ranks() owes ./checker/groups.find_cycle() owes ./checker/groups.recursive_groups() owes ./checker/measures.remaining_edges() owes ./checker/narrowing.Group.level_edges() owes ./checker/narrowing.Group.meet() owes ./checker/narrowing.remaining_edges() owes ./checker/size_graph.SizeGraph owes room for claim 4110005182732684582
   repeats_nothing
   rise_is_no_shrinking
   rises
@@ -200,9 +267,15 @@ version 5
   says_no_less
   some_row_rises
   state_of
-  verdict_is_exact owes ./checker/closure.Closure owes ./checker/closure.find_cycle_through() owes ./checker/components.rank_by_reach() owes ./checker/components.ranks() owes ./checker/graph_index.GraphIndex owes ./checker/groups.component_ranks() owes ./checker/groups.find_cycle() owes ./checker/groups.recursive_groups() owes ./checker/measures.remaining_edges() owes ./checker/size_graph.SizeGraph owes room for claim 607550955989464400
+  verdict_is_exact owes ./checker/closure.Closure owes ./checker/closure.find_cycle_through() owes ./checker/components.rank_by_reach() owes ./checker/components.ranks() owes ./checker/graph_index.GraphIndex owes ./checker/groups.component_ranks() owes ./checker/groups.find_cycle() owes ./checker/groups.recursive_groups() owes ./checker/measures.remaining_edges() owes ./checker/narrowing.Group.level_edges() owes ./checker/narrowing.Group.meet() owes ./checker/narrowing.remaining_edges() owes ./checker/size_graph.SizeGraph owes room for claim 607550955989464400
 ./meaning
   (its check supposed facts of unnamed instances)
+  Order.compares
+  Order.descends_at
+  Order.fits
+  Order.is_kept_by
+  Order.is_shrunk_by
+  Order.position
   Run.comes_back
   Run.is_closed
   Run.shrinks
@@ -212,7 +285,11 @@ version 5
   can_repeat_forever
   fits
   has_problem
+  is_first_to_loop_alone
   is_infinite_chain
+  is_lexicographic
+  is_right_refusal
+  is_right_verdict
   is_run_of
   leads_to
   makes
@@ -221,17 +298,26 @@ version 5
   (its check supposed facts of unnamed instances)
   Item.name#cells
   Item.word_#cells
-  accepted_numbers_stop owes ./checker/closure.Closure owes ./checker/closure.find_cycle_through() owes ./checker/components.rank_by_reach() owes ./checker/components.ranks() owes ./checker/graph_index.GraphIndex owes ./checker/groups.component_ranks() owes ./checker/groups.find_cycle() owes ./checker/groups.recursive_groups() owes ./checker/measures.remaining_edges() owes ./checker/size_graph.SizeGraph owes room for claim 2843083310069043588
-  accepted_records_stop owes ./checker/closure.Closure owes ./checker/closure.find_cycle_through() owes ./checker/components.rank_by_reach() owes ./checker/components.ranks() owes ./checker/graph_index.GraphIndex owes ./checker/groups.component_ranks() owes ./checker/groups.find_cycle() owes ./checker/groups.recursive_groups() owes ./checker/measures.remaining_edges() owes ./checker/size_graph.SizeGraph owes room for claim 2843083310069043588
-  accepted_texts_stop owes ./checker/closure.Closure owes ./checker/closure.find_cycle_through() owes ./checker/components.rank_by_reach() owes ./checker/components.ranks() owes ./checker/graph_index.GraphIndex owes ./checker/groups.component_ranks() owes ./checker/groups.find_cycle() owes ./checker/groups.recursive_groups() owes ./checker/measures.remaining_edges() owes ./checker/size_graph.SizeGraph owes room for claim 2843083310069043588
-  check_numbers owes ./checker/closure.Closure owes ./checker/closure.by_caller() owes ./checker/closure.edges_of_last() owes ./checker/closure.find_cycle_through() owes ./checker/components.postorder() owes ./checker/components.rank_by_reach() owes ./checker/components.ranks() owes ./checker/graph_index.GraphIndex owes ./checker/groups.busiest_definition() owes ./checker/groups.component_ranks() owes ./checker/groups.find_cycle() owes ./checker/groups.recursive_groups() owes ./checker/measures.remaining_edges() owes ./checker/measures.traced_back() owes ./checker/size_graph.SizeGraph
-  check_records owes ./checker/closure.Closure owes ./checker/closure.by_caller() owes ./checker/closure.edges_of_last() owes ./checker/closure.find_cycle_through() owes ./checker/components.postorder() owes ./checker/components.rank_by_reach() owes ./checker/components.ranks() owes ./checker/graph_index.GraphIndex owes ./checker/groups.busiest_definition() owes ./checker/groups.component_ranks() owes ./checker/groups.find_cycle() owes ./checker/groups.recursive_groups() owes ./checker/measures.remaining_edges() owes ./checker/measures.traced_back() owes ./checker/size_graph.SizeGraph
-  check_texts owes ./checker/closure.Closure owes ./checker/closure.by_caller() owes ./checker/closure.edges_of_last() owes ./checker/closure.find_cycle_through() owes ./checker/components.postorder() owes ./checker/components.rank_by_reach() owes ./checker/components.ranks() owes ./checker/graph_index.GraphIndex owes ./checker/groups.busiest_definition() owes ./checker/groups.component_ranks() owes ./checker/groups.find_cycle() owes ./checker/groups.recursive_groups() owes ./checker/measures.remaining_edges() owes ./checker/measures.traced_back() owes ./checker/size_graph.SizeGraph
-  check_with_laws owes ./checker/closure.Closure owes ./checker/closure.by_caller() owes ./checker/closure.edges_of_last() owes ./checker/closure.find_cycle_through() owes ./checker/components.postorder() owes ./checker/components.rank_by_reach() owes ./checker/components.ranks() owes ./checker/graph_index.GraphIndex owes ./checker/groups.busiest_definition() owes ./checker/groups.component_ranks() owes ./checker/groups.find_cycle() owes ./checker/groups.recursive_groups() owes ./checker/measures.remaining_edges() owes ./checker/measures.traced_back() owes ./checker/size_graph.SizeGraph
+  accepted_numbers_stop owes ./checker/closure.Closure owes ./checker/closure.find_cycle_through() owes ./checker/components.rank_by_reach() owes ./checker/components.ranks() owes ./checker/graph_index.GraphIndex owes ./checker/groups.component_ranks() owes ./checker/groups.find_cycle() owes ./checker/groups.recursive_groups() owes ./checker/measures.remaining_edges() owes ./checker/narrowing.Group.level_edges() owes ./checker/narrowing.Group.meet() owes ./checker/narrowing.remaining_edges() owes ./checker/size_graph.SizeGraph owes room for claim 2843083310069043588
+  accepted_records_stop owes ./checker/closure.Closure owes ./checker/closure.find_cycle_through() owes ./checker/components.rank_by_reach() owes ./checker/components.ranks() owes ./checker/graph_index.GraphIndex owes ./checker/groups.component_ranks() owes ./checker/groups.find_cycle() owes ./checker/groups.recursive_groups() owes ./checker/measures.remaining_edges() owes ./checker/narrowing.Group.level_edges() owes ./checker/narrowing.Group.meet() owes ./checker/narrowing.remaining_edges() owes ./checker/size_graph.SizeGraph owes room for claim 2843083310069043588
+  accepted_texts_stop owes ./checker/closure.Closure owes ./checker/closure.find_cycle_through() owes ./checker/components.rank_by_reach() owes ./checker/components.ranks() owes ./checker/graph_index.GraphIndex owes ./checker/groups.component_ranks() owes ./checker/groups.find_cycle() owes ./checker/groups.recursive_groups() owes ./checker/measures.remaining_edges() owes ./checker/narrowing.Group.level_edges() owes ./checker/narrowing.Group.meet() owes ./checker/narrowing.remaining_edges() owes ./checker/size_graph.SizeGraph owes room for claim 2843083310069043588
+  check_numbers owes ./checker/closure.Closure owes ./checker/closure.by_caller() owes ./checker/closure.edges_of_last() owes ./checker/closure.find_cycle_through() owes ./checker/components.postorder() owes ./checker/components.rank_by_reach() owes ./checker/components.ranks() owes ./checker/graph_index.GraphIndex owes ./checker/groups.busiest_definition() owes ./checker/groups.component_ranks() owes ./checker/groups.find_cycle() owes ./checker/groups.recursive_groups() owes ./checker/measures.remaining_edges() owes ./checker/measures.traced_back() owes ./checker/narrowing.Group.level_edges() owes ./checker/narrowing.Group.meet() owes ./checker/narrowing.Group.narrowed() owes ./checker/narrowing.Group.new() owes ./checker/narrowing.remaining_edges() owes ./checker/size_graph.SizeGraph
+  check_numbers_within owes ./checker/closure.Closure owes ./checker/closure.by_caller() owes ./checker/closure.edges_of_last() owes ./checker/closure.find_cycle_through() owes ./checker/components.postorder() owes ./checker/components.rank_by_reach() owes ./checker/components.ranks() owes ./checker/graph_index.GraphIndex owes ./checker/groups.busiest_definition() owes ./checker/groups.component_ranks() owes ./checker/groups.find_cycle() owes ./checker/groups.recursive_groups() owes ./checker/measures.remaining_edges() owes ./checker/measures.traced_back() owes ./checker/narrowing.Group.level_edges() owes ./checker/narrowing.Group.meet() owes ./checker/narrowing.Group.narrowed() owes ./checker/narrowing.Group.new() owes ./checker/narrowing.remaining_edges() owes ./checker/size_graph.SizeGraph
+  check_records owes ./checker/closure.Closure owes ./checker/closure.by_caller() owes ./checker/closure.edges_of_last() owes ./checker/closure.find_cycle_through() owes ./checker/components.postorder() owes ./checker/components.rank_by_reach() owes ./checker/components.ranks() owes ./checker/graph_index.GraphIndex owes ./checker/groups.busiest_definition() owes ./checker/groups.component_ranks() owes ./checker/groups.find_cycle() owes ./checker/groups.recursive_groups() owes ./checker/measures.remaining_edges() owes ./checker/measures.traced_back() owes ./checker/narrowing.Group.level_edges() owes ./checker/narrowing.Group.meet() owes ./checker/narrowing.Group.narrowed() owes ./checker/narrowing.Group.new() owes ./checker/narrowing.remaining_edges() owes ./checker/size_graph.SizeGraph
+  check_records_within owes ./checker/closure.Closure owes ./checker/closure.by_caller() owes ./checker/closure.edges_of_last() owes ./checker/closure.find_cycle_through() owes ./checker/components.postorder() owes ./checker/components.rank_by_reach() owes ./checker/components.ranks() owes ./checker/graph_index.GraphIndex owes ./checker/groups.busiest_definition() owes ./checker/groups.component_ranks() owes ./checker/groups.find_cycle() owes ./checker/groups.recursive_groups() owes ./checker/measures.remaining_edges() owes ./checker/measures.traced_back() owes ./checker/narrowing.Group.level_edges() owes ./checker/narrowing.Group.meet() owes ./checker/narrowing.Group.narrowed() owes ./checker/narrowing.Group.new() owes ./checker/narrowing.remaining_edges() owes ./checker/size_graph.SizeGraph
+  check_texts owes ./checker/closure.Closure owes ./checker/closure.by_caller() owes ./checker/closure.edges_of_last() owes ./checker/closure.find_cycle_through() owes ./checker/components.postorder() owes ./checker/components.rank_by_reach() owes ./checker/components.ranks() owes ./checker/graph_index.GraphIndex owes ./checker/groups.busiest_definition() owes ./checker/groups.component_ranks() owes ./checker/groups.find_cycle() owes ./checker/groups.recursive_groups() owes ./checker/measures.remaining_edges() owes ./checker/measures.traced_back() owes ./checker/narrowing.Group.level_edges() owes ./checker/narrowing.Group.meet() owes ./checker/narrowing.Group.narrowed() owes ./checker/narrowing.Group.new() owes ./checker/narrowing.remaining_edges() owes ./checker/size_graph.SizeGraph
+  check_texts_within owes ./checker/closure.Closure owes ./checker/closure.by_caller() owes ./checker/closure.edges_of_last() owes ./checker/closure.find_cycle_through() owes ./checker/components.postorder() owes ./checker/components.rank_by_reach() owes ./checker/components.ranks() owes ./checker/graph_index.GraphIndex owes ./checker/groups.busiest_definition() owes ./checker/groups.component_ranks() owes ./checker/groups.find_cycle() owes ./checker/groups.recursive_groups() owes ./checker/measures.remaining_edges() owes ./checker/measures.traced_back() owes ./checker/narrowing.Group.level_edges() owes ./checker/narrowing.Group.meet() owes ./checker/narrowing.Group.narrowed() owes ./checker/narrowing.Group.new() owes ./checker/narrowing.remaining_edges() owes ./checker/size_graph.SizeGraph
+  check_with_laws owes ./checker/closure.Closure owes ./checker/closure.by_caller() owes ./checker/closure.edges_of_last() owes ./checker/closure.find_cycle_through() owes ./checker/components.postorder() owes ./checker/components.rank_by_reach() owes ./checker/components.ranks() owes ./checker/graph_index.GraphIndex owes ./checker/groups.busiest_definition() owes ./checker/groups.component_ranks() owes ./checker/groups.find_cycle() owes ./checker/groups.recursive_groups() owes ./checker/measures.remaining_edges() owes ./checker/measures.traced_back() owes ./checker/narrowing.Group.level_edges() owes ./checker/narrowing.Group.meet() owes ./checker/narrowing.Group.narrowed() owes ./checker/narrowing.Group.new() owes ./checker/narrowing.remaining_edges() owes ./checker/size_graph.SizeGraph
+  needs_no_search
 ./sizechange
   (its check supposed facts of unnamed instances)
+  Answer.name#cells
+  Answer.word_#cells
   InvalidCall.text#meets#Shown
   InvalidCall.text#meets#Shown never panics
+  Limit#unmet
+  Limit#where
+  Limit.of
   Problem.name#cells
   Problem.word_#cells
   Relation.all
@@ -240,17 +326,30 @@ version 5
   Verdict.name#cells
   Verdict.word_#cells
   are_edges_of owes ./checker/size_graph.SizeGraph
-  check owes ./checker/closure.Closure owes ./checker/closure.by_caller() owes ./checker/closure.edges_of_last() owes ./checker/closure.find_cycle_through() owes ./checker/components.postorder() owes ./checker/components.rank_by_reach() owes ./checker/components.ranks() owes ./checker/graph_index.GraphIndex owes ./checker/groups.busiest_definition() owes ./checker/groups.component_ranks() owes ./checker/groups.find_cycle() owes ./checker/groups.recursive_groups() owes ./checker/measures.remaining_edges() owes ./checker/measures.traced_back() owes ./checker/size_graph.SizeGraph
+  check owes ./checker/closure.Closure owes ./checker/closure.by_caller() owes ./checker/closure.edges_of_last() owes ./checker/closure.find_cycle_through() owes ./checker/components.postorder() owes ./checker/components.rank_by_reach() owes ./checker/components.ranks() owes ./checker/graph_index.GraphIndex owes ./checker/groups.busiest_definition() owes ./checker/groups.component_ranks() owes ./checker/groups.find_cycle() owes ./checker/groups.recursive_groups() owes ./checker/measures.remaining_edges() owes ./checker/measures.traced_back() owes ./checker/narrowing.Group.level_edges() owes ./checker/narrowing.Group.meet() owes ./checker/narrowing.Group.narrowed() owes ./checker/narrowing.Group.new() owes ./checker/narrowing.remaining_edges() owes ./checker/size_graph.SizeGraph
+  check_within owes ./checker/closure.Closure owes ./checker/closure.by_caller() owes ./checker/closure.edges_of_last() owes ./checker/closure.find_cycle_through() owes ./checker/components.postorder() owes ./checker/components.rank_by_reach() owes ./checker/components.ranks() owes ./checker/graph_index.GraphIndex owes ./checker/groups.busiest_definition() owes ./checker/groups.component_ranks() owes ./checker/groups.find_cycle() owes ./checker/groups.recursive_groups() owes ./checker/measures.remaining_edges() owes ./checker/measures.traced_back() owes ./checker/narrowing.Group.level_edges() owes ./checker/narrowing.Group.meet() owes ./checker/narrowing.Group.narrowed() owes ./checker/narrowing.Group.new() owes ./checker/narrowing.remaining_edges() owes ./checker/size_graph.SizeGraph
+  edge_loops_alike owes ./checker/size_graph.SizeGraph
   edge_of owes ./checker/size_graph.SizeGraph
+  edges_loop_alike owes ./checker/size_graph.SizeGraph
+  edges_of owes ./checker/size_graph.SizeGraph
   endless_edges_repeat owes ./checker/size_graph.SizeGraph
+  first_entry_is_measure owes ./checker/size_graph.SizeGraph
   is_edge_of owes ./checker/size_graph.SizeGraph
   is_selection
+  is_verdict_of
+  keep_changes owes ./checker/size_graph.SizeGraph
+  loop_alike owes ./checker/size_graph.SizeGraph
   loop_unless_shrinking owes ./checker/size_graph.SizeGraph
   no_larger
   no_larger never panics
   no_loop_means_shrinking owes ./checker/size_graph.SizeGraph
   numbered
+  order_gives_measure owes ./checker/size_graph.SizeGraph
+  order_gives_measures owes ./checker/size_graph.SizeGraph
+  pick_of
   run_is_named owes ./checker/size_graph.SizeGraph
   smaller
   smaller never panics
   step_is_numbered owes ./checker/size_graph.SizeGraph
+  verdict_is_right owes ./checker/size_graph.SizeGraph
+  verdict_of
