@@ -102,6 +102,6 @@ They hold for names and sites of any type. `stet prove` proves them for texts, n
 ## What's only tested
 - That `check_within` returns the very same cycle as `check`, that it only gives up when it needs one more composition, that higher limits keep an answer, and that calls with no cycle are accepted at limit 0. Both checks run one search, which can't read the limit.
 - That the search is quick, and that a limit keeps its time and memory small. It splits the definitions into the smallest groups and skips the chains that it needn't extend, and the verdict would be the same if it did less of either. tests/cost.tests draws systems with 50 arguments, the groups are compared with a plain search's, and test/large.stet runs large systems.
-- That a library which imports this one and says `must not panic` can be released, and so can a program that says `must terminate` (test/importer.sh).
+- That a library which imports this one and says `must not panic` can be released, and so can a program that says `must terminate`. slow/importer.sh takes about two minutes, so run it after changing a claim, a `proved require` or any generic code.
 - That meaning.stet agrees with the paper. Verdicts and cycles are compared with the textbook algorithm's on about 10,000 small systems.
 - The wording of an `InvalidCall`'s message.
