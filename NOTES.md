@@ -9,12 +9,18 @@ None.
 3. Definitions that always descend are accepted, even when their arguments swap places.
 4. The order in which I list my calls doesn't change the verdict.
 5. Saying more about sizes never turns acceptance into rejection.
-6. A mistake in a name or an argument's position is reported, and never gets a verdict.
-7. Given enough time, memory and stack, I never get a crash. Unless I set a limit, I always get a verdict or that report.
+6. A mistake in a name or an argument's position is reported, and never gets a verdict or a report.
+7. Given enough time, memory and stack, I never get a crash. Unless I set a limit, I'm always told of that mistake or given a verdict.
 8. Calls that descend in lexicographic order are accepted with no search, whatever else I state about them.
 9. If any of my calls could repeat forever alone, the first of them is the whole cycle, with no search.
 10. A limit may cost me a verdict, but never gives me a different one.
-11. With a limit, no more graphs are composed than I allowed.
+11. With a limit, no more graphs are composed than I allowed: in a whole check, or for each group of a report.
+12. In a report, a group's own answer is just what a check of that group alone gives, so rules 1 to 10 hold of each group.
+13. If a definition is reported safe, no infinite chain of calls starts from it.
+14. If it's reported that a definition may loop, my own calls lead from it to a reported cycle, and nothing that I stated stops that cycle from repeating forever.
+15. A limit may turn a standing into unknown, but never into anything else.
+16. Following the calls to blame always leads to a group with a cycle, or one that gave up.
+17. Reordering my calls never changes a report's groups or their order. With no limit, it changes no standing either.
 
 ## Other rules that a user would notice
 - Every call counts, whether or not anything reaches it. There's no entry point.
@@ -22,3 +28,5 @@ None.
 - A change may be repeated. If a pair of arguments is stated both ways, the strict one counts.
 - The first invalid call in the list is the one that's reported, even if an earlier call loops.
 - The same input always gives the same cycle, but it may not be the shortest, and it may have a call more than once. Reordering the calls or the definitions can give another cycle.
+- A report searches every group, even one that calls a group with a cycle. So with no limit it can take far longer than `check`, which stops at its first cycle.
+- A group's cycle needn't be the one that `check` gives for the whole list.
