@@ -1,16 +1,9 @@
 // Tries the rules in NOTES.md on many systems of calls.
 
-import random { Rng }
+import random
 import sizechange { Call, Change, check, check_within, no_larger, smaller }
-import ./systems { verdict_without_search }
+import ./systems { System, random_change, random_system, verdict_without_search }
 import ./textbook { Numbered }
-
-// Definitions are known by their positions in `arities`.
-data System { arities: List<Size>, calls: List<Numbered> }
-
-fn System.declared(self) -> Map<Int, Size> {
-  Map.of_pairs(List.filled_by(@arities.size, name => (Int(name), @arities[name])))
-}
 
 // Returns the package's verdict, after comparing it and any cycle with the textbook's.
 fn is_accepted(system: System) -> Bool {
@@ -26,45 +19,6 @@ fn is_accepted(system: System) -> Bool {
   }
 
   verdict is :terminates
-}
-
-// Evenly random changes nearly always give a short cycle with no descent. So these calls mostly
-// pass their arguments on in some order, which makes close cases common.
-fn random_system(edit rng: Rng) -> System {
-  usual_arity = 1 + rng.below(4)
-  arities = List.filled_by(1 + rng.below(5), _ => {
-    Size(if rng.below(6) == 0 { rng.below(5) } else { usual_arity })
-  })
-
-  calls = List.filled_by(1 + rng.below(arities.size + 3), site => {
-    (caller, callee) = (Int(rng.below(arities.size)), Int(rng.below(arities.size)))
-    Call {
-      site: Int(site),
-      caller,
-      callee,
-      changes: random_changes(edit rng, arities[caller], arities[callee]),
-    }
-  })
-
-  System { arities, calls }
-}
-
-fn random_changes(edit rng: Rng, caller_arity: Size, callee_arity: Size) -> List<Change> {
-  var sources = List.filled_by(caller_arity, position => Size(position)), changes = List<Change>()
-  if rng.below(2) == 0 { rng.shuffle(edit sources) }
-  for position, source in sources.first_items(callee_arity) {
-    if rng.below(8) > 0 { changes.push(random_change(edit rng, position, source)) }
-    if rng.below(6) == 0 {
-      changes.push(random_change(edit rng, position, rng.below(caller_arity)))
-    }
-  }
-
-  rng.shuffle(edit changes)
-  changes
-}
-
-fn random_change(edit rng: Rng, position: Size, than: Size) -> Change {
-  if rng.below(2) == 0 { smaller(position, than) } else { no_larger(position, than) }
 }
 
 // Returns a call from definition 0 to itself. Each of four digits in base 3 says what's known about

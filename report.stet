@@ -1,0 +1,48 @@
+// Reports on every definition, where a check stops at the first problem.
+
+part of sizechange
+
+// What a check says of one group alone, given only the calls that stay within it.
+pub type OwnAnswer<Name, Site> =
+  // The group's own calls can't go on forever, though those of a group that it calls still may.
+  | accepted
+  // Each of these calls leads to the next, and the last leads to the first. Nothing that was stated
+  // stops them from repeating forever.
+  | cycle(List<Call<Name, Site>>)
+  // The limit was too low to tell.
+  | gave_up
+
+// Definitions that can each reach the others by calls, in the order of their declaration.
+pub data Group<Name, Site> { definitions: List<Name>, own_answer: OwnAnswer<Name, Site> }
+
+// Each group comes after all the others that it calls. Whenever several could come next, the one
+// whose first definition was declared earliest does.
+pub type Report<Name: Key, Site> { pub readonly groups: List<Group<Name, Site>> }
+
+// Splits the definitions into groups, and checks each alone. Each group has the whole of `limit` to
+// itself, and with none, no group gives up. It fails just as `check` does, before any search.
+pub fn report_on<Name: Key + Copy + Owned, Site: Copy + Owned>(
+  arities: Map<Name, Size>,
+  calls: [Call<Name, Site>],
+  limit: Limit? = none,
+) -> Report<Name, Site> fails InvalidCall {
+  findings = survey.findings(arities.size, edges_of(arities, calls), limit)
+  names = arities.keys()
+  Report { groups: findings.map(finding => named_group(names, calls, finding)) }
+}
+
+// This avoids indexing for the reason that `verdict_of` does.
+fn named_group<Name: Copy + Owned, Site: Copy + Owned>(
+  names: [Name],
+  calls: [Call<Name, Site>],
+  finding: Finding,
+) -> Group<Name, Site> {
+  Group {
+    definitions: finding.definitions.filter_map(definition => names.get(definition)),
+    own_answer: match finding.outcome {
+      :accepted => :accepted
+      :cycle(ids) => :cycle(ids.filter_map(id => calls.get(id)))
+      :gave_up => :gave_up
+    },
+  }
+}
