@@ -12,8 +12,24 @@ pub type OwnAnswer<Name, Site> =
   // The limit was too low to tell.
   | gave_up
 
+// Whether a definition can be relied on, given all that it can reach by calls.
+pub type Standing =
+  // No infinite chain of calls starts from it.
+  | safe
+  // It reaches no cycle that was found, but its group or one that it reaches gave up.
+  | unknown
+  // Its group, or one that it reaches, has a cycle.
+  | may_loop
+
 // Definitions that can each reach the others by calls, in the order of their declaration.
-pub data Group<Name, Site> { definitions: List<Name>, own_answer: OwnAnswer<Name, Site> }
+pub data Group<Name, Site> {
+  definitions: List<Name>,
+  // Go by this to admit a definition, and not by `own_answer`.
+  standing: Standing,
+  own_answer: OwnAnswer<Name, Site>,
+  // If the group owes its standing to another, this is its first call to one with that standing.
+  call_to_blame: Call<Name, Site>?,
+}
 
 // Each group comes after all the others that it calls. Whenever several could come next, the one
 // whose first definition was declared earliest does.
@@ -39,10 +55,12 @@ fn named_group<Name: Copy + Owned, Site: Copy + Owned>(
 ) -> Group<Name, Site> {
   Group {
     definitions: finding.definitions.filter_map(definition => names.get(definition)),
+    standing: finding.standing,
     own_answer: match finding.outcome {
       :accepted => :accepted
       :cycle(ids) => :cycle(ids.filter_map(id => calls.get(id)))
       :gave_up => :gave_up
     },
+    call_to_blame: if finding.blamed is some(id) { calls.get(id) } else { none },
   }
 }

@@ -1,6 +1,6 @@
-// Checks each group of definitions alone.
+// Checks each group of definitions alone, and passes each one's standing on to its callers.
 
-import ../sizechange { Limit }
+import ../sizechange { Limit, Standing }
 import ./edge { Edge }
 import ./partition { Partition }
 import ./search
@@ -9,7 +9,7 @@ import ./search
 pub type Outcome = accepted | cycle(List<Size>) | gave_up
 
 // What's reported of one group, in terms of the numbers of definitions and edges.
-pub data Finding { definitions: List<Size>, outcome: Outcome }
+pub data Finding { definitions: List<Size>, outcome: Outcome, standing: Standing, blamed: Size? }
 
 pub spec fn are_declared(edges: [Edge], definition_count: Size) -> Bool {
   every edge in edges {
@@ -28,10 +28,34 @@ pub fn findings(definition_count: Size, edges: [Edge], limit: Limit?) -> List<Fi
   var found = List<Finding>()
   for group, definitions in partition.groups {
     inner = outgoing[group].filter(id => partition.seats[edges[id].callee].group == group)
-    found.push(Finding { definitions, outcome: outcome_of(partition, edges, inner, limit) })
+    outcome = outcome_of(partition, edges, inner, limit)
+
+    // Only a worse standing takes the blame, which leaves it with the first of the worst.
+    var standing = own_standing(outcome), blamed: Size? = none
+    for id in outgoing[group] {
+      called = partition.seats[edges[id].callee].group
+      if called != group and severity(found[called].standing) > severity(standing) {
+        standing = found[called].standing
+        blamed = id
+      }
+    }
+
+    found.push(Finding { definitions, outcome, standing, blamed })
   }
 
   found
+}
+
+table own_standing(outcome: Outcome) -> Standing {
+  :accepted => :safe
+  :gave_up  => :unknown
+  :cycle(_) => :may_loop
+}
+
+table severity(standing: Standing) -> Int {
+  :safe     => 0
+  :unknown  => 1
+  :may_loop => 2
 }
 
 // Searches the edges `inner`, which are those within one group.

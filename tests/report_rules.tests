@@ -1,7 +1,7 @@
 // Compares reports on many systems of calls with a slow model, which follows README.md's words.
 
 import random { Rng }
-import sizechange { Group, Limit, OwnAnswer, check, check_within, report_on }
+import sizechange { Group, Limit, OwnAnswer, Standing, check, check_within, report_on }
 import ./systems { System, random_system }
 import ./textbook { Numbered }
 
@@ -76,19 +76,84 @@ fn Program.answer_alone(self, group: [Int], limit: Limit?) -> OwnAnswer<Int, Int
 }
 
 fn Program.plain_report(self, limit: Limit?) -> List<Group<Int, Int>> {
-  @plain_groups()
-    .map(group => Group { definitions: group, own_answer: @answer_alone(group, limit) })
+  groups = @plain_groups()
+  var answers = Map<Int, OwnAnswer<Int, Int>>()
+  for group in groups {
+    answer = @answer_alone(group, limit)
+    for name in group { answers[name] = answer }
+  }
+
+  standings = Map.of(@arities.keys(), name => {
+    (name, plain_standing(@reached_from(name).map(other => answers[other])))
+  })
+
+  groups.map(group => {
+    (own_answer, standing) = (answers[group[0]], standings[group[0]])
+    is_owed = (standing is :may_loop and own_answer is not :cycle(_))
+      or (standing is :unknown and own_answer is :accepted)
+    to_blame = @calls.filter(call => {
+      is_owed
+        and group.has(call.caller)
+        and not group.has(call.callee)
+        and standings[call.callee] == standing
+    })
+
+    Group { definitions: group, standing, own_answer, call_to_blame: to_blame.first() }
+  })
+}
+
+fn plain_standing(reached: [OwnAnswer<Int, Int>]) -> Standing {
+  if reached.any(answer => answer is :cycle(_)) { return :may_loop }
+  if reached.any(answer => answer is :gave_up) { :unknown } else { :safe }
+}
+
+fn Program.groups_at(self, limit: Limit?) -> List<Group<Int, Int>> {
+  report_on(@arities, @calls, limit).groups
 }
 
 const limits: List<Limit?> = [0, 1, 2, 4, 8, 30, none]
 
-test "a report is just what the model gives, at each limit" {
+test "a report is just what the model gives, and every kind of group is common" {
   set_time_limit(120s)
-  var rng = random.new(1)
+  var rng = random.new(1), kinds = Map<(Standing, Bool, Bool), Int>()
   for _ in 0..1000 {
     program = random_program(edit rng)
     for limit in limits {
-      expect report_on(program.arities, program.calls, limit).groups == program.plain_report(limit)
+      groups = program.groups_at(limit)
+      expect groups == program.plain_report(limit)
+      for group in groups {
+        kinds.increment((group.standing, group.own_answer is :gave_up, group.call_to_blame is none))
+      }
     }
   }
+
+  // One kind is safe, two are unknown, and three may loop.
+  expect kinds.size == 6 and kinds.all((_, count) => count >= 20)
+}
+
+test "a higher limit keeps each answer and standing that was known" (seed: u64) {
+  var rng = random.new(seed)
+  program = random_program(edit rng)
+  for at in 1..limits.size {
+    (lower, higher) = (program.groups_at(limits[at - 1]), program.groups_at(limits[at]))
+    for place, group in lower {
+      expect group.own_answer is :gave_up or group.own_answer == higher[place].own_answer
+      expect group.standing is :unknown or group.standing == higher[place].standing
+    }
+  }
+}
+
+test "with no limit, all groups are safe exactly when `check` accepts" (seed: u64) {
+  var rng = random.new(seed)
+  program = random_program(edit rng)
+  expect program.groups_at(none).all(group => group.standing is :safe)
+    == (check(program.arities, program.calls) is :terminates)
+}
+
+test "the order of the calls changes no group, and with no limit no standing" (seed: u64) {
+  var rng = random.new(seed), program = random_program(edit rng)
+  standings = program.groups_at(none).map(group => (group.definitions, group.standing))
+  rng.shuffle(edit program.calls)
+  expect program.groups_at(none).map(group => (group.definitions, group.standing)) == standings
+  expect program.groups_at(0).map(group => group.definitions) == standings.map(each => each.0)
 }
