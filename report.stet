@@ -33,7 +33,27 @@ pub data Group<Name, Site> {
 
 // Each group comes after all the others that it calls. Whenever several could come next, the one
 // whose first definition was declared earliest does.
-pub type Report<Name: Key, Site> { pub readonly groups: List<Group<Name, Site>> }
+pub type Report<Name: Key, Site> {
+  pub readonly groups: List<Group<Name, Site>>,
+  // The position in `groups` of each definition's group.
+  places: Map<Name, Size>,
+}
+
+fn Report.of<Name: Key + Copy + Owned, Site: Owned>(
+  take groups: List<Group<Name, Site>>,
+) -> Report<Name, Site> {
+  var places = Map<Name, Size>()
+  for place, group in groups {
+    for name in group.definitions { places[name] = place }
+  }
+
+  Report { groups, places }
+}
+
+// Returns the definition's group, in constant time, or none if it wasn't declared.
+pub fn Report.group_of(self, name: read Name) -> read Group<Name, Site>? {
+  @groups.get(try @places.get(name))
+}
 
 // Splits the definitions into groups, and checks each alone. Each group has the whole of `limit` to
 // itself, and with none, no group gives up. It fails just as `check` does, before any search.
@@ -44,7 +64,7 @@ pub fn report_on<Name: Key + Copy + Owned, Site: Copy + Owned>(
 ) -> Report<Name, Site> fails InvalidCall {
   findings = survey.findings(arities.size, edges_of(arities, calls), limit)
   names = arities.keys()
-  Report { groups: findings.map(finding => named_group(names, calls, finding)) }
+  Report.of(findings.map(finding => named_group(names, calls, finding)))
 }
 
 // This avoids indexing for the reason that `verdict_of` does.

@@ -157,3 +157,25 @@ test "the order of the calls changes no group, and with no limit no standing" (s
   expect program.groups_at(none).map(group => (group.definitions, group.standing)) == standings
   expect program.groups_at(0).map(group => group.definitions) == standings.map(each => each.0)
 }
+
+test "each definition is found in its group, and the calls to blame lead to a cause" (seed: u64) {
+  var rng = random.new(seed)
+  program = random_program(edit rng)
+  report = report_on(program.arities, program.calls, limits[rng.below(limits.size)])
+  expect report.group_of(program.arities.size) is none
+  for group in report.groups {
+    for name in group.definitions { expect report.group_of(name) == group }
+
+    var cause = group
+    for _ in report.groups {
+      call = cause.call_to_blame else break
+      cause = report.group_of(call.callee) else panic("a callee has no group")
+    }
+
+    expect match group.standing {
+      :safe => cause == group
+      :unknown => cause.own_answer is :gave_up
+      :may_loop => cause.own_answer is :cycle(_)
+    }
+  }
+}
