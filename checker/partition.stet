@@ -9,6 +9,8 @@ pub data Seat { group: Size, position: Size }
 
 pub data Partition { groups: List<List<Size>>, seats: List<Seat> }
 
+pub spec fn Partition.group_of(self, definition: Size) -> Size? { @seats.get(definition)?.group }
+
 // Each definition is in just the seat that's given for it, and each group has some, in order.
 pub spec fn Partition.is_seated(self) -> Bool {
   (every definition, seat in @seats {

@@ -1,0 +1,194 @@
+// Why checking a group alone, under its own numbers, tells the truth about the whole system.
+
+part of survey
+
+spec fn are_inner(partition: Partition, edges: [Edge], group: Size, inner: [Size]) -> Bool {
+  (every id in inner {
+    edges.get(id) is some(edge) and is_within(partition, edge, group)
+  })
+    and every id, edge in edges {
+      if is_within(partition, edge, group) { inner.has(id) }
+    }
+}
+
+spec fn alone_edge(partition: Partition, edge: Edge, alone: Edge) -> Bool {
+  partition.seats.get(edge.caller)?.position == alone.caller
+    and partition.seats.get(edge.callee)?.position == alone.callee
+    and alone.graph.changes == edge.graph.changes
+}
+
+spec fn are_alone(partition: Partition, edges: [Edge], inner: [Size], alone: [Edge]) -> Bool {
+  alone.size == inner.size and every at, id in inner {
+    edges.get(id) is some(edge) and alone_edge(partition, edge, alone[at])
+  }
+}
+
+spec fn group_at(partition: Partition, run: Run<Size>, at: Int) -> Size {
+  require 0 <= at < run.states.size
+
+  partition.group_of(run.states[at].definition) else 0
+}
+
+proof fn group_falls(
+  partition: Partition,
+  edges: [Edge],
+  ids: [Size],
+  run: Run<Size>,
+  from: Int,
+  to: Int,
+) {
+  require is_partition_of(partition, edges), is_loop(edges, ids, run)
+  require 0 <= from <= to < run.states.size
+  decreases to
+  claim group_at(partition, run, to) <= group_at(partition, run, from)
+
+  if from < to { group_falls(partition, edges, ids, run, from, to - 1) }
+}
+
+proof fn step_is_alone(
+  partition: Partition,
+  edges: [Edge],
+  group: Size,
+  inner: [Size],
+  alone: [Edge],
+  alone_ids: [Size],
+  id: Size,
+  from: State<Size>,
+  to: State<Size>,
+) {
+  require are_inner(partition, edges, group, inner), are_alone(partition, edges, inner, alone)
+  require search.are_all_ids(alone, alone_ids), allows(edges, id, from, to)
+  require partition.group_of(from.definition) == group, partition.group_of(to.definition) == group
+  claim can_step(alone, alone_ids, renumbered(partition, from), renumbered(partition, to))
+
+  prove inner.has(id)
+  prove every at, each in inner {
+    if each == id {
+      alone_ids[at] == at
+        and allows(alone, at, renumbered(partition, from), renumbered(partition, to))
+    }
+  }
+}
+
+spec fn renumbered(partition: Partition, state: State<Size>) -> State<Size> {
+  State { definition: partition.seats.get(state.definition)?.position else 0, sizes: state.sizes }
+}
+
+// No call leads to a later group, so a loop stays in the group where it began.
+proof fn loop_is_alone(
+  partition: Partition,
+  edges: [Edge],
+  group: Size,
+  inner: [Size],
+  alone: [Edge],
+  alone_ids: [Size],
+  ids: [Size],
+  run: Run<Size>,
+) {
+  require is_partition_of(partition, edges), are_inner(partition, edges, group, inner)
+  require are_alone(partition, edges, inner, alone), search.are_all_ids(alone, alone_ids)
+  require is_loop(edges, ids, run), partition.group_of(run.states[0].definition) == group
+  claim has_loop(alone, alone_ids)
+
+  prove every at in 0..run.states.size { group_at(partition, run, at) == group } by {
+    group_falls(partition, edges, ids, run, 0, at)
+    group_falls(partition, edges, ids, run, at, run.states.size - 1)
+  }
+
+  states = run.states.map(state => renumbered(partition, state))
+  prove every at in 1..states.size {
+    every id in ids {
+      if allows(edges, id, run.states[at - 1], run.states[at]) {
+        can_step(alone, alone_ids, states[at - 1], states[at])
+      }
+    }
+  } by {
+    prove group_at(partition, run, at - 1) == group and group_at(partition, run, at) == group
+    step_is_alone(
+      partition,
+      edges,
+      group,
+      inner,
+      alone,
+      alone_ids,
+      id,
+      run.states[at - 1],
+      run.states[at],
+    )
+  }
+
+  prove is_loop(alone, alone_ids, Run { states })
+}
+
+proof fn acceptance_holds(
+  partition: Partition,
+  edges: [Edge],
+  group: Size,
+  inner: [Size],
+  alone: [Edge],
+) {
+  require is_partition_of(partition, edges), are_inner(partition, edges, group, inner)
+  require are_alone(partition, edges, inner, alone)
+  claim if search.is_true_of(alone, none) { is_true_of(partition, edges, group, :accepted) }
+
+  prove every alone_ids: List<Size> {
+    every ids: List<Size> {
+      every run: Run<Size> {
+        if search.are_all_ids(alone, alone_ids)
+            and is_loop(edges, ids, run)
+            and partition.group_of(run.states[0].definition) == group {
+          has_loop(alone, alone_ids)
+        }
+      }
+    }
+  } by {
+    loop_is_alone(partition, edges, group, inner, alone, alone_ids, ids, run)
+  }
+}
+
+proof fn cycle_holds(
+  partition: Partition,
+  edges: [Edge],
+  group: Size,
+  inner: [Size],
+  alone: [Edge],
+  cycle: [Size],
+  ids: [Size],
+) {
+  require is_partition_of(partition, edges), are_inner(partition, edges, group, inner)
+  require are_alone(partition, edges, inner, alone), is_endless(alone, cycle)
+  require ids.size == cycle.size, every at, each in cycle { inner.get(each) == ids[at] }
+  require group < partition.groups.size
+  claim is_endless(edges, ids)
+
+  prove every run: Run<Size> {
+    if run.is_closed() and takes(alone, cycle, run.states) { is_endless(edges, ids) }
+  } by {
+    states = run.states.map(state => {
+      State { definition: partition.groups[group].get(state.definition) else 0, sizes: state.sizes }
+    })
+
+    prove every at, id in ids { allows(edges, id, states[at], states[at + 1]) } by {
+      prove allows(alone, cycle[at], run.states[at], run.states[at + 1])
+      prove is_within(partition, edges[id], group)
+    }
+
+    prove Run { states }.is_closed() and takes(edges, ids, Run { states }.states)
+  }
+}
+
+proof fn findings_extend(
+  partition: Partition,
+  edges: [Edge],
+  before: [Finding],
+  next: Finding,
+  after: [Finding],
+) {
+  require are_findings_of(partition, edges, before), after == before + [next]
+  require partition.groups.get(before.size) == next.definitions
+  require is_true_of(partition, edges, before.size, next.outcome)
+  require is_standing_of(partition, edges, before, next.outcome, next.standing, next.blamed)
+  claim are_findings_of(partition, edges, after)
+
+  prove every group in 0..=before.size { after[..group] == before[..group] }
+}
