@@ -3,7 +3,7 @@
 
 pub module
 
-import ./sizechange { Call, Change, Problem, Verdict }
+import ./sizechange { Call, Change, Group, Problem, Report, Standing, Verdict }
 
 // The size of each argument of a definition, by position. There's no upper limit.
 pub spec data Sizes { values: List<Int> }
@@ -214,4 +214,153 @@ pub spec fn has_problem<Name: Key, Site>(
       and position >= arity
       and any change in call.changes { change.callee_argument == position }
   }
+}
+
+// The definitions that some calls go through, in order, whatever the sizes are.
+pub spec data Route<Name> { stops: List<Name> }
+
+pub spec fn Route.joins<Name: Equal, Site>(
+  self,
+  calls: [Call<Name, Site>],
+  from: Name,
+  to: Name,
+) -> Bool {
+  @stops.size > 0
+    and @stops[0] == from
+    and @stops[@stops.size - 1] == to
+    and every at in 1..@stops.size {
+      any call in calls { call.caller == @stops[at - 1] and call.callee == @stops[at] }
+    }
+}
+
+// Whether calls lead from one definition to the other. Each definition can reach itself.
+pub spec fn can_reach<Name: Equal, Site>(calls: [Call<Name, Site>], from: Name, to: Name) -> Bool {
+  opaque
+  any route: Route<Name> { route.joins(calls, from, to) }
+}
+
+// Whenever a run from this definition comes back to it, one of its arguments is smaller than it
+// was.
+pub spec fn always_shrinks_at<Name: Equal, Site>(
+  calls: [Call<Name, Site>],
+  definition: Name,
+) -> Bool {
+  opaque
+  every run: Run<Name> {
+    if is_run_of(calls, run) and run.comes_back() and run.states[0].definition == definition {
+      run.shrinks()
+    }
+  }
+}
+
+// Just the declared definitions have a place, which is that of the one group that lists them.
+pub spec fn lists_each_once<Name: Key, Site>(
+  arities: Map<Name, Size>,
+  report: Report<Name, Site>,
+) -> Bool {
+  (every name: Name {
+    if report.place_of(name) is some(place) {
+      arities.has(name) and report.groups.get(place) is some(group) and group.definitions.has(name)
+    } else {
+      not arities.has(name)
+    }
+  })
+    and every place, group in report.groups {
+      group.definitions.size > 0 and every at, name in group.definitions {
+        report.place_of(name) == place
+          and (at == 0
+            or (arities.position(group.definitions[at - 1]) else 0)
+              < (arities.position(name) else 0))
+      }
+    }
+}
+
+// A group's definitions can all reach each other, and no call leads to a later group.
+pub spec fn follows_calls<Name: Key, Site>(
+  calls: [Call<Name, Site>],
+  report: Report<Name, Site>,
+) -> Bool {
+  (every group in report.groups {
+    every from in group.definitions {
+      every to in group.definitions { can_reach(calls, from, to) }
+    }
+  })
+    and every call in calls {
+      report.place_of(call.caller) is some(from)
+        and report.place_of(call.callee) is some(to)
+        and to <= from
+    }
+}
+
+pub spec fn has_true_answer<Name: Equal, Site>(
+  calls: [Call<Name, Site>],
+  group: Group<Name, Site>,
+) -> Bool {
+  match group.own_answer {
+    :accepted => every name in group.definitions { always_shrinks_at(calls, name) }
+    :cycle(cycle) => can_repeat_forever(cycle) and every call in cycle {
+      group.definitions.has(call.caller) and any given in calls { identical(call, given) }
+    }
+    :gave_up => true
+  }
+}
+
+// If the call leads from the group at `place` to another, this is that one's standing.
+pub spec fn standing_beyond<Name: Key, Site>(
+  report: Report<Name, Site>,
+  place: Int,
+  call: Call<Name, Site>,
+) -> Standing? {
+  called = try report.place_of(call.callee)
+  if report.place_of(call.caller) != place or called == place { return none }
+  report.groups.get(called)?.standing
+}
+
+// The group's standing follows from its own answer and the standings of those that it calls.
+pub spec fn has_right_standing<Name: Key, Site>(
+  calls: [Call<Name, Site>],
+  report: Report<Name, Site>,
+  place: Int,
+) -> Bool {
+  group = report.groups.get(place) else return false
+  may_loop = group.own_answer is :cycle(_)
+    or any call in calls { standing_beyond(report, place, call) == :may_loop }
+  is_in_doubt = group.own_answer is :gave_up
+    or any call in calls { standing_beyond(report, place, call) == :unknown }
+  group.standing == if may_loop { :may_loop } else if is_in_doubt { :unknown } else { :safe }
+}
+
+// The group names a call just if it owes its standing to another, and that's its first call to one
+// with the same standing.
+pub spec fn has_right_blame<Name: Key, Site>(
+  calls: [Call<Name, Site>],
+  report: Report<Name, Site>,
+  place: Int,
+) -> Bool {
+  group = report.groups.get(place) else return false
+  is_owed = (group.standing is :may_loop and group.own_answer is not :cycle(_))
+    or (group.standing is :unknown and group.own_answer is :accepted)
+  blamed = group.call_to_blame else return not is_owed
+  is_owed and any at, call in calls {
+    identical(call, blamed)
+      and standing_beyond(report, place, call) == group.standing
+      and every earlier in 0..at {
+        standing_beyond(report, place, calls[earlier]) != group.standing
+      }
+  }
+}
+
+// All that `report_on` promises of a report, whatever its limit.
+pub spec fn is_right_report<Name: Key, Site>(
+  arities: Map<Name, Size>,
+  calls: [Call<Name, Site>],
+  report: Report<Name, Site>,
+) -> Bool {
+  lists_each_once(arities, report)
+    and follows_calls(calls, report)
+    and every place, group in report.groups {
+      has_true_answer(calls, group)
+        and has_right_standing(calls, report, place)
+        and has_right_blame(calls, report, place)
+    }
 }

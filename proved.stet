@@ -1,5 +1,5 @@
-// Stet proves generic code for the types that it's given. This file gives both checks and the laws
-// each kind of identifier that a user is likely to have.
+// Stet proves generic code for the types that it's given. This file gives the checks, the report
+// and the laws each kind of identifier that a user is likely to have.
 //
 // The claims that count compositions, which `SizeGraph.then` makes, are here too. They can't be on
 // the generic functions, since an unknown type's own code might run a check of its own.
@@ -7,7 +7,9 @@
 import ./checker/size_graph { SizeGraph }
 import ./laws
 import ./meaning { Link, can_repeat_forever, is_infinite_chain, is_lexicographic }
-import ./sizechange { Answer, Call, Limit, Verdict, check, check_within }
+import ./sizechange {
+  Answer, Call, Limit, Report, Standing, Verdict, check, check_within, report_on,
+}
 
 // A name with a record, a variant, a list and an optional in it.
 pub data Path { modules: List<Text>, item: Item, instance: Int? }
@@ -66,6 +68,54 @@ pub fn check_records_within(
   claim SizeGraph.then.calls.size <= limit
 
   check_within(arities, calls, limit)
+}
+
+pub fn report_on_texts(
+  arities: Map<Text, Size>,
+  calls: [Call<Text, Text>],
+  limit: Limit?,
+) -> Report<Text, Text> {
+  claim if succeeds and limit is some(most) {
+    SizeGraph.then.calls.size <= most * result.groups.size
+  }
+
+  report_on(arities, calls, limit)
+}
+
+pub fn report_on_numbers(
+  arities: Map<Int, Size>,
+  calls: [Call<Int, Int>],
+  limit: Limit?,
+) -> Report<Int, Int> {
+  claim if succeeds and limit is some(most) {
+    SizeGraph.then.calls.size <= most * result.groups.size
+  }
+
+  report_on(arities, calls, limit)
+}
+
+pub fn report_on_records(
+  arities: Map<Path, Size>,
+  calls: [Call<Path, Place>],
+  limit: Limit?,
+) -> Report<Path, Place> {
+  claim if succeeds and limit is some(most) {
+    SizeGraph.then.calls.size <= most * result.groups.size
+  }
+
+  report_on(arities, calls, limit)
+}
+
+pub fn standing_of_text(report: Report<Text, Text>, name: Text) -> Standing? {
+  report.group_of(name)?.standing
+}
+
+pub fn standing_of_number(report: Report<Int, Int>, name: Int) -> Standing? {
+  report.group_of(name)?.standing
+}
+
+pub fn standing_of_record(report: Report<Path, Place>, name: Path) -> Standing? {
+  report.group_of(name)?.standing
 }
 
 fn check_with_laws<Name: Key + Copy + Owned, Site: Copy + Owned>(

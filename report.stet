@@ -42,6 +42,8 @@ pub type Report<Name: Key, Site> {
 fn Report.of<Name: Key + Copy + Owned, Site: Owned>(
   take groups: List<Group<Name, Site>>,
 ) -> Report<Name, Site> {
+  claim identical(result.groups, old groups) and are_places_in(result.groups, result.places)
+
   var places = Map<Name, Size>()
   for place, group in groups {
     for name in group.definitions { places[name] = place }
@@ -50,8 +52,16 @@ fn Report.of<Name: Key + Copy + Owned, Site: Owned>(
   Report { groups, places }
 }
 
+pub spec fn Report.place_of(self, name: Name) -> Size? { @places.get(name) }
+
 // Returns the definition's group, in constant time, or none if it wasn't declared.
 pub fn Report.group_of(self, name: read Name) -> read Group<Name, Site>? {
+  claim if @place_of(name) is some(place) {
+    identical(result, @groups.get(place))
+  } else {
+    result is none
+  }
+
   @groups.get(try @places.get(name))
 }
 
@@ -62,9 +72,21 @@ pub fn report_on<Name: Key + Copy + Owned, Site: Copy + Owned>(
   calls: [Call<Name, Site>],
   limit: Limit? = none,
 ) -> Report<Name, Site> fails InvalidCall {
-  findings = survey.findings(arities.size, edges_of(arities, calls), limit)
+  claim terminates
+  claim never panics
+  claim succeeds == every call in calls { fits(arities, call) }
+  claim if fails InvalidCall { index, problem } { is_right_refusal(arities, calls, index, problem) }
+  claim if succeeds { is_right_report(arities, calls, result) }
+  claim if succeeds and limit is none {
+    every group in result.groups { group.own_answer is not :gave_up }
+  }
+
+  edges = edges_of(arities, calls)
+  findings = survey.findings(arities.size, edges, limit)
   names = arities.keys()
-  Report.of(findings.map(finding => named_group(names, calls, finding)))
+  report = Report.of(findings.map(finding => named_group(names, calls, finding)))
+  proof report_is_right(arities, calls, edges, findings, report)
+  report
 }
 
 // This avoids indexing for the reason that `verdict_of` does.
@@ -73,6 +95,8 @@ fn named_group<Name: Copy + Owned, Site: Copy + Owned>(
   calls: [Call<Name, Site>],
   finding: Finding,
 ) -> Group<Name, Site> {
+  claim is_named(names, calls, finding, result)
+
   Group {
     definitions: finding.definitions.filter_map(definition => names.get(definition)),
     standing: finding.standing,

@@ -6,15 +6,18 @@ pub module
 must not panic
 must terminate
 
-part report, checker/proofs/naming, checker/proofs/orders
+part report, checker/proofs/naming, checker/proofs/orders, checker/proofs/reporting
 
 import ./checker/edge { Edge, Pick }
+import ./checker/partition { Partition }
+import ./checker/paths
 import ./checker/search
 import ./checker/size_graph { SizeGraph }
 import ./checker/survey { Finding }
 import ./meaning {
   Order, Run, Sizes, State, always_shrinks, can_repeat_forever, fits, has_problem,
-  is_first_to_loop_alone, is_lexicographic, is_right_refusal, is_right_verdict, obeys,
+  is_first_to_loop_alone, is_lexicographic, is_right_refusal, is_right_report, is_right_verdict,
+  obeys,
 }
 
 pub type Relation = smaller | no_larger

@@ -109,17 +109,27 @@ pub spec fn are_findings_of(partition: Partition, edges: [Edge], found: [Finding
   }
 }
 
+pub spec fn are_right_for(
+  partition: Partition,
+  definition_count: Int,
+  edges: [Edge],
+  found: [Finding],
+) -> Bool {
+  partition.seats.size == definition_count
+    and partition.groups.size == found.size
+    and is_partition_of(partition, edges)
+    and are_findings_of(partition, edges, found)
+}
+
+pub spec fn are_right(definition_count: Int, edges: [Edge], found: [Finding]) -> Bool {
+  any partition: Partition { are_right_for(partition, definition_count, edges, found) }
+}
+
 // Returns a finding for each group, in the report's order.
 pub fn findings(definition_count: Size, edges: [Edge], limit: Limit?) -> List<Finding> {
   proved require are_declared(edges, definition_count)
   claim terminates
-  claim any partition: Partition {
-    partition.seats.size == definition_count
-      and partition.groups.size == result.size
-      and is_partition_of(partition, edges)
-      and are_findings_of(partition, edges, result)
-  }
-
+  claim are_right(definition_count, edges, result)
   claim if limit is none {
     every finding in result { finding.outcome is not :gave_up }
   }
@@ -146,6 +156,7 @@ pub fn findings(definition_count: Size, edges: [Edge], limit: Limit?) -> List<Fi
     proof findings_extend(partition, edges, before, finding, found)
   }
 
+  prove are_right_for(partition, definition_count, edges, found)
   found
 }
 

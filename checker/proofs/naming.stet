@@ -39,6 +39,10 @@ proof fn loop_unless_shrinking<Name: Key, Site>(
     every at, id in ids { id == at }
   require meaning.is_run_of(calls, run), run.comes_back(), not run.shrinks()
   claim edge.has_loop(edges, ids)
+  claim any other: Run<Size> {
+    edge.is_loop(edges, ids, other)
+      and arities.position(run.states[0].definition) == other.states[0].definition
+  }
 
   last = run.states[run.states.size - 1]
   closed = Run { states: run.states.with_item_at(0, last) }
