@@ -89,6 +89,14 @@ pub spec fn is_infinite_chain<Name: Equal, Site>(
   }
 }
 
+pub spec fn starts_from<Name: Equal, Site>(
+  calls: [Call<Name, Site>],
+  chain: fn(Int) -> Link,
+  definition: Name,
+) -> Bool {
+  calls.get(chain(0).call) is some(first) and first.caller == definition
+}
+
 // Whenever a run of these calls comes back to a definition, one of its arguments is smaller than it
 // was. No infinite chain can manage that between every two of its visits, as laws.stet proves.
 pub spec fn always_shrinks<Name: Equal, Site>(calls: [Call<Name, Site>]) -> Bool {
@@ -250,6 +258,13 @@ pub spec fn always_shrinks_at<Name: Equal, Site>(
     if is_run_of(calls, run) and run.comes_back() and run.states[0].definition == definition {
       run.shrinks()
     }
+  }
+}
+
+// That holds of every definition that this one can reach, so no infinite chain starts from it.
+pub spec fn always_shrinks_from<Name: Equal, Site>(calls: [Call<Name, Site>], start: Name) -> Bool {
+  every definition: Name {
+    if can_reach(calls, start, definition) { always_shrinks_at(calls, definition) }
   }
 }
 

@@ -79,7 +79,7 @@ pub fn report_on_texts(
     SizeGraph.then.calls.size <= most * result.groups.size
   }
 
-  report_on(arities, calls, limit)
+  report_with_laws(arities, calls, limit)
 }
 
 pub fn report_on_numbers(
@@ -91,7 +91,7 @@ pub fn report_on_numbers(
     SizeGraph.then.calls.size <= most * result.groups.size
   }
 
-  report_on(arities, calls, limit)
+  report_with_laws(arities, calls, limit)
 }
 
 pub fn report_on_records(
@@ -103,7 +103,7 @@ pub fn report_on_records(
     SizeGraph.then.calls.size <= most * result.groups.size
   }
 
-  report_on(arities, calls, limit)
+  report_with_laws(arities, calls, limit)
 }
 
 pub fn standing_of_text(report: Report<Text, Text>, name: Text) -> Standing? {
@@ -133,7 +133,27 @@ fn check_with_laws<Name: Key + Copy + Owned, Site: Copy + Owned>(
   check(arities, calls)
 }
 
-// Code can't be given a chain, so the law about those is cited by lemmas.
+fn report_with_laws<Name: Key + Copy + Owned, Site: Copy + Owned>(
+  arities: Map<Name, Size>,
+  calls: [Call<Name, Site>],
+  limit: Limit?,
+) -> Report<Name, Site> {
+  // These are cited for the same reason, and any name will do.
+  proof {
+    laws.all_safe_is_acceptance(arities, calls)
+    if arities.size > 0 {
+      name = arities.key_at(0)
+      laws.groups_are_exact(arities, calls, limit, name, name)
+      laws.looping_leads_to_cycle(arities, calls, limit, name)
+      laws.limit_only_makes_unknown(arities, calls, 0, name)
+      laws.standing_ignores_order(arities, calls, calls, name)
+    }
+  }
+
+  report_on(arities, calls, limit)
+}
+
+// Code can't be given a chain, so the laws about those are cited by lemmas.
 pub proof fn accepted_texts_stop(
   arities: Map<Text, Size>,
   calls: [Call<Text, Text>],
@@ -165,4 +185,49 @@ pub proof fn accepted_records_stop(
   claim if check(arities, calls) returns :terminates { not is_infinite_chain(calls, chain) }
 
   laws.acceptance_rules_out_infinite_chains(arities, calls, chain)
+}
+
+pub proof fn safe_texts_stop(
+  arities: Map<Text, Size>,
+  calls: [Call<Text, Text>],
+  limit: Limit?,
+  chain: fn(Int) -> Link,
+) {
+  require laws.fits_in_memory(calls), 0 <= chain(0).call < calls.size
+  claim if report_on(arities, calls, limit) returns report
+      and report.group_of(calls[chain(0).call].caller)?.standing == :safe {
+    not is_infinite_chain(calls, chain)
+  }
+
+  laws.safety_rules_out_infinite_chains(arities, calls, limit, calls[chain(0).call].caller, chain)
+}
+
+pub proof fn safe_numbers_stop(
+  arities: Map<Int, Size>,
+  calls: [Call<Int, Int>],
+  limit: Limit?,
+  chain: fn(Int) -> Link,
+) {
+  require laws.fits_in_memory(calls), 0 <= chain(0).call < calls.size
+  claim if report_on(arities, calls, limit) returns report
+      and report.group_of(calls[chain(0).call].caller)?.standing == :safe {
+    not is_infinite_chain(calls, chain)
+  }
+
+  laws.safety_rules_out_infinite_chains(arities, calls, limit, calls[chain(0).call].caller, chain)
+}
+
+pub proof fn safe_records_stop(
+  arities: Map<Path, Size>,
+  calls: [Call<Path, Place>],
+  limit: Limit?,
+  chain: fn(Int) -> Link,
+) {
+  require laws.fits_in_memory(calls), 0 <= chain(0).call < calls.size
+  claim if report_on(arities, calls, limit) returns report
+      and report.group_of(calls[chain(0).call].caller)?.standing == :safe {
+    not is_infinite_chain(calls, chain)
+  }
+
+  laws.safety_rules_out_infinite_chains(arities, calls, limit, calls[chain(0).call].caller, chain)
 }

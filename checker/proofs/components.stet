@@ -80,6 +80,7 @@ proof fn path_stays_in_block(
   path: Path,
   to: Size,
 ) {
+  require found.size <= 1 << 48
   require is_ranking(arrows, order, found), blocks.fit(arrows, order), 0 <= end < order.size
   require path.joins(arrows, order[end], to), to < found.size, found[to] >= order.size - 1 - end
   decreases path.nodes.size
@@ -103,6 +104,7 @@ proof fn path_stays_in_block(
 }
 
 proof fn node_reaches_root(arrows: [(Size, Size)], order: [Size], found: [Size], node: Size) {
+  require found.size <= 1 << 48
   require is_ranking(arrows, order, found), node < found.size
   require any blocks: Blocks { blocks.fit(arrows, order) }
   claim reaches(arrows, node, order.reversed()[found[node]])
@@ -121,6 +123,7 @@ proof fn node_reaches_root(arrows: [(Size, Size)], order: [Size], found: [Size],
 }
 
 proof fn ranks_are_connected(arrows: [(Size, Size)], order: [Size], found: [Size]) {
+  require found.size <= 1 << 48
   require is_ranking(arrows, order, found)
   require any blocks: Blocks { blocks.fit(arrows, order) }
   claim are_connected(arrows, found)

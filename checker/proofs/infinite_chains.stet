@@ -36,6 +36,7 @@ proof fn rise_is_no_shrinking<Name: Equal, Site>(
   }
 
   claim not always_shrinks(calls)
+  claim not always_shrinks_from(calls, state_of(calls, chain(0)).definition)
 
   (from, to) = (chain(first.value), chain(second.value))
   prove cell_of(calls.size, from, 0) <= cell_of(calls.size, to, 0)
@@ -48,6 +49,31 @@ proof fn rise_is_no_shrinking<Name: Equal, Site>(
   prove every at in 1..run.states.size {
     any call in calls { call_allows(call, run.states[at - 1], run.states[at]) }
   }
+
+  prove not always_shrinks_at(calls, state_of(calls, from).definition)
+  chain_is_route(calls, chain, first)
+}
+
+proof fn chain_is_route<Name: Equal, Site>(
+  calls: [Call<Name, Site>],
+  chain: fn(Int) -> Link,
+  end: Unbounded,
+) {
+  require is_infinite_chain(calls, chain), end.value >= 0, calls.size > 0
+  claim can_reach(
+    calls,
+    state_of(calls, chain(0)).definition,
+    state_of(calls, chain(end.value)).definition,
+  )
+
+  stops = range_list(0, end.value + 1).map(at => state_of(calls, chain(at)).definition)
+  prove every at in 1..stops.size {
+    any call in calls { call.caller == stops[at - 1] and call.callee == stops[at] }
+  } by {
+    prove meaning.leads_to(calls, chain(Unbounded { value: at - 1 }.value), chain(at))
+  }
+
+  prove Route { stops }.joins(calls, stops[0], stops[end.value])
 }
 
 proof fn infinite_chain_stops_shrinking<Name: Equal, Site>(
@@ -56,6 +82,9 @@ proof fn infinite_chain_stops_shrinking<Name: Equal, Site>(
 ) {
   require is_infinite_chain(calls, chain)
   claim not always_shrinks(calls)
+  claim calls.size > 0 and not always_shrinks_from(calls, state_of(calls, chain(0)).definition)
+
+  prove meaning.leads_to(calls, chain(Unbounded { value: 0 }.value), chain(1))
 
   some_row_rises((row, column) => cell_of(calls.size, chain(row), column), column_count())
   prove every first: Unbounded {
@@ -65,6 +94,7 @@ proof fn infinite_chain_stops_shrinking<Name: Equal, Site>(
           <= cell_of(calls.size, chain(second.value), column)
       } {
         not always_shrinks(calls)
+          and not always_shrinks_from(calls, state_of(calls, chain(0)).definition)
       }
     }
   } by {

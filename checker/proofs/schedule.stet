@@ -74,6 +74,7 @@ proof fn some_node_is_ready(
   ready: [Size],
   node: Size,
 ) {
+  require awaited.size <= 1 << 48
   require are_downhill(arrows, heights), found.size == heights.size
   require are_awaited(arrows, awaited, sources), are_ready(ready, awaited, found)
   require are_unplaced(awaited, found, found.size), node < found.size, found[node] == found.size

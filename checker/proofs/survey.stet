@@ -56,6 +56,7 @@ proof fn step_is_alone(
   from: State<Size>,
   to: State<Size>,
 ) {
+  require edges.size <= 1 << 48
   require are_inner(partition, edges, group, inner), are_alone(partition, edges, inner, alone)
   require search.are_all_ids(alone, alone_ids), allows(edges, id, from, to)
   require partition.group_of(from.definition) == group, partition.group_of(to.definition) == group
@@ -85,6 +86,7 @@ proof fn loop_is_alone(
   ids: [Size],
   run: Run<Size>,
 ) {
+  require edges.size <= 1 << 48
   require is_partition_of(partition, edges), are_inner(partition, edges, group, inner)
   require are_alone(partition, edges, inner, alone), search.are_all_ids(alone, alone_ids)
   require is_loop(edges, ids, run), partition.group_of(run.states[0].definition) == group
@@ -127,6 +129,7 @@ proof fn acceptance_holds(
   inner: [Size],
   alone: [Edge],
 ) {
+  require edges.size <= 1 << 48
   require is_partition_of(partition, edges), are_inner(partition, edges, group, inner)
   require are_alone(partition, edges, inner, alone)
   claim if search.is_true_of(alone, none) { is_true_of(partition, edges, group, :accepted) }
@@ -155,6 +158,7 @@ proof fn cycle_holds(
   cycle: [Size],
   ids: [Size],
 ) {
+  require edges.size <= 1 << 48
   require is_partition_of(partition, edges), are_inner(partition, edges, group, inner)
   require are_alone(partition, edges, inner, alone), is_endless(alone, cycle)
   require ids.size == cycle.size, every at, each in cycle { inner.get(each) == ids[at] }
