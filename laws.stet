@@ -196,6 +196,8 @@ pub proof fn limit_only_makes_unknown<Name: Key + Copy + Owned, Site: Copy + Own
   }
 
   standing_is_exact(arities, calls, limit, name)
+
+  // The full report tells the same truth, and is never unknown.
   standing_is_exact(arities, calls, none, name)
 }
 
@@ -214,8 +216,10 @@ pub proof fn standing_ignores_order<Name: Key + Copy + Owned, Site: Copy + Owned
   }
 
   standing_is_exact(arities, calls, none, name)
-  standing_is_exact(arities, reordered, none, name)
   fewer_calls_shrink(calls, reordered, name)
+
+  // Each list is among the other, so the same holds the other way around.
+  standing_is_exact(arities, reordered, none, name)
   fewer_calls_shrink(reordered, calls, name)
 }
 

@@ -52,6 +52,7 @@ fn Report.of<Name: Key + Copy + Owned, Site: Owned>(
   Report { groups, places }
 }
 
+// The position of the definition's group, for use in claims.
 pub spec fn Report.place_of(self, name: Name) -> Size? { @places.get(name) }
 
 // Returns the definition's group, in constant time, or none if it wasn't declared.

@@ -47,7 +47,6 @@ pub fn ranks(node_count: Size, arrows: [(Size, Size)]) -> List<Size> {
   var forward = List.filled(node_count, List<Size>()), backward = copy forward
   for done, (from, to) in arrows {
     invariant every (source, target) in arrows[..done] { forward[source].has(target) }
-    invariant are_targets(arrows[..done], forward), are_sources(arrows[..done], backward)
 
     forward[from].push(to)
     backward[to].push(from)
@@ -61,7 +60,8 @@ pub fn ranks(node_count: Size, arrows: [(Size, Size)]) -> List<Size> {
 
 type Visit = enter(Size) | leave(Size)
 
-// Returns every node, in the order that a depth-first search leaves them.
+// Returns every node, in the order that a depth-first search leaves them. It goes against `arrows`,
+// which only the proof needs.
 fn postorder(targets: [List<Size>], arrows: ProofOnly<[(Size, Size)]>) -> List<Size> {
   proved require is_graph(targets) and are_sources(arrows, targets)
   claim any blocks: Blocks { blocks.fit(arrows, result) }
@@ -86,8 +86,6 @@ fn postorder(targets: [List<Size>], arrows: ProofOnly<[(Size, Size)]>) -> List<S
       }
     }
 
-    invariant blocks.starts.size == targets.size
-    invariant every node in 0..targets.size { 0 <= blocks.start(node) <= order.size }
     invariant every node in order { node < targets.size and is_seen[node] }
     invariant every (from, to) in arrows {
       if order.has(to) { is_seen[from] }
@@ -177,11 +175,6 @@ fn rank_by_reach(
       }
 
       invariant every each in reached { reaches(arrows, root, each) }
-      invariant every source, each in found {
-        each == unranked or reaches(arrows, roots[each], source)
-      }
-
-      invariant every at in 0..rank { found[roots[at]] <= at }
       decreases (found.count(each => each == unranked), reached.size)
 
       if found[node] != unranked { continue }

@@ -77,7 +77,6 @@ fn seated(group_count: Size, places: [Size]) -> Partition {
 
   var groups = List.filled(group_count, List<Size>()), seats = List<Seat>()
   for definition, group in places {
-    invariant seats.size == definition and groups.size == group_count
     invariant every each, seat in seats {
       seat.group == places[each] and groups[seat.group].get(seat.position) == each
     }

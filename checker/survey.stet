@@ -137,26 +137,16 @@ pub fn findings(definition_count: Size, edges: [Edge], limit: Limit?) -> List<Fi
   claim if limit is some(most) { SizeGraph.then.calls.size <= most * result.size }
 
   partition = Partition.of(definition_count, edges.map(edge => (edge.caller, edge.callee)))
-  prove is_partition_of(partition, edges)
   outgoing = outgoing_edges(partition, edges)
   var found = List<Finding>()
   for group, definitions in partition.groups {
     invariant found.size == group and are_findings_of(partition, edges, found)
-    invariant if limit is none {
-      every finding in found { finding.outcome is not :gave_up }
-    }
-
-    invariant if limit is some(most) { SizeGraph.then.calls.size <= most * group }
 
     outcome = outcome_of(partition, edges, group, outgoing[group], limit)
     (standing, blamed) = standing_of(partition, edges, found, outgoing[group], outcome)
-    spec before = found
-    spec finding = Finding { definitions, outcome, standing, blamed }
     found.push(Finding { definitions, outcome, standing, blamed })
-    proof findings_extend(partition, edges, before, finding, found)
   }
 
-  prove are_right_for(partition, definition_count, edges, found)
   found
 }
 
@@ -168,10 +158,8 @@ fn outgoing_edges(partition: Partition, edges: [Edge]) -> List<List<Size>> {
 
   var outgoing = List.filled(partition.groups.size, List<Size>())
   for id, edge in edges {
-    invariant outgoing.size == partition.groups.size
     invariant every group, ids in outgoing { are_outgoing(partition, edges[..id], group, ids) }
 
-    prove arrows_of(edges)[id] == (edge.caller, edge.callee)
     outgoing[partition.seats[edge.caller].group].push(id)
   }
 
@@ -236,7 +224,6 @@ fn outcome_of(
   claim if limit is some(most) { SizeGraph.then.calls.size <= most } else { result is not :gave_up }
 
   inner = outgoing.filter(id => partition.seats[edges[id].callee].group == group)
-  prove are_inner(partition, edges, group, inner)
 
   // The search breaks ties by a definition's number, so each gets the number that it would have if
   // its group were all there was. Otherwise other definitions could change this group's answer.
@@ -246,11 +233,9 @@ fn outcome_of(
     graph: edges[id].graph,
   })
 
-  prove are_alone(partition, edges, inner, alone)
   proof acceptance_holds(partition, edges, group, inner, alone)
   found = search.find_cycle_within(alone, limit) catch _ { return :gave_up }
   cycle = found else return :accepted
-  prove every at in cycle { at < inner.size }
   ids = cycle.map(at => inner[at])
   proof cycle_holds(partition, edges, group, inner, alone, cycle, ids)
   :cycle(ids)

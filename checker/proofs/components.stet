@@ -86,20 +86,10 @@ proof fn path_stays_in_block(
   decreases path.nodes.size
   claim blocks.start(order[end]) <= blocks.start(to) and reaches(arrows, to, order[end])
 
-  if path.nodes.size == 1 {
-    paths.reaches_itself(arrows, to)
-  } else {
+  if path.nodes.size > 1 {
     shorter = Path { nodes: path.nodes[..path.nodes.size - 1] }
     previous = path.nodes[path.nodes.size - 2]
-    prove arrows.has((previous, to))
     path_stays_in_block(arrows, order, blocks, found, end, shorter, previous)
-    prove every at in 0..order.size {
-      if order[at] == to { blocks.start(order[end]) <= at <= end }
-    } by {
-      prove order.reversed()[order.size - 1 - at] == to
-    }
-
-    paths.reaches_itself(arrows, to)
   }
 }
 
@@ -110,7 +100,6 @@ proof fn node_reaches_root(arrows: [(Size, Size)], order: [Size], found: [Size],
   claim reaches(arrows, node, order.reversed()[found[node]])
 
   end = order.size - 1 - found[node]
-  prove reaches(arrows, order[end], node)
   prove every blocks: Blocks {
     every path: Path {
       if blocks.fit(arrows, order) and path.joins(arrows, order[end], node) {

@@ -67,11 +67,6 @@ proof fn chain_is_route<Name: Equal, Site>(
   )
 
   stops = range_list(0, end.value + 1).map(at => state_of(calls, chain(at)).definition)
-  prove every at in 1..stops.size {
-    any call in calls { call.caller == stops[at - 1] and call.callee == stops[at] }
-  } by {
-    prove meaning.leads_to(calls, chain(Unbounded { value: at - 1 }.value), chain(at))
-  }
 
   prove Route { stops }.joins(calls, stops[0], stops[end.value])
 }
@@ -83,8 +78,6 @@ proof fn infinite_chain_stops_shrinking<Name: Equal, Site>(
   require is_infinite_chain(calls, chain)
   claim not always_shrinks(calls)
   claim calls.size > 0 and not always_shrinks_from(calls, state_of(calls, chain(0)).definition)
-
-  prove meaning.leads_to(calls, chain(Unbounded { value: 0 }.value), chain(1))
 
   some_row_rises((row, column) => cell_of(calls.size, chain(row), column), column_count())
   prove every first: Unbounded {

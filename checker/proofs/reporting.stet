@@ -81,19 +81,6 @@ proof fn places_are_seats<Name: Key, Site>(
   require is_seated_as(arities, partition, report)
   claim is_placed_as(arities, partition, report)
   claim meaning.lists_each_once(arities, report)
-
-  prove every name: Name {
-    if arities.position(name) is some(number) {
-      seat = partition.seats[number]
-      report.groups[seat.group].definitions[seat.position] == name and report.places.has(name)
-    }
-  }
-
-  prove every name: Name {
-    if report.place_of(name) is some(place) {
-      arities.position(name) is some(number) and partition.group_of(number) == place
-    }
-  }
 }
 
 proof fn path_is_route<Name: Key, Site>(
@@ -116,13 +103,6 @@ proof fn path_is_route<Name: Key, Site>(
     }
   } by {
     stops = path.nodes.map(node => arities.entry_list().get(node)?.key else from)
-    prove every at in 1..stops.size {
-      every id, arrow in survey.arrows_of(edges) {
-        if arrow == (path.nodes[at - 1], path.nodes[at]) {
-          calls[id].caller == stops[at - 1] and calls[id].callee == stops[at]
-        }
-      }
-    }
 
     prove meaning.Route { stops }.joins(calls, from, to)
   }
@@ -138,13 +118,6 @@ proof fn groups_follow_calls<Name: Key, Site>(
   require are_edges_of(arities, calls, edges), survey.is_partition_of(partition, edges)
   require is_seated_as(arities, partition, report), is_placed_as(arities, partition, report)
   claim meaning.follows_calls(calls, report)
-
-  prove every id, call in calls {
-    survey.arrows_of(edges)[id] == (edges[id].caller, edges[id].callee)
-      and report.place_of(call.caller) is some(from)
-      and report.place_of(call.callee) is some(to)
-      and to <= from
-  }
 
   prove every place, group in report.groups {
     every at, from in group.definitions {
@@ -183,9 +156,6 @@ proof fn answer_is_true<Name: Key + Copy, Site>(
   group = report.groups[place]
   if finding.outcome is :cycle(ids) and group.own_answer is :cycle(cycle) {
     endless_edges_repeat(arities, calls, edges, ids, cycle)
-    prove every at, call in cycle {
-      identical(call, calls[ids[at]]) and report.place_of(call.caller) == place
-    }
   } else if finding.outcome is :accepted {
     ids = range_list(0, calls.size).map(id => Size(id))
     prove every name in group.definitions {
@@ -252,7 +222,6 @@ proof fn report_is_right<Name: Key + Copy, Site>(
       is_right_report(arities, calls, report)
     }
   } by {
-    prove is_seated_as(arities, partition, report)
     places_are_seats(arities, partition, report)
     groups_follow_calls(arities, calls, edges, partition, report)
     prove every place, group in report.groups {

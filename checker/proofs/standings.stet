@@ -13,22 +13,6 @@ spec fn is_no_worse<Name: Key, Site>(report: Report<Name, Site>, from: Name, to:
     and (report.groups[above].standing is not :safe or report.groups[below].standing is :safe)
 }
 
-proof fn call_falls<Name: Key, Site>(
-  arities: Map<Name, Size>,
-  calls: [Call<Name, Site>],
-  report: Report<Name, Site>,
-) {
-  require is_right_report(arities, calls, report)
-  claim every call in calls { is_no_worse(report, call.caller, call.callee) }
-
-  prove every call in calls { is_no_worse(report, call.caller, call.callee) } by {
-    place = report.place_of(call.caller) else 0
-    prove meaning.has_right_standing(calls, report, place)
-    prove report.place_of(call.callee) == place
-      or meaning.standing_beyond(report, place, call) is not none
-  }
-}
-
 proof fn route_falls<Name: Key, Site>(
   calls: [Call<Name, Site>],
   report: Report<Name, Site>,
@@ -55,7 +39,6 @@ proof fn reach_falls<Name: Key, Site>(
   require is_right_report(arities, calls, report)
   claim if arities.has(from) and can_reach(calls, from, to) { is_no_worse(report, from, to) }
 
-  call_falls(arities, calls, report)
   prove every route: Route<Name> {
     if arities.has(from) and route.joins(calls, from, to) { is_no_worse(report, from, to) }
   } by {
@@ -118,9 +101,7 @@ proof fn cause_is_reached<Name: Key, Site>(
 
   group = report.groups[place]
   prove meaning.has_right_blame(calls, report, place)
-  if group.call_to_blame is none {
-    prove is_cause(calls, report, name, group.standing, place)
-  } else {
+  if group.call_to_blame is not none {
     id = calls.find_where(call => meaning.standing_beyond(report, place, call) == group.standing)
       else 0
     called = report.place_of(calls[id].callee) else 0
@@ -166,18 +147,6 @@ proof fn cycle_never_shrinks<Name: Equal, Site>(
 ) {
   require are_among(cycle, calls), can_repeat_forever(cycle)
   claim cycle.size > 0 and not always_shrinks_at(calls, cycle[0].caller)
-
-  prove every run: Run<Name> {
-    if run.is_closed() and makes(run, cycle) {
-      cycle.size > 0 and not always_shrinks_at(calls, cycle[0].caller)
-    }
-  } by {
-    prove every at in 1..run.states.size {
-      call_allows(cycle[at - 1], run.states[at - 1], run.states[at])
-    }
-
-    prove is_run_of(calls, run) and run.comes_back() and not run.shrinks()
-  }
 }
 
 proof fn standing_is_true<Name: Key, Site>(
@@ -201,7 +170,6 @@ proof fn standing_is_true<Name: Key, Site>(
         if can_reach(calls, name, other) { always_shrinks_at(calls, other) }
       } by {
         reach_falls(arities, calls, report, name, other)
-        prove meaning.has_right_standing(calls, report, report.place_of(other) else 0)
       }
     } else {
       cause_is_reached(arities, calls, report, name, place)
@@ -224,22 +192,6 @@ proof fn fewer_calls_shrink<Name: Equal, Site>(
 ) {
   require are_among(fewer, calls)
   claim if always_shrinks_from(calls, name) { always_shrinks_from(fewer, name) }
-
-  prove every other: Name {
-    every route: Route<Name> {
-      if route.joins(fewer, name, other) {
-        route.joins(calls, name, other) and can_reach(calls, name, other)
-      }
-    }
-  }
-
-  prove every run: Run<Name> {
-    if is_run_of(fewer, run) { is_run_of(calls, run) }
-  }
-
-  prove every other: Name {
-    if always_shrinks_at(calls, other) { always_shrinks_at(fewer, other) }
-  }
 }
 
 proof fn all_safe_is_shrinking<Name: Key, Site>(
@@ -252,20 +204,10 @@ proof fn all_safe_is_shrinking<Name: Key, Site>(
   claim always_shrinks(calls) == every group in report.groups { group.standing is :safe }
 
   if always_shrinks(calls) {
-    prove every name: Name { always_shrinks_at(calls, name) }
     prove every place, group in report.groups { group.standing is :safe } by {
-      prove report.place_of(group.definitions[0]) == place
       standing_is_true(arities, calls, report, group.definitions[0])
     }
   } else if every group in report.groups { group.standing is :safe } {
-    prove every call in calls { always_shrinks_at(calls, call.caller) } by {
-      prove meaning.has_right_standing(calls, report, report.place_of(call.caller) else 0)
-    }
-
-    prove every run: Run<Name> {
-      if is_run_of(calls, run) and run.comes_back() { run.shrinks() }
-    } by {
-      prove any call in calls { call_allows(call, run.states[0], run.states[1]) }
-    }
+    prove every call in calls { always_shrinks_at(calls, call.caller) }
   }
 }

@@ -61,14 +61,6 @@ proof fn step_is_alone(
   require search.are_all_ids(alone, alone_ids), allows(edges, id, from, to)
   require partition.group_of(from.definition) == group, partition.group_of(to.definition) == group
   claim can_step(alone, alone_ids, renumbered(partition, from), renumbered(partition, to))
-
-  prove inner.has(id)
-  prove every at, each in inner {
-    if each == id {
-      alone_ids[at] == at
-        and allows(alone, at, renumbered(partition, from), renumbered(partition, to))
-    }
-  }
 }
 
 spec fn renumbered(partition: Partition, state: State<Size>) -> State<Size> {
@@ -93,6 +85,7 @@ proof fn loop_is_alone(
   claim has_loop(alone, alone_ids)
 
   prove every at in 0..run.states.size { group_at(partition, run, at) == group } by {
+    // It's no later than the first group, and no earlier than the last.
     group_falls(partition, edges, ids, run, 0, at)
     group_falls(partition, edges, ids, run, at, run.states.size - 1)
   }
@@ -105,7 +98,6 @@ proof fn loop_is_alone(
       }
     }
   } by {
-    prove group_at(partition, run, at - 1) == group and group_at(partition, run, at) == group
     step_is_alone(
       partition,
       edges,
@@ -172,27 +164,6 @@ proof fn cycle_holds(
       State { definition: partition.groups[group].get(state.definition) else 0, sizes: state.sizes }
     })
 
-    prove every at, id in ids { allows(edges, id, states[at], states[at + 1]) } by {
-      prove allows(alone, cycle[at], run.states[at], run.states[at + 1])
-      prove is_within(partition, edges[id], group)
-    }
-
     prove Run { states }.is_closed() and takes(edges, ids, Run { states }.states)
   }
-}
-
-proof fn findings_extend(
-  partition: Partition,
-  edges: [Edge],
-  before: [Finding],
-  next: Finding,
-  after: [Finding],
-) {
-  require are_findings_of(partition, edges, before), after == before + [next]
-  require partition.groups.get(before.size) == next.definitions
-  require is_true_of(partition, edges, before.size, next.outcome)
-  require is_standing_of(partition, edges, before, next.outcome, next.standing, next.blamed)
-  claim are_findings_of(partition, edges, after)
-
-  prove every group in 0..=before.size { after[..group] == before[..group] }
 }
