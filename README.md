@@ -36,7 +36,8 @@ That prints `it terminates`. With `no_larger` in place of `smaller`, it prints `
 | `:terminates` | No infinite chain exists, if your changes are true and your values can't shrink forever. |
 | `:may_loop(cycle)` | Each of these calls leads to the next, and the last to the first. Nothing that you stated stops them from repeating, though the real program may still terminate. |
 | `check_within(arities, calls, limit)` | Returns `:decided(verdict)`, or `:gave_up` if the limit was too low. |
-| `InvalidCall { index, problem }` | Either check fails with this if `calls[index]` names a definition or an argument that doesn't exist. |
+| `report_on(arities, calls, limit)` | Returns a report on every definition. The limit may be left out. |
+| `InvalidCall { index, problem }` | Either check, or `report_on`, fails with this if `calls[index]` names a definition or an argument that doesn't exist. |
 
 ## Limiting the work
 `check` has no limit, and two calls can make it use up your memory. If you check whatever a user types, use `check_within`. In the program above:
@@ -64,6 +65,63 @@ The limit is an Int from 0 up. It's how many times two size-change graphs may be
 | The same with 100 arguments | 170 ms | 95 MB |
 | 25 rules that swap their 100 arguments in pairs | 55 ms | 17 MB |
 
+## Reporting on every definition
+A check gives one answer for everything. To admit the good definitions in a file, and mark each bad one and all that rely on it, use `report_on`.
+
+```stet
+import local/sizechange { Call, no_larger, report_on, smaller }
+
+fn main() {
+  arities: Map<Text, Size> = Map.of_pairs([("main", 0), ("spin", 1), ("len", 1)])
+  calls: List<Call<Text, Text>> = [
+    Call { site: "line 1", caller: "main", callee: "len", changes: [] },
+    Call { site: "line 2", caller: "main", callee: "spin", changes: [] },
+    Call { site: "line 3", caller: "spin", callee: "spin", changes: [no_larger(0, than: 0)] },
+    Call { site: "line 4", caller: "len", callee: "len", changes: [smaller(0, than: 0)] },
+  ]
+
+  report = report_on(arities, calls, limit: 10_000)
+  for group in report.groups {
+    names = group.definitions.join(", ")
+    match group.standing {
+      :safe => Console.print("{names}: safe")
+      :unknown => Console.print("{names}: too hard to tell")
+      :may_loop => Console.print("{names}: may loop")
+    }
+
+    if group.own_answer is :cycle(cycle) { Console.print("  it repeats at {cycle[0].site}") }
+    if group.call_to_blame is some(call) { Console.print("  it calls {call.callee} at {call.site}") }
+  }
+
+  if report.group_of("len")?.standing == :safe { Console.print("len can be admitted") }
+}
+```
+
+That prints:
+
+```
+spin: may loop
+  it repeats at line 3
+len: safe
+main: may loop
+  it calls spin at line 2
+len can be admitted
+```
+
+Two definitions are in one group exactly when each can reach the other by calls. Each group comes after all the others that it calls. Whenever several could come next, the one whose first definition was declared earliest does.
+
+| Name | What it is |
+|-|-|
+| `report.group_of(name)` | The definition's group, found in constant time, or none if it wasn't declared. |
+| `group.definitions` | Its definitions, in the order of their declaration in `arities`. |
+| `group.standing` | `:may_loop` if it or a group that it can reach has a cycle. Otherwise `:unknown` if one of those gave up, and otherwise `:safe`. **Go by this to admit a definition.** |
+| `group.own_answer` | `:accepted`, `:cycle(calls)` or `:gave_up`. It's just what a check gives for these definitions alone and the calls among them. An accepted group may still call one that loops, as `main` does above. |
+| `group.call_to_blame` | If it may loop with no cycle of its own, or is unknown though it was accepted, this is your first call from it to another group with the same standing. Otherwise it's none. Following these calls leads to a group with a cycle, or one that gave up. |
+
+**A limit is for each group,** and not for the whole report. What one group leaves unused isn't passed on, so a file with many costly groups can take the limit's time for each. A limit may turn a standing into `:unknown`, but never into anything else. With no limit, no group gives up, and every group is checked in full, even after a loop was found in another.
+
+Apart from checking each group, time and memory grow about in proportion to the input. A report on a chain of 100,000 definitions takes 0.1 s and under 60 MB.
+
 ## Cost
 Calls that descend in lexicographic order are accepted with no search, whatever else they state. In such an order, each definition has an equally long list of its arguments, in any positions, and each call states that one entry is smaller and that all before it are no larger. 500 rules that each use up their own input take under 0.1 s, and so do 30,000 random calls among 10,000 definitions. If each of those rules feeds the next, they take 3 s. An order takes longer to find if its arguments move and have several bounds: with random bounds added, those 30,000 calls took from 0.2 s to 8 s.
 
@@ -78,7 +136,7 @@ The calls that neither rule settles get a full search. Its worst case is exponen
 ## What's proved
 The proofs are about real runs, in which each argument has a size that's a natural number, and each call obeys its stated changes (meaning.stet).
 
-- Both checks always finish, and never panic, within the limits under "Where the proofs stop".
+- Both checks and `report_on` always finish, and never panic, within the limits under "Where the proofs stop".
 - If calls are accepted, no infinite chain of them exists. Whenever a run comes back to a definition, one of its arguments is smaller than it was.
 - Calls that always shrink something in that way are never rejected.
 - A returned cycle is made of your calls, and there are sizes that it leads back to unchanged, so it could repeat forever.
@@ -89,7 +147,16 @@ The proofs are about real runs, in which each argument has a size that's a natur
 - `check_within` composes no more graphs than its limit. It refuses the same call as `check`, and all of the above holds of any verdict that it gives, so it never accepts what `check` rejects, or the reverse. It never gives up on a lexicographic order, or on a call that could repeat forever alone.
 - `smaller` and `no_larger` say of the sizes just what the table above does.
 
-They hold for names and sites of any type. `stet prove` proves them for texts, numbers and records (proved.stet). slow/any_identifiers.sh proves them for every type, and takes about three minutes, so run it after changing a claim or any generic code. The counts of compositions are the exception: they're proved for those three kinds, and of the search that every type shares (checker/search.stet). To use a rule in a proof of your own, cite it from laws.stet.
+Of a report:
+- It's refused exactly when `check` refuses, and for the same call.
+- Each declared definition is in just one group, which `group_of` returns, and any other name has none. Two share a group exactly when each can reach the other. A group lists them in the order of their declaration, and comes after all that it calls.
+- If a definition is safe, no infinite chain of calls starts from it.
+- If it may loop, your calls lead from it to a reported cycle. Each cycle is made of your calls within its group, and could repeat forever.
+- A group's standing is the worst of what its own answer says and the standings of those that it calls. It names a call to blame just when it owes its standing to another, and that's its first call to another group with the same standing.
+- A limit may turn a standing into unknown, but never into anything else. No group's search composes more graphs than the limit.
+- With no limit, no group gives up, reordering calls changes no standing, and all groups are safe exactly when `check` accepts.
+
+They all hold for names and sites of any type. `stet prove` proves them for texts, numbers and records (proved.stet). slow/any_identifiers.sh proves them for every type, and takes about four minutes, so run it after changing a claim or any generic code. The counts of compositions are the exception: they're proved for those three kinds, and of the code that every type shares (checker/search.stet and checker/survey.stet). To use a rule in a proof of your own, cite it from laws.stet.
 
 `stet add` takes about a minute, since it proves that the package can't panic. It also counts 8 loops that "may not terminate", because it doesn't look at their proofs. Those are all proved, so a program that says `must terminate` can use the package.
 
@@ -101,6 +168,8 @@ They hold for names and sites of any type. `stet prove` proves them for texts, n
 
 ## What's only tested
 - That `check_within` returns the very same cycle as `check`, that it only gives up when it needs one more composition, that higher limits keep an answer, and that calls with no cycle are accepted at limit 0. Both checks run one search, which can't read the limit.
+- That a group's own answer is the very one that a check gives for that group alone, in its cycle and in when it gives up, and so that higher limits keep it. Also which group goes first when several could, and that reordering calls doesn't change that. tests/report_rules.tests compares 7,000 reports with those of a slow model, which calls both checks.
+- That a report's time and memory grow about in proportion to the input. test/large_reports.stet runs chains, fans and a ring of 100,000 definitions.
 - That the search is quick, and that a limit keeps its time and memory small. It splits the definitions into the smallest groups and skips the chains that it needn't extend, and the verdict would be the same if it did less of either. tests/cost.tests draws systems with 50 arguments, the groups are compared with a plain search's, and test/large.stet runs large systems.
 - That a library which imports this one and says `must not panic` can be released, and so can a program that says `must terminate`. slow/importer.sh takes about two minutes, so run it after changing a claim, a `proved require` or any generic code.
 - That meaning.stet agrees with the paper. Verdicts and cycles are compared with the textbook algorithm's on about 10,000 small systems.
