@@ -1,5 +1,5 @@
 stet 20270105-b000e3838
-source sha384:2851421ef736d4de3716ba47c013c35f49cd4c7f27a2224f7e079e9ec97ddb9eb1386754c33a0272e21463ec267a3943
+source sha384:fec8bcd74ca468dee7c2a86fa659f5cc6590cafc548173d245e64c554f0608810e9f0e884a9640e141c0164e28cdfa63
 
 version 5
 ./checker/budget
@@ -70,14 +70,25 @@ version 5
   width_of
 ./checker/components
   (its check supposed facts of unnamed instances)
+  Blocks.are_nested
+  Blocks.fit
+  Blocks.is_block
+  Blocks.start
   Visit.name#cells
   Visit.word_#cells
   are_between
+  are_pending
+  are_sources
+  are_targets
   is_graph
+  node_of
+  node_reaches_root
+  path_stays_in_block
   postorder owes ./checker/components.postorder()
   rank_by_reach owes ./checker/components.rank_by_reach()
   ranks owes ./checker/components.postorder() owes ./checker/components.rank_by_reach() owes ./checker/components.ranks()
   ranks never panics owes ./checker/components.postorder() owes ./checker/components.rank_by_reach() owes ./checker/components.ranks()
+  ranks_are_connected
 ./checker/edge
   (its check supposed facts of unnamed instances)
   all_follow owes ./checker/size_graph.SizeGraph
@@ -181,6 +192,33 @@ version 5
   strict_edge_is_ruled_out owes ./checker/size_graph.SizeGraph
   subset_is_smaller
   unchanged_count
+./checker/partition
+  (its check supposed facts of unnamed instances)
+  Partition.follows
+  Partition.group_of
+  Partition.is_seated
+  Partition.of owes ./checker/components.postorder() owes ./checker/components.rank_by_reach() owes ./checker/components.ranks() owes ./checker/partition.Partition.of() owes ./checker/partition.seated() owes ./checker/schedule.places()
+  Partition.of never panics owes ./checker/components.postorder() owes ./checker/components.rank_by_reach() owes ./checker/components.ranks() owes ./checker/partition.Partition.of() owes ./checker/partition.seated() owes ./checker/schedule.places()
+  is_rising
+  seated owes ./checker/partition.seated()
+./checker/paths
+  (its check supposed facts of unnamed instances)
+  Path.joins
+  arrow_reaches
+  reaches
+  reaches_itself
+  reaches_through
+./checker/schedule
+  (its check supposed facts of unnamed instances)
+  are_awaited
+  are_downhill
+  are_kept
+  are_unplaced
+  is_lower
+  places owes ./checker/schedule.places()
+  places never panics owes ./checker/schedule.places()
+  some_node_is_ready
+  ties_go_lower
 ./checker/search
   (its check supposed facts of unnamed instances)
   are_all_ids owes ./checker/size_graph.SizeGraph
@@ -234,38 +272,90 @@ version 5
   spread
   spread_fits
   unreached
+./checker/survey
+  (its check supposed facts of unnamed instances)
+  Outcome.name#cells
+  Outcome.word_#cells
+  acceptance_holds owes ./checker/size_graph.SizeGraph
+  alone_edge owes ./checker/size_graph.SizeGraph
+  are_alone owes ./checker/size_graph.SizeGraph
+  are_declared owes ./checker/size_graph.SizeGraph
+  are_findings_of owes ./checker/size_graph.SizeGraph
+  are_right owes ./checker/size_graph.SizeGraph
+  are_right_for owes ./checker/size_graph.SizeGraph
+  arrows_of owes ./checker/size_graph.SizeGraph
+  called_standing owes ./checker/size_graph.SizeGraph
+  cycle_holds owes ./checker/size_graph.SizeGraph
+  findings owes ./checker/closure.Closure owes ./checker/closure.by_caller() owes ./checker/closure.edges_of_last() owes ./checker/closure.find_cycle_through() owes ./checker/components.postorder() owes ./checker/components.rank_by_reach() owes ./checker/components.ranks() owes ./checker/graph_index.GraphIndex owes ./checker/groups.busiest_definition() owes ./checker/groups.component_ranks() owes ./checker/groups.find_cycle() owes ./checker/groups.recursive_groups() owes ./checker/measures.remaining_edges() owes ./checker/measures.traced_back() owes ./checker/narrowing.Group.level_edges() owes ./checker/narrowing.Group.meet() owes ./checker/narrowing.Group.narrowed() owes ./checker/narrowing.Group.new() owes ./checker/narrowing.remaining_edges() owes ./checker/partition.Partition.of() owes ./checker/partition.seated() owes ./checker/schedule.places() owes ./checker/size_graph.SizeGraph owes ./checker/survey.findings() owes ./checker/survey.outcome_of() owes ./checker/survey.outgoing_edges() owes ./checker/survey.standing_of()
+  findings never panics owes ./checker/closure.Closure owes ./checker/closure.by_caller() owes ./checker/closure.edges_of_last() owes ./checker/closure.find_cycle_through() owes ./checker/components.postorder() owes ./checker/components.rank_by_reach() owes ./checker/components.ranks() owes ./checker/graph_index.GraphIndex owes ./checker/groups.busiest_definition() owes ./checker/groups.component_ranks() owes ./checker/groups.find_cycle() owes ./checker/groups.recursive_groups() owes ./checker/measures.remaining_edges() owes ./checker/measures.traced_back() owes ./checker/narrowing.Group.level_edges() owes ./checker/narrowing.Group.meet() owes ./checker/narrowing.Group.narrowed() owes ./checker/narrowing.Group.new() owes ./checker/narrowing.remaining_edges() owes ./checker/partition.Partition.of() owes ./checker/partition.seated() owes ./checker/schedule.places() owes ./checker/size_graph.SizeGraph owes ./checker/survey.findings() owes ./checker/survey.outcome_of() owes ./checker/survey.outgoing_edges() owes ./checker/survey.standing_of()
+  group_at
+  group_falls owes ./checker/size_graph.SizeGraph
+  is_blamed owes ./checker/size_graph.SizeGraph
+  is_partition_of owes ./checker/size_graph.SizeGraph
+  is_standing_of owes ./checker/size_graph.SizeGraph
+  is_true_of owes ./checker/size_graph.SizeGraph
+  is_within owes ./checker/size_graph.SizeGraph
+  loop_is_alone owes ./checker/size_graph.SizeGraph
+  outcome_of owes ./checker/closure.Closure owes ./checker/closure.by_caller() owes ./checker/closure.edges_of_last() owes ./checker/closure.find_cycle_through() owes ./checker/components.postorder() owes ./checker/components.rank_by_reach() owes ./checker/components.ranks() owes ./checker/graph_index.GraphIndex owes ./checker/groups.busiest_definition() owes ./checker/groups.component_ranks() owes ./checker/groups.find_cycle() owes ./checker/groups.recursive_groups() owes ./checker/measures.remaining_edges() owes ./checker/measures.traced_back() owes ./checker/narrowing.Group.level_edges() owes ./checker/narrowing.Group.meet() owes ./checker/narrowing.Group.narrowed() owes ./checker/narrowing.Group.new() owes ./checker/narrowing.remaining_edges() owes ./checker/size_graph.SizeGraph owes ./checker/survey.outcome_of()
+  outgoing_edges owes ./checker/size_graph.SizeGraph owes ./checker/survey.outgoing_edges()
+  own_standing
+  own_standing never panics
+  renumbered
+  severity
+  severity never panics
+  standing_of owes ./checker/size_graph.SizeGraph owes ./checker/survey.standing_of()
+  step_is_alone owes ./checker/size_graph.SizeGraph
 ./laws
   (its check supposed facts of unnamed instances)
   Limit.and_then
   acceptance_rules_out_infinite_chains owes ./checker/closure.Closure owes ./checker/closure.find_cycle_through() owes ./checker/components.rank_by_reach() owes ./checker/components.ranks() owes ./checker/graph_index.GraphIndex owes ./checker/groups.component_ranks() owes ./checker/groups.find_cycle() owes ./checker/groups.recursive_groups() owes ./checker/measures.remaining_edges() owes ./checker/narrowing.Group.level_edges() owes ./checker/narrowing.Group.meet() owes ./checker/narrowing.remaining_edges() owes ./checker/size_graph.SizeGraph owes room for claim 2843083310069043588
+  all_safe_is_acceptance owes ./checker/closure.Closure owes ./checker/closure.find_cycle_through() owes ./checker/components.rank_by_reach() owes ./checker/components.ranks() owes ./checker/graph_index.GraphIndex owes ./checker/groups.component_ranks() owes ./checker/groups.find_cycle() owes ./checker/groups.recursive_groups() owes ./checker/measures.remaining_edges() owes ./checker/narrowing.Group.level_edges() owes ./checker/narrowing.Group.meet() owes ./checker/narrowing.remaining_edges() owes ./checker/partition.Partition.of() owes ./checker/size_graph.SizeGraph owes ./checker/survey.findings() owes ./checker/survey.outcome_of() owes room for claim 1534264065957567868
+  all_safe_is_shrinking
   are_among
+  cause_is_reached
   cell_of
+  chain_is_route
   closed_run_is_infinite_chain
   column_count
   comes_near
+  cycle_is_reached
+  cycle_never_shrinks
+  fewer_calls_shrink
   fits_in_memory
+  groups_are_exact owes ./checker/closure.Closure owes ./checker/closure.find_cycle_through() owes ./checker/components.rank_by_reach() owes ./checker/components.ranks() owes ./checker/graph_index.GraphIndex owes ./checker/groups.component_ranks() owes ./checker/groups.find_cycle() owes ./checker/groups.recursive_groups() owes ./checker/measures.remaining_edges() owes ./checker/narrowing.Group.level_edges() owes ./checker/narrowing.Group.meet() owes ./checker/narrowing.remaining_edges() owes ./checker/partition.Partition.of() owes ./checker/size_graph.SizeGraph owes ./checker/survey.findings() owes ./checker/survey.outcome_of() owes room for claim 4108211262922537769
   has_limit
   has_rise
   infinite_chain_stops_shrinking
   is_below
+  is_cause
   is_limit
   is_natural
   is_near
+  is_no_worse
   limit_exists
   limit_extends
+  limit_only_makes_unknown owes ./checker/closure.Closure owes ./checker/closure.find_cycle_through() owes ./checker/components.rank_by_reach() owes ./checker/components.ranks() owes ./checker/graph_index.GraphIndex owes ./checker/groups.component_ranks() owes ./checker/groups.find_cycle() owes ./checker/groups.recursive_groups() owes ./checker/measures.remaining_edges() owes ./checker/narrowing.Group.level_edges() owes ./checker/narrowing.Group.meet() owes ./checker/narrowing.remaining_edges() owes ./checker/partition.Partition.of() owes ./checker/size_graph.SizeGraph owes ./checker/survey.findings() owes ./checker/survey.outcome_of() owes room for claim 3291532561247284072
   link_of_repeated
+  looping_leads_to_cycle owes ./checker/closure.Closure owes ./checker/closure.find_cycle_through() owes ./checker/components.rank_by_reach() owes ./checker/components.ranks() owes ./checker/graph_index.GraphIndex owes ./checker/groups.component_ranks() owes ./checker/groups.find_cycle() owes ./checker/groups.recursive_groups() owes ./checker/measures.remaining_edges() owes ./checker/narrowing.Group.level_edges() owes ./checker/narrowing.Group.meet() owes ./checker/narrowing.remaining_edges() owes ./checker/partition.Partition.of() owes ./checker/size_graph.SizeGraph owes ./checker/survey.findings() owes ./checker/survey.outcome_of() owes room for claim 799512726747597367
   more_information_keeps_acceptance owes ./checker/closure.Closure owes ./checker/closure.find_cycle_through() owes ./checker/components.rank_by_reach() owes ./checker/components.ranks() owes ./checker/graph_index.GraphIndex owes ./checker/groups.component_ranks() owes ./checker/groups.find_cycle() owes ./checker/groups.recursive_groups() owes ./checker/measures.remaining_edges() owes ./checker/narrowing.Group.level_edges() owes ./checker/narrowing.Group.meet() owes ./checker/narrowing.remaining_edges() owes ./checker/size_graph.SizeGraph owes room for claim 1697692310191573884
   near_row_rises
   order_is_ignored owes ./checker/closure.Closure owes ./checker/closure.find_cycle_through() owes ./checker/components.rank_by_reach() owes ./checker/components.ranks() owes ./checker/graph_index.GraphIndex owes ./checker/groups.component_ranks() owes ./checker/groups.find_cycle() owes ./checker/groups.recursive_groups() owes ./checker/measures.remaining_edges() owes ./checker/narrowing.Group.level_edges() owes ./checker/narrowing.Group.meet() owes ./checker/narrowing.remaining_edges() owes ./checker/size_graph.SizeGraph owes room for claim 879973380367708629
   passes
   passes_any_floor
+  reach_falls
+  reaches_by_call
   refusal_ignores_order owes ./checker/closure.Closure owes ./checker/closure.find_cycle_through() owes ./checker/components.rank_by_reach() owes ./checker/components.ranks() owes ./checker/graph_index.GraphIndex owes ./checker/groups.component_ranks() owes ./checker/groups.find_cycle() owes ./checker/groups.recursive_groups() owes ./checker/measures.remaining_edges() owes ./checker/narrowing.Group.level_edges() owes ./checker/narrowing.Group.meet() owes ./checker/narrowing.remaining_edges() owes ./checker/size_graph.SizeGraph owes room for claim 4110005182732684582
   repeats_nothing
   rise_is_no_shrinking
   rises
+  route_falls
   row_has_bound
+  safety_rules_out_infinite_chains owes ./checker/closure.Closure owes ./checker/closure.find_cycle_through() owes ./checker/components.rank_by_reach() owes ./checker/components.ranks() owes ./checker/graph_index.GraphIndex owes ./checker/groups.component_ranks() owes ./checker/groups.find_cycle() owes ./checker/groups.recursive_groups() owes ./checker/measures.remaining_edges() owes ./checker/narrowing.Group.level_edges() owes ./checker/narrowing.Group.meet() owes ./checker/narrowing.remaining_edges() owes ./checker/partition.Partition.of() owes ./checker/size_graph.SizeGraph owes ./checker/survey.findings() owes ./checker/survey.outcome_of() owes room for claim 1118105933836708183
   says_no_less
   some_row_rises
+  standing_ignores_order owes ./checker/closure.Closure owes ./checker/closure.find_cycle_through() owes ./checker/components.rank_by_reach() owes ./checker/components.ranks() owes ./checker/graph_index.GraphIndex owes ./checker/groups.component_ranks() owes ./checker/groups.find_cycle() owes ./checker/groups.recursive_groups() owes ./checker/measures.remaining_edges() owes ./checker/narrowing.Group.level_edges() owes ./checker/narrowing.Group.meet() owes ./checker/narrowing.remaining_edges() owes ./checker/partition.Partition.of() owes ./checker/size_graph.SizeGraph owes ./checker/survey.findings() owes ./checker/survey.outcome_of() owes room for claim 3304377357097612869
+  standing_is_exact owes ./checker/closure.Closure owes ./checker/closure.find_cycle_through() owes ./checker/components.rank_by_reach() owes ./checker/components.ranks() owes ./checker/graph_index.GraphIndex owes ./checker/groups.component_ranks() owes ./checker/groups.find_cycle() owes ./checker/groups.recursive_groups() owes ./checker/measures.remaining_edges() owes ./checker/narrowing.Group.level_edges() owes ./checker/narrowing.Group.meet() owes ./checker/narrowing.remaining_edges() owes ./checker/partition.Partition.of() owes ./checker/size_graph.SizeGraph owes ./checker/survey.findings() owes ./checker/survey.outcome_of() owes room for claim 2650503870721592624
+  standing_is_true
   state_of
   verdict_is_exact owes ./checker/closure.Closure owes ./checker/closure.find_cycle_through() owes ./checker/components.rank_by_reach() owes ./checker/components.ranks() owes ./checker/graph_index.GraphIndex owes ./checker/groups.component_ranks() owes ./checker/groups.find_cycle() owes ./checker/groups.recursive_groups() owes ./checker/measures.remaining_edges() owes ./checker/narrowing.Group.level_edges() owes ./checker/narrowing.Group.meet() owes ./checker/narrowing.remaining_edges() owes ./checker/size_graph.SizeGraph owes room for claim 607550955989464400
 ./meaning
@@ -276,24 +366,36 @@ version 5
   Order.is_kept_by
   Order.is_shrunk_by
   Order.position
+  Route.joins
   Run.comes_back
   Run.is_closed
   Run.shrinks
   Sizes.at
   always_shrinks
+  always_shrinks_at
+  always_shrinks_from
   call_allows
+  can_reach
   can_repeat_forever
   fits
+  follows_calls
   has_problem
+  has_right_blame
+  has_right_standing
+  has_true_answer
   is_first_to_loop_alone
   is_infinite_chain
   is_lexicographic
   is_right_refusal
+  is_right_report
   is_right_verdict
   is_run_of
   leads_to
+  lists_each_once
   makes
   obeys
+  standing_beyond
+  starts_from
 ./proved
   (its check supposed facts of unnamed instances)
   Item.name#cells
@@ -309,6 +411,16 @@ version 5
   check_texts_within owes ./checker/closure.Closure owes ./checker/closure.by_caller() owes ./checker/closure.edges_of_last() owes ./checker/closure.find_cycle_through() owes ./checker/components.postorder() owes ./checker/components.rank_by_reach() owes ./checker/components.ranks() owes ./checker/graph_index.GraphIndex owes ./checker/groups.busiest_definition() owes ./checker/groups.component_ranks() owes ./checker/groups.find_cycle() owes ./checker/groups.recursive_groups() owes ./checker/measures.remaining_edges() owes ./checker/measures.traced_back() owes ./checker/narrowing.Group.level_edges() owes ./checker/narrowing.Group.meet() owes ./checker/narrowing.Group.narrowed() owes ./checker/narrowing.Group.new() owes ./checker/narrowing.remaining_edges() owes ./checker/size_graph.SizeGraph
   check_with_laws owes ./checker/closure.Closure owes ./checker/closure.by_caller() owes ./checker/closure.edges_of_last() owes ./checker/closure.find_cycle_through() owes ./checker/components.postorder() owes ./checker/components.rank_by_reach() owes ./checker/components.ranks() owes ./checker/graph_index.GraphIndex owes ./checker/groups.busiest_definition() owes ./checker/groups.component_ranks() owes ./checker/groups.find_cycle() owes ./checker/groups.recursive_groups() owes ./checker/measures.remaining_edges() owes ./checker/measures.traced_back() owes ./checker/narrowing.Group.level_edges() owes ./checker/narrowing.Group.meet() owes ./checker/narrowing.Group.narrowed() owes ./checker/narrowing.Group.new() owes ./checker/narrowing.remaining_edges() owes ./checker/size_graph.SizeGraph
   needs_no_search
+  report_on_numbers owes ./checker/closure.Closure owes ./checker/closure.by_caller() owes ./checker/closure.edges_of_last() owes ./checker/closure.find_cycle_through() owes ./checker/components.postorder() owes ./checker/components.rank_by_reach() owes ./checker/components.ranks() owes ./checker/graph_index.GraphIndex owes ./checker/groups.busiest_definition() owes ./checker/groups.component_ranks() owes ./checker/groups.find_cycle() owes ./checker/groups.recursive_groups() owes ./checker/measures.remaining_edges() owes ./checker/measures.traced_back() owes ./checker/narrowing.Group.level_edges() owes ./checker/narrowing.Group.meet() owes ./checker/narrowing.Group.narrowed() owes ./checker/narrowing.Group.new() owes ./checker/narrowing.remaining_edges() owes ./checker/partition.Partition.of() owes ./checker/partition.seated() owes ./checker/schedule.places() owes ./checker/size_graph.SizeGraph owes ./checker/survey.findings() owes ./checker/survey.outcome_of() owes ./checker/survey.outgoing_edges() owes ./checker/survey.standing_of()
+  report_on_records owes ./checker/closure.Closure owes ./checker/closure.by_caller() owes ./checker/closure.edges_of_last() owes ./checker/closure.find_cycle_through() owes ./checker/components.postorder() owes ./checker/components.rank_by_reach() owes ./checker/components.ranks() owes ./checker/graph_index.GraphIndex owes ./checker/groups.busiest_definition() owes ./checker/groups.component_ranks() owes ./checker/groups.find_cycle() owes ./checker/groups.recursive_groups() owes ./checker/measures.remaining_edges() owes ./checker/measures.traced_back() owes ./checker/narrowing.Group.level_edges() owes ./checker/narrowing.Group.meet() owes ./checker/narrowing.Group.narrowed() owes ./checker/narrowing.Group.new() owes ./checker/narrowing.remaining_edges() owes ./checker/partition.Partition.of() owes ./checker/partition.seated() owes ./checker/schedule.places() owes ./checker/size_graph.SizeGraph owes ./checker/survey.findings() owes ./checker/survey.outcome_of() owes ./checker/survey.outgoing_edges() owes ./checker/survey.standing_of()
+  report_on_texts owes ./checker/closure.Closure owes ./checker/closure.by_caller() owes ./checker/closure.edges_of_last() owes ./checker/closure.find_cycle_through() owes ./checker/components.postorder() owes ./checker/components.rank_by_reach() owes ./checker/components.ranks() owes ./checker/graph_index.GraphIndex owes ./checker/groups.busiest_definition() owes ./checker/groups.component_ranks() owes ./checker/groups.find_cycle() owes ./checker/groups.recursive_groups() owes ./checker/measures.remaining_edges() owes ./checker/measures.traced_back() owes ./checker/narrowing.Group.level_edges() owes ./checker/narrowing.Group.meet() owes ./checker/narrowing.Group.narrowed() owes ./checker/narrowing.Group.new() owes ./checker/narrowing.remaining_edges() owes ./checker/partition.Partition.of() owes ./checker/partition.seated() owes ./checker/schedule.places() owes ./checker/size_graph.SizeGraph owes ./checker/survey.findings() owes ./checker/survey.outcome_of() owes ./checker/survey.outgoing_edges() owes ./checker/survey.standing_of()
+  report_with_laws owes ./checker/closure.Closure owes ./checker/closure.by_caller() owes ./checker/closure.edges_of_last() owes ./checker/closure.find_cycle_through() owes ./checker/components.postorder() owes ./checker/components.rank_by_reach() owes ./checker/components.ranks() owes ./checker/graph_index.GraphIndex owes ./checker/groups.busiest_definition() owes ./checker/groups.component_ranks() owes ./checker/groups.find_cycle() owes ./checker/groups.recursive_groups() owes ./checker/measures.remaining_edges() owes ./checker/measures.traced_back() owes ./checker/narrowing.Group.level_edges() owes ./checker/narrowing.Group.meet() owes ./checker/narrowing.Group.narrowed() owes ./checker/narrowing.Group.new() owes ./checker/narrowing.remaining_edges() owes ./checker/partition.Partition.of() owes ./checker/partition.seated() owes ./checker/schedule.places() owes ./checker/size_graph.SizeGraph owes ./checker/survey.findings() owes ./checker/survey.outcome_of() owes ./checker/survey.outgoing_edges() owes ./checker/survey.standing_of()
+  safe_numbers_stop owes ./checker/closure.Closure owes ./checker/closure.find_cycle_through() owes ./checker/components.rank_by_reach() owes ./checker/components.ranks() owes ./checker/graph_index.GraphIndex owes ./checker/groups.component_ranks() owes ./checker/groups.find_cycle() owes ./checker/groups.recursive_groups() owes ./checker/measures.remaining_edges() owes ./checker/narrowing.Group.level_edges() owes ./checker/narrowing.Group.meet() owes ./checker/narrowing.remaining_edges() owes ./checker/partition.Partition.of() owes ./checker/size_graph.SizeGraph owes ./checker/survey.findings() owes ./checker/survey.outcome_of() owes room for claim 553485128236056784
+  safe_records_stop owes ./checker/closure.Closure owes ./checker/closure.find_cycle_through() owes ./checker/components.rank_by_reach() owes ./checker/components.ranks() owes ./checker/graph_index.GraphIndex owes ./checker/groups.component_ranks() owes ./checker/groups.find_cycle() owes ./checker/groups.recursive_groups() owes ./checker/measures.remaining_edges() owes ./checker/narrowing.Group.level_edges() owes ./checker/narrowing.Group.meet() owes ./checker/narrowing.remaining_edges() owes ./checker/partition.Partition.of() owes ./checker/size_graph.SizeGraph owes ./checker/survey.findings() owes ./checker/survey.outcome_of() owes room for claim 553485128236056784
+  safe_texts_stop owes ./checker/closure.Closure owes ./checker/closure.find_cycle_through() owes ./checker/components.rank_by_reach() owes ./checker/components.ranks() owes ./checker/graph_index.GraphIndex owes ./checker/groups.component_ranks() owes ./checker/groups.find_cycle() owes ./checker/groups.recursive_groups() owes ./checker/measures.remaining_edges() owes ./checker/narrowing.Group.level_edges() owes ./checker/narrowing.Group.meet() owes ./checker/narrowing.remaining_edges() owes ./checker/partition.Partition.of() owes ./checker/size_graph.SizeGraph owes ./checker/survey.findings() owes ./checker/survey.outcome_of() owes room for claim 553485128236056784
+  standing_of_number
+  standing_of_record
+  standing_of_text
 ./sizechange
   (its check supposed facts of unnamed instances)
   Answer.name#cells
@@ -318,14 +430,24 @@ version 5
   Limit#unmet
   Limit#where
   Limit.of
+  OwnAnswer.name#cells
+  OwnAnswer.word_#cells
   Problem.name#cells
   Problem.word_#cells
   Relation.all
   Relation.name#cells
   Relation.word_#cells
+  Report.group_of
+  Report.of
+  Report.place_of
+  Standing.all
+  Standing.name#cells
+  Standing.word_#cells
   Verdict.name#cells
   Verdict.word_#cells
+  answer_is_true owes ./checker/size_graph.SizeGraph
   are_edges_of owes ./checker/size_graph.SizeGraph
+  are_places_in
   check owes ./checker/closure.Closure owes ./checker/closure.by_caller() owes ./checker/closure.edges_of_last() owes ./checker/closure.find_cycle_through() owes ./checker/components.postorder() owes ./checker/components.rank_by_reach() owes ./checker/components.ranks() owes ./checker/graph_index.GraphIndex owes ./checker/groups.busiest_definition() owes ./checker/groups.component_ranks() owes ./checker/groups.find_cycle() owes ./checker/groups.recursive_groups() owes ./checker/measures.remaining_edges() owes ./checker/measures.traced_back() owes ./checker/narrowing.Group.level_edges() owes ./checker/narrowing.Group.meet() owes ./checker/narrowing.Group.narrowed() owes ./checker/narrowing.Group.new() owes ./checker/narrowing.remaining_edges() owes ./checker/size_graph.SizeGraph
   check_within owes ./checker/closure.Closure owes ./checker/closure.by_caller() owes ./checker/closure.edges_of_last() owes ./checker/closure.find_cycle_through() owes ./checker/components.postorder() owes ./checker/components.rank_by_reach() owes ./checker/components.ranks() owes ./checker/graph_index.GraphIndex owes ./checker/groups.busiest_definition() owes ./checker/groups.component_ranks() owes ./checker/groups.find_cycle() owes ./checker/groups.recursive_groups() owes ./checker/measures.remaining_edges() owes ./checker/measures.traced_back() owes ./checker/narrowing.Group.level_edges() owes ./checker/narrowing.Group.meet() owes ./checker/narrowing.Group.narrowed() owes ./checker/narrowing.Group.new() owes ./checker/narrowing.remaining_edges() owes ./checker/size_graph.SizeGraph
   edge_loops_alike owes ./checker/size_graph.SizeGraph
@@ -334,22 +456,33 @@ version 5
   edges_of owes ./checker/size_graph.SizeGraph
   endless_edges_repeat owes ./checker/size_graph.SizeGraph
   first_entry_is_measure owes ./checker/size_graph.SizeGraph
+  groups_follow_calls owes ./checker/size_graph.SizeGraph
   is_edge_of owes ./checker/size_graph.SizeGraph
+  is_named
+  is_placed_as
+  is_seated_as
   is_selection
   is_verdict_of
   keep_changes owes ./checker/size_graph.SizeGraph
   loop_alike owes ./checker/size_graph.SizeGraph
   loop_unless_shrinking owes ./checker/size_graph.SizeGraph
+  named_group
   no_larger
   no_larger never panics
   no_loop_means_shrinking owes ./checker/size_graph.SizeGraph
   numbered
   order_gives_measure owes ./checker/size_graph.SizeGraph
   order_gives_measures owes ./checker/size_graph.SizeGraph
+  path_is_route owes ./checker/size_graph.SizeGraph
   pick_of
+  places_are_seats
+  report_is_right owes ./checker/size_graph.SizeGraph
+  report_on owes ./checker/closure.Closure owes ./checker/closure.by_caller() owes ./checker/closure.edges_of_last() owes ./checker/closure.find_cycle_through() owes ./checker/components.postorder() owes ./checker/components.rank_by_reach() owes ./checker/components.ranks() owes ./checker/graph_index.GraphIndex owes ./checker/groups.busiest_definition() owes ./checker/groups.component_ranks() owes ./checker/groups.find_cycle() owes ./checker/groups.recursive_groups() owes ./checker/measures.remaining_edges() owes ./checker/measures.traced_back() owes ./checker/narrowing.Group.level_edges() owes ./checker/narrowing.Group.meet() owes ./checker/narrowing.Group.narrowed() owes ./checker/narrowing.Group.new() owes ./checker/narrowing.remaining_edges() owes ./checker/partition.Partition.of() owes ./checker/partition.seated() owes ./checker/schedule.places() owes ./checker/size_graph.SizeGraph owes ./checker/survey.findings() owes ./checker/survey.outcome_of() owes ./checker/survey.outgoing_edges() owes ./checker/survey.standing_of()
+  report_on.limit#default
   run_is_named owes ./checker/size_graph.SizeGraph
   smaller
   smaller never panics
+  standing_is_right owes ./checker/size_graph.SizeGraph
   step_is_numbered owes ./checker/size_graph.SizeGraph
   verdict_is_right owes ./checker/size_graph.SizeGraph
   verdict_of
