@@ -21,6 +21,8 @@ None.
 15. A limit may turn a standing into unknown, but never into anything else.
 16. Following the calls to blame always leads to a group with a cycle, or one that gave up.
 17. Reordering my calls never changes a report's groups or their order. With no limit, it changes no standing either.
+18. No cycle that I'm given has a detour that it could do without.
+19. Leaving out detours changes no answer, apart from which calls a cycle lists.
 
 ## Other rules that a user would notice
 - Every call counts, whether or not anything reaches it. There's no entry point.
@@ -28,5 +30,7 @@ None.
 - A change may be repeated. If a pair of arguments is stated both ways, the strict one counts.
 - The first invalid call in the list is the one that's reported, even if an earlier call loops.
 - The same input always gives the same cycle, but it may not be the shortest, and it may have a call more than once. Reordering the calls or the definitions can give another cycle.
+- A cycle can do without a detour if the calls that remain could still repeat forever. Detours are judged one at a time, so two that could only go together both stay.
+- A limit that's enough to find a cycle is enough to leave out its detours, and rule 11 still holds.
 - A report searches every group, even one that calls a group with a cycle. So with no limit it can take far longer than `check`, which stops at its first cycle.
 - A group's cycle needn't be the one that `check` gives for the whole list.
