@@ -3,6 +3,7 @@
 import ../meaning { Run, Sizes, State, obeys }
 import ../sizechange { Limit }
 import ./budget { Budget, OverBudget }
+import ./detours
 import ./edge { Edge, always_has_measure, has_loop, is_endless, takes }
 import ./groups
 import ./size_graph { SizeGraph, can_repeat }
@@ -52,7 +53,8 @@ pub fn find_cycle_within(edges: [Edge], limit: Limit?) -> List<Size>? fails Over
   }
 
   var budget = Budget(limit)
-  groups.find_cycle(edges, List.filled_by(edges.size, id => Size(id)), edit budget)
+  cycle = try groups.find_cycle(edges, List.filled_by(edges.size, id => Size(id)), edit budget)
+  detours.leave_out(edges, cycle)
 }
 
 pub fn find_cycle(edges: [Edge]) -> List<Size>? {

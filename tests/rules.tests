@@ -16,6 +16,7 @@ fn is_accepted(system: System) -> Bool {
   if verdict is :may_loop(cycle) {
     expect cycle.all(call => system.calls.has(call))
     expect textbook.is_endless_cycle(cycle, width)
+    expect textbook.without_one_detour(cycle, width).is_empty()
   }
 
   verdict is :terminates

@@ -74,3 +74,19 @@ pub fn is_endless_cycle(cycle: [Numbered], width: Size) -> Bool {
 
   closure_of([whole]).any(is_counterexample)
 }
+
+// Returns each cycle that could still repeat forever with one detour left out of this one.
+pub fn without_one_detour(cycle: [Numbered], width: Size) -> List<List<Numbered>> {
+  var shorter = List<List<Numbered>>()
+  for start in 0..cycle.size {
+    turned = cycle[start..] + cycle[..start]
+    for length in 1..cycle.size {
+      is_detour = turned[0].caller == turned[length - 1].callee
+      if is_detour and is_endless_cycle(turned[length..], width) {
+        shorter.push(copy turned[length..])
+      }
+    }
+  }
+
+  shorter
+}
