@@ -54,7 +54,7 @@ pub fn find_cycle_within(edges: [Edge], limit: Limit?) -> List<Size>? fails Over
 
   var budget = Budget(limit)
   cycle = try groups.find_cycle(edges, List.filled_by(edges.size, id => Size(id)), edit budget)
-  detours.leave_out(edges, cycle)
+  detours.leave_out(edges, cycle, edit budget)
 }
 
 pub fn find_cycle(edges: [Edge]) -> List<Size>? {

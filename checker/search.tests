@@ -51,7 +51,9 @@ test "any cycle loses its detours as the model's could, and often has several" {
     calls = random_walk(edit rng)
     if not textbook.is_endless_cycle(calls, arity) { continue }
     all = List.filled_by(calls.size, id => Size(id))
-    given = detours.leave_out(edges_of(calls), all)
+    var unlimited = Budget(none), limited = Budget(rng.below(12))
+    given = detours.leave_out(edges_of(calls), all, edit unlimited)
+    expect detours.leave_out(edges_of(calls), all, edit limited) == given
     if compare(calls, all, given) >= 3 { shortened += 1 }
     if Set.of(given.map(id => calls[id].caller)).size < given.size { needed += 1 }
   }

@@ -180,6 +180,77 @@ fn obscured(take system: System, extra_bounds: Size) -> System {
   system
 }
 
+const shrinks_0 = smaller(0, than: 0)
+const shrinks_1 = smaller(1, than: 1)
+
+// The first definition calls itself, but the ring would loop without that.
+fn ring_with_detour(definitions: Size) -> System {
+  var system = System { arity: 2, definitions }
+  system.add(0, 0, [shrinks_0])
+  for name in 0..definitions {
+    system.add(name, (name + 1) % definitions, [if name == 0 { shrinks_1 } else { shrinks_0 }])
+  }
+
+  system
+}
+
+// Argument 0 shrinks on the way to the next definition, unless this one has just called itself. If
+// the last call loses that argument, the ring can do without all those detours.
+fn ring_of_detours(definitions: Size, are_needed: Bool) -> System {
+  var system = System { arity: 2, definitions }
+  for name in 0..definitions {
+    system.add(name, name, [no_larger(1, than: 0), shrinks_1])
+    system.add(name, (name + 1) % definitions, [shrinks_0, no_larger(0, than: 1)])
+  }
+
+  if not are_needed { system.calls[system.calls.size - 1].changes.clear() }
+  system
+}
+
+// Each end of a row loses one of the two arguments, so a cycle has to go all the way and back.
+fn there_and_back(definitions: Size) -> System {
+  var system = System { arity: 2, definitions }
+  for name in 1..definitions {
+    var changes: List<Change> = [shrinks_0, shrinks_1]
+    if name == 1 { changes = [shrinks_0] }
+    if name == definitions - 1 { changes = [shrinks_1] }
+    system.add(name - 1, name, changes)
+    system.add(name, name - 1, changes)
+  }
+
+  system
+}
+
+// Two calls close a ring, and each loses one of the two arguments, so a cycle has to take both.
+fn twice_round(definitions: Size) -> System {
+  var system = System { arity: 2, definitions }
+  for name in 1..definitions { system.add(name - 1, name, [shrinks_0, shrinks_1]) }
+  system.add(definitions - 1, 0, [shrinks_0])
+  system.add(definitions - 1, 0, [shrinks_1])
+  system
+}
+
+// Each call loses one argument and shrinks the others, so a cycle has to take them all.
+fn forgetters(arity: Size) -> System {
+  var system = System { arity, definitions: 1 }
+  for lost in 0..arity {
+    var changes = List.filled_by(arity, at => smaller(at, than: at))
+    _ = changes.remove(lost)
+    system.add(0, 0, changes)
+  }
+
+  system
+}
+
+fn detours() {
+  expect_cycle("a ring of 100,000 with one detour", ring_with_detour(100_000), 100_000)
+  expect_cycle("100,000 detours that can go", ring_of_detours(100_000, are_needed: false), 100_000)
+  expect_cycle("100,000 detours that can't", ring_of_detours(100_000, are_needed: true), 200_000)
+  expect_cycle("along a row of 100,000 and back", there_and_back(100_000), 199_998)
+  expect_cycle("twice round a ring of 100,000", twice_round(100_000), 200_000)
+  expect_cycle("100 calls from a definition to itself", forgetters(100), 100)
+}
+
 fn main() {
   expect_accepted("100,000 recursive definitions in layers", layers(100_000))
   expect_accepted("a ring of 100,000 definitions", ring(100_000, smaller(0, than: 0)))
@@ -202,4 +273,5 @@ fn main() {
   expect_to_give_up("12 arguments in every order, with a limit", shuffles(12), 10_000)
   expect_to_give_up("30 arguments in every order, with a limit", shuffles(30), 10_000)
   expect_to_give_up("100 arguments in every order, with a limit", shuffles(100), 10_000)
+  detours()
 }
