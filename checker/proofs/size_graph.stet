@@ -84,7 +84,7 @@ proof fn fewer_are_unreached(
 }
 
 // Sizes may be as long as a proof likes, so these list every position that a change could name.
-spec fn positions() -> [Int] { range_list(0, (1 << 56) + 1) }
+pub spec fn positions() -> [Int] { range_list(0, (1 << 56) + 1) }
 
 spec fn raised_except(sizes: Sizes, kept: Set<Size>) -> Sizes {
   opaque
