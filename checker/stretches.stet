@@ -4,44 +4,89 @@
 // These compositions count toward the limit like any others. Once it's used up, a stretch just has
 // more graphs, which say the same.
 
+part proofs/stretches
+
+import ../meaning { Sizes, obeys }
+import ../sizechange { Change }
 import ./budget { Budget }
-import ./size_graph { SizeGraph }
+import ./lap { Lap, can_repeat }
+import ./size_graph { SizeGraph, follows_from, loses_nothing }
+
+// The rest of a lap, on either side of a stretch.
+pub spec data Rest { before: List<SizeGraph>, after: List<SizeGraph> }
+
+// Putting these graphs in place of the others never changes whether a lap can repeat.
+pub spec fn stand_for(graphs: [SizeGraph], others: [SizeGraph]) -> Bool {
+  opaque
+  every rest: Rest {
+    can_repeat(rest.before + graphs + rest.after) == can_repeat(rest.before + others + rest.after)
+  }
+}
 
 // The composed graph of the calls from some position up to `end`.
 type Block { end: Size, graph: SizeGraph }
 
-// For each position, the blocks that start there, from the one call up to the longest.
-pub type Stretches { blocks: List<List<Block>> }
+pub type Stretches {
+  pub readonly graphs: List<SizeGraph>,
+  // The blocks that start at each position, from the shortest to the longest.
+  blocks: List<List<Block>>,
+}
+  claim @blocks.size == @graphs.size
+  claim every at, each in @blocks {
+    every block in each {
+      at < block.end <= @graphs.size and stand_for([block.graph], @graphs[at..block.end])
+    }
+  }
 
 // Joins the calls in pairs, those in fours, and so on, with fewer compositions than there are
 // calls.
-pub fn Stretches.of(graphs: [SizeGraph], edit budget: Budget) -> Stretches {
-  var blocks: List<List<Block>> =
-    List.filled_by(graphs.size, at => [Block { end: at + 1, graph: graphs[at] }])
-  var width = 1
-  while width < graphs.size {
-    for at in 0..graphs.size by 2 * width {
-      first = blocks[at].last() else never
-      if first.end == graphs.size { continue }
-      second = blocks[first.end].last() else never
-      budget.spend() catch _ { return Stretches { blocks } }
-      joined = Block { end: second.end, graph: first.graph.then(second.graph) }
-      blocks[at].push(joined)
+pub fn Stretches.of(take graphs: List<SizeGraph>, edit budget: Budget) -> Stretches {
+  claim terminates
+  claim identical(result.graphs, old graphs)
+  claim budget.is_after(old budget, SizeGraph.then.calls.size)
+
+  count = graphs.size
+  var stretches = Stretches { graphs, blocks: List.filled(count, List<Block>()) }, width = 1
+  while width < count {
+    invariant width > 0 and identical(stretches.graphs, old graphs)
+    invariant budget.is_after(old budget, SizeGraph.then.calls.size)
+    decreases count - width
+
+    for at in 0..count - width by 2 * width {
+      invariant identical(stretches.graphs, old graphs)
+      invariant budget.is_after(old budget, SizeGraph.then.calls.size)
+
+      end = min(at + 2 * width, count)
+      [graph] = condensed(stretches.between(at, end), edit budget) else return stretches
+      stretches.blocks[at].push(Block { end, graph })
     }
 
     width *= 2
   }
 
-  Stretches { blocks }
+  stretches
 }
 
 // Returns graphs that say what those of the calls in `from..to` do.
 pub fn Stretches.between(self, from: Size, to: Size) -> List<SizeGraph> {
+  proved require from <= to <= @graphs.size
+  claim terminates
+  claim stand_for(result, @graphs[from..to])
+
   var graphs = List<SizeGraph>(), at = from
   while at < to {
-    longest = @blocks[at].last_where(block => block.end <= to) else never
-    graphs.push(longest.graph)
-    at = longest.end
+    invariant from <= at <= to and stand_for(graphs, @graphs[from..at])
+    decreases to - at
+
+    if @blocks[at].last_where(block => block.end <= to) is some(longest) {
+      proof both_stand_for(graphs, @graphs[from..at], [longest.graph], @graphs[at..longest.end])
+      graphs.push(longest.graph)
+      at = longest.end
+    } else {
+      proof both_stand_for(graphs, @graphs[from..at], [@graphs[at]], [@graphs[at]])
+      graphs.push(@graphs[at])
+      at += 1
+    }
   }
 
   graphs
@@ -49,11 +94,21 @@ pub fn Stretches.between(self, from: Size, to: Size) -> List<SizeGraph> {
 
 // Composes these graphs into one, or as far as the budget goes.
 pub fn condensed(take graphs: List<SizeGraph>, edit budget: Budget) -> List<SizeGraph> {
+  claim terminates
+  claim stand_for(result, old graphs)
+  claim budget.is_after(old budget, SizeGraph.then.calls.size)
+
   while graphs.size >= 2 {
+    invariant stand_for(graphs, old graphs)
+    invariant budget.is_after(old budget, SizeGraph.then.calls.size)
+    decreases graphs.size
+
     budget.spend() catch _ { break }
-    second = graphs.pop() else never
-    first = graphs.pop() else never
-    graphs.push(first.then(second))
+    at = graphs.size - 2
+    joined = graphs[at].then(graphs[at + 1])
+    proof join_stands_for(graphs[..at], graphs[at], graphs[at + 1], joined)
+    graphs.truncate(at)
+    graphs.push(joined)
   }
 
   graphs
