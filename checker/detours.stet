@@ -3,39 +3,105 @@
 // Two calls from the same definition split a cycle into two shorter ones: the calls from the first
 // up to the second, and the rest. If either could repeat forever, the other is such a detour.
 
+part proofs/detours
+
+import ../meaning { Run, State }
 import ./budget { Budget }
-import ./edge { Edge }
-import ./lap
+import ./edge { Edge, are_ids, is_endless, takes }
+import ./lap { Lap, can_repeat }
 import ./size_graph { SizeGraph }
-import ./stretches { Stretches, condensed }
+import ./stretches { Stretches, both_stand_for, condensed, stand_for }
+
+pub spec fn graphs_of(edges: [Edge], ids: [Size]) -> [SizeGraph] {
+  require are_ids(edges, ids)
+
+  ids.map(id => edges[id].graph)
+}
+
+// Neither of the two parts could repeat without the other.
+pub spec fn needs_both(graphs: [SizeGraph], from: Int, to: Int) -> Bool {
+  require 0 <= from <= to <= graphs.size
+
+  not can_repeat(graphs[from..to]) and not can_repeat(graphs[..from] + graphs[to..])
+}
+
+pub spec fn needs_every_detour(edges: [Edge], cycle: [Size]) -> Bool {
+  opaque
+  are_ids(edges, cycle) and every to in 0..cycle.size {
+    every from in 0..to {
+      if edges[cycle[from]].caller == edges[cycle[to]].caller {
+        needs_both(graphs_of(edges, cycle), from, to)
+      }
+    }
+  }
+}
 
 // Returns the edges that remain, in their order. The budget only changes how long that takes.
 pub fn leave_out(edges: [Edge], take cycle: List<Size>, edit budget: Budget) -> List<Size> {
+  proved require is_endless(edges, cycle)
+  claim terminates
+  claim is_endless(edges, result) and needs_every_detour(edges, result)
+  claim budget.is_after(old budget, SizeGraph.then.calls.size)
+
   // Once one detour is gone, another that was needed may not be.
   loop {
-    shorter = shortened(edges, cycle, edit budget)
-    if shorter.size == cycle.size { return cycle }
+    invariant is_endless(edges, cycle)
+    invariant budget.is_after(old budget, SizeGraph.then.calls.size)
+    decreases cycle.size
+
+    proof endless_is_ring(edges, cycle)
+    shorter = shortened(edges, cycle, edit budget) else return cycle
+    proof ring_is_endless(edges, shorter)
     cycle = shorter
   }
 }
 
-// Goes round the cycle once. It leaves out at least one detour, if any can go.
-fn shortened(edges: [Edge], cycle: [Size], edit budget: Budget) -> List<Size> {
-  visits = List.filled_by(cycle.size, at => Size(at)).group_by(at => edges[cycle[at]].caller)
-  if visits.size == cycle.size { return copy cycle }
+// Goes round the cycle once, and returns what's left of it, or none if no detour can go.
+fn shortened(edges: [Edge], cycle: [Size], edit budget: Budget) -> List<Size>? {
+  proved require is_repeating_ring(edges, cycle)
+  claim terminates
+  claim if result is some(shorter) {
+    shorter.size < cycle.size and is_repeating_ring(edges, shorter)
+  } else {
+    needs_every_detour(edges, cycle)
+  }
 
-  stretches = Stretches.of(cycle.map(id => edges[id].graph), edit budget)
+  claim budget.is_after(old budget, SizeGraph.then.calls.size)
 
-  // The cycle so far is `kept` and then `cycle[start..]`.
-  var kept = List<Size>(), kept_graphs = List<SizeGraph>(), start = 0
+  visits = by_caller(edges, cycle)
+  if visits.all((_, each) => each.size == 1) { return none }
+  blocks = Stretches.of(cycle.map(id => edges[id].graph), edit budget)
+  prove identical(blocks.graphs, graphs_of(edges, cycle))
+
+  // What's left so far is `kept` and then `cycle[start..]`. `kept_graphs` stand for the first part.
+  var kept = List<Size>(), kept_graphs = List<SizeGraph>(), start: Size = 0
   for at, id in cycle {
-    if at < start { continue }
-    for back in visits[edges[id].caller] {
-      if back <= at { continue }
-      if not lap.descends(stretches.between(at, back)) { return copy cycle[at..back] }
+    invariant is_left(edges, cycle, kept, kept_graphs, start)
+    invariant if start == 0 { needs_those_before(edges, cycle, at) }
+    invariant budget.is_after(old budget, SizeGraph.then.calls.size)
 
-      before = kept_graphs + stretches.between(start, at)
-      if not lap.descends(before + stretches.between(back, cycle.size)) {
+    if at < start { continue }
+    backs = visits[edges[id].caller]
+    for done, back in backs {
+      invariant is_left(edges, cycle, kept, kept_graphs, start)
+      invariant start <= at
+        and if start == 0 {
+          needs_those_before(edges, cycle, at) and every each in backs[..done] {
+            each <= at or needs_both(graphs_of(edges, cycle), at, each)
+          }
+        }
+
+      invariant budget.is_after(old budget, SizeGraph.then.calls.size)
+
+      if back <= at { continue }
+      inside = blocks.between(at, back)
+      proof inside_repeats(edges, cycle, at, back, inside)
+      if not lap.descends(inside) { return copy cycle[at..back] }
+
+      (since, after) = (blocks.between(start, at), blocks.between(back, cycle.size))
+      proof outside_repeats(edges, cycle, kept, kept_graphs, start, at, back, since, after)
+      before = kept_graphs + since
+      if not lap.descends(before + after) {
         kept.extend(cycle[start..at])
         kept_graphs = condensed(before, edit budget)
         start = back
@@ -44,5 +110,16 @@ fn shortened(edges: [Edge], cycle: [Size], edit budget: Budget) -> List<Size> {
     }
   }
 
-  kept + cycle[start..]
+  if start == 0 { none } else { kept + cycle[start..] }
+}
+
+// Returns the positions in the cycle of each definition's calls.
+fn by_caller(edges: [Edge], cycle: [Size]) -> Map<Size, List<Size>> {
+  proved require are_ids(edges, cycle)
+  claim every at, id in cycle { result.get(edges[id].caller) is some(each) and each.has(at) }
+  claim every caller, each in result {
+    every at in each { at < cycle.size and edges[cycle[at]].caller == caller }
+  }
+
+  List.filled_by(cycle.size, at => Size(at)).group_by(at => edges[cycle[at]].caller)
 }

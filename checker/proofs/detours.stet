@@ -1,0 +1,126 @@
+// Why what's left of a cycle can still repeat. A cycle is endless just if its calls join up in a
+// ring and its graphs can repeat, and leaving out a detour keeps the ring joined.
+
+part of detours
+
+spec fn is_ring(edges: [Edge], cycle: [Size]) -> Bool {
+  cycle.size > 0
+    and are_ids(edges, cycle)
+    and edges[cycle[cycle.size - 1]].callee == edges[cycle[0]].caller
+    and every at in 1..cycle.size { edges[cycle[at - 1]].callee == edges[cycle[at]].caller }
+}
+
+spec fn is_repeating_ring(edges: [Edge], cycle: [Size]) -> Bool {
+  is_ring(edges, cycle) and can_repeat(graphs_of(edges, cycle))
+}
+
+proof fn endless_is_ring(edges: [Edge], cycle: [Size]) {
+  require is_endless(edges, cycle)
+  claim is_repeating_ring(edges, cycle)
+
+  prove every run: Run<Size> {
+    if run.is_closed() and takes(edges, cycle, run.states) { is_repeating_ring(edges, cycle) }
+  } by {
+    prove is_ring(edges, cycle)
+    prove Lap { sizes: run.states.map(state => state.sizes) }.repeats(graphs_of(edges, cycle))
+  }
+}
+
+proof fn ring_is_endless(edges: [Edge], cycle: [Size]) {
+  require is_repeating_ring(edges, cycle)
+  claim is_endless(edges, cycle)
+
+  prove every lap: Lap {
+    if lap.repeats(graphs_of(edges, cycle)) { is_endless(edges, cycle) }
+  } by {
+    states = range_list(0, cycle.size + 1).map(at => State {
+      definition: edges[cycle[if at == cycle.size { 0 } else { at }]].caller,
+      sizes: lap.sizes[at],
+    })
+
+    prove Run { states }.is_closed() and takes(edges, cycle, Run { states }.states)
+  }
+}
+
+// Each detour that starts or ends at one of the first `count` calls is needed.
+spec fn needs_those_before(edges: [Edge], cycle: [Size], count: Int) -> Bool {
+  are_ids(edges, cycle) and every to in 0..cycle.size {
+    every from in 0..min(to, count) {
+      if edges[cycle[from]].caller == edges[cycle[to]].caller {
+        needs_both(graphs_of(edges, cycle), from, to)
+      }
+    }
+  }
+}
+
+// `kept` and then `cycle[start..]` is a cycle, which is shorter unless nothing was left out.
+spec fn is_left(
+  edges: [Edge],
+  cycle: [Size],
+  kept: [Size],
+  kept_graphs: [SizeGraph],
+  start: Int,
+) -> Bool {
+  0 <= start < cycle.size
+    and (if start == 0 { kept.size == 0 } else { kept.size < start })
+    and are_ids(edges, kept)
+    and is_repeating_ring(edges, kept + cycle[start..])
+    and stand_for(kept_graphs, graphs_of(edges, kept))
+}
+
+proof fn inside_repeats(edges: [Edge], cycle: [Size], at: Int, back: Int, inside: [SizeGraph]) {
+  require is_ring(edges, cycle), 0 <= at < back < cycle.size
+  require edges[cycle[at]].caller == edges[cycle[back]].caller
+  require stand_for(inside, graphs_of(edges, cycle)[at..back])
+  claim can_repeat(inside) == can_repeat(graphs_of(edges, cycle)[at..back])
+  claim if can_repeat(inside) { is_repeating_ring(edges, cycle[at..back]) }
+
+  stretches.swap_in([], inside, graphs_of(edges, cycle)[at..back], [])
+  prove identical(graphs_of(edges, cycle[at..back]), graphs_of(edges, cycle)[at..back])
+}
+
+proof fn ring_skips(edges: [Edge], ring: [Size], from: Int, to: Int) {
+  require is_ring(edges, ring), 0 <= from < to < ring.size
+  require edges[ring[from]].caller == edges[ring[to]].caller
+  claim is_ring(edges, ring[..from] + ring[to..])
+}
+
+proof fn outside_repeats(
+  edges: [Edge],
+  cycle: [Size],
+  kept: [Size],
+  kept_graphs: [SizeGraph],
+  start: Int,
+  at: Int,
+  back: Int,
+  since: [SizeGraph],
+  after: [SizeGraph],
+) {
+  require are_ids(edges, cycle), is_left(edges, cycle, kept, kept_graphs, start)
+  require start <= at < back < cycle.size, edges[cycle[at]].caller == edges[cycle[back]].caller
+
+  spec graphs = graphs_of(edges, cycle)
+  spec longer = kept + cycle[start..at]
+
+  require stand_for(since, graphs[start..at]), stand_for(after, graphs[back..])
+
+  claim stand_for(kept_graphs + since, graphs_of(edges, longer))
+  claim if can_repeat(kept_graphs + since + after) {
+    is_repeating_ring(edges, longer + cycle[back..])
+  } else {
+    start > 0 or not can_repeat(graphs[..at] + graphs[back..])
+  }
+
+  both_stand_for(kept_graphs, graphs_of(edges, kept), since, graphs[start..at])
+  prove identical(graphs_of(edges, longer), graphs_of(edges, kept) + graphs[start..at])
+  both_stand_for(kept_graphs + since, graphs_of(edges, longer), after, graphs[back..])
+  stretches.swap_in([], kept_graphs + since + after, graphs_of(edges, longer) + graphs[back..], [])
+  prove identical(
+    graphs_of(edges, longer + cycle[back..]),
+    graphs_of(edges, longer) + graphs[back..],
+  )
+  prove if start == 0 { identical(graphs_of(edges, longer), graphs[..at]) }
+  ring = kept + cycle[start..]
+  ring_skips(edges, ring, kept.size + at - start, kept.size + back - start)
+  prove ring[..kept.size + at - start] + ring[kept.size + back - start..] == longer + cycle[back..]
+}
