@@ -116,6 +116,18 @@ pub spec fn can_repeat_forever<Name: Equal, Site>(cycle: [Call<Name, Site>]) -> 
   any run: Run<Name> { run.is_closed() and makes(run, cycle) }
 }
 
+// Whether the cycle could repeat forever without one of its detours. A detour leaves a definition
+// and comes back to it, so it's either the calls in `from..to` or all the others.
+pub spec fn has_needless_detour<Name: Equal, Site>(cycle: [Call<Name, Site>]) -> Bool {
+  opaque
+  any to in 0..cycle.size {
+    any from in 0..to {
+      cycle[from].caller == cycle[to].caller
+        and (can_repeat_forever(cycle[..from] + cycle[to..]) or can_repeat_forever(cycle[from..to]))
+    }
+  }
+}
+
 // Whether `calls[at]` could repeat forever all by itself, and no earlier call could.
 pub spec fn is_first_to_loop_alone<Name: Equal, Site>(calls: [Call<Name, Site>], at: Int) -> Bool {
   calls.get(at) is some(call)
@@ -175,9 +187,11 @@ pub spec fn is_right_verdict<Name: Equal, Site>(
 ) -> Bool {
   is_true = match verdict {
     :terminates => always_shrinks(calls)
-    :may_loop(cycle) => can_repeat_forever(cycle) and every call in cycle {
-      any given in calls { identical(call, given) }
-    }
+    :may_loop(cycle) => can_repeat_forever(cycle)
+      and not has_needless_detour(cycle)
+      and every call in cycle {
+        any given in calls { identical(call, given) }
+      }
   }
 
   is_true and every at, call in calls {
@@ -313,9 +327,11 @@ pub spec fn has_true_answer<Name: Equal, Site>(
 ) -> Bool {
   match group.own_answer {
     :accepted => every name in group.definitions { always_shrinks_at(calls, name) }
-    :cycle(cycle) => can_repeat_forever(cycle) and every call in cycle {
-      group.definitions.has(call.caller) and any given in calls { identical(call, given) }
-    }
+    :cycle(cycle) => can_repeat_forever(cycle)
+      and not has_needless_detour(cycle)
+      and every call in cycle {
+        group.definitions.has(call.caller) and any given in calls { identical(call, given) }
+      }
     :gave_up => true
   }
 }

@@ -7,7 +7,7 @@ pub type OwnAnswer<Name, Site> =
   // The group's own calls can't go on forever, though those of a group that it calls still may.
   | accepted
   // Each of these calls leads to the next, and the last leads to the first. Nothing that was stated
-  // stops them from repeating forever.
+  // stops them from repeating forever. Any detour that they could do without has been left out.
   | cycle(List<Call<Name, Site>>)
   // The limit was too low to tell.
   | gave_up

@@ -8,16 +8,18 @@ must terminate
 
 part report, checker/proofs/naming, checker/proofs/orders, checker/proofs/reporting
 
+import ./checker/detours
 import ./checker/edge { Edge, Pick }
+import ./checker/lap { Lap }
 import ./checker/partition { Partition }
 import ./checker/paths
 import ./checker/search
 import ./checker/size_graph { SizeGraph }
 import ./checker/survey { Finding }
 import ./meaning {
-  Order, Run, Sizes, State, always_shrinks, can_repeat_forever, fits, has_problem,
-  is_first_to_loop_alone, is_lexicographic, is_right_refusal, is_right_report, is_right_verdict,
-  obeys,
+  Order, Run, Sizes, State, always_shrinks, can_repeat_forever, fits, has_needless_detour,
+  has_problem, is_first_to_loop_alone, is_lexicographic, is_right_refusal, is_right_report,
+  is_right_verdict, obeys,
 }
 
 pub type Relation = smaller | no_larger
@@ -57,7 +59,8 @@ pub type Verdict<Name, Site> =
   // No infinite chain of calls exists, if the changes are true and values can't shrink forever.
   | terminates
   // Each of these calls leads to the next, and the last leads to the first. Nothing that was stated
-  // stops them from repeating forever, though the real program may still terminate.
+  // stops them from repeating forever, though the real program may still terminate. Any detour
+  // that they could do without has been left out.
   | may_loop(List<Call<Name, Site>>)
 
 // How many times two size-change graphs may be composed, in a whole check.
@@ -117,6 +120,9 @@ pub fn check<Name: Key + Copy + Owned, Site: Copy + Owned>(
       any given in calls { identical(call, given) }
     }
   }
+
+  // It couldn't do without any of its detours.
+  claim if succeeds and result is :may_loop(cycle) { not has_needless_detour(cycle) }
 
   // The first call that could repeat forever alone is the whole cycle.
   claim every at, call in calls {

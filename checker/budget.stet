@@ -18,6 +18,11 @@ pub spec fn Budget.is_after(self, earlier: Budget, compositions: Int) -> Bool {
   @left is some(left) and left + compositions == had
 }
 
+pub spec fn Budget.covers(self, compositions: Int) -> Bool {
+  left = @left else return true
+  compositions <= left
+}
+
 // Pays for one composition.
 pub fn Budget.spend(edit self) fails OverBudget {
   left = @left else return

@@ -42,6 +42,7 @@ pub fn leave_out(edges: [Edge], take cycle: List<Size>, edit budget: Budget) -> 
   claim terminates
   claim is_endless(edges, result) and needs_every_detour(edges, result)
   claim budget.is_after(old budget, SizeGraph.then.calls.size)
+  claim before SizeGraph.then(_, _) { (old budget).covers(SizeGraph.then.calls.size + 1) }
 
   // Once one detour is gone, another that was needed may not be.
   loop {
@@ -67,6 +68,7 @@ fn shortened(edges: [Edge], cycle: [Size], edit budget: Budget) -> List<Size>? {
   }
 
   claim budget.is_after(old budget, SizeGraph.then.calls.size)
+  claim before SizeGraph.then(_, _) { (old budget).covers(SizeGraph.then.calls.size + 1) }
 
   visits = by_caller(edges, cycle)
   if visits.all((_, each) => each.size == 1) { return none }

@@ -21,6 +21,7 @@ pub fn find_cycle(edges: [Edge], ids: [Size], edit budget: Budget) -> List<Size>
   proved require are_ids(edges, ids)
   claim terminates
   claim budget.is_after(old budget, SizeGraph.then.calls.size)
+  claim before SizeGraph.then(_, _) { (old budget).covers(SizeGraph.then.calls.size + 1) }
   claim budget.is_limited() == (old budget).is_limited()
   claim succeeds or budget.is_limited()
   claim if succeeds and result is none { not has_loop(edges, ids) }

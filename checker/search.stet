@@ -3,7 +3,7 @@
 import ../meaning { Run, Sizes, State, obeys }
 import ../sizechange { Limit }
 import ./budget { Budget, OverBudget }
-import ./detours
+import ./detours { needs_every_detour }
 import ./edge { Edge, always_has_measure, has_loop, is_endless, takes }
 import ./groups
 import ./size_graph { SizeGraph, can_repeat }
@@ -16,9 +16,12 @@ pub spec fn loops_alone(edge: Edge) -> Bool {
   edge.caller == edge.callee and can_repeat(edge.graph.changes)
 }
 
-// `found` is an endless cycle, or is none if there's no loop at all.
+// `found` is an endless cycle with no detour to spare, or is none if there's no loop at all.
 pub spec fn is_true_of(edges: [Edge], found: List<Size>?) -> Bool {
-  if found is some(cycle) { return is_endless(edges, cycle) }
+  if found is some(cycle) {
+    return is_endless(edges, cycle) and needs_every_detour(edges, cycle)
+  }
+
   any ids: List<Size> { are_all_ids(edges, ids) and not has_loop(edges, ids) }
 }
 
@@ -54,6 +57,7 @@ pub fn find_cycle_within(edges: [Edge], limit: Limit?) -> List<Size>? fails Over
 
   var budget = Budget(limit)
   cycle = try groups.find_cycle(edges, List.filled_by(edges.size, id => Size(id)), edit budget)
+  prove not needs_no_search(edges)
   detours.leave_out(edges, cycle, edit budget)
 }
 
@@ -68,7 +72,7 @@ pub fn find_cycle(edges: [Edge]) -> List<Size>? {
 
 proof fn lone_loop_is_endless(edges: [Edge], id: Size) {
   require id < edges.size, loops_alone(edges[id])
-  claim is_endless(edges, [id])
+  claim is_endless(edges, [id]), needs_every_detour(edges, [id])
 
   prove every sizes: Sizes {
     if obeys(edges[id].graph.changes, sizes, sizes) { is_endless(edges, [id]) }

@@ -44,6 +44,7 @@ pub fn Stretches.of(take graphs: List<SizeGraph>, edit budget: Budget) -> Stretc
   claim terminates
   claim identical(result.graphs, old graphs)
   claim budget.is_after(old budget, SizeGraph.then.calls.size)
+  claim before SizeGraph.then(_, _) { (old budget).covers(SizeGraph.then.calls.size + 1) }
 
   count = graphs.size
   var stretches = Stretches { graphs, blocks: List.filled(count, List<Block>()) }, width = 1
@@ -97,6 +98,7 @@ pub fn condensed(take graphs: List<SizeGraph>, edit budget: Budget) -> List<Size
   claim terminates
   claim stand_for(result, old graphs)
   claim budget.is_after(old budget, SizeGraph.then.calls.size)
+  claim before SizeGraph.then(_, _) { (old budget).covers(SizeGraph.then.calls.size + 1) }
 
   while graphs.size >= 2 {
     invariant stand_for(graphs, old graphs)

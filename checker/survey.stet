@@ -4,6 +4,7 @@ part proofs/survey
 
 import ../meaning { Run, State }
 import ../sizechange { Limit, Standing }
+import ./detours { graphs_of, needs_every_detour }
 import ./edge { Edge, allows, can_step, has_loop, is_endless, is_loop, takes }
 import ./partition { Partition }
 import ./search
@@ -46,7 +47,8 @@ spec fn are_outgoing(partition: Partition, edges: [Edge], group: Int, ids: [Size
     }
 }
 
-// No loop starts in a group that's accepted, and a cycle is an endless one within its group.
+// No loop starts in a group that's accepted, and a cycle is an endless one within its group, with
+// no detour to spare.
 pub spec fn is_true_of(partition: Partition, edges: [Edge], group: Int, outcome: Outcome) -> Bool {
   opaque
   match outcome {
@@ -55,7 +57,7 @@ pub spec fn is_true_of(partition: Partition, edges: [Edge], group: Int, outcome:
         if is_loop(edges, ids, run) { partition.group_of(run.states[0].definition) != group }
       }
     }
-    :cycle(ids) => is_endless(edges, ids) and every id in ids {
+    :cycle(ids) => is_endless(edges, ids) and needs_every_detour(edges, ids) and every id in ids {
       edges.get(id) is some(edge) and is_within(partition, edge, group)
     }
     :gave_up => true
@@ -238,5 +240,6 @@ fn outcome_of(
   cycle = found else return :accepted
   ids = cycle.map(at => inner[at])
   proof cycle_holds(partition, edges, group, inner, alone, cycle, ids)
+  proof detours_are_needed(partition, edges, inner, alone, cycle, ids)
   :cycle(ids)
 }

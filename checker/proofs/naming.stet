@@ -141,6 +141,50 @@ proof fn endless_edges_repeat<Name: Key, Site>(
   }
 }
 
+// Each graph says no more than its call does.
+spec fn are_graphs_of<Name, Site>(calls: [Call<Name, Site>], graphs: [SizeGraph]) -> Bool {
+  graphs.size == calls.size
+    and every at, call in calls { size_graph.entails(call.changes, graphs[at].changes) }
+}
+
+proof fn graphs_repeat<Name: Equal, Site>(calls: [Call<Name, Site>], graphs: [SizeGraph]) {
+  require are_graphs_of(calls, graphs)
+  claim if can_repeat_forever(calls) { lap.can_repeat(graphs) }
+
+  prove every run: Run<Name> {
+    if run.is_closed() and meaning.makes(run, calls) { lap.can_repeat(graphs) }
+  } by {
+    prove Lap { sizes: run.states.map(state => state.sizes) }.repeats(graphs)
+  }
+}
+
+proof fn detours_are_needed<Name: Key, Site>(
+  arities: Map<Name, Size>,
+  calls: [Call<Name, Site>],
+  edges: [Edge],
+  ids: [Size],
+  cycle: [Call<Name, Site>],
+) {
+  require are_edges_of(arities, calls, edges), is_selection(calls, ids, cycle)
+  require detours.needs_every_detour(edges, ids)
+  claim not has_needless_detour(cycle)
+
+  graphs = detours.graphs_of(edges, ids)
+  prove are_graphs_of(cycle, graphs)
+  prove every to in 0..cycle.size {
+    every from in 0..to {
+      if cycle[from].caller == cycle[to].caller {
+        not can_repeat_forever(cycle[..from] + cycle[to..])
+          and not can_repeat_forever(cycle[from..to])
+      }
+    }
+  } by {
+    prove detours.needs_both(graphs, from, to)
+    graphs_repeat(cycle[..from] + cycle[to..], graphs[..from] + graphs[to..])
+    graphs_repeat(cycle[from..to], graphs[from..to])
+  }
+}
+
 spec fn loop_alike<Name: Equal, Site>(calls: [Call<Name, Site>], edges: [Edge]) -> Bool {
   edges.size == calls.size
     and every id, call in calls { can_repeat_forever([call]) == search.loops_alone(edges[id]) }
@@ -209,6 +253,7 @@ proof fn verdict_is_right<Name: Key, Site>(
 
   if found is some(ids) and verdict is :may_loop(cycle) {
     endless_edges_repeat(arities, calls, edges, ids, cycle)
+    detours_are_needed(arities, calls, edges, ids, cycle)
   } else {
     prove every ids: List<Size> {
       if search.are_all_ids(edges, ids) and not edge.has_loop(edges, ids) { always_shrinks(calls) }

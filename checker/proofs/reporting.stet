@@ -156,6 +156,7 @@ proof fn answer_is_true<Name: Key + Copy, Site>(
   group = report.groups[place]
   if finding.outcome is :cycle(ids) and group.own_answer is :cycle(cycle) {
     endless_edges_repeat(arities, calls, edges, ids, cycle)
+    detours_are_needed(arities, calls, edges, ids, cycle)
   } else if finding.outcome is :accepted {
     ids = range_list(0, calls.size).map(id => Size(id))
     prove every name in group.definitions {

@@ -14,7 +14,7 @@ spec fn are_inner(partition: Partition, edges: [Edge], group: Size, inner: [Size
 spec fn alone_edge(partition: Partition, edge: Edge, alone: Edge) -> Bool {
   partition.seats.get(edge.caller)?.position == alone.caller
     and partition.seats.get(edge.callee)?.position == alone.callee
-    and alone.graph.changes == edge.graph.changes
+    and identical(alone.graph, edge.graph)
 }
 
 spec fn are_alone(partition: Partition, edges: [Edge], inner: [Size], alone: [Edge]) -> Bool {
@@ -166,4 +166,19 @@ proof fn cycle_holds(
 
     prove Run { states }.is_closed() and takes(edges, ids, Run { states }.states)
   }
+}
+
+proof fn detours_are_needed(
+  partition: Partition,
+  edges: [Edge],
+  inner: [Size],
+  alone: [Edge],
+  cycle: [Size],
+  ids: [Size],
+) {
+  require are_alone(partition, edges, inner, alone), needs_every_detour(alone, cycle)
+  require ids.size == cycle.size, every at, each in cycle { inner.get(each) == ids[at] }
+  claim needs_every_detour(edges, ids)
+
+  prove identical(graphs_of(edges, ids), graphs_of(alone, cycle))
 }
