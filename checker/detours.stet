@@ -46,7 +46,6 @@ pub fn leave_out(edges: [Edge], take cycle: List<Size>, edit budget: Budget) -> 
 
   // Once one detour is gone, another that was needed may not be.
   loop {
-    invariant is_endless(edges, cycle)
     invariant budget.is_after(old budget, SizeGraph.then.calls.size)
     decreases cycle.size
 
@@ -80,12 +79,10 @@ fn shortened(edges: [Edge], cycle: [Size], edit budget: Budget) -> List<Size>? {
   for at, id in cycle {
     invariant is_left(edges, cycle, kept, kept_graphs, start)
     invariant if start == 0 { needs_those_before(edges, cycle, at) }
-    invariant budget.is_after(old budget, SizeGraph.then.calls.size)
 
     if at < start { continue }
     backs = visits[edges[id].caller]
     for done, back in backs {
-      invariant is_left(edges, cycle, kept, kept_graphs, start)
       invariant start <= at
         and if start == 0 {
           needs_those_before(edges, cycle, at) and every each in backs[..done] {

@@ -57,7 +57,6 @@ pub fn find_cycle_within(edges: [Edge], limit: Limit?) -> List<Size>? fails Over
 
   var budget = Budget(limit)
   cycle = try groups.find_cycle(edges, List.filled_by(edges.size, id => Size(id)), edit budget)
-  prove not needs_no_search(edges)
   detours.leave_out(edges, cycle, edit budget)
 }
 

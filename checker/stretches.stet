@@ -6,8 +6,6 @@
 
 part proofs/stretches
 
-import ../meaning { Sizes, obeys }
-import ../sizechange { Change }
 import ./budget { Budget }
 import ./lap { Lap, can_repeat }
 import ./size_graph { SizeGraph, follows_from, loses_nothing }
@@ -49,12 +47,10 @@ pub fn Stretches.of(take graphs: List<SizeGraph>, edit budget: Budget) -> Stretc
   count = graphs.size
   var stretches = Stretches { graphs, blocks: List.filled(count, List<Block>()) }, width = 1
   while width < count {
-    invariant width > 0 and identical(stretches.graphs, old graphs)
     invariant budget.is_after(old budget, SizeGraph.then.calls.size)
     decreases count - width
 
     for at in 0..count - width by 2 * width {
-      invariant identical(stretches.graphs, old graphs)
       invariant budget.is_after(old budget, SizeGraph.then.calls.size)
 
       end = min(at + 2 * width, count)
@@ -76,6 +72,7 @@ pub fn Stretches.between(self, from: Size, to: Size) -> List<SizeGraph> {
 
   var graphs = List<SizeGraph>(), at = from
   while at < to {
+    // The graphs so far stand for the calls so far.
     invariant from <= at <= to and stand_for(graphs, @graphs[from..at])
     decreases to - at
 
@@ -101,7 +98,6 @@ pub fn condensed(take graphs: List<SizeGraph>, edit budget: Budget) -> List<Size
   claim before SizeGraph.then(_, _) { (old budget).covers(SizeGraph.then.calls.size + 1) }
 
   while graphs.size >= 2 {
-    invariant stand_for(graphs, old graphs)
     invariant budget.is_after(old budget, SizeGraph.then.calls.size)
     decreases graphs.size
 

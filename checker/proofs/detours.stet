@@ -21,7 +21,6 @@ proof fn endless_is_ring(edges: [Edge], cycle: [Size]) {
   prove every run: Run<Size> {
     if run.is_closed() and takes(edges, cycle, run.states) { is_repeating_ring(edges, cycle) }
   } by {
-    prove is_ring(edges, cycle)
     prove Lap { sizes: run.states.map(state => state.sizes) }.repeats(graphs_of(edges, cycle))
   }
 }
@@ -76,13 +75,6 @@ proof fn inside_repeats(edges: [Edge], cycle: [Size], at: Int, back: Int, inside
   claim if can_repeat(inside) { is_repeating_ring(edges, cycle[at..back]) }
 
   stretches.swap_in([], inside, graphs_of(edges, cycle)[at..back], [])
-  prove identical(graphs_of(edges, cycle[at..back]), graphs_of(edges, cycle)[at..back])
-}
-
-proof fn ring_skips(edges: [Edge], ring: [Size], from: Int, to: Int) {
-  require is_ring(edges, ring), 0 <= from < to < ring.size
-  require edges[ring[from]].caller == edges[ring[to]].caller
-  claim is_ring(edges, ring[..from] + ring[to..])
 }
 
 proof fn outside_repeats(
@@ -113,14 +105,5 @@ proof fn outside_repeats(
 
   both_stand_for(kept_graphs, graphs_of(edges, kept), since, graphs[start..at])
   prove identical(graphs_of(edges, longer), graphs_of(edges, kept) + graphs[start..at])
-  both_stand_for(kept_graphs + since, graphs_of(edges, longer), after, graphs[back..])
   stretches.swap_in([], kept_graphs + since + after, graphs_of(edges, longer) + graphs[back..], [])
-  prove identical(
-    graphs_of(edges, longer + cycle[back..]),
-    graphs_of(edges, longer) + graphs[back..],
-  )
-  prove if start == 0 { identical(graphs_of(edges, longer), graphs[..at]) }
-  ring = kept + cycle[start..]
-  ring_skips(edges, ring, kept.size + at - start, kept.size + back - start)
-  prove ring[..kept.size + at - start] + ring[kept.size + back - start..] == longer + cycle[back..]
 }

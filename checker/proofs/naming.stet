@@ -170,7 +170,6 @@ proof fn detours_are_needed<Name: Key, Site>(
   claim not has_needless_detour(cycle)
 
   graphs = detours.graphs_of(edges, ids)
-  prove are_graphs_of(cycle, graphs)
   prove every to in 0..cycle.size {
     every from in 0..to {
       if cycle[from].caller == cycle[to].caller {
@@ -179,7 +178,6 @@ proof fn detours_are_needed<Name: Key, Site>(
       }
     }
   } by {
-    prove detours.needs_both(graphs, from, to)
     graphs_repeat(cycle[..from] + cycle[to..], graphs[..from] + graphs[to..])
     graphs_repeat(cycle[from..to], graphs[from..to])
   }

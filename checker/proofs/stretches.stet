@@ -17,6 +17,8 @@ pub proof fn both_stand_for(
       == can_repeat(rest.before + (first_others + second_others) + rest.after)
   } by {
     swap_in(rest.before, first, first_others, second + rest.after)
+
+    // With the first part swapped, the second can be too.
     swap_in(rest.before + first_others, second, second_others, rest.after)
   }
 }
@@ -52,26 +54,14 @@ proof fn joined_repeats(joined: [SizeGraph], graphs: [SizeGraph], at: Int, lap: 
   prove Lap { sizes: lap.sizes[..at + 1] + lap.sizes[at + 2..] }.repeats(joined)
 }
 
-proof fn spread_obeys(changes: [Change], before: Sizes, after: Sizes) {
-  require obeys(changes, before, after)
-  claim size_graph.obeys_by(changes, size_graph.spread(before, 2), size_graph.spread(after, 2), 2)
-  claim obeys(changes, size_graph.spread(before, 2), size_graph.spread(after, 2))
-}
-
 proof fn halves_repeat(joined: [SizeGraph], graphs: [SizeGraph], at: Int, lap: Lap) {
   require is_joined_at(joined, graphs, at), lap.repeats(joined)
   claim can_repeat(graphs)
 
   roomy = lap.sizes.map(sizes => size_graph.spread(sizes, 2))
-  prove every place, graph in joined { obeys(graph.changes, roomy[place], roomy[place + 1]) } by {
-    spread_obeys(graph.changes, lap.sizes[place], lap.sizes[place + 1])
-  }
-
   (first, second) = (graphs[at].changes, graphs[at + 1].changes)
-  spread_obeys(joined[at].changes, lap.sizes[at], lap.sizes[at + 1])
   size_graph.middle_fits(joined[at].changes, first, second, roomy[at], roomy[at + 1], 1)
   middle = size_graph.least_sizes(second, roomy[at + 1])
-  prove obeys(first, roomy[at], middle)
   prove Lap { sizes: roomy[..at + 1] + [middle] + roomy[at + 1..] }.repeats(graphs)
 }
 

@@ -179,6 +179,4 @@ proof fn detours_are_needed(
   require are_alone(partition, edges, inner, alone), needs_every_detour(alone, cycle)
   require ids.size == cycle.size, every at, each in cycle { inner.get(each) == ids[at] }
   claim needs_every_detour(edges, ids)
-
-  prove identical(graphs_of(edges, ids), graphs_of(alone, cycle))
 }
