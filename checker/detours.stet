@@ -93,6 +93,13 @@ fn shortened(edges: [Edge], cycle: [Size], edit budget: Budget) -> List<Size>? {
       invariant budget.is_after(old budget, SizeGraph.then.calls.size)
 
       if back <= at { continue }
+
+      // If the same call leads to both, this split was just tried, one call earlier.
+      if at > start and cycle[at - 1] == cycle[back - 1] {
+        proof split_slides(graphs_of(edges, cycle), at, back)
+        continue
+      }
+
       inside = blocks.between(at, back)
       proof inside_repeats(edges, cycle, at, back, inside)
       if not lap.descends(inside) { return copy cycle[at..back] }

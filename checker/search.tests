@@ -1,8 +1,8 @@
 // Compares each answer with the one that the search gave before its detours were left out.
 
 import random { Rng }
-import ../sizechange { Change }
-import ../tests/systems { random_change }
+import ../sizechange { Change, smaller }
+import ../tests/systems { random_change, self_call }
 import ../tests/textbook { Numbered }
 
 const arity = 3
@@ -59,6 +59,26 @@ test "any cycle loses its detours as the model's could, and often has several" {
   }
 
   expect shortened >= 200 and needed >= 50
+}
+
+test "a cycle that has the same calls many times loses its detours as the model's could" {
+  set_time_limit(120s)
+  var rng = random.new(3), shortened = 0, repeating = 0
+  for _ in 0..600 {
+    // One call moves each argument along, and the other keeps just one, so it matters how often.
+    turns = List.filled_by(arity, at => smaller((at + 1) % arity, than: at))
+    source = rng.below(arity)
+    picks = List.filled_by(3, _ => random_change(edit rng, rng.below(arity), source))
+    calls = [self_call(0, turns), self_call(1, picks)]
+    found = List.filled_by(2 + rng.below(6), _ => Size(rng.below(2)))
+    if not textbook.is_endless_cycle(found.map(id => calls[id]), arity) { continue }
+    var unlimited = Budget(none)
+    given = detours.leave_out(edges_of(calls), found, edit unlimited)
+    if compare(calls, found, given) > 0 { shortened += 1 }
+    if given.size > 2 { repeating += 1 }
+  }
+
+  expect shortened >= 100 and repeating >= 5
 }
 
 test "a limit that finds a cycle also leaves out its detours, and no other answer changes" {

@@ -242,6 +242,27 @@ fn forgetters(arity: Size) -> System {
   system
 }
 
+// One call turns several dials of arguments, and shrinks argument 0. Another loses that, and
+// shrinks each dial that isn't at its last step. A cycle has to repeat the first until they all
+// are.
+fn dials(sizes: [Size]) -> System {
+  var turns: List<Change> = [shrinks_0], resets = List<Change>(), first = 1
+  for size in sizes {
+    for step in 0..size {
+      turns.push(no_larger(first + (step + 1) % size, than: first + step))
+      resets.push(no_larger(first, than: first + step))
+      if step < size - 1 { resets.push(smaller(first, than: first + step)) }
+    }
+
+    first += size
+  }
+
+  var system = System { arity: first, definitions: 1 }
+  system.add(0, 0, turns)
+  system.add(0, 0, resets)
+  system
+}
+
 fn detours() {
   expect_cycle("a ring of 100,000 with one detour", ring_with_detour(100_000), 100_000)
   expect_cycle("100,000 detours that can go", ring_of_detours(100_000, are_needed: false), 100_000)
@@ -249,6 +270,7 @@ fn detours() {
   expect_cycle("along a row of 100,000 and back", there_and_back(100_000), 199_998)
   expect_cycle("twice round a ring of 100,000", twice_round(100_000), 200_000)
   expect_cycle("100 calls from a definition to itself", forgetters(100), 100)
+  expect_cycle("one call 2,309 times over", dials([2, 3, 5, 7, 11]), 2310)
 }
 
 fn main() {

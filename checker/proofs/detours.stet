@@ -107,3 +107,25 @@ proof fn outside_repeats(
   prove identical(graphs_of(edges, longer), graphs_of(edges, kept) + graphs[start..at])
   stretches.swap_in([], kept_graphs + since + after, graphs_of(edges, longer) + graphs[back..], [])
 }
+
+// A lap that can repeat could also start one call earlier.
+proof fn lap_turns(graphs: [SizeGraph], last: SizeGraph) {
+  claim if can_repeat(graphs + [last]) { can_repeat([last] + graphs) }
+
+  prove every lap: Lap {
+    if lap.repeats(graphs + [last]) { can_repeat([last] + graphs) }
+  } by {
+    sizes = [lap.sizes[graphs.size]] + lap.sizes[..graphs.size + 1]
+    prove Lap { sizes }.repeats([last] + graphs)
+  }
+}
+
+proof fn split_slides(graphs: [SizeGraph], at: Int, back: Int) {
+  require 0 < at < back <= graphs.size, identical(graphs[at - 1], graphs[back - 1])
+  claim if needs_both(graphs, at - 1, back - 1) { needs_both(graphs, at, back) }
+
+  lap_turns(graphs[at..back - 1], graphs[back - 1])
+  prove identical(graphs[at..back], graphs[at..back - 1] + [graphs[back - 1]])
+  prove identical(graphs[at - 1..back - 1], [graphs[back - 1]] + graphs[at..back - 1])
+  prove identical(graphs[..at] + graphs[back..], graphs[..at - 1] + graphs[back - 1..])
+}
