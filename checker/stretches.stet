@@ -46,16 +46,26 @@ pub fn Stretches.of(take graphs: List<SizeGraph>, edit budget: Budget) -> Stretc
 
   count = graphs.size
   var stretches = Stretches { graphs, blocks: List.filled(count, List<Block>()) }, width = 1
+
+  // A long cycle usually has the same few graphs again and again, so little of a limit is needed.
+  var known = Map<List<SizeGraph>, SizeGraph>()
   while width < count {
     invariant budget.is_after(old budget, SizeGraph.then.calls.size)
+    invariant every halves, whole in known { stand_for([whole], halves) }
     decreases count - width
 
     for at in 0..count - width by 2 * width {
       invariant budget.is_after(old budget, SizeGraph.then.calls.size)
+      invariant every halves, whole in known { stand_for([whole], halves) }
 
       end = min(at + 2 * width, count)
-      [graph] = condensed(stretches.between(at, end), edit budget) else return stretches
-      stretches.blocks[at].push(Block { end, graph })
+      halves = stretches.between(at, end)
+      if not known.has(halves) {
+        [whole] = condensed(halves, edit budget) else return stretches
+        known[halves] = whole
+      }
+
+      stretches.blocks[at].push(Block { end, graph: known[halves] })
     }
 
     width *= 2

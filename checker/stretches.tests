@@ -32,3 +32,9 @@ test "graphs are condensed only as far as the budget goes" {
   graphs = condensed(steps(5), edit budget)
   expect graphs.size == max(5 - limit, 1) and whole(graphs).changes == [smaller(5, than: 0)]
 }
+
+test "blocks that are alike are only paid for once" {
+  var budget = Budget(10)
+  stretches = Stretches.of(List.filled(1024, SizeGraph.of([smaller(0, than: 0)])), edit budget)
+  expect stretches.between(0, 1024).size == 1
+}

@@ -34,6 +34,15 @@ fn expect_cycle(title: Str, system: System, length: Size) {
   }
 }
 
+fn expect_cycle_within(title: Str, system: System, limit: Limit, length: Size) {
+  start = Clock.monotonic()
+  answer = check_within(system.arities(), system.calls, limit)
+  Console.print("{(Clock.monotonic() - start).ms()} ms: {title}")
+  if not (answer is :decided(:may_loop(cycle)) and cycle.size == length) {
+    fail WrongVerdict { title }
+  }
+}
+
 fn expect_to_give_up(title: Str, system: System, limit: Limit) {
   start = Clock.monotonic()
   answer = check_within(system.arities(), system.calls, limit)
@@ -271,6 +280,13 @@ fn detours() {
   expect_cycle("twice round a ring of 100,000", twice_round(100_000), 200_000)
   expect_cycle("100 calls from a definition to itself", forgetters(100), 100)
   expect_cycle("one call 2,309 times over", dials([2, 3, 5, 7, 11]), 2310)
+  expect_cycle_within("4,094 times, with most of a limit used", dials([5, 7, 9, 13]), 10_000, 4095)
+  expect_cycle_within(
+    "the one detour, with all of it used",
+    ring_with_detour(100_000),
+    100_001,
+    100_000,
+  )
 }
 
 fn main() {
