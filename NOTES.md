@@ -1,7 +1,7 @@
 # Notes
 
 ## Open questions about the spec
-None.
+- Should leaving out detours be allowed to compose graphs beyond a limit? Rule 11 says no, and rule 19 says that it can't give up. Both are kept, so once the limit is used up it carries on without composing. That can take seconds or more if a long cycle has many detours and the search left next to nothing of the limit (README.md, "Cost"). Letting it go beyond the limit would be quicker, and would change no answer.
 
 ## Rules that must always hold
 1. If my definitions are accepted, they can't call each other forever.

@@ -34,10 +34,15 @@ That prints `it terminates`. With `no_larger` in place of `smaller`, it prints `
 | `Call<Name, Site>` | A call and its changes. A name can be any type that a Map takes as a key, and a site can be any data that you own. Leave out the changes that you don't know. |
 | `check(arities, calls)` | Returns the verdict. `arities` gives each definition's number of arguments. |
 | `:terminates` | No infinite chain exists, if your changes are true and your values can't shrink forever. |
-| `:may_loop(cycle)` | Each of these calls leads to the next, and the last to the first. Nothing that you stated stops them from repeating, though the real program may still terminate. |
+| `:may_loop(cycle)` | Each of these calls leads to the next, and the last to the first. Nothing that you stated stops them from repeating, though the real program may still terminate. It has no detour that it could do without. |
 | `check_within(arities, calls, limit)` | Returns `:decided(verdict)`, or `:gave_up` if the limit was too low. |
 | `report_on(arities, calls, limit)` | Returns a report on every definition. The limit may be left out. |
 | `InvalidCall { index, problem }` | Either check, or `report_on`, fails with this if `calls[index]` names a definition or an argument that doesn't exist. |
+
+## What a cycle leaves out
+A detour is a stretch of a cycle, short of the whole, that leaves a definition and comes back to it. It may run over the end of the list to its start. If the other calls could repeat forever without it, it's left out, and so on until none can go. So if eval calls itself on the way round, but eval and apply would loop anyway, you get just the two calls between them.
+
+That goes for every cycle, with or without a limit, and in a report. The calls that remain keep their order, and the same input always gives the same cycle. It may not be the shortest in your system, and it still visits a definition twice if it has to.
 
 ## Limiting the work
 `check` has no limit, and two calls can make it use up your memory. If you check whatever a user types, use `check_within`. In the program above:
@@ -50,10 +55,11 @@ match sizechange.check_within(arities, calls, limit: 10_000) {
 }
 ```
 
-The limit is an Int from 0 up. It's how many times two size-change graphs may be composed in the whole check, and if one more is needed, the answer is `:gave_up`. That says nothing about whether the calls stop.
+The limit is an Int from 0 up. It's how many times two size-change graphs may be composed in the whole check, and if one more is needed to reach a verdict, the answer is `:gave_up`. That says nothing about whether the calls stop.
 - Any other answer is just what `check` gives, cycle included. Every higher limit gives it too, and a high enough limit always does.
 - No clock is read, so the same input and limit always give the same answer. Reordering calls or adding changes may change whether it gives up.
 - Limit 0 is enough for a refusal, for calls with no cycle, for a lexicographic order and for a call that could repeat forever alone.
+- Leaving out detours never makes it give up. That goes on without composing once the limit is used up, and gives the same cycle more slowly (see "Cost").
 - Time and memory grow at most polynomially with the limit and the size of the input.
 
 **For an editor, try 10,000.** These all give up at that limit. The memory is the whole process's.
@@ -133,27 +139,31 @@ The calls that neither rule settles get a full search. Its worst case is exponen
 - With such swaps, definitions that call each other at random take 0.5 s for 1,000 and 100 s for 10,000. A ring of 100,000 takes 0.2 s.
 - A loop of two or more calls may still wait until a slow search of other calls has finished.
 
+Leaving out detours takes a try for each two visits that a cycle makes to the same definition.
+- A ring of 100,000 with one detour takes 0.1 s in all, and with 100,000 detours under 1 s. A cycle of 100 different calls from one definition to itself, with 100 arguments, takes 0.5 s.
+- If the search leaves next to nothing of a limit, each try reads up to the whole cycle. The first ring takes no longer, but the 100 calls take 6 s, and a cycle that needs one call 2,309 times over takes 13 s. With the limit 100 higher, they take 0.5 s and 0.1 s.
+
 ## What's proved
 The proofs are about real runs, in which each argument has a size that's a natural number, and each call obeys its stated changes (meaning.stet).
 
 - Both checks and `report_on` always finish, and never panic, within the limits under "Where the proofs stop".
 - If calls are accepted, no infinite chain of them exists. Whenever a run comes back to a definition, one of its arguments is smaller than it was.
 - Calls that always shrink something in that way are never rejected.
-- A returned cycle is made of your calls, and there are sizes that it leads back to unchanged, so it could repeat forever.
+- A returned cycle is made of your calls, and there are sizes that it leads back to unchanged, so it could repeat forever. With any one detour left out, it couldn't.
 - Reordering calls doesn't change the verdict, or whether they're refused. Adding changes, or making them strict, never turns acceptance into rejection.
 - `check` fails exactly when a call names a definition or an argument that doesn't exist. It reports the first such call, and a problem that this call really has.
 - Valid calls that descend in lexicographic order are accepted, and no graphs are composed.
 - If the calls are valid and one could repeat forever alone, the first such call is the whole cycle, and no graphs are composed.
-- `check_within` composes no more graphs than its limit. It refuses the same call as `check`, and all of the above holds of any verdict that it gives, so it never accepts what `check` rejects, or the reverse. It never gives up on a lexicographic order, or on a call that could repeat forever alone.
+- `check_within` composes no more graphs than its limit, counting those that it composes to leave out detours. It refuses the same call as `check`, and all of the above holds of any verdict that it gives, so it never accepts what `check` rejects, or the reverse. It never gives up on a lexicographic order, or on a call that could repeat forever alone.
 - `smaller` and `no_larger` say of the sizes just what the table above does.
 
 Of a report:
 - It's refused exactly when `check` refuses, and for the same call.
 - Each declared definition is in just one group, which `group_of` returns, and any other name has none. Two share a group exactly when each can reach the other. A group lists them in the order of their declaration, and comes after all that it calls.
 - If a definition is safe, no infinite chain of calls starts from it.
-- If it may loop, your calls lead from it to a reported cycle. Each cycle is made of your calls within its group, and could repeat forever.
+- If it may loop, your calls lead from it to a reported cycle. Each cycle is made of your calls within its group, and could repeat forever, but not with any one detour left out.
 - A group's standing is the worst of what its own answer says and the standings of those that it calls. It names a call to blame just when it owes its standing to another, and that's its first call to another group with the same standing.
-- A limit may turn a standing into unknown, but never into anything else. No group's search composes more graphs than the limit.
+- A limit may turn a standing into unknown, but never into anything else. No group's check composes more graphs than the limit.
 - With no limit, no group gives up, reordering calls changes no standing, and all groups are safe exactly when `check` accepts.
 
 They all hold for names and sites of any type. `stet prove` proves them for texts, numbers and records (proved.stet). slow/any_identifiers.sh proves them for every type, and takes about four minutes, so run it after changing a claim or any generic code. The counts of compositions are the exception: they're proved for those three kinds, and of the code that every type shares (checker/search.stet and checker/survey.stet). To use a rule in a proof of your own, cite it from laws.stet.
@@ -167,7 +177,8 @@ They all hold for names and sites of any type. `stet prove` proves them for text
 - Nothing checks that the changes that you state are true of your program.
 
 ## What's only tested
-- That `check_within` returns the very same cycle as `check`, that it only gives up when it needs one more composition, that higher limits keep an answer, and that calls with no cycle are accepted at limit 0. Both checks run one search, which can't read the limit.
+- That `check_within` returns the very same cycle as `check`, that it only gives up when its search needs one more composition, that higher limits keep an answer, and that calls with no cycle are accepted at limit 0. Both checks run one search, which can't read the limit.
+- That a cycle is what's left of the one that the search found, in the same order, and is just that one if no detour can go. Also that leaving out detours changes nothing about when a check gives up. checker/search.tests compares these with a slow model, and with the search alone at each limit.
 - That a group's own answer is the very one that a check gives for that group alone, in its cycle and in when it gives up, and so that higher limits keep it. Also which group goes first when several could, and that reordering calls doesn't change that. tests/report_rules.tests compares 7,000 reports with those of a slow model, which calls both checks.
 - That a report's time and memory grow about in proportion to the input. test/large_reports.stet runs chains, fans and a ring of 100,000 definitions.
 - That the search is quick, and that a limit keeps its time and memory small. It splits the definitions into the smallest groups and skips the chains that it needn't extend, and the verdict would be the same if it did less of either. tests/cost.tests draws systems with 50 arguments, the groups are compared with a plain search's, and test/large.stet runs large systems.
