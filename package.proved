@@ -1,9 +1,10 @@
 stet 20270105-b000e3838
-source sha384:fec8bcd74ca468dee7c2a86fa659f5cc6590cafc548173d245e64c554f0608810e9f0e884a9640e141c0164e28cdfa63
+source sha384:8c90e2d26dec86798979b5686db318f6b98597ae77a30ed633abff0a91a10eeaa54192119b196d159b5eb29a15360efc
 
 version 5
 ./checker/budget
   (its check supposed facts of unnamed instances)
+  Budget.covers
   Budget.is_after
   Budget.is_limited
   Budget.new
@@ -89,6 +90,25 @@ version 5
   ranks owes ./checker/components.postorder() owes ./checker/components.rank_by_reach() owes ./checker/components.ranks()
   ranks never panics owes ./checker/components.postorder() owes ./checker/components.rank_by_reach() owes ./checker/components.ranks()
   ranks_are_connected
+./checker/detours
+  (its check supposed facts of unnamed instances)
+  by_caller owes ./checker/detours.by_caller() owes ./checker/size_graph.SizeGraph
+  endless_is_ring owes ./checker/size_graph.SizeGraph
+  graphs_of owes ./checker/size_graph.SizeGraph
+  inside_repeats owes ./checker/size_graph.SizeGraph
+  is_left owes ./checker/size_graph.SizeGraph
+  is_repeating_ring owes ./checker/size_graph.SizeGraph
+  is_ring owes ./checker/size_graph.SizeGraph
+  lap_turns owes ./checker/size_graph.SizeGraph
+  leave_out owes ./checker/components.postorder() owes ./checker/components.rank_by_reach() owes ./checker/components.ranks() owes ./checker/detours.by_caller() owes ./checker/detours.leave_out() owes ./checker/detours.shortened() owes ./checker/size_graph.SizeGraph owes ./checker/stretches.Stretches owes ./checker/stretches.Stretches.between()
+  leave_out never panics owes ./checker/components.postorder() owes ./checker/components.rank_by_reach() owes ./checker/components.ranks() owes ./checker/detours.by_caller() owes ./checker/detours.leave_out() owes ./checker/detours.shortened() owes ./checker/size_graph.SizeGraph owes ./checker/stretches.Stretches owes ./checker/stretches.Stretches.between()
+  needs_both owes ./checker/size_graph.SizeGraph
+  needs_every_detour owes ./checker/size_graph.SizeGraph
+  needs_those_before owes ./checker/size_graph.SizeGraph
+  outside_repeats owes ./checker/size_graph.SizeGraph
+  ring_is_endless owes ./checker/size_graph.SizeGraph
+  shortened owes ./checker/components.postorder() owes ./checker/components.rank_by_reach() owes ./checker/components.ranks() owes ./checker/detours.by_caller() owes ./checker/detours.shortened() owes ./checker/size_graph.SizeGraph owes ./checker/stretches.Stretches owes ./checker/stretches.Stretches.between()
+  split_slides owes ./checker/size_graph.SizeGraph
 ./checker/edge
   (its check supposed facts of unnamed instances)
   all_follow owes ./checker/size_graph.SizeGraph
@@ -141,6 +161,17 @@ version 5
   rank_at
   rank_falls owes ./checker/size_graph.SizeGraph
   recursive_groups owes ./checker/components.postorder() owes ./checker/components.rank_by_reach() owes ./checker/components.ranks() owes ./checker/groups.component_ranks() owes ./checker/groups.recursive_groups() owes ./checker/size_graph.SizeGraph
+./checker/lap
+  (its check supposed facts of unnamed instances)
+  Lap.repeats owes ./checker/size_graph.SizeGraph
+  are_real owes ./checker/size_graph.SizeGraph
+  can_repeat owes ./checker/size_graph.SizeGraph
+  descends owes ./checker/components.postorder() owes ./checker/components.rank_by_reach() owes ./checker/components.ranks() owes ./checker/size_graph.SizeGraph
+  descends never panics owes ./checker/components.postorder() owes ./checker/components.rank_by_reach() owes ./checker/components.ranks() owes ./checker/size_graph.SizeGraph
+  ranked
+  ranks_decide owes ./checker/size_graph.SizeGraph
+  size_falls
+  size_of
 ./checker/measures
   (its check supposed facts of unnamed instances)
   loops_are_level owes ./checker/size_graph.SizeGraph
@@ -222,10 +253,10 @@ version 5
 ./checker/search
   (its check supposed facts of unnamed instances)
   are_all_ids owes ./checker/size_graph.SizeGraph
-  find_cycle owes ./checker/closure.Closure owes ./checker/closure.by_caller() owes ./checker/closure.edges_of_last() owes ./checker/closure.find_cycle_through() owes ./checker/components.postorder() owes ./checker/components.rank_by_reach() owes ./checker/components.ranks() owes ./checker/graph_index.GraphIndex owes ./checker/groups.busiest_definition() owes ./checker/groups.component_ranks() owes ./checker/groups.find_cycle() owes ./checker/groups.recursive_groups() owes ./checker/measures.remaining_edges() owes ./checker/measures.traced_back() owes ./checker/narrowing.Group.level_edges() owes ./checker/narrowing.Group.meet() owes ./checker/narrowing.Group.narrowed() owes ./checker/narrowing.Group.new() owes ./checker/narrowing.remaining_edges() owes ./checker/size_graph.SizeGraph
-  find_cycle never panics owes ./checker/closure.Closure owes ./checker/closure.by_caller() owes ./checker/closure.edges_of_last() owes ./checker/closure.find_cycle_through() owes ./checker/components.postorder() owes ./checker/components.rank_by_reach() owes ./checker/components.ranks() owes ./checker/graph_index.GraphIndex owes ./checker/groups.busiest_definition() owes ./checker/groups.component_ranks() owes ./checker/groups.find_cycle() owes ./checker/groups.recursive_groups() owes ./checker/measures.remaining_edges() owes ./checker/measures.traced_back() owes ./checker/narrowing.Group.level_edges() owes ./checker/narrowing.Group.meet() owes ./checker/narrowing.Group.narrowed() owes ./checker/narrowing.Group.new() owes ./checker/narrowing.remaining_edges() owes ./checker/size_graph.SizeGraph
-  find_cycle_within owes ./checker/closure.Closure owes ./checker/closure.by_caller() owes ./checker/closure.edges_of_last() owes ./checker/closure.find_cycle_through() owes ./checker/components.postorder() owes ./checker/components.rank_by_reach() owes ./checker/components.ranks() owes ./checker/graph_index.GraphIndex owes ./checker/groups.busiest_definition() owes ./checker/groups.component_ranks() owes ./checker/groups.find_cycle() owes ./checker/groups.recursive_groups() owes ./checker/measures.remaining_edges() owes ./checker/measures.traced_back() owes ./checker/narrowing.Group.level_edges() owes ./checker/narrowing.Group.meet() owes ./checker/narrowing.Group.narrowed() owes ./checker/narrowing.Group.new() owes ./checker/narrowing.remaining_edges() owes ./checker/size_graph.SizeGraph
-  find_cycle_within never panics owes ./checker/closure.Closure owes ./checker/closure.by_caller() owes ./checker/closure.edges_of_last() owes ./checker/closure.find_cycle_through() owes ./checker/components.postorder() owes ./checker/components.rank_by_reach() owes ./checker/components.ranks() owes ./checker/graph_index.GraphIndex owes ./checker/groups.busiest_definition() owes ./checker/groups.component_ranks() owes ./checker/groups.find_cycle() owes ./checker/groups.recursive_groups() owes ./checker/measures.remaining_edges() owes ./checker/measures.traced_back() owes ./checker/narrowing.Group.level_edges() owes ./checker/narrowing.Group.meet() owes ./checker/narrowing.Group.narrowed() owes ./checker/narrowing.Group.new() owes ./checker/narrowing.remaining_edges() owes ./checker/size_graph.SizeGraph
+  find_cycle owes ./checker/closure.Closure owes ./checker/closure.by_caller() owes ./checker/closure.edges_of_last() owes ./checker/closure.find_cycle_through() owes ./checker/components.postorder() owes ./checker/components.rank_by_reach() owes ./checker/components.ranks() owes ./checker/detours.by_caller() owes ./checker/detours.leave_out() owes ./checker/detours.shortened() owes ./checker/graph_index.GraphIndex owes ./checker/groups.busiest_definition() owes ./checker/groups.component_ranks() owes ./checker/groups.find_cycle() owes ./checker/groups.recursive_groups() owes ./checker/measures.remaining_edges() owes ./checker/measures.traced_back() owes ./checker/narrowing.Group.level_edges() owes ./checker/narrowing.Group.meet() owes ./checker/narrowing.Group.narrowed() owes ./checker/narrowing.Group.new() owes ./checker/narrowing.remaining_edges() owes ./checker/size_graph.SizeGraph owes ./checker/stretches.Stretches owes ./checker/stretches.Stretches.between()
+  find_cycle never panics owes ./checker/closure.Closure owes ./checker/closure.by_caller() owes ./checker/closure.edges_of_last() owes ./checker/closure.find_cycle_through() owes ./checker/components.postorder() owes ./checker/components.rank_by_reach() owes ./checker/components.ranks() owes ./checker/detours.by_caller() owes ./checker/detours.leave_out() owes ./checker/detours.shortened() owes ./checker/graph_index.GraphIndex owes ./checker/groups.busiest_definition() owes ./checker/groups.component_ranks() owes ./checker/groups.find_cycle() owes ./checker/groups.recursive_groups() owes ./checker/measures.remaining_edges() owes ./checker/measures.traced_back() owes ./checker/narrowing.Group.level_edges() owes ./checker/narrowing.Group.meet() owes ./checker/narrowing.Group.narrowed() owes ./checker/narrowing.Group.new() owes ./checker/narrowing.remaining_edges() owes ./checker/size_graph.SizeGraph owes ./checker/stretches.Stretches owes ./checker/stretches.Stretches.between()
+  find_cycle_within owes ./checker/closure.Closure owes ./checker/closure.by_caller() owes ./checker/closure.edges_of_last() owes ./checker/closure.find_cycle_through() owes ./checker/components.postorder() owes ./checker/components.rank_by_reach() owes ./checker/components.ranks() owes ./checker/detours.by_caller() owes ./checker/detours.leave_out() owes ./checker/detours.shortened() owes ./checker/graph_index.GraphIndex owes ./checker/groups.busiest_definition() owes ./checker/groups.component_ranks() owes ./checker/groups.find_cycle() owes ./checker/groups.recursive_groups() owes ./checker/measures.remaining_edges() owes ./checker/measures.traced_back() owes ./checker/narrowing.Group.level_edges() owes ./checker/narrowing.Group.meet() owes ./checker/narrowing.Group.narrowed() owes ./checker/narrowing.Group.new() owes ./checker/narrowing.remaining_edges() owes ./checker/size_graph.SizeGraph owes ./checker/stretches.Stretches owes ./checker/stretches.Stretches.between()
+  find_cycle_within never panics owes ./checker/closure.Closure owes ./checker/closure.by_caller() owes ./checker/closure.edges_of_last() owes ./checker/closure.find_cycle_through() owes ./checker/components.postorder() owes ./checker/components.rank_by_reach() owes ./checker/components.ranks() owes ./checker/detours.by_caller() owes ./checker/detours.leave_out() owes ./checker/detours.shortened() owes ./checker/graph_index.GraphIndex owes ./checker/groups.busiest_definition() owes ./checker/groups.component_ranks() owes ./checker/groups.find_cycle() owes ./checker/groups.recursive_groups() owes ./checker/measures.remaining_edges() owes ./checker/measures.traced_back() owes ./checker/narrowing.Group.level_edges() owes ./checker/narrowing.Group.meet() owes ./checker/narrowing.Group.narrowed() owes ./checker/narrowing.Group.new() owes ./checker/narrowing.remaining_edges() owes ./checker/size_graph.SizeGraph owes ./checker/stretches.Stretches owes ./checker/stretches.Stretches.between()
   is_plainest owes ./checker/size_graph.SizeGraph
   is_true_of owes ./checker/size_graph.SizeGraph
   lone_loop_is_endless owes ./checker/size_graph.SizeGraph
@@ -272,6 +303,22 @@ version 5
   spread
   spread_fits
   unreached
+./checker/stretches
+  (its check supposed facts of unnamed instances)
+  Stretches.between owes ./checker/size_graph.SizeGraph owes ./checker/stretches.Stretches owes ./checker/stretches.Stretches.between()
+  Stretches.between never panics owes ./checker/size_graph.SizeGraph owes ./checker/stretches.Stretches owes ./checker/stretches.Stretches.between()
+  Stretches.of owes ./checker/size_graph.SizeGraph owes ./checker/stretches.Stretches owes ./checker/stretches.Stretches.between()
+  Stretches.of never panics owes ./checker/size_graph.SizeGraph owes ./checker/stretches.Stretches owes ./checker/stretches.Stretches.between()
+  both_stand_for owes ./checker/size_graph.SizeGraph
+  condensed owes ./checker/size_graph.SizeGraph
+  condensed never panics owes ./checker/size_graph.SizeGraph
+  halves_repeat owes ./checker/size_graph.SizeGraph
+  is_joined_at owes ./checker/size_graph.SizeGraph
+  join_keeps_repeating owes ./checker/size_graph.SizeGraph
+  join_stands_for owes ./checker/size_graph.SizeGraph
+  joined_repeats owes ./checker/size_graph.SizeGraph
+  stand_for owes ./checker/size_graph.SizeGraph
+  swap_in owes ./checker/size_graph.SizeGraph
 ./checker/survey
   (its check supposed facts of unnamed instances)
   Outcome.name#cells
@@ -286,8 +333,9 @@ version 5
   arrows_of owes ./checker/size_graph.SizeGraph
   called_standing owes ./checker/size_graph.SizeGraph
   cycle_holds owes ./checker/size_graph.SizeGraph
-  findings owes ./checker/closure.Closure owes ./checker/closure.by_caller() owes ./checker/closure.edges_of_last() owes ./checker/closure.find_cycle_through() owes ./checker/components.postorder() owes ./checker/components.rank_by_reach() owes ./checker/components.ranks() owes ./checker/graph_index.GraphIndex owes ./checker/groups.busiest_definition() owes ./checker/groups.component_ranks() owes ./checker/groups.find_cycle() owes ./checker/groups.recursive_groups() owes ./checker/measures.remaining_edges() owes ./checker/measures.traced_back() owes ./checker/narrowing.Group.level_edges() owes ./checker/narrowing.Group.meet() owes ./checker/narrowing.Group.narrowed() owes ./checker/narrowing.Group.new() owes ./checker/narrowing.remaining_edges() owes ./checker/partition.Partition.of() owes ./checker/partition.seated() owes ./checker/schedule.places() owes ./checker/size_graph.SizeGraph owes ./checker/survey.findings() owes ./checker/survey.outcome_of() owes ./checker/survey.outgoing_edges() owes ./checker/survey.standing_of()
-  findings never panics owes ./checker/closure.Closure owes ./checker/closure.by_caller() owes ./checker/closure.edges_of_last() owes ./checker/closure.find_cycle_through() owes ./checker/components.postorder() owes ./checker/components.rank_by_reach() owes ./checker/components.ranks() owes ./checker/graph_index.GraphIndex owes ./checker/groups.busiest_definition() owes ./checker/groups.component_ranks() owes ./checker/groups.find_cycle() owes ./checker/groups.recursive_groups() owes ./checker/measures.remaining_edges() owes ./checker/measures.traced_back() owes ./checker/narrowing.Group.level_edges() owes ./checker/narrowing.Group.meet() owes ./checker/narrowing.Group.narrowed() owes ./checker/narrowing.Group.new() owes ./checker/narrowing.remaining_edges() owes ./checker/partition.Partition.of() owes ./checker/partition.seated() owes ./checker/schedule.places() owes ./checker/size_graph.SizeGraph owes ./checker/survey.findings() owes ./checker/survey.outcome_of() owes ./checker/survey.outgoing_edges() owes ./checker/survey.standing_of()
+  detours_are_needed owes ./checker/size_graph.SizeGraph
+  findings owes ./checker/closure.Closure owes ./checker/closure.by_caller() owes ./checker/closure.edges_of_last() owes ./checker/closure.find_cycle_through() owes ./checker/components.postorder() owes ./checker/components.rank_by_reach() owes ./checker/components.ranks() owes ./checker/detours.by_caller() owes ./checker/detours.leave_out() owes ./checker/detours.shortened() owes ./checker/graph_index.GraphIndex owes ./checker/groups.busiest_definition() owes ./checker/groups.component_ranks() owes ./checker/groups.find_cycle() owes ./checker/groups.recursive_groups() owes ./checker/measures.remaining_edges() owes ./checker/measures.traced_back() owes ./checker/narrowing.Group.level_edges() owes ./checker/narrowing.Group.meet() owes ./checker/narrowing.Group.narrowed() owes ./checker/narrowing.Group.new() owes ./checker/narrowing.remaining_edges() owes ./checker/partition.Partition.of() owes ./checker/partition.seated() owes ./checker/schedule.places() owes ./checker/size_graph.SizeGraph owes ./checker/stretches.Stretches owes ./checker/stretches.Stretches.between() owes ./checker/survey.findings() owes ./checker/survey.outcome_of() owes ./checker/survey.outgoing_edges() owes ./checker/survey.standing_of()
+  findings never panics owes ./checker/closure.Closure owes ./checker/closure.by_caller() owes ./checker/closure.edges_of_last() owes ./checker/closure.find_cycle_through() owes ./checker/components.postorder() owes ./checker/components.rank_by_reach() owes ./checker/components.ranks() owes ./checker/detours.by_caller() owes ./checker/detours.leave_out() owes ./checker/detours.shortened() owes ./checker/graph_index.GraphIndex owes ./checker/groups.busiest_definition() owes ./checker/groups.component_ranks() owes ./checker/groups.find_cycle() owes ./checker/groups.recursive_groups() owes ./checker/measures.remaining_edges() owes ./checker/measures.traced_back() owes ./checker/narrowing.Group.level_edges() owes ./checker/narrowing.Group.meet() owes ./checker/narrowing.Group.narrowed() owes ./checker/narrowing.Group.new() owes ./checker/narrowing.remaining_edges() owes ./checker/partition.Partition.of() owes ./checker/partition.seated() owes ./checker/schedule.places() owes ./checker/size_graph.SizeGraph owes ./checker/stretches.Stretches owes ./checker/stretches.Stretches.between() owes ./checker/survey.findings() owes ./checker/survey.outcome_of() owes ./checker/survey.outgoing_edges() owes ./checker/survey.standing_of()
   group_at
   group_falls owes ./checker/size_graph.SizeGraph
   is_blamed owes ./checker/size_graph.SizeGraph
@@ -296,7 +344,7 @@ version 5
   is_true_of owes ./checker/size_graph.SizeGraph
   is_within owes ./checker/size_graph.SizeGraph
   loop_is_alone owes ./checker/size_graph.SizeGraph
-  outcome_of owes ./checker/closure.Closure owes ./checker/closure.by_caller() owes ./checker/closure.edges_of_last() owes ./checker/closure.find_cycle_through() owes ./checker/components.postorder() owes ./checker/components.rank_by_reach() owes ./checker/components.ranks() owes ./checker/graph_index.GraphIndex owes ./checker/groups.busiest_definition() owes ./checker/groups.component_ranks() owes ./checker/groups.find_cycle() owes ./checker/groups.recursive_groups() owes ./checker/measures.remaining_edges() owes ./checker/measures.traced_back() owes ./checker/narrowing.Group.level_edges() owes ./checker/narrowing.Group.meet() owes ./checker/narrowing.Group.narrowed() owes ./checker/narrowing.Group.new() owes ./checker/narrowing.remaining_edges() owes ./checker/size_graph.SizeGraph owes ./checker/survey.outcome_of()
+  outcome_of owes ./checker/closure.Closure owes ./checker/closure.by_caller() owes ./checker/closure.edges_of_last() owes ./checker/closure.find_cycle_through() owes ./checker/components.postorder() owes ./checker/components.rank_by_reach() owes ./checker/components.ranks() owes ./checker/detours.by_caller() owes ./checker/detours.leave_out() owes ./checker/detours.shortened() owes ./checker/graph_index.GraphIndex owes ./checker/groups.busiest_definition() owes ./checker/groups.component_ranks() owes ./checker/groups.find_cycle() owes ./checker/groups.recursive_groups() owes ./checker/measures.remaining_edges() owes ./checker/measures.traced_back() owes ./checker/narrowing.Group.level_edges() owes ./checker/narrowing.Group.meet() owes ./checker/narrowing.Group.narrowed() owes ./checker/narrowing.Group.new() owes ./checker/narrowing.remaining_edges() owes ./checker/size_graph.SizeGraph owes ./checker/stretches.Stretches owes ./checker/stretches.Stretches.between() owes ./checker/survey.outcome_of()
   outgoing_edges owes ./checker/size_graph.SizeGraph owes ./checker/survey.outgoing_edges()
   own_standing
   own_standing never panics
@@ -308,8 +356,8 @@ version 5
 ./laws
   (its check supposed facts of unnamed instances)
   Limit.and_then
-  acceptance_rules_out_infinite_chains owes ./checker/closure.Closure owes ./checker/closure.find_cycle_through() owes ./checker/components.rank_by_reach() owes ./checker/components.ranks() owes ./checker/graph_index.GraphIndex owes ./checker/groups.component_ranks() owes ./checker/groups.find_cycle() owes ./checker/groups.recursive_groups() owes ./checker/measures.remaining_edges() owes ./checker/narrowing.Group.level_edges() owes ./checker/narrowing.Group.meet() owes ./checker/narrowing.remaining_edges() owes ./checker/size_graph.SizeGraph owes room for claim 2843083310069043588
-  all_safe_is_acceptance owes ./checker/closure.Closure owes ./checker/closure.find_cycle_through() owes ./checker/components.rank_by_reach() owes ./checker/components.ranks() owes ./checker/graph_index.GraphIndex owes ./checker/groups.component_ranks() owes ./checker/groups.find_cycle() owes ./checker/groups.recursive_groups() owes ./checker/measures.remaining_edges() owes ./checker/narrowing.Group.level_edges() owes ./checker/narrowing.Group.meet() owes ./checker/narrowing.remaining_edges() owes ./checker/partition.Partition.of() owes ./checker/size_graph.SizeGraph owes ./checker/survey.findings() owes ./checker/survey.outcome_of() owes room for claim 1534264065957567868
+  acceptance_rules_out_infinite_chains owes ./checker/closure.Closure owes ./checker/closure.find_cycle_through() owes ./checker/components.rank_by_reach() owes ./checker/components.ranks() owes ./checker/detours.leave_out() owes ./checker/detours.shortened() owes ./checker/graph_index.GraphIndex owes ./checker/groups.component_ranks() owes ./checker/groups.find_cycle() owes ./checker/groups.recursive_groups() owes ./checker/measures.remaining_edges() owes ./checker/narrowing.Group.level_edges() owes ./checker/narrowing.Group.meet() owes ./checker/narrowing.remaining_edges() owes ./checker/size_graph.SizeGraph owes ./checker/stretches.Stretches owes room for claim 2843083310069043588
+  all_safe_is_acceptance owes ./checker/closure.Closure owes ./checker/closure.find_cycle_through() owes ./checker/components.rank_by_reach() owes ./checker/components.ranks() owes ./checker/detours.leave_out() owes ./checker/detours.shortened() owes ./checker/graph_index.GraphIndex owes ./checker/groups.component_ranks() owes ./checker/groups.find_cycle() owes ./checker/groups.recursive_groups() owes ./checker/measures.remaining_edges() owes ./checker/narrowing.Group.level_edges() owes ./checker/narrowing.Group.meet() owes ./checker/narrowing.remaining_edges() owes ./checker/partition.Partition.of() owes ./checker/size_graph.SizeGraph owes ./checker/stretches.Stretches owes ./checker/survey.findings() owes ./checker/survey.outcome_of() owes room for claim 1534264065957567868
   all_safe_is_shrinking
   are_among
   cause_is_reached
@@ -322,7 +370,7 @@ version 5
   cycle_never_shrinks
   fewer_calls_shrink
   fits_in_memory
-  groups_are_exact owes ./checker/closure.Closure owes ./checker/closure.find_cycle_through() owes ./checker/components.rank_by_reach() owes ./checker/components.ranks() owes ./checker/graph_index.GraphIndex owes ./checker/groups.component_ranks() owes ./checker/groups.find_cycle() owes ./checker/groups.recursive_groups() owes ./checker/measures.remaining_edges() owes ./checker/narrowing.Group.level_edges() owes ./checker/narrowing.Group.meet() owes ./checker/narrowing.remaining_edges() owes ./checker/partition.Partition.of() owes ./checker/size_graph.SizeGraph owes ./checker/survey.findings() owes ./checker/survey.outcome_of() owes room for claim 4108211262922537769
+  groups_are_exact owes ./checker/closure.Closure owes ./checker/closure.find_cycle_through() owes ./checker/components.rank_by_reach() owes ./checker/components.ranks() owes ./checker/detours.leave_out() owes ./checker/detours.shortened() owes ./checker/graph_index.GraphIndex owes ./checker/groups.component_ranks() owes ./checker/groups.find_cycle() owes ./checker/groups.recursive_groups() owes ./checker/measures.remaining_edges() owes ./checker/narrowing.Group.level_edges() owes ./checker/narrowing.Group.meet() owes ./checker/narrowing.remaining_edges() owes ./checker/partition.Partition.of() owes ./checker/size_graph.SizeGraph owes ./checker/stretches.Stretches owes ./checker/survey.findings() owes ./checker/survey.outcome_of() owes room for claim 4108211262922537769
   has_limit
   has_rise
   infinite_chain_stops_shrinking
@@ -334,30 +382,30 @@ version 5
   is_no_worse
   limit_exists
   limit_extends
-  limit_only_makes_unknown owes ./checker/closure.Closure owes ./checker/closure.find_cycle_through() owes ./checker/components.rank_by_reach() owes ./checker/components.ranks() owes ./checker/graph_index.GraphIndex owes ./checker/groups.component_ranks() owes ./checker/groups.find_cycle() owes ./checker/groups.recursive_groups() owes ./checker/measures.remaining_edges() owes ./checker/narrowing.Group.level_edges() owes ./checker/narrowing.Group.meet() owes ./checker/narrowing.remaining_edges() owes ./checker/partition.Partition.of() owes ./checker/size_graph.SizeGraph owes ./checker/survey.findings() owes ./checker/survey.outcome_of() owes room for claim 3291532561247284072
+  limit_only_makes_unknown owes ./checker/closure.Closure owes ./checker/closure.find_cycle_through() owes ./checker/components.rank_by_reach() owes ./checker/components.ranks() owes ./checker/detours.leave_out() owes ./checker/detours.shortened() owes ./checker/graph_index.GraphIndex owes ./checker/groups.component_ranks() owes ./checker/groups.find_cycle() owes ./checker/groups.recursive_groups() owes ./checker/measures.remaining_edges() owes ./checker/narrowing.Group.level_edges() owes ./checker/narrowing.Group.meet() owes ./checker/narrowing.remaining_edges() owes ./checker/partition.Partition.of() owes ./checker/size_graph.SizeGraph owes ./checker/stretches.Stretches owes ./checker/survey.findings() owes ./checker/survey.outcome_of() owes room for claim 3291532561247284072
   link_of_repeated
-  looping_leads_to_cycle owes ./checker/closure.Closure owes ./checker/closure.find_cycle_through() owes ./checker/components.rank_by_reach() owes ./checker/components.ranks() owes ./checker/graph_index.GraphIndex owes ./checker/groups.component_ranks() owes ./checker/groups.find_cycle() owes ./checker/groups.recursive_groups() owes ./checker/measures.remaining_edges() owes ./checker/narrowing.Group.level_edges() owes ./checker/narrowing.Group.meet() owes ./checker/narrowing.remaining_edges() owes ./checker/partition.Partition.of() owes ./checker/size_graph.SizeGraph owes ./checker/survey.findings() owes ./checker/survey.outcome_of() owes room for claim 799512726747597367
-  more_information_keeps_acceptance owes ./checker/closure.Closure owes ./checker/closure.find_cycle_through() owes ./checker/components.rank_by_reach() owes ./checker/components.ranks() owes ./checker/graph_index.GraphIndex owes ./checker/groups.component_ranks() owes ./checker/groups.find_cycle() owes ./checker/groups.recursive_groups() owes ./checker/measures.remaining_edges() owes ./checker/narrowing.Group.level_edges() owes ./checker/narrowing.Group.meet() owes ./checker/narrowing.remaining_edges() owes ./checker/size_graph.SizeGraph owes room for claim 1697692310191573884
+  looping_leads_to_cycle owes ./checker/closure.Closure owes ./checker/closure.find_cycle_through() owes ./checker/components.rank_by_reach() owes ./checker/components.ranks() owes ./checker/detours.leave_out() owes ./checker/detours.shortened() owes ./checker/graph_index.GraphIndex owes ./checker/groups.component_ranks() owes ./checker/groups.find_cycle() owes ./checker/groups.recursive_groups() owes ./checker/measures.remaining_edges() owes ./checker/narrowing.Group.level_edges() owes ./checker/narrowing.Group.meet() owes ./checker/narrowing.remaining_edges() owes ./checker/partition.Partition.of() owes ./checker/size_graph.SizeGraph owes ./checker/stretches.Stretches owes ./checker/survey.findings() owes ./checker/survey.outcome_of() owes room for claim 799512726747597367
+  more_information_keeps_acceptance owes ./checker/closure.Closure owes ./checker/closure.find_cycle_through() owes ./checker/components.rank_by_reach() owes ./checker/components.ranks() owes ./checker/detours.leave_out() owes ./checker/detours.shortened() owes ./checker/graph_index.GraphIndex owes ./checker/groups.component_ranks() owes ./checker/groups.find_cycle() owes ./checker/groups.recursive_groups() owes ./checker/measures.remaining_edges() owes ./checker/narrowing.Group.level_edges() owes ./checker/narrowing.Group.meet() owes ./checker/narrowing.remaining_edges() owes ./checker/size_graph.SizeGraph owes ./checker/stretches.Stretches owes room for claim 1697692310191573884
   near_row_rises
-  order_is_ignored owes ./checker/closure.Closure owes ./checker/closure.find_cycle_through() owes ./checker/components.rank_by_reach() owes ./checker/components.ranks() owes ./checker/graph_index.GraphIndex owes ./checker/groups.component_ranks() owes ./checker/groups.find_cycle() owes ./checker/groups.recursive_groups() owes ./checker/measures.remaining_edges() owes ./checker/narrowing.Group.level_edges() owes ./checker/narrowing.Group.meet() owes ./checker/narrowing.remaining_edges() owes ./checker/size_graph.SizeGraph owes room for claim 879973380367708629
+  order_is_ignored owes ./checker/closure.Closure owes ./checker/closure.find_cycle_through() owes ./checker/components.rank_by_reach() owes ./checker/components.ranks() owes ./checker/detours.leave_out() owes ./checker/detours.shortened() owes ./checker/graph_index.GraphIndex owes ./checker/groups.component_ranks() owes ./checker/groups.find_cycle() owes ./checker/groups.recursive_groups() owes ./checker/measures.remaining_edges() owes ./checker/narrowing.Group.level_edges() owes ./checker/narrowing.Group.meet() owes ./checker/narrowing.remaining_edges() owes ./checker/size_graph.SizeGraph owes ./checker/stretches.Stretches owes room for claim 879973380367708629
   passes
   passes_any_floor
   reach_falls
   reaches_by_call
-  refusal_ignores_order owes ./checker/closure.Closure owes ./checker/closure.find_cycle_through() owes ./checker/components.rank_by_reach() owes ./checker/components.ranks() owes ./checker/graph_index.GraphIndex owes ./checker/groups.component_ranks() owes ./checker/groups.find_cycle() owes ./checker/groups.recursive_groups() owes ./checker/measures.remaining_edges() owes ./checker/narrowing.Group.level_edges() owes ./checker/narrowing.Group.meet() owes ./checker/narrowing.remaining_edges() owes ./checker/size_graph.SizeGraph owes room for claim 4110005182732684582
+  refusal_ignores_order owes ./checker/closure.Closure owes ./checker/closure.find_cycle_through() owes ./checker/components.rank_by_reach() owes ./checker/components.ranks() owes ./checker/detours.leave_out() owes ./checker/detours.shortened() owes ./checker/graph_index.GraphIndex owes ./checker/groups.component_ranks() owes ./checker/groups.find_cycle() owes ./checker/groups.recursive_groups() owes ./checker/measures.remaining_edges() owes ./checker/narrowing.Group.level_edges() owes ./checker/narrowing.Group.meet() owes ./checker/narrowing.remaining_edges() owes ./checker/size_graph.SizeGraph owes ./checker/stretches.Stretches owes room for claim 4110005182732684582
   repeats_nothing
   rise_is_no_shrinking
   rises
   route_falls
   row_has_bound
-  safety_rules_out_infinite_chains owes ./checker/closure.Closure owes ./checker/closure.find_cycle_through() owes ./checker/components.rank_by_reach() owes ./checker/components.ranks() owes ./checker/graph_index.GraphIndex owes ./checker/groups.component_ranks() owes ./checker/groups.find_cycle() owes ./checker/groups.recursive_groups() owes ./checker/measures.remaining_edges() owes ./checker/narrowing.Group.level_edges() owes ./checker/narrowing.Group.meet() owes ./checker/narrowing.remaining_edges() owes ./checker/partition.Partition.of() owes ./checker/size_graph.SizeGraph owes ./checker/survey.findings() owes ./checker/survey.outcome_of() owes room for claim 1118105933836708183
+  safety_rules_out_infinite_chains owes ./checker/closure.Closure owes ./checker/closure.find_cycle_through() owes ./checker/components.rank_by_reach() owes ./checker/components.ranks() owes ./checker/detours.leave_out() owes ./checker/detours.shortened() owes ./checker/graph_index.GraphIndex owes ./checker/groups.component_ranks() owes ./checker/groups.find_cycle() owes ./checker/groups.recursive_groups() owes ./checker/measures.remaining_edges() owes ./checker/narrowing.Group.level_edges() owes ./checker/narrowing.Group.meet() owes ./checker/narrowing.remaining_edges() owes ./checker/partition.Partition.of() owes ./checker/size_graph.SizeGraph owes ./checker/stretches.Stretches owes ./checker/survey.findings() owes ./checker/survey.outcome_of() owes room for claim 1118105933836708183
   says_no_less
   some_row_rises
-  standing_ignores_order owes ./checker/closure.Closure owes ./checker/closure.find_cycle_through() owes ./checker/components.rank_by_reach() owes ./checker/components.ranks() owes ./checker/graph_index.GraphIndex owes ./checker/groups.component_ranks() owes ./checker/groups.find_cycle() owes ./checker/groups.recursive_groups() owes ./checker/measures.remaining_edges() owes ./checker/narrowing.Group.level_edges() owes ./checker/narrowing.Group.meet() owes ./checker/narrowing.remaining_edges() owes ./checker/partition.Partition.of() owes ./checker/size_graph.SizeGraph owes ./checker/survey.findings() owes ./checker/survey.outcome_of() owes room for claim 3304377357097612869
-  standing_is_exact owes ./checker/closure.Closure owes ./checker/closure.find_cycle_through() owes ./checker/components.rank_by_reach() owes ./checker/components.ranks() owes ./checker/graph_index.GraphIndex owes ./checker/groups.component_ranks() owes ./checker/groups.find_cycle() owes ./checker/groups.recursive_groups() owes ./checker/measures.remaining_edges() owes ./checker/narrowing.Group.level_edges() owes ./checker/narrowing.Group.meet() owes ./checker/narrowing.remaining_edges() owes ./checker/partition.Partition.of() owes ./checker/size_graph.SizeGraph owes ./checker/survey.findings() owes ./checker/survey.outcome_of() owes room for claim 2650503870721592624
+  standing_ignores_order owes ./checker/closure.Closure owes ./checker/closure.find_cycle_through() owes ./checker/components.rank_by_reach() owes ./checker/components.ranks() owes ./checker/detours.leave_out() owes ./checker/detours.shortened() owes ./checker/graph_index.GraphIndex owes ./checker/groups.component_ranks() owes ./checker/groups.find_cycle() owes ./checker/groups.recursive_groups() owes ./checker/measures.remaining_edges() owes ./checker/narrowing.Group.level_edges() owes ./checker/narrowing.Group.meet() owes ./checker/narrowing.remaining_edges() owes ./checker/partition.Partition.of() owes ./checker/size_graph.SizeGraph owes ./checker/stretches.Stretches owes ./checker/survey.findings() owes ./checker/survey.outcome_of() owes room for claim 3304377357097612869
+  standing_is_exact owes ./checker/closure.Closure owes ./checker/closure.find_cycle_through() owes ./checker/components.rank_by_reach() owes ./checker/components.ranks() owes ./checker/detours.leave_out() owes ./checker/detours.shortened() owes ./checker/graph_index.GraphIndex owes ./checker/groups.component_ranks() owes ./checker/groups.find_cycle() owes ./checker/groups.recursive_groups() owes ./checker/measures.remaining_edges() owes ./checker/narrowing.Group.level_edges() owes ./checker/narrowing.Group.meet() owes ./checker/narrowing.remaining_edges() owes ./checker/partition.Partition.of() owes ./checker/size_graph.SizeGraph owes ./checker/stretches.Stretches owes ./checker/survey.findings() owes ./checker/survey.outcome_of() owes room for claim 2650503870721592624
   standing_is_true
   state_of
-  verdict_is_exact owes ./checker/closure.Closure owes ./checker/closure.find_cycle_through() owes ./checker/components.rank_by_reach() owes ./checker/components.ranks() owes ./checker/graph_index.GraphIndex owes ./checker/groups.component_ranks() owes ./checker/groups.find_cycle() owes ./checker/groups.recursive_groups() owes ./checker/measures.remaining_edges() owes ./checker/narrowing.Group.level_edges() owes ./checker/narrowing.Group.meet() owes ./checker/narrowing.remaining_edges() owes ./checker/size_graph.SizeGraph owes room for claim 607550955989464400
+  verdict_is_exact owes ./checker/closure.Closure owes ./checker/closure.find_cycle_through() owes ./checker/components.rank_by_reach() owes ./checker/components.ranks() owes ./checker/detours.leave_out() owes ./checker/detours.shortened() owes ./checker/graph_index.GraphIndex owes ./checker/groups.component_ranks() owes ./checker/groups.find_cycle() owes ./checker/groups.recursive_groups() owes ./checker/measures.remaining_edges() owes ./checker/narrowing.Group.level_edges() owes ./checker/narrowing.Group.meet() owes ./checker/narrowing.remaining_edges() owes ./checker/size_graph.SizeGraph owes ./checker/stretches.Stretches owes room for claim 607550955989464400
 ./meaning
   (its check supposed facts of unnamed instances)
   Order.compares
@@ -379,6 +427,7 @@ version 5
   can_repeat_forever
   fits
   follows_calls
+  has_needless_detour
   has_problem
   has_right_blame
   has_right_standing
@@ -400,24 +449,24 @@ version 5
   (its check supposed facts of unnamed instances)
   Item.name#cells
   Item.word_#cells
-  accepted_numbers_stop owes ./checker/closure.Closure owes ./checker/closure.find_cycle_through() owes ./checker/components.rank_by_reach() owes ./checker/components.ranks() owes ./checker/graph_index.GraphIndex owes ./checker/groups.component_ranks() owes ./checker/groups.find_cycle() owes ./checker/groups.recursive_groups() owes ./checker/measures.remaining_edges() owes ./checker/narrowing.Group.level_edges() owes ./checker/narrowing.Group.meet() owes ./checker/narrowing.remaining_edges() owes ./checker/size_graph.SizeGraph owes room for claim 2843083310069043588
-  accepted_records_stop owes ./checker/closure.Closure owes ./checker/closure.find_cycle_through() owes ./checker/components.rank_by_reach() owes ./checker/components.ranks() owes ./checker/graph_index.GraphIndex owes ./checker/groups.component_ranks() owes ./checker/groups.find_cycle() owes ./checker/groups.recursive_groups() owes ./checker/measures.remaining_edges() owes ./checker/narrowing.Group.level_edges() owes ./checker/narrowing.Group.meet() owes ./checker/narrowing.remaining_edges() owes ./checker/size_graph.SizeGraph owes room for claim 2843083310069043588
-  accepted_texts_stop owes ./checker/closure.Closure owes ./checker/closure.find_cycle_through() owes ./checker/components.rank_by_reach() owes ./checker/components.ranks() owes ./checker/graph_index.GraphIndex owes ./checker/groups.component_ranks() owes ./checker/groups.find_cycle() owes ./checker/groups.recursive_groups() owes ./checker/measures.remaining_edges() owes ./checker/narrowing.Group.level_edges() owes ./checker/narrowing.Group.meet() owes ./checker/narrowing.remaining_edges() owes ./checker/size_graph.SizeGraph owes room for claim 2843083310069043588
-  check_numbers owes ./checker/closure.Closure owes ./checker/closure.by_caller() owes ./checker/closure.edges_of_last() owes ./checker/closure.find_cycle_through() owes ./checker/components.postorder() owes ./checker/components.rank_by_reach() owes ./checker/components.ranks() owes ./checker/graph_index.GraphIndex owes ./checker/groups.busiest_definition() owes ./checker/groups.component_ranks() owes ./checker/groups.find_cycle() owes ./checker/groups.recursive_groups() owes ./checker/measures.remaining_edges() owes ./checker/measures.traced_back() owes ./checker/narrowing.Group.level_edges() owes ./checker/narrowing.Group.meet() owes ./checker/narrowing.Group.narrowed() owes ./checker/narrowing.Group.new() owes ./checker/narrowing.remaining_edges() owes ./checker/size_graph.SizeGraph
-  check_numbers_within owes ./checker/closure.Closure owes ./checker/closure.by_caller() owes ./checker/closure.edges_of_last() owes ./checker/closure.find_cycle_through() owes ./checker/components.postorder() owes ./checker/components.rank_by_reach() owes ./checker/components.ranks() owes ./checker/graph_index.GraphIndex owes ./checker/groups.busiest_definition() owes ./checker/groups.component_ranks() owes ./checker/groups.find_cycle() owes ./checker/groups.recursive_groups() owes ./checker/measures.remaining_edges() owes ./checker/measures.traced_back() owes ./checker/narrowing.Group.level_edges() owes ./checker/narrowing.Group.meet() owes ./checker/narrowing.Group.narrowed() owes ./checker/narrowing.Group.new() owes ./checker/narrowing.remaining_edges() owes ./checker/size_graph.SizeGraph
-  check_records owes ./checker/closure.Closure owes ./checker/closure.by_caller() owes ./checker/closure.edges_of_last() owes ./checker/closure.find_cycle_through() owes ./checker/components.postorder() owes ./checker/components.rank_by_reach() owes ./checker/components.ranks() owes ./checker/graph_index.GraphIndex owes ./checker/groups.busiest_definition() owes ./checker/groups.component_ranks() owes ./checker/groups.find_cycle() owes ./checker/groups.recursive_groups() owes ./checker/measures.remaining_edges() owes ./checker/measures.traced_back() owes ./checker/narrowing.Group.level_edges() owes ./checker/narrowing.Group.meet() owes ./checker/narrowing.Group.narrowed() owes ./checker/narrowing.Group.new() owes ./checker/narrowing.remaining_edges() owes ./checker/size_graph.SizeGraph
-  check_records_within owes ./checker/closure.Closure owes ./checker/closure.by_caller() owes ./checker/closure.edges_of_last() owes ./checker/closure.find_cycle_through() owes ./checker/components.postorder() owes ./checker/components.rank_by_reach() owes ./checker/components.ranks() owes ./checker/graph_index.GraphIndex owes ./checker/groups.busiest_definition() owes ./checker/groups.component_ranks() owes ./checker/groups.find_cycle() owes ./checker/groups.recursive_groups() owes ./checker/measures.remaining_edges() owes ./checker/measures.traced_back() owes ./checker/narrowing.Group.level_edges() owes ./checker/narrowing.Group.meet() owes ./checker/narrowing.Group.narrowed() owes ./checker/narrowing.Group.new() owes ./checker/narrowing.remaining_edges() owes ./checker/size_graph.SizeGraph
-  check_texts owes ./checker/closure.Closure owes ./checker/closure.by_caller() owes ./checker/closure.edges_of_last() owes ./checker/closure.find_cycle_through() owes ./checker/components.postorder() owes ./checker/components.rank_by_reach() owes ./checker/components.ranks() owes ./checker/graph_index.GraphIndex owes ./checker/groups.busiest_definition() owes ./checker/groups.component_ranks() owes ./checker/groups.find_cycle() owes ./checker/groups.recursive_groups() owes ./checker/measures.remaining_edges() owes ./checker/measures.traced_back() owes ./checker/narrowing.Group.level_edges() owes ./checker/narrowing.Group.meet() owes ./checker/narrowing.Group.narrowed() owes ./checker/narrowing.Group.new() owes ./checker/narrowing.remaining_edges() owes ./checker/size_graph.SizeGraph
-  check_texts_within owes ./checker/closure.Closure owes ./checker/closure.by_caller() owes ./checker/closure.edges_of_last() owes ./checker/closure.find_cycle_through() owes ./checker/components.postorder() owes ./checker/components.rank_by_reach() owes ./checker/components.ranks() owes ./checker/graph_index.GraphIndex owes ./checker/groups.busiest_definition() owes ./checker/groups.component_ranks() owes ./checker/groups.find_cycle() owes ./checker/groups.recursive_groups() owes ./checker/measures.remaining_edges() owes ./checker/measures.traced_back() owes ./checker/narrowing.Group.level_edges() owes ./checker/narrowing.Group.meet() owes ./checker/narrowing.Group.narrowed() owes ./checker/narrowing.Group.new() owes ./checker/narrowing.remaining_edges() owes ./checker/size_graph.SizeGraph
-  check_with_laws owes ./checker/closure.Closure owes ./checker/closure.by_caller() owes ./checker/closure.edges_of_last() owes ./checker/closure.find_cycle_through() owes ./checker/components.postorder() owes ./checker/components.rank_by_reach() owes ./checker/components.ranks() owes ./checker/graph_index.GraphIndex owes ./checker/groups.busiest_definition() owes ./checker/groups.component_ranks() owes ./checker/groups.find_cycle() owes ./checker/groups.recursive_groups() owes ./checker/measures.remaining_edges() owes ./checker/measures.traced_back() owes ./checker/narrowing.Group.level_edges() owes ./checker/narrowing.Group.meet() owes ./checker/narrowing.Group.narrowed() owes ./checker/narrowing.Group.new() owes ./checker/narrowing.remaining_edges() owes ./checker/size_graph.SizeGraph
+  accepted_numbers_stop owes ./checker/closure.Closure owes ./checker/closure.find_cycle_through() owes ./checker/components.rank_by_reach() owes ./checker/components.ranks() owes ./checker/detours.leave_out() owes ./checker/detours.shortened() owes ./checker/graph_index.GraphIndex owes ./checker/groups.component_ranks() owes ./checker/groups.find_cycle() owes ./checker/groups.recursive_groups() owes ./checker/measures.remaining_edges() owes ./checker/narrowing.Group.level_edges() owes ./checker/narrowing.Group.meet() owes ./checker/narrowing.remaining_edges() owes ./checker/size_graph.SizeGraph owes ./checker/stretches.Stretches owes room for claim 2843083310069043588
+  accepted_records_stop owes ./checker/closure.Closure owes ./checker/closure.find_cycle_through() owes ./checker/components.rank_by_reach() owes ./checker/components.ranks() owes ./checker/detours.leave_out() owes ./checker/detours.shortened() owes ./checker/graph_index.GraphIndex owes ./checker/groups.component_ranks() owes ./checker/groups.find_cycle() owes ./checker/groups.recursive_groups() owes ./checker/measures.remaining_edges() owes ./checker/narrowing.Group.level_edges() owes ./checker/narrowing.Group.meet() owes ./checker/narrowing.remaining_edges() owes ./checker/size_graph.SizeGraph owes ./checker/stretches.Stretches owes room for claim 2843083310069043588
+  accepted_texts_stop owes ./checker/closure.Closure owes ./checker/closure.find_cycle_through() owes ./checker/components.rank_by_reach() owes ./checker/components.ranks() owes ./checker/detours.leave_out() owes ./checker/detours.shortened() owes ./checker/graph_index.GraphIndex owes ./checker/groups.component_ranks() owes ./checker/groups.find_cycle() owes ./checker/groups.recursive_groups() owes ./checker/measures.remaining_edges() owes ./checker/narrowing.Group.level_edges() owes ./checker/narrowing.Group.meet() owes ./checker/narrowing.remaining_edges() owes ./checker/size_graph.SizeGraph owes ./checker/stretches.Stretches owes room for claim 2843083310069043588
+  check_numbers owes ./checker/closure.Closure owes ./checker/closure.by_caller() owes ./checker/closure.edges_of_last() owes ./checker/closure.find_cycle_through() owes ./checker/components.postorder() owes ./checker/components.rank_by_reach() owes ./checker/components.ranks() owes ./checker/detours.by_caller() owes ./checker/detours.leave_out() owes ./checker/detours.shortened() owes ./checker/graph_index.GraphIndex owes ./checker/groups.busiest_definition() owes ./checker/groups.component_ranks() owes ./checker/groups.find_cycle() owes ./checker/groups.recursive_groups() owes ./checker/measures.remaining_edges() owes ./checker/measures.traced_back() owes ./checker/narrowing.Group.level_edges() owes ./checker/narrowing.Group.meet() owes ./checker/narrowing.Group.narrowed() owes ./checker/narrowing.Group.new() owes ./checker/narrowing.remaining_edges() owes ./checker/size_graph.SizeGraph owes ./checker/stretches.Stretches owes ./checker/stretches.Stretches.between()
+  check_numbers_within owes ./checker/closure.Closure owes ./checker/closure.by_caller() owes ./checker/closure.edges_of_last() owes ./checker/closure.find_cycle_through() owes ./checker/components.postorder() owes ./checker/components.rank_by_reach() owes ./checker/components.ranks() owes ./checker/detours.by_caller() owes ./checker/detours.leave_out() owes ./checker/detours.shortened() owes ./checker/graph_index.GraphIndex owes ./checker/groups.busiest_definition() owes ./checker/groups.component_ranks() owes ./checker/groups.find_cycle() owes ./checker/groups.recursive_groups() owes ./checker/measures.remaining_edges() owes ./checker/measures.traced_back() owes ./checker/narrowing.Group.level_edges() owes ./checker/narrowing.Group.meet() owes ./checker/narrowing.Group.narrowed() owes ./checker/narrowing.Group.new() owes ./checker/narrowing.remaining_edges() owes ./checker/size_graph.SizeGraph owes ./checker/stretches.Stretches owes ./checker/stretches.Stretches.between()
+  check_records owes ./checker/closure.Closure owes ./checker/closure.by_caller() owes ./checker/closure.edges_of_last() owes ./checker/closure.find_cycle_through() owes ./checker/components.postorder() owes ./checker/components.rank_by_reach() owes ./checker/components.ranks() owes ./checker/detours.by_caller() owes ./checker/detours.leave_out() owes ./checker/detours.shortened() owes ./checker/graph_index.GraphIndex owes ./checker/groups.busiest_definition() owes ./checker/groups.component_ranks() owes ./checker/groups.find_cycle() owes ./checker/groups.recursive_groups() owes ./checker/measures.remaining_edges() owes ./checker/measures.traced_back() owes ./checker/narrowing.Group.level_edges() owes ./checker/narrowing.Group.meet() owes ./checker/narrowing.Group.narrowed() owes ./checker/narrowing.Group.new() owes ./checker/narrowing.remaining_edges() owes ./checker/size_graph.SizeGraph owes ./checker/stretches.Stretches owes ./checker/stretches.Stretches.between()
+  check_records_within owes ./checker/closure.Closure owes ./checker/closure.by_caller() owes ./checker/closure.edges_of_last() owes ./checker/closure.find_cycle_through() owes ./checker/components.postorder() owes ./checker/components.rank_by_reach() owes ./checker/components.ranks() owes ./checker/detours.by_caller() owes ./checker/detours.leave_out() owes ./checker/detours.shortened() owes ./checker/graph_index.GraphIndex owes ./checker/groups.busiest_definition() owes ./checker/groups.component_ranks() owes ./checker/groups.find_cycle() owes ./checker/groups.recursive_groups() owes ./checker/measures.remaining_edges() owes ./checker/measures.traced_back() owes ./checker/narrowing.Group.level_edges() owes ./checker/narrowing.Group.meet() owes ./checker/narrowing.Group.narrowed() owes ./checker/narrowing.Group.new() owes ./checker/narrowing.remaining_edges() owes ./checker/size_graph.SizeGraph owes ./checker/stretches.Stretches owes ./checker/stretches.Stretches.between()
+  check_texts owes ./checker/closure.Closure owes ./checker/closure.by_caller() owes ./checker/closure.edges_of_last() owes ./checker/closure.find_cycle_through() owes ./checker/components.postorder() owes ./checker/components.rank_by_reach() owes ./checker/components.ranks() owes ./checker/detours.by_caller() owes ./checker/detours.leave_out() owes ./checker/detours.shortened() owes ./checker/graph_index.GraphIndex owes ./checker/groups.busiest_definition() owes ./checker/groups.component_ranks() owes ./checker/groups.find_cycle() owes ./checker/groups.recursive_groups() owes ./checker/measures.remaining_edges() owes ./checker/measures.traced_back() owes ./checker/narrowing.Group.level_edges() owes ./checker/narrowing.Group.meet() owes ./checker/narrowing.Group.narrowed() owes ./checker/narrowing.Group.new() owes ./checker/narrowing.remaining_edges() owes ./checker/size_graph.SizeGraph owes ./checker/stretches.Stretches owes ./checker/stretches.Stretches.between()
+  check_texts_within owes ./checker/closure.Closure owes ./checker/closure.by_caller() owes ./checker/closure.edges_of_last() owes ./checker/closure.find_cycle_through() owes ./checker/components.postorder() owes ./checker/components.rank_by_reach() owes ./checker/components.ranks() owes ./checker/detours.by_caller() owes ./checker/detours.leave_out() owes ./checker/detours.shortened() owes ./checker/graph_index.GraphIndex owes ./checker/groups.busiest_definition() owes ./checker/groups.component_ranks() owes ./checker/groups.find_cycle() owes ./checker/groups.recursive_groups() owes ./checker/measures.remaining_edges() owes ./checker/measures.traced_back() owes ./checker/narrowing.Group.level_edges() owes ./checker/narrowing.Group.meet() owes ./checker/narrowing.Group.narrowed() owes ./checker/narrowing.Group.new() owes ./checker/narrowing.remaining_edges() owes ./checker/size_graph.SizeGraph owes ./checker/stretches.Stretches owes ./checker/stretches.Stretches.between()
+  check_with_laws owes ./checker/closure.Closure owes ./checker/closure.by_caller() owes ./checker/closure.edges_of_last() owes ./checker/closure.find_cycle_through() owes ./checker/components.postorder() owes ./checker/components.rank_by_reach() owes ./checker/components.ranks() owes ./checker/detours.by_caller() owes ./checker/detours.leave_out() owes ./checker/detours.shortened() owes ./checker/graph_index.GraphIndex owes ./checker/groups.busiest_definition() owes ./checker/groups.component_ranks() owes ./checker/groups.find_cycle() owes ./checker/groups.recursive_groups() owes ./checker/measures.remaining_edges() owes ./checker/measures.traced_back() owes ./checker/narrowing.Group.level_edges() owes ./checker/narrowing.Group.meet() owes ./checker/narrowing.Group.narrowed() owes ./checker/narrowing.Group.new() owes ./checker/narrowing.remaining_edges() owes ./checker/size_graph.SizeGraph owes ./checker/stretches.Stretches owes ./checker/stretches.Stretches.between()
   needs_no_search
-  report_on_numbers owes ./checker/closure.Closure owes ./checker/closure.by_caller() owes ./checker/closure.edges_of_last() owes ./checker/closure.find_cycle_through() owes ./checker/components.postorder() owes ./checker/components.rank_by_reach() owes ./checker/components.ranks() owes ./checker/graph_index.GraphIndex owes ./checker/groups.busiest_definition() owes ./checker/groups.component_ranks() owes ./checker/groups.find_cycle() owes ./checker/groups.recursive_groups() owes ./checker/measures.remaining_edges() owes ./checker/measures.traced_back() owes ./checker/narrowing.Group.level_edges() owes ./checker/narrowing.Group.meet() owes ./checker/narrowing.Group.narrowed() owes ./checker/narrowing.Group.new() owes ./checker/narrowing.remaining_edges() owes ./checker/partition.Partition.of() owes ./checker/partition.seated() owes ./checker/schedule.places() owes ./checker/size_graph.SizeGraph owes ./checker/survey.findings() owes ./checker/survey.outcome_of() owes ./checker/survey.outgoing_edges() owes ./checker/survey.standing_of()
-  report_on_records owes ./checker/closure.Closure owes ./checker/closure.by_caller() owes ./checker/closure.edges_of_last() owes ./checker/closure.find_cycle_through() owes ./checker/components.postorder() owes ./checker/components.rank_by_reach() owes ./checker/components.ranks() owes ./checker/graph_index.GraphIndex owes ./checker/groups.busiest_definition() owes ./checker/groups.component_ranks() owes ./checker/groups.find_cycle() owes ./checker/groups.recursive_groups() owes ./checker/measures.remaining_edges() owes ./checker/measures.traced_back() owes ./checker/narrowing.Group.level_edges() owes ./checker/narrowing.Group.meet() owes ./checker/narrowing.Group.narrowed() owes ./checker/narrowing.Group.new() owes ./checker/narrowing.remaining_edges() owes ./checker/partition.Partition.of() owes ./checker/partition.seated() owes ./checker/schedule.places() owes ./checker/size_graph.SizeGraph owes ./checker/survey.findings() owes ./checker/survey.outcome_of() owes ./checker/survey.outgoing_edges() owes ./checker/survey.standing_of()
-  report_on_texts owes ./checker/closure.Closure owes ./checker/closure.by_caller() owes ./checker/closure.edges_of_last() owes ./checker/closure.find_cycle_through() owes ./checker/components.postorder() owes ./checker/components.rank_by_reach() owes ./checker/components.ranks() owes ./checker/graph_index.GraphIndex owes ./checker/groups.busiest_definition() owes ./checker/groups.component_ranks() owes ./checker/groups.find_cycle() owes ./checker/groups.recursive_groups() owes ./checker/measures.remaining_edges() owes ./checker/measures.traced_back() owes ./checker/narrowing.Group.level_edges() owes ./checker/narrowing.Group.meet() owes ./checker/narrowing.Group.narrowed() owes ./checker/narrowing.Group.new() owes ./checker/narrowing.remaining_edges() owes ./checker/partition.Partition.of() owes ./checker/partition.seated() owes ./checker/schedule.places() owes ./checker/size_graph.SizeGraph owes ./checker/survey.findings() owes ./checker/survey.outcome_of() owes ./checker/survey.outgoing_edges() owes ./checker/survey.standing_of()
-  report_with_laws owes ./checker/closure.Closure owes ./checker/closure.by_caller() owes ./checker/closure.edges_of_last() owes ./checker/closure.find_cycle_through() owes ./checker/components.postorder() owes ./checker/components.rank_by_reach() owes ./checker/components.ranks() owes ./checker/graph_index.GraphIndex owes ./checker/groups.busiest_definition() owes ./checker/groups.component_ranks() owes ./checker/groups.find_cycle() owes ./checker/groups.recursive_groups() owes ./checker/measures.remaining_edges() owes ./checker/measures.traced_back() owes ./checker/narrowing.Group.level_edges() owes ./checker/narrowing.Group.meet() owes ./checker/narrowing.Group.narrowed() owes ./checker/narrowing.Group.new() owes ./checker/narrowing.remaining_edges() owes ./checker/partition.Partition.of() owes ./checker/partition.seated() owes ./checker/schedule.places() owes ./checker/size_graph.SizeGraph owes ./checker/survey.findings() owes ./checker/survey.outcome_of() owes ./checker/survey.outgoing_edges() owes ./checker/survey.standing_of()
-  safe_numbers_stop owes ./checker/closure.Closure owes ./checker/closure.find_cycle_through() owes ./checker/components.rank_by_reach() owes ./checker/components.ranks() owes ./checker/graph_index.GraphIndex owes ./checker/groups.component_ranks() owes ./checker/groups.find_cycle() owes ./checker/groups.recursive_groups() owes ./checker/measures.remaining_edges() owes ./checker/narrowing.Group.level_edges() owes ./checker/narrowing.Group.meet() owes ./checker/narrowing.remaining_edges() owes ./checker/partition.Partition.of() owes ./checker/size_graph.SizeGraph owes ./checker/survey.findings() owes ./checker/survey.outcome_of() owes room for claim 553485128236056784
-  safe_records_stop owes ./checker/closure.Closure owes ./checker/closure.find_cycle_through() owes ./checker/components.rank_by_reach() owes ./checker/components.ranks() owes ./checker/graph_index.GraphIndex owes ./checker/groups.component_ranks() owes ./checker/groups.find_cycle() owes ./checker/groups.recursive_groups() owes ./checker/measures.remaining_edges() owes ./checker/narrowing.Group.level_edges() owes ./checker/narrowing.Group.meet() owes ./checker/narrowing.remaining_edges() owes ./checker/partition.Partition.of() owes ./checker/size_graph.SizeGraph owes ./checker/survey.findings() owes ./checker/survey.outcome_of() owes room for claim 553485128236056784
-  safe_texts_stop owes ./checker/closure.Closure owes ./checker/closure.find_cycle_through() owes ./checker/components.rank_by_reach() owes ./checker/components.ranks() owes ./checker/graph_index.GraphIndex owes ./checker/groups.component_ranks() owes ./checker/groups.find_cycle() owes ./checker/groups.recursive_groups() owes ./checker/measures.remaining_edges() owes ./checker/narrowing.Group.level_edges() owes ./checker/narrowing.Group.meet() owes ./checker/narrowing.remaining_edges() owes ./checker/partition.Partition.of() owes ./checker/size_graph.SizeGraph owes ./checker/survey.findings() owes ./checker/survey.outcome_of() owes room for claim 553485128236056784
+  report_on_numbers owes ./checker/closure.Closure owes ./checker/closure.by_caller() owes ./checker/closure.edges_of_last() owes ./checker/closure.find_cycle_through() owes ./checker/components.postorder() owes ./checker/components.rank_by_reach() owes ./checker/components.ranks() owes ./checker/detours.by_caller() owes ./checker/detours.leave_out() owes ./checker/detours.shortened() owes ./checker/graph_index.GraphIndex owes ./checker/groups.busiest_definition() owes ./checker/groups.component_ranks() owes ./checker/groups.find_cycle() owes ./checker/groups.recursive_groups() owes ./checker/measures.remaining_edges() owes ./checker/measures.traced_back() owes ./checker/narrowing.Group.level_edges() owes ./checker/narrowing.Group.meet() owes ./checker/narrowing.Group.narrowed() owes ./checker/narrowing.Group.new() owes ./checker/narrowing.remaining_edges() owes ./checker/partition.Partition.of() owes ./checker/partition.seated() owes ./checker/schedule.places() owes ./checker/size_graph.SizeGraph owes ./checker/stretches.Stretches owes ./checker/stretches.Stretches.between() owes ./checker/survey.findings() owes ./checker/survey.outcome_of() owes ./checker/survey.outgoing_edges() owes ./checker/survey.standing_of()
+  report_on_records owes ./checker/closure.Closure owes ./checker/closure.by_caller() owes ./checker/closure.edges_of_last() owes ./checker/closure.find_cycle_through() owes ./checker/components.postorder() owes ./checker/components.rank_by_reach() owes ./checker/components.ranks() owes ./checker/detours.by_caller() owes ./checker/detours.leave_out() owes ./checker/detours.shortened() owes ./checker/graph_index.GraphIndex owes ./checker/groups.busiest_definition() owes ./checker/groups.component_ranks() owes ./checker/groups.find_cycle() owes ./checker/groups.recursive_groups() owes ./checker/measures.remaining_edges() owes ./checker/measures.traced_back() owes ./checker/narrowing.Group.level_edges() owes ./checker/narrowing.Group.meet() owes ./checker/narrowing.Group.narrowed() owes ./checker/narrowing.Group.new() owes ./checker/narrowing.remaining_edges() owes ./checker/partition.Partition.of() owes ./checker/partition.seated() owes ./checker/schedule.places() owes ./checker/size_graph.SizeGraph owes ./checker/stretches.Stretches owes ./checker/stretches.Stretches.between() owes ./checker/survey.findings() owes ./checker/survey.outcome_of() owes ./checker/survey.outgoing_edges() owes ./checker/survey.standing_of()
+  report_on_texts owes ./checker/closure.Closure owes ./checker/closure.by_caller() owes ./checker/closure.edges_of_last() owes ./checker/closure.find_cycle_through() owes ./checker/components.postorder() owes ./checker/components.rank_by_reach() owes ./checker/components.ranks() owes ./checker/detours.by_caller() owes ./checker/detours.leave_out() owes ./checker/detours.shortened() owes ./checker/graph_index.GraphIndex owes ./checker/groups.busiest_definition() owes ./checker/groups.component_ranks() owes ./checker/groups.find_cycle() owes ./checker/groups.recursive_groups() owes ./checker/measures.remaining_edges() owes ./checker/measures.traced_back() owes ./checker/narrowing.Group.level_edges() owes ./checker/narrowing.Group.meet() owes ./checker/narrowing.Group.narrowed() owes ./checker/narrowing.Group.new() owes ./checker/narrowing.remaining_edges() owes ./checker/partition.Partition.of() owes ./checker/partition.seated() owes ./checker/schedule.places() owes ./checker/size_graph.SizeGraph owes ./checker/stretches.Stretches owes ./checker/stretches.Stretches.between() owes ./checker/survey.findings() owes ./checker/survey.outcome_of() owes ./checker/survey.outgoing_edges() owes ./checker/survey.standing_of()
+  report_with_laws owes ./checker/closure.Closure owes ./checker/closure.by_caller() owes ./checker/closure.edges_of_last() owes ./checker/closure.find_cycle_through() owes ./checker/components.postorder() owes ./checker/components.rank_by_reach() owes ./checker/components.ranks() owes ./checker/detours.by_caller() owes ./checker/detours.leave_out() owes ./checker/detours.shortened() owes ./checker/graph_index.GraphIndex owes ./checker/groups.busiest_definition() owes ./checker/groups.component_ranks() owes ./checker/groups.find_cycle() owes ./checker/groups.recursive_groups() owes ./checker/measures.remaining_edges() owes ./checker/measures.traced_back() owes ./checker/narrowing.Group.level_edges() owes ./checker/narrowing.Group.meet() owes ./checker/narrowing.Group.narrowed() owes ./checker/narrowing.Group.new() owes ./checker/narrowing.remaining_edges() owes ./checker/partition.Partition.of() owes ./checker/partition.seated() owes ./checker/schedule.places() owes ./checker/size_graph.SizeGraph owes ./checker/stretches.Stretches owes ./checker/stretches.Stretches.between() owes ./checker/survey.findings() owes ./checker/survey.outcome_of() owes ./checker/survey.outgoing_edges() owes ./checker/survey.standing_of()
+  safe_numbers_stop owes ./checker/closure.Closure owes ./checker/closure.find_cycle_through() owes ./checker/components.rank_by_reach() owes ./checker/components.ranks() owes ./checker/detours.leave_out() owes ./checker/detours.shortened() owes ./checker/graph_index.GraphIndex owes ./checker/groups.component_ranks() owes ./checker/groups.find_cycle() owes ./checker/groups.recursive_groups() owes ./checker/measures.remaining_edges() owes ./checker/narrowing.Group.level_edges() owes ./checker/narrowing.Group.meet() owes ./checker/narrowing.remaining_edges() owes ./checker/partition.Partition.of() owes ./checker/size_graph.SizeGraph owes ./checker/stretches.Stretches owes ./checker/survey.findings() owes ./checker/survey.outcome_of() owes room for claim 553485128236056784
+  safe_records_stop owes ./checker/closure.Closure owes ./checker/closure.find_cycle_through() owes ./checker/components.rank_by_reach() owes ./checker/components.ranks() owes ./checker/detours.leave_out() owes ./checker/detours.shortened() owes ./checker/graph_index.GraphIndex owes ./checker/groups.component_ranks() owes ./checker/groups.find_cycle() owes ./checker/groups.recursive_groups() owes ./checker/measures.remaining_edges() owes ./checker/narrowing.Group.level_edges() owes ./checker/narrowing.Group.meet() owes ./checker/narrowing.remaining_edges() owes ./checker/partition.Partition.of() owes ./checker/size_graph.SizeGraph owes ./checker/stretches.Stretches owes ./checker/survey.findings() owes ./checker/survey.outcome_of() owes room for claim 553485128236056784
+  safe_texts_stop owes ./checker/closure.Closure owes ./checker/closure.find_cycle_through() owes ./checker/components.rank_by_reach() owes ./checker/components.ranks() owes ./checker/detours.leave_out() owes ./checker/detours.shortened() owes ./checker/graph_index.GraphIndex owes ./checker/groups.component_ranks() owes ./checker/groups.find_cycle() owes ./checker/groups.recursive_groups() owes ./checker/measures.remaining_edges() owes ./checker/narrowing.Group.level_edges() owes ./checker/narrowing.Group.meet() owes ./checker/narrowing.remaining_edges() owes ./checker/partition.Partition.of() owes ./checker/size_graph.SizeGraph owes ./checker/stretches.Stretches owes ./checker/survey.findings() owes ./checker/survey.outcome_of() owes room for claim 553485128236056784
   standing_of_number
   standing_of_record
   standing_of_text
@@ -447,15 +496,18 @@ version 5
   Verdict.word_#cells
   answer_is_true owes ./checker/size_graph.SizeGraph
   are_edges_of owes ./checker/size_graph.SizeGraph
+  are_graphs_of owes ./checker/size_graph.SizeGraph
   are_places_in
-  check owes ./checker/closure.Closure owes ./checker/closure.by_caller() owes ./checker/closure.edges_of_last() owes ./checker/closure.find_cycle_through() owes ./checker/components.postorder() owes ./checker/components.rank_by_reach() owes ./checker/components.ranks() owes ./checker/graph_index.GraphIndex owes ./checker/groups.busiest_definition() owes ./checker/groups.component_ranks() owes ./checker/groups.find_cycle() owes ./checker/groups.recursive_groups() owes ./checker/measures.remaining_edges() owes ./checker/measures.traced_back() owes ./checker/narrowing.Group.level_edges() owes ./checker/narrowing.Group.meet() owes ./checker/narrowing.Group.narrowed() owes ./checker/narrowing.Group.new() owes ./checker/narrowing.remaining_edges() owes ./checker/size_graph.SizeGraph
-  check_within owes ./checker/closure.Closure owes ./checker/closure.by_caller() owes ./checker/closure.edges_of_last() owes ./checker/closure.find_cycle_through() owes ./checker/components.postorder() owes ./checker/components.rank_by_reach() owes ./checker/components.ranks() owes ./checker/graph_index.GraphIndex owes ./checker/groups.busiest_definition() owes ./checker/groups.component_ranks() owes ./checker/groups.find_cycle() owes ./checker/groups.recursive_groups() owes ./checker/measures.remaining_edges() owes ./checker/measures.traced_back() owes ./checker/narrowing.Group.level_edges() owes ./checker/narrowing.Group.meet() owes ./checker/narrowing.Group.narrowed() owes ./checker/narrowing.Group.new() owes ./checker/narrowing.remaining_edges() owes ./checker/size_graph.SizeGraph
+  check owes ./checker/closure.Closure owes ./checker/closure.by_caller() owes ./checker/closure.edges_of_last() owes ./checker/closure.find_cycle_through() owes ./checker/components.postorder() owes ./checker/components.rank_by_reach() owes ./checker/components.ranks() owes ./checker/detours.by_caller() owes ./checker/detours.leave_out() owes ./checker/detours.shortened() owes ./checker/graph_index.GraphIndex owes ./checker/groups.busiest_definition() owes ./checker/groups.component_ranks() owes ./checker/groups.find_cycle() owes ./checker/groups.recursive_groups() owes ./checker/measures.remaining_edges() owes ./checker/measures.traced_back() owes ./checker/narrowing.Group.level_edges() owes ./checker/narrowing.Group.meet() owes ./checker/narrowing.Group.narrowed() owes ./checker/narrowing.Group.new() owes ./checker/narrowing.remaining_edges() owes ./checker/size_graph.SizeGraph owes ./checker/stretches.Stretches owes ./checker/stretches.Stretches.between()
+  check_within owes ./checker/closure.Closure owes ./checker/closure.by_caller() owes ./checker/closure.edges_of_last() owes ./checker/closure.find_cycle_through() owes ./checker/components.postorder() owes ./checker/components.rank_by_reach() owes ./checker/components.ranks() owes ./checker/detours.by_caller() owes ./checker/detours.leave_out() owes ./checker/detours.shortened() owes ./checker/graph_index.GraphIndex owes ./checker/groups.busiest_definition() owes ./checker/groups.component_ranks() owes ./checker/groups.find_cycle() owes ./checker/groups.recursive_groups() owes ./checker/measures.remaining_edges() owes ./checker/measures.traced_back() owes ./checker/narrowing.Group.level_edges() owes ./checker/narrowing.Group.meet() owes ./checker/narrowing.Group.narrowed() owes ./checker/narrowing.Group.new() owes ./checker/narrowing.remaining_edges() owes ./checker/size_graph.SizeGraph owes ./checker/stretches.Stretches owes ./checker/stretches.Stretches.between()
+  detours_are_needed owes ./checker/size_graph.SizeGraph
   edge_loops_alike owes ./checker/size_graph.SizeGraph
   edge_of owes ./checker/size_graph.SizeGraph
   edges_loop_alike owes ./checker/size_graph.SizeGraph
   edges_of owes ./checker/size_graph.SizeGraph
   endless_edges_repeat owes ./checker/size_graph.SizeGraph
   first_entry_is_measure owes ./checker/size_graph.SizeGraph
+  graphs_repeat owes ./checker/size_graph.SizeGraph
   groups_follow_calls owes ./checker/size_graph.SizeGraph
   is_edge_of owes ./checker/size_graph.SizeGraph
   is_named
@@ -477,7 +529,7 @@ version 5
   pick_of
   places_are_seats
   report_is_right owes ./checker/size_graph.SizeGraph
-  report_on owes ./checker/closure.Closure owes ./checker/closure.by_caller() owes ./checker/closure.edges_of_last() owes ./checker/closure.find_cycle_through() owes ./checker/components.postorder() owes ./checker/components.rank_by_reach() owes ./checker/components.ranks() owes ./checker/graph_index.GraphIndex owes ./checker/groups.busiest_definition() owes ./checker/groups.component_ranks() owes ./checker/groups.find_cycle() owes ./checker/groups.recursive_groups() owes ./checker/measures.remaining_edges() owes ./checker/measures.traced_back() owes ./checker/narrowing.Group.level_edges() owes ./checker/narrowing.Group.meet() owes ./checker/narrowing.Group.narrowed() owes ./checker/narrowing.Group.new() owes ./checker/narrowing.remaining_edges() owes ./checker/partition.Partition.of() owes ./checker/partition.seated() owes ./checker/schedule.places() owes ./checker/size_graph.SizeGraph owes ./checker/survey.findings() owes ./checker/survey.outcome_of() owes ./checker/survey.outgoing_edges() owes ./checker/survey.standing_of()
+  report_on owes ./checker/closure.Closure owes ./checker/closure.by_caller() owes ./checker/closure.edges_of_last() owes ./checker/closure.find_cycle_through() owes ./checker/components.postorder() owes ./checker/components.rank_by_reach() owes ./checker/components.ranks() owes ./checker/detours.by_caller() owes ./checker/detours.leave_out() owes ./checker/detours.shortened() owes ./checker/graph_index.GraphIndex owes ./checker/groups.busiest_definition() owes ./checker/groups.component_ranks() owes ./checker/groups.find_cycle() owes ./checker/groups.recursive_groups() owes ./checker/measures.remaining_edges() owes ./checker/measures.traced_back() owes ./checker/narrowing.Group.level_edges() owes ./checker/narrowing.Group.meet() owes ./checker/narrowing.Group.narrowed() owes ./checker/narrowing.Group.new() owes ./checker/narrowing.remaining_edges() owes ./checker/partition.Partition.of() owes ./checker/partition.seated() owes ./checker/schedule.places() owes ./checker/size_graph.SizeGraph owes ./checker/stretches.Stretches owes ./checker/stretches.Stretches.between() owes ./checker/survey.findings() owes ./checker/survey.outcome_of() owes ./checker/survey.outgoing_edges() owes ./checker/survey.standing_of()
   report_on.limit#default
   run_is_named owes ./checker/size_graph.SizeGraph
   smaller

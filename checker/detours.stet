@@ -18,6 +18,18 @@ pub spec fn graphs_of(edges: [Edge], ids: [Size]) -> [SizeGraph] {
   ids.map(id => edges[id].graph)
 }
 
+// Each call leads to the next, and the last to the first.
+spec fn is_ring(edges: [Edge], cycle: [Size]) -> Bool {
+  cycle.size > 0
+    and are_ids(edges, cycle)
+    and edges[cycle[cycle.size - 1]].callee == edges[cycle[0]].caller
+    and every at in 1..cycle.size { edges[cycle[at - 1]].callee == edges[cycle[at]].caller }
+}
+
+spec fn is_repeating_ring(edges: [Edge], cycle: [Size]) -> Bool {
+  is_ring(edges, cycle) and can_repeat(graphs_of(edges, cycle))
+}
+
 // Neither of the two parts could repeat without the other.
 pub spec fn needs_both(graphs: [SizeGraph], from: Int, to: Int) -> Bool {
   require 0 <= from <= to <= graphs.size

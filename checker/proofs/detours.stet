@@ -3,17 +3,6 @@
 
 part of detours
 
-spec fn is_ring(edges: [Edge], cycle: [Size]) -> Bool {
-  cycle.size > 0
-    and are_ids(edges, cycle)
-    and edges[cycle[cycle.size - 1]].callee == edges[cycle[0]].caller
-    and every at in 1..cycle.size { edges[cycle[at - 1]].callee == edges[cycle[at]].caller }
-}
-
-spec fn is_repeating_ring(edges: [Edge], cycle: [Size]) -> Bool {
-  is_ring(edges, cycle) and can_repeat(graphs_of(edges, cycle))
-}
-
 proof fn endless_is_ring(edges: [Edge], cycle: [Size]) {
   require is_endless(edges, cycle)
   claim is_repeating_ring(edges, cycle)
