@@ -168,7 +168,7 @@ Of a report:
 
 They all hold for names and sites of any type. `stet prove` proves them for texts, numbers and records (proved.stet). slow/any_identifiers.sh proves them for every type, and takes about four minutes, so run it after changing a claim or any generic code. The counts of compositions are the exception: they're proved for those three kinds, and of the code that every type shares (checker/search.stet and checker/survey.stet). To use a rule in a proof of your own, cite it from laws.stet.
 
-`stet add` takes about a minute, since it proves that the package can't panic. It also counts 8 loops that "may not terminate", because it doesn't look at their proofs. Those are all proved, so a program that says `must terminate` can use the package.
+`stet add` takes about a minute, since it proves that the package can't panic. It also counts 10 loops that "may not terminate", because it doesn't look at their proofs. Those are all proved, so a program that says `must terminate` can use the package.
 
 ## Where the proofs stop
 - They count compositions, and not time or memory, so a large enough system can still use up either.
