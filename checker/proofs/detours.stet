@@ -114,7 +114,4 @@ proof fn split_slides(graphs: [SizeGraph], at: Int, back: Int) {
   claim if needs_both(graphs, at - 1, back - 1) { needs_both(graphs, at, back) }
 
   lap_turns(graphs[at..back - 1], graphs[back - 1])
-  prove identical(graphs[at..back], graphs[at..back - 1] + [graphs[back - 1]])
-  prove identical(graphs[at - 1..back - 1], [graphs[back - 1]] + graphs[at..back - 1])
-  prove identical(graphs[..at] + graphs[back..], graphs[..at - 1] + graphs[back - 1..])
 }
