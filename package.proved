@@ -1,5 +1,5 @@
 stet 20270105-b000e3838
-source sha384:8c90e2d26dec86798979b5686db318f6b98597ae77a30ed633abff0a91a10eeaa54192119b196d159b5eb29a15360efc
+source sha384:7465069a277bb674c306f31c95083c47d85c858dbc6acc1047bb6d6a4c6b08080acb7910de9eae6a64ba900074c86be0
 
 version 5
 ./checker/budget
