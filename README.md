@@ -146,16 +146,18 @@ Leaving out detours takes a try for each two visits that a cycle makes to the sa
 ## What's proved
 The proofs are about real runs, in which each argument has a size that's a natural number, and each call obeys its stated changes (meaning.stet).
 
-- Both checks and `report_on` always finish, and never panic, within the limits under "Where the proofs stop".
+Both checks and `report_on` always finish, and never panic, within the limits under "Where the proofs stop". `smaller` and `no_larger` mean just what the first table says.
+
+Of a check:
 - If calls are accepted, no infinite chain of them exists. Whenever a run comes back to a definition, one of its arguments is smaller than it was.
 - Calls that always shrink something in that way are never rejected.
-- A returned cycle is made of your calls, and there are sizes that it leads back to unchanged, so it could repeat forever. With any one detour left out, it couldn't.
-- Reordering calls doesn't change the verdict, or whether they're refused. Adding changes, or making them strict, never turns acceptance into rejection.
+- A returned cycle is made of your calls, and could repeat forever without any size changing from one round to the next. With any one detour left out, it couldn't.
+- Reordering calls doesn't change whether they're accepted, rejected or refused, though it may change the cycle. Adding changes, or making them strict, never turns acceptance into rejection.
 - `check` fails exactly when a call names a definition or an argument that doesn't exist. It reports the first such call, and a problem that this call really has.
 - Valid calls that descend in lexicographic order are accepted, and no graphs are composed.
 - If the calls are valid and one could repeat forever alone, the first such call is the whole cycle, and no graphs are composed.
-- `check_within` composes no more graphs than its limit, counting those that it composes to leave out detours. It refuses the same call as `check`, and all of the above holds of any verdict that it gives, so it never accepts what `check` rejects, or the reverse. It never gives up on a lexicographic order, or on a call that could repeat forever alone.
-- `smaller` and `no_larger` say of the sizes just what the table above does.
+- `check_within` refuses the same call as `check`, and all of the above holds of any verdict that it gives. So it never accepts what `check` rejects, or the reverse.
+- `check_within` composes no more graphs than its limit, counting those that it composes to leave out detours. It never gives up on a lexicographic order, or on a call that could repeat forever alone.
 
 Of a report:
 - It's refused exactly when `check` refuses, and for the same call.
@@ -171,7 +173,8 @@ They all hold for names and sites of any type. `stet prove` proves them for text
 `stet add` takes about a minute, since it proves that the package can't panic. It also counts 10 loops that "may not terminate", because it doesn't look at their proofs. Those are all proved, so a program that says `must terminate` can use the package.
 
 ## Where the proofs stop
-- They count compositions, and not time or memory, so a large enough system can still use up either.
+- They count compositions, and not time or memory, so a large enough system can still use up either. A limit isn't a time limit: leaving out detours carries on after it's used up, and has taken a minute at limit 10,000 (REVIEWS.md).
+- They only show that a limit is enough in two cases: a lexicographic order and a call that could repeat forever alone, and only for `check_within`. That nothing else gives up needlessly, in a check or a report, is only tested.
 - If your names are of a recursive type, a very deep one can use up the stack when it's hashed or compared, which is a panic. A million levels worked, and ten million didn't. Stet refuses such a type in code that says `must not panic`.
 - Sizes are natural numbers. That the verdict also holds for other orders in which values can't shrink forever is the paper's theorem, and isn't proved here.
 - Nothing checks that the changes that you state are true of your program.
