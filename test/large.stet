@@ -1,35 +1,23 @@
 // Checks large systems of several shapes, and prints how long each takes.
 
 import random
-import sizechange { Call, Change, Limit, Verdict, check, check_within, no_larger, smaller }
+import sizechange { Change, Limit, Verdict, check, check_within, no_larger, smaller }
+import ./shapes { System, WrongVerdict, dials }
 
-// Definitions are numbered from 0, and all have the same number of arguments.
-data System { arity: Size, definitions: Size, calls: List<Call<Int, Int>> = [] }
-
-data WrongVerdict { title: Text }
-
-fn System.add(edit self, caller: Int, callee: Int, take changes: List<Change>) {
-  @calls.push(Call { site: @calls.size, caller, callee, changes })
-}
-
-fn System.arities(self) -> Map<Int, Size> {
-  Map.of_pairs(List.filled_by(@definitions, name => (Int(name), @arity)))
-}
-
-fn System.timed_check(self, title: Str) -> Verdict<Int, Int> {
-  arities = @arities()
+fn timed_check(title: Str, system: System) -> Verdict<Int, Int> {
+  arities = system.arities()
   start = Clock.monotonic()
-  verdict = check(arities, @calls)
+  verdict = check(arities, system.calls)
   Console.print("{(Clock.monotonic() - start).ms()} ms: {title}")
   verdict
 }
 
 fn expect_accepted(title: Str, system: System) {
-  if system.timed_check(title) is not :terminates { fail WrongVerdict { title } }
+  if timed_check(title, system) is not :terminates { fail WrongVerdict { title } }
 }
 
 fn expect_cycle(title: Str, system: System, length: Size) {
-  if not (system.timed_check(title) is :may_loop(cycle) and cycle.size == length) {
+  if not (timed_check(title, system) is :may_loop(cycle) and cycle.size == length) {
     fail WrongVerdict { title }
   }
 }
@@ -248,27 +236,6 @@ fn forgetters(arity: Size) -> System {
     system.add(0, 0, changes)
   }
 
-  system
-}
-
-// One call turns several dials of arguments, and shrinks argument 0. Another loses that, and
-// shrinks each dial that isn't at its last step. A cycle has to repeat the first until they all
-// are.
-fn dials(sizes: [Size]) -> System {
-  var turns: List<Change> = [shrinks_0], resets = List<Change>(), first = 1
-  for size in sizes {
-    for step in 0..size {
-      turns.push(no_larger(first + (step + 1) % size, than: first + step))
-      resets.push(no_larger(first, than: first + step))
-      if step < size - 1 { resets.push(smaller(first, than: first + step)) }
-    }
-
-    first += size
-  }
-
-  var system = System { arity: first, definitions: 1 }
-  system.add(0, 0, turns)
-  system.add(0, 0, resets)
   system
 }
 

@@ -1,0 +1,40 @@
+// Inputs that once froze an editor. Each has to be answered quickly, by a check and by a report.
+
+import sizechange { Limit, no_larger }
+import ./shapes { System, WrongVerdict, dials }
+
+// The cycle may start at any of its calls.
+fn expect_cycle(title: Str, system: System, limit: Limit?, sites: [Int]) {
+  :cycle(cycle) = system.quick_answer(title, limit) else fail WrongVerdict { title }
+  found = cycle.map(call => call.site)
+  is_right = found.size == sites.size
+    and found.find(sites[sites.size - 1]) is some(last)
+    and found[last + 1..] + found[..last + 1] == sites
+  if not is_right { fail WrongVerdict { title } }
+}
+
+fn expect_to_give_up(title: Str, system: System, limit: Limit) {
+  if system.quick_answer(title, limit) is not :gave_up { fail WrongVerdict { title } }
+}
+
+// The call that turns the dials goes to a second definition, which calls back.
+fn relayed(direct: System) -> System {
+  var system = System { arity: direct.arity, definitions: 2 }
+  system.add(0, 1, direct.calls[0].changes)
+  system.add(1, 0, List.filled_by(direct.arity, at => no_larger(at, than: at)))
+  system.add(0, 0, direct.calls[1].changes)
+  system
+}
+
+fn tight_limits() {
+  turns = List.filled(4997, 0) + [1]
+  expect_cycle("two dials", dials([49, 102]), none, turns)
+  expect_cycle("two dials, with 6 of a limit to spare", dials([49, 102]), 10_000, turns)
+
+  five = relayed(dials([2, 3, 5, 7, 11]))
+  relays = List.filled_by(2 * 2309, at => Int(at % 2)) + [2]
+  expect_cycle("five dials, with none to spare", five, 6927, relays)
+  expect_to_give_up("five dials, with one too few", five, 6926)
+}
+
+fn main() { tight_limits() }

@@ -1,0 +1,75 @@
+// Large systems, and a timed check of one, that several scripts use.
+
+import sizechange {
+  Answer, Call, Change, Limit, OwnAnswer, check, check_within, no_larger, report_on, smaller,
+}
+
+// Definitions are numbered from 0, and all have the same number of arguments. So are the sites.
+pub data System { arity: Size, definitions: Size, calls: List<Call<Int, Int>> = [] }
+
+pub data WrongVerdict { title: Text }
+pub data TooSlow { title: Text }
+
+pub fn System.add(edit self, caller: Int, callee: Int, take changes: List<Change>) {
+  @calls.push(Call { site: @calls.size, caller, callee, changes })
+}
+
+pub fn System.arities(self) -> Map<Int, Size> {
+  Map.of_pairs(List.filled_by(@definitions, name => (Int(name), @arity)))
+}
+
+// Each check that's held to this takes a small part of it, which leaves room for a slow machine.
+const patience = 10s
+
+// Checks a system that's one group, and reports on it. Both have to be quick, and agree.
+pub fn System.quick_answer(self, title: Str, limit: Limit?) -> OwnAnswer<Int, Int> {
+  arities = @arities()
+  start = Clock.monotonic()
+  answer = checked_as_group(arities, @calls, limit)
+  checked = Clock.monotonic()
+  Console.print("{(checked - start).ms()} ms: {title}")
+  if checked - start > patience { fail TooSlow { title } }
+
+  report = report_on(arities, @calls, limit)
+  if Clock.monotonic() - checked > patience { fail TooSlow { title } }
+  if not (report.groups is [only] and only.own_answer == answer) { fail WrongVerdict { title } }
+  answer
+}
+
+fn checked_as_group(
+  arities: Map<Int, Size>,
+  calls: [Call<Int, Int>],
+  limit: Limit?,
+) -> OwnAnswer<Int, Int> {
+  answer = match limit {
+    some(most) => check_within(arities, calls, most)
+    none => Answer<Int, Int>.decided(check(arities, calls))
+  }
+
+  match answer {
+    :decided(:terminates) => :accepted
+    :decided(:may_loop(cycle)) => :cycle(cycle)
+    :gave_up => :gave_up
+  }
+}
+
+// One call turns several dials of arguments, and shrinks argument 0. Another loses that, and
+// shrinks each dial that isn't at its last step. A cycle has to repeat the first until they all
+// are.
+pub fn dials(sizes: [Size]) -> System {
+  var turns: List<Change> = [smaller(0, than: 0)], resets = List<Change>(), first = 1
+  for size in sizes {
+    for step in 0..size {
+      turns.push(no_larger(first + (step + 1) % size, than: first + step))
+      resets.push(no_larger(first, than: first + step))
+      if step < size - 1 { resets.push(smaller(first, than: first + step)) }
+    }
+
+    first += size
+  }
+
+  var system = System { arity: first, definitions: 1 }
+  system.add(0, 0, turns)
+  system.add(0, 0, resets)
+  system
+}
