@@ -49,6 +49,10 @@ pub fn find_cycle_within(edges: [Edge], limit: Limit?) -> List<Size>? fails Over
   claim if always_has_measure(edges) { succeeds and result is none }
   claim if needs_no_search(edges) { SizeGraph.then never called }
 
+  // Spending is the only way to learn of the limit, and a refusal always ends the check. So a limit
+  // can cut the work short, but can't send it on by a slower way.
+  claim if Budget.spend failed { fails }
+
   alone = edges.find_where(edge => edge.caller == edge.callee and not edge.graph.descends())
   if alone is some(id) {
     proof lone_loop_is_endless(edges, id)
