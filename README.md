@@ -55,11 +55,12 @@ match sizechange.check_within(arities, calls, limit: 10_000) {
 }
 ```
 
-The limit is an Int from 0 up. It's how many times two size-change graphs may be composed in the whole check, and if one more is needed to reach a verdict, the answer is `:gave_up`. That says nothing about whether the calls stop.
+The limit is an Int from 0 up. It's how many times two size-change graphs may be composed in the search for a verdict, and if one more is needed, the answer is `:gave_up`. That says nothing about whether the calls stop.
 - Any other answer is just what `check` gives, cycle included. Every higher limit gives it too, and a high enough limit always does.
 - No clock is read, so the same input and limit always give the same answer. Reordering calls or adding changes may change whether it gives up.
 - Limit 0 is enough for a refusal, for calls with no cycle, for a lexicographic order and for a call that could repeat forever alone.
-- Leaving out detours never makes it give up. That goes on without composing once the limit is used up, and gives the same cycle more slowly (see "Cost").
+- Leaving out a cycle's detours doesn't count toward the limit, and never makes it give up. That work is polynomial in the cycle's size (see "Cost"). A check that accepts or gives up has no such work.
+- A limit can only cut a check short, so it never makes one slower.
 - Time and memory grow at most polynomially with the limit and the size of the input.
 
 **For an editor, try 10,000.** These all give up at that limit. The memory is the whole process's.
@@ -141,7 +142,7 @@ The calls that neither rule settles get a full search. Its worst case is exponen
 
 Leaving out detours takes a try for each two visits that a cycle makes to the same definition.
 - A ring of 100,000 with one detour takes 0.1 s in all, and with 100,000 detours under 1 s. A cycle of 100 different calls from one definition to itself, with 100 arguments, takes 0.5 s.
-- If the search leaves next to nothing of a limit, each try reads up to the whole cycle. The first ring takes no longer, but the 100 calls take 6 s, and a cycle that needs one call 2,309 times over takes 13 s. With the limit 100 higher, they take 0.5 s and 0.1 s.
+- A cycle that needs one call 2,309 times over takes 0.1 s, and 4,997 times with 152 arguments about 1 s. A limit makes no difference to these times.
 
 ## What's proved
 The proofs are about real runs, in which each argument has a size that's a natural number, and each call obeys its stated changes (meaning.stet).
@@ -157,7 +158,7 @@ Of a check:
 - Valid calls that descend in lexicographic order are accepted, and no graphs are composed.
 - If the calls are valid and one could repeat forever alone, the first such call is the whole cycle, and no graphs are composed.
 - `check_within` refuses the same call as `check`, and all of the above holds of any verdict that it gives. So it never accepts what `check` rejects, or the reverse.
-- `check_within` composes no more graphs than its limit, counting those that it composes to leave out detours. It never gives up on a lexicographic order, or on a call that could repeat forever alone.
+- In `check_within`, the search for a verdict composes no more graphs than the limit. Any others are composed to leave out a cycle's detours, so if it accepts or gives up there are none. Once the limit refuses a composition, the answer is `:gave_up`. It never gives up on a lexicographic order, or on a call that could repeat forever alone.
 
 Of a report:
 - It's refused exactly when `check` refuses, and for the same call.
@@ -165,7 +166,7 @@ Of a report:
 - If a definition is safe, no infinite chain of calls starts from it.
 - If it may loop, your calls lead from it to a reported cycle. Each cycle is made of your calls within its group, and could repeat forever, but not with any one detour left out.
 - A group's standing is the worst of what its own answer says and the standings of those that it calls. It names a call to blame just when it owes its standing to another, and that's its first call to another group with the same standing.
-- A limit may turn a standing into unknown, but never into anything else. No group's check composes more graphs than the limit.
+- A limit may turn a standing into unknown, but never into anything else. No group's search for a verdict composes more graphs than the limit.
 - With no limit, no group gives up, reordering calls changes no standing, and all groups are safe exactly when `check` accepts.
 
 They all hold for names and sites of any type. `stet prove` proves them for texts, numbers and records (proved.stet). slow/any_identifiers.sh proves them for every type, and takes about four minutes, so run it after changing a claim or any generic code. The counts of compositions are the exception: they're proved for those three kinds, and of the code that every type shares (checker/search.stet and checker/survey.stet). To use a rule in a proof of your own, cite it from laws.stet.
@@ -173,7 +174,7 @@ They all hold for names and sites of any type. `stet prove` proves them for text
 `stet add` takes about a minute, since it proves that the package can't panic. It also counts 10 loops that "may not terminate", because it doesn't look at their proofs. Those are all proved, so a program that says `must terminate` can use the package.
 
 ## Where the proofs stop
-- They count compositions, and not time or memory, so a large enough system can still use up either. A limit isn't a time limit: leaving out detours carries on after it's used up, and has taken a minute at limit 10,000 (REVIEWS.md).
+- They count compositions, and not time or memory, so a large enough system can still use up either. A limit isn't a time limit: a larger graph takes longer to compose, and looking for an order and leaving out detours don't count.
 - They only show that a limit is enough in two cases: a lexicographic order and a call that could repeat forever alone, and only for `check_within`. That nothing else gives up needlessly, in a check or a report, is only tested.
 - If your names are of a recursive type, a very deep one can use up the stack when it's hashed or compared, which is a panic. A million levels worked, and ten million didn't. Stet refuses such a type in code that says `must not panic`.
 - Sizes are natural numbers. That the verdict also holds for other orders in which values can't shrink forever is the paper's theorem, and isn't proved here.

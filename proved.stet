@@ -1,9 +1,11 @@
 // Stet proves generic code for the types that it's given. This file gives the checks, the report
 // and the laws each kind of identifier that a user is likely to have.
 //
-// The claims that count compositions, which `SizeGraph.then` makes, are here too. They can't be on
-// the generic functions, since an unknown type's own code might run a check of its own.
+// The claims that count compositions are here too. `SizeGraph.then` makes them all, and those of
+// the search for a verdict go through `closure.compose`. These claims can't be on the generic
+// functions, since an unknown type's own code might run a check of its own.
 
+import ./checker/closure
 import ./checker/size_graph { SizeGraph }
 import ./laws
 import ./meaning { Link, can_repeat_forever, is_infinite_chain, is_lexicographic }
@@ -45,7 +47,8 @@ pub fn check_texts_within(
   calls: [Call<Text, Text>],
   limit: Limit,
 ) -> Answer<Text, Text> {
-  claim SizeGraph.then.calls.size <= limit
+  claim closure.compose.calls.size <= limit
+  claim if fails or result is not :decided(:may_loop(_)) { SizeGraph.then.calls.size <= limit }
 
   check_within(arities, calls, limit)
 }
@@ -55,7 +58,8 @@ pub fn check_numbers_within(
   calls: [Call<Int, Int>],
   limit: Limit,
 ) -> Answer<Int, Int> {
-  claim SizeGraph.then.calls.size <= limit
+  claim closure.compose.calls.size <= limit
+  claim if fails or result is not :decided(:may_loop(_)) { SizeGraph.then.calls.size <= limit }
 
   check_within(arities, calls, limit)
 }
@@ -65,7 +69,8 @@ pub fn check_records_within(
   calls: [Call<Path, Place>],
   limit: Limit,
 ) -> Answer<Path, Place> {
-  claim SizeGraph.then.calls.size <= limit
+  claim closure.compose.calls.size <= limit
+  claim if fails or result is not :decided(:may_loop(_)) { SizeGraph.then.calls.size <= limit }
 
   check_within(arities, calls, limit)
 }
@@ -76,7 +81,7 @@ pub fn report_on_texts(
   limit: Limit?,
 ) -> Report<Text, Text> {
   claim if succeeds and limit is some(most) {
-    SizeGraph.then.calls.size <= most * result.groups.size
+    closure.compose.calls.size <= most * result.groups.size
   }
 
   report_with_laws(arities, calls, limit)
@@ -88,7 +93,7 @@ pub fn report_on_numbers(
   limit: Limit?,
 ) -> Report<Int, Int> {
   claim if succeeds and limit is some(most) {
-    SizeGraph.then.calls.size <= most * result.groups.size
+    closure.compose.calls.size <= most * result.groups.size
   }
 
   report_with_laws(arities, calls, limit)
@@ -100,7 +105,7 @@ pub fn report_on_records(
   limit: Limit?,
 ) -> Report<Path, Place> {
   claim if succeeds and limit is some(most) {
-    SizeGraph.then.calls.size <= most * result.groups.size
+    closure.compose.calls.size <= most * result.groups.size
   }
 
   report_with_laws(arities, calls, limit)

@@ -63,7 +63,7 @@ pub type Verdict<Name, Site> =
   // that they could do without has been left out.
   | may_loop(List<Call<Name, Site>>)
 
-// How many times two size-change graphs may be composed, in a whole check.
+// How many times two size-change graphs may be composed, in the search for a verdict.
 pub type Limit = Int where it >= 0
 
 pub type Answer<Name, Site> =
@@ -141,8 +141,9 @@ pub fn check<Name: Key + Copy + Owned, Site: Copy + Owned>(
   verdict
 }
 
-// Like `check`, but it gives up if it would have to compose size-change graphs more than `limit`
-// times. Its time and memory are polynomial in the limit and the size of the input.
+// Like `check`, but it gives up if reaching a verdict would compose size-change graphs more than
+// `limit` times. Leaving out a cycle's detours doesn't count. Its time and memory are polynomial in
+// the limit and the size of the input.
 pub fn check_within<Name: Key + Copy + Owned, Site: Copy + Owned>(
   arities: Map<Name, Size>,
   calls: [Call<Name, Site>],

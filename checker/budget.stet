@@ -1,5 +1,5 @@
-// Counts the compositions that a check may still make. The search can't read the count, so a limit
-// can stop it but can't steer it to another answer.
+// Counts the compositions that the search for a verdict may still make. It can't read the count, so
+// a limit can stop it but can't steer it to another answer.
 
 import ../sizechange { Limit }
 

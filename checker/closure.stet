@@ -78,7 +78,9 @@ pub fn find_cycle_through(
 ) -> List<Size>? fails OverBudget {
   proved require are_ids(edges, group)
   claim terminates
+  claim budget.is_after(old budget, compose.calls.size)
   claim budget.is_after(old budget, SizeGraph.then.calls.size)
+  claim if Budget.spend failed { fails }
   claim budget.is_limited() == (old budget).is_limited()
   claim succeeds or budget.is_limited()
   claim if succeeds and result is none { no_loop_visits(edges, group, start) }
@@ -112,6 +114,7 @@ pub fn find_cycle_through(
       closure.is_waiting(each) or is_done(edges, group, closure.chains, each)
     }
 
+    invariant budget.is_after(old budget, compose.calls.size)
     invariant budget.is_after(old budget, SizeGraph.then.calls.size)
     invariant budget.is_limited() == (old budget).is_limited()
     decreases chain_limit(edges) - closure.extended_count()
@@ -127,6 +130,7 @@ pub fn find_cycle_through(
     spec extended_count = closure.extended_count()
     for done, id in nexts {
       invariant at < closure.chains.size and identical(closure.chains[at], extended)
+      invariant budget.is_after(old budget, compose.calls.size)
       invariant budget.is_after(old budget, SizeGraph.then.calls.size)
       invariant budget.is_limited() == (old budget).is_limited()
       invariant closure.extended_count() == extended_count
@@ -138,7 +142,7 @@ pub fn find_cycle_through(
       invariant every each in nexts[..done] { has_extension(closure.chains, extended, edges[each]) }
 
       budget.spend()
-      graph = closure.chains[at].graph.then(edges[id].graph)
+      graph = compose(closure.chains[at].graph, edges[id].graph)
       chain = Chain { previous: at, last_edge: id, end: edges[id].callee, graph }
       spec longer = chain
       if closure.add(chain, start) {
@@ -154,6 +158,9 @@ pub fn find_cycle_through(
   proof closure_rules_out_loops(edges, group, start, closure.chains)
   none
 }
+
+// The search composes graphs here and nowhere else, so a limit counts the calls of this function.
+pub fn compose(first: SizeGraph, second: SizeGraph) -> SizeGraph { first.then(second) }
 
 fn by_caller(edges: [Edge], group: [Size]) -> Map<Size, List<Size>> {
   proved require are_ids(edges, group)

@@ -6,7 +6,6 @@
 part proofs/detours
 
 import ../meaning { Run, State }
-import ./budget { Budget }
 import ./edge { Edge, are_ids, is_endless, takes }
 import ./lap { Lap, can_repeat }
 import ./size_graph { SizeGraph }
@@ -48,28 +47,25 @@ pub spec fn needs_every_detour(edges: [Edge], cycle: [Size]) -> Bool {
   }
 }
 
-// Returns the edges that remain, in their order. The budget only changes how long that takes.
-pub fn leave_out(edges: [Edge], take cycle: List<Size>, edit budget: Budget) -> List<Size> {
+// Returns the edges that remain, in their order.
+pub fn leave_out(edges: [Edge], take cycle: List<Size>) -> List<Size> {
   proved require is_endless(edges, cycle)
   claim terminates
   claim is_endless(edges, result) and needs_every_detour(edges, result)
-  claim budget.is_after(old budget, SizeGraph.then.calls.size)
-  claim before SizeGraph.then(_, _) { (old budget).covers(SizeGraph.then.calls.size + 1) }
 
   // Once one detour is gone, another that was needed may not be.
   loop {
-    invariant budget.is_after(old budget, SizeGraph.then.calls.size)
     decreases cycle.size
 
     proof endless_is_ring(edges, cycle)
-    shorter = shortened(edges, cycle, edit budget) else return cycle
+    shorter = shortened(edges, cycle) else return cycle
     proof ring_is_endless(edges, shorter)
     cycle = shorter
   }
 }
 
 // Goes round the cycle once, and returns what's left of it, or none if no detour can go.
-fn shortened(edges: [Edge], cycle: [Size], edit budget: Budget) -> List<Size>? {
+fn shortened(edges: [Edge], cycle: [Size]) -> List<Size>? {
   proved require is_repeating_ring(edges, cycle)
   claim terminates
   claim if result is some(shorter) {
@@ -78,12 +74,9 @@ fn shortened(edges: [Edge], cycle: [Size], edit budget: Budget) -> List<Size>? {
     needs_every_detour(edges, cycle)
   }
 
-  claim budget.is_after(old budget, SizeGraph.then.calls.size)
-  claim before SizeGraph.then(_, _) { (old budget).covers(SizeGraph.then.calls.size + 1) }
-
   visits = by_caller(edges, cycle)
   if visits.all((_, each) => each.size == 1) { return none }
-  blocks = Stretches.of(cycle.map(id => edges[id].graph), edit budget)
+  blocks = Stretches.of(cycle.map(id => edges[id].graph))
   prove identical(blocks.graphs, graphs_of(edges, cycle))
 
   // What's left so far is `kept` and then `cycle[start..]`. `kept_graphs` stand for the first part.
@@ -102,8 +95,6 @@ fn shortened(edges: [Edge], cycle: [Size], edit budget: Budget) -> List<Size>? {
           }
         }
 
-      invariant budget.is_after(old budget, SizeGraph.then.calls.size)
-
       if back <= at { continue }
 
       // If the same call leads to both, this split was just tried, one call earlier.
@@ -121,7 +112,7 @@ fn shortened(edges: [Edge], cycle: [Size], edit budget: Budget) -> List<Size>? {
       before = kept_graphs + since
       if not lap.descends(before + after) {
         kept.extend(cycle[start..at])
-        kept_graphs = condensed(before, edit budget)
+        kept_graphs = condensed(before)
         start = back
         break
       }

@@ -20,10 +20,13 @@ import ./size_graph { SizeGraph }
 pub fn find_cycle(edges: [Edge], ids: [Size], edit budget: Budget) -> List<Size>? fails OverBudget {
   proved require are_ids(edges, ids)
   claim terminates
+  claim budget.is_after(old budget, closure.compose.calls.size)
+  claim before closure.compose(_, _) { (old budget).covers(closure.compose.calls.size + 1) }
   claim budget.is_after(old budget, SizeGraph.then.calls.size)
   claim before SizeGraph.then(_, _) { (old budget).covers(SizeGraph.then.calls.size + 1) }
   claim budget.is_limited() == (old budget).is_limited()
   claim succeeds or budget.is_limited()
+  claim if Budget.spend failed { fails }
   claim if succeeds and result is none { not has_loop(edges, ids) }
   claim if succeeds and result is some(cycle) { is_endless(edges, cycle) }
   claim if always_has_measure(edges) { succeeds and result is none }
@@ -36,6 +39,7 @@ pub fn find_cycle(edges: [Edge], ids: [Size], edit budget: Budget) -> List<Size>
       any each in groups { has_loop(edges, each) }
     }
 
+    invariant budget.is_after(old budget, closure.compose.calls.size)
     invariant budget.is_after(old budget, SizeGraph.then.calls.size)
     invariant budget.is_limited() == (old budget).is_limited()
     invariant if always_has_measure(edges) { SizeGraph.then never called }

@@ -1,5 +1,5 @@
 // Decides whether one lap of a cycle could repeat forever, without composing its graphs. That takes
-// time in proportion to the lap's changes, and none of a check's limit.
+// time in proportion to the lap's changes.
 
 part proofs/lap
 

@@ -3,6 +3,7 @@
 import ../meaning { Run, Sizes, State, obeys }
 import ../sizechange { Limit }
 import ./budget { Budget, OverBudget }
+import ./closure
 import ./detours { needs_every_detour }
 import ./edge { Edge, always_has_measure, has_loop, is_endless, takes }
 import ./groups
@@ -38,13 +39,15 @@ pub spec fn needs_no_search(edges: [Edge]) -> Bool {
   always_has_measure(edges) or any edge in edges { loops_alone(edge) }
 }
 
-// Returns the edges of such a cycle, if there is one. It fails if that would take more compositions
-// than `limit`.
+// Returns the edges of such a cycle, if there is one. It fails if finding one, or that there's
+// none, would take more compositions than `limit`. Leaving out its detours doesn't count.
 pub fn find_cycle_within(edges: [Edge], limit: Limit?) -> List<Size>? fails OverBudget {
   claim terminates
   claim if succeeds { is_true_of(edges, result) and is_plainest(edges, result) }
   claim if limit is none { succeeds }
-  claim if limit is some(most) { SizeGraph.then.calls.size <= most }
+  claim if limit is some(most) { closure.compose.calls.size <= most }
+  claim if limit is some(most) and (fails or result is none) { SizeGraph.then.calls.size <= most }
+  claim never uses SizeGraph.then except [closure.compose, detours.leave_out]
   claim if any edge in edges { loops_alone(edge) } { succeeds }
   claim if always_has_measure(edges) { succeeds and result is none }
   claim if needs_no_search(edges) { SizeGraph.then never called }
@@ -61,7 +64,7 @@ pub fn find_cycle_within(edges: [Edge], limit: Limit?) -> List<Size>? fails Over
 
   var budget = Budget(limit)
   cycle = try groups.find_cycle(edges, List.filled_by(edges.size, id => Size(id)), edit budget)
-  detours.leave_out(edges, cycle, edit budget)
+  detours.leave_out(edges, cycle)
 }
 
 pub fn find_cycle(edges: [Edge]) -> List<Size>? {

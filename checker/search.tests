@@ -51,9 +51,7 @@ test "any cycle loses its detours as the model's could, and often has several" {
     calls = random_walk(edit rng)
     if not textbook.is_endless_cycle(calls, arity) { continue }
     all = List.filled_by(calls.size, id => Size(id))
-    var unlimited = Budget(none), limited = Budget(rng.below(12))
-    given = detours.leave_out(edges_of(calls), all, edit unlimited)
-    expect detours.leave_out(edges_of(calls), all, edit limited) == given
+    given = detours.leave_out(edges_of(calls), all)
     if compare(calls, all, given) >= 3 { shortened += 1 }
     if Set.of(given.map(id => calls[id].caller)).size < given.size { needed += 1 }
   }
@@ -72,8 +70,7 @@ test "a cycle that has the same calls many times loses its detours as the model'
     calls = [self_call(0, turns), self_call(1, picks)]
     found = List.filled_by(2 + rng.below(6), _ => Size(rng.below(2)))
     if not textbook.is_endless_cycle(found.map(id => calls[id]), arity) { continue }
-    var unlimited = Budget(none)
-    given = detours.leave_out(edges_of(calls), found, edit unlimited)
+    given = detours.leave_out(edges_of(calls), found)
     if compare(calls, found, given) > 0 { shortened += 1 }
     if given.size > 2 { repeating += 1 }
   }

@@ -1,12 +1,8 @@
 // Composes blocks of a cycle's calls, so that a few graphs stand for any stretch of it. Without
 // them, trying each detour of a long cycle would take a whole lap's time.
-//
-// These compositions count toward the limit like any others. Once it's used up, a stretch just has
-// more graphs, which say the same.
 
 part proofs/stretches
 
-import ./budget { Budget }
 import ./lap { Lap, can_repeat }
 import ./size_graph { SizeGraph, follows_from, loses_nothing }
 
@@ -38,30 +34,26 @@ pub type Stretches {
 
 // Joins the calls in pairs, those in fours, and so on, with fewer compositions than there are
 // calls.
-pub fn Stretches.of(take graphs: List<SizeGraph>, edit budget: Budget) -> Stretches {
+pub fn Stretches.of(take graphs: List<SizeGraph>) -> Stretches {
   claim terminates
   claim identical(result.graphs, old graphs)
-  claim budget.is_after(old budget, SizeGraph.then.calls.size)
-  claim before SizeGraph.then(_, _) { (old budget).covers(SizeGraph.then.calls.size + 1) }
 
   count = graphs.size
   var stretches = Stretches { graphs, blocks: List.filled(count, List<Block>()) }, width = 1
 
-  // A long cycle usually has the same few graphs again and again, so little of a limit is needed.
+  // A long cycle usually has the same few graphs again and again.
   var known = Map<List<SizeGraph>, SizeGraph>()
   while width < count {
-    invariant budget.is_after(old budget, SizeGraph.then.calls.size)
     invariant every halves, whole in known { stand_for([whole], halves) }
     decreases count - width
 
     for at in 0..count - width by 2 * width {
-      invariant budget.is_after(old budget, SizeGraph.then.calls.size)
       invariant every halves, whole in known { stand_for([whole], halves) }
 
       end = min(at + 2 * width, count)
       halves = stretches.between(at, end)
       if not known.has(halves) {
-        [whole] = condensed(halves, edit budget) else return stretches
+        [whole] = condensed(halves) else never
         known[halves] = whole
       }
 
@@ -78,7 +70,7 @@ pub fn Stretches.of(take graphs: List<SizeGraph>, edit budget: Budget) -> Stretc
 pub fn Stretches.between(self, from: Size, to: Size) -> List<SizeGraph> {
   proved require from <= to <= @graphs.size
   claim terminates
-  claim stand_for(result, @graphs[from..to])
+  claim stand_for(result, @graphs[from..to]) and (result.size > 0) == (from < to)
 
   var graphs = List<SizeGraph>(), at = from
   while at < to {
@@ -100,18 +92,14 @@ pub fn Stretches.between(self, from: Size, to: Size) -> List<SizeGraph> {
   graphs
 }
 
-// Composes these graphs into one, or as far as the budget goes.
-pub fn condensed(take graphs: List<SizeGraph>, edit budget: Budget) -> List<SizeGraph> {
+// Composes these graphs into one, if there are any.
+pub fn condensed(take graphs: List<SizeGraph>) -> List<SizeGraph> {
   claim terminates
-  claim stand_for(result, old graphs)
-  claim budget.is_after(old budget, SizeGraph.then.calls.size)
-  claim before SizeGraph.then(_, _) { (old budget).covers(SizeGraph.then.calls.size + 1) }
+  claim stand_for(result, old graphs) and result.size == min((old graphs).size, 1)
 
   while graphs.size >= 2 {
-    invariant budget.is_after(old budget, SizeGraph.then.calls.size)
     decreases graphs.size
 
-    budget.spend() catch _ { break }
     at = graphs.size - 2
     joined = graphs[at].then(graphs[at + 1])
     proof join_stands_for(graphs[..at], graphs[at], graphs[at + 1], joined)

@@ -4,6 +4,7 @@ part proofs/survey
 
 import ../meaning { Run, State }
 import ../sizechange { Limit, Standing }
+import ./closure
 import ./detours { graphs_of, needs_every_detour }
 import ./edge { Edge, allows, can_step, has_loop, is_endless, is_loop, takes }
 import ./partition { Partition }
@@ -136,7 +137,7 @@ pub fn findings(definition_count: Size, edges: [Edge], limit: Limit?) -> List<Fi
     every finding in result { finding.outcome is not :gave_up }
   }
 
-  claim if limit is some(most) { SizeGraph.then.calls.size <= most * result.size }
+  claim if limit is some(most) { closure.compose.calls.size <= most * result.size }
 
   partition = Partition.of(definition_count, edges.map(edge => (edge.caller, edge.callee)))
   outgoing = outgoing_edges(partition, edges)
@@ -223,7 +224,13 @@ fn outcome_of(
   proved require are_outgoing(partition, edges, group, outgoing)
   claim terminates
   claim is_true_of(partition, edges, group, result)
-  claim if limit is some(most) { SizeGraph.then.calls.size <= most } else { result is not :gave_up }
+  claim if limit is some(most) {
+    closure.compose.calls.size <= most
+  } else {
+    result is not :gave_up
+  }
+
+  claim if limit is some(most) and result is not :cycle(_) { SizeGraph.then.calls.size <= most }
 
   inner = outgoing.filter(id => partition.seats[edges[id].callee].group == group)
 
