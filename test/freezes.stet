@@ -1,7 +1,7 @@
 // Inputs that once froze an editor. Each has to be answered quickly, by a check and by a report.
 
-import sizechange { Limit, no_larger }
-import ./shapes { System, WrongVerdict, dials }
+import sizechange { Change, Limit, no_larger, smaller }
+import ./shapes { System, WrongVerdict, dials, row_of }
 
 // The cycle may start at any of its calls.
 fn expect_cycle(title: Str, system: System, limit: Limit?, sites: [Int]) {
@@ -26,6 +26,20 @@ fn relayed(direct: System) -> System {
   system
 }
 
+// The very last call says only this.
+fn expect_last_two(title: Str, take system: System, limit: Limit?, take changes: List<Change>) {
+  last = system.calls.size - 1
+  system.calls[last].changes = changes
+  expect_cycle(title, system, limit, [last - 1, last])
+}
+
+fn bad_calls() {
+  one = [smaller(0, than: 0)]
+  all = List.filled_by(30, at => smaller(at, than: at))
+  expect_last_two("a bad call after 2,000 of 30 arguments", row_of(2000, 30, all, all), 10_000, [])
+  expect_last_two("a bad call after 100,000", row_of(100_000, 1, one, one), none, [])
+}
+
 fn tight_limits() {
   turns = List.filled(4997, 0) + [1]
   expect_cycle("two dials", dials([49, 102]), none, turns)
@@ -37,4 +51,7 @@ fn tight_limits() {
   expect_to_give_up("five dials, with one too few", five, 6926)
 }
 
-fn main() { tight_limits() }
+fn main() {
+  bad_calls()
+  tight_limits()
+}

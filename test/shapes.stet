@@ -53,6 +53,17 @@ fn checked_as_group(
   }
 }
 
+// Each definition calls the next with `out`, which calls it back with `back`.
+pub fn row_of(definitions: Size, arity: Size, out: [Change], back: [Change]) -> System {
+  var system = System { arity, definitions }
+  for name in 1..definitions {
+    system.add(name - 1, name, out)
+    system.add(name, name - 1, back)
+  }
+
+  system
+}
+
 // One call turns several dials of arguments, and shrinks argument 0. Another loses that, and
 // shrinks each dial that isn't at its last step. A cycle has to repeat the first until they all
 // are.
