@@ -1,5 +1,6 @@
 // Large systems, and a timed check of one, that several scripts use.
 
+import random { Rng }
 import sizechange {
   Answer, Call, Change, Limit, OwnAnswer, check, check_within, no_larger, report_on, smaller,
 }
@@ -16,6 +17,16 @@ pub fn System.add(edit self, caller: Int, callee: Int, take changes: List<Change
 
 pub fn System.arities(self) -> Map<Int, Size> {
   Map.of_pairs(List.filled_by(@definitions, name => (Int(name), @arity)))
+}
+
+// Lists the calls in one of several orders. Each keeps its site.
+pub fn System.reorder(edit self, edit rng: Rng) {
+  if rng.below(2) == 0 { @calls.reverse() }
+  match rng.below(4) {
+    0 => rng.shuffle(edit @calls)
+    1 => @calls.sort_by(call => call.caller < call.callee)
+    else => {}
+  }
 }
 
 // Each check that's held to this takes a small part of it, which leaves room for a slow machine.
