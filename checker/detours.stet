@@ -79,23 +79,23 @@ fn shortened(edges: [Edge], cycle: [Size]) -> List<Size>? {
   blocks = Stretches.of(cycle.map(id => edges[id].graph))
   prove identical(blocks.graphs, graphs_of(edges, cycle))
 
-  // What's left so far is `kept` and then `cycle[start..]`. `kept_graphs` stand for the first part.
-  var kept = List<Size>(), kept_graphs = List<SizeGraph>(), start: Size = 0
-  for at, id in cycle {
-    invariant is_left(edges, cycle, kept, kept_graphs, start)
-    invariant if start == 0 { needs_those_before(edges, cycle, at) }
+  // What's left so far is `kept` and then `cycle[start..end]`. `kept_graphs` stand for the first
+  // part. The same blocks serve however much goes, since detours can be nested very deeply.
+  var kept = List<Size>(), kept_graphs = List<SizeGraph>()
+  var start: Size = 0, end: Size = cycle.size, at: Size = 0
+  while at < end {
+    invariant start <= at and is_left(edges, cycle, kept, kept_graphs, start, end)
+    invariant if end - start == cycle.size { needs_those_before(edges, cycle, at) }
+    decreases end - at
 
-    if at < start { continue }
-    backs = visits[edges[id].caller]
+    var next: Size = at + 1
+    backs = visits[edges[cycle[at]].caller]
     for done, back in backs {
-      invariant start <= at
-        and if start == 0 {
-          needs_those_before(edges, cycle, at) and every each in backs[..done] {
-            each <= at or needs_both(graphs_of(edges, cycle), at, each)
-          }
-        }
+      invariant if end - start == cycle.size {
+        every each in backs[..done] { each <= at or needs_both(graphs_of(edges, cycle), at, each) }
+      }
 
-      if back <= at { continue }
+      if back <= at or back >= end { continue }
 
       // If the same call leads to both, this split was just tried, one call earlier.
       if at > start and cycle[at - 1] == cycle[back - 1] {
@@ -105,21 +105,28 @@ fn shortened(edges: [Edge], cycle: [Size]) -> List<Size>? {
 
       inside = blocks.between(at, back)
       proof inside_repeats(edges, cycle, at, back, inside)
-      if not lap.descends(inside) { return copy cycle[at..back] }
+      if not lap.descends(inside) {
+        kept.clear()
+        kept_graphs.clear()
+        (start, end, next) = (at, back, at)
+        break
+      }
 
-      (since, after) = (blocks.between(start, at), blocks.between(back, cycle.size))
-      proof outside_repeats(edges, cycle, kept, kept_graphs, start, at, back, since, after)
+      (since, after) = (blocks.between(start, at), blocks.between(back, end))
+      proof outside_repeats(edges, cycle, kept, kept_graphs, start, at, back, end, since, after)
       before = kept_graphs + since
       if not lap.descends(before + after) {
         kept.extend(cycle[start..at])
         kept_graphs = condensed(before)
-        start = back
+        (start, next) = (back, back)
         break
       }
     }
+
+    at = next
   }
 
-  if start == 0 { none } else { kept + cycle[start..] }
+  if end - start == cycle.size { none } else { kept + cycle[start..end] }
 }
 
 // Returns the positions in the cycle of each definition's calls.

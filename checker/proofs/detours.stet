@@ -41,18 +41,19 @@ spec fn needs_those_before(edges: [Edge], cycle: [Size], count: Int) -> Bool {
   }
 }
 
-// `kept` and then `cycle[start..]` is a cycle, which is shorter unless nothing was left out.
+// `kept` and then `cycle[start..end]` is a cycle, which is shorter unless nothing was left out.
 spec fn is_left(
   edges: [Edge],
   cycle: [Size],
   kept: [Size],
   kept_graphs: [SizeGraph],
   start: Int,
+  end: Int,
 ) -> Bool {
-  0 <= start < cycle.size
+  0 <= start < end <= cycle.size
     and (if start == 0 { kept.size == 0 } else { kept.size < start })
     and are_ids(edges, kept)
-    and is_repeating_ring(edges, kept + cycle[start..])
+    and is_repeating_ring(edges, kept + cycle[start..end])
     and stand_for(kept_graphs, graphs_of(edges, kept))
 }
 
@@ -61,7 +62,7 @@ proof fn inside_repeats(edges: [Edge], cycle: [Size], at: Int, back: Int, inside
   require edges[cycle[at]].caller == edges[cycle[back]].caller
   require stand_for(inside, graphs_of(edges, cycle)[at..back])
   claim can_repeat(inside) == can_repeat(graphs_of(edges, cycle)[at..back])
-  claim if can_repeat(inside) { is_repeating_ring(edges, cycle[at..back]) }
+  claim if can_repeat(inside) { is_left(edges, cycle, [], [], at, back) }
 
   stretches.swap_in([], inside, graphs_of(edges, cycle)[at..back], [])
 }
@@ -74,27 +75,33 @@ proof fn outside_repeats(
   start: Int,
   at: Int,
   back: Int,
+  end: Int,
   since: [SizeGraph],
   after: [SizeGraph],
 ) {
-  require are_ids(edges, cycle), is_left(edges, cycle, kept, kept_graphs, start)
-  require start <= at < back < cycle.size, edges[cycle[at]].caller == edges[cycle[back]].caller
+  require are_ids(edges, cycle), is_left(edges, cycle, kept, kept_graphs, start, end)
+  require start <= at < back < end, edges[cycle[at]].caller == edges[cycle[back]].caller
 
   spec graphs = graphs_of(edges, cycle)
   spec longer = kept + cycle[start..at]
 
-  require stand_for(since, graphs[start..at]), stand_for(after, graphs[back..])
+  require stand_for(since, graphs[start..at]), stand_for(after, graphs[back..end])
 
   claim stand_for(kept_graphs + since, graphs_of(edges, longer))
   claim if can_repeat(kept_graphs + since + after) {
-    is_repeating_ring(edges, longer + cycle[back..])
+    is_repeating_ring(edges, longer + cycle[back..end])
   } else {
-    start > 0 or not can_repeat(graphs[..at] + graphs[back..])
+    end - start < cycle.size or not can_repeat(graphs[..at] + graphs[back..])
   }
 
   both_stand_for(kept_graphs, graphs_of(edges, kept), since, graphs[start..at])
   prove identical(graphs_of(edges, longer), graphs_of(edges, kept) + graphs[start..at])
-  stretches.swap_in([], kept_graphs + since + after, graphs_of(edges, longer) + graphs[back..], [])
+  stretches.swap_in(
+    [],
+    kept_graphs + since + after,
+    graphs_of(edges, longer) + graphs[back..end],
+    [],
+  )
 }
 
 // A lap that can repeat could also start one call earlier.
