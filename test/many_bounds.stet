@@ -1,7 +1,8 @@
 // Arguments that have many bounds make large graphs. Two such calls have to reach an editor's limit
 // in little time and memory. This is a script of its own, since it reads the process's peak.
 
-import sizechange { Change, no_larger, smaller }
+import random { Rng }
+import sizechange { Change, Relation, no_larger, smaller }
 import unix
 import ./shapes { System, WrongVerdict }
 
@@ -35,6 +36,31 @@ fn bounded(arity: Size, is_bound: fn(Size, Size) -> Bool) -> System {
   shuffles_with(arity, List.filled_by(12, at => Size(at)), bounds)
 }
 
+// Of 50 arguments, 12 are shuffled, which may come first, last or in between. The others have many
+// bounds, and those may be strict, or be sorted in either direction.
+fn drawn(edit rng: Rng) -> System {
+  first = [0, 38, rng.below(39)][rng.below(3)]
+  var others = List.filled_by(50, at => Size(at))
+  shuffled = copy others[first..first + 12]
+  others.remove_range(first, first + 12)
+  if rng.below(2) == 0 { others.reverse() }
+
+  // Two more that swap places make graphs differ at both ends, and not just at one.
+  (left, right) = (others[0], others[1])
+  var bounds: List<Change> = [no_larger(left, than: right), no_larger(right, than: left)]
+  (rarity, is_strict, is_sorted) = (1 + rng.below(4), rng.below(2) == 0, rng.below(3) > 0)
+  for at in 2..others.size {
+    bounds.push(no_larger(others[at], than: others[at]))
+    for than in 2..others.size {
+      if than == at or (than < at and is_sorted) or rng.below(rarity) > 0 { continue }
+      relation: Relation = if is_strict and is_sorted { :smaller } else { :no_larger }
+      bounds.push(Change { callee_argument: others[at], relation, caller_argument: others[than] })
+    }
+  }
+
+  shuffles_with(50, shuffled, bounds)
+}
+
 fn expect_cheap(title: Str, system: System) {
   if system.quick_answer(title, 10_000) is :cycle(_) { fail WrongVerdict { title } }
   :ok(_, _, peak) = Process.resource_usage() else panic("the peak memory can't be read")
@@ -43,6 +69,8 @@ fn expect_cheap(title: Str, system: System) {
 }
 
 fn main() {
+  var rng = random.new(1)
+  for draw in 0..10 { expect_cheap("draw {draw} of 50 arguments", drawn(edit rng)) }
   expect_cheap("30 arguments that all bound each other", bounded(30, (_, _) => true))
   expect_cheap("100 with two bounds each", bounded(100, (at, than) => at <= than <= at + 1))
   expect_cheap("70 that are sorted", bounded(70, (at, than) => at <= than))
