@@ -16,8 +16,8 @@ import ./size_graph {
 }
 
 // A chain of calls from the start to the definition `end`. It's the chain at `previous`, if there
-// is one, followed by `last_edge`.
-type Chain { previous: Size?, last_edge: Size, end: Size, graph: SizeGraph }
+// is one, followed by `last_edge`. An index shares its graph.
+type Chain { previous: Size?, last_edge: Size, end: Size, graph: Frozen<SizeGraph> }
 
 spec fn are_linked(chains: [Chain]) -> Bool {
   every at, chain in chains {
@@ -96,7 +96,8 @@ pub fn find_cycle_through(
     invariant all_cycles_descend(closure.chains, start)
       and every each in firsts[..done] { has_edge(closure.chains, edges[each]) }
 
-    chain = Chain { previous: none, last_edge: id, end: edges[id].callee, graph: edges[id].graph }
+    graph = Frozen.of(edges[id].graph)
+    chain = Chain { previous: none, last_edge: id, end: edges[id].callee, graph }
     if closure.add(chain, start) {
       proof last_is_endless(edges, start, closure.chains)
       return edges_of_last(closure.chains)
@@ -142,7 +143,7 @@ pub fn find_cycle_through(
       invariant every each in nexts[..done] { has_extension(closure.chains, extended, edges[each]) }
 
       budget.spend()
-      graph = compose(closure.chains[at].graph, edges[id].graph)
+      graph = Frozen.of(compose(closure.chains[at].graph.value, edges[id].graph))
       chain = Chain { previous: at, last_edge: id, end: edges[id].callee, graph }
       spec longer = chain
       if closure.add(chain, start) {
@@ -213,7 +214,7 @@ fn Closure.has_weaker(self, chain: Chain, min_id: Size) -> Bool {
   }
 
   index = @indexes.get(chain.end) else return false
-  index.find_weaker(chain.graph, min_id) is not none
+  index.find_weaker(chain.graph.value, min_id) is not none
 }
 
 fn edges_of_last(chains: [Chain]) -> List<Size> {

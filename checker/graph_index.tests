@@ -3,9 +3,9 @@ import ../sizechange { no_larger, smaller }
 test "a strict change implies a loose one, and not the other way around" {
   (strict, loose) = (SizeGraph.of([smaller(0, than: 1)]), SizeGraph.of([no_larger(0, than: 1)]))
   var index = GraphIndex()
-  index.add(strict, 0)
+  index.add(Frozen.of(strict), 0)
   expect index.find_weaker(loose, 0) is none
-  index.add(loose, 1)
+  index.add(Frozen.of(loose), 1)
   expect index.find_weaker(strict, 1) == 1
   expect index.find_weaker(strict, 2) is none
 }
@@ -40,7 +40,7 @@ test "it finds a weaker graph exactly when a scan would" (graphs: List<List<Stat
       none => expect every id, other in stored { id < first or not is_weaker(other, graph) }
     }
 
-    index.add(graph, stored.size)
+    index.add(Frozen.of(graph), stored.size)
     stored.push(graph)
   }
 }

@@ -4,21 +4,26 @@ part proofs/size_graph
 
 import ../meaning { Sizes, obeys }
 import ../sizechange { Change }
+import ./lap { Lap }
 
 // The changes are sorted by `sort_key`, and there's at most one for each pair of arguments. A graph
 // takes no room for an argument that it doesn't mention.
 pub type SizeGraph { pub readonly changes: List<Change> }
-  claim is_by_caller(@changes)
+  claim is_sorted(@changes)
 
-spec fn is_by_caller(changes: [Change]) -> Bool {
+spec fn is_sorted(changes: [Change]) -> Bool {
   every j in 0..changes.size {
-    every i in 0..j { changes[i].caller_argument <= changes[j].caller_argument }
+    every i in 0..j { sort_key(changes[i]) <= sort_key(changes[j]) }
   }
 }
 
 // Of two changes about the same pair of arguments, the strict one comes first.
 fn sort_key(change: Change) -> (Size, Size, Bool) {
   (change.caller_argument, change.callee_argument, change.relation is :no_larger)
+}
+
+fn is_before(change: Change, other: Change) -> Bool {
+  (change.caller_argument, change.callee_argument) < (other.caller_argument, other.callee_argument)
 }
 
 fn says_as_much(change: Change, other: Change) -> Bool {
@@ -46,6 +51,8 @@ pub fn SizeGraph.of(take changes: List<Change>) -> SizeGraph {
     if not (kept.last() is some(last) and says_as_much(last, change)) { kept.push(change) }
   }
 
+  // A search keeps thousands of graphs.
+  kept.shrink_to_fit()
   SizeGraph { changes: kept }
 }
 
@@ -65,7 +72,31 @@ pub fn SizeGraph.changes_from(self, argument: Size) -> [Change] {
 pub fn SizeGraph.implies_change(self, change: Change) -> Bool {
   claim result == any known in @changes { says_as_much(known, change) }
 
-  @changes_from(change.caller_argument).any(known => says_as_much(known, change))
+  at = @changes.partition_point(known => is_before(known, change))
+  at < @changes.size and says_as_much(@changes[at], change)
+}
+
+// Returns the position of the first change of `other` that this graph doesn't imply, or the end. It
+// only looks from `start` on, and reads the two graphs side by side.
+pub fn SizeGraph.implied_until(self, other: SizeGraph, start: Size) -> Size {
+  claim start <= result <= max(start, other.changes.size)
+  claim every each in start..result { says_all(@changes, [other.changes[each]]) }
+  claim if result < other.changes.size { not says_all(@changes, [other.changes[result]]) }
+
+  first = other.changes.get(start) else return start
+  var at = @changes.partition_point(known => is_before(known, first))
+  for count in start..other.changes.size {
+    invariant every each in start..count { says_all(@changes, [other.changes[each]]) }
+    invariant every passed in 0..at {
+      every each in count..other.changes.size { is_before(@changes[passed], other.changes[each]) }
+    }
+
+    change = other.changes[count]
+    while at < @changes.size and is_before(@changes[at], change) { at += 1 }
+    if not (at < @changes.size and says_as_much(@changes[at], change)) { return count }
+  }
+
+  other.changes.size
 }
 
 // Returns an argument of the caller that bounds this one of the callee. Of several, the one in the
@@ -91,8 +122,26 @@ pub fn SizeGraph.then(self, next: SizeGraph) -> SizeGraph {
 
   var changes = List<Change>()
   changes.reserve(@changes.size)
-  for first in @changes {
-    for second in next.changes_from(first.callee_argument) { changes.push(joined(first, second)) }
+
+  // If arguments have many bounds, most joins repeat an earlier one. So each is compared with the
+  // latest for the same argument of the callee. Arguments may share a slot, which only costs time.
+  var latest = List.filled(next.changes.size + 1, Size(0))
+  for done, first in @changes {
+    invariant every change in changes { is_joined(change, @changes, next.changes) }
+    invariant has_joins(changes, @changes[..done], next.changes)
+
+    seconds = next.changes_from(first.callee_argument)
+    for joins, second in seconds {
+      invariant every change in changes { is_joined(change, @changes, next.changes) }
+      invariant has_joins(changes, @changes[..done], next.changes)
+      invariant has_joins(changes, [first], seconds[..joins])
+
+      change = joined(first, second)
+      edit at = latest[change.callee_argument % latest.size]
+      if changes.get(at) is some(known) and says_as_much(known, change) { continue }
+      at = changes.size
+      changes.push(change)
+    }
   }
 
   composed = SizeGraph.of(changes)
@@ -121,67 +170,6 @@ pub fn SizeGraph.descends(self) -> Bool {
     }
   }
 
-  // If no strict change leads back to itself, this builds sizes that repeat. For each one it raises
-  // all that its target doesn't bound, which makes that change hold and keeps the others true.
-  spec var sizes = Sizes { values: [] }
-  for at, change in @changes {
-    invariant obeys_by(@changes, sizes, sizes, 0) and obeys(@changes[..at], sizes, sizes)
-
-    if change.relation is :no_larger { continue }
-    bounded = @bounded_by(change.callee_argument)
-    if bounded.has(change.caller_argument) { return true }
-    spec sizes = raised_except(sizes, bounded)
-  }
-
-  false
-}
-
-// Returns this argument, and those that are no larger than it after some number of repetitions.
-fn SizeGraph.bounded_by(self, argument: Size) -> Set<Size> {
-  claim terminates
-  claim result.has(argument)
-  claim every change in @changes {
-    if result.has(change.caller_argument) { result.has(change.callee_argument) }
-  }
-
-  claim every position in result { is_bounded(@changes, position, argument) }
-
-  // `graph.reachable` does this too, but can't be proved to end.
-  var bounded = Set.of([argument]), unvisited: List<Size> = [argument]
-  while unvisited.pop() is some(from) {
-    invariant bounded.has(argument) and every position in unvisited { bounded.has(position) }
-    invariant every position in bounded { is_bounded(@changes, position, argument) }
-    invariant every change in @changes {
-      if bounded.has(change.caller_argument) {
-        unvisited.has(change.caller_argument) or bounded.has(change.callee_argument)
-      }
-    }
-
-    decreases unvisited.size + unreached(@changes, bounded)
-
-    spec work_left = unvisited.size + unreached(@changes, bounded)
-    nexts = @changes_from(from)
-    for done, next in nexts {
-      invariant bounded.has(argument)
-        and bounded.has(from)
-        and every position in unvisited { bounded.has(position) }
-      invariant every position in bounded { is_bounded(@changes, position, argument) }
-      invariant every change in nexts[..done] { bounded.has(change.callee_argument) }
-      invariant every change in @changes {
-        if bounded.has(change.caller_argument) and change.caller_argument != from {
-          unvisited.has(change.caller_argument) or bounded.has(change.callee_argument)
-        }
-      }
-
-      invariant unvisited.size + unreached(@changes, bounded) <= work_left
-
-      spec before = bounded
-      if bounded.add(next.callee_argument) {
-        proof fewer_are_unreached(@changes, before, bounded, next)
-        unvisited.push(next.callee_argument)
-      }
-    }
-  }
-
-  bounded
+  proof lap_of_one(self)
+  lap.descends([self])
 }

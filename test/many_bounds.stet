@@ -61,6 +61,13 @@ fn drawn(edit rng: Rng) -> System {
   shuffles_with(50, shuffled, bounds)
 }
 
+// None of these strict changes leads back to itself, and they all come before any that does.
+fn strictly_sorted() -> System {
+  var bounds = List.filled_by(58, at => no_larger(at, than: at))
+  for than in 0..58 { bounds.append(List.filled_by(than, at => smaller(at, than))) }
+  shuffles_with(70, List.filled_by(12, at => Size(58 + at)), bounds)
+}
+
 fn expect_cheap(title: Str, system: System) {
   if system.quick_answer(title, 10_000) is :cycle(_) { fail WrongVerdict { title } }
   :ok(_, _, peak) = Process.resource_usage() else panic("the peak memory can't be read")
@@ -74,4 +81,5 @@ fn main() {
   expect_cheap("30 arguments that all bound each other", bounded(30, (_, _) => true))
   expect_cheap("100 with two bounds each", bounded(100, (at, than) => at <= than <= at + 1))
   expect_cheap("70 that are sorted", bounded(70, (at, than) => at <= than))
+  expect_cheap("70 that are strictly sorted", strictly_sorted())
 }

@@ -21,38 +21,47 @@ spec fn size_below(nodes: [Node], at: Int, count: Int) -> Int {
     + size_below(nodes, branch.node, nodes[branch.node].branches.size)
 }
 
-// A search that gets to the node at `at` will find an id there or below it.
-spec fn leads_to_id(nodes: [Node], graph: SizeGraph, at: Int) -> Bool {
+spec fn implies_first(graph: SizeGraph, changes: [Change], count: Int) -> Bool {
+  count <= changes.size and every at in 0..count { says_all(graph.changes, [changes[at]]) }
+}
+
+// The graph implies each change on the way to this node.
+spec fn is_reached(node: Node, graph: SizeGraph) -> Bool {
+  implies_first(graph, node.graph.changes, node.depth)
+}
+
+// A search that gets to the node at `at` will find a weaker graph there or below it.
+spec fn leads_to_weaker(nodes: [Node], graph: SizeGraph, at: Int) -> Bool {
   decreases max(nodes.size - at, 0)
 
   node = nodes.get(at) else return false
-  node.id is not none or any branch in node.branches {
-    at < branch.node
-      and says_all(graph.changes, [branch.change])
-      and leads_to_id(nodes, graph, branch.node)
+  says_all(graph.changes, node.graph.changes) or any branch in node.branches {
+    at < branch.node < nodes.size
+      and is_reached(nodes[branch.node], graph)
+      and leads_to_weaker(nodes, graph, branch.node)
   }
 }
 
-proof fn root_leads_to_id(nodes: [Node], graph: SizeGraph, at: Int) {
+proof fn root_leads_to_weaker(nodes: [Node], graph: SizeGraph, at: Int) {
   require is_trie(nodes), 0 <= at < nodes.size
-  require says_all(graph.changes, nodes[at].path), leads_to_id(nodes, graph, at)
+  require is_reached(nodes[at], graph), leads_to_weaker(nodes, graph, at)
   decreases at
-  claim leads_to_id(nodes, graph, 0)
+  claim leads_to_weaker(nodes, graph, 0)
 
   prove every parent, node in nodes {
     every branch in node.branches {
-      if branch.node == at { leads_to_id(nodes, graph, 0) }
+      if branch.node == at { leads_to_weaker(nodes, graph, 0) }
     }
   } by {
-    root_leads_to_id(nodes, graph, parent)
+    root_leads_to_weaker(nodes, graph, parent)
   }
 }
 
-proof fn every_id_is_reached(nodes: [Node], graph: SizeGraph) {
+proof fn every_weaker_is_reached(nodes: [Node], graph: SizeGraph) {
   require is_trie(nodes)
   claim every at, node in nodes {
-    if node.id is not none and says_all(graph.changes, node.path) { leads_to_id(nodes, graph, 0) }
+    if says_all(graph.changes, node.graph.changes) { leads_to_weaker(nodes, graph, 0) }
   } by {
-    root_leads_to_id(nodes, graph, at)
+    root_leads_to_weaker(nodes, graph, at)
   }
 }

@@ -29,6 +29,10 @@ pub spec fn follows_from(whole: [Change], first: [Change], second: [Change]) -> 
 // `whole` says all that `first` and then `second` say about the two ends.
 pub spec fn loses_nothing(whole: [Change], first: [Change], second: [Change]) -> Bool {
   opaque
+  has_joins(whole, first, second)
+}
+
+spec fn has_joins(whole: [Change], first: [Change], second: [Change]) -> Bool {
   every a in first {
     every b in second {
       if a.callee_argument == b.caller_argument {
@@ -59,45 +63,18 @@ spec fn is_joined(change: Change, first: [Change], second: [Change]) -> Bool {
   }
 }
 
-// In any sizes that repeat, the argument at `position` is no larger than the one at `bound`.
-spec fn is_bounded(changes: [Change], position: Int, bound: Int) -> Bool {
-  every sizes: Sizes {
-    if obeys(changes, sizes, sizes) { sizes.at(position) <= sizes.at(bound) }
+proof fn lap_of_one(graph: SizeGraph) {
+  claim can_repeat(graph.changes) == lap.can_repeat([graph])
+
+  prove every sizes: Sizes {
+    if obeys(graph.changes, sizes, sizes) { lap.can_repeat([graph]) }
+  } by {
+    prove Lap { sizes: [sizes, sizes] }.repeats([graph])
   }
-}
-
-spec fn unreached(changes: [Change], reached: Set<Size>) -> Int {
-  changes.count(change => not reached.has(change.callee_argument))
-}
-
-proof fn fewer_are_unreached(
-  changes: [Change],
-  before: Set<Size>,
-  after: Set<Size>,
-  followed: Change,
-) {
-  require every position in before { after.has(position) }
-  require changes.has(followed),
-    after.has(followed.callee_argument),
-    not before.has(followed.callee_argument)
-  claim unreached(changes, after) < unreached(changes, before)
 }
 
 // Sizes may be as long as a proof likes, so these list every position that a change could name.
 pub spec fn positions() -> [Int] { range_list(0, (1 << 56) + 1) }
-
-spec fn raised_except(sizes: Sizes, kept: Set<Size>) -> Sizes {
-  opaque
-
-  claim every position: Size {
-    result.at(position) == sizes.at(position) + if kept.has(position) { 0 } else { 1 }
-  }
-
-  Sizes {
-    values: positions()
-      .map(at => sizes.at(at) + if kept.keys().any(each => each == at) { 0 } else { 1 }),
-  }
-}
 
 proof fn joins_follow(whole: [Change], first: [Change], second: [Change]) {
   require every change in whole { is_joined(change, first, second) }
