@@ -1,7 +1,7 @@
 // Inputs that once froze an editor. Each has to be answered quickly, by a check and by a report.
 
 import sizechange { Change, Limit, no_larger, smaller }
-import ./shapes { System, WrongVerdict, dials, row_of }
+import ./shapes { System, WrongVerdict, dials, dispatcher_of, row_of }
 
 // The cycle may start at any of its calls.
 fn expect_cycle(title: Str, system: System, limit: Limit?, sites: [Int]) {
@@ -13,8 +13,40 @@ fn expect_cycle(title: Str, system: System, limit: Limit?, sites: [Int]) {
   if not is_right { fail WrongVerdict { title } }
 }
 
+// The very last call says only this.
+fn expect_last_two(title: Str, take system: System, limit: Limit?, take changes: List<Change>) {
+  last = system.calls.size - 1
+  system.calls[last].changes = changes
+  expect_cycle(title, system, limit, [last - 1, last])
+}
+
 fn expect_to_give_up(title: Str, system: System, limit: Limit) {
   if system.quick_answer(title, limit) is not :gave_up { fail WrongVerdict { title } }
+}
+
+fn expect_accepted(title: Str, system: System, limit: Limit?) {
+  if system.quick_answer(title, limit) is not :accepted { fail WrongVerdict { title } }
+}
+
+const keeps_0 = no_larger(0, than: 0)
+
+fn dispatchers() {
+  out = [keeps_0, smaller(1, than: 0)]
+  shrinking = dispatcher_of(30_001, 2, out, [keeps_0, smaller(0, than: 1)])
+  expect_accepted("30,000 handlers", shrinking, none)
+  expect_accepted("30,000 handlers, at limit 0", shrinking, 0)
+
+  keeping = dispatcher_of(30_001, 2, out, [keeps_0, no_larger(0, than: 1)])
+  expect_accepted("30,000 handlers that shrink nothing", keeping, none)
+  expect_last_two("30,000 handlers and a bad call", shrinking, none, [keeps_0])
+  expect_last_two("30,000 handlers and a bad call, with a limit", shrinking, 10_000, [keeps_0])
+}
+
+fn bad_calls() {
+  one = [smaller(0, than: 0)]
+  all = List.filled_by(30, at => smaller(at, than: at))
+  expect_last_two("a bad call after 2,000 of 30 arguments", row_of(2000, 30, all, all), 10_000, [])
+  expect_last_two("a bad call after 100,000", row_of(100_000, 1, one, one), none, [])
 }
 
 // The call that turns the dials goes to a second definition, which calls back.
@@ -24,20 +56,6 @@ fn relayed(direct: System) -> System {
   system.add(1, 0, List.filled_by(direct.arity, at => no_larger(at, than: at)))
   system.add(0, 0, direct.calls[1].changes)
   system
-}
-
-// The very last call says only this.
-fn expect_last_two(title: Str, take system: System, limit: Limit?, take changes: List<Change>) {
-  last = system.calls.size - 1
-  system.calls[last].changes = changes
-  expect_cycle(title, system, limit, [last - 1, last])
-}
-
-fn bad_calls() {
-  one = [smaller(0, than: 0)]
-  all = List.filled_by(30, at => smaller(at, than: at))
-  expect_last_two("a bad call after 2,000 of 30 arguments", row_of(2000, 30, all, all), 10_000, [])
-  expect_last_two("a bad call after 100,000", row_of(100_000, 1, one, one), none, [])
 }
 
 fn tight_limits() {
@@ -52,6 +70,7 @@ fn tight_limits() {
 }
 
 fn main() {
+  dispatchers()
   bad_calls()
   tight_limits()
 }

@@ -75,6 +75,17 @@ pub fn row_of(definitions: Size, arity: Size, out: [Change], back: [Change]) -> 
   system
 }
 
+// Definition 0 calls each of the others with `out`, which calls it back with `back`.
+pub fn dispatcher_of(definitions: Size, arity: Size, out: [Change], back: [Change]) -> System {
+  var system = System { arity, definitions }
+  for name in 1..definitions {
+    system.add(0, name, out)
+    system.add(name, 0, back)
+  }
+
+  system
+}
+
 // One call turns several dials of arguments, and shrinks argument 0. Another loses that, and
 // shrinks each dial that isn't at its last step. A cycle has to repeat the first until they all
 // are.
