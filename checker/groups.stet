@@ -32,6 +32,9 @@ pub fn find_cycle(edges: [Edge], ids: [Size], edit budget: Budget) -> List<Size>
   claim if always_has_measure(edges) { succeeds and result is none }
   claim if always_has_measure(edges) { SizeGraph.then never called }
 
+  // The first edge of each group that's nearly all of the one that it came from. Tracing such a
+  // group again could take a round for every few edges.
+  var stubborn = Set<Size>()
   var groups = recursive_groups(edges, ids)
   while groups.pop() is some(group) {
     invariant every each in groups { each.size > 0 and are_ids(edges, each) }
@@ -45,7 +48,12 @@ pub fn find_cycle(edges: [Edge], ids: [Size], edit budget: Budget) -> List<Size>
     invariant if always_has_measure(edges) { SizeGraph.then never called }
     decreases edge_count(groups)
 
-    var rest = measures.remaining_edges(edges, group)
+    var rest = if stubborn.swap_remove(group[0]) {
+      measures.remaining_by_narrowing(edges, group)
+    } else {
+      measures.remaining_edges(edges, group)
+    }
+
     if rest.size == group.size {
       prove not always_has_measure(edges)
       start = busiest_definition(edges, group)
@@ -57,10 +65,24 @@ pub fn find_cycle(edges: [Edge], ids: [Size], edit budget: Budget) -> List<Size>
       proof loops_remain(edges, group, start, rest)
     }
 
-    groups.append(recursive_groups(edges, rest))
+    parts = recursive_groups(edges, rest)
+    for part in parts {
+      if is_nearly_all(edges, part, group.size) { stubborn.add(part[0]) }
+    }
+
+    groups.append(parts)
   }
 
   none
+}
+
+// Whether the group would last hundreds of rounds at this rate. One with few definitions doesn't
+// count, since tracing has few places to go wrong there, and narrowing costs more.
+fn is_nearly_all(edges: [Edge], part: [Size], whole_size: Size) -> Bool {
+  proved require are_ids(edges, part)
+
+  lost = whole_size - part.size
+  lost <= whole_size / 256 and Set.of(part.map(id => edges[id].caller)).size >= 128
 }
 
 // Returns the edges within each strongly connected component, and drops those between two.

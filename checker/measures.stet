@@ -39,8 +39,26 @@ pub fn remaining_edges(edges: [Edge], group: [Size]) -> List<Size> {
   if remaining.size < group.size { return remaining }
 
   // Tracing is quick, but it can follow the wrong one of an argument's bounds.
-  arguments = Set.of(edges[sparsest].graph.changes.map(change => change.callee_argument))
-  narrowing.remaining_edges(edges, group, edges[sparsest].callee, arguments.keys())
+  remaining_by_narrowing(edges, group)
+}
+
+// Does the same more thoroughly, and more slowly.
+pub fn remaining_by_narrowing(edges: [Edge], group: [Size]) -> List<Size> {
+  proved require are_ids(edges, group)
+  claim are_ids(edges, result) and result.size <= group.size
+  claim if has_loop(edges, group) { has_loop(edges, result) }
+  claim if has_measure(edges, group) { result.size < group.size }
+
+  // An edge that says little leaves few arguments to try. A busy definition is best held to one at
+  // a time, since each change to its choice means another look at all its edges.
+  var call_counts = Map<Size, Int>()
+  for id in group { call_counts.increment(edges[id].callee) }
+  entry = group.min_by(id => {
+    F64(edges[id].graph.changes.size) / F64(call_counts[edges[id].callee])
+  }) else return []
+
+  arguments = Set.of(edges[entry].graph.changes.map(change => change.callee_argument))
+  narrowing.remaining_edges(edges, group, edges[entry].callee, arguments.keys())
 }
 
 // Whether the edge says at least this of the measure.
