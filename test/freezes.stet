@@ -30,6 +30,16 @@ fn expect_accepted(title: Str, system: System, limit: Limit?) {
 
 const keeps_0 = no_larger(0, than: 0)
 
+fn rows() {
+  out = [keeps_0, smaller(0, than: 1), smaller(1, than: 0)]
+  var system = row_of(2000, 2, out, [keeps_0, smaller(0, than: 1), smaller(1, than: 1)])
+  for title in ["a row of 2,000", "the row in reverse"] {
+    expect_accepted(title, system, none)
+    expect_accepted("{title}, at limit 0", system, 0)
+    system.calls.reverse()
+  }
+}
+
 fn dispatchers() {
   out = [keeps_0, smaller(1, than: 0)]
   shrinking = dispatcher_of(30_001, 2, out, [keeps_0, smaller(0, than: 1)])
@@ -70,6 +80,7 @@ fn tight_limits() {
 }
 
 fn main() {
+  rows()
   dispatchers()
   bad_calls()
   tight_limits()
