@@ -3,7 +3,7 @@
 
 import random { Rng }
 import sizechange { Change, check, no_larger, smaller }
-import ./shapes { System, WrongVerdict, dispatcher_of }
+import ./shapes { System, WrongVerdict, dispatcher_of, row_of }
 
 // Argument 0 is usually kept, so there's often a measure, and the other changes obscure it.
 fn random_changes(edit rng: Rng, arity: Size) -> List<Change> {
@@ -38,4 +38,18 @@ fn dispatchers() {
   }
 }
 
-fn main() { dispatchers() }
+// These are long enough that quadratic time can't pass.
+fn rows() {
+  var rng = random.new(2)
+  for draw in 0..60 {
+    arity = 2 + draw % 3
+    (out, back) = (random_changes(edit rng, arity), random_changes(edit rng, arity))
+    (large, small) = (row_of(10_000, arity, out, back), row_of(20, arity, out, back))
+    expect_same("row {draw}", large, small, edit rng)
+  }
+}
+
+fn main() {
+  dispatchers()
+  rows()
+}
