@@ -5,11 +5,12 @@
 // other end. Every call then passes the choice on, so the largest of its sizes never grows. A call
 // that passes it on by strict changes alone shrinks that size, and so can't be part of a loop.
 
-part proofs/narrowing
+part agreement, peeling, proofs/narrowing, proofs/peeling
 
 import ../meaning { Run, Sizes, State }
-import ../sizechange { Change, Relation }
-import ./edge { Edge, Pick, allows, are_ids, follows, has_loop, is_loop, is_measure }
+import ../sizechange { Change, Relation, no_larger }
+import ./components
+import ./edge { Edge, Pick, all_follow, allows, are_ids, follows, has_loop, is_loop, is_measure }
 
 // The positions of some arguments of each definition. One that's left out hasn't been reached yet,
 // and could still use any of its arguments.
@@ -18,8 +19,13 @@ type Choice = Map<Size, Set<Size>>
 // Asks that the edge `id` pass a choice on by just those of its changes that have this relation.
 type Demand { id: Size, relation: Relation }
 
-// `touching` has the ids of the edges that lead from or to each definition.
-type Group { ids: List<Size>, touching: Map<Size, List<Size>> }
+type Group {
+  ids: Set<Size>,
+  // The ids of the edges that lead from or to each definition.
+  touching: Map<Size, Set<Size>>,
+  // The edges that have changes to ignore, without those changes.
+  agreed: Map<Size, Edge>,
+}
 
 // An importer proves each `proved require` again, so this can't be in the proofs folder. What the
 // methods need of a choice is an `if` in their claims, since requiring it stops importers'
@@ -30,12 +36,17 @@ spec fn Group.is_of(self, edges: [Edge]) -> Bool {
       and is_listed(@touching, edge.caller, id)
       and is_listed(@touching, edge.callee, id)
   })
-    and every _, listed in @touching {
-      every id in listed { @ids.has(id) }
-    }
+    and (every definition, listed in @touching {
+      every id in listed {
+        @ids.has(id)
+          and edges.get(id) is some(edge)
+          and (definition == edge.caller or definition == edge.callee)
+      }
+    })
+    and are_parts(edges, @agreed)
 }
 
-spec fn is_listed(touching: Map<Size, List<Size>>, definition: Size, id: Size) -> Bool {
+spec fn is_listed(touching: Map<Size, Set<Size>>, definition: Size, id: Size) -> Bool {
   touching.get(definition) is some(listed) and listed.has(id)
 }
 
@@ -53,135 +64,217 @@ pub fn remaining_edges(edges: [Edge], ids: [Size], start: Size, arguments: [Size
     }
   }
 
+  if arguments.is_empty() { return copy ids }
   var group = Group(edges, ids)
+  spec whole = group
+  proof loops_are_level(edges, ids, group.ids.keys())
   for done, argument in arguments {
-    invariant group.is_of(edges) and group.ids.size <= ids.size
-    invariant if has_loop(edges, ids) { has_loop(edges, group.ids) }
-    invariant group.ids.size < ids.size or group.ids == ids
+    invariant group.is_of(edges) and every id in group.ids { ids.has(id) }
+    invariant if has_loop(edges, ids) { has_loop(edges, group.ids.keys()) }
+    invariant identical(group, whole) or any id in ids { not group.ids.has(id) }
     invariant every pick: Pick {
       if is_measure(edges, ids, pick)
           and pick.positions.get(start) is some(picked)
           and arguments[..done].has(picked) {
-        group.ids.size < ids.size
+        any id in ids { not group.ids.has(id) }
       }
     }
 
-    seed = Map.of_pairs([(start, Set.of([argument]))])
-    prove are_settled_except(edges, group.ids, Choice(), seed, none, group.edges_at(start))
-    choice =
-      group.narrowed(edges, Choice(), seed, group.edges_at(start), demand: none) else continue
-    prove never_grows(edges, group.ids, choice)
-    level = group.level_edges(edges, choice)
-    proof loops_are_level(edges, group.ids, level)
-    if level.size < group.ids.size { group = Group(edges, level) }
+    var choice = group.seeded(edges, start, argument) else continue
+    shrinking = group.shrinking_edges(edges, edit choice, group.ids.keys(), region: none)
+    if shrinking.is_empty() { continue }
+    spec had_loop = has_loop(edges, group.ids.keys())
+    group.remove(edges, shrinking)
+    prove never_grows(edges, group.ids.keys(), choice)
+    prove if had_loop { has_loop(edges, group.ids.keys()) }
+    prove not group.ids.has(shrinking[0])
+    group.peel(edges, choice, shrinking)
   }
 
-  group.ids
+  remaining = ids.filter(id => group.ids.has(id))
+  proof loops_are_level(edges, group.ids.keys(), remaining)
+  remaining
 }
 
 fn Group.new(edges: [Edge], ids: [Size]) -> Group {
   proved require are_ids(edges, ids)
-  claim result.ids == ids and result.is_of(edges)
+  claim result.is_of(edges) and every id: Size { result.ids.has(id) == ids.has(id) }
+  claim every pick: Pick {
+    if all_follow(edges, ids, pick) { all_spare(edges, result.agreed, pick) }
+  }
 
-  var touching = Map<Size, List<Size>>()
+  var touching = Map<Size, Set<Size>>(), agreed = Map<Size, Edge>()
   for done, id in ids {
     invariant every each in ids[..done] {
       is_listed(touching, edges[each].caller, each)
         and is_listed(touching, edges[each].callee, each)
     }
 
-    invariant every _, listed in touching {
-      every each in listed { ids.has(each) }
+    invariant every definition, listed in touching {
+      every each in listed {
+        ids.has(each) and (definition == edges[each].caller or definition == edges[each].callee)
+      }
     }
 
-    edge = edges[id]
-    touching.get_or_insert(edge.caller, []).push(id)
-    if edge.callee != edge.caller { touching.get_or_insert(edge.callee, []).push(id) }
+    touching.get_or_insert_by(edges[id].caller, () => Set()).add(id)
+    touching.get_or_insert_by(edges[id].callee, () => Set()).add(id)
   }
 
-  Group { ids, touching }
+  agree(edges, ids, edit agreed)
+  Group { ids: Set.of(ids), touching, agreed }
 }
 
-fn Group.edges_at(self, definition: Size) -> [Size] { @touching.get(definition) else return [] }
+fn Group.remove(edit self, edges: [Edge], ids: [Size]) {
+  proved require @is_of(edges) and are_ids(edges, ids)
+  claim @is_of(edges)
+  claim every id: Size { @ids.has(id) == ((old @ids).has(id) and not ids.has(id)) }
+  claim if are_ruled_out(edges, (old @ids).keys(), ids) and has_loop(edges, (old @ids).keys()) {
+    has_loop(edges, @ids.keys())
+  }
 
-// Tries to make each edge in turn shrink the choice, and returns those that don't.
-fn Group.level_edges(self, edges: [Edge], take choice: Choice) -> List<Size> {
+  for done, id in ids {
+    invariant @is_of(edges)
+    invariant every each: Size {
+      @ids.has(each) == ((old @ids).has(each) and not ids[..done].has(each))
+    }
+
+    if not @ids.swap_remove(id) { continue }
+    @touching[edges[id].caller].swap_remove(id)
+    @touching[edges[id].callee].swap_remove(id)
+  }
+
+  proof if are_ruled_out(edges, (old @ids).keys(), ids) {
+    loops_are_level(edges, (old @ids).keys(), @ids.keys())
+  }
+}
+
+fn Group.edges_at(self, definition: Size) -> List<Size> {
+  claim every id: Size { result.has(id) == is_listed(@touching, definition, id) }
+
+  @touching.get(definition)?.keys() else []
+}
+
+// Returns the widest choice that has just this argument of `start`.
+fn Group.seeded(self, edges: [Edge], start: Size, argument: Size) -> Choice? {
   proved require @is_of(edges)
-  claim are_ids(edges, result) and result.size <= @ids.size
-  claim if never_grows(edges, @ids, old choice) {
-    every id in @ids { result.has(id) or is_ruled_out(edges, @ids, id) }
+  claim if result is some(choice) { never_grows(edges, @ids.keys(), choice) }
+  claim every pick: Pick {
+    if all_follow(edges, @ids.keys(), pick)
+        and all_spare(edges, @agreed, pick)
+        and pick.positions.get(start) == argument {
+      result is some(choice) and contains(choice, pick)
+    }
+  }
+
+  (seed, unsure) = (Map.of_pairs([(start, Set.of([argument]))]), @edges_at(start))
+  prove are_settled_except(edges, @ids.keys(), Choice(), seed, none, unsure)
+  @narrowed(edges, Choice(), seed, unsure, demand: none, region: none)
+}
+
+// Tries to make each of these edges in turn shrink the choice, and returns those that do.
+fn Group.shrinking_edges(
+  self,
+  edges: [Edge],
+  edit choice: Choice,
+  ids: [Size],
+  region: read Set<Size>?,
+) -> List<Size> {
+  proved require @is_of(edges) and every id in ids { @ids.has(id) }
+
+  spec all = @ids.keys()
+
+  claim every id in result { @ids.has(id) }
+  claim if never_grows(edges, all, old choice) {
+    never_grows(edges, all, choice) and are_ruled_out(edges, all, result)
   }
 
   claim every pick: Pick {
-    if is_measure(edges, @ids, pick) and contains(old choice, pick) { result.size < @ids.size }
+    if ids == all
+        and region is none
+        and is_measure(edges, all, pick)
+        and all_spare(edges, @agreed, pick)
+        and contains(old choice, pick) {
+      result.size > 0
+    }
   }
 
-  var level = List<Size>()
-  for at, id in @ids {
-    invariant are_ids(edges, level), level.size <= at
+  var shrinking = List<Size>()
+  for at, id in ids {
+    invariant every each in shrinking { @ids.has(each) }
 
     // However far the choice is narrowed, no edge lets it grow.
-    invariant if never_grows(edges, @ids, old choice) { never_grows(edges, @ids, choice) }
+    invariant if never_grows(edges, all, old choice) { never_grows(edges, all, choice) }
 
     // An edge stays ruled out, even if it doesn't shrink what the choice is narrowed to later.
-    invariant if never_grows(edges, @ids, old choice) {
-      every each in @ids[..at] { level.has(each) or is_ruled_out(edges, @ids, each) }
-    }
+    invariant if never_grows(edges, all, old choice) { are_ruled_out(edges, all, shrinking) }
 
     // Until an edge is ruled out, no measure has been dropped or has shrunk.
     invariant every pick: Pick {
-      if level.size == at and is_measure(edges, @ids, pick) and contains(old choice, pick) {
+      if shrinking.size == 0
+          and region is none
+          and is_measure(edges, all, pick)
+          and all_spare(edges, @agreed, pick)
+          and contains(old choice, pick) {
         contains(choice, pick)
-          and every each in @ids[..at] { not follows(edges[each], pick, :smaller) }
+          and every each in ids[..at] { not follows(edges[each], pick, :smaller) }
       }
     }
 
-    if @meet(edges, edit choice, Demand { id, relation: :smaller }) {
-      prove if never_grows(edges, @ids, old choice) { is_ruled_out(edges, @ids, id) } by {
-        strict_edge_is_ruled_out(edges, @ids, choice, id)
+    if @meet(edges, edit choice, Demand { id, relation: :smaller }, region) {
+      prove if never_grows(edges, all, old choice) { is_ruled_out(edges, all, id) } by {
+        strict_edge_is_ruled_out(edges, all, choice, id)
       }
 
+      shrinking.push(id)
       continue
     }
 
     // No measure in the choice uses this edge's strict changes, then. Dropping the arguments that
     // rely on them saves later edges from failing in the same way.
-    if not @meet(edges, edit choice, Demand { id, relation: :no_larger }) {
-      return level + @ids[at..]
-    }
-
-    level.push(id)
+    is_met = @meet(edges, edit choice, Demand { id, relation: :no_larger }, region)
+    if not is_met and region is none { break }
   }
 
-  level
+  shrinking
 }
 
 // Narrows the choice until it meets the demand. If it can't, it returns false and changes nothing.
-fn Group.meet(self, edges: [Edge], edit choice: Choice, demand: Demand) -> Bool {
+fn Group.meet(
+  self,
+  edges: [Edge],
+  edit choice: Choice,
+  demand: Demand,
+  region: read Set<Size>?,
+) -> Bool {
   proved require @is_of(edges) and @ids.has(demand.id)
   claim result or identical(choice, old choice)
-  claim if never_grows(edges, @ids, old choice) {
-    never_grows(edges, @ids, choice)
+  claim if never_grows(edges, @ids.keys(), old choice) {
+    never_grows(edges, @ids.keys(), choice)
       and if result { keeps(edges, demand.id, choice, demand.relation) }
   }
 
   claim every pick: Pick {
-    if meets(edges, @ids, pick, demand) and contains(old choice, pick) {
+    if region is none
+        and meets(edges, @ids.keys(), pick, demand)
+        and all_spare(edges, @agreed, pick)
+        and contains(old choice, pick) {
       result and contains(choice, pick)
     }
   }
 
   edge = edges[demand.id]
-  step = next_step(edge, choice.get(edge.caller), choice.get(edge.callee), demand.relation)
+  step =
+    @step_of(edges, demand.id, choice.get(edge.caller), choice.get(edge.callee), demand.relation)
   if step is not :narrow(_, _) { return step is :done }
 
-  changed = @narrowed(edges, choice, Choice(), [demand.id], demand) else return false
+  changed = @narrowed(edges, choice, Choice(), [demand.id], demand, region) else return false
   overwrite(edit choice, changed)
   true
 }
 
 // Narrows a choice until every edge passes it on, which those in `unsure` may not do yet. It leaves
 // `base` alone and adds to `changed`, so that an attempt costs no more than the edges it reaches.
+// Given a region, it fails if it would have to narrow a definition outside that.
 fn Group.narrowed(
   self,
   edges: [Edge],
@@ -189,31 +282,41 @@ fn Group.narrowed(
   take changed: Choice,
   unsure: [Size],
   demand: Demand?,
+  region: read Set<Size>?,
 ) -> Choice? {
   proved require @is_of(edges) and every id in unsure { @ids.has(id) }
 
-  spec was_settled = are_settled_except(edges, @ids, base, old changed, demand, unsure)
+  spec all = @ids.keys()
+  spec was_settled = are_settled_except(edges, all, base, old changed, demand, unsure)
 
   claim terminates
   claim if was_settled and result is some(found) {
-    are_settled_except(edges, @ids, base, found, demand, [])
+    are_settled_except(edges, all, base, found, demand, [])
   }
 
   claim every pick: Pick {
-    if meets(edges, @ids, pick, demand) and contains(base, pick) and contains(old changed, pick) {
+    if region is none
+        and meets(edges, all, pick, demand)
+        and all_spare(edges, @agreed, pick)
+        and contains(base, pick)
+        and contains(old changed, pick) {
       result is some(found) and contains(found, pick)
     }
   }
 
-  var waiting = copy unsure
-  while waiting.pop() is some(id) {
-    invariant every each in waiting { @ids.has(each) }
+  // The nearest edges go first, since most attempts that fail do so close to where they began.
+  var waiting = Deque.of(copy unsure)
+  while waiting.pop_front() is some(id) {
+    invariant every each in waiting.items() { @ids.has(each) }
     invariant if was_settled {
-      are_settled_except(edges, @ids, base, changed, demand, waiting)
+      are_settled_except(edges, all, base, changed, demand, waiting.items())
     }
 
     invariant every pick: Pick {
-      if meets(edges, @ids, pick, demand) and contains(base, pick) and contains(old changed, pick) {
+      if meets(edges, all, pick, demand)
+          and all_spare(edges, @agreed, pick)
+          and contains(base, pick)
+          and contains(old changed, pick) {
         contains(changed, pick)
       }
     }
@@ -222,19 +325,56 @@ fn Group.narrowed(
 
     from = chosen(base, changed, edges[id].caller)
     to = chosen(base, changed, edges[id].callee)
-    match next_step(edges[id], from, to, demanded_of(demand, id)) {
+    match @step_of(edges, id, from, to, demanded_of(demand, id)) {
       :done => {}
       :impossible => return none
       :narrow(definition, arguments) => {
+        if region?.has(definition) == false { return none }
         spec before = changed
         changed[definition] = arguments
         proof fewer_are_unchanged(@touching, before, changed, definition)
-        waiting.extend(@edges_at(definition))
+        push_all(edit waiting, @touching[definition])
       }
     }
   }
 
   changed
+}
+
+fn push_all(edit waiting: Deque<Size>, ids: Set<Size>) {
+  claim every id: Size {
+    waiting.items().has(id) == ((old waiting).items().has(id) or ids.has(id))
+  }
+
+  for id in ids { waiting.push_back(id) }
+}
+
+// Like `next_step`, but it ignores the changes that aren't agreed on.
+fn Group.step_of(
+  self,
+  edges: [Edge],
+  id: Size,
+  from: read Set<Size>?,
+  to: read Set<Size>?,
+  only: Relation?,
+) -> Step {
+  proved require are_parts(edges, @agreed) and id < edges.size
+  claim if result is :done { passes_on(edges[id], from, to, only) }
+  claim if result is :narrow(definition, arguments) {
+    (definition == edges[id].caller and is_narrower(arguments, from))
+      or (definition == edges[id].callee and is_narrower(arguments, to))
+  }
+
+  claim every pick: Pick {
+    if follows(edges[id], pick, only)
+        and all_spare(edges, @agreed, pick)
+        and has_picked(from, pick, edges[id].caller)
+        and has_picked(to, pick, edges[id].callee) {
+      spares(result, pick)
+    }
+  }
+
+  next_step(@agreed.get(id) else edges[id], from, to, only)
 }
 
 fn chosen(base: Choice, changed: Choice, definition: Size) -> read Set<Size>? {

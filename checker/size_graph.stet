@@ -56,6 +56,10 @@ pub fn SizeGraph.of(take changes: List<Change>) -> SizeGraph {
   SizeGraph { changes: kept }
 }
 
+pub inline fn SizeGraph.filter(self, is_kept: pure fn(Change) -> Bool) -> SizeGraph {
+  SizeGraph { changes: @changes.filter(is_kept) }
+}
+
 // Returns the changes that compare something with this argument of the caller.
 pub fn SizeGraph.changes_from(self, argument: Size) -> [Change] {
   claim every change in result { @changes.has(change) and change.caller_argument == argument }

@@ -65,7 +65,7 @@ spec fn is_narrower(arguments: Set<Size>, before: read Set<Size>?) -> Bool {
   if before is some(wider) { arguments.size < wider.size }
 }
 
-spec fn unchanged_count(touching: Map<Size, List<Size>>, changed: Choice) -> Int {
+spec fn unchanged_count(touching: Map<Size, Set<Size>>, changed: Choice) -> Int {
   touching.keys().count(definition => not changed.has(definition))
 }
 
@@ -74,7 +74,7 @@ spec fn argument_count(choice: Choice) -> Int {
 }
 
 proof fn fewer_are_unchanged(
-  touching: Map<Size, List<Size>>,
+  touching: Map<Size, Set<Size>>,
   before: Choice,
   after: Choice,
   definition: Size,
@@ -181,6 +181,10 @@ proof fn strict_edge_is_ruled_out(edges: [Edge], ids: [Size], choice: Choice, id
   }
 }
 
+spec fn are_ruled_out(edges: [Edge], ids: [Size], some_ids: [Size]) -> Bool {
+  every id in some_ids { is_ruled_out(edges, ids, id) }
+}
+
 proof fn loops_are_level(edges: [Edge], ids: [Size], level: [Size]) {
   require every id in ids { level.has(id) or is_ruled_out(edges, ids, id) }
   claim if has_loop(edges, ids) { has_loop(edges, level) }
@@ -204,6 +208,23 @@ spec fn contains(choice: Choice, pick: Pick) -> Bool {
 spec fn meets(edges: [Edge], ids: [Size], pick: Pick, demand: Demand?) -> Bool {
   every id in ids {
     edges.get(id) is some(edge) and follows(edge, pick, demanded_of(demand, id))
+  }
+}
+
+// `part` has each of the edge's changes between the picked arguments.
+spec fn has_picked_changes(part: Edge, edge: Edge, pick: Pick) -> Bool {
+  every change in edge.graph.changes {
+    if pick.positions.get(edge.caller) == change.caller_argument
+        and pick.positions.get(edge.callee) == change.callee_argument {
+      part.graph.changes.has(change)
+    }
+  }
+}
+
+// None of the changes that are ignored is between picked arguments.
+spec fn all_spare(edges: [Edge], agreed: Map<Size, Edge>, pick: Pick) -> Bool {
+  every id, part in agreed {
+    edges.get(id) is some(edge) and has_picked_changes(part, edge, pick)
   }
 }
 

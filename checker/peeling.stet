@@ -1,0 +1,235 @@
+// Follows up on a few edges that were ruled out. That often frees a neighbor to go, and that the
+// next, as when a row can only be worn down from one end. A round of the whole group for each would
+// take quadratic time, so this looks again at just a region around the latest. The choice outside
+// that region stays as it is, since fewer edges can't make it grow.
+//
+// The numbers here only decide how long it takes. What's missed is left for the next round.
+
+part of narrowing
+
+// A region starts with room for this many edges, for each one that has just been ruled out.
+const reach = 4
+
+// Each edge that's ruled out pays for looking at this many more.
+const reward = 64
+
+// `removed` has just left the group, and `choice` is what ruled it out.
+fn Group.peel(edit self, edges: [Edge], take choice: Choice, take removed: List<Size>) {
+  proved require @is_of(edges) and are_ids(edges, removed)
+  claim terminates
+  claim @is_of(edges) and every id in @ids { (old @ids).has(id) }
+  claim if never_grows(edges, (old @ids).keys(), old choice)
+      and has_loop(edges, (old @ids).keys()) {
+    has_loop(edges, @ids.keys())
+  }
+
+  spec was_valid = never_grows(edges, @ids.keys(), choice)
+  whole = @ids.size
+  is_slow = removed.size <= whole / 256
+  var choices: List<Choice> = [choice], room: Int = reach * removed.size, spent = 0
+
+  // Where this gains nothing, it stops at about the cost of one more round.
+  while 0 < room <= whole / 16 and spent < whole + reward * (whole - @ids.size) {
+    invariant @is_of(edges) and every id in @ids { (old @ids).has(id) }
+    invariant are_ids(edges, removed), 1 <= choices.size <= 8, spent >= 0
+    invariant if was_valid { none_grows(edges, @ids.keys(), choices) }
+    invariant if was_valid and has_loop(edges, (old @ids).keys()) { has_loop(edges, @ids.keys()) }
+    decreases (reward + 1) * whole - spent
+
+    region = @region_around(edges, removed, room)
+    var more = @ruled_out_in(edges, edit choices, region)
+    spent += room * choices.size
+    room *= 2
+
+    // Several choices may have to take turns, so the latest few are kept.
+    if more.is_empty() and room > whole / 16 and is_slow {
+      (id, another) = @another_choice(edges, @region_around(edges, removed, 32)) else return
+      more.push(id)
+      choices.insert(0, another)
+      choices.truncate(8)
+      spent += whole / 4
+    }
+
+    if more.is_empty() { continue }
+    @remove(edges, more)
+    room = reach * more.size
+    removed.append(more)
+  }
+}
+
+// Returns the definitions nearest to the latest of these edges, as far as there's room for all
+// their own edges. So a busy definition is left out.
+fn Group.region_around(self, edges: [Edge], removed: [Size], room: Size) -> Set<Size> {
+  proved require @is_of(edges) and are_ids(edges, removed)
+
+  // `reached` is also the queue, since it keeps definitions in the order that they're reached.
+  var reached = Set<Size>(), region = Set<Size>(), left = room
+  for id in reverse removed.last_items(room / reach) {
+    reached.extend([edges[id].caller, edges[id].callee])
+  }
+
+  for at in 0..@touching.size {
+    if at >= reached.size { break }
+    ids = @touching.get(reached.key_at(at)) else continue
+    if ids.size > left { continue }
+    left -= ids.size
+    region.add(reached.key_at(at))
+    for id in ids { reached.extend([edges[id].caller, edges[id].callee]) }
+  }
+
+  region
+}
+
+// Returns the edges that have an end in the region.
+fn Group.edges_in(self, region: Set<Size>) -> List<Size> {
+  claim every id in result {
+    any _, listed in @touching { listed.has(id) }
+  }
+
+  claim every definition in region {
+    every id: Size {
+      if is_listed(@touching, definition, id) { result.has(id) }
+    }
+  }
+
+  var ids = Set<Size>()
+  for definition in region {
+    invariant every id in ids {
+      any _, listed in @touching { listed.has(id) }
+    }
+
+    invariant every each in region {
+      every id: Size {
+        if is_listed(@touching, each, id) { ids.has(id) or _rest.has(each) }
+      }
+    }
+
+    ids.extend(@edges_at(definition))
+  }
+
+  ids.into_list()
+}
+
+// Returns some edges of the region that are in no loop.
+fn Group.ruled_out_in(
+  edit self,
+  edges: [Edge],
+  edit choices: List<Choice>,
+  region: Set<Size>,
+) -> List<Size> {
+  proved require @is_of(edges)
+  claim @is_of(edges) and identical(@ids, old @ids)
+  claim are_ids(edges, result) and choices.size == old choices.size
+  claim if none_grows(edges, @ids.keys(), old choices) {
+    none_grows(edges, @ids.keys(), choices) and are_ruled_out(edges, @ids.keys(), result)
+  }
+
+  nearby = @edges_in(region)
+  prove are_near(edges, @ids.keys(), region, nearby)
+  one_way = one_way_edges(edges, proof_only(@ids.keys()), region, nearby)
+  if not one_way.is_empty() { return one_way }
+
+  // The edges that have gone may have been all that disagreed with a change.
+  for id in nearby { @agreed.swap_remove(id) }
+  agree(edges, nearby, edit @agreed)
+  for at in 0..choices.size {
+    invariant choices.size == old choices.size
+    invariant if none_grows(edges, @ids.keys(), old choices) {
+      none_grows(edges, @ids.keys(), choices)
+    }
+
+    @widen(edges, edit choices[at], region, nearby)
+    shrinking = @shrinking_edges(edges, edit choices[at], nearby, region)
+    if not shrinking.is_empty() { return shrinking }
+  }
+
+  []
+}
+
+// Returns the edges that have no way back, even if all outside the region were one definition.
+fn one_way_edges(
+  edges: [Edge],
+  ids: ProofOnly<[Size]>,
+  region: Set<Size>,
+  nearby: [Size],
+) -> List<Size> {
+  proved require are_ids(edges, nearby)
+  claim are_ids(edges, result)
+  claim if are_near(edges, ids, region, nearby) { are_ruled_out(edges, ids, result) }
+
+  arrows = nearby.map(id => (node_of(region, edges[id].caller), node_of(region, edges[id].callee)))
+  ranks = components.ranks(region.size + 1, arrows)
+  one_way = nearby.filter(id => {
+    ranks[node_of(region, edges[id].caller)] != ranks[node_of(region, edges[id].callee)]
+  })
+
+  prove every at, id in nearby {
+    arrows[at] == (node_of(region, edges[id].caller), node_of(region, edges[id].callee))
+      and rank_of(region, ranks, edges[id].callee) <= rank_of(region, ranks, edges[id].caller)
+  }
+
+  prove every id in one_way {
+    if are_near(edges, ids, region, nearby) { is_ruled_out(edges, ids, id) }
+  } by {
+    falling_edge_is_ruled_out(edges, ids, region, ranks, id)
+  }
+
+  one_way
+}
+
+fn node_of(region: Set<Size>, definition: Size) -> Size {
+  region.position(definition) else region.size
+}
+
+// Gives the region's definitions back all the arguments that the edges now allow them.
+fn Group.widen(self, edges: [Edge], edit choice: Choice, region: Set<Size>, nearby: [Size]) {
+  proved require @is_of(edges) and every id in nearby { @ids.has(id) }
+  claim if are_near(edges, @ids.keys(), region, nearby)
+      and never_grows(edges, @ids.keys(), old choice) {
+    never_grows(edges, @ids.keys(), choice)
+  }
+
+  var earlier = Choice()
+  for definition in region {
+    invariant every each: Size {
+      if earlier.has(each) {
+        region.has(each)
+          and not choice.has(each)
+          and identical(earlier.get(each), (old choice).get(each))
+      } else {
+        identical(choice.get(each), (old choice).get(each))
+      }
+    }
+
+    earlier[definition] = choice.swap_remove(definition) else continue
+  }
+
+  prove if are_near(edges, @ids.keys(), region, nearby)
+      and never_grows(edges, @ids.keys(), old choice) {
+    are_settled_except(edges, @ids.keys(), choice, Choice(), none, nearby)
+      and are_settled_except(edges, @ids.keys(), choice, earlier, none, [])
+  }
+
+  wider = @narrowed(edges, choice, Choice(), nearby, demand: none, region) else earlier
+  overwrite(edit choice, wider)
+}
+
+// Looks for a new choice for the whole group, and an edge of the region that shrinks it.
+fn Group.another_choice(self, edges: [Edge], region: Set<Size>) -> (Size, Choice)? {
+  proved require @is_of(edges)
+  claim if result is some((id, choice)) {
+    id < edges.size
+      and never_grows(edges, @ids.keys(), choice)
+      and is_ruled_out(edges, @ids.keys(), id)
+  }
+
+  for id in @edges_in(region) {
+    var choice = Choice()
+    if @meet(edges, edit choice, Demand { id, relation: :smaller }, region: none) {
+      proof strict_edge_is_ruled_out(edges, @ids.keys(), choice, id)
+      return (id, choice)
+    }
+  }
+
+  none
+}
