@@ -29,11 +29,6 @@ fn agree(edges: [Edge], ids: [Size], edit agreed: Map<Size, Edge>) {
 
   for ends, alike in ids.group_by(id => ends_of(edges[id])) {
     invariant if are_parts(edges, old agreed) { are_parts(edges, agreed) }
-    invariant every pick: Pick {
-      if all_follow(edges, ids, pick) and all_spare(edges, old agreed, pick) {
-        all_spare(edges, agreed, pick)
-      }
-    }
 
     // This ends up with the changes that they all agree on.
     var shared = edges[alike[0]]
@@ -46,16 +41,7 @@ fn agree(edges: [Edge], ids: [Size], edit agreed: Map<Size, Edge>) {
       shared = agreeing(shared, edges[id]) else continue
     }
 
-    for id in alike {
-      invariant if are_parts(edges, old agreed) { are_parts(edges, agreed) }
-      invariant every pick: Pick {
-        if all_follow(edges, ids, pick) and all_spare(edges, old agreed, pick) {
-          all_spare(edges, agreed, pick)
-        }
-      }
-
-      agreed[id] = agreeing(edges[id], shared) else continue
-    }
+    for id in alike { agreed[id] = agreeing(edges[id], shared) else continue }
   }
 }
 

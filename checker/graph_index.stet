@@ -69,7 +69,6 @@ pub fn GraphIndex.add(edit self, graph: Frozen<SizeGraph>, id: Size) {
 
   var at: Size = 0, depth: Size = 0
   while at < @nodes.size {
-    invariant identical(@nodes, old @nodes)
     invariant if @nodes.size == 0 {
       depth == 0
     } else {

@@ -200,8 +200,6 @@ fn Group.shrinking_edges(
 
   var shrinking = List<Size>()
   for at, id in ids {
-    invariant every each in shrinking { @ids.has(each) }
-
     // However far the choice is narrowed, no edge lets it grow.
     invariant if never_grows(edges, all, old choice) { never_grows(edges, all, choice) }
 

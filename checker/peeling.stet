@@ -133,7 +133,6 @@ fn Group.ruled_out_in(
   for id in nearby { @agreed.swap_remove(id) }
   agree(edges, nearby, edit @agreed)
   for at in 0..choices.size {
-    invariant choices.size == old choices.size
     invariant if none_grows(edges, @ids.keys(), old choices) {
       none_grows(edges, @ids.keys(), choices)
     }

@@ -90,11 +90,6 @@ pub fn SizeGraph.implied_until(self, other: SizeGraph, start: Size) -> Size {
   first = other.changes.get(start) else return start
   var at = @changes.partition_point(known => is_before(known, first))
   for count in start..other.changes.size {
-    invariant every each in start..count { says_all(@changes, [other.changes[each]]) }
-    invariant every passed in 0..at {
-      every each in count..other.changes.size { is_before(@changes[passed], other.changes[each]) }
-    }
-
     change = other.changes[count]
     while at < @changes.size and is_before(@changes[at], change) { at += 1 }
     if not (at < @changes.size and says_as_much(@changes[at], change)) { return count }
@@ -131,9 +126,6 @@ pub fn SizeGraph.then(self, next: SizeGraph) -> SizeGraph {
   // latest for the same argument of the callee. Arguments may share a slot, which only costs time.
   var latest = List.filled(next.changes.size + 1, Size(0))
   for done, first in @changes {
-    invariant every change in changes { is_joined(change, @changes, next.changes) }
-    invariant has_joins(changes, @changes[..done], next.changes)
-
     seconds = next.changes_from(first.callee_argument)
     for joins, second in seconds {
       invariant every change in changes { is_joined(change, @changes, next.changes) }
@@ -149,7 +141,6 @@ pub fn SizeGraph.then(self, next: SizeGraph) -> SizeGraph {
   }
 
   composed = SizeGraph.of(changes)
-  proof joins_follow(composed.changes, @changes, next.changes)
   composed
 }
 

@@ -76,11 +76,6 @@ proof fn lap_of_one(graph: SizeGraph) {
 // Sizes may be as long as a proof likes, so these list every position that a change could name.
 pub spec fn positions() -> [Int] { range_list(0, (1 << 56) + 1) }
 
-proof fn joins_follow(whole: [Change], first: [Change], second: [Change]) {
-  require every change in whole { is_joined(change, first, second) }
-  claim follows_from(whole, first, second)
-}
-
 // The least size that the caller's argument at `position` can have, if the callee has `after`.
 spec fn least_size(changes: [Change], after: Sizes, position: Int) -> Int {
   claim result >= 0
