@@ -5,7 +5,9 @@
 // the search for a verdict go through `closure.compose`. These claims can't be on the generic
 // functions, since an unknown type's own code might run a check of its own.
 
+import ./checker/budget { Budget }
 import ./checker/closure
+import ./checker/detours
 import ./checker/size_graph { SizeGraph }
 import ./laws
 import ./meaning { Link, can_repeat_forever, is_infinite_chain, is_lexicographic }
@@ -49,6 +51,8 @@ pub fn check_texts_within(
 ) -> Answer<Text, Text> {
   claim closure.compose.calls.size <= limit
   claim if fails or result is not :decided(:may_loop(_)) { SizeGraph.then.calls.size <= limit }
+  claim never uses SizeGraph.then except [closure.compose, detours.leave_out]
+  claim if Budget.spend failed { succeeds and result is :gave_up }
 
   check_within(arities, calls, limit)
 }
@@ -60,6 +64,8 @@ pub fn check_numbers_within(
 ) -> Answer<Int, Int> {
   claim closure.compose.calls.size <= limit
   claim if fails or result is not :decided(:may_loop(_)) { SizeGraph.then.calls.size <= limit }
+  claim never uses SizeGraph.then except [closure.compose, detours.leave_out]
+  claim if Budget.spend failed { succeeds and result is :gave_up }
 
   check_within(arities, calls, limit)
 }
@@ -71,6 +77,8 @@ pub fn check_records_within(
 ) -> Answer<Path, Place> {
   claim closure.compose.calls.size <= limit
   claim if fails or result is not :decided(:may_loop(_)) { SizeGraph.then.calls.size <= limit }
+  claim never uses SizeGraph.then except [closure.compose, detours.leave_out]
+  claim if Budget.spend failed { succeeds and result is :gave_up }
 
   check_within(arities, calls, limit)
 }
@@ -84,6 +92,8 @@ pub fn report_on_texts(
     closure.compose.calls.size <= most * result.groups.size
   }
 
+  claim never uses SizeGraph.then except [closure.compose, detours.leave_out]
+
   report_with_laws(arities, calls, limit)
 }
 
@@ -96,6 +106,8 @@ pub fn report_on_numbers(
     closure.compose.calls.size <= most * result.groups.size
   }
 
+  claim never uses SizeGraph.then except [closure.compose, detours.leave_out]
+
   report_with_laws(arities, calls, limit)
 }
 
@@ -107,6 +119,8 @@ pub fn report_on_records(
   claim if succeeds and limit is some(most) {
     closure.compose.calls.size <= most * result.groups.size
   }
+
+  claim never uses SizeGraph.then except [closure.compose, detours.leave_out]
 
   report_with_laws(arities, calls, limit)
 }
