@@ -3,7 +3,7 @@
 // take quadratic time, so this looks again at just a region around the latest. The choice outside
 // that region stays as it is, since fewer edges can't make it grow.
 //
-// The numbers here only decide how long it takes. What's missed is left for the next round.
+// The numbers here were found by timing. Whatever they miss is left for the next round.
 
 part of narrowing
 
@@ -25,7 +25,9 @@ fn Group.peel(edit self, edges: [Edge], take choice: Choice, take removed: List<
 
   spec was_valid = never_grows(edges, @ids.keys(), choice)
   whole = @ids.size
-  is_slow = removed.size <= whole / 256
+
+  // A new choice costs about as much as a round, so it's only worth it if rounds gain very little.
+  may_start_over = removed.size <= whole / 256
   var choices: List<Choice> = [choice], room: Int = reach * removed.size, spent = 0
 
   // Where this gains nothing, it stops at about the cost of one more round.
@@ -42,7 +44,7 @@ fn Group.peel(edit self, edges: [Edge], take choice: Choice, take removed: List<
     room *= 2
 
     // Several choices may have to take turns, so the latest few are kept.
-    if more.is_empty() and room > whole / 16 and is_slow {
+    if more.is_empty() and room > whole / 16 and may_start_over {
       (id, another) = @another_choice(edges, @region_around(edges, removed, 32)) else return
       more.push(id)
       choices.insert(0, another)

@@ -110,6 +110,10 @@ pub fn SizeGraph.strength(self) -> Int {
   @changes.size + @changes.count(change => change.relation is :smaller)
 }
 
+// Clearing more would slow down a small graph that's followed by a large one. It's a prime, so
+// evenly spaced arguments get different slots.
+const most_slots = 1021
+
 // Returns the graph of these calls followed by those of `next`.
 pub fn SizeGraph.then(self, next: SizeGraph) -> SizeGraph {
   claim follows_from(result.changes, @changes, next.changes)
@@ -124,7 +128,7 @@ pub fn SizeGraph.then(self, next: SizeGraph) -> SizeGraph {
 
   // If arguments have many bounds, most joins repeat an earlier one. So each is compared with the
   // latest for the same argument of the callee. Arguments may share a slot, which only costs time.
-  var latest = List.filled(next.changes.size + 1, Size(0))
+  var latest = List.filled(min(next.changes.size + 1, most_slots), Size(0))
   for done, first in @changes {
     seconds = next.changes_from(first.callee_argument)
     for joins, second in seconds {
@@ -140,8 +144,7 @@ pub fn SizeGraph.then(self, next: SizeGraph) -> SizeGraph {
     }
   }
 
-  composed = SizeGraph.of(changes)
-  composed
+  SizeGraph.of(changes)
 }
 
 fn joined(first: Change, second: Change) -> Change {
