@@ -31,6 +31,7 @@ None.
 - A change may be repeated. If a pair of arguments is stated both ways, the strict one counts.
 - The first invalid call in the list is the one that's reported, even if an earlier call loops.
 - The same input always gives the same cycle, but it may not be the shortest, and it may have a call more than once. Reordering the calls or the definitions can give another cycle.
+- Limit 0 is only promised for what README.md lists. Some other calls are accepted at limit 0 too, but which ones may change from one version to the next.
 - A cycle can do without a detour if the calls that remain could still repeat forever. Detours are judged one at a time, so two that could only go together both stay.
 - A limit that's enough to find a cycle is enough to leave out its detours.
 - A report searches every group, even one that calls a group with a cycle. So with no limit it can take far longer than `check`, which stops at its first cycle.

@@ -67,10 +67,23 @@ The limit is an Int from 0 up. It's how many times two size-change graphs may be
 
 | Calls | Time | Memory |
 |-|-|-|
-| Two that put 12 arguments in every order | 20 ms | 13 MB |
-| The same with 30 arguments | 60 ms | 24 MB |
-| The same with 100 arguments | 170 ms | 95 MB |
-| 25 rules that swap their 100 arguments in pairs | 55 ms | 17 MB |
+| Two that put 12 arguments in every order | 20 ms | 4 MB |
+| The same with 30 arguments | 40 ms | 6 MB |
+| The same with 100 arguments | 100 ms | 19 MB |
+| 25 rules that swap their 100 arguments in pairs | 50 ms | 8 MB |
+
+In those, each argument has one bound. It costs more if they have many, as sorted values do. Here two calls put 12 arguments in every order, and both also state these bounds among the rest.
+
+| Each other argument is no larger than | Arguments | Changes in a call | Time | Memory |
+|-|-|-|-|-|
+| Itself and the next | 100 | 187 | 0.7 s | 180 MB |
+| Itself and all after it | 30 | 183 | 0.2 s | 26 MB |
+| | 70 | 1,723 | 2 s | 240 MB |
+| | 100 | 3,928 | 8 s | 530 MB |
+| Every one of them | 30 | 336 | 0.5 s | 50 MB |
+| | 100 | 7,756 | 40 s | 1 GB |
+
+**Memory grows with the limit times the number of changes in a composed graph.** The search may keep a graph for each composition, at 17 bytes a change. A composed graph can have more changes than any call, up to the square of the number of arguments, and composing one can take time in proportion to the cube. So lower the limit if you expect that many bounds: at 1,000, the last row takes 3.5 s and 110 MB.
 
 ## Reporting on every definition
 A check gives one answer for everything. To admit the good definitions in a file, and mark each bad one and all that rely on it, use `report_on`.
@@ -130,17 +143,20 @@ Two definitions are in one group exactly when each can reach the other by calls.
 Apart from checking each group, time and memory grow about in proportion to the input. A report on a chain of 100,000 definitions takes 0.1 s and under 60 MB.
 
 ## Cost
-Calls that descend in lexicographic order are accepted with no search, whatever else they state. In such an order, each definition has an equally long list of its arguments, in any positions, and each call states that one entry is smaller and that all before it are no larger. 500 rules that each use up their own input take under 0.1 s, and so do 30,000 random calls among 10,000 definitions. If each of those rules feeds the next, they take 3 s. An order takes longer to find if its arguments move and have several bounds: with random bounds added, those 30,000 calls took from 0.2 s to 8 s.
+Calls that descend in lexicographic order are accepted with no search, whatever else they state. In such an order, each definition has an equally long list of its arguments, in any positions, and each call states that one entry is smaller and that all before it are no larger. 500 rules that each use up their own input take under 0.1 s, and so do 30,000 random calls among 10,000 definitions. If each of those rules feeds the next, they take 1.5 s. An order takes longer to find if its arguments move and have several bounds: with random bounds added, those 30,000 calls took from 0.1 s to 9 s.
+
+A dispatcher with 30,000 handlers takes 0.1 s, and a row of 2,000 definitions that call their neighbors takes 0.02 s, even if it needs an entry of the order for each. With two arguments, no way to state their calls that was tried, in any of four orders, took over half a second. No limit bounds the search for an order, and some other shapes still take quadratic time, as a row can if each definition also calls itself or the one after next.
 
 If any call from a definition to itself could repeat forever alone, the first such call in your list is the whole cycle, with no search.
 
 The calls that neither rule settles get a full search. Its worst case is exponential in the number of arguments, and `check` puts no limit on it.
-- Calls that put 8 arguments in every possible order take 0.1 s. With 9 they take 2 s, and with 10 about 30 s and 2 GB.
-- If the rules above swap their arguments in pairs on every call, 12 of them take 0.2 s, and 18 take 35 s.
-- With such swaps, definitions that call each other at random take 0.5 s for 1,000 and 100 s for 10,000. A ring of 100,000 takes 0.2 s.
-- A loop of two or more calls may still wait until a slow search of other calls has finished.
+- Calls that put 8 arguments in every possible order take 0.1 s. With 9 they take 2 s, and with 10 about 35 s and 1.4 GB.
+- If the rules above swap their arguments in pairs on every call, 12 of them take 0.2 s, and 18 take 30 s.
+- With such swaps, definitions that call each other at random take 0.5 s for 1,000 and 100 s for 10,000. A ring of 100,000 takes 0.2 s. A row of 20,000 with two arguments takes up to 2 s, and one of 100,000 up to 8 s.
+- A loop of two or more calls may still wait until a slow search of other calls has finished, or make `check_within` give up. If the two are in different groups, `report_on` with a limit finds that loop.
 
-Leaving out detours takes a try for each two visits that a cycle makes to the same definition.
+Leaving out detours isn't limited, but takes time and memory that are polynomial in the cycle's size, which is its calls and their changes. It goes round the cycle until nothing more can go, with a try or two for each two visits to the same definition.
+- A row of 100,000 with one bad call at its end takes 0.4 s, though the search finds a cycle with tens of thousands of nested detours.
 - A ring of 100,000 with one detour takes 0.1 s in all, and with 100,000 detours under 1 s. A cycle of 100 different calls from one definition to itself, with 100 arguments, takes 0.5 s.
 - A cycle that needs one call 2,309 times over takes 0.1 s, and 4,997 times with 152 arguments about 1 s. A limit makes no difference to these times.
 
@@ -185,7 +201,7 @@ They all hold for names and sites of any type. `stet prove` proves them for text
 - That a cycle is what's left of the one that the search found, in the same order, and is just that one if no detour can go. Also that leaving out detours changes nothing about when a check gives up. checker/search.tests compares these with a slow model, and with the search alone at each limit.
 - That a group's own answer is the very one that a check gives for that group alone, in its cycle and in when it gives up, and so that higher limits keep it. Also which group goes first when several could, and that reordering calls doesn't change that. tests/report_rules.tests compares 7,000 reports with those of a slow model, which calls both checks.
 - That a report's time and memory grow about in proportion to the input. test/large_reports.stet runs chains, fans and a ring of 100,000 definitions.
-- That the search is quick, and that a limit keeps its time and memory small. It splits the definitions into the smallest groups and skips the chains that it needn't extend, and the verdict would be the same if it did less of either. tests/cost.tests draws systems with 50 arguments, the groups are compared with a plain search's, and test/large.stet runs large systems.
+- That the search is quick, that a limit keeps its time and memory small, and that leaving out detours is polynomial. It splits the definitions into the smallest groups and skips the chains that it needn't extend, and the verdict would be the same if it did less of either. tests/cost.tests draws systems with 50 arguments, the groups are compared with a plain search's, and test/large.stet runs large systems. test/freezes.stet, any_calls.stet and bad_calls.stet hold rows, dispatchers and tight limits to a deadline, and many_bounds.stet reads the peak memory too. That a limit never slows a check follows from the search being unable to read it, and isn't proved of time itself.
 - That a library which imports this one and says `must not panic` can be released, and so can a program that says `must terminate`. slow/importer.sh takes about two minutes, so run it after changing a claim, a `proved require` or any generic code.
 - That meaning.stet agrees with the paper. Verdicts and cycles are compared with the textbook algorithm's on about 10,000 small systems.
 - The wording of an `InvalidCall`'s message.

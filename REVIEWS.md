@@ -1,4 +1,5 @@
 # Reviews
+The bugs below have been fixed, and their inputs are in test/freezes.stet and test/many_bounds.stet. A loop can still wait behind a slow search, as README.md says.
 
 ## 2027-01-07, at 7c30d78
 One bug, which is about time. No wrong answer and no panic was found. Times are from an optimized build, and "before" is 0f9c755, the last commit before detours were left out. `a < b` is `smaller(a, than: b)`.
