@@ -1,5 +1,5 @@
 stet 20270105-b000e3838
-source sha384:7465069a277bb674c306f31c95083c47d85c858dbc6acc1047bb6d6a4c6b08080acb7910de9eae6a64ba900074c86be0
+source sha384:5aeaf64b18102182306e63bd6609a16f48fb1aa505c394d6003e602925136cfad41cf1b7ae115feec36e1d3d202ec95b
 
 version 5
 ./checker/budget
@@ -13,7 +13,7 @@ version 5
   Budget.spend never panics
 ./checker/closure
   (its check supposed facts of unnamed instances)
-  Closure.add owes ./checker/closure.Closure owes ./checker/graph_index.GraphIndex owes ./checker/size_graph.SizeGraph
+  Closure.add owes ./checker/closure.Closure owes ./checker/components.postorder() owes ./checker/components.rank_by_reach() owes ./checker/components.ranks() owes ./checker/graph_index.GraphIndex owes ./checker/size_graph.SizeGraph
   Closure.chains#default
   Closure.extended_count owes ./checker/closure.Closure owes ./checker/graph_index.GraphIndex owes ./checker/size_graph.SizeGraph
   Closure.has_weaker owes ./checker/closure.Closure owes ./checker/graph_index.GraphIndex owes ./checker/size_graph.SizeGraph
@@ -36,13 +36,15 @@ version 5
   code_is_limited owes ./checker/size_graph.SizeGraph
   code_keeps_bits owes ./checker/size_graph.SizeGraph
   code_of owes ./checker/size_graph.SizeGraph
+  compose owes ./checker/size_graph.SizeGraph
+  compose never panics owes ./checker/size_graph.SizeGraph
   definition_count owes ./checker/size_graph.SizeGraph
   describes owes ./checker/size_graph.SizeGraph
   doubled
   edges_from
   edges_of_last owes ./checker/closure.edges_of_last() owes ./checker/size_graph.SizeGraph
-  find_cycle_through owes ./checker/closure.Closure owes ./checker/closure.by_caller() owes ./checker/closure.edges_of_last() owes ./checker/closure.find_cycle_through() owes ./checker/graph_index.GraphIndex owes ./checker/size_graph.SizeGraph
-  find_cycle_through never panics owes ./checker/closure.Closure owes ./checker/closure.by_caller() owes ./checker/closure.edges_of_last() owes ./checker/closure.find_cycle_through() owes ./checker/graph_index.GraphIndex owes ./checker/size_graph.SizeGraph
+  find_cycle_through owes ./checker/closure.Closure owes ./checker/closure.by_caller() owes ./checker/closure.edges_of_last() owes ./checker/closure.find_cycle_through() owes ./checker/components.postorder() owes ./checker/components.rank_by_reach() owes ./checker/components.ranks() owes ./checker/graph_index.GraphIndex owes ./checker/size_graph.SizeGraph
+  find_cycle_through never panics owes ./checker/closure.Closure owes ./checker/closure.by_caller() owes ./checker/closure.edges_of_last() owes ./checker/closure.find_cycle_through() owes ./checker/components.postorder() owes ./checker/components.rank_by_reach() owes ./checker/components.ranks() owes ./checker/graph_index.GraphIndex owes ./checker/size_graph.SizeGraph
   goes_first
   has_edge owes ./checker/size_graph.SizeGraph
   has_extension owes ./checker/size_graph.SizeGraph
@@ -130,19 +132,22 @@ version 5
   GraphIndex.add never panics owes ./checker/graph_index.GraphIndex owes ./checker/size_graph.SizeGraph
   GraphIndex.find_weaker owes ./checker/graph_index.GraphIndex owes ./checker/size_graph.SizeGraph
   GraphIndex.find_weaker never panics owes ./checker/graph_index.GraphIndex owes ./checker/size_graph.SizeGraph
-  GraphIndex.new owes ./checker/graph_index.GraphIndex
-  GraphIndex.new never panics owes ./checker/graph_index.GraphIndex
+  GraphIndex.new owes ./checker/graph_index.GraphIndex owes ./checker/size_graph.SizeGraph
+  GraphIndex.new never panics owes ./checker/graph_index.GraphIndex owes ./checker/size_graph.SizeGraph
   Node.branches#default
-  Node.id#default
-  every_id_is_reached owes ./checker/size_graph.SizeGraph
-  has_all
-  has_only
-  has_parent
-  is_trie
-  leads_to_id owes ./checker/size_graph.SizeGraph
-  root_leads_to_id owes ./checker/size_graph.SizeGraph
-  size_below
-  subtree_size
+  are_entries_of owes ./checker/size_graph.SizeGraph
+  begin_alike
+  every_weaker_is_reached owes ./checker/size_graph.SizeGraph
+  has_parent owes ./checker/size_graph.SizeGraph
+  implies_first owes ./checker/size_graph.SizeGraph
+  is_reached owes ./checker/size_graph.SizeGraph
+  is_trie owes ./checker/size_graph.SizeGraph
+  leads_to owes ./checker/size_graph.SizeGraph
+  leads_to_weaker owes ./checker/size_graph.SizeGraph
+  root_leads_to_weaker owes ./checker/size_graph.SizeGraph
+  shared_count
+  size_below owes ./checker/size_graph.SizeGraph
+  subtree_size owes ./checker/size_graph.SizeGraph
 ./checker/groups
   (its check supposed facts of unnamed instances)
   are_arrows_of owes ./checker/size_graph.SizeGraph
@@ -151,9 +156,10 @@ version 5
   caller_rank owes ./checker/size_graph.SizeGraph
   component_ranks owes ./checker/components.postorder() owes ./checker/components.rank_by_reach() owes ./checker/components.ranks() owes ./checker/groups.component_ranks() owes ./checker/size_graph.SizeGraph
   edge_count
-  find_cycle owes ./checker/closure.Closure owes ./checker/closure.by_caller() owes ./checker/closure.edges_of_last() owes ./checker/closure.find_cycle_through() owes ./checker/components.postorder() owes ./checker/components.rank_by_reach() owes ./checker/components.ranks() owes ./checker/graph_index.GraphIndex owes ./checker/groups.busiest_definition() owes ./checker/groups.component_ranks() owes ./checker/groups.find_cycle() owes ./checker/groups.recursive_groups() owes ./checker/measures.remaining_edges() owes ./checker/measures.traced_back() owes ./checker/narrowing.Group.level_edges() owes ./checker/narrowing.Group.meet() owes ./checker/narrowing.Group.narrowed() owes ./checker/narrowing.Group.new() owes ./checker/narrowing.remaining_edges() owes ./checker/size_graph.SizeGraph
-  find_cycle never panics owes ./checker/closure.Closure owes ./checker/closure.by_caller() owes ./checker/closure.edges_of_last() owes ./checker/closure.find_cycle_through() owes ./checker/components.postorder() owes ./checker/components.rank_by_reach() owes ./checker/components.ranks() owes ./checker/graph_index.GraphIndex owes ./checker/groups.busiest_definition() owes ./checker/groups.component_ranks() owes ./checker/groups.find_cycle() owes ./checker/groups.recursive_groups() owes ./checker/measures.remaining_edges() owes ./checker/measures.traced_back() owes ./checker/narrowing.Group.level_edges() owes ./checker/narrowing.Group.meet() owes ./checker/narrowing.Group.narrowed() owes ./checker/narrowing.Group.new() owes ./checker/narrowing.remaining_edges() owes ./checker/size_graph.SizeGraph
+  find_cycle owes ./checker/closure.Closure owes ./checker/closure.by_caller() owes ./checker/closure.edges_of_last() owes ./checker/closure.find_cycle_through() owes ./checker/components.postorder() owes ./checker/components.rank_by_reach() owes ./checker/components.ranks() owes ./checker/graph_index.GraphIndex owes ./checker/groups.busiest_definition() owes ./checker/groups.component_ranks() owes ./checker/groups.find_cycle() owes ./checker/groups.is_nearly_all() owes ./checker/groups.recursive_groups() owes ./checker/measures.remaining_by_narrowing() owes ./checker/measures.remaining_edges() owes ./checker/measures.traced_back() owes ./checker/narrowing.Group.another_choice() owes ./checker/narrowing.Group.meet() owes ./checker/narrowing.Group.narrowed() owes ./checker/narrowing.Group.new() owes ./checker/narrowing.Group.peel() owes ./checker/narrowing.Group.region_around() owes ./checker/narrowing.Group.remove() owes ./checker/narrowing.Group.ruled_out_in() owes ./checker/narrowing.Group.seeded() owes ./checker/narrowing.Group.shrinking_edges() owes ./checker/narrowing.Group.step_of() owes ./checker/narrowing.Group.widen() owes ./checker/narrowing.agree() owes ./checker/narrowing.one_way_edges() owes ./checker/narrowing.remaining_edges() owes ./checker/size_graph.SizeGraph
+  find_cycle never panics owes ./checker/closure.Closure owes ./checker/closure.by_caller() owes ./checker/closure.edges_of_last() owes ./checker/closure.find_cycle_through() owes ./checker/components.postorder() owes ./checker/components.rank_by_reach() owes ./checker/components.ranks() owes ./checker/graph_index.GraphIndex owes ./checker/groups.busiest_definition() owes ./checker/groups.component_ranks() owes ./checker/groups.find_cycle() owes ./checker/groups.is_nearly_all() owes ./checker/groups.recursive_groups() owes ./checker/measures.remaining_by_narrowing() owes ./checker/measures.remaining_edges() owes ./checker/measures.traced_back() owes ./checker/narrowing.Group.another_choice() owes ./checker/narrowing.Group.meet() owes ./checker/narrowing.Group.narrowed() owes ./checker/narrowing.Group.new() owes ./checker/narrowing.Group.peel() owes ./checker/narrowing.Group.region_around() owes ./checker/narrowing.Group.remove() owes ./checker/narrowing.Group.ruled_out_in() owes ./checker/narrowing.Group.seeded() owes ./checker/narrowing.Group.shrinking_edges() owes ./checker/narrowing.Group.step_of() owes ./checker/narrowing.Group.widen() owes ./checker/narrowing.agree() owes ./checker/narrowing.one_way_edges() owes ./checker/narrowing.remaining_edges() owes ./checker/size_graph.SizeGraph
   groups_share_out owes ./checker/size_graph.SizeGraph
+  is_nearly_all owes ./checker/groups.is_nearly_all()
   loop_is_grouped owes ./checker/size_graph.SizeGraph
   loops_are_grouped owes ./checker/size_graph.SizeGraph
   loops_remain owes ./checker/size_graph.SizeGraph
@@ -178,30 +184,52 @@ version 5
   measure_falls owes ./checker/size_graph.SizeGraph
   measured
   never_grows owes ./checker/size_graph.SizeGraph
-  remaining_edges owes ./checker/measures.remaining_edges() owes ./checker/measures.traced_back() owes ./checker/narrowing.Group.level_edges() owes ./checker/narrowing.Group.meet() owes ./checker/narrowing.Group.narrowed() owes ./checker/narrowing.Group.new() owes ./checker/narrowing.remaining_edges() owes ./checker/size_graph.SizeGraph
-  remaining_edges never panics owes ./checker/measures.remaining_edges() owes ./checker/measures.traced_back() owes ./checker/narrowing.Group.level_edges() owes ./checker/narrowing.Group.meet() owes ./checker/narrowing.Group.narrowed() owes ./checker/narrowing.Group.new() owes ./checker/narrowing.remaining_edges() owes ./checker/size_graph.SizeGraph
+  remaining_by_narrowing owes ./checker/components.postorder() owes ./checker/components.rank_by_reach() owes ./checker/components.ranks() owes ./checker/measures.remaining_by_narrowing() owes ./checker/narrowing.Group.another_choice() owes ./checker/narrowing.Group.meet() owes ./checker/narrowing.Group.narrowed() owes ./checker/narrowing.Group.new() owes ./checker/narrowing.Group.peel() owes ./checker/narrowing.Group.region_around() owes ./checker/narrowing.Group.remove() owes ./checker/narrowing.Group.ruled_out_in() owes ./checker/narrowing.Group.seeded() owes ./checker/narrowing.Group.shrinking_edges() owes ./checker/narrowing.Group.step_of() owes ./checker/narrowing.Group.widen() owes ./checker/narrowing.agree() owes ./checker/narrowing.one_way_edges() owes ./checker/narrowing.remaining_edges() owes ./checker/size_graph.SizeGraph
+  remaining_by_narrowing never panics owes ./checker/components.postorder() owes ./checker/components.rank_by_reach() owes ./checker/components.ranks() owes ./checker/measures.remaining_by_narrowing() owes ./checker/narrowing.Group.another_choice() owes ./checker/narrowing.Group.meet() owes ./checker/narrowing.Group.narrowed() owes ./checker/narrowing.Group.new() owes ./checker/narrowing.Group.peel() owes ./checker/narrowing.Group.region_around() owes ./checker/narrowing.Group.remove() owes ./checker/narrowing.Group.ruled_out_in() owes ./checker/narrowing.Group.seeded() owes ./checker/narrowing.Group.shrinking_edges() owes ./checker/narrowing.Group.step_of() owes ./checker/narrowing.Group.widen() owes ./checker/narrowing.agree() owes ./checker/narrowing.one_way_edges() owes ./checker/narrowing.remaining_edges() owes ./checker/size_graph.SizeGraph
+  remaining_edges owes ./checker/components.postorder() owes ./checker/components.rank_by_reach() owes ./checker/components.ranks() owes ./checker/measures.remaining_by_narrowing() owes ./checker/measures.remaining_edges() owes ./checker/measures.traced_back() owes ./checker/narrowing.Group.another_choice() owes ./checker/narrowing.Group.meet() owes ./checker/narrowing.Group.narrowed() owes ./checker/narrowing.Group.new() owes ./checker/narrowing.Group.peel() owes ./checker/narrowing.Group.region_around() owes ./checker/narrowing.Group.remove() owes ./checker/narrowing.Group.ruled_out_in() owes ./checker/narrowing.Group.seeded() owes ./checker/narrowing.Group.shrinking_edges() owes ./checker/narrowing.Group.step_of() owes ./checker/narrowing.Group.widen() owes ./checker/narrowing.agree() owes ./checker/narrowing.one_way_edges() owes ./checker/narrowing.remaining_edges() owes ./checker/size_graph.SizeGraph
+  remaining_edges never panics owes ./checker/components.postorder() owes ./checker/components.rank_by_reach() owes ./checker/components.ranks() owes ./checker/measures.remaining_by_narrowing() owes ./checker/measures.remaining_edges() owes ./checker/measures.traced_back() owes ./checker/narrowing.Group.another_choice() owes ./checker/narrowing.Group.meet() owes ./checker/narrowing.Group.narrowed() owes ./checker/narrowing.Group.new() owes ./checker/narrowing.Group.peel() owes ./checker/narrowing.Group.region_around() owes ./checker/narrowing.Group.remove() owes ./checker/narrowing.Group.ruled_out_in() owes ./checker/narrowing.Group.seeded() owes ./checker/narrowing.Group.shrinking_edges() owes ./checker/narrowing.Group.step_of() owes ./checker/narrowing.Group.widen() owes ./checker/narrowing.agree() owes ./checker/narrowing.one_way_edges() owes ./checker/narrowing.remaining_edges() owes ./checker/size_graph.SizeGraph
   says
   traced_back owes ./checker/measures.traced_back()
 ./checker/narrowing
   (its check supposed facts of unnamed instances)
-  Group.edges_at
+  Group.another_choice owes ./checker/narrowing.Group.another_choice() owes ./checker/narrowing.Group.meet() owes ./checker/narrowing.Group.narrowed() owes ./checker/narrowing.Group.step_of() owes ./checker/size_graph.SizeGraph owes room for claim 1318276574388375675
+  Group.edges_at owes ./checker/size_graph.SizeGraph
+  Group.edges_in owes ./checker/size_graph.SizeGraph
   Group.is_of owes ./checker/size_graph.SizeGraph
-  Group.level_edges owes ./checker/narrowing.Group.level_edges() owes ./checker/narrowing.Group.meet() owes ./checker/narrowing.Group.narrowed() owes ./checker/size_graph.SizeGraph
-  Group.meet owes ./checker/narrowing.Group.meet() owes ./checker/narrowing.Group.narrowed() owes ./checker/size_graph.SizeGraph
-  Group.narrowed owes ./checker/narrowing.Group.narrowed() owes ./checker/size_graph.SizeGraph
-  Group.new owes ./checker/narrowing.Group.new() owes ./checker/size_graph.SizeGraph
+  Group.meet owes ./checker/narrowing.Group.meet() owes ./checker/narrowing.Group.narrowed() owes ./checker/narrowing.Group.step_of() owes ./checker/size_graph.SizeGraph owes room for claim 3367799981114365246
+  Group.narrowed owes ./checker/narrowing.Group.narrowed() owes ./checker/narrowing.Group.step_of() owes ./checker/size_graph.SizeGraph owes room for claim 3833739638945463112
+  Group.new owes ./checker/narrowing.Group.new() owes ./checker/narrowing.agree() owes ./checker/size_graph.SizeGraph
+  Group.peel owes ./checker/components.postorder() owes ./checker/components.rank_by_reach() owes ./checker/components.ranks() owes ./checker/narrowing.Group.another_choice() owes ./checker/narrowing.Group.meet() owes ./checker/narrowing.Group.narrowed() owes ./checker/narrowing.Group.peel() owes ./checker/narrowing.Group.region_around() owes ./checker/narrowing.Group.remove() owes ./checker/narrowing.Group.ruled_out_in() owes ./checker/narrowing.Group.shrinking_edges() owes ./checker/narrowing.Group.step_of() owes ./checker/narrowing.Group.widen() owes ./checker/narrowing.agree() owes ./checker/narrowing.one_way_edges() owes ./checker/size_graph.SizeGraph owes room for claim 4406670045209644630
+  Group.region_around owes ./checker/narrowing.Group.region_around()
+  Group.remove owes ./checker/narrowing.Group.remove() owes ./checker/size_graph.SizeGraph owes room for claim 1495743331945696132
+  Group.ruled_out_in owes ./checker/components.postorder() owes ./checker/components.rank_by_reach() owes ./checker/components.ranks() owes ./checker/narrowing.Group.meet() owes ./checker/narrowing.Group.narrowed() owes ./checker/narrowing.Group.ruled_out_in() owes ./checker/narrowing.Group.shrinking_edges() owes ./checker/narrowing.Group.step_of() owes ./checker/narrowing.Group.widen() owes ./checker/narrowing.agree() owes ./checker/narrowing.one_way_edges() owes ./checker/size_graph.SizeGraph owes room for claim 1793216939565288116
+  Group.seeded owes ./checker/narrowing.Group.narrowed() owes ./checker/narrowing.Group.seeded() owes ./checker/narrowing.Group.step_of() owes ./checker/size_graph.SizeGraph owes room for claim 3790324056867854858
+  Group.shrinking_edges owes ./checker/narrowing.Group.meet() owes ./checker/narrowing.Group.narrowed() owes ./checker/narrowing.Group.shrinking_edges() owes ./checker/narrowing.Group.step_of() owes ./checker/size_graph.SizeGraph owes room for claim 384837634949693115
+  Group.step_of owes ./checker/narrowing.Group.step_of() owes ./checker/size_graph.SizeGraph
+  Group.widen owes ./checker/narrowing.Group.narrowed() owes ./checker/narrowing.Group.step_of() owes ./checker/narrowing.Group.widen() owes ./checker/size_graph.SizeGraph owes room for claim 532934282021906687
   Step.name#cells
   Step.word_#cells
+  agree owes ./checker/narrowing.agree() owes ./checker/size_graph.SizeGraph
+  agreeing owes ./checker/size_graph.SizeGraph
+  agrees
+  all_spare owes ./checker/size_graph.SizeGraph
+  are_near owes ./checker/size_graph.SizeGraph
+  are_parts owes ./checker/size_graph.SizeGraph
+  are_ruled_out owes ./checker/size_graph.SizeGraph
   are_settled_except owes ./checker/size_graph.SizeGraph
   argument_count
   chosen
   contains
   demanded_of
+  ends_of
+  falling_edge_is_ruled_out owes ./checker/size_graph.SizeGraph
   fewer_are_unchanged owes room for claim 2319445559076416533 owes room for claim 267082241454906818
   has_picked
+  has_picked_changes owes ./checker/size_graph.SizeGraph
   is_link
   is_listed
   is_narrower
+  is_part_of owes ./checker/size_graph.SizeGraph
   is_ruled_out owes ./checker/size_graph.SizeGraph
   is_settled owes ./checker/size_graph.SizeGraph
   keeps owes ./checker/size_graph.SizeGraph
@@ -213,11 +241,20 @@ version 5
   measured
   meets owes ./checker/size_graph.SizeGraph
   never_grows owes ./checker/size_graph.SizeGraph
+  never_rises owes ./checker/size_graph.SizeGraph
   next_step owes ./checker/size_graph.SizeGraph
+  node_of
+  none_grows owes ./checker/size_graph.SizeGraph
+  one_way_edges owes ./checker/components.postorder() owes ./checker/components.rank_by_reach() owes ./checker/components.ranks() owes ./checker/narrowing.one_way_edges() owes ./checker/size_graph.SizeGraph
   overwrite
   passes_on owes ./checker/size_graph.SizeGraph
-  remaining_edges owes ./checker/narrowing.Group.level_edges() owes ./checker/narrowing.Group.meet() owes ./checker/narrowing.Group.narrowed() owes ./checker/narrowing.Group.new() owes ./checker/narrowing.remaining_edges() owes ./checker/size_graph.SizeGraph
-  remaining_edges never panics owes ./checker/narrowing.Group.level_edges() owes ./checker/narrowing.Group.meet() owes ./checker/narrowing.Group.narrowed() owes ./checker/narrowing.Group.new() owes ./checker/narrowing.remaining_edges() owes ./checker/size_graph.SizeGraph
+  push_all
+  rank_falls owes ./checker/size_graph.SizeGraph
+  rank_of
+  reach
+  remaining_edges owes ./checker/components.postorder() owes ./checker/components.rank_by_reach() owes ./checker/components.ranks() owes ./checker/narrowing.Group.another_choice() owes ./checker/narrowing.Group.meet() owes ./checker/narrowing.Group.narrowed() owes ./checker/narrowing.Group.new() owes ./checker/narrowing.Group.peel() owes ./checker/narrowing.Group.region_around() owes ./checker/narrowing.Group.remove() owes ./checker/narrowing.Group.ruled_out_in() owes ./checker/narrowing.Group.seeded() owes ./checker/narrowing.Group.shrinking_edges() owes ./checker/narrowing.Group.step_of() owes ./checker/narrowing.Group.widen() owes ./checker/narrowing.agree() owes ./checker/narrowing.one_way_edges() owes ./checker/narrowing.remaining_edges() owes ./checker/size_graph.SizeGraph
+  remaining_edges never panics owes ./checker/components.postorder() owes ./checker/components.rank_by_reach() owes ./checker/components.ranks() owes ./checker/narrowing.Group.another_choice() owes ./checker/narrowing.Group.meet() owes ./checker/narrowing.Group.narrowed() owes ./checker/narrowing.Group.new() owes ./checker/narrowing.Group.peel() owes ./checker/narrowing.Group.region_around() owes ./checker/narrowing.Group.remove() owes ./checker/narrowing.Group.ruled_out_in() owes ./checker/narrowing.Group.seeded() owes ./checker/narrowing.Group.shrinking_edges() owes ./checker/narrowing.Group.step_of() owes ./checker/narrowing.Group.widen() owes ./checker/narrowing.agree() owes ./checker/narrowing.one_way_edges() owes ./checker/narrowing.remaining_edges() owes ./checker/size_graph.SizeGraph
+  reward
   spares
   step_falls owes ./checker/size_graph.SizeGraph owes room for claim 3894805624218983954 owes room for claim 568432041891864208
   strict_edge_is_ruled_out owes ./checker/size_graph.SizeGraph
@@ -253,10 +290,10 @@ version 5
 ./checker/search
   (its check supposed facts of unnamed instances)
   are_all_ids owes ./checker/size_graph.SizeGraph
-  find_cycle owes ./checker/closure.Closure owes ./checker/closure.by_caller() owes ./checker/closure.edges_of_last() owes ./checker/closure.find_cycle_through() owes ./checker/components.postorder() owes ./checker/components.rank_by_reach() owes ./checker/components.ranks() owes ./checker/detours.by_caller() owes ./checker/detours.leave_out() owes ./checker/detours.shortened() owes ./checker/graph_index.GraphIndex owes ./checker/groups.busiest_definition() owes ./checker/groups.component_ranks() owes ./checker/groups.find_cycle() owes ./checker/groups.recursive_groups() owes ./checker/measures.remaining_edges() owes ./checker/measures.traced_back() owes ./checker/narrowing.Group.level_edges() owes ./checker/narrowing.Group.meet() owes ./checker/narrowing.Group.narrowed() owes ./checker/narrowing.Group.new() owes ./checker/narrowing.remaining_edges() owes ./checker/size_graph.SizeGraph owes ./checker/stretches.Stretches owes ./checker/stretches.Stretches.between()
-  find_cycle never panics owes ./checker/closure.Closure owes ./checker/closure.by_caller() owes ./checker/closure.edges_of_last() owes ./checker/closure.find_cycle_through() owes ./checker/components.postorder() owes ./checker/components.rank_by_reach() owes ./checker/components.ranks() owes ./checker/detours.by_caller() owes ./checker/detours.leave_out() owes ./checker/detours.shortened() owes ./checker/graph_index.GraphIndex owes ./checker/groups.busiest_definition() owes ./checker/groups.component_ranks() owes ./checker/groups.find_cycle() owes ./checker/groups.recursive_groups() owes ./checker/measures.remaining_edges() owes ./checker/measures.traced_back() owes ./checker/narrowing.Group.level_edges() owes ./checker/narrowing.Group.meet() owes ./checker/narrowing.Group.narrowed() owes ./checker/narrowing.Group.new() owes ./checker/narrowing.remaining_edges() owes ./checker/size_graph.SizeGraph owes ./checker/stretches.Stretches owes ./checker/stretches.Stretches.between()
-  find_cycle_within owes ./checker/closure.Closure owes ./checker/closure.by_caller() owes ./checker/closure.edges_of_last() owes ./checker/closure.find_cycle_through() owes ./checker/components.postorder() owes ./checker/components.rank_by_reach() owes ./checker/components.ranks() owes ./checker/detours.by_caller() owes ./checker/detours.leave_out() owes ./checker/detours.shortened() owes ./checker/graph_index.GraphIndex owes ./checker/groups.busiest_definition() owes ./checker/groups.component_ranks() owes ./checker/groups.find_cycle() owes ./checker/groups.recursive_groups() owes ./checker/measures.remaining_edges() owes ./checker/measures.traced_back() owes ./checker/narrowing.Group.level_edges() owes ./checker/narrowing.Group.meet() owes ./checker/narrowing.Group.narrowed() owes ./checker/narrowing.Group.new() owes ./checker/narrowing.remaining_edges() owes ./checker/size_graph.SizeGraph owes ./checker/stretches.Stretches owes ./checker/stretches.Stretches.between()
-  find_cycle_within never panics owes ./checker/closure.Closure owes ./checker/closure.by_caller() owes ./checker/closure.edges_of_last() owes ./checker/closure.find_cycle_through() owes ./checker/components.postorder() owes ./checker/components.rank_by_reach() owes ./checker/components.ranks() owes ./checker/detours.by_caller() owes ./checker/detours.leave_out() owes ./checker/detours.shortened() owes ./checker/graph_index.GraphIndex owes ./checker/groups.busiest_definition() owes ./checker/groups.component_ranks() owes ./checker/groups.find_cycle() owes ./checker/groups.recursive_groups() owes ./checker/measures.remaining_edges() owes ./checker/measures.traced_back() owes ./checker/narrowing.Group.level_edges() owes ./checker/narrowing.Group.meet() owes ./checker/narrowing.Group.narrowed() owes ./checker/narrowing.Group.new() owes ./checker/narrowing.remaining_edges() owes ./checker/size_graph.SizeGraph owes ./checker/stretches.Stretches owes ./checker/stretches.Stretches.between()
+  find_cycle owes ./checker/closure.Closure owes ./checker/closure.by_caller() owes ./checker/closure.edges_of_last() owes ./checker/closure.find_cycle_through() owes ./checker/components.postorder() owes ./checker/components.rank_by_reach() owes ./checker/components.ranks() owes ./checker/detours.by_caller() owes ./checker/detours.leave_out() owes ./checker/detours.shortened() owes ./checker/graph_index.GraphIndex owes ./checker/groups.busiest_definition() owes ./checker/groups.component_ranks() owes ./checker/groups.find_cycle() owes ./checker/groups.is_nearly_all() owes ./checker/groups.recursive_groups() owes ./checker/measures.remaining_by_narrowing() owes ./checker/measures.remaining_edges() owes ./checker/measures.traced_back() owes ./checker/narrowing.Group.another_choice() owes ./checker/narrowing.Group.meet() owes ./checker/narrowing.Group.narrowed() owes ./checker/narrowing.Group.new() owes ./checker/narrowing.Group.peel() owes ./checker/narrowing.Group.region_around() owes ./checker/narrowing.Group.remove() owes ./checker/narrowing.Group.ruled_out_in() owes ./checker/narrowing.Group.seeded() owes ./checker/narrowing.Group.shrinking_edges() owes ./checker/narrowing.Group.step_of() owes ./checker/narrowing.Group.widen() owes ./checker/narrowing.agree() owes ./checker/narrowing.one_way_edges() owes ./checker/narrowing.remaining_edges() owes ./checker/size_graph.SizeGraph owes ./checker/stretches.Stretches owes ./checker/stretches.Stretches.between()
+  find_cycle never panics owes ./checker/closure.Closure owes ./checker/closure.by_caller() owes ./checker/closure.edges_of_last() owes ./checker/closure.find_cycle_through() owes ./checker/components.postorder() owes ./checker/components.rank_by_reach() owes ./checker/components.ranks() owes ./checker/detours.by_caller() owes ./checker/detours.leave_out() owes ./checker/detours.shortened() owes ./checker/graph_index.GraphIndex owes ./checker/groups.busiest_definition() owes ./checker/groups.component_ranks() owes ./checker/groups.find_cycle() owes ./checker/groups.is_nearly_all() owes ./checker/groups.recursive_groups() owes ./checker/measures.remaining_by_narrowing() owes ./checker/measures.remaining_edges() owes ./checker/measures.traced_back() owes ./checker/narrowing.Group.another_choice() owes ./checker/narrowing.Group.meet() owes ./checker/narrowing.Group.narrowed() owes ./checker/narrowing.Group.new() owes ./checker/narrowing.Group.peel() owes ./checker/narrowing.Group.region_around() owes ./checker/narrowing.Group.remove() owes ./checker/narrowing.Group.ruled_out_in() owes ./checker/narrowing.Group.seeded() owes ./checker/narrowing.Group.shrinking_edges() owes ./checker/narrowing.Group.step_of() owes ./checker/narrowing.Group.widen() owes ./checker/narrowing.agree() owes ./checker/narrowing.one_way_edges() owes ./checker/narrowing.remaining_edges() owes ./checker/size_graph.SizeGraph owes ./checker/stretches.Stretches owes ./checker/stretches.Stretches.between()
+  find_cycle_within owes ./checker/closure.Closure owes ./checker/closure.by_caller() owes ./checker/closure.edges_of_last() owes ./checker/closure.find_cycle_through() owes ./checker/components.postorder() owes ./checker/components.rank_by_reach() owes ./checker/components.ranks() owes ./checker/detours.by_caller() owes ./checker/detours.leave_out() owes ./checker/detours.shortened() owes ./checker/graph_index.GraphIndex owes ./checker/groups.busiest_definition() owes ./checker/groups.component_ranks() owes ./checker/groups.find_cycle() owes ./checker/groups.is_nearly_all() owes ./checker/groups.recursive_groups() owes ./checker/measures.remaining_by_narrowing() owes ./checker/measures.remaining_edges() owes ./checker/measures.traced_back() owes ./checker/narrowing.Group.another_choice() owes ./checker/narrowing.Group.meet() owes ./checker/narrowing.Group.narrowed() owes ./checker/narrowing.Group.new() owes ./checker/narrowing.Group.peel() owes ./checker/narrowing.Group.region_around() owes ./checker/narrowing.Group.remove() owes ./checker/narrowing.Group.ruled_out_in() owes ./checker/narrowing.Group.seeded() owes ./checker/narrowing.Group.shrinking_edges() owes ./checker/narrowing.Group.step_of() owes ./checker/narrowing.Group.widen() owes ./checker/narrowing.agree() owes ./checker/narrowing.one_way_edges() owes ./checker/narrowing.remaining_edges() owes ./checker/size_graph.SizeGraph owes ./checker/stretches.Stretches owes ./checker/stretches.Stretches.between()
+  find_cycle_within never panics owes ./checker/closure.Closure owes ./checker/closure.by_caller() owes ./checker/closure.edges_of_last() owes ./checker/closure.find_cycle_through() owes ./checker/components.postorder() owes ./checker/components.rank_by_reach() owes ./checker/components.ranks() owes ./checker/detours.by_caller() owes ./checker/detours.leave_out() owes ./checker/detours.shortened() owes ./checker/graph_index.GraphIndex owes ./checker/groups.busiest_definition() owes ./checker/groups.component_ranks() owes ./checker/groups.find_cycle() owes ./checker/groups.is_nearly_all() owes ./checker/groups.recursive_groups() owes ./checker/measures.remaining_by_narrowing() owes ./checker/measures.remaining_edges() owes ./checker/measures.traced_back() owes ./checker/narrowing.Group.another_choice() owes ./checker/narrowing.Group.meet() owes ./checker/narrowing.Group.narrowed() owes ./checker/narrowing.Group.new() owes ./checker/narrowing.Group.peel() owes ./checker/narrowing.Group.region_around() owes ./checker/narrowing.Group.remove() owes ./checker/narrowing.Group.ruled_out_in() owes ./checker/narrowing.Group.seeded() owes ./checker/narrowing.Group.shrinking_edges() owes ./checker/narrowing.Group.step_of() owes ./checker/narrowing.Group.widen() owes ./checker/narrowing.agree() owes ./checker/narrowing.one_way_edges() owes ./checker/narrowing.remaining_edges() owes ./checker/size_graph.SizeGraph owes ./checker/stretches.Stretches owes ./checker/stretches.Stretches.between()
   is_plainest owes ./checker/size_graph.SizeGraph
   is_true_of owes ./checker/size_graph.SizeGraph
   lone_loop_is_endless owes ./checker/size_graph.SizeGraph
@@ -264,11 +301,13 @@ version 5
   needs_no_search owes ./checker/size_graph.SizeGraph
 ./checker/size_graph
   (its check supposed facts of unnamed instances)
-  SizeGraph.bounded_by owes ./checker/size_graph.SizeGraph
   SizeGraph.changes_from owes ./checker/size_graph.SizeGraph
   SizeGraph.changes_from never panics owes ./checker/size_graph.SizeGraph
-  SizeGraph.descends owes ./checker/size_graph.SizeGraph
-  SizeGraph.descends never panics owes ./checker/size_graph.SizeGraph
+  SizeGraph.descends owes ./checker/components.postorder() owes ./checker/components.rank_by_reach() owes ./checker/components.ranks() owes ./checker/size_graph.SizeGraph
+  SizeGraph.descends never panics owes ./checker/components.postorder() owes ./checker/components.rank_by_reach() owes ./checker/components.ranks() owes ./checker/size_graph.SizeGraph
+  SizeGraph.filter owes ./checker/size_graph.SizeGraph
+  SizeGraph.implied_until owes ./checker/size_graph.SizeGraph
+  SizeGraph.implied_until never panics owes ./checker/size_graph.SizeGraph
   SizeGraph.implies_change owes ./checker/size_graph.SizeGraph
   SizeGraph.implies_change never panics owes ./checker/size_graph.SizeGraph
   SizeGraph.of owes ./checker/size_graph.SizeGraph
@@ -281,28 +320,27 @@ version 5
   SizeGraph.then never panics owes ./checker/size_graph.SizeGraph
   can_repeat
   entails
-  fewer_are_unreached
   follows_from
+  has_joins
   is_at_least
-  is_bounded
-  is_by_caller
+  is_before
   is_joined
+  is_sorted
   joined
-  joins_follow
+  lap_of_one owes ./checker/size_graph.SizeGraph
   least_size
   least_sizes
   loses_nothing
   middle_fits
+  most_slots
   needed_by
   obeys_by
   positions
-  raised_except
   says_all
   says_as_much
   sort_key
   spread
   spread_fits
-  unreached
 ./checker/stretches
   (its check supposed facts of unnamed instances)
   Stretches.between owes ./checker/size_graph.SizeGraph owes ./checker/stretches.Stretches owes ./checker/stretches.Stretches.between()
@@ -334,8 +372,8 @@ version 5
   called_standing owes ./checker/size_graph.SizeGraph
   cycle_holds owes ./checker/size_graph.SizeGraph
   detours_are_needed owes ./checker/size_graph.SizeGraph
-  findings owes ./checker/closure.Closure owes ./checker/closure.by_caller() owes ./checker/closure.edges_of_last() owes ./checker/closure.find_cycle_through() owes ./checker/components.postorder() owes ./checker/components.rank_by_reach() owes ./checker/components.ranks() owes ./checker/detours.by_caller() owes ./checker/detours.leave_out() owes ./checker/detours.shortened() owes ./checker/graph_index.GraphIndex owes ./checker/groups.busiest_definition() owes ./checker/groups.component_ranks() owes ./checker/groups.find_cycle() owes ./checker/groups.recursive_groups() owes ./checker/measures.remaining_edges() owes ./checker/measures.traced_back() owes ./checker/narrowing.Group.level_edges() owes ./checker/narrowing.Group.meet() owes ./checker/narrowing.Group.narrowed() owes ./checker/narrowing.Group.new() owes ./checker/narrowing.remaining_edges() owes ./checker/partition.Partition.of() owes ./checker/partition.seated() owes ./checker/schedule.places() owes ./checker/size_graph.SizeGraph owes ./checker/stretches.Stretches owes ./checker/stretches.Stretches.between() owes ./checker/survey.findings() owes ./checker/survey.outcome_of() owes ./checker/survey.outgoing_edges() owes ./checker/survey.standing_of()
-  findings never panics owes ./checker/closure.Closure owes ./checker/closure.by_caller() owes ./checker/closure.edges_of_last() owes ./checker/closure.find_cycle_through() owes ./checker/components.postorder() owes ./checker/components.rank_by_reach() owes ./checker/components.ranks() owes ./checker/detours.by_caller() owes ./checker/detours.leave_out() owes ./checker/detours.shortened() owes ./checker/graph_index.GraphIndex owes ./checker/groups.busiest_definition() owes ./checker/groups.component_ranks() owes ./checker/groups.find_cycle() owes ./checker/groups.recursive_groups() owes ./checker/measures.remaining_edges() owes ./checker/measures.traced_back() owes ./checker/narrowing.Group.level_edges() owes ./checker/narrowing.Group.meet() owes ./checker/narrowing.Group.narrowed() owes ./checker/narrowing.Group.new() owes ./checker/narrowing.remaining_edges() owes ./checker/partition.Partition.of() owes ./checker/partition.seated() owes ./checker/schedule.places() owes ./checker/size_graph.SizeGraph owes ./checker/stretches.Stretches owes ./checker/stretches.Stretches.between() owes ./checker/survey.findings() owes ./checker/survey.outcome_of() owes ./checker/survey.outgoing_edges() owes ./checker/survey.standing_of()
+  findings owes ./checker/closure.Closure owes ./checker/closure.by_caller() owes ./checker/closure.edges_of_last() owes ./checker/closure.find_cycle_through() owes ./checker/components.postorder() owes ./checker/components.rank_by_reach() owes ./checker/components.ranks() owes ./checker/detours.by_caller() owes ./checker/detours.leave_out() owes ./checker/detours.shortened() owes ./checker/graph_index.GraphIndex owes ./checker/groups.busiest_definition() owes ./checker/groups.component_ranks() owes ./checker/groups.find_cycle() owes ./checker/groups.is_nearly_all() owes ./checker/groups.recursive_groups() owes ./checker/measures.remaining_by_narrowing() owes ./checker/measures.remaining_edges() owes ./checker/measures.traced_back() owes ./checker/narrowing.Group.another_choice() owes ./checker/narrowing.Group.meet() owes ./checker/narrowing.Group.narrowed() owes ./checker/narrowing.Group.new() owes ./checker/narrowing.Group.peel() owes ./checker/narrowing.Group.region_around() owes ./checker/narrowing.Group.remove() owes ./checker/narrowing.Group.ruled_out_in() owes ./checker/narrowing.Group.seeded() owes ./checker/narrowing.Group.shrinking_edges() owes ./checker/narrowing.Group.step_of() owes ./checker/narrowing.Group.widen() owes ./checker/narrowing.agree() owes ./checker/narrowing.one_way_edges() owes ./checker/narrowing.remaining_edges() owes ./checker/partition.Partition.of() owes ./checker/partition.seated() owes ./checker/schedule.places() owes ./checker/size_graph.SizeGraph owes ./checker/stretches.Stretches owes ./checker/stretches.Stretches.between() owes ./checker/survey.findings() owes ./checker/survey.outcome_of() owes ./checker/survey.outgoing_edges() owes ./checker/survey.standing_of()
+  findings never panics owes ./checker/closure.Closure owes ./checker/closure.by_caller() owes ./checker/closure.edges_of_last() owes ./checker/closure.find_cycle_through() owes ./checker/components.postorder() owes ./checker/components.rank_by_reach() owes ./checker/components.ranks() owes ./checker/detours.by_caller() owes ./checker/detours.leave_out() owes ./checker/detours.shortened() owes ./checker/graph_index.GraphIndex owes ./checker/groups.busiest_definition() owes ./checker/groups.component_ranks() owes ./checker/groups.find_cycle() owes ./checker/groups.is_nearly_all() owes ./checker/groups.recursive_groups() owes ./checker/measures.remaining_by_narrowing() owes ./checker/measures.remaining_edges() owes ./checker/measures.traced_back() owes ./checker/narrowing.Group.another_choice() owes ./checker/narrowing.Group.meet() owes ./checker/narrowing.Group.narrowed() owes ./checker/narrowing.Group.new() owes ./checker/narrowing.Group.peel() owes ./checker/narrowing.Group.region_around() owes ./checker/narrowing.Group.remove() owes ./checker/narrowing.Group.ruled_out_in() owes ./checker/narrowing.Group.seeded() owes ./checker/narrowing.Group.shrinking_edges() owes ./checker/narrowing.Group.step_of() owes ./checker/narrowing.Group.widen() owes ./checker/narrowing.agree() owes ./checker/narrowing.one_way_edges() owes ./checker/narrowing.remaining_edges() owes ./checker/partition.Partition.of() owes ./checker/partition.seated() owes ./checker/schedule.places() owes ./checker/size_graph.SizeGraph owes ./checker/stretches.Stretches owes ./checker/stretches.Stretches.between() owes ./checker/survey.findings() owes ./checker/survey.outcome_of() owes ./checker/survey.outgoing_edges() owes ./checker/survey.standing_of()
   group_at
   group_falls owes ./checker/size_graph.SizeGraph
   is_blamed owes ./checker/size_graph.SizeGraph
@@ -344,7 +382,7 @@ version 5
   is_true_of owes ./checker/size_graph.SizeGraph
   is_within owes ./checker/size_graph.SizeGraph
   loop_is_alone owes ./checker/size_graph.SizeGraph
-  outcome_of owes ./checker/closure.Closure owes ./checker/closure.by_caller() owes ./checker/closure.edges_of_last() owes ./checker/closure.find_cycle_through() owes ./checker/components.postorder() owes ./checker/components.rank_by_reach() owes ./checker/components.ranks() owes ./checker/detours.by_caller() owes ./checker/detours.leave_out() owes ./checker/detours.shortened() owes ./checker/graph_index.GraphIndex owes ./checker/groups.busiest_definition() owes ./checker/groups.component_ranks() owes ./checker/groups.find_cycle() owes ./checker/groups.recursive_groups() owes ./checker/measures.remaining_edges() owes ./checker/measures.traced_back() owes ./checker/narrowing.Group.level_edges() owes ./checker/narrowing.Group.meet() owes ./checker/narrowing.Group.narrowed() owes ./checker/narrowing.Group.new() owes ./checker/narrowing.remaining_edges() owes ./checker/size_graph.SizeGraph owes ./checker/stretches.Stretches owes ./checker/stretches.Stretches.between() owes ./checker/survey.outcome_of()
+  outcome_of owes ./checker/closure.Closure owes ./checker/closure.by_caller() owes ./checker/closure.edges_of_last() owes ./checker/closure.find_cycle_through() owes ./checker/components.postorder() owes ./checker/components.rank_by_reach() owes ./checker/components.ranks() owes ./checker/detours.by_caller() owes ./checker/detours.leave_out() owes ./checker/detours.shortened() owes ./checker/graph_index.GraphIndex owes ./checker/groups.busiest_definition() owes ./checker/groups.component_ranks() owes ./checker/groups.find_cycle() owes ./checker/groups.is_nearly_all() owes ./checker/groups.recursive_groups() owes ./checker/measures.remaining_by_narrowing() owes ./checker/measures.remaining_edges() owes ./checker/measures.traced_back() owes ./checker/narrowing.Group.another_choice() owes ./checker/narrowing.Group.meet() owes ./checker/narrowing.Group.narrowed() owes ./checker/narrowing.Group.new() owes ./checker/narrowing.Group.peel() owes ./checker/narrowing.Group.region_around() owes ./checker/narrowing.Group.remove() owes ./checker/narrowing.Group.ruled_out_in() owes ./checker/narrowing.Group.seeded() owes ./checker/narrowing.Group.shrinking_edges() owes ./checker/narrowing.Group.step_of() owes ./checker/narrowing.Group.widen() owes ./checker/narrowing.agree() owes ./checker/narrowing.one_way_edges() owes ./checker/narrowing.remaining_edges() owes ./checker/size_graph.SizeGraph owes ./checker/stretches.Stretches owes ./checker/stretches.Stretches.between() owes ./checker/survey.outcome_of()
   outgoing_edges owes ./checker/size_graph.SizeGraph owes ./checker/survey.outgoing_edges()
   own_standing
   own_standing never panics
@@ -356,8 +394,8 @@ version 5
 ./laws
   (its check supposed facts of unnamed instances)
   Limit.and_then
-  acceptance_rules_out_infinite_chains owes ./checker/closure.Closure owes ./checker/closure.find_cycle_through() owes ./checker/components.rank_by_reach() owes ./checker/components.ranks() owes ./checker/detours.leave_out() owes ./checker/detours.shortened() owes ./checker/graph_index.GraphIndex owes ./checker/groups.component_ranks() owes ./checker/groups.find_cycle() owes ./checker/groups.recursive_groups() owes ./checker/measures.remaining_edges() owes ./checker/narrowing.Group.level_edges() owes ./checker/narrowing.Group.meet() owes ./checker/narrowing.remaining_edges() owes ./checker/size_graph.SizeGraph owes ./checker/stretches.Stretches owes room for claim 2843083310069043588
-  all_safe_is_acceptance owes ./checker/closure.Closure owes ./checker/closure.find_cycle_through() owes ./checker/components.rank_by_reach() owes ./checker/components.ranks() owes ./checker/detours.leave_out() owes ./checker/detours.shortened() owes ./checker/graph_index.GraphIndex owes ./checker/groups.component_ranks() owes ./checker/groups.find_cycle() owes ./checker/groups.recursive_groups() owes ./checker/measures.remaining_edges() owes ./checker/narrowing.Group.level_edges() owes ./checker/narrowing.Group.meet() owes ./checker/narrowing.remaining_edges() owes ./checker/partition.Partition.of() owes ./checker/size_graph.SizeGraph owes ./checker/stretches.Stretches owes ./checker/survey.findings() owes ./checker/survey.outcome_of() owes room for claim 1534264065957567868
+  acceptance_rules_out_infinite_chains owes ./checker/closure.Closure owes ./checker/closure.find_cycle_through() owes ./checker/components.rank_by_reach() owes ./checker/components.ranks() owes ./checker/detours.leave_out() owes ./checker/detours.shortened() owes ./checker/graph_index.GraphIndex owes ./checker/groups.component_ranks() owes ./checker/groups.find_cycle() owes ./checker/groups.recursive_groups() owes ./checker/measures.remaining_by_narrowing() owes ./checker/measures.remaining_edges() owes ./checker/narrowing.Group.another_choice() owes ./checker/narrowing.Group.meet() owes ./checker/narrowing.Group.narrowed() owes ./checker/narrowing.Group.new() owes ./checker/narrowing.Group.peel() owes ./checker/narrowing.Group.ruled_out_in() owes ./checker/narrowing.Group.seeded() owes ./checker/narrowing.Group.shrinking_edges() owes ./checker/narrowing.Group.widen() owes ./checker/narrowing.one_way_edges() owes ./checker/narrowing.remaining_edges() owes ./checker/size_graph.SizeGraph owes ./checker/stretches.Stretches owes room for claim 2843083310069043588
+  all_safe_is_acceptance owes ./checker/closure.Closure owes ./checker/closure.find_cycle_through() owes ./checker/components.rank_by_reach() owes ./checker/components.ranks() owes ./checker/detours.leave_out() owes ./checker/detours.shortened() owes ./checker/graph_index.GraphIndex owes ./checker/groups.component_ranks() owes ./checker/groups.find_cycle() owes ./checker/groups.recursive_groups() owes ./checker/measures.remaining_by_narrowing() owes ./checker/measures.remaining_edges() owes ./checker/narrowing.Group.another_choice() owes ./checker/narrowing.Group.meet() owes ./checker/narrowing.Group.narrowed() owes ./checker/narrowing.Group.new() owes ./checker/narrowing.Group.peel() owes ./checker/narrowing.Group.ruled_out_in() owes ./checker/narrowing.Group.seeded() owes ./checker/narrowing.Group.shrinking_edges() owes ./checker/narrowing.Group.widen() owes ./checker/narrowing.one_way_edges() owes ./checker/narrowing.remaining_edges() owes ./checker/partition.Partition.of() owes ./checker/size_graph.SizeGraph owes ./checker/stretches.Stretches owes ./checker/survey.findings() owes ./checker/survey.outcome_of() owes room for claim 1534264065957567868
   all_safe_is_shrinking
   are_among
   cause_is_reached
@@ -370,7 +408,7 @@ version 5
   cycle_never_shrinks
   fewer_calls_shrink
   fits_in_memory
-  groups_are_exact owes ./checker/closure.Closure owes ./checker/closure.find_cycle_through() owes ./checker/components.rank_by_reach() owes ./checker/components.ranks() owes ./checker/detours.leave_out() owes ./checker/detours.shortened() owes ./checker/graph_index.GraphIndex owes ./checker/groups.component_ranks() owes ./checker/groups.find_cycle() owes ./checker/groups.recursive_groups() owes ./checker/measures.remaining_edges() owes ./checker/narrowing.Group.level_edges() owes ./checker/narrowing.Group.meet() owes ./checker/narrowing.remaining_edges() owes ./checker/partition.Partition.of() owes ./checker/size_graph.SizeGraph owes ./checker/stretches.Stretches owes ./checker/survey.findings() owes ./checker/survey.outcome_of() owes room for claim 4108211262922537769
+  groups_are_exact owes ./checker/closure.Closure owes ./checker/closure.find_cycle_through() owes ./checker/components.rank_by_reach() owes ./checker/components.ranks() owes ./checker/detours.leave_out() owes ./checker/detours.shortened() owes ./checker/graph_index.GraphIndex owes ./checker/groups.component_ranks() owes ./checker/groups.find_cycle() owes ./checker/groups.recursive_groups() owes ./checker/measures.remaining_by_narrowing() owes ./checker/measures.remaining_edges() owes ./checker/narrowing.Group.another_choice() owes ./checker/narrowing.Group.meet() owes ./checker/narrowing.Group.narrowed() owes ./checker/narrowing.Group.new() owes ./checker/narrowing.Group.peel() owes ./checker/narrowing.Group.ruled_out_in() owes ./checker/narrowing.Group.seeded() owes ./checker/narrowing.Group.shrinking_edges() owes ./checker/narrowing.Group.widen() owes ./checker/narrowing.one_way_edges() owes ./checker/narrowing.remaining_edges() owes ./checker/partition.Partition.of() owes ./checker/size_graph.SizeGraph owes ./checker/stretches.Stretches owes ./checker/survey.findings() owes ./checker/survey.outcome_of() owes room for claim 4108211262922537769
   has_limit
   has_rise
   infinite_chain_stops_shrinking
@@ -382,30 +420,30 @@ version 5
   is_no_worse
   limit_exists
   limit_extends
-  limit_only_makes_unknown owes ./checker/closure.Closure owes ./checker/closure.find_cycle_through() owes ./checker/components.rank_by_reach() owes ./checker/components.ranks() owes ./checker/detours.leave_out() owes ./checker/detours.shortened() owes ./checker/graph_index.GraphIndex owes ./checker/groups.component_ranks() owes ./checker/groups.find_cycle() owes ./checker/groups.recursive_groups() owes ./checker/measures.remaining_edges() owes ./checker/narrowing.Group.level_edges() owes ./checker/narrowing.Group.meet() owes ./checker/narrowing.remaining_edges() owes ./checker/partition.Partition.of() owes ./checker/size_graph.SizeGraph owes ./checker/stretches.Stretches owes ./checker/survey.findings() owes ./checker/survey.outcome_of() owes room for claim 3291532561247284072
+  limit_only_makes_unknown owes ./checker/closure.Closure owes ./checker/closure.find_cycle_through() owes ./checker/components.rank_by_reach() owes ./checker/components.ranks() owes ./checker/detours.leave_out() owes ./checker/detours.shortened() owes ./checker/graph_index.GraphIndex owes ./checker/groups.component_ranks() owes ./checker/groups.find_cycle() owes ./checker/groups.recursive_groups() owes ./checker/measures.remaining_by_narrowing() owes ./checker/measures.remaining_edges() owes ./checker/narrowing.Group.another_choice() owes ./checker/narrowing.Group.meet() owes ./checker/narrowing.Group.narrowed() owes ./checker/narrowing.Group.new() owes ./checker/narrowing.Group.peel() owes ./checker/narrowing.Group.ruled_out_in() owes ./checker/narrowing.Group.seeded() owes ./checker/narrowing.Group.shrinking_edges() owes ./checker/narrowing.Group.widen() owes ./checker/narrowing.one_way_edges() owes ./checker/narrowing.remaining_edges() owes ./checker/partition.Partition.of() owes ./checker/size_graph.SizeGraph owes ./checker/stretches.Stretches owes ./checker/survey.findings() owes ./checker/survey.outcome_of() owes room for claim 3291532561247284072
   link_of_repeated
-  looping_leads_to_cycle owes ./checker/closure.Closure owes ./checker/closure.find_cycle_through() owes ./checker/components.rank_by_reach() owes ./checker/components.ranks() owes ./checker/detours.leave_out() owes ./checker/detours.shortened() owes ./checker/graph_index.GraphIndex owes ./checker/groups.component_ranks() owes ./checker/groups.find_cycle() owes ./checker/groups.recursive_groups() owes ./checker/measures.remaining_edges() owes ./checker/narrowing.Group.level_edges() owes ./checker/narrowing.Group.meet() owes ./checker/narrowing.remaining_edges() owes ./checker/partition.Partition.of() owes ./checker/size_graph.SizeGraph owes ./checker/stretches.Stretches owes ./checker/survey.findings() owes ./checker/survey.outcome_of() owes room for claim 799512726747597367
-  more_information_keeps_acceptance owes ./checker/closure.Closure owes ./checker/closure.find_cycle_through() owes ./checker/components.rank_by_reach() owes ./checker/components.ranks() owes ./checker/detours.leave_out() owes ./checker/detours.shortened() owes ./checker/graph_index.GraphIndex owes ./checker/groups.component_ranks() owes ./checker/groups.find_cycle() owes ./checker/groups.recursive_groups() owes ./checker/measures.remaining_edges() owes ./checker/narrowing.Group.level_edges() owes ./checker/narrowing.Group.meet() owes ./checker/narrowing.remaining_edges() owes ./checker/size_graph.SizeGraph owes ./checker/stretches.Stretches owes room for claim 1697692310191573884
+  looping_leads_to_cycle owes ./checker/closure.Closure owes ./checker/closure.find_cycle_through() owes ./checker/components.rank_by_reach() owes ./checker/components.ranks() owes ./checker/detours.leave_out() owes ./checker/detours.shortened() owes ./checker/graph_index.GraphIndex owes ./checker/groups.component_ranks() owes ./checker/groups.find_cycle() owes ./checker/groups.recursive_groups() owes ./checker/measures.remaining_by_narrowing() owes ./checker/measures.remaining_edges() owes ./checker/narrowing.Group.another_choice() owes ./checker/narrowing.Group.meet() owes ./checker/narrowing.Group.narrowed() owes ./checker/narrowing.Group.new() owes ./checker/narrowing.Group.peel() owes ./checker/narrowing.Group.ruled_out_in() owes ./checker/narrowing.Group.seeded() owes ./checker/narrowing.Group.shrinking_edges() owes ./checker/narrowing.Group.widen() owes ./checker/narrowing.one_way_edges() owes ./checker/narrowing.remaining_edges() owes ./checker/partition.Partition.of() owes ./checker/size_graph.SizeGraph owes ./checker/stretches.Stretches owes ./checker/survey.findings() owes ./checker/survey.outcome_of() owes room for claim 799512726747597367
+  more_information_keeps_acceptance owes ./checker/closure.Closure owes ./checker/closure.find_cycle_through() owes ./checker/components.rank_by_reach() owes ./checker/components.ranks() owes ./checker/detours.leave_out() owes ./checker/detours.shortened() owes ./checker/graph_index.GraphIndex owes ./checker/groups.component_ranks() owes ./checker/groups.find_cycle() owes ./checker/groups.recursive_groups() owes ./checker/measures.remaining_by_narrowing() owes ./checker/measures.remaining_edges() owes ./checker/narrowing.Group.another_choice() owes ./checker/narrowing.Group.meet() owes ./checker/narrowing.Group.narrowed() owes ./checker/narrowing.Group.new() owes ./checker/narrowing.Group.peel() owes ./checker/narrowing.Group.ruled_out_in() owes ./checker/narrowing.Group.seeded() owes ./checker/narrowing.Group.shrinking_edges() owes ./checker/narrowing.Group.widen() owes ./checker/narrowing.one_way_edges() owes ./checker/narrowing.remaining_edges() owes ./checker/size_graph.SizeGraph owes ./checker/stretches.Stretches owes room for claim 1697692310191573884
   near_row_rises
-  order_is_ignored owes ./checker/closure.Closure owes ./checker/closure.find_cycle_through() owes ./checker/components.rank_by_reach() owes ./checker/components.ranks() owes ./checker/detours.leave_out() owes ./checker/detours.shortened() owes ./checker/graph_index.GraphIndex owes ./checker/groups.component_ranks() owes ./checker/groups.find_cycle() owes ./checker/groups.recursive_groups() owes ./checker/measures.remaining_edges() owes ./checker/narrowing.Group.level_edges() owes ./checker/narrowing.Group.meet() owes ./checker/narrowing.remaining_edges() owes ./checker/size_graph.SizeGraph owes ./checker/stretches.Stretches owes room for claim 879973380367708629
+  order_is_ignored owes ./checker/closure.Closure owes ./checker/closure.find_cycle_through() owes ./checker/components.rank_by_reach() owes ./checker/components.ranks() owes ./checker/detours.leave_out() owes ./checker/detours.shortened() owes ./checker/graph_index.GraphIndex owes ./checker/groups.component_ranks() owes ./checker/groups.find_cycle() owes ./checker/groups.recursive_groups() owes ./checker/measures.remaining_by_narrowing() owes ./checker/measures.remaining_edges() owes ./checker/narrowing.Group.another_choice() owes ./checker/narrowing.Group.meet() owes ./checker/narrowing.Group.narrowed() owes ./checker/narrowing.Group.new() owes ./checker/narrowing.Group.peel() owes ./checker/narrowing.Group.ruled_out_in() owes ./checker/narrowing.Group.seeded() owes ./checker/narrowing.Group.shrinking_edges() owes ./checker/narrowing.Group.widen() owes ./checker/narrowing.one_way_edges() owes ./checker/narrowing.remaining_edges() owes ./checker/size_graph.SizeGraph owes ./checker/stretches.Stretches owes room for claim 879973380367708629
   passes
   passes_any_floor
   reach_falls
   reaches_by_call
-  refusal_ignores_order owes ./checker/closure.Closure owes ./checker/closure.find_cycle_through() owes ./checker/components.rank_by_reach() owes ./checker/components.ranks() owes ./checker/detours.leave_out() owes ./checker/detours.shortened() owes ./checker/graph_index.GraphIndex owes ./checker/groups.component_ranks() owes ./checker/groups.find_cycle() owes ./checker/groups.recursive_groups() owes ./checker/measures.remaining_edges() owes ./checker/narrowing.Group.level_edges() owes ./checker/narrowing.Group.meet() owes ./checker/narrowing.remaining_edges() owes ./checker/size_graph.SizeGraph owes ./checker/stretches.Stretches owes room for claim 4110005182732684582
+  refusal_ignores_order owes ./checker/closure.Closure owes ./checker/closure.find_cycle_through() owes ./checker/components.rank_by_reach() owes ./checker/components.ranks() owes ./checker/detours.leave_out() owes ./checker/detours.shortened() owes ./checker/graph_index.GraphIndex owes ./checker/groups.component_ranks() owes ./checker/groups.find_cycle() owes ./checker/groups.recursive_groups() owes ./checker/measures.remaining_by_narrowing() owes ./checker/measures.remaining_edges() owes ./checker/narrowing.Group.another_choice() owes ./checker/narrowing.Group.meet() owes ./checker/narrowing.Group.narrowed() owes ./checker/narrowing.Group.new() owes ./checker/narrowing.Group.peel() owes ./checker/narrowing.Group.ruled_out_in() owes ./checker/narrowing.Group.seeded() owes ./checker/narrowing.Group.shrinking_edges() owes ./checker/narrowing.Group.widen() owes ./checker/narrowing.one_way_edges() owes ./checker/narrowing.remaining_edges() owes ./checker/size_graph.SizeGraph owes ./checker/stretches.Stretches owes room for claim 4110005182732684582
   repeats_nothing
   rise_is_no_shrinking
   rises
   route_falls
   row_has_bound
-  safety_rules_out_infinite_chains owes ./checker/closure.Closure owes ./checker/closure.find_cycle_through() owes ./checker/components.rank_by_reach() owes ./checker/components.ranks() owes ./checker/detours.leave_out() owes ./checker/detours.shortened() owes ./checker/graph_index.GraphIndex owes ./checker/groups.component_ranks() owes ./checker/groups.find_cycle() owes ./checker/groups.recursive_groups() owes ./checker/measures.remaining_edges() owes ./checker/narrowing.Group.level_edges() owes ./checker/narrowing.Group.meet() owes ./checker/narrowing.remaining_edges() owes ./checker/partition.Partition.of() owes ./checker/size_graph.SizeGraph owes ./checker/stretches.Stretches owes ./checker/survey.findings() owes ./checker/survey.outcome_of() owes room for claim 1118105933836708183
+  safety_rules_out_infinite_chains owes ./checker/closure.Closure owes ./checker/closure.find_cycle_through() owes ./checker/components.rank_by_reach() owes ./checker/components.ranks() owes ./checker/detours.leave_out() owes ./checker/detours.shortened() owes ./checker/graph_index.GraphIndex owes ./checker/groups.component_ranks() owes ./checker/groups.find_cycle() owes ./checker/groups.recursive_groups() owes ./checker/measures.remaining_by_narrowing() owes ./checker/measures.remaining_edges() owes ./checker/narrowing.Group.another_choice() owes ./checker/narrowing.Group.meet() owes ./checker/narrowing.Group.narrowed() owes ./checker/narrowing.Group.new() owes ./checker/narrowing.Group.peel() owes ./checker/narrowing.Group.ruled_out_in() owes ./checker/narrowing.Group.seeded() owes ./checker/narrowing.Group.shrinking_edges() owes ./checker/narrowing.Group.widen() owes ./checker/narrowing.one_way_edges() owes ./checker/narrowing.remaining_edges() owes ./checker/partition.Partition.of() owes ./checker/size_graph.SizeGraph owes ./checker/stretches.Stretches owes ./checker/survey.findings() owes ./checker/survey.outcome_of() owes room for claim 1118105933836708183
   says_no_less
   some_row_rises
-  standing_ignores_order owes ./checker/closure.Closure owes ./checker/closure.find_cycle_through() owes ./checker/components.rank_by_reach() owes ./checker/components.ranks() owes ./checker/detours.leave_out() owes ./checker/detours.shortened() owes ./checker/graph_index.GraphIndex owes ./checker/groups.component_ranks() owes ./checker/groups.find_cycle() owes ./checker/groups.recursive_groups() owes ./checker/measures.remaining_edges() owes ./checker/narrowing.Group.level_edges() owes ./checker/narrowing.Group.meet() owes ./checker/narrowing.remaining_edges() owes ./checker/partition.Partition.of() owes ./checker/size_graph.SizeGraph owes ./checker/stretches.Stretches owes ./checker/survey.findings() owes ./checker/survey.outcome_of() owes room for claim 3304377357097612869
-  standing_is_exact owes ./checker/closure.Closure owes ./checker/closure.find_cycle_through() owes ./checker/components.rank_by_reach() owes ./checker/components.ranks() owes ./checker/detours.leave_out() owes ./checker/detours.shortened() owes ./checker/graph_index.GraphIndex owes ./checker/groups.component_ranks() owes ./checker/groups.find_cycle() owes ./checker/groups.recursive_groups() owes ./checker/measures.remaining_edges() owes ./checker/narrowing.Group.level_edges() owes ./checker/narrowing.Group.meet() owes ./checker/narrowing.remaining_edges() owes ./checker/partition.Partition.of() owes ./checker/size_graph.SizeGraph owes ./checker/stretches.Stretches owes ./checker/survey.findings() owes ./checker/survey.outcome_of() owes room for claim 2650503870721592624
+  standing_ignores_order owes ./checker/closure.Closure owes ./checker/closure.find_cycle_through() owes ./checker/components.rank_by_reach() owes ./checker/components.ranks() owes ./checker/detours.leave_out() owes ./checker/detours.shortened() owes ./checker/graph_index.GraphIndex owes ./checker/groups.component_ranks() owes ./checker/groups.find_cycle() owes ./checker/groups.recursive_groups() owes ./checker/measures.remaining_by_narrowing() owes ./checker/measures.remaining_edges() owes ./checker/narrowing.Group.another_choice() owes ./checker/narrowing.Group.meet() owes ./checker/narrowing.Group.narrowed() owes ./checker/narrowing.Group.new() owes ./checker/narrowing.Group.peel() owes ./checker/narrowing.Group.ruled_out_in() owes ./checker/narrowing.Group.seeded() owes ./checker/narrowing.Group.shrinking_edges() owes ./checker/narrowing.Group.widen() owes ./checker/narrowing.one_way_edges() owes ./checker/narrowing.remaining_edges() owes ./checker/partition.Partition.of() owes ./checker/size_graph.SizeGraph owes ./checker/stretches.Stretches owes ./checker/survey.findings() owes ./checker/survey.outcome_of() owes room for claim 3304377357097612869
+  standing_is_exact owes ./checker/closure.Closure owes ./checker/closure.find_cycle_through() owes ./checker/components.rank_by_reach() owes ./checker/components.ranks() owes ./checker/detours.leave_out() owes ./checker/detours.shortened() owes ./checker/graph_index.GraphIndex owes ./checker/groups.component_ranks() owes ./checker/groups.find_cycle() owes ./checker/groups.recursive_groups() owes ./checker/measures.remaining_by_narrowing() owes ./checker/measures.remaining_edges() owes ./checker/narrowing.Group.another_choice() owes ./checker/narrowing.Group.meet() owes ./checker/narrowing.Group.narrowed() owes ./checker/narrowing.Group.new() owes ./checker/narrowing.Group.peel() owes ./checker/narrowing.Group.ruled_out_in() owes ./checker/narrowing.Group.seeded() owes ./checker/narrowing.Group.shrinking_edges() owes ./checker/narrowing.Group.widen() owes ./checker/narrowing.one_way_edges() owes ./checker/narrowing.remaining_edges() owes ./checker/partition.Partition.of() owes ./checker/size_graph.SizeGraph owes ./checker/stretches.Stretches owes ./checker/survey.findings() owes ./checker/survey.outcome_of() owes room for claim 2650503870721592624
   standing_is_true
   state_of
-  verdict_is_exact owes ./checker/closure.Closure owes ./checker/closure.find_cycle_through() owes ./checker/components.rank_by_reach() owes ./checker/components.ranks() owes ./checker/detours.leave_out() owes ./checker/detours.shortened() owes ./checker/graph_index.GraphIndex owes ./checker/groups.component_ranks() owes ./checker/groups.find_cycle() owes ./checker/groups.recursive_groups() owes ./checker/measures.remaining_edges() owes ./checker/narrowing.Group.level_edges() owes ./checker/narrowing.Group.meet() owes ./checker/narrowing.remaining_edges() owes ./checker/size_graph.SizeGraph owes ./checker/stretches.Stretches owes room for claim 607550955989464400
+  verdict_is_exact owes ./checker/closure.Closure owes ./checker/closure.find_cycle_through() owes ./checker/components.rank_by_reach() owes ./checker/components.ranks() owes ./checker/detours.leave_out() owes ./checker/detours.shortened() owes ./checker/graph_index.GraphIndex owes ./checker/groups.component_ranks() owes ./checker/groups.find_cycle() owes ./checker/groups.recursive_groups() owes ./checker/measures.remaining_by_narrowing() owes ./checker/measures.remaining_edges() owes ./checker/narrowing.Group.another_choice() owes ./checker/narrowing.Group.meet() owes ./checker/narrowing.Group.narrowed() owes ./checker/narrowing.Group.new() owes ./checker/narrowing.Group.peel() owes ./checker/narrowing.Group.ruled_out_in() owes ./checker/narrowing.Group.seeded() owes ./checker/narrowing.Group.shrinking_edges() owes ./checker/narrowing.Group.widen() owes ./checker/narrowing.one_way_edges() owes ./checker/narrowing.remaining_edges() owes ./checker/size_graph.SizeGraph owes ./checker/stretches.Stretches owes room for claim 607550955989464400
 ./meaning
   (its check supposed facts of unnamed instances)
   Order.compares
@@ -449,24 +487,24 @@ version 5
   (its check supposed facts of unnamed instances)
   Item.name#cells
   Item.word_#cells
-  accepted_numbers_stop owes ./checker/closure.Closure owes ./checker/closure.find_cycle_through() owes ./checker/components.rank_by_reach() owes ./checker/components.ranks() owes ./checker/detours.leave_out() owes ./checker/detours.shortened() owes ./checker/graph_index.GraphIndex owes ./checker/groups.component_ranks() owes ./checker/groups.find_cycle() owes ./checker/groups.recursive_groups() owes ./checker/measures.remaining_edges() owes ./checker/narrowing.Group.level_edges() owes ./checker/narrowing.Group.meet() owes ./checker/narrowing.remaining_edges() owes ./checker/size_graph.SizeGraph owes ./checker/stretches.Stretches owes room for claim 2843083310069043588
-  accepted_records_stop owes ./checker/closure.Closure owes ./checker/closure.find_cycle_through() owes ./checker/components.rank_by_reach() owes ./checker/components.ranks() owes ./checker/detours.leave_out() owes ./checker/detours.shortened() owes ./checker/graph_index.GraphIndex owes ./checker/groups.component_ranks() owes ./checker/groups.find_cycle() owes ./checker/groups.recursive_groups() owes ./checker/measures.remaining_edges() owes ./checker/narrowing.Group.level_edges() owes ./checker/narrowing.Group.meet() owes ./checker/narrowing.remaining_edges() owes ./checker/size_graph.SizeGraph owes ./checker/stretches.Stretches owes room for claim 2843083310069043588
-  accepted_texts_stop owes ./checker/closure.Closure owes ./checker/closure.find_cycle_through() owes ./checker/components.rank_by_reach() owes ./checker/components.ranks() owes ./checker/detours.leave_out() owes ./checker/detours.shortened() owes ./checker/graph_index.GraphIndex owes ./checker/groups.component_ranks() owes ./checker/groups.find_cycle() owes ./checker/groups.recursive_groups() owes ./checker/measures.remaining_edges() owes ./checker/narrowing.Group.level_edges() owes ./checker/narrowing.Group.meet() owes ./checker/narrowing.remaining_edges() owes ./checker/size_graph.SizeGraph owes ./checker/stretches.Stretches owes room for claim 2843083310069043588
-  check_numbers owes ./checker/closure.Closure owes ./checker/closure.by_caller() owes ./checker/closure.edges_of_last() owes ./checker/closure.find_cycle_through() owes ./checker/components.postorder() owes ./checker/components.rank_by_reach() owes ./checker/components.ranks() owes ./checker/detours.by_caller() owes ./checker/detours.leave_out() owes ./checker/detours.shortened() owes ./checker/graph_index.GraphIndex owes ./checker/groups.busiest_definition() owes ./checker/groups.component_ranks() owes ./checker/groups.find_cycle() owes ./checker/groups.recursive_groups() owes ./checker/measures.remaining_edges() owes ./checker/measures.traced_back() owes ./checker/narrowing.Group.level_edges() owes ./checker/narrowing.Group.meet() owes ./checker/narrowing.Group.narrowed() owes ./checker/narrowing.Group.new() owes ./checker/narrowing.remaining_edges() owes ./checker/size_graph.SizeGraph owes ./checker/stretches.Stretches owes ./checker/stretches.Stretches.between()
-  check_numbers_within owes ./checker/closure.Closure owes ./checker/closure.by_caller() owes ./checker/closure.edges_of_last() owes ./checker/closure.find_cycle_through() owes ./checker/components.postorder() owes ./checker/components.rank_by_reach() owes ./checker/components.ranks() owes ./checker/detours.by_caller() owes ./checker/detours.leave_out() owes ./checker/detours.shortened() owes ./checker/graph_index.GraphIndex owes ./checker/groups.busiest_definition() owes ./checker/groups.component_ranks() owes ./checker/groups.find_cycle() owes ./checker/groups.recursive_groups() owes ./checker/measures.remaining_edges() owes ./checker/measures.traced_back() owes ./checker/narrowing.Group.level_edges() owes ./checker/narrowing.Group.meet() owes ./checker/narrowing.Group.narrowed() owes ./checker/narrowing.Group.new() owes ./checker/narrowing.remaining_edges() owes ./checker/size_graph.SizeGraph owes ./checker/stretches.Stretches owes ./checker/stretches.Stretches.between()
-  check_records owes ./checker/closure.Closure owes ./checker/closure.by_caller() owes ./checker/closure.edges_of_last() owes ./checker/closure.find_cycle_through() owes ./checker/components.postorder() owes ./checker/components.rank_by_reach() owes ./checker/components.ranks() owes ./checker/detours.by_caller() owes ./checker/detours.leave_out() owes ./checker/detours.shortened() owes ./checker/graph_index.GraphIndex owes ./checker/groups.busiest_definition() owes ./checker/groups.component_ranks() owes ./checker/groups.find_cycle() owes ./checker/groups.recursive_groups() owes ./checker/measures.remaining_edges() owes ./checker/measures.traced_back() owes ./checker/narrowing.Group.level_edges() owes ./checker/narrowing.Group.meet() owes ./checker/narrowing.Group.narrowed() owes ./checker/narrowing.Group.new() owes ./checker/narrowing.remaining_edges() owes ./checker/size_graph.SizeGraph owes ./checker/stretches.Stretches owes ./checker/stretches.Stretches.between()
-  check_records_within owes ./checker/closure.Closure owes ./checker/closure.by_caller() owes ./checker/closure.edges_of_last() owes ./checker/closure.find_cycle_through() owes ./checker/components.postorder() owes ./checker/components.rank_by_reach() owes ./checker/components.ranks() owes ./checker/detours.by_caller() owes ./checker/detours.leave_out() owes ./checker/detours.shortened() owes ./checker/graph_index.GraphIndex owes ./checker/groups.busiest_definition() owes ./checker/groups.component_ranks() owes ./checker/groups.find_cycle() owes ./checker/groups.recursive_groups() owes ./checker/measures.remaining_edges() owes ./checker/measures.traced_back() owes ./checker/narrowing.Group.level_edges() owes ./checker/narrowing.Group.meet() owes ./checker/narrowing.Group.narrowed() owes ./checker/narrowing.Group.new() owes ./checker/narrowing.remaining_edges() owes ./checker/size_graph.SizeGraph owes ./checker/stretches.Stretches owes ./checker/stretches.Stretches.between()
-  check_texts owes ./checker/closure.Closure owes ./checker/closure.by_caller() owes ./checker/closure.edges_of_last() owes ./checker/closure.find_cycle_through() owes ./checker/components.postorder() owes ./checker/components.rank_by_reach() owes ./checker/components.ranks() owes ./checker/detours.by_caller() owes ./checker/detours.leave_out() owes ./checker/detours.shortened() owes ./checker/graph_index.GraphIndex owes ./checker/groups.busiest_definition() owes ./checker/groups.component_ranks() owes ./checker/groups.find_cycle() owes ./checker/groups.recursive_groups() owes ./checker/measures.remaining_edges() owes ./checker/measures.traced_back() owes ./checker/narrowing.Group.level_edges() owes ./checker/narrowing.Group.meet() owes ./checker/narrowing.Group.narrowed() owes ./checker/narrowing.Group.new() owes ./checker/narrowing.remaining_edges() owes ./checker/size_graph.SizeGraph owes ./checker/stretches.Stretches owes ./checker/stretches.Stretches.between()
-  check_texts_within owes ./checker/closure.Closure owes ./checker/closure.by_caller() owes ./checker/closure.edges_of_last() owes ./checker/closure.find_cycle_through() owes ./checker/components.postorder() owes ./checker/components.rank_by_reach() owes ./checker/components.ranks() owes ./checker/detours.by_caller() owes ./checker/detours.leave_out() owes ./checker/detours.shortened() owes ./checker/graph_index.GraphIndex owes ./checker/groups.busiest_definition() owes ./checker/groups.component_ranks() owes ./checker/groups.find_cycle() owes ./checker/groups.recursive_groups() owes ./checker/measures.remaining_edges() owes ./checker/measures.traced_back() owes ./checker/narrowing.Group.level_edges() owes ./checker/narrowing.Group.meet() owes ./checker/narrowing.Group.narrowed() owes ./checker/narrowing.Group.new() owes ./checker/narrowing.remaining_edges() owes ./checker/size_graph.SizeGraph owes ./checker/stretches.Stretches owes ./checker/stretches.Stretches.between()
-  check_with_laws owes ./checker/closure.Closure owes ./checker/closure.by_caller() owes ./checker/closure.edges_of_last() owes ./checker/closure.find_cycle_through() owes ./checker/components.postorder() owes ./checker/components.rank_by_reach() owes ./checker/components.ranks() owes ./checker/detours.by_caller() owes ./checker/detours.leave_out() owes ./checker/detours.shortened() owes ./checker/graph_index.GraphIndex owes ./checker/groups.busiest_definition() owes ./checker/groups.component_ranks() owes ./checker/groups.find_cycle() owes ./checker/groups.recursive_groups() owes ./checker/measures.remaining_edges() owes ./checker/measures.traced_back() owes ./checker/narrowing.Group.level_edges() owes ./checker/narrowing.Group.meet() owes ./checker/narrowing.Group.narrowed() owes ./checker/narrowing.Group.new() owes ./checker/narrowing.remaining_edges() owes ./checker/size_graph.SizeGraph owes ./checker/stretches.Stretches owes ./checker/stretches.Stretches.between()
+  accepted_numbers_stop owes ./checker/closure.Closure owes ./checker/closure.find_cycle_through() owes ./checker/components.rank_by_reach() owes ./checker/components.ranks() owes ./checker/detours.leave_out() owes ./checker/detours.shortened() owes ./checker/graph_index.GraphIndex owes ./checker/groups.component_ranks() owes ./checker/groups.find_cycle() owes ./checker/groups.recursive_groups() owes ./checker/measures.remaining_by_narrowing() owes ./checker/measures.remaining_edges() owes ./checker/narrowing.Group.another_choice() owes ./checker/narrowing.Group.meet() owes ./checker/narrowing.Group.narrowed() owes ./checker/narrowing.Group.new() owes ./checker/narrowing.Group.peel() owes ./checker/narrowing.Group.ruled_out_in() owes ./checker/narrowing.Group.seeded() owes ./checker/narrowing.Group.shrinking_edges() owes ./checker/narrowing.Group.widen() owes ./checker/narrowing.one_way_edges() owes ./checker/narrowing.remaining_edges() owes ./checker/size_graph.SizeGraph owes ./checker/stretches.Stretches owes room for claim 2843083310069043588
+  accepted_records_stop owes ./checker/closure.Closure owes ./checker/closure.find_cycle_through() owes ./checker/components.rank_by_reach() owes ./checker/components.ranks() owes ./checker/detours.leave_out() owes ./checker/detours.shortened() owes ./checker/graph_index.GraphIndex owes ./checker/groups.component_ranks() owes ./checker/groups.find_cycle() owes ./checker/groups.recursive_groups() owes ./checker/measures.remaining_by_narrowing() owes ./checker/measures.remaining_edges() owes ./checker/narrowing.Group.another_choice() owes ./checker/narrowing.Group.meet() owes ./checker/narrowing.Group.narrowed() owes ./checker/narrowing.Group.new() owes ./checker/narrowing.Group.peel() owes ./checker/narrowing.Group.ruled_out_in() owes ./checker/narrowing.Group.seeded() owes ./checker/narrowing.Group.shrinking_edges() owes ./checker/narrowing.Group.widen() owes ./checker/narrowing.one_way_edges() owes ./checker/narrowing.remaining_edges() owes ./checker/size_graph.SizeGraph owes ./checker/stretches.Stretches owes room for claim 2843083310069043588
+  accepted_texts_stop owes ./checker/closure.Closure owes ./checker/closure.find_cycle_through() owes ./checker/components.rank_by_reach() owes ./checker/components.ranks() owes ./checker/detours.leave_out() owes ./checker/detours.shortened() owes ./checker/graph_index.GraphIndex owes ./checker/groups.component_ranks() owes ./checker/groups.find_cycle() owes ./checker/groups.recursive_groups() owes ./checker/measures.remaining_by_narrowing() owes ./checker/measures.remaining_edges() owes ./checker/narrowing.Group.another_choice() owes ./checker/narrowing.Group.meet() owes ./checker/narrowing.Group.narrowed() owes ./checker/narrowing.Group.new() owes ./checker/narrowing.Group.peel() owes ./checker/narrowing.Group.ruled_out_in() owes ./checker/narrowing.Group.seeded() owes ./checker/narrowing.Group.shrinking_edges() owes ./checker/narrowing.Group.widen() owes ./checker/narrowing.one_way_edges() owes ./checker/narrowing.remaining_edges() owes ./checker/size_graph.SizeGraph owes ./checker/stretches.Stretches owes room for claim 2843083310069043588
+  check_numbers owes ./checker/closure.Closure owes ./checker/closure.by_caller() owes ./checker/closure.edges_of_last() owes ./checker/closure.find_cycle_through() owes ./checker/components.postorder() owes ./checker/components.rank_by_reach() owes ./checker/components.ranks() owes ./checker/detours.by_caller() owes ./checker/detours.leave_out() owes ./checker/detours.shortened() owes ./checker/graph_index.GraphIndex owes ./checker/groups.busiest_definition() owes ./checker/groups.component_ranks() owes ./checker/groups.find_cycle() owes ./checker/groups.is_nearly_all() owes ./checker/groups.recursive_groups() owes ./checker/measures.remaining_by_narrowing() owes ./checker/measures.remaining_edges() owes ./checker/measures.traced_back() owes ./checker/narrowing.Group.another_choice() owes ./checker/narrowing.Group.meet() owes ./checker/narrowing.Group.narrowed() owes ./checker/narrowing.Group.new() owes ./checker/narrowing.Group.peel() owes ./checker/narrowing.Group.region_around() owes ./checker/narrowing.Group.remove() owes ./checker/narrowing.Group.ruled_out_in() owes ./checker/narrowing.Group.seeded() owes ./checker/narrowing.Group.shrinking_edges() owes ./checker/narrowing.Group.step_of() owes ./checker/narrowing.Group.widen() owes ./checker/narrowing.agree() owes ./checker/narrowing.one_way_edges() owes ./checker/narrowing.remaining_edges() owes ./checker/size_graph.SizeGraph owes ./checker/stretches.Stretches owes ./checker/stretches.Stretches.between()
+  check_numbers_within owes ./checker/closure.Closure owes ./checker/closure.by_caller() owes ./checker/closure.edges_of_last() owes ./checker/closure.find_cycle_through() owes ./checker/components.postorder() owes ./checker/components.rank_by_reach() owes ./checker/components.ranks() owes ./checker/detours.by_caller() owes ./checker/detours.leave_out() owes ./checker/detours.shortened() owes ./checker/graph_index.GraphIndex owes ./checker/groups.busiest_definition() owes ./checker/groups.component_ranks() owes ./checker/groups.find_cycle() owes ./checker/groups.is_nearly_all() owes ./checker/groups.recursive_groups() owes ./checker/measures.remaining_by_narrowing() owes ./checker/measures.remaining_edges() owes ./checker/measures.traced_back() owes ./checker/narrowing.Group.another_choice() owes ./checker/narrowing.Group.meet() owes ./checker/narrowing.Group.narrowed() owes ./checker/narrowing.Group.new() owes ./checker/narrowing.Group.peel() owes ./checker/narrowing.Group.region_around() owes ./checker/narrowing.Group.remove() owes ./checker/narrowing.Group.ruled_out_in() owes ./checker/narrowing.Group.seeded() owes ./checker/narrowing.Group.shrinking_edges() owes ./checker/narrowing.Group.step_of() owes ./checker/narrowing.Group.widen() owes ./checker/narrowing.agree() owes ./checker/narrowing.one_way_edges() owes ./checker/narrowing.remaining_edges() owes ./checker/size_graph.SizeGraph owes ./checker/stretches.Stretches owes ./checker/stretches.Stretches.between()
+  check_records owes ./checker/closure.Closure owes ./checker/closure.by_caller() owes ./checker/closure.edges_of_last() owes ./checker/closure.find_cycle_through() owes ./checker/components.postorder() owes ./checker/components.rank_by_reach() owes ./checker/components.ranks() owes ./checker/detours.by_caller() owes ./checker/detours.leave_out() owes ./checker/detours.shortened() owes ./checker/graph_index.GraphIndex owes ./checker/groups.busiest_definition() owes ./checker/groups.component_ranks() owes ./checker/groups.find_cycle() owes ./checker/groups.is_nearly_all() owes ./checker/groups.recursive_groups() owes ./checker/measures.remaining_by_narrowing() owes ./checker/measures.remaining_edges() owes ./checker/measures.traced_back() owes ./checker/narrowing.Group.another_choice() owes ./checker/narrowing.Group.meet() owes ./checker/narrowing.Group.narrowed() owes ./checker/narrowing.Group.new() owes ./checker/narrowing.Group.peel() owes ./checker/narrowing.Group.region_around() owes ./checker/narrowing.Group.remove() owes ./checker/narrowing.Group.ruled_out_in() owes ./checker/narrowing.Group.seeded() owes ./checker/narrowing.Group.shrinking_edges() owes ./checker/narrowing.Group.step_of() owes ./checker/narrowing.Group.widen() owes ./checker/narrowing.agree() owes ./checker/narrowing.one_way_edges() owes ./checker/narrowing.remaining_edges() owes ./checker/size_graph.SizeGraph owes ./checker/stretches.Stretches owes ./checker/stretches.Stretches.between()
+  check_records_within owes ./checker/closure.Closure owes ./checker/closure.by_caller() owes ./checker/closure.edges_of_last() owes ./checker/closure.find_cycle_through() owes ./checker/components.postorder() owes ./checker/components.rank_by_reach() owes ./checker/components.ranks() owes ./checker/detours.by_caller() owes ./checker/detours.leave_out() owes ./checker/detours.shortened() owes ./checker/graph_index.GraphIndex owes ./checker/groups.busiest_definition() owes ./checker/groups.component_ranks() owes ./checker/groups.find_cycle() owes ./checker/groups.is_nearly_all() owes ./checker/groups.recursive_groups() owes ./checker/measures.remaining_by_narrowing() owes ./checker/measures.remaining_edges() owes ./checker/measures.traced_back() owes ./checker/narrowing.Group.another_choice() owes ./checker/narrowing.Group.meet() owes ./checker/narrowing.Group.narrowed() owes ./checker/narrowing.Group.new() owes ./checker/narrowing.Group.peel() owes ./checker/narrowing.Group.region_around() owes ./checker/narrowing.Group.remove() owes ./checker/narrowing.Group.ruled_out_in() owes ./checker/narrowing.Group.seeded() owes ./checker/narrowing.Group.shrinking_edges() owes ./checker/narrowing.Group.step_of() owes ./checker/narrowing.Group.widen() owes ./checker/narrowing.agree() owes ./checker/narrowing.one_way_edges() owes ./checker/narrowing.remaining_edges() owes ./checker/size_graph.SizeGraph owes ./checker/stretches.Stretches owes ./checker/stretches.Stretches.between()
+  check_texts owes ./checker/closure.Closure owes ./checker/closure.by_caller() owes ./checker/closure.edges_of_last() owes ./checker/closure.find_cycle_through() owes ./checker/components.postorder() owes ./checker/components.rank_by_reach() owes ./checker/components.ranks() owes ./checker/detours.by_caller() owes ./checker/detours.leave_out() owes ./checker/detours.shortened() owes ./checker/graph_index.GraphIndex owes ./checker/groups.busiest_definition() owes ./checker/groups.component_ranks() owes ./checker/groups.find_cycle() owes ./checker/groups.is_nearly_all() owes ./checker/groups.recursive_groups() owes ./checker/measures.remaining_by_narrowing() owes ./checker/measures.remaining_edges() owes ./checker/measures.traced_back() owes ./checker/narrowing.Group.another_choice() owes ./checker/narrowing.Group.meet() owes ./checker/narrowing.Group.narrowed() owes ./checker/narrowing.Group.new() owes ./checker/narrowing.Group.peel() owes ./checker/narrowing.Group.region_around() owes ./checker/narrowing.Group.remove() owes ./checker/narrowing.Group.ruled_out_in() owes ./checker/narrowing.Group.seeded() owes ./checker/narrowing.Group.shrinking_edges() owes ./checker/narrowing.Group.step_of() owes ./checker/narrowing.Group.widen() owes ./checker/narrowing.agree() owes ./checker/narrowing.one_way_edges() owes ./checker/narrowing.remaining_edges() owes ./checker/size_graph.SizeGraph owes ./checker/stretches.Stretches owes ./checker/stretches.Stretches.between()
+  check_texts_within owes ./checker/closure.Closure owes ./checker/closure.by_caller() owes ./checker/closure.edges_of_last() owes ./checker/closure.find_cycle_through() owes ./checker/components.postorder() owes ./checker/components.rank_by_reach() owes ./checker/components.ranks() owes ./checker/detours.by_caller() owes ./checker/detours.leave_out() owes ./checker/detours.shortened() owes ./checker/graph_index.GraphIndex owes ./checker/groups.busiest_definition() owes ./checker/groups.component_ranks() owes ./checker/groups.find_cycle() owes ./checker/groups.is_nearly_all() owes ./checker/groups.recursive_groups() owes ./checker/measures.remaining_by_narrowing() owes ./checker/measures.remaining_edges() owes ./checker/measures.traced_back() owes ./checker/narrowing.Group.another_choice() owes ./checker/narrowing.Group.meet() owes ./checker/narrowing.Group.narrowed() owes ./checker/narrowing.Group.new() owes ./checker/narrowing.Group.peel() owes ./checker/narrowing.Group.region_around() owes ./checker/narrowing.Group.remove() owes ./checker/narrowing.Group.ruled_out_in() owes ./checker/narrowing.Group.seeded() owes ./checker/narrowing.Group.shrinking_edges() owes ./checker/narrowing.Group.step_of() owes ./checker/narrowing.Group.widen() owes ./checker/narrowing.agree() owes ./checker/narrowing.one_way_edges() owes ./checker/narrowing.remaining_edges() owes ./checker/size_graph.SizeGraph owes ./checker/stretches.Stretches owes ./checker/stretches.Stretches.between()
+  check_with_laws owes ./checker/closure.Closure owes ./checker/closure.by_caller() owes ./checker/closure.edges_of_last() owes ./checker/closure.find_cycle_through() owes ./checker/components.postorder() owes ./checker/components.rank_by_reach() owes ./checker/components.ranks() owes ./checker/detours.by_caller() owes ./checker/detours.leave_out() owes ./checker/detours.shortened() owes ./checker/graph_index.GraphIndex owes ./checker/groups.busiest_definition() owes ./checker/groups.component_ranks() owes ./checker/groups.find_cycle() owes ./checker/groups.is_nearly_all() owes ./checker/groups.recursive_groups() owes ./checker/measures.remaining_by_narrowing() owes ./checker/measures.remaining_edges() owes ./checker/measures.traced_back() owes ./checker/narrowing.Group.another_choice() owes ./checker/narrowing.Group.meet() owes ./checker/narrowing.Group.narrowed() owes ./checker/narrowing.Group.new() owes ./checker/narrowing.Group.peel() owes ./checker/narrowing.Group.region_around() owes ./checker/narrowing.Group.remove() owes ./checker/narrowing.Group.ruled_out_in() owes ./checker/narrowing.Group.seeded() owes ./checker/narrowing.Group.shrinking_edges() owes ./checker/narrowing.Group.step_of() owes ./checker/narrowing.Group.widen() owes ./checker/narrowing.agree() owes ./checker/narrowing.one_way_edges() owes ./checker/narrowing.remaining_edges() owes ./checker/size_graph.SizeGraph owes ./checker/stretches.Stretches owes ./checker/stretches.Stretches.between()
   needs_no_search
-  report_on_numbers owes ./checker/closure.Closure owes ./checker/closure.by_caller() owes ./checker/closure.edges_of_last() owes ./checker/closure.find_cycle_through() owes ./checker/components.postorder() owes ./checker/components.rank_by_reach() owes ./checker/components.ranks() owes ./checker/detours.by_caller() owes ./checker/detours.leave_out() owes ./checker/detours.shortened() owes ./checker/graph_index.GraphIndex owes ./checker/groups.busiest_definition() owes ./checker/groups.component_ranks() owes ./checker/groups.find_cycle() owes ./checker/groups.recursive_groups() owes ./checker/measures.remaining_edges() owes ./checker/measures.traced_back() owes ./checker/narrowing.Group.level_edges() owes ./checker/narrowing.Group.meet() owes ./checker/narrowing.Group.narrowed() owes ./checker/narrowing.Group.new() owes ./checker/narrowing.remaining_edges() owes ./checker/partition.Partition.of() owes ./checker/partition.seated() owes ./checker/schedule.places() owes ./checker/size_graph.SizeGraph owes ./checker/stretches.Stretches owes ./checker/stretches.Stretches.between() owes ./checker/survey.findings() owes ./checker/survey.outcome_of() owes ./checker/survey.outgoing_edges() owes ./checker/survey.standing_of()
-  report_on_records owes ./checker/closure.Closure owes ./checker/closure.by_caller() owes ./checker/closure.edges_of_last() owes ./checker/closure.find_cycle_through() owes ./checker/components.postorder() owes ./checker/components.rank_by_reach() owes ./checker/components.ranks() owes ./checker/detours.by_caller() owes ./checker/detours.leave_out() owes ./checker/detours.shortened() owes ./checker/graph_index.GraphIndex owes ./checker/groups.busiest_definition() owes ./checker/groups.component_ranks() owes ./checker/groups.find_cycle() owes ./checker/groups.recursive_groups() owes ./checker/measures.remaining_edges() owes ./checker/measures.traced_back() owes ./checker/narrowing.Group.level_edges() owes ./checker/narrowing.Group.meet() owes ./checker/narrowing.Group.narrowed() owes ./checker/narrowing.Group.new() owes ./checker/narrowing.remaining_edges() owes ./checker/partition.Partition.of() owes ./checker/partition.seated() owes ./checker/schedule.places() owes ./checker/size_graph.SizeGraph owes ./checker/stretches.Stretches owes ./checker/stretches.Stretches.between() owes ./checker/survey.findings() owes ./checker/survey.outcome_of() owes ./checker/survey.outgoing_edges() owes ./checker/survey.standing_of()
-  report_on_texts owes ./checker/closure.Closure owes ./checker/closure.by_caller() owes ./checker/closure.edges_of_last() owes ./checker/closure.find_cycle_through() owes ./checker/components.postorder() owes ./checker/components.rank_by_reach() owes ./checker/components.ranks() owes ./checker/detours.by_caller() owes ./checker/detours.leave_out() owes ./checker/detours.shortened() owes ./checker/graph_index.GraphIndex owes ./checker/groups.busiest_definition() owes ./checker/groups.component_ranks() owes ./checker/groups.find_cycle() owes ./checker/groups.recursive_groups() owes ./checker/measures.remaining_edges() owes ./checker/measures.traced_back() owes ./checker/narrowing.Group.level_edges() owes ./checker/narrowing.Group.meet() owes ./checker/narrowing.Group.narrowed() owes ./checker/narrowing.Group.new() owes ./checker/narrowing.remaining_edges() owes ./checker/partition.Partition.of() owes ./checker/partition.seated() owes ./checker/schedule.places() owes ./checker/size_graph.SizeGraph owes ./checker/stretches.Stretches owes ./checker/stretches.Stretches.between() owes ./checker/survey.findings() owes ./checker/survey.outcome_of() owes ./checker/survey.outgoing_edges() owes ./checker/survey.standing_of()
-  report_with_laws owes ./checker/closure.Closure owes ./checker/closure.by_caller() owes ./checker/closure.edges_of_last() owes ./checker/closure.find_cycle_through() owes ./checker/components.postorder() owes ./checker/components.rank_by_reach() owes ./checker/components.ranks() owes ./checker/detours.by_caller() owes ./checker/detours.leave_out() owes ./checker/detours.shortened() owes ./checker/graph_index.GraphIndex owes ./checker/groups.busiest_definition() owes ./checker/groups.component_ranks() owes ./checker/groups.find_cycle() owes ./checker/groups.recursive_groups() owes ./checker/measures.remaining_edges() owes ./checker/measures.traced_back() owes ./checker/narrowing.Group.level_edges() owes ./checker/narrowing.Group.meet() owes ./checker/narrowing.Group.narrowed() owes ./checker/narrowing.Group.new() owes ./checker/narrowing.remaining_edges() owes ./checker/partition.Partition.of() owes ./checker/partition.seated() owes ./checker/schedule.places() owes ./checker/size_graph.SizeGraph owes ./checker/stretches.Stretches owes ./checker/stretches.Stretches.between() owes ./checker/survey.findings() owes ./checker/survey.outcome_of() owes ./checker/survey.outgoing_edges() owes ./checker/survey.standing_of()
-  safe_numbers_stop owes ./checker/closure.Closure owes ./checker/closure.find_cycle_through() owes ./checker/components.rank_by_reach() owes ./checker/components.ranks() owes ./checker/detours.leave_out() owes ./checker/detours.shortened() owes ./checker/graph_index.GraphIndex owes ./checker/groups.component_ranks() owes ./checker/groups.find_cycle() owes ./checker/groups.recursive_groups() owes ./checker/measures.remaining_edges() owes ./checker/narrowing.Group.level_edges() owes ./checker/narrowing.Group.meet() owes ./checker/narrowing.remaining_edges() owes ./checker/partition.Partition.of() owes ./checker/size_graph.SizeGraph owes ./checker/stretches.Stretches owes ./checker/survey.findings() owes ./checker/survey.outcome_of() owes room for claim 553485128236056784
-  safe_records_stop owes ./checker/closure.Closure owes ./checker/closure.find_cycle_through() owes ./checker/components.rank_by_reach() owes ./checker/components.ranks() owes ./checker/detours.leave_out() owes ./checker/detours.shortened() owes ./checker/graph_index.GraphIndex owes ./checker/groups.component_ranks() owes ./checker/groups.find_cycle() owes ./checker/groups.recursive_groups() owes ./checker/measures.remaining_edges() owes ./checker/narrowing.Group.level_edges() owes ./checker/narrowing.Group.meet() owes ./checker/narrowing.remaining_edges() owes ./checker/partition.Partition.of() owes ./checker/size_graph.SizeGraph owes ./checker/stretches.Stretches owes ./checker/survey.findings() owes ./checker/survey.outcome_of() owes room for claim 553485128236056784
-  safe_texts_stop owes ./checker/closure.Closure owes ./checker/closure.find_cycle_through() owes ./checker/components.rank_by_reach() owes ./checker/components.ranks() owes ./checker/detours.leave_out() owes ./checker/detours.shortened() owes ./checker/graph_index.GraphIndex owes ./checker/groups.component_ranks() owes ./checker/groups.find_cycle() owes ./checker/groups.recursive_groups() owes ./checker/measures.remaining_edges() owes ./checker/narrowing.Group.level_edges() owes ./checker/narrowing.Group.meet() owes ./checker/narrowing.remaining_edges() owes ./checker/partition.Partition.of() owes ./checker/size_graph.SizeGraph owes ./checker/stretches.Stretches owes ./checker/survey.findings() owes ./checker/survey.outcome_of() owes room for claim 553485128236056784
+  report_on_numbers owes ./checker/closure.Closure owes ./checker/closure.by_caller() owes ./checker/closure.edges_of_last() owes ./checker/closure.find_cycle_through() owes ./checker/components.postorder() owes ./checker/components.rank_by_reach() owes ./checker/components.ranks() owes ./checker/detours.by_caller() owes ./checker/detours.leave_out() owes ./checker/detours.shortened() owes ./checker/graph_index.GraphIndex owes ./checker/groups.busiest_definition() owes ./checker/groups.component_ranks() owes ./checker/groups.find_cycle() owes ./checker/groups.is_nearly_all() owes ./checker/groups.recursive_groups() owes ./checker/measures.remaining_by_narrowing() owes ./checker/measures.remaining_edges() owes ./checker/measures.traced_back() owes ./checker/narrowing.Group.another_choice() owes ./checker/narrowing.Group.meet() owes ./checker/narrowing.Group.narrowed() owes ./checker/narrowing.Group.new() owes ./checker/narrowing.Group.peel() owes ./checker/narrowing.Group.region_around() owes ./checker/narrowing.Group.remove() owes ./checker/narrowing.Group.ruled_out_in() owes ./checker/narrowing.Group.seeded() owes ./checker/narrowing.Group.shrinking_edges() owes ./checker/narrowing.Group.step_of() owes ./checker/narrowing.Group.widen() owes ./checker/narrowing.agree() owes ./checker/narrowing.one_way_edges() owes ./checker/narrowing.remaining_edges() owes ./checker/partition.Partition.of() owes ./checker/partition.seated() owes ./checker/schedule.places() owes ./checker/size_graph.SizeGraph owes ./checker/stretches.Stretches owes ./checker/stretches.Stretches.between() owes ./checker/survey.findings() owes ./checker/survey.outcome_of() owes ./checker/survey.outgoing_edges() owes ./checker/survey.standing_of()
+  report_on_records owes ./checker/closure.Closure owes ./checker/closure.by_caller() owes ./checker/closure.edges_of_last() owes ./checker/closure.find_cycle_through() owes ./checker/components.postorder() owes ./checker/components.rank_by_reach() owes ./checker/components.ranks() owes ./checker/detours.by_caller() owes ./checker/detours.leave_out() owes ./checker/detours.shortened() owes ./checker/graph_index.GraphIndex owes ./checker/groups.busiest_definition() owes ./checker/groups.component_ranks() owes ./checker/groups.find_cycle() owes ./checker/groups.is_nearly_all() owes ./checker/groups.recursive_groups() owes ./checker/measures.remaining_by_narrowing() owes ./checker/measures.remaining_edges() owes ./checker/measures.traced_back() owes ./checker/narrowing.Group.another_choice() owes ./checker/narrowing.Group.meet() owes ./checker/narrowing.Group.narrowed() owes ./checker/narrowing.Group.new() owes ./checker/narrowing.Group.peel() owes ./checker/narrowing.Group.region_around() owes ./checker/narrowing.Group.remove() owes ./checker/narrowing.Group.ruled_out_in() owes ./checker/narrowing.Group.seeded() owes ./checker/narrowing.Group.shrinking_edges() owes ./checker/narrowing.Group.step_of() owes ./checker/narrowing.Group.widen() owes ./checker/narrowing.agree() owes ./checker/narrowing.one_way_edges() owes ./checker/narrowing.remaining_edges() owes ./checker/partition.Partition.of() owes ./checker/partition.seated() owes ./checker/schedule.places() owes ./checker/size_graph.SizeGraph owes ./checker/stretches.Stretches owes ./checker/stretches.Stretches.between() owes ./checker/survey.findings() owes ./checker/survey.outcome_of() owes ./checker/survey.outgoing_edges() owes ./checker/survey.standing_of()
+  report_on_texts owes ./checker/closure.Closure owes ./checker/closure.by_caller() owes ./checker/closure.edges_of_last() owes ./checker/closure.find_cycle_through() owes ./checker/components.postorder() owes ./checker/components.rank_by_reach() owes ./checker/components.ranks() owes ./checker/detours.by_caller() owes ./checker/detours.leave_out() owes ./checker/detours.shortened() owes ./checker/graph_index.GraphIndex owes ./checker/groups.busiest_definition() owes ./checker/groups.component_ranks() owes ./checker/groups.find_cycle() owes ./checker/groups.is_nearly_all() owes ./checker/groups.recursive_groups() owes ./checker/measures.remaining_by_narrowing() owes ./checker/measures.remaining_edges() owes ./checker/measures.traced_back() owes ./checker/narrowing.Group.another_choice() owes ./checker/narrowing.Group.meet() owes ./checker/narrowing.Group.narrowed() owes ./checker/narrowing.Group.new() owes ./checker/narrowing.Group.peel() owes ./checker/narrowing.Group.region_around() owes ./checker/narrowing.Group.remove() owes ./checker/narrowing.Group.ruled_out_in() owes ./checker/narrowing.Group.seeded() owes ./checker/narrowing.Group.shrinking_edges() owes ./checker/narrowing.Group.step_of() owes ./checker/narrowing.Group.widen() owes ./checker/narrowing.agree() owes ./checker/narrowing.one_way_edges() owes ./checker/narrowing.remaining_edges() owes ./checker/partition.Partition.of() owes ./checker/partition.seated() owes ./checker/schedule.places() owes ./checker/size_graph.SizeGraph owes ./checker/stretches.Stretches owes ./checker/stretches.Stretches.between() owes ./checker/survey.findings() owes ./checker/survey.outcome_of() owes ./checker/survey.outgoing_edges() owes ./checker/survey.standing_of()
+  report_with_laws owes ./checker/closure.Closure owes ./checker/closure.by_caller() owes ./checker/closure.edges_of_last() owes ./checker/closure.find_cycle_through() owes ./checker/components.postorder() owes ./checker/components.rank_by_reach() owes ./checker/components.ranks() owes ./checker/detours.by_caller() owes ./checker/detours.leave_out() owes ./checker/detours.shortened() owes ./checker/graph_index.GraphIndex owes ./checker/groups.busiest_definition() owes ./checker/groups.component_ranks() owes ./checker/groups.find_cycle() owes ./checker/groups.is_nearly_all() owes ./checker/groups.recursive_groups() owes ./checker/measures.remaining_by_narrowing() owes ./checker/measures.remaining_edges() owes ./checker/measures.traced_back() owes ./checker/narrowing.Group.another_choice() owes ./checker/narrowing.Group.meet() owes ./checker/narrowing.Group.narrowed() owes ./checker/narrowing.Group.new() owes ./checker/narrowing.Group.peel() owes ./checker/narrowing.Group.region_around() owes ./checker/narrowing.Group.remove() owes ./checker/narrowing.Group.ruled_out_in() owes ./checker/narrowing.Group.seeded() owes ./checker/narrowing.Group.shrinking_edges() owes ./checker/narrowing.Group.step_of() owes ./checker/narrowing.Group.widen() owes ./checker/narrowing.agree() owes ./checker/narrowing.one_way_edges() owes ./checker/narrowing.remaining_edges() owes ./checker/partition.Partition.of() owes ./checker/partition.seated() owes ./checker/schedule.places() owes ./checker/size_graph.SizeGraph owes ./checker/stretches.Stretches owes ./checker/stretches.Stretches.between() owes ./checker/survey.findings() owes ./checker/survey.outcome_of() owes ./checker/survey.outgoing_edges() owes ./checker/survey.standing_of()
+  safe_numbers_stop owes ./checker/closure.Closure owes ./checker/closure.find_cycle_through() owes ./checker/components.rank_by_reach() owes ./checker/components.ranks() owes ./checker/detours.leave_out() owes ./checker/detours.shortened() owes ./checker/graph_index.GraphIndex owes ./checker/groups.component_ranks() owes ./checker/groups.find_cycle() owes ./checker/groups.recursive_groups() owes ./checker/measures.remaining_by_narrowing() owes ./checker/measures.remaining_edges() owes ./checker/narrowing.Group.another_choice() owes ./checker/narrowing.Group.meet() owes ./checker/narrowing.Group.narrowed() owes ./checker/narrowing.Group.new() owes ./checker/narrowing.Group.peel() owes ./checker/narrowing.Group.ruled_out_in() owes ./checker/narrowing.Group.seeded() owes ./checker/narrowing.Group.shrinking_edges() owes ./checker/narrowing.Group.widen() owes ./checker/narrowing.one_way_edges() owes ./checker/narrowing.remaining_edges() owes ./checker/partition.Partition.of() owes ./checker/size_graph.SizeGraph owes ./checker/stretches.Stretches owes ./checker/survey.findings() owes ./checker/survey.outcome_of() owes room for claim 553485128236056784
+  safe_records_stop owes ./checker/closure.Closure owes ./checker/closure.find_cycle_through() owes ./checker/components.rank_by_reach() owes ./checker/components.ranks() owes ./checker/detours.leave_out() owes ./checker/detours.shortened() owes ./checker/graph_index.GraphIndex owes ./checker/groups.component_ranks() owes ./checker/groups.find_cycle() owes ./checker/groups.recursive_groups() owes ./checker/measures.remaining_by_narrowing() owes ./checker/measures.remaining_edges() owes ./checker/narrowing.Group.another_choice() owes ./checker/narrowing.Group.meet() owes ./checker/narrowing.Group.narrowed() owes ./checker/narrowing.Group.new() owes ./checker/narrowing.Group.peel() owes ./checker/narrowing.Group.ruled_out_in() owes ./checker/narrowing.Group.seeded() owes ./checker/narrowing.Group.shrinking_edges() owes ./checker/narrowing.Group.widen() owes ./checker/narrowing.one_way_edges() owes ./checker/narrowing.remaining_edges() owes ./checker/partition.Partition.of() owes ./checker/size_graph.SizeGraph owes ./checker/stretches.Stretches owes ./checker/survey.findings() owes ./checker/survey.outcome_of() owes room for claim 553485128236056784
+  safe_texts_stop owes ./checker/closure.Closure owes ./checker/closure.find_cycle_through() owes ./checker/components.rank_by_reach() owes ./checker/components.ranks() owes ./checker/detours.leave_out() owes ./checker/detours.shortened() owes ./checker/graph_index.GraphIndex owes ./checker/groups.component_ranks() owes ./checker/groups.find_cycle() owes ./checker/groups.recursive_groups() owes ./checker/measures.remaining_by_narrowing() owes ./checker/measures.remaining_edges() owes ./checker/narrowing.Group.another_choice() owes ./checker/narrowing.Group.meet() owes ./checker/narrowing.Group.narrowed() owes ./checker/narrowing.Group.new() owes ./checker/narrowing.Group.peel() owes ./checker/narrowing.Group.ruled_out_in() owes ./checker/narrowing.Group.seeded() owes ./checker/narrowing.Group.shrinking_edges() owes ./checker/narrowing.Group.widen() owes ./checker/narrowing.one_way_edges() owes ./checker/narrowing.remaining_edges() owes ./checker/partition.Partition.of() owes ./checker/size_graph.SizeGraph owes ./checker/stretches.Stretches owes ./checker/survey.findings() owes ./checker/survey.outcome_of() owes room for claim 553485128236056784
   standing_of_number
   standing_of_record
   standing_of_text
@@ -498,8 +536,8 @@ version 5
   are_edges_of owes ./checker/size_graph.SizeGraph
   are_graphs_of owes ./checker/size_graph.SizeGraph
   are_places_in
-  check owes ./checker/closure.Closure owes ./checker/closure.by_caller() owes ./checker/closure.edges_of_last() owes ./checker/closure.find_cycle_through() owes ./checker/components.postorder() owes ./checker/components.rank_by_reach() owes ./checker/components.ranks() owes ./checker/detours.by_caller() owes ./checker/detours.leave_out() owes ./checker/detours.shortened() owes ./checker/graph_index.GraphIndex owes ./checker/groups.busiest_definition() owes ./checker/groups.component_ranks() owes ./checker/groups.find_cycle() owes ./checker/groups.recursive_groups() owes ./checker/measures.remaining_edges() owes ./checker/measures.traced_back() owes ./checker/narrowing.Group.level_edges() owes ./checker/narrowing.Group.meet() owes ./checker/narrowing.Group.narrowed() owes ./checker/narrowing.Group.new() owes ./checker/narrowing.remaining_edges() owes ./checker/size_graph.SizeGraph owes ./checker/stretches.Stretches owes ./checker/stretches.Stretches.between()
-  check_within owes ./checker/closure.Closure owes ./checker/closure.by_caller() owes ./checker/closure.edges_of_last() owes ./checker/closure.find_cycle_through() owes ./checker/components.postorder() owes ./checker/components.rank_by_reach() owes ./checker/components.ranks() owes ./checker/detours.by_caller() owes ./checker/detours.leave_out() owes ./checker/detours.shortened() owes ./checker/graph_index.GraphIndex owes ./checker/groups.busiest_definition() owes ./checker/groups.component_ranks() owes ./checker/groups.find_cycle() owes ./checker/groups.recursive_groups() owes ./checker/measures.remaining_edges() owes ./checker/measures.traced_back() owes ./checker/narrowing.Group.level_edges() owes ./checker/narrowing.Group.meet() owes ./checker/narrowing.Group.narrowed() owes ./checker/narrowing.Group.new() owes ./checker/narrowing.remaining_edges() owes ./checker/size_graph.SizeGraph owes ./checker/stretches.Stretches owes ./checker/stretches.Stretches.between()
+  check owes ./checker/closure.Closure owes ./checker/closure.by_caller() owes ./checker/closure.edges_of_last() owes ./checker/closure.find_cycle_through() owes ./checker/components.postorder() owes ./checker/components.rank_by_reach() owes ./checker/components.ranks() owes ./checker/detours.by_caller() owes ./checker/detours.leave_out() owes ./checker/detours.shortened() owes ./checker/graph_index.GraphIndex owes ./checker/groups.busiest_definition() owes ./checker/groups.component_ranks() owes ./checker/groups.find_cycle() owes ./checker/groups.is_nearly_all() owes ./checker/groups.recursive_groups() owes ./checker/measures.remaining_by_narrowing() owes ./checker/measures.remaining_edges() owes ./checker/measures.traced_back() owes ./checker/narrowing.Group.another_choice() owes ./checker/narrowing.Group.meet() owes ./checker/narrowing.Group.narrowed() owes ./checker/narrowing.Group.new() owes ./checker/narrowing.Group.peel() owes ./checker/narrowing.Group.region_around() owes ./checker/narrowing.Group.remove() owes ./checker/narrowing.Group.ruled_out_in() owes ./checker/narrowing.Group.seeded() owes ./checker/narrowing.Group.shrinking_edges() owes ./checker/narrowing.Group.step_of() owes ./checker/narrowing.Group.widen() owes ./checker/narrowing.agree() owes ./checker/narrowing.one_way_edges() owes ./checker/narrowing.remaining_edges() owes ./checker/size_graph.SizeGraph owes ./checker/stretches.Stretches owes ./checker/stretches.Stretches.between()
+  check_within owes ./checker/closure.Closure owes ./checker/closure.by_caller() owes ./checker/closure.edges_of_last() owes ./checker/closure.find_cycle_through() owes ./checker/components.postorder() owes ./checker/components.rank_by_reach() owes ./checker/components.ranks() owes ./checker/detours.by_caller() owes ./checker/detours.leave_out() owes ./checker/detours.shortened() owes ./checker/graph_index.GraphIndex owes ./checker/groups.busiest_definition() owes ./checker/groups.component_ranks() owes ./checker/groups.find_cycle() owes ./checker/groups.is_nearly_all() owes ./checker/groups.recursive_groups() owes ./checker/measures.remaining_by_narrowing() owes ./checker/measures.remaining_edges() owes ./checker/measures.traced_back() owes ./checker/narrowing.Group.another_choice() owes ./checker/narrowing.Group.meet() owes ./checker/narrowing.Group.narrowed() owes ./checker/narrowing.Group.new() owes ./checker/narrowing.Group.peel() owes ./checker/narrowing.Group.region_around() owes ./checker/narrowing.Group.remove() owes ./checker/narrowing.Group.ruled_out_in() owes ./checker/narrowing.Group.seeded() owes ./checker/narrowing.Group.shrinking_edges() owes ./checker/narrowing.Group.step_of() owes ./checker/narrowing.Group.widen() owes ./checker/narrowing.agree() owes ./checker/narrowing.one_way_edges() owes ./checker/narrowing.remaining_edges() owes ./checker/size_graph.SizeGraph owes ./checker/stretches.Stretches owes ./checker/stretches.Stretches.between()
   detours_are_needed owes ./checker/size_graph.SizeGraph
   edge_loops_alike owes ./checker/size_graph.SizeGraph
   edge_of owes ./checker/size_graph.SizeGraph
@@ -529,7 +567,7 @@ version 5
   pick_of
   places_are_seats
   report_is_right owes ./checker/size_graph.SizeGraph
-  report_on owes ./checker/closure.Closure owes ./checker/closure.by_caller() owes ./checker/closure.edges_of_last() owes ./checker/closure.find_cycle_through() owes ./checker/components.postorder() owes ./checker/components.rank_by_reach() owes ./checker/components.ranks() owes ./checker/detours.by_caller() owes ./checker/detours.leave_out() owes ./checker/detours.shortened() owes ./checker/graph_index.GraphIndex owes ./checker/groups.busiest_definition() owes ./checker/groups.component_ranks() owes ./checker/groups.find_cycle() owes ./checker/groups.recursive_groups() owes ./checker/measures.remaining_edges() owes ./checker/measures.traced_back() owes ./checker/narrowing.Group.level_edges() owes ./checker/narrowing.Group.meet() owes ./checker/narrowing.Group.narrowed() owes ./checker/narrowing.Group.new() owes ./checker/narrowing.remaining_edges() owes ./checker/partition.Partition.of() owes ./checker/partition.seated() owes ./checker/schedule.places() owes ./checker/size_graph.SizeGraph owes ./checker/stretches.Stretches owes ./checker/stretches.Stretches.between() owes ./checker/survey.findings() owes ./checker/survey.outcome_of() owes ./checker/survey.outgoing_edges() owes ./checker/survey.standing_of()
+  report_on owes ./checker/closure.Closure owes ./checker/closure.by_caller() owes ./checker/closure.edges_of_last() owes ./checker/closure.find_cycle_through() owes ./checker/components.postorder() owes ./checker/components.rank_by_reach() owes ./checker/components.ranks() owes ./checker/detours.by_caller() owes ./checker/detours.leave_out() owes ./checker/detours.shortened() owes ./checker/graph_index.GraphIndex owes ./checker/groups.busiest_definition() owes ./checker/groups.component_ranks() owes ./checker/groups.find_cycle() owes ./checker/groups.is_nearly_all() owes ./checker/groups.recursive_groups() owes ./checker/measures.remaining_by_narrowing() owes ./checker/measures.remaining_edges() owes ./checker/measures.traced_back() owes ./checker/narrowing.Group.another_choice() owes ./checker/narrowing.Group.meet() owes ./checker/narrowing.Group.narrowed() owes ./checker/narrowing.Group.new() owes ./checker/narrowing.Group.peel() owes ./checker/narrowing.Group.region_around() owes ./checker/narrowing.Group.remove() owes ./checker/narrowing.Group.ruled_out_in() owes ./checker/narrowing.Group.seeded() owes ./checker/narrowing.Group.shrinking_edges() owes ./checker/narrowing.Group.step_of() owes ./checker/narrowing.Group.widen() owes ./checker/narrowing.agree() owes ./checker/narrowing.one_way_edges() owes ./checker/narrowing.remaining_edges() owes ./checker/partition.Partition.of() owes ./checker/partition.seated() owes ./checker/schedule.places() owes ./checker/size_graph.SizeGraph owes ./checker/stretches.Stretches owes ./checker/stretches.Stretches.between() owes ./checker/survey.findings() owes ./checker/survey.outcome_of() owes ./checker/survey.outgoing_edges() owes ./checker/survey.standing_of()
   report_on.limit#default
   run_is_named owes ./checker/size_graph.SizeGraph
   smaller
