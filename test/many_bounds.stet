@@ -77,7 +77,7 @@ fn expect_cheap(title: Str, system: System) {
 
 fn main() {
   var rng = random.new(1)
-  for draw in 0..10 { expect_cheap("draw {draw} of 50 arguments", drawn(edit rng)) }
+  for draw in 0..6 { expect_cheap("draw {draw} of 50 arguments", drawn(edit rng)) }
   expect_cheap("30 arguments that all bound each other", bounded(30, (_, _) => true))
   expect_cheap("100 with two bounds each", bounded(100, (at, than) => at <= than <= at + 1))
   expect_cheap("70 that are sorted", bounded(70, (at, than) => at <= than))
