@@ -1,8 +1,5 @@
-import ../sizechange { Change, no_larger, smaller }
-
-fn edge(caller: Size, callee: Size, take changes: List<Change>) -> Edge {
-  Edge { caller, callee, graph: SizeGraph.of(changes) }
-}
+import ../sizechange { no_larger, smaller }
+import ./edge { edge_of }
 
 fn cycle_through(edges: [Edge], group: [Size], start: Size) -> List<Size>? {
   var unlimited = Budget(none)
@@ -10,23 +7,23 @@ fn cycle_through(edges: [Edge], group: [Size], start: Size) -> List<Size>? {
 }
 
 test "a cycle's edges come back in the order that they're called" {
-  edges = [edge(2, 0, []), edge(0, 1, []), edge(1, 2, [])]
+  edges = [edge_of(2, 0, []), edge_of(0, 1, []), edge_of(1, 2, [])]
   expect cycle_through(edges, [0, 1, 2], 0) == [1, 2, 0]
   expect cycle_through(edges, [0, 1, 2], 2) == [0, 1, 2]
   expect cycle_through(edges, [0, 1], 2) is none
 }
 
 test "a cycle that doesn't pass through the start is left for another search" {
-  edges = [edge(0, 1, []), edge(1, 1, [])]
+  edges = [edge_of(0, 1, []), edge_of(1, 1, [])]
   expect cycle_through(edges, [0, 1], 0) is none
   expect cycle_through(edges, [0, 1], 1) == [1]
   expect cycle_through(edges, [0, 1], 2) is none
 }
 
 test "two calls that each descend may not when they take turns" {
-  first = edge(0, 0, [smaller(0, than: 0)])
-  expect cycle_through([first, edge(0, 0, [smaller(1, than: 1)])], [0, 1], 0) == [0, 1]
+  first = edge_of(0, 0, [smaller(0, than: 0)])
+  expect cycle_through([first, edge_of(0, 0, [smaller(1, than: 1)])], [0, 1], 0) == [0, 1]
 
-  keeps_first = edge(0, 0, [no_larger(0, than: 0), smaller(1, than: 1)])
+  keeps_first = edge_of(0, 0, [no_larger(0, than: 0), smaller(1, than: 1)])
   expect cycle_through([first, keeps_first], [0, 1], 0) is none
 }

@@ -1,5 +1,7 @@
+import ./edge { edge_of }
+
 fn edges_between(pairs: [(Size, Size)]) -> List<Edge> {
-  pairs.map(((caller, callee)) => Edge { caller, callee, graph: SizeGraph.of([]) })
+  pairs.map(((caller, callee)) => edge_of(caller, callee, []))
 }
 
 test "a call between two groups is in neither" {

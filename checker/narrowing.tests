@@ -1,15 +1,11 @@
 import ../sizechange { no_larger, smaller }
-import ./size_graph { SizeGraph }
-
-fn edge(caller: Size, callee: Size, take changes: List<Change>) -> Edge {
-  Edge { caller, callee, graph: SizeGraph.of(changes) }
-}
+import ./edge { edge_of }
 
 test "a measure is told apart from a copy of it that doesn't shrink" {
   edges = [
-    edge(0, 1, [no_larger(0, than: 0), no_larger(1, than: 0)]),
-    edge(1, 2, [no_larger(0, than: 0), smaller(1, than: 1)]),
-    edge(2, 0, [no_larger(0, than: 0), no_larger(0, than: 1)]),
+    edge_of(0, 1, [no_larger(0, than: 0), no_larger(1, than: 0)]),
+    edge_of(1, 2, [no_larger(0, than: 0), smaller(1, than: 1)]),
+    edge_of(2, 0, [no_larger(0, than: 0), no_larger(0, than: 1)]),
   ]
 
   expect remaining_edges(edges, [0, 1, 2], start: 0, arguments: [0]) == [0, 2]
@@ -17,9 +13,9 @@ test "a measure is told apart from a copy of it that doesn't shrink" {
 
 test "a strict change rules nothing out if some way back doesn't use it" {
   edges = [
-    edge(0, 1, [no_larger(0, than: 0), smaller(1, than: 0)]),
-    edge(1, 0, [no_larger(0, than: 0), no_larger(0, than: 1)]),
-    edge(1, 0, [no_larger(0, than: 0)]),
+    edge_of(0, 1, [no_larger(0, than: 0), smaller(1, than: 0)]),
+    edge_of(1, 0, [no_larger(0, than: 0), no_larger(0, than: 1)]),
+    edge_of(1, 0, [no_larger(0, than: 0)]),
   ]
 
   expect remaining_edges(edges, [0, 1, 2], start: 0, arguments: [0]) == [0, 1, 2]
@@ -27,9 +23,9 @@ test "a strict change rules nothing out if some way back doesn't use it" {
 
 test "a change is ignored unless the other calls between its definitions have one like it" {
   edges = [
-    edge(0, 1, [no_larger(0, than: 0), smaller(1, than: 0), smaller(0, than: 1)]),
-    edge(1, 0, [no_larger(0, than: 0), no_larger(0, than: 1)]),
-    edge(1, 1, [no_larger(1, than: 0), smaller(1, than: 1)]),
+    edge_of(0, 1, [no_larger(0, than: 0), smaller(1, than: 0), smaller(0, than: 1)]),
+    edge_of(1, 0, [no_larger(0, than: 0), no_larger(0, than: 1)]),
+    edge_of(1, 1, [no_larger(1, than: 0), smaller(1, than: 1)]),
   ]
 
   agreed = Group(edges, [0, 1, 2]).agreed
@@ -41,7 +37,7 @@ test "a change is ignored unless the other calls between its definitions have on
 fn left_of_row(out: [Change], back: [Change], arguments: [Size]) -> Size {
   var edges = List<Edge>()
   for name in 1..600 {
-    edges.append([edge(name - 1, name, out), edge(name, name - 1, back)])
+    edges.append([edge_of(name - 1, name, out), edge_of(name, name - 1, back)])
   }
 
   remaining_edges(edges, List.filled_by(edges.size, id => Size(id)), start: 1, arguments).size

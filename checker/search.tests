@@ -4,6 +4,7 @@ import random { Rng }
 import ../sizechange { Change, smaller }
 import ../tests/systems { random_change, self_call }
 import ../tests/textbook { Numbered }
+import ./edge { edge_of }
 
 const arity = 3
 
@@ -23,9 +24,7 @@ fn random_walk(edit rng: Rng) -> List<Numbered> {
 }
 
 fn edges_of(calls: [Numbered]) -> List<Edge> {
-  calls.map(call => {
-    Edge { caller: call.caller, callee: call.callee, graph: SizeGraph.of(call.changes) }
-  })
+  calls.map(call => edge_of(call.caller, call.callee, call.changes))
 }
 
 // Whether leaving out one detour after another, until none can go, could turn `cycle` into `goal`.

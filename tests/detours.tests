@@ -1,21 +1,12 @@
 // A cycle has no detour that it could do without.
 
-import sizechange { Call, Change, Limit, check, check_within, no_larger, report_on, smaller }
-
-type Named = Call<Text, Text>
+import sizechange { Limit, check, check_within, no_larger, report_on, smaller }
+import ./named { Named, call, declared }
 
 const shrinks_0 = smaller(0, than: 0)
 const shrinks_1 = smaller(1, than: 1)
 const keeps_0 = no_larger(0, than: 0)
 const keeps_1 = no_larger(1, than: 1)
-
-fn call(site: Str, caller: Str, callee: Str, take changes: List<Change>) -> Named {
-  Call { site, caller, callee, changes }
-}
-
-fn declared(names: Str, arity: Size = 2) -> Map<Text, Size> {
-  Map.of(names.words().list(), name => (copy name, arity))
-}
 
 // Returns the sites of the cycle, which has to be the same with a limit and in a report.
 fn cycle_of(arities: Map<Text, Size>, calls: [Named]) -> Text {
@@ -33,7 +24,7 @@ const eval_calls: List<Named> = [
 ]
 
 test "a call from a definition to itself is left out" {
-  expect cycle_of(declared("eval apply"), eval_calls) == "B C"
+  expect cycle_of(declared("eval apply", arity: 2), eval_calls) == "B C"
 }
 
 test "a detour of several calls is left out" {
@@ -44,7 +35,7 @@ test "a detour of several calls is left out" {
     call("D", "expr", "stmt", [shrinks_0]),
   ]
 
-  expect cycle_of(declared("block stmt expr"), calls) == "B A"
+  expect cycle_of(declared("block stmt expr", arity: 2), calls) == "B A"
 }
 
 test "two separate detours are both left out" {
@@ -56,7 +47,7 @@ test "two separate detours are both left out" {
     call("E", "g", "f", [keeps_0, keeps_1]),
   ]
 
-  expect cycle_of(declared("f g h"), calls) == "E D B"
+  expect cycle_of(declared("f g h", arity: 2), calls) == "E D B"
 }
 
 test "a detour may run over the end of the list" {
@@ -79,13 +70,13 @@ test "a detour may have detours of its own, and be most of the cycle" {
     call("F", "p", "s", [shrinks_0, keeps_1]),
   ]
 
-  expect cycle_of(declared("p q r s"), calls) == "B D"
+  expect cycle_of(declared("p q r s", arity: 2), calls) == "B D"
 }
 
 test "a report has the shorter cycle, and the same standings and blame" {
   calls = eval_calls + [call("D", "main", "eval", [])]
   limit: Limit? = each(none, 10_000)
-  [callees, main] = report_on(declared("main eval apply"), calls, limit).groups else {
+  [callees, main] = report_on(declared("main eval apply", arity: 2), calls, limit).groups else {
     panic("there weren't two groups")
   }
 
@@ -97,14 +88,14 @@ test "a report has the shorter cycle, and the same standings and blame" {
 
 test "a cycle with no detour starts where the search did" {
   calls = [call("A", "ping", "pong", [keeps_0]), call("B", "pong", "ping", [keeps_0])]
-  expect cycle_of(declared("ping pong"), calls) == "B A"
+  expect cycle_of(declared("ping pong", arity: 2), calls) == "B A"
 }
 
 test "calls that descend are still accepted" {
   var calls = eval_calls
   calls[1].changes.push(keeps_0)
-  expect check(declared("eval apply"), calls) is :terminates
-  expect check_within(declared("eval apply"), calls, 10_000) is :decided(:terminates)
+  expect check(declared("eval apply", arity: 2), calls) is :terminates
+  expect check_within(declared("eval apply", arity: 2), calls, 10_000) is :decided(:terminates)
 }
 
 test "a detour stays if the rest would descend without it" {
@@ -114,5 +105,5 @@ test "a detour stays if the rest would descend without it" {
     call("C", "g", "f", [keeps_0]),
   ]
 
-  expect cycle_of(declared("f g"), calls) == "A B C"
+  expect cycle_of(declared("f g", arity: 2), calls) == "A B C"
 }

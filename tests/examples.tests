@@ -1,12 +1,7 @@
 // Most of these definitions are the examples in Lee, Jones and Ben-Amram's paper.
 
-import sizechange { Call, Change, InvalidCall, Problem, check, no_larger, smaller }
-
-type Named = Call<Text, Int>
-
-fn call(site: Int, caller: Str, callee: Str, take changes: List<Change>) -> Named {
-  Call { site, caller, callee, changes }
-}
+import sizechange { Call, InvalidCall, Problem, check, no_larger, smaller }
+import ./named { Named, call }
 
 fn arities(pairs: [(Str, Size)]) -> Map<Text, Size> { Map.of(pairs, pair => (copy pair.0, pair.1)) }
 
@@ -15,14 +10,14 @@ test "with no calls there's nothing to repeat" {
 }
 
 test "calls that never come back need no descent" {
-  calls = [call(1, "f", "g", []), call(2, "g", "h", []), call(3, "f", "h", [])]
+  calls = [call("A", "f", "g", []), call("B", "g", "h", []), call("C", "f", "h", [])]
   expect check(arities([("f", 0), ("g", 0), ("h", 0)]), calls) is :terminates
 }
 
 test "Ackermann's function descends in lexicographic order" {
   calls = [
-    call(1, "ack", "ack", [smaller(0, than: 0)]),
-    call(2, "ack", "ack", [no_larger(0, than: 0), smaller(1, than: 1)]),
+    call("A", "ack", "ack", [smaller(0, than: 0)]),
+    call("B", "ack", "ack", [no_larger(0, than: 0), smaller(1, than: 1)]),
   ]
 
   expect check(arities([("ack", 2)]), calls) is :terminates
@@ -30,8 +25,8 @@ test "Ackermann's function descends in lexicographic order" {
 
 test "one descent is enough for a cycle through several definitions" {
   calls = [
-    call(1, "f", "g", [smaller(0, than: 0), no_larger(1, than: 1), no_larger(2, than: 0)]),
-    call(2, "g", "f", [no_larger(0, than: 0)]),
+    call("A", "f", "g", [smaller(0, than: 0), no_larger(1, than: 1), no_larger(2, than: 0)]),
+    call("B", "g", "f", [no_larger(0, than: 0)]),
   ]
 
   expect check(arities([("f", 2), ("g", 3)]), calls) is :terminates
@@ -39,8 +34,8 @@ test "one descent is enough for a cycle through several definitions" {
 
 test "arguments may swap places" {
   calls = [
-    call(1, "p", "p", [no_larger(0, than: 0), smaller(1, than: 2), no_larger(2, than: 1)]),
-    call(2, "p", "p", [no_larger(0, than: 2), smaller(1, than: 1), no_larger(2, than: 0)]),
+    call("A", "p", "p", [no_larger(0, than: 0), smaller(1, than: 2), no_larger(2, than: 1)]),
+    call("B", "p", "p", [no_larger(0, than: 2), smaller(1, than: 1), no_larger(2, than: 0)]),
   ]
 
   expect check(arities([("p", 3)]), calls) is :terminates
@@ -48,36 +43,40 @@ test "arguments may swap places" {
 
 test "arguments may swap places and be dropped" {
   calls = [
-    call(1, "f", "f", [no_larger(0, than: 1), smaller(1, than: 1)]),
-    call(2, "f", "f", [no_larger(0, than: 1), smaller(1, than: 0)]),
+    call("A", "f", "f", [no_larger(0, than: 1), smaller(1, than: 1)]),
+    call("B", "f", "f", [no_larger(0, than: 1), smaller(1, than: 0)]),
   ]
 
   expect check(arities([("f", 2)]), calls) is :terminates
 }
 
 test "a swap alone is no descent" {
-  swaps = call(1, "f", "f", [no_larger(0, than: 1), no_larger(1, than: 0)])
+  swaps = call("A", "f", "f", [no_larger(0, than: 1), no_larger(1, than: 0)])
   expect check(arities([("f", 2)]), [swaps]) == :may_loop([swaps])
 }
 
 test "a smaller value that's never used again is no descent" {
-  drops = call(1, "f", "f", [no_larger(0, than: 0), smaller(1, than: 0)])
+  drops = call("A", "f", "f", [no_larger(0, than: 0), smaller(1, than: 0)])
   expect check(arities([("f", 2)]), [drops]) == :may_loop([drops])
 }
 
 test "a loop is found beside definitions that are fine, even if nothing calls it" {
-  calls = [call(1, "f", "f", [smaller(0, than: 0)]), call(2, "g", "g", []), call(3, "g", "f", [])]
+  calls = [
+    call("A", "f", "f", [smaller(0, than: 0)]),
+    call("B", "g", "g", []),
+    call("C", "g", "f", []),
+  ]
   expect check(arities([("f", 1), ("g", 0)]), calls) == :may_loop([calls[1]])
 }
 
 test "calls that share a site are kept apart" {
-  calls = [call(7, "f", "f", [smaller(0, than: 0)]), call(7, "f", "f", [no_larger(0, than: 0)])]
+  calls = [call("A", "f", "f", [smaller(0, than: 0)]), call("A", "f", "f", [no_larger(0, than: 0)])]
   expect check(arities([("f", 1)]), calls) == :may_loop([calls[1]])
 }
 
 test "an argument's position costs nothing, however large it is" {
   last = (1 << 56) - 1
-  swaps = call(1, "f", "f", [smaller(0, than: last), no_larger(last, than: 0)])
+  swaps = call("A", "f", "f", [smaller(0, than: last), no_larger(last, than: 0)])
   expect check(arities([("f", last + 1)]), [swaps]) is :terminates
 }
 
@@ -106,21 +105,21 @@ test "a name may be a tree, and a site needn't be equal to itself" {
 
 test "a misspelled definition is refused, and the first one is reported" {
   known = arities([("even", 1)])
-  (to_typo, from_typo) = (call(1, "even", "evne", []), call(2, "evne", "even", []))
+  (to_typo, from_typo) = (call("A", "even", "evne", []), call("B", "evne", "even", []))
   expect check(known, [to_typo, from_typo]) fails InvalidCall { index: 0, problem: :unknown_callee }
   expect check(known, [from_typo, to_typo]) fails InvalidCall { index: 0, problem: :unknown_caller }
 }
 
 test "an argument that a definition doesn't have is refused, even after a loop" {
   known = arities([("f", 1), ("g", 2)])
-  loops = call(1, "f", "f", [])
-  expect check(known, [call(2, "f", "g", [smaller(1, than: 0)])]) is :terminates
-  expect check(known, [loops, call(2, "f", "g", [smaller(2, than: 0)])]) fails InvalidCall {
+  loops = call("A", "f", "f", [])
+  expect check(known, [call("B", "f", "g", [smaller(1, than: 0)])]) is :terminates
+  expect check(known, [loops, call("B", "f", "g", [smaller(2, than: 0)])]) fails InvalidCall {
     index: 1,
     problem: :unknown_callee_argument(2),
   }
 
-  expect check(known, [loops, call(2, "f", "g", [smaller(0, than: 1)])]) fails InvalidCall {
+  expect check(known, [loops, call("B", "f", "g", [smaller(0, than: 1)])]) fails InvalidCall {
     index: 1,
     problem: :unknown_caller_argument(1),
   }

@@ -1,21 +1,11 @@
 import sizechange {
-  Call, Change, Group, InvalidCall, Limit, check, check_within, no_larger, report_on, smaller,
+  Change, Group, InvalidCall, Limit, check, check_within, no_larger, report_on, smaller,
 }
+import ./named { Named, call, declared }
 import ./systems { shuffle }
-
-type Named = Call<Text, Text>
 
 const shrinks: List<Change> = [smaller(0, than: 0)]
 const keeps: List<Change> = [no_larger(0, than: 0)]
-
-fn call(site: Str, caller: Str, callee: Str, take changes: List<Change> = []) -> Named {
-  Call { site, caller, callee, changes }
-}
-
-// Each definition has one argument.
-fn declared(names: Str) -> Map<Text, Size> {
-  Map.of(names.words().list(), name => (copy name, Size(1)))
-}
 
 fn described(group: Group<Text, Text>) -> Text {
   answer: Text = match group.own_answer {
@@ -32,7 +22,7 @@ fn lines(arities: Map<Text, Size>, calls: [Named], limit: Limit? = none) -> List
   report_on(arities, calls, limit).groups.map(described)
 }
 
-const spin_arities = declared("main even odd spin len unused")
+const spin_arities = declared("main even odd spin len unused", arity: 1)
 
 const spin_calls: List<Named> = [
   call("A", "main", "even"),
@@ -62,7 +52,7 @@ test "a definition's group is found by name, if it was declared" {
 }
 
 test "with no definitions there are no groups" {
-  report = report_on(declared(""), List<Named>())
+  report = report_on(declared("", arity: 1), List<Named>())
   expect report.groups.is_empty() and report.group_of("f") is none
 }
 
@@ -82,7 +72,7 @@ test "a group with a cycle blames nothing, but one that gave up blames the loop 
 }
 
 fn hard_arities() -> Map<Text, Size> {
-  var arities = declared("top user hard ping pong len")
+  var arities = declared("top user hard ping pong len", arity: 1)
   arities["hard"] = 12
   arities
 }
@@ -103,7 +93,7 @@ fn hard_calls() -> List<Named> {
 // The line for ping and pong, with the cycle that `check` gives for those two alone.
 fn ping_pong_line(calls: [Named]) -> Text {
   inner = calls.filter(each => each.site == "D" or each.site == "E")
-  :may_loop(cycle) = check(declared("ping pong"), inner) else panic("they were accepted")
+  :may_loop(cycle) = check(declared("ping pong", arity: 1), inner) else panic("they were accepted")
   sites = cycle.map(each => each.site)
   expect sites.sorted() == ["D", "E"]
   "ping pong: cycle {sites.join(" ")}, may_loop"
@@ -144,7 +134,7 @@ test "each group has the whole limit, and nothing that another left unused" {
 }
 
 test "the call to blame is the first in the list, from any of the group's definitions" {
-  arities = declared("f g mid spin")
+  arities = declared("f g mid spin", arity: 1)
   calls = [
     call("A", "f", "g", shrinks),
     call("B", "g", "f", shrinks),
