@@ -2,7 +2,7 @@
 
 import random
 import sizechange { Change, Limit, Verdict, check, check_within, no_larger, smaller }
-import ./shapes { System, WrongVerdict, dials }
+import ./shapes { System, WrongVerdict, dials, rotation_and_swap }
 
 fn timed_check(title: Str, system: System) -> Verdict<Int, Int> {
   arities = system.arities()
@@ -84,11 +84,12 @@ fn tangle(definitions: Size, calls: Size) -> System {
   system
 }
 
-// A rotation and a swap put the arguments in every order, which is the exponential case.
+// Two calls put the arguments in every order, and shrink them all.
 fn shuffles(arity: Size) -> System {
   var system = System { arity, definitions: 1 }
-  system.add(0, 0, List.filled_by(arity, at => smaller(at, than: (at + 1) % arity)))
-  system.add(0, 0, List.filled_by(arity, at => smaller(at, than: if at < 2 { 1 - at } else { at })))
+  (rotates, swaps) = rotation_and_swap(arity, smaller)
+  system.add(0, 0, rotates)
+  system.add(0, 0, swaps)
   system
 }
 

@@ -4,7 +4,7 @@
 import random { Rng }
 import sizechange { Change, Relation, no_larger, smaller }
 import unix
-import ./shapes { System, WrongVerdict }
+import ./shapes { System, WrongVerdict, rotation_and_swap }
 
 data TooLarge { title: Text }
 
@@ -13,10 +13,8 @@ const most_bytes = 500_000_000
 // Two calls put the arguments at `shuffled` in every order, and both also state `bounds`.
 fn shuffles_with(arity: Size, shuffled: [Size], bounds: [Change]) -> System {
   var system = System { arity, definitions: 1 }
-  count = shuffled.size
-  rotates = List.filled_by(count, at => smaller(shuffled[at], than: shuffled[(at + 1) % count]))
-  swaps = List.filled_by(count, at => {
-    smaller(shuffled[at], than: shuffled[if at < 2 { 1 - at } else { at }])
+  (rotates, swaps) = rotation_and_swap(shuffled.size, (at, source) => {
+    smaller(shuffled[at], than: shuffled[source])
   })
 
   system.add(0, 0, rotates + bounds)

@@ -106,3 +106,15 @@ pub fn dials(sizes: [Size]) -> System {
   system.add(0, 0, resets)
   system
 }
+
+// Returns the changes of two calls that put `count` arguments in every order, which is the
+// exponential case. One rotates them, and the other swaps the first two. `moved(at, source)` gives
+// the change for the argument that goes from `source` to `at`.
+pub fn rotation_and_swap(
+  count: Size,
+  moved: fn(Size, Size) -> Change,
+) -> (List<Change>, List<Change>) {
+  rotates = List.filled_by(count, at => moved(at, (at + 1) % count))
+  swaps = List.filled_by(count, at => moved(at, if at < 2 { 1 - at } else { at }))
+  (rotates, swaps)
+}

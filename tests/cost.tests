@@ -3,6 +3,7 @@
 
 import random { Rng }
 import sizechange { Call, Change, check, check_within, no_larger, smaller }
+import ../test/shapes { rotation_and_swap }
 import ./systems { verdict_without_search }
 
 // A rule that uses up some of one argument, may raise another, and leaves the rest alone.
@@ -24,8 +25,7 @@ test "thirty rules that each turn their own input into their own output are acce
 // arguments. Definition 1 keeps the fuel in argument 0, and calls 0 back.
 fn fueled_shuffle() -> List<Call<Int, Int>> {
   burns: List<Change> = [smaller(0, than: 12)]
-  rotates = List.filled_by(12, at => no_larger(at + 1, than: (at + 1) % 12))
-  swaps = List.filled_by(12, at => no_larger(at + 1, than: if at < 2 { 1 - at } else { at }))
+  (rotates, swaps) = rotation_and_swap(12, (at, source) => no_larger(at + 1, than: source))
   moves_back = List.filled_by(13, at => no_larger(at, than: (at + 1) % 13))
   [
     Call { site: 0, caller: 0, callee: 1, changes: burns + rotates },

@@ -2,6 +2,7 @@
 
 import random { Rng }
 import sizechange { Call, Change, Verdict, check, check_within, no_larger, smaller }
+import ../test/shapes { rotation_and_swap }
 import ./textbook { Numbered }
 
 // Returns the verdict at limit 0, after comparing it with that of `check`.
@@ -21,10 +22,10 @@ pub fn self_call(site: Int, take changes: List<Change>) -> Call<Int, Int> {
 
 // A rotation and a swap, which put the arguments in every order. Each lowers the sum of the sizes.
 pub fn shuffle(arity: Size) -> List<Call<Int, Int>> {
-  var rotates = List.filled_by(arity, at => no_larger(at, than: (at + 1) % arity))
-  var swaps = List.filled_by(arity, at => no_larger(at, than: if at == 1 { 0 } else { at }))
-  rotates[0] = smaller(0, than: 1)
-  swaps[0] = smaller(0, than: 1)
+  (rotates, swaps) = rotation_and_swap(arity, (at, source) => {
+    if at == 0 { smaller(at, than: source) } else { no_larger(at, than: source) }
+  })
+
   [self_call(0, rotates), self_call(1, swaps)]
 }
 
