@@ -3,7 +3,8 @@
 
 import random { Rng }
 import sizechange { Change, check, no_larger, smaller }
-import ./shapes { System, WrongVerdict, dispatcher_of, row_of }
+import ./answers { WrongVerdict, quick_answer }
+import ./shapes { System, dispatcher_of, row_of }
 
 // Argument 0 is usually kept, so there's often a measure, and the other changes obscure it.
 fn random_changes(edit rng: Rng, arity: Size) -> List<Change> {
@@ -22,8 +23,8 @@ fn random_changes(edit rng: Rng, arity: Size) -> List<Change> {
 
 fn expect_same(title: Str, take large: System, small: System, edit rng: Rng) {
   large.reorder(edit rng)
-  answer = large.quick_answer(title, none)
-  at_zero = large.quick_answer("{title}, at limit 0", 0)
+  answer = quick_answer(title, large)
+  at_zero = quick_answer("{title}, at limit 0", large, limit: 0)
   is_right = (answer is :accepted) == (check(small.arities(), small.calls) is :terminates)
   if not is_right or (at_zero != answer and at_zero is not :gave_up) { fail WrongVerdict { title } }
 }

@@ -3,7 +3,8 @@
 
 import random { Rng }
 import sizechange { Change, no_larger, smaller }
-import ./shapes { System, WrongVerdict, row_of }
+import ./answers { WrongVerdict, cycle_sites }
+import ./shapes { row_of }
 
 // Passes on every argument, in some order, and shrinks them all if `is_strict`.
 fn moves(edit rng: Rng, arity: Size, is_strict: Bool) -> List<Change> {
@@ -26,9 +27,7 @@ fn main() {
     system.reorder(edit rng)
 
     title = "call {bad} of a row with {arity.with_noun("argument", "arguments")} is bad"
-    :cycle(cycle) = system.quick_answer(title, none) else fail WrongVerdict { title }
-    if cycle.size != 2 or not cycle.all(call => call.site / 2 == bad / 2) {
-      fail WrongVerdict { title }
-    }
+    sites = cycle_sites(title, system)
+    if sites.size != 2 or not sites.all(site => site / 2 == bad / 2) { fail WrongVerdict { title } }
   }
 }

@@ -1,46 +1,13 @@
 // Checks large systems of several shapes, and prints how long each takes.
 
 import random
-import sizechange { Change, Limit, Verdict, check, check_within, no_larger, smaller }
-import ./shapes { System, WrongVerdict, dials, rotation_and_swap }
-
-fn timed_check(title: Str, system: System) -> Verdict<Int, Int> {
-  arities = system.arities()
-  start = Clock.monotonic()
-  verdict = check(arities, system.calls)
-  Console.print("{(Clock.monotonic() - start).ms()} ms: {title}")
-  verdict
-}
-
-fn expect_accepted(title: Str, system: System) {
-  if timed_check(title, system) is not :terminates { fail WrongVerdict { title } }
-}
-
-fn expect_cycle(title: Str, system: System, length: Size) {
-  if not (timed_check(title, system) is :may_loop(cycle) and cycle.size == length) {
-    fail WrongVerdict { title }
-  }
-}
-
-fn expect_cycle_within(title: Str, system: System, limit: Limit, length: Size) {
-  start = Clock.monotonic()
-  answer = check_within(system.arities(), system.calls, limit)
-  Console.print("{(Clock.monotonic() - start).ms()} ms: {title}")
-  if not (answer is :decided(:may_loop(cycle)) and cycle.size == length) {
-    fail WrongVerdict { title }
-  }
-}
-
-fn expect_to_give_up(title: Str, system: System, limit: Limit) {
-  start = Clock.monotonic()
-  answer = check_within(system.arities(), system.calls, limit)
-  Console.print("{(Clock.monotonic() - start).ms()} ms: {title}")
-  if answer is not :gave_up { fail WrongVerdict { title } }
-}
+import sizechange { Change, no_larger, smaller }
+import ./answers { expect_accepted, expect_cycle_length, expect_to_give_up }
+import ./shapes { System, dials, rotation_and_swap, row_of }
 
 // Each definition calls itself and the next.
 fn layers(definitions: Size) -> System {
-  var system = System { arity: 1, definitions }
+  var system = System { arity: 1, definitions, is_one_group: false }
   for name in 0..definitions {
     system.add(name, name, [smaller(0, than: 0)])
     if name > 0 { system.add(name - 1, name, []) }
@@ -57,20 +24,9 @@ fn ring(definitions: Size, closing: Change) -> System {
   system
 }
 
-// Each definition calls both of its neighbors.
-fn row(definitions: Size) -> System {
-  var system = System { arity: 1, definitions }
-  for name in 1..definitions {
-    system.add(name - 1, name, [no_larger(0, than: 0)])
-    system.add(name, name - 1, [smaller(0, than: 0)])
-  }
-
-  system
-}
-
 // Definitions call each other at random, and descend in lexicographic order.
 fn tangle(definitions: Size, calls: Size) -> System {
-  var system = System { arity: 4, definitions }, rng = random.new(1)
+  var system = System { arity: 4, definitions, is_one_group: false }, rng = random.new(1)
   for _ in 0..calls {
     shrinking = rng.below(system.arity)
     kept = List.filled_by(shrinking, at => no_larger(at, than: at))
@@ -139,7 +95,7 @@ fn independent(rules: Size) -> System {
 // Makes two of each argument, which swap places unless a call goes to a later definition. The
 // verdict is the same, but no one argument is a measure, so it takes the full search.
 fn crossed(plain: System) -> System {
-  var system = System { arity: 2 * plain.arity, definitions: plain.definitions }
+  var system = System { ..plain, arity: 2 * plain.arity, calls: [] }
   for call in plain.calls {
     var changes = List<Change>()
     for change in call.changes {
@@ -241,27 +197,41 @@ fn forgetters(arity: Size) -> System {
 }
 
 fn detours() {
-  expect_cycle("a ring of 100,000 with one detour", ring_with_detour(100_000), 100_000)
-  expect_cycle("100,000 detours that can go", ring_of_detours(100_000, are_needed: false), 100_000)
-  expect_cycle("100,000 detours that can't", ring_of_detours(100_000, are_needed: true), 200_000)
-  expect_cycle("along a row of 100,000 and back", there_and_back(100_000), 199_998)
-  expect_cycle("twice round a ring of 100,000", twice_round(100_000), 200_000)
-  expect_cycle("100 calls from a definition to itself", forgetters(100), 100)
-  expect_cycle("one call 2,309 times over", dials([2, 3, 5, 7, 11]), 2310)
-  expect_cycle_within("4,094 times, with most of a limit used", dials([5, 7, 9, 13]), 10_000, 4095)
-  expect_cycle_within(
+  expect_cycle_length("a ring of 100,000 with one detour", ring_with_detour(100_000), 100_000)
+  expect_cycle_length(
+    "100,000 detours that can go",
+    ring_of_detours(100_000, are_needed: false),
+    100_000,
+  )
+  expect_cycle_length(
+    "100,000 detours that can't",
+    ring_of_detours(100_000, are_needed: true),
+    200_000,
+  )
+  expect_cycle_length("along a row of 100,000 and back", there_and_back(100_000), 199_998)
+  expect_cycle_length("twice round a ring of 100,000", twice_round(100_000), 200_000)
+  expect_cycle_length("100 calls from a definition to itself", forgetters(100), 100)
+  expect_cycle_length("one call 2,309 times over", dials([2, 3, 5, 7, 11]), 2310)
+  expect_cycle_length(
+    "4,094 times, with most of a limit used",
+    dials([5, 7, 9, 13]),
+    4095,
+    limit: 10_000,
+  )
+  expect_cycle_length(
     "the one detour, with all of it used",
     ring_with_detour(100_000),
-    100_001,
     100_000,
+    limit: 100_001,
   )
 }
 
 fn main() {
+  row = row_of(20_000, 1, [no_larger(0, than: 0)], [shrinks_0])
   expect_accepted("100,000 recursive definitions in layers", layers(100_000))
   expect_accepted("a ring of 100,000 definitions", ring(100_000, smaller(0, than: 0)))
-  expect_cycle("the same with no descent", ring(100_000, no_larger(0, than: 0)), 100_000)
-  expect_accepted("a row of 20,000 definitions", row(20_000))
+  expect_cycle_length("the same with no descent", ring(100_000, no_larger(0, than: 0)), 100_000)
+  expect_accepted("a row of 20,000 definitions", row)
   expect_accepted("3,000 random calls among 1,000 definitions", tangle(1000, 3000))
   expect_accepted("8 arguments in every order", shuffles(8))
   expect_accepted("100 arguments that each count down", counters(100))
@@ -270,7 +240,7 @@ fn main() {
   expect_accepted("500 independent rules", independent(500))
   expect_accepted("30,000 random calls among 10,000 definitions", tangle(10_000, 30_000))
   expect_accepted("the ring, crossed", crossed(ring(100_000, smaller(0, than: 0))))
-  expect_accepted("the row, crossed", crossed(row(20_000)))
+  expect_accepted("the row, crossed", crossed(row))
   expect_accepted("the 3,000 random calls, crossed", crossed(tangle(1000, 3000)))
   expect_accepted("the 100 that count down, crossed", crossed(counters(100)))
   expect_accepted("the 100 that are overwritten, crossed", crossed(overwrites(100)))

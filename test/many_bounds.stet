@@ -4,7 +4,8 @@
 import random { Rng }
 import sizechange { Change, Relation, no_larger, smaller }
 import unix
-import ./shapes { System, WrongVerdict, rotation_and_swap }
+import ./answers { WrongVerdict, quick_answer }
+import ./shapes { System, rotation_and_swap }
 
 data TooLarge { title: Text }
 
@@ -67,7 +68,7 @@ fn strictly_sorted() -> System {
 }
 
 fn expect_cheap(title: Str, system: System) {
-  if system.quick_answer(title, 10_000) is :cycle(_) { fail WrongVerdict { title } }
+  if quick_answer(title, system, limit: 10_000) is :cycle(_) { fail WrongVerdict { title } }
   :ok(_, _, peak) = Process.resource_usage() else panic("the peak memory can't be read")
   Console.print("{peak / 1_000_000} MB so far")
   if peak > most_bytes { fail TooLarge { title } }

@@ -1,15 +1,16 @@
-// Large systems, and a timed check of one, that several scripts use.
+// Large systems that several scripts and tests use.
 
 import random { Rng }
-import sizechange {
-  Answer, Call, Change, Limit, OwnAnswer, check, check_within, no_larger, report_on, smaller,
-}
+import sizechange { Call, Change, no_larger, smaller }
 
 // Definitions are numbered from 0, and all have the same number of arguments. So are the sites.
-pub data System { arity: Size, definitions: Size, calls: List<Call<Int, Int>> = [] }
-
-pub data WrongVerdict { title: Text }
-pub data TooSlow { title: Text }
+pub data System {
+  arity: Size,
+  definitions: Size,
+  calls: List<Call<Int, Int>> = [],
+  // Whether every definition can reach every other.
+  is_one_group: Bool = true,
+}
 
 pub fn System.add(edit self, caller: Int, callee: Int, take changes: List<Change>) {
   @calls.push(Call { site: @calls.size, caller, callee, changes })
@@ -26,41 +27,6 @@ pub fn System.reorder(edit self, edit rng: Rng) {
     0 => rng.shuffle(edit @calls)
     1 => @calls.sort_by(call => call.caller < call.callee)
     else => {}
-  }
-}
-
-// Each check that's held to this takes a small part of it, which leaves room for a slow machine.
-const patience = 10s
-
-// Checks a system that's one group, and reports on it. Both have to be quick, and agree.
-pub fn System.quick_answer(self, title: Str, limit: Limit?) -> OwnAnswer<Int, Int> {
-  arities = @arities()
-  start = Clock.monotonic()
-  answer = checked_as_group(arities, @calls, limit)
-  checked = Clock.monotonic()
-  Console.print("{(checked - start).ms()} ms: {title}")
-  if checked - start > patience { fail TooSlow { title } }
-
-  report = report_on(arities, @calls, limit)
-  if Clock.monotonic() - checked > patience { fail TooSlow { title } }
-  if not (report.groups is [only] and only.own_answer == answer) { fail WrongVerdict { title } }
-  answer
-}
-
-fn checked_as_group(
-  arities: Map<Int, Size>,
-  calls: [Call<Int, Int>],
-  limit: Limit?,
-) -> OwnAnswer<Int, Int> {
-  answer = match limit {
-    some(most) => check_within(arities, calls, most)
-    none => Answer<Int, Int>.decided(check(arities, calls))
-  }
-
-  match answer {
-    :decided(:terminates) => :accepted
-    :decided(:may_loop(cycle)) => :cycle(cycle)
-    :gave_up => :gave_up
   }
 }
 
