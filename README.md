@@ -201,7 +201,7 @@ They all hold for names and sites of any type. `stet prove` proves them for text
 - That a cycle is what's left of the one that the search found, in the same order, and is just that one if no detour can go. Also that leaving out detours changes nothing about when a check gives up. checker/search.tests compares these with a slow model, and with the search alone at each limit.
 - That a group's own answer is the very one that a check gives for that group alone, in its cycle and in when it gives up, and so that higher limits keep it. Also which group goes first when several could, and that reordering calls doesn't change that. tests/report_rules.tests compares 7,000 reports with those of a slow model, which calls both checks.
 - That a report's time and memory grow about in proportion to the input. test/large_reports.stet runs chains, fans and a ring of 100,000 definitions.
-- That the search is quick, that a limit keeps its time and memory small, and that leaving out detours is polynomial. It splits the definitions into the smallest groups and skips the chains that it needn't extend, and the verdict would be the same if it did less of either. tests/cost.tests draws systems with 50 arguments, the groups are compared with a plain search's, and test/large.stet runs large systems. test/freezes.stet, any_calls.stet and bad_calls.stet hold rows, dispatchers and tight limits to a deadline, and many_bounds.stet reads the peak memory too. That a limit never slows a check follows from the search being unable to read it, and isn't proved of time itself.
+- That the search is quick, that a limit keeps its time and memory small, and that leaving out detours is polynomial. It splits the definitions into the smallest groups and skips the chains that it needn't extend, and the verdict would be the same if it did less of either. tests/cost.tests draws systems with 50 arguments, the groups are compared with a plain search's, and test/large.stet runs large systems. test/rows.stet, dispatchers.stet and long_cycles.stet hold rows, dispatchers and tight limits to a deadline, and many_bounds.stet reads the peak memory too. That a limit never slows a check follows from the search being unable to read it, and isn't proved of time itself.
 - That a library which imports this one and says `must not panic` can be released, and so can a program that says `must terminate`. slow/importer.sh takes about two minutes, so run it after changing a claim, a `proved require` or any generic code.
 - That meaning.stet agrees with the paper. Verdicts and cycles are compared with the textbook algorithm's on about 10,000 small systems.
 - The wording of an `InvalidCall`'s message.

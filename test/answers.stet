@@ -1,6 +1,7 @@
 // How the scripts check a large system. Each of these prints how long the check took, holds it to a
 // deadline, and does the same for a report, which has to agree.
 
+import random { Rng }
 import sizechange { Answer, Call, Change, Limit, OwnAnswer, check, check_within, report_on }
 import ./shapes { System }
 
@@ -38,6 +39,16 @@ pub fn expect_last_two(
   last = system.calls.size - 1
   system.calls[last].changes = changes
   expect_cycle(title, system, [last - 1, last], limit)
+}
+
+// However the large system's calls are listed, its verdict has to be that of the small one. Limit 0
+// has to give the same answer, or give up.
+pub fn expect_same(title: Str, take large: System, small: System, edit rng: Rng) {
+  large.reorder(edit rng)
+  answer = quick_answer(title, large)
+  at_zero = quick_answer("{title}, at limit 0", large, limit: 0)
+  is_right = (answer is :accepted) == (check(small.arities(), small.calls) is :terminates)
+  if not is_right or (at_zero != answer and at_zero is not :gave_up) { fail WrongVerdict { title } }
 }
 
 pub fn cycle_sites(title: Str, system: System, limit: Limit? = none) -> List<Int> {

@@ -3,6 +3,10 @@
 import random { Rng }
 import sizechange { Call, Change, no_larger, smaller }
 
+pub const keeps_0 = no_larger(0, than: 0)
+pub const shrinks_0 = smaller(0, than: 0)
+pub const shrinks_1 = smaller(1, than: 1)
+
 // Definitions are numbered from 0, and all have the same number of arguments. So are the sites.
 pub data System {
   arity: Size,
@@ -30,49 +34,6 @@ pub fn System.reorder(edit self, edit rng: Rng) {
   }
 }
 
-// Each definition calls the next with `out`, which calls it back with `back`.
-pub fn row_of(definitions: Size, arity: Size, out: [Change], back: [Change]) -> System {
-  var system = System { arity, definitions }
-  for name in 1..definitions {
-    system.add(name - 1, name, out)
-    system.add(name, name - 1, back)
-  }
-
-  system
-}
-
-// Definition 0 calls each of the others with `out`, which calls it back with `back`.
-pub fn dispatcher_of(definitions: Size, arity: Size, out: [Change], back: [Change]) -> System {
-  var system = System { arity, definitions }
-  for name in 1..definitions {
-    system.add(0, name, out)
-    system.add(name, 0, back)
-  }
-
-  system
-}
-
-// One call turns several dials of arguments, and shrinks argument 0. Another loses that, and
-// shrinks each dial that isn't at its last step. A cycle has to repeat the first until they all
-// are.
-pub fn dials(sizes: [Size]) -> System {
-  var turns: List<Change> = [smaller(0, than: 0)], resets = List<Change>(), first = 1
-  for size in sizes {
-    for step in 0..size {
-      turns.push(no_larger(first + (step + 1) % size, than: first + step))
-      resets.push(no_larger(first, than: first + step))
-      if step < size - 1 { resets.push(smaller(first, than: first + step)) }
-    }
-
-    first += size
-  }
-
-  var system = System { arity: first, definitions: 1 }
-  system.add(0, 0, turns)
-  system.add(0, 0, resets)
-  system
-}
-
 // Returns the changes of two calls that put `count` arguments in every order, which is the
 // exponential case. One rotates them, and the other swaps the first two. `moved(at, source)` gives
 // the change for the argument that goes from `source` to `at`.
@@ -83,4 +44,42 @@ pub fn rotation_and_swap(
   rotates = List.filled_by(count, at => moved(at, (at + 1) % count))
   swaps = List.filled_by(count, at => moved(at, if at < 2 { 1 - at } else { at }))
   (rotates, swaps)
+}
+
+// Makes two of each argument, which swap places unless a call goes to a later definition. The
+// verdict is the same, but no one argument is a measure, so it takes the full search.
+pub fn crossed(plain: System) -> System {
+  var system = System { ..plain, arity: 2 * plain.arity, calls: [] }
+  for call in plain.calls {
+    var changes = List<Change>()
+    for change in call.changes {
+      for twin in 0..2 {
+        changes.push(Change {
+          callee_argument: 2 * change.callee_argument + twin,
+          relation: change.relation,
+          caller_argument: 2 * change.caller_argument
+            + if call.callee > call.caller { twin } else { 1 - twin },
+        })
+      }
+    }
+
+    system.add(call.caller, call.callee, changes)
+  }
+
+  system
+}
+
+// Argument 0 is usually kept, so there's often a measure, and the other changes obscure it.
+pub fn random_changes(edit rng: Rng, arity: Size) -> List<Change> {
+  var changes = List.filled_by(1 + rng.below(2 * arity), _ => {
+    (position, than) = (rng.below(arity), rng.below(arity))
+    if than != position and rng.below(2) == 0 {
+      smaller(position, than)
+    } else {
+      no_larger(position, than)
+    }
+  })
+
+  if rng.below(4) > 0 { changes.push(no_larger(0, than: 0)) }
+  changes
 }
