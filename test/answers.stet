@@ -69,12 +69,8 @@ pub fn quick_answer(title: Str, system: System, limit: Limit? = none) -> OwnAnsw
 
   report = report_on(arities, system.calls, limit)
   if Clock.monotonic() - checked > patience { fail TooSlow { title } }
-  agrees = if system.is_one_group {
-    report.groups is [only] and only.own_answer == answer
-  } else {
-    report.groups.all(group => group.standing is :safe) == (answer is :accepted)
-  }
-
+  agrees = report.groups.all(group => group.standing is :safe) == (answer is :accepted)
+    and (not system.is_one_group or (report.groups is [only] and only.own_answer == answer))
   if not agrees { fail WrongVerdict { title } }
   answer
 }

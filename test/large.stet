@@ -3,7 +3,7 @@
 import random
 import sizechange { Change, no_larger, smaller }
 import ./answers { expect_accepted, expect_cycle_length, expect_to_give_up }
-import ./shapes { System, crossed, rotation_and_swap }
+import ./shapes { System, crossed, keeps_0, rotation_and_swap, shrinks_1 }
 
 // Each definition calls itself and the next.
 fn layers(definitions: Size) -> System {
@@ -21,6 +21,18 @@ fn ring(definitions: Size, closing: Change) -> System {
   var system = System { arity: 1, definitions }
   for name in 1..definitions { system.add(name - 1, name, [no_larger(0, than: 0)]) }
   system.add(definitions - 1, 0, [closing])
+  system
+}
+
+// Each definition calls its two children, which call it back.
+fn tree(definitions: Size) -> System {
+  var system = System { arity: 2, definitions }
+  for name in 1..definitions {
+    parent = (name - 1) / 2
+    system.add(parent, name, [keeps_0, smaller(0, than: 1), smaller(1, than: 0)])
+    system.add(name, parent, [keeps_0, smaller(0, than: 1), shrinks_1])
+  }
+
   system
 }
 
@@ -115,6 +127,7 @@ fn main() {
   expect_accepted("100,000 recursive definitions in layers", layers(100_000))
   expect_accepted("a ring of 100,000 definitions", ring(100_000, smaller(0, than: 0)))
   expect_cycle_length("the same with no descent", ring(100_000, no_larger(0, than: 0)), 100_000)
+  expect_accepted("a tree of 2,000, at limit 0", tree(2000), limit: 0)
   expect_accepted("3,000 random calls among 1,000 definitions", tangle(1000, 3000))
   expect_accepted("8 arguments in every order", shuffles(8))
   expect_accepted("100 arguments that each count down", counters(100))

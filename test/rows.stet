@@ -1,9 +1,10 @@
 // Checks long rows, in which each definition calls both of its neighbors.
 
 import random { Rng }
-import sizechange { Change, no_larger, smaller }
+import sizechange { Change, Limit, no_larger, smaller }
 import ./answers {
   WrongVerdict, cycle_sites, expect_accepted, expect_cycle_length, expect_last_two, expect_same,
+  expect_to_give_up,
 }
 import ./shapes { System, crossed, keeps_0, random_changes, shrinks_0, shrinks_1 }
 
@@ -32,13 +33,18 @@ fn there_and_back(definitions: Size) -> System {
   system
 }
 
+// This descends, but its calls can only be ruled out a few at a time.
+fn wearing_row() -> System {
+  out = [keeps_0, smaller(0, than: 1), smaller(1, than: 0)]
+  row_of(2000, 2, out, [keeps_0, smaller(0, than: 1), shrinks_1])
+}
+
 fn descending_calls() {
   plain = row_of(20_000, 1, [keeps_0], [shrinks_0])
   expect_accepted("a row of 20,000 definitions", plain)
   expect_accepted("the row, crossed", crossed(plain))
 
-  out = [keeps_0, smaller(0, than: 1), smaller(1, than: 0)]
-  var system = row_of(2000, 2, out, [keeps_0, smaller(0, than: 1), smaller(1, than: 1)])
+  var system = wearing_row()
   for title in ["a row of 2,000", "the row in reverse"] {
     expect_accepted(title, system)
     expect_accepted("{title}, at limit 0", system, limit: 0)
@@ -68,6 +74,20 @@ fn bad_calls() {
   )
   expect_last_two("a bad call after 100,000", row_of(100_000, 1, one, one), [])
   expect_cycle_length("along a row of 100,000 and back", there_and_back(100_000), 199_998)
+}
+
+// The call from 1,000 to 999 shrinks nothing. The least limit that finds it shows how much of the
+// row was ruled out with no search.
+fn bad_call_in_the_middle() {
+  var system = wearing_row()
+  system.calls[1999].changes = [keeps_0]
+  title = "a bad call in the middle of 2,000"
+  limits: List<Limit?> = [none, 10_209]
+  for limit in limits {
+    if cycle_sites(title, system, limit) != [1998, 1999] { fail WrongVerdict { title } }
+  }
+
+  expect_to_give_up("{title}, with one too few", system, limit: 10_208)
 }
 
 // Passes on every argument, in some order, and shrinks them all if `is_strict`.
@@ -102,5 +122,6 @@ fn main() {
   descending_calls()
   drawn_calls()
   bad_calls()
+  bad_call_in_the_middle()
   drawn_bad_calls()
 }

@@ -107,3 +107,15 @@ test "a detour stays if the rest would descend without it" {
 
   expect cycle_of(declared("f g", arity: 2), calls) == "A B C"
 }
+
+test "two detours that could only go together both stay" {
+  calls = [
+    call("A", "f", "g", [keeps_1, smaller(2, than: 2)]),
+    call("B", "g", "f", [smaller(0, than: 2), keeps_1, no_larger(2, than: 0)]),
+    call("C", "f", "f", [smaller(0, than: 2), smaller(2, than: 0)]),
+    call("D", "g", "g", [no_larger(0, than: 2), shrinks_1]),
+  ]
+
+  expect cycle_of(declared("f g", arity: 3), calls) == "D B C A"
+  expect check(declared("f g", arity: 3), calls[..2]) is :may_loop(_)
+}

@@ -1,6 +1,6 @@
 // Most of these definitions are the examples in Lee, Jones and Ben-Amram's paper.
 
-import sizechange { Call, InvalidCall, Problem, check, no_larger, smaller }
+import sizechange { Call, InvalidCall, Problem, check, check_within, no_larger, report_on, smaller }
 import ./named { Named, call }
 
 fn arities(pairs: [(Str, Size)]) -> Map<Text, Size> { Map.of(pairs, pair => (copy pair.0, pair.1)) }
@@ -123,6 +123,22 @@ test "an argument that a definition doesn't have is refused, even after a loop" 
     index: 1,
     problem: :unknown_caller_argument(1),
   }
+}
+
+fn expect_refused(take only: Named, problem: Problem) {
+  (known, calls) = (arities([("f", 1)]), [only])
+  expect check(known, calls) fails InvalidCall { index: 0, problem }
+  expect check_within(known, calls, each(0, 10_000)) fails InvalidCall { index: 0, problem }
+  expect report_on(known, calls) fails InvalidCall { index: 0, problem }
+}
+
+test "of a call's mistakes, the caller's comes first, and so does an earlier change's" {
+  expect_refused(call("A", "g", "h", [smaller(7, than: 8)]), :unknown_caller)
+  expect_refused(call("A", "f", "f", [smaller(7, than: 8)]), :unknown_caller_argument(8))
+  expect_refused(
+    call("A", "f", "f", [smaller(7, than: 0), smaller(0, than: 8)]),
+    :unknown_callee_argument(7),
+  )
 }
 
 fn message(problem: Problem) -> Text { "{InvalidCall { index: 4, problem }}" }

@@ -71,6 +71,19 @@ test "a group with a cycle blames nothing, but one that gave up blames the loop 
   expect lines(arities, calls, 0) == ["h: cycle T, may_loop", "k: gave up, may_loop, blames R"]
 }
 
+test "a check stops at a call that loops alone, but a report searches the other groups too" {
+  arities = declared("ping pong spin", arity: 1)
+  calls = [
+    call("A", "ping", "pong", keeps),
+    call("B", "pong", "ping", keeps),
+    call("C", "spin", "spin"),
+  ]
+  expect check(arities, calls) == :may_loop([calls[2]])
+  expect check_within(arities, calls, 0) == :decided(:may_loop([calls[2]]))
+  expect lines(arities, calls, 0) == ["ping pong: gave up, unknown", "spin: cycle C, may_loop"]
+  expect lines(arities, calls, 1) == ["ping pong: cycle B A, may_loop", "spin: cycle C, may_loop"]
+}
+
 fn hard_arities() -> Map<Text, Size> {
   var arities = declared("top user hard ping pong len", arity: 1)
   arities["hard"] = 12

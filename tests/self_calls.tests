@@ -21,3 +21,14 @@ test "of several calls that loop alone, the first is the cycle" {
   arities: Map<Int, Size> = Map.of_pairs([(0, 2)])
   expect verdict_without_search(arities, calls) == :may_loop([calls[1]])
 }
+
+test "of a change that's stated both ways, the strict one counts" {
+  calls = [self_call(0, [no_larger(0, than: 0), smaller(0, than: 0), no_larger(0, than: 0)])]
+  expect verdict_without_search(Map.of_pairs([(0, Size(2))]), calls) is :terminates
+}
+
+test "a cycle's call has its changes just as they were stated" {
+  keeps = no_larger(1, than: 1)
+  repeats = self_call(0, [keeps, smaller(0, than: 1), keeps, no_larger(0, than: 1)])
+  expect verdict_without_search(Map.of_pairs([(0, Size(2))]), [repeats]) == :may_loop([repeats])
+}
