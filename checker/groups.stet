@@ -6,13 +6,14 @@
 part proofs/groups
 
 import splitmix
-import ../meaning { Run }
+import ../meaning { Run, State }
 import ./budget { Budget, OverBudget }
 import ./closure
 import ./components
 import ./edge {
   Edge, always_has_measure, are_ids, can_step, has_loop, is_endless, is_loop, no_loop_visits,
 }
+import ./loops
 import ./measures
 import ./size_graph { SizeGraph }
 
@@ -62,7 +63,7 @@ pub fn find_cycle(edges: [Edge], ids: [Size], edit budget: Budget) -> List<Size>
       }
 
       rest = group.filter(id => edges[id].caller != start)
-      proof loops_remain(edges, group, start, rest)
+      proof loops_avoid_start(edges, group, start, rest)
     }
 
     parts = recursive_groups(edges, rest)
@@ -112,7 +113,7 @@ fn recursive_groups(edges: [Edge], ids: [Size]) -> List<List<Size>> {
 // Numbers each definition's component, so that no call leads to a higher number.
 fn component_ranks(edges: [Edge], ids: [Size]) -> Map<Size, Size> {
   proved require are_ids(edges, ids)
-  claim never_rises(edges, ids, result)
+  claim are_ranked(edges, ids, result)
 
   // Each definition's node is its position here.
   var ranks = Map<Size, Size>(), arrows = List<(Size, Size)>()

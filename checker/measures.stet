@@ -4,9 +4,10 @@
 
 part proofs/measures
 
-import ../meaning { Run, State }
+import ../meaning { State }
 import ../sizechange { Change, Relation }
-import ./edge { Edge, allows, are_ids, can_step, has_loop, has_measure, is_loop }
+import ./edge { Edge, are_ids, has_loop, has_measure }
+import ./loops
 import ./narrowing
 
 // The position of the chosen argument, for each definition.
@@ -31,7 +32,7 @@ pub fn remaining_edges(edges: [Edge], group: [Size]) -> List<Size> {
       traced_back(edges, incoming, edges[sparsest].callee, change.callee_argument) else continue
     if remaining.all(id => says(edges[id], measure, :no_larger)) {
       level = remaining.filter(id => not says(edges[id], measure, :smaller))
-      proof loops_are_level(edges, remaining, measure, level)
+      proof loops_keep_measure(edges, remaining, measure, level)
       remaining = level
     }
   }

@@ -7,10 +7,11 @@
 
 part agreement, peeling, proofs/narrowing, proofs/peeling
 
-import ../meaning { Run, Sizes, State }
+import ../meaning { Sizes, State }
 import ../sizechange { Change, Relation, no_larger }
 import ./components
-import ./edge { Edge, Pick, all_follow, allows, are_ids, follows, has_loop, is_loop, is_measure }
+import ./edge { Edge, Pick, all_follow, are_ids, follows, has_loop, is_measure }
+import ./loops { are_ruled_out, is_ruled_out, loops_remain }
 
 // The positions of some arguments of each definition. One that's left out hasn't been reached yet,
 // and could still use any of its arguments.
@@ -67,7 +68,7 @@ pub fn remaining_edges(edges: [Edge], ids: [Size], start: Size, arguments: [Size
   if arguments.is_empty() { return copy ids }
   var group = Group(edges, ids)
   spec whole = group
-  proof loops_are_level(edges, ids, group.ids.keys())
+  proof loops_remain(edges, ids, group.ids.keys())
   for done, argument in arguments {
     invariant group.is_of(edges) and every id in group.ids { ids.has(id) }
     invariant if has_loop(edges, ids) { has_loop(edges, group.ids.keys()) }
@@ -92,7 +93,7 @@ pub fn remaining_edges(edges: [Edge], ids: [Size], start: Size, arguments: [Size
   }
 
   remaining = ids.filter(id => group.ids.has(id))
-  proof loops_are_level(edges, group.ids.keys(), remaining)
+  proof loops_remain(edges, group.ids.keys(), remaining)
   remaining
 }
 
@@ -144,7 +145,7 @@ fn Group.remove(edit self, edges: [Edge], ids: [Size]) {
   }
 
   proof if are_ruled_out(edges, (old @ids).keys(), ids) {
-    loops_are_level(edges, (old @ids).keys(), @ids.keys())
+    loops_remain(edges, (old @ids).keys(), @ids.keys())
   }
 }
 

@@ -172,7 +172,12 @@ fn one_way_edges(
   prove every id in one_way {
     if are_near(edges, ids, region, nearby) { is_ruled_out(edges, ids, id) }
   } by {
-    falling_edge_is_ruled_out(edges, ids, region, ranks, id)
+    loops.falling_edge_is_ruled_out(
+      edges,
+      ids,
+      state => rank_of(region, ranks, state.definition),
+      id,
+    )
   }
 
   one_way

@@ -2,7 +2,7 @@
 
 part of groups
 
-spec fn never_rises(edges: [Edge], ids: [Size], ranks: Map<Size, Size>) -> Bool {
+spec fn are_ranked(edges: [Edge], ids: [Size], ranks: Map<Size, Size>) -> Bool {
   every id in ids {
     edges.get(id) is some(edge)
       and ranks.get(edge.caller) is some(from)
@@ -40,30 +40,10 @@ spec fn are_grouped(
   }
 }
 
-spec fn rank_at(ranks: Map<Size, Size>, run: Run<Size>, at: Int) -> Size {
-  require 0 <= at < run.states.size
-
-  ranks.get(run.states[at].definition) else 0
+spec fn rank_at(ranks: Map<Size, Size>, state: State<Size>) -> Size {
+  ranks.get(state.definition) else 0
 }
 
-proof fn rank_falls(
-  edges: [Edge],
-  ids: [Size],
-  ranks: Map<Size, Size>,
-  run: Run<Size>,
-  from: Int,
-  to: Int,
-) {
-  require never_rises(edges, ids, ranks),
-    is_loop(edges, ids, run),
-    0 <= from <= to < run.states.size
-  decreases to
-  claim rank_at(ranks, run, to) <= rank_at(ranks, run, from)
-
-  if from < to { rank_falls(edges, ids, ranks, run, from, to - 1) }
-}
-
-// A loop's rank never rises, and ends where it began, so it never changes.
 proof fn loop_is_grouped(
   edges: [Edge],
   ids: [Size],
@@ -71,16 +51,12 @@ proof fn loop_is_grouped(
   by_rank: Map<Size, List<Size>>,
   run: Run<Size>,
 ) {
-  require never_rises(edges, ids, ranks),
+  require are_ranked(edges, ids, ranks),
     are_grouped(edges, ids, ranks, by_rank),
     is_loop(edges, ids, run)
-  claim by_rank.get(rank_at(ranks, run, 0)) is some(group) and has_loop(edges, group)
+  claim by_rank.get(rank_at(ranks, run.states[0])) is some(group) and has_loop(edges, group)
 
-  prove every at in 0..run.states.size { rank_at(ranks, run, at) == rank_at(ranks, run, 0) } by {
-    // It's at most the first rank, and at least the last.
-    rank_falls(edges, ids, ranks, run, 0, at)
-    rank_falls(edges, ids, ranks, run, at, run.states.size - 1)
-  }
+  loops.loop_is_level(edges, ids, state => rank_at(ranks, state), run)
 }
 
 proof fn loops_are_grouped(
@@ -89,7 +65,7 @@ proof fn loops_are_grouped(
   ranks: Map<Size, Size>,
   by_rank: Map<Size, List<Size>>,
 ) {
-  require never_rises(edges, ids, ranks), are_grouped(edges, ids, ranks, by_rank)
+  require are_ranked(edges, ids, ranks), are_grouped(edges, ids, ranks, by_rank)
   claim if has_loop(edges, ids) {
     any _, group in by_rank { has_loop(edges, group) }
   }
@@ -103,7 +79,7 @@ proof fn loops_are_grouped(
   }
 }
 
-proof fn loops_remain(edges: [Edge], group: [Size], start: Size, rest: [Size]) {
+proof fn loops_avoid_start(edges: [Edge], group: [Size], start: Size, rest: [Size]) {
   require no_loop_visits(edges, group, start)
   require every id in group {
     if edges.get(id) is some(edge) and edge.caller != start { rest.has(id) }

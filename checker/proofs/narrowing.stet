@@ -119,79 +119,24 @@ spec fn measured(choice: Choice, state: State<Size>) -> Int {
   largest(arguments.keys(), state.sizes)
 }
 
-proof fn step_falls(
-  edges: [Edge],
-  id: Size,
-  choice: Choice,
-  only: Relation?,
-  from: State<Size>,
-  to: State<Size>,
-) {
-  require keeps(edges, id, choice, only), allows(edges, id, from, to)
-  claim measured(choice, to) <= measured(choice, from)
-  claim if only is some(:smaller) { measured(choice, to) < measured(choice, from) }
+proof fn edge_lowers(edges: [Edge], id: Size, choice: Choice, only: Relation?) {
+  require keeps(edges, id, choice, only)
+  claim loops.lowers(edges, id, state => measured(choice, state), 0)
+  claim if only is some(:smaller) { loops.lowers(edges, id, state => measured(choice, state), 1) }
 }
 
-proof fn measure_falls(
-  edges: [Edge],
-  ids: [Size],
-  choice: Choice,
-  run: Run<Size>,
-  from: Int,
-  to: Int,
-) {
-  require never_grows(edges, ids, choice), is_loop(edges, ids, run)
-  require 0 <= from <= to < run.states.size
-  decreases to
-  claim measured(choice, run.states[to]) <= measured(choice, run.states[from])
-
-  if from < to {
-    measure_falls(edges, ids, choice, run, from, to - 1)
-    if ids.first_where(id => allows(edges, id, run.states[to - 1], run.states[to])) is some(id) {
-      step_falls(edges, id, choice, none, run.states[to - 1], run.states[to])
-    }
-  }
-}
-
-// No loop among `ids` takes the edge `id`.
-spec fn is_ruled_out(edges: [Edge], ids: [Size], id: Size) -> Bool {
-  opaque
-  every run: Run<Size> {
-    every at in 1..run.states.size {
-      if is_loop(edges, ids, run) { not allows(edges, id, run.states[at - 1], run.states[at]) }
-    }
-  }
-}
-
-// A loop ends with the measure that it began with, and nothing could make up for a fall.
 proof fn strict_edge_is_ruled_out(edges: [Edge], ids: [Size], choice: Choice, id: Size) {
   require never_grows(edges, ids, choice), keeps(edges, id, choice, :smaller)
   claim is_ruled_out(edges, ids, id)
 
-  prove every run: Run<Size> {
-    every at in 1..run.states.size {
-      if is_loop(edges, ids, run) { not allows(edges, id, run.states[at - 1], run.states[at]) }
-    }
+  prove every each in ids {
+    loops.lowers(edges, each, state => measured(choice, state), 0)
   } by {
-    if is_loop(edges, ids, run) and allows(edges, id, run.states[at - 1], run.states[at]) {
-      measure_falls(edges, ids, choice, run, 0, at - 1)
-      step_falls(edges, id, choice, :smaller, run.states[at - 1], run.states[at])
-      measure_falls(edges, ids, choice, run, at, run.states.size - 1)
-    }
+    edge_lowers(edges, each, choice, none)
   }
-}
 
-spec fn are_ruled_out(edges: [Edge], ids: [Size], some_ids: [Size]) -> Bool {
-  every id in some_ids { is_ruled_out(edges, ids, id) }
-}
-
-proof fn loops_are_level(edges: [Edge], ids: [Size], level: [Size]) {
-  require every id in ids { level.has(id) or is_ruled_out(edges, ids, id) }
-  claim if has_loop(edges, ids) { has_loop(edges, level) }
-
-  prove every run: Run<Size> {
-    if is_loop(edges, ids, run) { is_loop(edges, level, run) }
-  }
+  edge_lowers(edges, id, choice, :smaller)
+  loops.falling_edge_is_ruled_out(edges, ids, state => measured(choice, state), id)
 }
 
 spec fn has_picked(arguments: read Set<Size>?, pick: Pick, definition: Size) -> Bool {
