@@ -1,7 +1,19 @@
-// Breaks the search for a cycle into small ones. A cycle stays within one group of mutually
-// recursive definitions. Calls that a measure rules out can be left out of it. Failing that, so can
-// one definition's calls, once the cycles through it have been searched. What remains usually falls
-// apart into smaller groups.
+// Breaks the search for a cycle into small ones, and avoids it where it can.
+//
+// A cycle stays within one group of mutually recursive definitions, so the calls are split into
+// those groups first. Each round then takes one group, rules out some of its calls, and splits the
+// rest into groups again. A round goes through these stages until one of them rules something out.
+//
+// 1. Tracing (tracing.stet) looks for a measure, which is one argument of each definition. If no
+//    call in the group lets it grow, a call that shrinks it can't be part of a loop. Doing that
+//    round after round follows a lexicographic order. Tracing is quick, but it may miss a measure.
+//    It's skipped if the last round left the group nearly whole.
+// 2. Narrowing (narrowing.stet) is slower, and rules out a call whenever there's a measure. Before
+//    it starts, it sets aside the changes that no measure could use (agreement.stet). Each time
+//    that it has ruled out a few calls, it looks near them for more that can now go (peeling.stet).
+// 3. The full search (closure.stet) tries every cycle through one definition. If they all descend,
+//    that definition's calls are ruled out, and otherwise it has the answer. This is the only stage
+//    that composes graphs, and so the only one that a limit counts.
 
 part proofs/groups
 
@@ -11,11 +23,19 @@ import ./budget { Budget, OverBudget }
 import ./closure
 import ./components
 import ./edge {
-  Edge, always_has_measure, are_ids, can_step, has_loop, is_endless, is_loop, no_loop_visits,
+  Edge, always_has_measure, are_ids, can_step, has_loop, has_measure, is_endless, is_loop,
+  no_loop_visits,
 }
 import ./loops
-import ./measures
+import ./narrowing { gains_little, remaining_by_narrowing }
 import ./size_graph { SizeGraph }
+import ./tracing { remaining_by_tracing }
+
+// The stages that a round can start with.
+type Stage = tracing | narrowing
+
+// A group that's waiting for its round.
+type Round { group: List<Size>, first_stage: Stage }
 
 // Returns the edges of a cycle that has no descent, if there is one among `ids`.
 pub fn find_cycle(edges: [Edge], ids: [Size], edit budget: Budget) -> List<Size>? fails OverBudget {
@@ -33,28 +53,21 @@ pub fn find_cycle(edges: [Edge], ids: [Size], edit budget: Budget) -> List<Size>
   claim if always_has_measure(edges) { succeeds and result is none }
   claim if always_has_measure(edges) { SizeGraph.then never called }
 
-  // The first edge of each group that's nearly all of the one that it came from. Tracing such a
-  // group again could take a round for every few edges.
-  var stubborn = Set<Size>()
-  var groups = recursive_groups(edges, ids)
-  while groups.pop() is some(group) {
-    invariant every each in groups { each.size > 0 and are_ids(edges, each) }
+  var rounds = rounds_for(edges, ids, whole_size: none)
+  while rounds.pop() is some(round) {
+    invariant every each in rounds { each.group.size > 0 and are_ids(edges, each.group) }
     invariant if has_loop(edges, ids) {
-      any each in groups { has_loop(edges, each) }
+      any each in rounds { has_loop(edges, each.group) }
     }
 
     invariant budget.is_after(old budget, closure.compose.calls.size)
     invariant budget.is_after(old budget, SizeGraph.then.calls.size)
     invariant budget.is_limited() == (old budget).is_limited()
     invariant if always_has_measure(edges) { SizeGraph.then never called }
-    decreases edge_count(groups)
+    decreases waiting_count(rounds)
 
-    var rest = if stubborn.swap_remove(group[0]) {
-      measures.remaining_by_narrowing(edges, group)
-    } else {
-      measures.remaining_edges(edges, group)
-    }
-
+    group = round.group
+    var rest = remaining_edges(edges, group, round.first_stage)
     if rest.size == group.size {
       prove not always_has_measure(edges)
       start = busiest_definition(edges, group)
@@ -66,24 +79,63 @@ pub fn find_cycle(edges: [Edge], ids: [Size], edit budget: Budget) -> List<Size>
       proof loops_avoid_start(edges, group, start, rest)
     }
 
-    parts = recursive_groups(edges, rest)
-    for part in parts {
-      if is_nearly_all(edges, part, group.size) { stubborn.add(part[0]) }
-    }
-
-    groups.append(parts)
+    rounds.append(rounds_for(edges, rest, whole_size: group.size))
   }
 
   none
 }
 
-// Whether the group would last hundreds of rounds at this rate. One with few definitions doesn't
-// count, since tracing has few places to go wrong there, and narrowing costs more.
+// Returns the edges of `group`, without those that can be ruled out with no search.
+fn remaining_edges(edges: [Edge], group: [Size], first_stage: Stage) -> List<Size> {
+  proved require are_ids(edges, group)
+  claim are_ids(edges, result) and result.size <= group.size
+  claim if has_loop(edges, group) { has_loop(edges, result) }
+  claim if has_measure(edges, group) { result.size < group.size }
+
+  if first_stage is :tracing {
+    remaining = remaining_by_tracing(edges, group)
+    if remaining.size < group.size { return remaining }
+  }
+
+  remaining_by_narrowing(edges, group)
+}
+
+// Returns a round for each group among `ids`. If those are what a round left, `whole_size` is how
+// many it began with.
+fn rounds_for(edges: [Edge], ids: [Size], whole_size: Size?) -> List<Round> {
+  proved require are_ids(edges, ids)
+  claim every round in result { round.group.size > 0 and are_ids(edges, round.group) }
+  claim if has_loop(edges, ids) {
+    any round in result { has_loop(edges, round.group) }
+  }
+
+  claim waiting_count(result) <= ids.size
+
+  groups = recursive_groups(edges, ids)
+  spec all = groups
+  var rounds = List<Round>()
+  for done, group in take groups {
+    invariant rounds.size == done and every at, round in rounds { round.group == all[at] }
+    invariant waiting_count(rounds) == edge_count(all[..done])
+
+    is_stuck = whole_size is some(whole) and is_nearly_all(edges, group, whole)
+    rounds.push(Round { group, first_stage: if is_stuck { :narrowing } else { :tracing } })
+  }
+
+  rounds
+}
+
+// In a group with fewer definitions, tracing has few places to go wrong, and narrowing costs more.
+const many_definitions = 128
+
+// Whether tracing this part again could take a round for every few edges. Narrowing can wear it
+// down in one, by peeling.
 fn is_nearly_all(edges: [Edge], part: [Size], whole_size: Size) -> Bool {
   proved require are_ids(edges, part)
 
   lost = whole_size - part.size
-  lost <= whole_size / 256 and Set.of(part.map(id => edges[id].caller)).size >= 128
+  gains_little(lost, whole_size)
+    and Set.of(part.map(id => edges[id].caller)).size >= many_definitions
 }
 
 // Returns the edges within each strongly connected component, and drops those between two.

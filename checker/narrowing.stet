@@ -1,4 +1,5 @@
-// Finds calls that shrink a measure, without guessing which arguments it's made of.
+// The thorough way to find a measure, which doesn't guess which arguments it's made of. groups.stet
+// says when this runs.
 //
 // Picking one argument of each definition is NP-hard, so this keeps a choice of all that could be
 // picked. It drops an argument when some call has no change between that one and the choice at its
@@ -10,7 +11,7 @@ part agreement, peeling, proofs/narrowing, proofs/peeling
 import ../meaning { Sizes, State }
 import ../sizechange { Change, Relation, no_larger }
 import ./components
-import ./edge { Edge, Pick, all_follow, are_ids, follows, has_loop, is_measure }
+import ./edge { Edge, Pick, all_follow, are_ids, follows, has_loop, has_measure, is_measure }
 import ./loops { are_ruled_out, is_ruled_out, loops_remain }
 
 // The positions of some arguments of each definition. One that's left out hasn't been reached yet,
@@ -51,8 +52,33 @@ spec fn is_listed(touching: Map<Size, Set<Size>>, definition: Size, id: Size) ->
   touching.get(definition) is some(listed) and listed.has(id)
 }
 
+// Returns the edges of `group`, without those that it rules out. That's at least one, if there's a
+// measure.
+pub fn remaining_by_narrowing(edges: [Edge], group: [Size]) -> List<Size> {
+  proved require are_ids(edges, group)
+  claim are_ids(edges, result) and result.size <= group.size
+  claim if has_loop(edges, group) { has_loop(edges, result) }
+  claim if has_measure(edges, group) { result.size < group.size }
+
+  // An edge that says little leaves few arguments to try. A busy definition is best held to one at
+  // a time, since each change to its choice means another look at all its edges.
+  var call_counts = Map<Size, Int>()
+  for id in group { call_counts.increment(edges[id].callee) }
+  entry = group.min_by(id => {
+    F64(edges[id].graph.changes.size) / F64(call_counts[edges[id].callee])
+  }) else return []
+
+  arguments = Set.of(edges[entry].graph.changes.map(change => change.callee_argument))
+  remaining_after_trying(edges, group, edges[entry].callee, arguments.keys())
+}
+
 // Returns `ids` without the edges that are ruled out by trying each of these arguments of `start`.
-pub fn remaining_edges(edges: [Edge], ids: [Size], start: Size, arguments: [Size]) -> List<Size> {
+fn remaining_after_trying(
+  edges: [Edge],
+  ids: [Size],
+  start: Size,
+  arguments: [Size],
+) -> List<Size> {
   proved require are_ids(edges, ids)
   claim terminates
   claim are_ids(edges, result) and result.size <= ids.size

@@ -8,7 +8,7 @@ test "a measure is told apart from a copy of it that doesn't shrink" {
     edge_of(2, 0, [no_larger(0, than: 0), no_larger(0, than: 1)]),
   ]
 
-  expect remaining_edges(edges, [0, 1, 2], start: 0, arguments: [0]) == [0, 2]
+  expect remaining_after_trying(edges, [0, 1, 2], start: 0, arguments: [0]) == [0, 2]
 }
 
 test "a strict change rules nothing out if some way back doesn't use it" {
@@ -18,7 +18,7 @@ test "a strict change rules nothing out if some way back doesn't use it" {
     edge_of(1, 0, [no_larger(0, than: 0)]),
   ]
 
-  expect remaining_edges(edges, [0, 1, 2], start: 0, arguments: [0]) == [0, 1, 2]
+  expect remaining_after_trying(edges, [0, 1, 2], start: 0, arguments: [0]) == [0, 1, 2]
 }
 
 test "a change is ignored unless the other calls between its definitions have one like it" {
@@ -40,7 +40,12 @@ fn left_of_row(out: [Change], back: [Change], arguments: [Size]) -> Size {
     edges.append([edge_of(name - 1, name, out), edge_of(name, name - 1, back)])
   }
 
-  remaining_edges(edges, List.filled_by(edges.size, id => Size(id)), start: 1, arguments).size
+  remaining_after_trying(
+    edges,
+    List.filled_by(edges.size, id => Size(id)),
+    start: 1,
+    arguments,
+  ).size
 }
 
 test "a row that can only go from its end is worn down in one round" {

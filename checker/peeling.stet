@@ -13,6 +13,12 @@ const reach = 4
 // Each edge that's ruled out pays for looking at this many more.
 const reward = 64
 
+// A group that loses one edge in this many would last hundreds of rounds.
+const slow_rate = 256
+
+// Whether ruling out this many of a group's edges is too little for a whole round.
+pub fn gains_little(ruled_out: Int, whole: Size) -> Bool { ruled_out <= whole / slow_rate }
+
 // `removed` has just left the group, and `choice` is what ruled it out.
 fn Group.peel(edit self, edges: [Edge], take choice: Choice, take removed: List<Size>) {
   proved require @is_of(edges) and are_ids(edges, removed)
@@ -27,7 +33,7 @@ fn Group.peel(edit self, edges: [Edge], take choice: Choice, take removed: List<
   whole = @ids.size
 
   // A new choice costs about as much as a round, so it's only worth it if rounds gain very little.
-  may_start_over = removed.size <= whole / 256
+  may_start_over = gains_little(removed.size, whole)
   var choices: List<Choice> = [choice], room: Int = reach * removed.size, spent = 0
 
   // Where this gains nothing, it stops at about the cost of one more round.

@@ -90,6 +90,8 @@ proof fn loops_avoid_start(edges: [Edge], group: [Size], start: Size, rest: [Siz
 
 spec fn edge_count(groups: [List<Size>]) -> Int { groups.sum(group => Int(group.size)) }
 
+spec fn waiting_count(rounds: [Round]) -> Int { rounds.sum(round => Int(round.group.size)) }
+
 spec fn caller_rank(edges: [Edge], ranks: Map<Size, Size>, id: Size) -> Size? {
   ranks.get((try edges.get(id)).caller)
 }

@@ -1,24 +1,21 @@
-// Rules out calls without composing any graphs. A measure is one argument of each definition. If no
-// call in a group lets it grow, a call that shrinks it can't be part of a loop. Repeating this
-// follows a lexicographic order, however many ways the other arguments can change.
+// The quick way to find a measure, which is to follow one argument back through every call. It can
+// follow the wrong one of an argument's bounds, and so miss one. groups.stet says when this runs.
 
-part proofs/measures
+part proofs/tracing
 
 import ../meaning { State }
 import ../sizechange { Change, Relation }
-import ./edge { Edge, are_ids, has_loop, has_measure }
+import ./edge { Edge, are_ids, has_loop }
 import ./loops
-import ./narrowing
 
 // The position of the chosen argument, for each definition.
 type Measure = Map<Size, Size>
 
 // Returns the edges of `group`, without those that shrink a measure that it finds.
-pub fn remaining_edges(edges: [Edge], group: [Size]) -> List<Size> {
+pub fn remaining_by_tracing(edges: [Edge], group: [Size]) -> List<Size> {
   proved require are_ids(edges, group)
   claim are_ids(edges, result) and result.size <= group.size
   claim if has_loop(edges, group) { has_loop(edges, result) }
-  claim if has_measure(edges, group) { result.size < group.size }
 
   // Every call has to mention a measure, so the one that says least leaves the fewest to try.
   sparsest = group.min_by(id => edges[id].graph.changes.size) else return []
@@ -37,29 +34,7 @@ pub fn remaining_edges(edges: [Edge], group: [Size]) -> List<Size> {
     }
   }
 
-  if remaining.size < group.size { return remaining }
-
-  // Tracing is quick, but it can follow the wrong one of an argument's bounds.
-  remaining_by_narrowing(edges, group)
-}
-
-// Does the same more thoroughly, and more slowly.
-pub fn remaining_by_narrowing(edges: [Edge], group: [Size]) -> List<Size> {
-  proved require are_ids(edges, group)
-  claim are_ids(edges, result) and result.size <= group.size
-  claim if has_loop(edges, group) { has_loop(edges, result) }
-  claim if has_measure(edges, group) { result.size < group.size }
-
-  // An edge that says little leaves few arguments to try. A busy definition is best held to one at
-  // a time, since each change to its choice means another look at all its edges.
-  var call_counts = Map<Size, Int>()
-  for id in group { call_counts.increment(edges[id].callee) }
-  entry = group.min_by(id => {
-    F64(edges[id].graph.changes.size) / F64(call_counts[edges[id].callee])
-  }) else return []
-
-  arguments = Set.of(edges[entry].graph.changes.map(change => change.callee_argument))
-  narrowing.remaining_edges(edges, group, edges[entry].callee, arguments.keys())
+  remaining
 }
 
 // Whether the edge says at least this of the measure.

@@ -1,6 +1,6 @@
 // Why a call that shrinks a measure is in no loop.
 
-part of measures
+part of tracing
 
 spec fn never_grows(edges: [Edge], ids: [Size], measure: Measure) -> Bool {
   every id in ids {
