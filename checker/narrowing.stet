@@ -21,7 +21,8 @@ type Choice = Map<Size, Set<Size>>
 // Asks that the edge `id` pass a choice on by just those of its changes that have this relation.
 type Demand { id: Size, relation: Relation }
 
-type Group {
+// The edges of a group that haven't been ruled out yet, and how they join its definitions.
+type Network {
   ids: Set<Size>,
   // The ids of the edges that lead from or to each definition.
   touching: Map<Size, Set<Size>>,
@@ -32,7 +33,7 @@ type Group {
 // An importer proves each `proved require` again, so this can't be in the proofs folder. What the
 // methods need of a choice is an `if` in their claims, since requiring it stops importers'
 // releases.
-spec fn Group.is_of(self, edges: [Edge]) -> Bool {
+spec fn Network.is_of(self, edges: [Edge]) -> Bool {
   (every id in @ids {
     edges.get(id) is some(edge)
       and is_listed(@touching, edge.caller, id)
@@ -92,38 +93,38 @@ fn remaining_after_trying(
   }
 
   if arguments.is_empty() { return copy ids }
-  var group = Group(edges, ids)
-  spec whole = group
-  proof loops_remain(edges, ids, group.ids.keys())
+  var network = Network(edges, ids)
+  spec whole = network
+  proof loops_remain(edges, ids, network.ids.keys())
   for done, argument in arguments {
-    invariant group.is_of(edges) and every id in group.ids { ids.has(id) }
-    invariant if has_loop(edges, ids) { has_loop(edges, group.ids.keys()) }
-    invariant identical(group, whole) or any id in ids { not group.ids.has(id) }
+    invariant network.is_of(edges) and every id in network.ids { ids.has(id) }
+    invariant if has_loop(edges, ids) { has_loop(edges, network.ids.keys()) }
+    invariant identical(network, whole) or any id in ids { not network.ids.has(id) }
     invariant every pick: Pick {
       if is_measure(edges, ids, pick)
           and pick.positions.get(start) is some(picked)
           and arguments[..done].has(picked) {
-        any id in ids { not group.ids.has(id) }
+        any id in ids { not network.ids.has(id) }
       }
     }
 
-    var choice = group.seeded(edges, start, argument) else continue
-    shrinking = group.shrinking_edges(edges, edit choice, group.ids.keys(), region: none)
+    var choice = network.seeded(edges, start, argument) else continue
+    shrinking = network.shrinking_edges(edges, edit choice, network.ids.keys(), region: none)
     if shrinking.is_empty() { continue }
-    spec had_loop = has_loop(edges, group.ids.keys())
-    group.remove(edges, shrinking)
-    prove never_grows(edges, group.ids.keys(), choice)
-    prove if had_loop { has_loop(edges, group.ids.keys()) }
-    prove not group.ids.has(shrinking[0])
-    group.peel(edges, choice, shrinking)
+    spec had_loop = has_loop(edges, network.ids.keys())
+    network.remove(edges, shrinking)
+    prove never_grows(edges, network.ids.keys(), choice)
+    prove if had_loop { has_loop(edges, network.ids.keys()) }
+    prove not network.ids.has(shrinking[0])
+    network.peel(edges, choice, shrinking)
   }
 
-  remaining = ids.filter(id => group.ids.has(id))
-  proof loops_remain(edges, group.ids.keys(), remaining)
+  remaining = ids.filter(id => network.ids.has(id))
+  proof loops_remain(edges, network.ids.keys(), remaining)
   remaining
 }
 
-fn Group.new(edges: [Edge], ids: [Size]) -> Group {
+fn Network.new(edges: [Edge], ids: [Size]) -> Network {
   proved require are_ids(edges, ids)
   claim result.is_of(edges) and every id: Size { result.ids.has(id) == ids.has(id) }
   claim every pick: Pick {
@@ -148,10 +149,10 @@ fn Group.new(edges: [Edge], ids: [Size]) -> Group {
   }
 
   agree(edges, ids, edit agreed)
-  Group { ids: Set.of(ids), touching, agreed }
+  Network { ids: Set.of(ids), touching, agreed }
 }
 
-fn Group.remove(edit self, edges: [Edge], ids: [Size]) {
+fn Network.remove(edit self, edges: [Edge], ids: [Size]) {
   proved require @is_of(edges) and are_ids(edges, ids)
   claim @is_of(edges)
   claim every id: Size { @ids.has(id) == ((old @ids).has(id) and not ids.has(id)) }
@@ -175,14 +176,14 @@ fn Group.remove(edit self, edges: [Edge], ids: [Size]) {
   }
 }
 
-fn Group.edges_at(self, definition: Size) -> List<Size> {
+fn Network.edges_at(self, definition: Size) -> List<Size> {
   claim every id: Size { result.has(id) == is_listed(@touching, definition, id) }
 
   @touching.get(definition)?.keys() else []
 }
 
 // Returns the widest choice that has just this argument of `start`.
-fn Group.seeded(self, edges: [Edge], start: Size, argument: Size) -> Choice? {
+fn Network.seeded(self, edges: [Edge], start: Size, argument: Size) -> Choice? {
   proved require @is_of(edges)
   claim if result is some(choice) { never_grows(edges, @ids.keys(), choice) }
   claim every pick: Pick {
@@ -199,7 +200,7 @@ fn Group.seeded(self, edges: [Edge], start: Size, argument: Size) -> Choice? {
 }
 
 // Tries to make each of these edges in turn shrink the choice, and returns those that do.
-fn Group.shrinking_edges(
+fn Network.shrinking_edges(
   self,
   edges: [Edge],
   edit choice: Choice,
@@ -264,7 +265,7 @@ fn Group.shrinking_edges(
 }
 
 // Narrows the choice until it meets the demand. If it can't, it returns false and changes nothing.
-fn Group.meet(
+fn Network.meet(
   self,
   edges: [Edge],
   edit choice: Choice,
@@ -300,7 +301,7 @@ fn Group.meet(
 // Narrows a choice until every edge passes it on, which those in `unsure` may not do yet. It leaves
 // `base` alone and adds to `changed`, so that an attempt costs no more than the edges it reaches.
 // Given a region, it fails if it would have to narrow a definition outside that.
-fn Group.narrowed(
+fn Network.narrowed(
   self,
   edges: [Edge],
   base: Choice,
@@ -375,7 +376,7 @@ fn push_all(edit waiting: Deque<Size>, ids: Set<Size>) {
 }
 
 // Like `next_step`, but it ignores the changes that aren't agreed on.
-fn Group.step_of(
+fn Network.step_of(
   self,
   edges: [Edge],
   id: Size,

@@ -28,7 +28,7 @@ test "a change is ignored unless the other calls between its definitions have on
     edge_of(1, 1, [no_larger(1, than: 0), smaller(1, than: 1)]),
   ]
 
-  agreed = Group(edges, [0, 1, 2]).agreed
+  agreed = Network(edges, [0, 1, 2]).agreed
   expect agreed[0].graph.changes == [no_larger(0, than: 0), smaller(1, than: 0)]
   expect not agreed.has(1) and agreed[2].graph.changes == [smaller(1, than: 1)]
 }

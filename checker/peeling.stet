@@ -19,8 +19,8 @@ const slow_rate = 256
 // Whether ruling out this many of a group's edges is too little for a whole round.
 pub fn gains_little(ruled_out: Int, whole: Size) -> Bool { ruled_out <= whole / slow_rate }
 
-// `removed` has just left the group, and `choice` is what ruled it out.
-fn Group.peel(edit self, edges: [Edge], take choice: Choice, take removed: List<Size>) {
+// `removed` has just left the network, and `choice` is what ruled it out.
+fn Network.peel(edit self, edges: [Edge], take choice: Choice, take removed: List<Size>) {
   proved require @is_of(edges) and are_ids(edges, removed)
   claim terminates
   claim @is_of(edges) and every id in @ids { (old @ids).has(id) }
@@ -67,7 +67,7 @@ fn Group.peel(edit self, edges: [Edge], take choice: Choice, take removed: List<
 
 // Returns the definitions nearest to the latest of these edges, as far as there's room for all
 // their own edges. So a busy definition is left out.
-fn Group.region_around(self, edges: [Edge], removed: [Size], room: Size) -> Set<Size> {
+fn Network.region_around(self, edges: [Edge], removed: [Size], room: Size) -> Set<Size> {
   proved require @is_of(edges) and are_ids(edges, removed)
 
   // `reached` is also the queue, since it keeps definitions in the order that they're reached.
@@ -89,7 +89,7 @@ fn Group.region_around(self, edges: [Edge], removed: [Size], room: Size) -> Set<
 }
 
 // Returns the edges that have an end in the region.
-fn Group.edges_in(self, region: Set<Size>) -> List<Size> {
+fn Network.edges_in(self, region: Set<Size>) -> List<Size> {
   claim every id in result {
     any _, listed in @touching { listed.has(id) }
   }
@@ -119,7 +119,7 @@ fn Group.edges_in(self, region: Set<Size>) -> List<Size> {
 }
 
 // Returns some edges of the region that are in no loop.
-fn Group.ruled_out_in(
+fn Network.ruled_out_in(
   edit self,
   edges: [Edge],
   edit choices: List<Choice>,
@@ -194,7 +194,7 @@ fn node_of(region: Set<Size>, definition: Size) -> Size {
 }
 
 // Gives the region's definitions back all the arguments that the edges now allow them.
-fn Group.widen(self, edges: [Edge], edit choice: Choice, region: Set<Size>, nearby: [Size]) {
+fn Network.widen(self, edges: [Edge], edit choice: Choice, region: Set<Size>, nearby: [Size]) {
   proved require @is_of(edges) and every id in nearby { @ids.has(id) }
   claim if are_near(edges, @ids.keys(), region, nearby)
       and never_grows(edges, @ids.keys(), old choice) {
@@ -227,7 +227,7 @@ fn Group.widen(self, edges: [Edge], edit choice: Choice, region: Set<Size>, near
 }
 
 // Looks for a new choice for the whole group, and an edge of the region that shrinks it.
-fn Group.another_choice(self, edges: [Edge], region: Set<Size>) -> (Size, Choice)? {
+fn Network.another_choice(self, edges: [Edge], region: Set<Size>) -> (Size, Choice)? {
   proved require @is_of(edges)
   claim if result is some((id, choice)) {
     id < edges.size
