@@ -21,6 +21,14 @@ type Choice = Map<Size, Set<Size>>
 // Asks that the edge `id` pass a choice on by just those of its changes that have this relation.
 type Demand { id: Size, relation: Relation }
 
+// Which definitions an attempt to meet a demand may narrow.
+type Scope =
+  // Any of them. If the attempt fails, then no measure in the choice meets the demand.
+  | everywhere
+  // Just these, which keeps the attempt cheap. It also fails if it would have to narrow another, so
+  // it may miss a measure, and its failure shows nothing.
+  | within(read Set<Size>)
+
 // The edges of a group that haven't been ruled out yet, and how they join its definitions.
 type Network {
   ids: Set<Size>,
@@ -109,7 +117,7 @@ fn remaining_after_trying(
     }
 
     var choice = network.seeded(edges, start, argument) else continue
-    shrinking = network.shrinking_edges(edges, edit choice, network.ids.keys(), region: none)
+    shrinking = network.shrinking_edges(edges, edit choice)
     if shrinking.is_empty() { continue }
     spec had_loop = has_loop(edges, network.ids.keys())
     network.remove(edges, shrinking)
@@ -196,18 +204,13 @@ fn Network.seeded(self, edges: [Edge], start: Size, argument: Size) -> Choice? {
 
   (seed, unsure) = (Map.of_pairs([(start, Set.of([argument]))]), @edges_at(start))
   prove are_settled_except(edges, @ids.keys(), Choice(), seed, none, unsure)
-  @narrowed(edges, Choice(), seed, unsure, demand: none, region: none)
+  @narrowed(edges, Choice(), seed, unsure, demand: none, scope: :everywhere)
 }
 
-// Tries to make each of these edges in turn shrink the choice, and returns those that do.
-fn Network.shrinking_edges(
-  self,
-  edges: [Edge],
-  edit choice: Choice,
-  ids: [Size],
-  region: read Set<Size>?,
-) -> List<Size> {
-  proved require @is_of(edges) and every id in ids { @ids.has(id) }
+// Tries to make each edge in turn shrink the choice, and returns those that do. If the choice has a
+// measure in it, there's at least one.
+fn Network.shrinking_edges(self, edges: [Edge], edit choice: Choice) -> List<Size> {
+  proved require @is_of(edges)
 
   spec all = @ids.keys()
 
@@ -217,9 +220,7 @@ fn Network.shrinking_edges(
   }
 
   claim every pick: Pick {
-    if ids == all
-        and region is none
-        and is_measure(edges, all, pick)
+    if is_measure(edges, all, pick)
         and all_spare(edges, @agreed, pick)
         and contains(old choice, pick) {
       result.size > 0
@@ -227,7 +228,7 @@ fn Network.shrinking_edges(
   }
 
   var shrinking = List<Size>()
-  for at, id in ids {
+  for at, id in @ids.keys() {
     // However far the choice is narrowed, no edge lets it grow.
     invariant if never_grows(edges, all, old choice) { never_grows(edges, all, choice) }
 
@@ -237,41 +238,65 @@ fn Network.shrinking_edges(
     // Until an edge is ruled out, no measure has been dropped or has shrunk.
     invariant every pick: Pick {
       if shrinking.size == 0
-          and region is none
           and is_measure(edges, all, pick)
           and all_spare(edges, @agreed, pick)
           and contains(old choice, pick) {
         contains(choice, pick)
-          and every each in ids[..at] { not follows(edges[each], pick, :smaller) }
+          and every each in all[..at] { not follows(edges[each], pick, :smaller) }
       }
     }
 
-    if @meet(edges, edit choice, Demand { id, relation: :smaller }, region) {
-      prove if never_grows(edges, all, old choice) { is_ruled_out(edges, all, id) } by {
-        strict_edge_is_ruled_out(edges, all, choice, id)
-      }
-
-      shrinking.push(id)
-      continue
+    match @try_edge(edges, edit choice, id, :everywhere) {
+      some(:smaller) => shrinking.push(id)
+      some(:no_larger) => {}
+      // Every edge has to pass a measure on in one of those ways, so the choice has none left.
+      none => break
     }
-
-    // No measure in the choice uses this edge's strict changes, then. Dropping the arguments that
-    // rely on them saves later edges from failing in the same way.
-    is_met = @meet(edges, edit choice, Demand { id, relation: :no_larger }, region)
-    if not is_met and region is none { break }
   }
 
   shrinking
 }
 
+// Narrows the choice until this edge passes it on by its strict changes alone, which rules the edge
+// out, or else by its other changes alone. Returns which it was, or none if neither could be done.
+fn Network.try_edge(self, edges: [Edge], edit choice: Choice, id: Size, scope: Scope) -> Relation? {
+  proved require @is_of(edges) and @ids.has(id)
+
+  spec all = @ids.keys()
+
+  claim if never_grows(edges, all, old choice) {
+    never_grows(edges, all, choice) and if result == :smaller { is_ruled_out(edges, all, id) }
+  }
+
+  claim every pick: Pick {
+    if scope is :everywhere
+        and result != :smaller
+        and all_follow(edges, all, pick)
+        and all_spare(edges, @agreed, pick)
+        and contains(old choice, pick) {
+      result == :no_larger and contains(choice, pick) and not follows(edges[id], pick, :smaller)
+    }
+  }
+
+  if @meet(edges, edit choice, Demand { id, relation: :smaller }, scope) {
+    prove if never_grows(edges, all, old choice) { is_ruled_out(edges, all, id) } by {
+      strict_edge_is_ruled_out(edges, all, choice, id)
+    }
+
+    return :smaller
+  }
+
+  // Dropping the arguments that rely on this edge's strict changes saves later edges from failing
+  // in the same way.
+  if @meet(edges, edit choice, Demand { id, relation: :no_larger }, scope) {
+    :no_larger
+  } else {
+    none
+  }
+}
+
 // Narrows the choice until it meets the demand. If it can't, it returns false and changes nothing.
-fn Network.meet(
-  self,
-  edges: [Edge],
-  edit choice: Choice,
-  demand: Demand,
-  region: read Set<Size>?,
-) -> Bool {
+fn Network.meet(self, edges: [Edge], edit choice: Choice, demand: Demand, scope: Scope) -> Bool {
   proved require @is_of(edges) and @ids.has(demand.id)
   claim result or identical(choice, old choice)
   claim if never_grows(edges, @ids.keys(), old choice) {
@@ -280,7 +305,7 @@ fn Network.meet(
   }
 
   claim every pick: Pick {
-    if region is none
+    if scope is :everywhere
         and meets(edges, @ids.keys(), pick, demand)
         and all_spare(edges, @agreed, pick)
         and contains(old choice, pick) {
@@ -293,14 +318,13 @@ fn Network.meet(
     @step_of(edges, demand.id, choice.get(edge.caller), choice.get(edge.callee), demand.relation)
   if step is not :narrow(_, _) { return step is :done }
 
-  changed = @narrowed(edges, choice, Choice(), [demand.id], demand, region) else return false
+  changed = @narrowed(edges, choice, Choice(), [demand.id], demand, scope) else return false
   overwrite(edit choice, changed)
   true
 }
 
 // Narrows a choice until every edge passes it on, which those in `unsure` may not do yet. It leaves
 // `base` alone and adds to `changed`, so that an attempt costs no more than the edges it reaches.
-// Given a region, it fails if it would have to narrow a definition outside that.
 fn Network.narrowed(
   self,
   edges: [Edge],
@@ -308,7 +332,7 @@ fn Network.narrowed(
   take changed: Choice,
   unsure: [Size],
   demand: Demand?,
-  region: read Set<Size>?,
+  scope: Scope,
 ) -> Choice? {
   proved require @is_of(edges) and every id in unsure { @ids.has(id) }
 
@@ -321,7 +345,7 @@ fn Network.narrowed(
   }
 
   claim every pick: Pick {
-    if region is none
+    if scope is :everywhere
         and meets(edges, all, pick, demand)
         and all_spare(edges, @agreed, pick)
         and contains(base, pick)
@@ -355,7 +379,7 @@ fn Network.narrowed(
       :done => {}
       :impossible => return none
       :narrow(definition, arguments) => {
-        if region?.has(definition) == false { return none }
+        if scope is :within(region) and not region.has(definition) { return none }
         spec before = changed
         changed[definition] = arguments
         proof fewer_are_unchanged(@touching, before, changed, definition)

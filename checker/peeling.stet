@@ -146,11 +146,41 @@ fn Network.ruled_out_in(
     }
 
     @widen(edges, edit choices[at], region, nearby)
-    shrinking = @shrinking_edges(edges, edit choices[at], nearby, region)
+    shrinking = @shrinking_edges_in(edges, edit choices[at], region, nearby)
     if not shrinking.is_empty() { return shrinking }
   }
 
   []
+}
+
+// Like `shrinking_edges`, but it only tries the nearby edges, and only narrows the region. An edge
+// may fail just because of that, so the rest are still tried.
+fn Network.shrinking_edges_in(
+  self,
+  edges: [Edge],
+  edit choice: Choice,
+  region: Set<Size>,
+  nearby: [Size],
+) -> List<Size> {
+  proved require @is_of(edges) and every id in nearby { @ids.has(id) }
+
+  spec all = @ids.keys()
+
+  claim every id in result { @ids.has(id) }
+  claim if never_grows(edges, all, old choice) {
+    never_grows(edges, all, choice) and are_ruled_out(edges, all, result)
+  }
+
+  var shrinking = List<Size>()
+  for id in nearby {
+    invariant if never_grows(edges, all, old choice) {
+      never_grows(edges, all, choice) and are_ruled_out(edges, all, shrinking)
+    }
+
+    if @try_edge(edges, edit choice, id, :within(region)) == :smaller { shrinking.push(id) }
+  }
+
+  shrinking
 }
 
 // Returns the edges that have no way back, even if all outside the region were one definition.
@@ -222,7 +252,7 @@ fn Network.widen(self, edges: [Edge], edit choice: Choice, region: Set<Size>, ne
       and are_settled_except(edges, @ids.keys(), choice, earlier, none, [])
   }
 
-  wider = @narrowed(edges, choice, Choice(), nearby, demand: none, region) else earlier
+  wider = @narrowed(edges, choice, Choice(), nearby, demand: none, :within(region)) else earlier
   overwrite(edit choice, wider)
 }
 
@@ -237,7 +267,7 @@ fn Network.another_choice(self, edges: [Edge], region: Set<Size>) -> (Size, Choi
 
   for id in @edges_in(region) {
     var choice = Choice()
-    if @meet(edges, edit choice, Demand { id, relation: :smaller }, region: none) {
+    if @meet(edges, edit choice, Demand { id, relation: :smaller }, scope: :everywhere) {
       proof strict_edge_is_ruled_out(edges, @ids.keys(), choice, id)
       return (id, choice)
     }
