@@ -10,14 +10,36 @@ part of narrowing
 // A region starts with room for this many edges, for each one that has just been ruled out.
 const reach = 4
 
+// A region may have room for one in this many of the network's edges.
+const region_share = 16
+
 // Each edge that's ruled out pays for looking at this many more.
 const reward = 64
 
 // A group that loses one edge in this many would last hundreds of rounds.
 const slow_rate = 256
 
+// Starting over tries the edges of a region with this much room.
+const starting_room = 32
+
+// Starting over is charged as a look at one in this many of the network's edges.
+const starting_share = 4
+
+// Several choices may have to take turns, so this many of the latest are kept.
+const most_choices = 8
+
 // Whether ruling out this many of a group's edges is too little for a whole round.
 pub fn gains_little(ruled_out: Int, whole: Size) -> Bool { ruled_out <= whole / slow_rate }
+
+// Counts the edges that peeling has looked at. `whole` is how many the network had when it began.
+type Allowance { whole: Size, spent: Int = 0 }
+
+// Peeling that gains nothing stops at about the cost of one more round.
+fn Allowance.is_used_up(self, edges_left: Size) -> Bool {
+  @spent >= @whole + reward * (@whole - edges_left)
+}
+
+fn Allowance.has_room_for(self, room: Int) -> Bool { 0 < room <= @whole / region_share }
 
 // `removed` has just left the network, and `choice` is what ruled it out.
 fn Network.peel(edit self, edges: [Edge], take choice: Choice, take removed: List<Size>) {
@@ -34,35 +56,72 @@ fn Network.peel(edit self, edges: [Edge], take choice: Choice, take removed: Lis
 
   // A new choice costs about as much as a round, so it's only worth it if rounds gain very little.
   may_start_over = gains_little(removed.size, whole)
-  var choices: List<Choice> = [choice], room: Int = reach * removed.size, spent = 0
-
-  // Where this gains nothing, it stops at about the cost of one more round.
-  while 0 < room <= whole / 16 and spent < whole + reward * (whole - @ids.size) {
+  var allowance = Allowance { whole }
+  var choices: List<Choice> = [choice], room: Int = reach * removed.size
+  while allowance.has_room_for(room) {
     invariant @is_of(edges) and every id in @ids { (old @ids).has(id) }
-    invariant are_ids(edges, removed), 1 <= choices.size <= 8, spent >= 0
+    invariant are_ids(edges, removed), 1 <= choices.size <= most_choices
+    invariant allowance.whole == whole and allowance.spent >= 0
     invariant if was_valid { none_grows(edges, @ids.keys(), choices) }
     invariant if was_valid and has_loop(edges, (old @ids).keys()) { has_loop(edges, @ids.keys()) }
-    decreases (reward + 1) * whole - spent
+    decreases (reward + 2) * whole - allowance.spent
 
-    region = @region_around(edges, removed, room)
-    var more = @ruled_out_in(edges, edit choices, region)
-    spent += room * choices.size
-    room *= 2
-
-    // Several choices may have to take turns, so the latest few are kept.
-    if more.is_empty() and room > whole / 16 and may_start_over {
-      (id, another) = @another_choice(edges, @region_around(edges, removed, 32)) else return
-      more.push(id)
-      choices.insert(0, another)
-      choices.truncate(8)
-      spent += whole / 4
+    var more = @ruled_out_near(edges, edit choices, removed, room, edit allowance) else return
+    if more.is_empty() {
+      if not may_start_over { return }
+      more.push(@start_over(edges, edit choices, removed) else return)
+      allowance.spent += whole / starting_share
     }
 
-    if more.is_empty() { continue }
     @remove(edges, more)
     room = reach * more.size
     removed.append(more)
   }
+}
+
+// Doubles a region around the latest of `removed` until some of its edges can go, and returns
+// those. The list is empty if the region got too large first. It's none if the allowance ran out.
+fn Network.ruled_out_near(
+  edit self,
+  edges: [Edge],
+  edit choices: List<Choice>,
+  removed: [Size],
+  first_room: Size,
+  edit allowance: Allowance,
+) -> List<Size>? {
+  proved require @is_of(edges) and are_ids(edges, removed)
+  proved require 1 <= choices.size <= most_choices and allowance.has_room_for(first_room)
+  claim terminates
+  claim @is_of(edges) and identical(@ids, old @ids)
+  claim choices.size == old choices.size and allowance.whole == old allowance.whole
+  claim if result is some(found) {
+    are_ids(edges, found)
+      and old allowance.spent < allowance.spent <= (reward + 2) * allowance.whole
+  }
+
+  claim if result is some(found) and none_grows(edges, @ids.keys(), old choices) {
+    none_grows(edges, @ids.keys(), choices) and are_ruled_out(edges, @ids.keys(), found)
+  }
+
+  var room: Int = first_room
+  while not allowance.is_used_up(@ids.size) {
+    invariant @is_of(edges) and identical(@ids, old @ids)
+    invariant choices.size == old choices.size and allowance.whole == old allowance.whole
+    invariant allowance.has_room_for(room) and allowance.spent >= old allowance.spent
+    invariant if none_grows(edges, @ids.keys(), old choices) {
+      none_grows(edges, @ids.keys(), choices)
+    }
+
+    decreases allowance.whole - room
+
+    region = @region_around(edges, removed, room)
+    found = @ruled_out_in(edges, edit choices, region)
+    allowance.spent += room * choices.size
+    room *= 2
+    if not found.is_empty() or not allowance.has_room_for(room) { return found }
+  }
+
+  none
 }
 
 // Returns the definitions nearest to the latest of these edges, as far as there's room for all
@@ -256,20 +315,23 @@ fn Network.widen(self, edges: [Edge], edit choice: Choice, region: Set<Size>, ne
   overwrite(edit choice, wider)
 }
 
-// Looks for a new choice for the whole group, and an edge of the region that shrinks it.
-fn Network.another_choice(self, edges: [Edge], region: Set<Size>) -> (Size, Choice)? {
-  proved require @is_of(edges)
-  claim if result is some((id, choice)) {
-    id < edges.size
-      and never_grows(edges, @ids.keys(), choice)
-      and is_ruled_out(edges, @ids.keys(), id)
+// Looks for a new choice for the whole network, which an edge near the latest of `removed` shrinks.
+// It puts that choice first, and returns the edge.
+fn Network.start_over(self, edges: [Edge], edit choices: List<Choice>, removed: [Size]) -> Size? {
+  proved require @is_of(edges) and are_ids(edges, removed)
+  claim if result is some(id) {
+    id < edges.size and is_ruled_out(edges, @ids.keys(), id) and 1 <= choices.size <= most_choices
   }
 
-  for id in @edges_in(region) {
+  claim if none_grows(edges, @ids.keys(), old choices) { none_grows(edges, @ids.keys(), choices) }
+
+  for id in @edges_in(@region_around(edges, removed, starting_room)) {
     var choice = Choice()
     if @meet(edges, edit choice, Demand { id, relation: :smaller }, scope: :everywhere) {
       proof strict_edge_is_ruled_out(edges, @ids.keys(), choice, id)
-      return (id, choice)
+      choices.insert(0, choice)
+      choices.truncate(most_choices)
+      return id
     }
   }
 
