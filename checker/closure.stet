@@ -68,6 +68,16 @@ type Waiting { strength: Int, chain: Size }
 // Ties go to the older chain, which keeps cycles short.
 fn goes_first(a: Waiting, b: Waiting) -> Bool { (a.strength, a.chain) < (b.strength, b.chain) }
 
+// Each composition so far has been paid for, which left `budget` of `earlier`.
+//
+// There are two counts, since a user is promised two bounds, and the prover can't get one count
+// from the other. Leaving out detours also calls `SizeGraph.then`, so a check that finds a cycle
+// can only bound its calls of `compose`. Any other check bounds all its calls of `SizeGraph.then`.
+pub spec fn has_paid(earlier: Budget, budget: Budget) -> Bool {
+  budget.is_after(earlier, compose.calls.size)
+    and budget.is_after(earlier, SizeGraph.then.calls.size)
+}
+
 // Returns the edges of a cycle from `start` back to it that has no descent, if there is one. It
 // only follows the edges in `group`.
 pub fn find_cycle_through(
@@ -78,8 +88,7 @@ pub fn find_cycle_through(
 ) -> List<Size>? fails OverBudget {
   proved require are_ids(edges, group)
   claim terminates
-  claim budget.is_after(old budget, compose.calls.size)
-  claim budget.is_after(old budget, SizeGraph.then.calls.size)
+  claim has_paid(old budget, budget)
   claim if Budget.spend failed { fails }
   claim budget.is_limited() == (old budget).is_limited()
   claim succeeds or budget.is_limited()
@@ -115,9 +124,7 @@ pub fn find_cycle_through(
       closure.is_waiting(each) or is_done(edges, group, closure.chains, each)
     }
 
-    invariant budget.is_after(old budget, compose.calls.size)
-    invariant budget.is_after(old budget, SizeGraph.then.calls.size)
-    invariant budget.is_limited() == (old budget).is_limited()
+    invariant has_paid(old budget, budget)
     decreases chain_limit(edges) - closure.extended_count()
 
     // Each chain waits once, and there are only so many that are new.
@@ -131,9 +138,7 @@ pub fn find_cycle_through(
     spec extended_count = closure.extended_count()
     for done, id in nexts {
       invariant at < closure.chains.size and identical(closure.chains[at], extended)
-      invariant budget.is_after(old budget, compose.calls.size)
-      invariant budget.is_after(old budget, SizeGraph.then.calls.size)
-      invariant budget.is_limited() == (old budget).is_limited()
+      invariant has_paid(old budget, budget)
       invariant closure.extended_count() == extended_count
       invariant are_exact(edges, start, closure.chains), are_within(edges, closure.chains)
       invariant every each in 0..closure.chains.size {

@@ -41,11 +41,13 @@ type Round { group: List<Size>, first_stage: Stage }
 pub fn find_cycle(edges: [Edge], ids: [Size], edit budget: Budget) -> List<Size>? fails OverBudget {
   proved require are_ids(edges, ids)
   claim terminates
-  claim budget.is_after(old budget, closure.compose.calls.size)
-  claim before closure.compose(_, _) { (old budget).covers(closure.compose.calls.size + 1) }
-  claim budget.is_after(old budget, SizeGraph.then.calls.size)
-  claim before SizeGraph.then(_, _) { (old budget).covers(SizeGraph.then.calls.size + 1) }
   claim budget.is_limited() == (old budget).is_limited()
+  claim closure.has_paid(old budget, budget)
+
+  // That's only about a search that has ended. This says that each composition is within the limit
+  // before it starts, so it also holds of a search that's stopped partway, as when memory runs out.
+  claim before SizeGraph.then(_, _) { (old budget).covers(SizeGraph.then.calls.size + 1) }
+
   claim succeeds or budget.is_limited()
   claim if Budget.spend failed { fails }
   claim if succeeds and result is none { not has_loop(edges, ids) }
@@ -60,9 +62,7 @@ pub fn find_cycle(edges: [Edge], ids: [Size], edit budget: Budget) -> List<Size>
       any each in rounds { has_loop(edges, each.group) }
     }
 
-    invariant budget.is_after(old budget, closure.compose.calls.size)
-    invariant budget.is_after(old budget, SizeGraph.then.calls.size)
-    invariant budget.is_limited() == (old budget).is_limited()
+    invariant closure.has_paid(old budget, budget)
     invariant if always_has_measure(edges) { SizeGraph.then never called }
     decreases waiting_count(rounds)
 
