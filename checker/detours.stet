@@ -64,6 +64,35 @@ pub fn leave_out(edges: [Edge], take cycle: List<Size>) -> List<Size> {
   }
 }
 
+// What's left of a cycle, which is the calls in `kept` and then `cycle[start..end]`. Only that
+// second part can still lose a detour in this lap.
+type Remainder {
+  kept: List<Size> = [],
+  // The composed graph of those calls, if there are any.
+  kept_graph: SizeGraph? = none,
+  start: Size,
+  end: Size,
+}
+
+// It's a cycle that can repeat, and is shorter than `cycle` unless nothing was left out.
+spec fn Remainder.is_of(self, edges: [Edge], cycle: [Size]) -> Bool {
+  @start < @end <= cycle.size
+    and (if @start == 0 { @kept.size == 0 } else { @kept.size < @start })
+    and are_ids(edges, @kept)
+    and is_repeating_ring(edges, @kept + cycle[@start..@end])
+    and stand_for(@kept_graphs(), graphs_of(edges, @kept))
+}
+
+fn Remainder.kept_graphs(self) -> List<SizeGraph> {
+  if @kept_graph is some(graph) { [graph] } else { [] }
+}
+
+fn Remainder.is_whole(self, cycle: [Size]) -> Bool { @end - @start == cycle.size }
+
+spec fn are_blocks_of(edges: [Edge], cycle: [Size], blocks: Stretches) -> Bool {
+  is_ring(edges, cycle) and identical(blocks.graphs, graphs_of(edges, cycle))
+}
+
 // Goes round the cycle once, and returns what's left of it, or none if no detour can go.
 fn shortened(edges: [Edge], cycle: [Size]) -> List<Size>? {
   proved require is_repeating_ring(edges, cycle)
@@ -74,63 +103,104 @@ fn shortened(edges: [Edge], cycle: [Size]) -> List<Size>? {
     needs_every_detour(edges, cycle)
   }
 
-  visits = by_caller(edges, cycle)
+  visits = positions_by_caller(edges, cycle)
   if visits.all((_, each) => each.size == 1) { return none }
+
+  // The same blocks serve however much goes, since detours can be nested very deeply.
   blocks = Stretches.of(cycle.map(id => edges[id].graph))
   prove identical(blocks.graphs, graphs_of(edges, cycle))
+  var left = Remainder { start: 0, end: cycle.size }, at: Size = 0
+  while at < left.end {
+    invariant left.start <= at and left.is_of(edges, cycle)
+    invariant if left.is_whole(cycle) { needs_those_before(edges, cycle, at) }
+    decreases left.end - at
 
-  // What's left so far is `kept` and then `cycle[start..end]`. `kept_graphs` stand for the first
-  // part. The same blocks serve however much goes, since detours can be nested very deeply.
-  var kept = List<Size>(), kept_graphs = List<SizeGraph>()
-  var start: Size = 0, end: Size = cycle.size, at: Size = 0
-  while at < end {
-    invariant start <= at and is_left(edges, cycle, kept, kept_graphs, start, end)
-    invariant if end - start == cycle.size { needs_those_before(edges, cycle, at) }
-    decreases end - at
-
-    var next: Size = at + 1
-    backs = visits[edges[cycle[at]].caller]
-    for done, back in backs {
-      invariant if end - start == cycle.size {
-        every each in backs[..done] { each <= at or needs_both(graphs_of(edges, cycle), at, each) }
-      }
-
-      if back <= at or back >= end { continue }
-
-      // If the same call leads to both, this split was just tried, one call earlier.
-      if at > start and cycle[at - 1] == cycle[back - 1] {
-        proof split_slides(graphs_of(edges, cycle), at, back)
-        continue
-      }
-
-      inside = blocks.between(at, back)
-      proof inside_repeats(edges, cycle, at, back, inside)
-      if not lap.descends(inside) {
-        kept.clear()
-        kept_graphs.clear()
-        (start, end, next) = (at, back, at)
-        break
-      }
-
-      (since, after) = (blocks.between(start, at), blocks.between(back, end))
-      proof outside_repeats(edges, cycle, kept, kept_graphs, start, at, back, end, since, after)
-      before = kept_graphs + since
-      if not lap.descends(before + after) {
-        kept.extend(cycle[start..at])
-        kept_graphs = condensed(before)
-        (start, next) = (back, back)
-        break
-      }
-    }
-
-    at = next
+    is_cut = left.cut_at(edges, cycle, blocks, at, visits[edges[cycle[at]].caller])
+    at = if is_cut { left.start } else { at + 1 }
   }
 
-  if end - start == cycle.size { none } else { kept + cycle[start..end] }
+  if left.is_whole(cycle) { none } else { left.kept + cycle[left.start..left.end] }
+}
+
+// Tries to split the cycle at `at` and at each later one of `backs`, which are the calls from the
+// same definition. It stops at the first split that leaves something out, and returns whether one
+// did.
+fn Remainder.cut_at(
+  edit self,
+  edges: [Edge],
+  cycle: [Size],
+  blocks: Stretches,
+  at: Size,
+  backs: [Size],
+) -> Bool {
+  proved require are_blocks_of(edges, cycle, blocks)
+    and @is_of(edges, cycle)
+    and @start <= at < @end
+  proved require every back in backs {
+    back < cycle.size and edges[cycle[back]].caller == edges[cycle[at]].caller
+  }
+
+  claim @is_of(edges, cycle)
+  claim if result { @end - @start < old @end - at } else { identical(self, old self) }
+  claim if not result and @is_whole(cycle) and needs_those_before(edges, cycle, at) {
+    every back in backs { back <= at or needs_both(graphs_of(edges, cycle), at, back) }
+  }
+
+  for done, back in backs {
+    invariant identical(self, old self)
+    invariant if @is_whole(cycle) and needs_those_before(edges, cycle, at) {
+      every each in backs[..done] { each <= at or needs_both(graphs_of(edges, cycle), at, each) }
+    }
+
+    if back <= at or back >= @end { continue }
+
+    // If the same call leads to both, this split was just tried, one call earlier.
+    if at > @start and cycle[at - 1] == cycle[back - 1] {
+      proof split_slides(graphs_of(edges, cycle), at, back)
+      continue
+    }
+
+    if @try_split(edges, cycle, blocks, at, back) { return true }
+  }
+
+  false
+}
+
+// Keeps just the calls in `at..back` if they could repeat forever, or else just the others if those
+// could. Returns false if each part needs the other.
+fn Remainder.try_split(
+  edit self,
+  edges: [Edge],
+  cycle: [Size],
+  blocks: Stretches,
+  at: Size,
+  back: Size,
+) -> Bool {
+  proved require are_blocks_of(edges, cycle, blocks) and @is_of(edges, cycle)
+  proved require @start <= at < back < @end and edges[cycle[at]].caller == edges[cycle[back]].caller
+  claim @is_of(edges, cycle)
+  claim if result { @end - @start < old @end - at } else { identical(self, old self) }
+  claim if not result and @is_whole(cycle) { needs_both(graphs_of(edges, cycle), at, back) }
+
+  inside = blocks.between(at, back)
+  proof inside_repeats(edges, cycle, at, back, inside)
+  if not lap.descends(inside) {
+    self = Remainder { start: at, end: back }
+    return true
+  }
+
+  (since, after) = (blocks.between(@start, at), blocks.between(back, @end))
+  proof outside_repeats(edges, cycle, self, at, back, since, after)
+  before = @kept_graphs() + since
+  if lap.descends(before + after) { return false }
+  @kept.extend(cycle[@start..at])
+  @kept_graph = condensed(before)
+  @start = back
+  true
 }
 
 // Returns the positions in the cycle of each definition's calls.
-fn by_caller(edges: [Edge], cycle: [Size]) -> Map<Size, List<Size>> {
+fn positions_by_caller(edges: [Edge], cycle: [Size]) -> Map<Size, List<Size>> {
   proved require are_ids(edges, cycle)
   claim every at, id in cycle { result.get(edges[id].caller) is some(each) and each.has(at) }
   claim every caller, each in result {

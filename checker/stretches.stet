@@ -52,11 +52,7 @@ pub fn Stretches.of(take graphs: List<SizeGraph>) -> Stretches {
 
       end = min(at + 2 * width, count)
       halves = stretches.between(at, end)
-      if not known.has(halves) {
-        [whole] = condensed(halves) else never
-        known[halves] = whole
-      }
-
+      if not known.has(halves) { known[halves] = condensed(halves) else never }
       stretches.blocks[at].push(Block { end, graph: known[halves] })
     }
 
@@ -93,19 +89,18 @@ pub fn Stretches.between(self, from: Size, to: Size) -> List<SizeGraph> {
 }
 
 // Composes these graphs into one, if there are any.
-pub fn condensed(take graphs: List<SizeGraph>) -> List<SizeGraph> {
-  claim terminates
-  claim stand_for(result, old graphs) and result.size == min((old graphs).size, 1)
+pub fn condensed(take graphs: List<SizeGraph>) -> SizeGraph? {
+  claim (result is none) == ((old graphs).size == 0)
+  claim if result is some(whole) { stand_for([whole], old graphs) }
 
-  while graphs.size >= 2 {
-    decreases graphs.size
+  var whole = try graphs.pop()
+  for at, graph in reverse graphs {
+    invariant stand_for(graphs[..at] + [whole], old graphs)
 
-    at = graphs.size - 2
-    joined = graphs[at].then(graphs[at + 1])
-    proof join_stands_for(graphs[..at], graphs[at], graphs[at + 1], joined)
-    graphs.truncate(at)
-    graphs.push(joined)
+    joined = graph.then(whole)
+    proof join_stands_for(graphs[..at], graph, whole, joined)
+    whole = joined
   }
 
-  graphs
+  whole
 }

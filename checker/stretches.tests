@@ -11,7 +11,7 @@ test "a stretch's graphs say what its calls do, and are few" {
     expect stretches.between(to, to).is_empty()
     for from in 0..to {
       graphs = stretches.between(from, to)
-      expect condensed(graphs) == [SizeGraph.of([smaller(to, than: from)])]
+      expect condensed(graphs) == SizeGraph.of([smaller(to, than: from)])
 
       // It takes at most two blocks of each width from 1 to 16.
       expect graphs.size <= 10

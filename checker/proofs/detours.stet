@@ -41,28 +41,12 @@ spec fn needs_those_before(edges: [Edge], cycle: [Size], count: Int) -> Bool {
   }
 }
 
-// `kept` and then `cycle[start..end]` is a cycle, which is shorter unless nothing was left out.
-spec fn is_left(
-  edges: [Edge],
-  cycle: [Size],
-  kept: [Size],
-  kept_graphs: [SizeGraph],
-  start: Int,
-  end: Int,
-) -> Bool {
-  0 <= start < end <= cycle.size
-    and (if start == 0 { kept.size == 0 } else { kept.size < start })
-    and are_ids(edges, kept)
-    and is_repeating_ring(edges, kept + cycle[start..end])
-    and stand_for(kept_graphs, graphs_of(edges, kept))
-}
-
-proof fn inside_repeats(edges: [Edge], cycle: [Size], at: Int, back: Int, inside: [SizeGraph]) {
-  require is_ring(edges, cycle), 0 <= at < back < cycle.size
+proof fn inside_repeats(edges: [Edge], cycle: [Size], at: Size, back: Size, inside: [SizeGraph]) {
+  require is_ring(edges, cycle), at < back < cycle.size
   require edges[cycle[at]].caller == edges[cycle[back]].caller
   require stand_for(inside, graphs_of(edges, cycle)[at..back])
   claim can_repeat(inside) == can_repeat(graphs_of(edges, cycle)[at..back])
-  claim if can_repeat(inside) { is_left(edges, cycle, [], [], at, back) }
+  claim if can_repeat(inside) { Remainder { start: at, end: back }.is_of(edges, cycle) }
 
   stretches.swap_in([], inside, graphs_of(edges, cycle)[at..back], [])
 }
@@ -70,16 +54,18 @@ proof fn inside_repeats(edges: [Edge], cycle: [Size], at: Int, back: Int, inside
 proof fn outside_repeats(
   edges: [Edge],
   cycle: [Size],
-  kept: [Size],
-  kept_graphs: [SizeGraph],
-  start: Int,
+  left: Remainder,
   at: Int,
   back: Int,
-  end: Int,
   since: [SizeGraph],
   after: [SizeGraph],
 ) {
-  require are_ids(edges, cycle), is_left(edges, cycle, kept, kept_graphs, start, end)
+  spec kept = left.kept
+  spec kept_graphs = left.kept_graphs()
+  spec start = left.start
+  spec end = left.end
+
+  require are_ids(edges, cycle), left.is_of(edges, cycle)
   require start <= at < back < end, edges[cycle[at]].caller == edges[cycle[back]].caller
 
   spec graphs = graphs_of(edges, cycle)
