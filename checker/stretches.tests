@@ -19,7 +19,15 @@ test "a stretch's graphs say what its calls do, and are few" {
   }
 }
 
-test "a stretch of calls that are all alike is one block" {
-  stretches = Stretches.of(List.filled(1024, SizeGraph.of([smaller(0, than: 0)])))
-  expect stretches.between(0, 1024).size == 1
+// Two of these calls say just what one does, so all 1,023 blocks have the same two halves. A test
+// can't count a function's calls, but a tested claim can. It's about this one input, so `stet test`
+// lists it as partly tested.
+fn blocks_of_alike_calls() -> Stretches {
+  tested claim SizeGraph.then.calls.size == 1
+
+  Stretches.of(List.filled(1024, SizeGraph.of([smaller(0, than: 0)])))
+}
+
+test "blocks that are alike are only composed once" {
+  expect blocks_of_alike_calls().between(0, 1024).size == 1
 }
