@@ -180,7 +180,8 @@ pub spec fn is_lexicographic<Name: Key, Site>(calls: [Call<Name, Site>]) -> Bool
   any order: Order<Name> { order.fits(calls) }
 }
 
-// All that `check` promises of its verdict.
+// What `check` promises of any verdict: that it's true, and that the first call which could repeat
+// forever alone is the whole cycle. That lexicographic calls are accepted is claimed separately.
 pub spec fn is_right_verdict<Name: Equal, Site>(
   calls: [Call<Name, Site>],
   verdict: Verdict<Name, Site>,

@@ -24,7 +24,7 @@ pub spec fn can_repeat(graphs: [SizeGraph]) -> Bool {
   any lap: Lap { lap.repeats(graphs) }
 }
 
-// Says what `descends` would of these graphs composed in order.
+// Says whether going round these graphs forever, in this order, makes some value shrink forever.
 pub fn descends(graphs: [SizeGraph]) -> Bool {
   claim terminates
   claim result == not can_repeat(graphs)
