@@ -191,10 +191,13 @@ fn Remainder.try_split(
 
   (since, after) = (blocks.between(@start, at), blocks.between(back, @end))
   proof outside_repeats(edges, cycle, self, at, back, since, after)
-  before = @kept_graphs() + since
-  if lap.descends(before + after) { return false }
+  var outside = @kept_graphs() + since
+  before_count = outside.size
+  outside.append(after)
+  if lap.descends(outside) { return false }
+  outside.truncate(before_count)
   @kept.extend(cycle[@start..at])
-  @kept_graph = condensed(before)
+  @kept_graph = condensed(outside)
   @start = back
   true
 }
