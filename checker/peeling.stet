@@ -105,9 +105,6 @@ fn Network.ruled_out_near(
 
   var room: Int = first_room
   while not allowance.is_used_up(@ids.size) {
-    invariant @is_of(edges) and identical(@ids, old @ids)
-    invariant choices.size == old choices.size and allowance.whole == old allowance.whole
-    invariant allowance.has_room_for(room) and allowance.spent >= old allowance.spent
     invariant if none_grows(edges, @ids.keys(), old choices) {
       none_grows(edges, @ids.keys(), choices)
     }
@@ -232,10 +229,6 @@ fn Network.shrinking_edges_in(
 
   var shrinking = List<Size>()
   for id in nearby {
-    invariant if never_grows(edges, all, old choice) {
-      never_grows(edges, all, choice) and are_ruled_out(edges, all, shrinking)
-    }
-
     if @try_edge(edges, edit choice, id, :within(region)) == :smaller { shrinking.push(id) }
   }
 

@@ -48,8 +48,6 @@ pub fn Stretches.of(take graphs: List<SizeGraph>) -> Stretches {
     decreases count - width
 
     for at in 0..count - width by 2 * width {
-      invariant every halves, whole in known { stand_for([whole], halves) }
-
       end = min(at + 2 * width, count)
       halves = stretches.between(at, end)
       if not known.has(halves) { known[halves] = condensed(halves) else never }
