@@ -167,7 +167,7 @@ These are proved of a report:
 
 These hold for names and sites of any type. The counts of compositions are the exception, and are proved for texts, numbers and records, and of the code that every type shares. To use a rule in a proof of your own, cite it from laws.stet.
 
-`stet add` takes about a minute, since it proves that the package can't panic. It also counts 10 loops that "may not terminate", because it doesn't look at their proofs. Those are all proved, so a program that says `must terminate` can use the package.
+`stet add` takes about a minute, since it proves that the package can't panic. It also counts 12 loops that "may not terminate", because it doesn't look at their proofs. Those are all proved, so a program that says `must terminate` can use the package.
 
 ## Where the proofs stop
 - They count compositions, and not time or memory, so a large enough system can still use up either. A limit isn't a time limit.
@@ -187,5 +187,5 @@ These hold for names and sites of any type. The counts of compositions are the e
 
 ## Changing the package
 Run `stet prove --thorough`, and then `stet test --thorough --scripts`. The top of checker/groups.stet explains how the search works. Two slower scripts have to be run by hand.
-- Run slow/any_identifiers.sh after changing a claim or any generic code. It proves the claims for every type of name and site, where `stet prove` covers texts, numbers and records. It takes about four minutes.
-- Run slow/importer.sh after changing a claim, a `proved require` or any generic code. It releases a library and two programs that import this package, and takes about two minutes.
+- Run slow/any_identifiers.sh after changing a claim or any generic code. It proves the claims for every type of name and site, where `stet prove` covers texts, numbers and records. It takes about five minutes.
+- Run slow/importer.sh after changing a claim, a `proved require` or any generic code. It releases a library and two programs that import this package, and takes about three minutes.

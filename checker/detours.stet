@@ -74,24 +74,11 @@ type Remainder {
   end: Size,
 }
 
-// It's a cycle that can repeat, and is shorter than `cycle` unless nothing was left out.
-spec fn Remainder.is_of(self, edges: [Edge], cycle: [Size]) -> Bool {
-  @start < @end <= cycle.size
-    and (if @start == 0 { @kept.size == 0 } else { @kept.size < @start })
-    and are_ids(edges, @kept)
-    and is_repeating_ring(edges, @kept + cycle[@start..@end])
-    and stand_for(@kept_graphs(), graphs_of(edges, @kept))
-}
-
 fn Remainder.kept_graphs(self) -> List<SizeGraph> {
   if @kept_graph is some(graph) { [graph] } else { [] }
 }
 
 fn Remainder.is_whole(self, cycle: [Size]) -> Bool { @end - @start == cycle.size }
-
-spec fn are_blocks_of(edges: [Edge], cycle: [Size], blocks: Stretches) -> Bool {
-  is_ring(edges, cycle) and identical(blocks.graphs, graphs_of(edges, cycle))
-}
 
 // Goes round the cycle once, and returns what's left of it, or none if no detour can go.
 fn shortened(edges: [Edge], cycle: [Size]) -> List<Size>? {
@@ -133,22 +120,27 @@ fn Remainder.cut_at(
   at: Size,
   backs: [Size],
 ) -> Bool {
-  proved require are_blocks_of(edges, cycle, blocks)
-    and @is_of(edges, cycle)
-    and @start <= at < @end
-  proved require every back in backs {
-    back < cycle.size and edges[cycle[back]].caller == edges[cycle[at]].caller
+  proved require @start <= at < @end <= cycle.size and blocks.graphs.size == cycle.size
+
+  // This is an `if` in the claims, since requiring it stops importers' releases.
+  spec is_valid = are_blocks_of(edges, cycle, blocks)
+    and (old self).is_of(edges, cycle)
+    and every back in backs { is_split(edges, cycle, at, back) }
+
+  claim if result {
+    @start < @end <= cycle.size and @end - @start < old @end - at
+  } else {
+    identical(self, old self)
   }
 
-  claim @is_of(edges, cycle)
-  claim if result { @end - @start < old @end - at } else { identical(self, old self) }
-  claim if not result and @is_whole(cycle) and needs_those_before(edges, cycle, at) {
+  claim if is_valid { @is_of(edges, cycle) }
+  claim if is_valid and not result and @is_whole(cycle) and needs_those_before(edges, cycle, at) {
     every back in backs { back <= at or needs_both(graphs_of(edges, cycle), at, back) }
   }
 
   for done, back in backs {
     invariant identical(self, old self)
-    invariant if @is_whole(cycle) and needs_those_before(edges, cycle, at) {
+    invariant if is_valid and @is_whole(cycle) and needs_those_before(edges, cycle, at) {
       every each in backs[..done] { each <= at or needs_both(graphs_of(edges, cycle), at, each) }
     }
 
@@ -156,7 +148,7 @@ fn Remainder.cut_at(
 
     // If the same call leads to both, this split was just tried, one call earlier.
     if at > @start and cycle[at - 1] == cycle[back - 1] {
-      proof split_slides(graphs_of(edges, cycle), at, back)
+      proof if is_valid { split_slides(graphs_of(edges, cycle), at, back) }
       continue
     }
 
@@ -176,21 +168,32 @@ fn Remainder.try_split(
   at: Size,
   back: Size,
 ) -> Bool {
-  proved require are_blocks_of(edges, cycle, blocks) and @is_of(edges, cycle)
-  proved require @start <= at < back < @end and edges[cycle[at]].caller == edges[cycle[back]].caller
-  claim @is_of(edges, cycle)
-  claim if result { @end - @start < old @end - at } else { identical(self, old self) }
-  claim if not result and @is_whole(cycle) { needs_both(graphs_of(edges, cycle), at, back) }
+  proved require @start <= at < back < @end <= cycle.size and blocks.graphs.size == cycle.size
+
+  spec is_valid = are_blocks_of(edges, cycle, blocks)
+    and (old self).is_of(edges, cycle)
+    and is_split(edges, cycle, at, back)
+
+  claim if result {
+    @start < @end <= cycle.size and @end - @start < old @end - at
+  } else {
+    identical(self, old self)
+  }
+
+  claim if is_valid { @is_of(edges, cycle) }
+  claim if is_valid and not result and @is_whole(cycle) {
+    needs_both(graphs_of(edges, cycle), at, back)
+  }
 
   inside = blocks.between(at, back)
-  proof inside_repeats(edges, cycle, at, back, inside)
+  proof if is_valid { inside_repeats(edges, cycle, at, back, inside) }
   if not lap.descends(inside) {
     self = Remainder { start: at, end: back }
     return true
   }
 
   (since, after) = (blocks.between(@start, at), blocks.between(back, @end))
-  proof outside_repeats(edges, cycle, self, at, back, since, after)
+  proof if is_valid { outside_repeats(edges, cycle, self, at, back, since, after) }
   var outside = @kept_graphs() + since
   before_count = outside.size
   outside.append(after)

@@ -90,7 +90,8 @@ fn Network.ruled_out_near(
   edit allowance: Allowance,
 ) -> List<Size>? {
   proved require @is_of(edges) and are_ids(edges, removed)
-  proved require 1 <= choices.size <= most_choices and allowance.has_room_for(first_room)
+  proved require 1 <= choices.size <= most_choices
+    and 0 < first_room <= allowance.whole / region_share
   claim terminates
   claim @is_of(edges) and identical(@ids, old @ids)
   claim choices.size == old choices.size and allowance.whole == old allowance.whole

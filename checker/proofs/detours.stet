@@ -41,6 +41,27 @@ spec fn needs_those_before(edges: [Edge], cycle: [Size], count: Int) -> Bool {
   }
 }
 
+// It's a cycle that can repeat, and is shorter than `cycle` unless nothing was left out.
+spec fn Remainder.is_of(self, edges: [Edge], cycle: [Size]) -> Bool {
+  @start < @end <= cycle.size
+    and (if @start == 0 { @kept.size == 0 } else { @kept.size < @start })
+    and are_ids(edges, @kept)
+    and is_repeating_ring(edges, @kept + cycle[@start..@end])
+    and stand_for(@kept_graphs(), graphs_of(edges, @kept))
+}
+
+spec fn are_blocks_of(edges: [Edge], cycle: [Size], blocks: Stretches) -> Bool {
+  is_ring(edges, cycle) and identical(blocks.graphs, graphs_of(edges, cycle))
+}
+
+// The calls at these two positions are from the same definition.
+spec fn is_split(edges: [Edge], cycle: [Size], at: Size, back: Size) -> Bool {
+  are_ids(edges, cycle)
+    and at < cycle.size
+    and back < cycle.size
+    and edges[cycle[at]].caller == edges[cycle[back]].caller
+}
+
 proof fn inside_repeats(edges: [Edge], cycle: [Size], at: Size, back: Size, inside: [SizeGraph]) {
   require is_ring(edges, cycle), at < back < cycle.size
   require edges[cycle[at]].caller == edges[cycle[back]].caller
