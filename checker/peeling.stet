@@ -106,6 +106,7 @@ fn Network.ruled_out_near(
 
   var room: Int = first_room
   while not allowance.is_used_up(@ids.size) {
+    // However a region's choices are widened and narrowed, no edge lets one grow.
     invariant if none_grows(edges, @ids.keys(), old choices) {
       none_grows(edges, @ids.keys(), choices)
     }
