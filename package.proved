@@ -1,5 +1,5 @@
 stet 20270105-b000e3838
-source sha384:5aeaf64b18102182306e63bd6609a16f48fb1aa505c394d6003e602925136cfad41cf1b7ae115feec36e1d3d202ec95b
+source sha384:82110e540f51093b7db03dc65bc45b553fb355b38e19091f831f1643f33279013dd5195aba6409e2924f3d7bc3d07cd0
 
 version 5
 ./checker/budget
@@ -94,22 +94,30 @@ version 5
   ranks_are_connected
 ./checker/detours
   (its check supposed facts of unnamed instances)
-  by_caller owes ./checker/detours.by_caller() owes ./checker/size_graph.SizeGraph
+  Remainder.cut_at owes ./checker/components.postorder() owes ./checker/components.rank_by_reach() owes ./checker/components.ranks() owes ./checker/detours.Remainder.cut_at() owes ./checker/detours.Remainder.try_split() owes ./checker/size_graph.SizeGraph owes ./checker/stretches.Stretches owes ./checker/stretches.Stretches.between()
+  Remainder.is_of owes ./checker/size_graph.SizeGraph
+  Remainder.is_whole
+  Remainder.kept#default
+  Remainder.kept_graph#default
+  Remainder.kept_graphs
+  Remainder.try_split owes ./checker/components.postorder() owes ./checker/components.rank_by_reach() owes ./checker/components.ranks() owes ./checker/detours.Remainder.try_split() owes ./checker/size_graph.SizeGraph owes ./checker/stretches.Stretches owes ./checker/stretches.Stretches.between()
+  are_blocks_of owes ./checker/size_graph.SizeGraph owes ./checker/stretches.Stretches
   endless_is_ring owes ./checker/size_graph.SizeGraph
   graphs_of owes ./checker/size_graph.SizeGraph
   inside_repeats owes ./checker/size_graph.SizeGraph
-  is_left owes ./checker/size_graph.SizeGraph
   is_repeating_ring owes ./checker/size_graph.SizeGraph
   is_ring owes ./checker/size_graph.SizeGraph
+  is_split owes ./checker/size_graph.SizeGraph
   lap_turns owes ./checker/size_graph.SizeGraph
-  leave_out owes ./checker/components.postorder() owes ./checker/components.rank_by_reach() owes ./checker/components.ranks() owes ./checker/detours.by_caller() owes ./checker/detours.leave_out() owes ./checker/detours.shortened() owes ./checker/size_graph.SizeGraph owes ./checker/stretches.Stretches owes ./checker/stretches.Stretches.between()
-  leave_out never panics owes ./checker/components.postorder() owes ./checker/components.rank_by_reach() owes ./checker/components.ranks() owes ./checker/detours.by_caller() owes ./checker/detours.leave_out() owes ./checker/detours.shortened() owes ./checker/size_graph.SizeGraph owes ./checker/stretches.Stretches owes ./checker/stretches.Stretches.between()
+  leave_out owes ./checker/components.postorder() owes ./checker/components.rank_by_reach() owes ./checker/components.ranks() owes ./checker/detours.Remainder.cut_at() owes ./checker/detours.Remainder.try_split() owes ./checker/detours.leave_out() owes ./checker/detours.positions_by_caller() owes ./checker/detours.shortened() owes ./checker/size_graph.SizeGraph owes ./checker/stretches.Stretches owes ./checker/stretches.Stretches.between()
+  leave_out never panics owes ./checker/components.postorder() owes ./checker/components.rank_by_reach() owes ./checker/components.ranks() owes ./checker/detours.Remainder.cut_at() owes ./checker/detours.Remainder.try_split() owes ./checker/detours.leave_out() owes ./checker/detours.positions_by_caller() owes ./checker/detours.shortened() owes ./checker/size_graph.SizeGraph owes ./checker/stretches.Stretches owes ./checker/stretches.Stretches.between()
   needs_both owes ./checker/size_graph.SizeGraph
   needs_every_detour owes ./checker/size_graph.SizeGraph
   needs_those_before owes ./checker/size_graph.SizeGraph
   outside_repeats owes ./checker/size_graph.SizeGraph
+  positions_by_caller owes ./checker/detours.positions_by_caller() owes ./checker/size_graph.SizeGraph
   ring_is_endless owes ./checker/size_graph.SizeGraph
-  shortened owes ./checker/components.postorder() owes ./checker/components.rank_by_reach() owes ./checker/components.ranks() owes ./checker/detours.by_caller() owes ./checker/detours.shortened() owes ./checker/size_graph.SizeGraph owes ./checker/stretches.Stretches owes ./checker/stretches.Stretches.between()
+  shortened owes ./checker/components.postorder() owes ./checker/components.rank_by_reach() owes ./checker/components.ranks() owes ./checker/detours.Remainder.cut_at() owes ./checker/detours.Remainder.try_split() owes ./checker/detours.positions_by_caller() owes ./checker/detours.shortened() owes ./checker/size_graph.SizeGraph owes ./checker/stretches.Stretches owes ./checker/stretches.Stretches.between()
   split_slides owes ./checker/size_graph.SizeGraph
 ./checker/edge
   (its check supposed facts of unnamed instances)
@@ -150,23 +158,29 @@ version 5
   subtree_size owes ./checker/size_graph.SizeGraph
 ./checker/groups
   (its check supposed facts of unnamed instances)
+  Stage.all
+  Stage.name#cells
+  Stage.word_#cells
   are_arrows_of owes ./checker/size_graph.SizeGraph
   are_grouped owes ./checker/size_graph.SizeGraph
+  are_ranked owes ./checker/size_graph.SizeGraph
   busiest_definition owes ./checker/groups.busiest_definition() owes ./checker/size_graph.SizeGraph
   caller_rank owes ./checker/size_graph.SizeGraph
   component_ranks owes ./checker/components.postorder() owes ./checker/components.rank_by_reach() owes ./checker/components.ranks() owes ./checker/groups.component_ranks() owes ./checker/size_graph.SizeGraph
   edge_count
-  find_cycle owes ./checker/closure.Closure owes ./checker/closure.by_caller() owes ./checker/closure.edges_of_last() owes ./checker/closure.find_cycle_through() owes ./checker/components.postorder() owes ./checker/components.rank_by_reach() owes ./checker/components.ranks() owes ./checker/graph_index.GraphIndex owes ./checker/groups.busiest_definition() owes ./checker/groups.component_ranks() owes ./checker/groups.find_cycle() owes ./checker/groups.is_nearly_all() owes ./checker/groups.recursive_groups() owes ./checker/measures.remaining_by_narrowing() owes ./checker/measures.remaining_edges() owes ./checker/measures.traced_back() owes ./checker/narrowing.Group.another_choice() owes ./checker/narrowing.Group.meet() owes ./checker/narrowing.Group.narrowed() owes ./checker/narrowing.Group.new() owes ./checker/narrowing.Group.peel() owes ./checker/narrowing.Group.region_around() owes ./checker/narrowing.Group.remove() owes ./checker/narrowing.Group.ruled_out_in() owes ./checker/narrowing.Group.seeded() owes ./checker/narrowing.Group.shrinking_edges() owes ./checker/narrowing.Group.step_of() owes ./checker/narrowing.Group.widen() owes ./checker/narrowing.agree() owes ./checker/narrowing.one_way_edges() owes ./checker/narrowing.remaining_edges() owes ./checker/size_graph.SizeGraph
-  find_cycle never panics owes ./checker/closure.Closure owes ./checker/closure.by_caller() owes ./checker/closure.edges_of_last() owes ./checker/closure.find_cycle_through() owes ./checker/components.postorder() owes ./checker/components.rank_by_reach() owes ./checker/components.ranks() owes ./checker/graph_index.GraphIndex owes ./checker/groups.busiest_definition() owes ./checker/groups.component_ranks() owes ./checker/groups.find_cycle() owes ./checker/groups.is_nearly_all() owes ./checker/groups.recursive_groups() owes ./checker/measures.remaining_by_narrowing() owes ./checker/measures.remaining_edges() owes ./checker/measures.traced_back() owes ./checker/narrowing.Group.another_choice() owes ./checker/narrowing.Group.meet() owes ./checker/narrowing.Group.narrowed() owes ./checker/narrowing.Group.new() owes ./checker/narrowing.Group.peel() owes ./checker/narrowing.Group.region_around() owes ./checker/narrowing.Group.remove() owes ./checker/narrowing.Group.ruled_out_in() owes ./checker/narrowing.Group.seeded() owes ./checker/narrowing.Group.shrinking_edges() owes ./checker/narrowing.Group.step_of() owes ./checker/narrowing.Group.widen() owes ./checker/narrowing.agree() owes ./checker/narrowing.one_way_edges() owes ./checker/narrowing.remaining_edges() owes ./checker/size_graph.SizeGraph
+  find_cycle owes ./checker/closure.Closure owes ./checker/closure.by_caller() owes ./checker/closure.edges_of_last() owes ./checker/closure.find_cycle_through() owes ./checker/components.postorder() owes ./checker/components.rank_by_reach() owes ./checker/components.ranks() owes ./checker/graph_index.GraphIndex owes ./checker/groups.busiest_definition() owes ./checker/groups.component_ranks() owes ./checker/groups.find_cycle() owes ./checker/groups.is_nearly_all() owes ./checker/groups.recursive_groups() owes ./checker/groups.remaining_edges() owes ./checker/groups.rounds_for() owes ./checker/narrowing.Network.meet() owes ./checker/narrowing.Network.narrowed() owes ./checker/narrowing.Network.new() owes ./checker/narrowing.Network.peel() owes ./checker/narrowing.Network.region_around() owes ./checker/narrowing.Network.remove() owes ./checker/narrowing.Network.ruled_out_in() owes ./checker/narrowing.Network.ruled_out_near() owes ./checker/narrowing.Network.seeded() owes ./checker/narrowing.Network.shrinking_edges() owes ./checker/narrowing.Network.shrinking_edges_in() owes ./checker/narrowing.Network.start_over() owes ./checker/narrowing.Network.step_of() owes ./checker/narrowing.Network.try_edge() owes ./checker/narrowing.Network.widen() owes ./checker/narrowing.agree() owes ./checker/narrowing.one_way_edges() owes ./checker/narrowing.remaining_after_trying() owes ./checker/narrowing.remaining_by_narrowing() owes ./checker/size_graph.SizeGraph owes ./checker/tracing.remaining_by_tracing() owes ./checker/tracing.traced_back()
+  find_cycle never panics owes ./checker/closure.Closure owes ./checker/closure.by_caller() owes ./checker/closure.edges_of_last() owes ./checker/closure.find_cycle_through() owes ./checker/components.postorder() owes ./checker/components.rank_by_reach() owes ./checker/components.ranks() owes ./checker/graph_index.GraphIndex owes ./checker/groups.busiest_definition() owes ./checker/groups.component_ranks() owes ./checker/groups.find_cycle() owes ./checker/groups.is_nearly_all() owes ./checker/groups.recursive_groups() owes ./checker/groups.remaining_edges() owes ./checker/groups.rounds_for() owes ./checker/narrowing.Network.meet() owes ./checker/narrowing.Network.narrowed() owes ./checker/narrowing.Network.new() owes ./checker/narrowing.Network.peel() owes ./checker/narrowing.Network.region_around() owes ./checker/narrowing.Network.remove() owes ./checker/narrowing.Network.ruled_out_in() owes ./checker/narrowing.Network.ruled_out_near() owes ./checker/narrowing.Network.seeded() owes ./checker/narrowing.Network.shrinking_edges() owes ./checker/narrowing.Network.shrinking_edges_in() owes ./checker/narrowing.Network.start_over() owes ./checker/narrowing.Network.step_of() owes ./checker/narrowing.Network.try_edge() owes ./checker/narrowing.Network.widen() owes ./checker/narrowing.agree() owes ./checker/narrowing.one_way_edges() owes ./checker/narrowing.remaining_after_trying() owes ./checker/narrowing.remaining_by_narrowing() owes ./checker/size_graph.SizeGraph owes ./checker/tracing.remaining_by_tracing() owes ./checker/tracing.traced_back()
   groups_share_out owes ./checker/size_graph.SizeGraph
   is_nearly_all owes ./checker/groups.is_nearly_all()
   loop_is_grouped owes ./checker/size_graph.SizeGraph
   loops_are_grouped owes ./checker/size_graph.SizeGraph
-  loops_remain owes ./checker/size_graph.SizeGraph
-  never_rises owes ./checker/size_graph.SizeGraph
+  loops_avoid_start owes ./checker/size_graph.SizeGraph
+  many_definitions
   rank_at
-  rank_falls owes ./checker/size_graph.SizeGraph
   recursive_groups owes ./checker/components.postorder() owes ./checker/components.rank_by_reach() owes ./checker/components.ranks() owes ./checker/groups.component_ranks() owes ./checker/groups.recursive_groups() owes ./checker/size_graph.SizeGraph
+  remaining_edges owes ./checker/components.postorder() owes ./checker/components.rank_by_reach() owes ./checker/components.ranks() owes ./checker/groups.remaining_edges() owes ./checker/narrowing.Network.meet() owes ./checker/narrowing.Network.narrowed() owes ./checker/narrowing.Network.new() owes ./checker/narrowing.Network.peel() owes ./checker/narrowing.Network.region_around() owes ./checker/narrowing.Network.remove() owes ./checker/narrowing.Network.ruled_out_in() owes ./checker/narrowing.Network.ruled_out_near() owes ./checker/narrowing.Network.seeded() owes ./checker/narrowing.Network.shrinking_edges() owes ./checker/narrowing.Network.shrinking_edges_in() owes ./checker/narrowing.Network.start_over() owes ./checker/narrowing.Network.step_of() owes ./checker/narrowing.Network.try_edge() owes ./checker/narrowing.Network.widen() owes ./checker/narrowing.agree() owes ./checker/narrowing.one_way_edges() owes ./checker/narrowing.remaining_after_trying() owes ./checker/narrowing.remaining_by_narrowing() owes ./checker/size_graph.SizeGraph owes ./checker/tracing.remaining_by_tracing() owes ./checker/tracing.traced_back()
+  rounds_for owes ./checker/components.postorder() owes ./checker/components.rank_by_reach() owes ./checker/components.ranks() owes ./checker/groups.component_ranks() owes ./checker/groups.is_nearly_all() owes ./checker/groups.recursive_groups() owes ./checker/groups.rounds_for() owes ./checker/size_graph.SizeGraph
+  waiting_count
 ./checker/lap
   (its check supposed facts of unnamed instances)
   Lap.repeats owes ./checker/size_graph.SizeGraph
@@ -178,35 +192,41 @@ version 5
   ranks_decide owes ./checker/size_graph.SizeGraph
   size_falls
   size_of
-./checker/measures
+./checker/loops
   (its check supposed facts of unnamed instances)
-  loops_are_level owes ./checker/size_graph.SizeGraph
-  measure_falls owes ./checker/size_graph.SizeGraph
-  measured
-  never_grows owes ./checker/size_graph.SizeGraph
-  remaining_by_narrowing owes ./checker/components.postorder() owes ./checker/components.rank_by_reach() owes ./checker/components.ranks() owes ./checker/measures.remaining_by_narrowing() owes ./checker/narrowing.Group.another_choice() owes ./checker/narrowing.Group.meet() owes ./checker/narrowing.Group.narrowed() owes ./checker/narrowing.Group.new() owes ./checker/narrowing.Group.peel() owes ./checker/narrowing.Group.region_around() owes ./checker/narrowing.Group.remove() owes ./checker/narrowing.Group.ruled_out_in() owes ./checker/narrowing.Group.seeded() owes ./checker/narrowing.Group.shrinking_edges() owes ./checker/narrowing.Group.step_of() owes ./checker/narrowing.Group.widen() owes ./checker/narrowing.agree() owes ./checker/narrowing.one_way_edges() owes ./checker/narrowing.remaining_edges() owes ./checker/size_graph.SizeGraph
-  remaining_by_narrowing never panics owes ./checker/components.postorder() owes ./checker/components.rank_by_reach() owes ./checker/components.ranks() owes ./checker/measures.remaining_by_narrowing() owes ./checker/narrowing.Group.another_choice() owes ./checker/narrowing.Group.meet() owes ./checker/narrowing.Group.narrowed() owes ./checker/narrowing.Group.new() owes ./checker/narrowing.Group.peel() owes ./checker/narrowing.Group.region_around() owes ./checker/narrowing.Group.remove() owes ./checker/narrowing.Group.ruled_out_in() owes ./checker/narrowing.Group.seeded() owes ./checker/narrowing.Group.shrinking_edges() owes ./checker/narrowing.Group.step_of() owes ./checker/narrowing.Group.widen() owes ./checker/narrowing.agree() owes ./checker/narrowing.one_way_edges() owes ./checker/narrowing.remaining_edges() owes ./checker/size_graph.SizeGraph
-  remaining_edges owes ./checker/components.postorder() owes ./checker/components.rank_by_reach() owes ./checker/components.ranks() owes ./checker/measures.remaining_by_narrowing() owes ./checker/measures.remaining_edges() owes ./checker/measures.traced_back() owes ./checker/narrowing.Group.another_choice() owes ./checker/narrowing.Group.meet() owes ./checker/narrowing.Group.narrowed() owes ./checker/narrowing.Group.new() owes ./checker/narrowing.Group.peel() owes ./checker/narrowing.Group.region_around() owes ./checker/narrowing.Group.remove() owes ./checker/narrowing.Group.ruled_out_in() owes ./checker/narrowing.Group.seeded() owes ./checker/narrowing.Group.shrinking_edges() owes ./checker/narrowing.Group.step_of() owes ./checker/narrowing.Group.widen() owes ./checker/narrowing.agree() owes ./checker/narrowing.one_way_edges() owes ./checker/narrowing.remaining_edges() owes ./checker/size_graph.SizeGraph
-  remaining_edges never panics owes ./checker/components.postorder() owes ./checker/components.rank_by_reach() owes ./checker/components.ranks() owes ./checker/measures.remaining_by_narrowing() owes ./checker/measures.remaining_edges() owes ./checker/measures.traced_back() owes ./checker/narrowing.Group.another_choice() owes ./checker/narrowing.Group.meet() owes ./checker/narrowing.Group.narrowed() owes ./checker/narrowing.Group.new() owes ./checker/narrowing.Group.peel() owes ./checker/narrowing.Group.region_around() owes ./checker/narrowing.Group.remove() owes ./checker/narrowing.Group.ruled_out_in() owes ./checker/narrowing.Group.seeded() owes ./checker/narrowing.Group.shrinking_edges() owes ./checker/narrowing.Group.step_of() owes ./checker/narrowing.Group.widen() owes ./checker/narrowing.agree() owes ./checker/narrowing.one_way_edges() owes ./checker/narrowing.remaining_edges() owes ./checker/size_graph.SizeGraph
-  says
-  traced_back owes ./checker/measures.traced_back()
+  are_ruled_out owes ./checker/size_graph.SizeGraph
+  falling_edge_is_ruled_out owes ./checker/size_graph.SizeGraph
+  is_ruled_out owes ./checker/size_graph.SizeGraph
+  later_is_no_higher owes ./checker/size_graph.SizeGraph
+  loop_is_level owes ./checker/size_graph.SizeGraph
+  loops_remain owes ./checker/size_graph.SizeGraph
+  lowers owes ./checker/size_graph.SizeGraph
+  never_rises owes ./checker/size_graph.SizeGraph
 ./checker/narrowing
   (its check supposed facts of unnamed instances)
-  Group.another_choice owes ./checker/narrowing.Group.another_choice() owes ./checker/narrowing.Group.meet() owes ./checker/narrowing.Group.narrowed() owes ./checker/narrowing.Group.step_of() owes ./checker/size_graph.SizeGraph owes room for claim 1318276574388375675
-  Group.edges_at owes ./checker/size_graph.SizeGraph
-  Group.edges_in owes ./checker/size_graph.SizeGraph
-  Group.is_of owes ./checker/size_graph.SizeGraph
-  Group.meet owes ./checker/narrowing.Group.meet() owes ./checker/narrowing.Group.narrowed() owes ./checker/narrowing.Group.step_of() owes ./checker/size_graph.SizeGraph owes room for claim 3367799981114365246
-  Group.narrowed owes ./checker/narrowing.Group.narrowed() owes ./checker/narrowing.Group.step_of() owes ./checker/size_graph.SizeGraph owes room for claim 3833739638945463112
-  Group.new owes ./checker/narrowing.Group.new() owes ./checker/narrowing.agree() owes ./checker/size_graph.SizeGraph
-  Group.peel owes ./checker/components.postorder() owes ./checker/components.rank_by_reach() owes ./checker/components.ranks() owes ./checker/narrowing.Group.another_choice() owes ./checker/narrowing.Group.meet() owes ./checker/narrowing.Group.narrowed() owes ./checker/narrowing.Group.peel() owes ./checker/narrowing.Group.region_around() owes ./checker/narrowing.Group.remove() owes ./checker/narrowing.Group.ruled_out_in() owes ./checker/narrowing.Group.shrinking_edges() owes ./checker/narrowing.Group.step_of() owes ./checker/narrowing.Group.widen() owes ./checker/narrowing.agree() owes ./checker/narrowing.one_way_edges() owes ./checker/size_graph.SizeGraph owes room for claim 4406670045209644630
-  Group.region_around owes ./checker/narrowing.Group.region_around()
-  Group.remove owes ./checker/narrowing.Group.remove() owes ./checker/size_graph.SizeGraph owes room for claim 1495743331945696132
-  Group.ruled_out_in owes ./checker/components.postorder() owes ./checker/components.rank_by_reach() owes ./checker/components.ranks() owes ./checker/narrowing.Group.meet() owes ./checker/narrowing.Group.narrowed() owes ./checker/narrowing.Group.ruled_out_in() owes ./checker/narrowing.Group.shrinking_edges() owes ./checker/narrowing.Group.step_of() owes ./checker/narrowing.Group.widen() owes ./checker/narrowing.agree() owes ./checker/narrowing.one_way_edges() owes ./checker/size_graph.SizeGraph owes room for claim 1793216939565288116
-  Group.seeded owes ./checker/narrowing.Group.narrowed() owes ./checker/narrowing.Group.seeded() owes ./checker/narrowing.Group.step_of() owes ./checker/size_graph.SizeGraph owes room for claim 3790324056867854858
-  Group.shrinking_edges owes ./checker/narrowing.Group.meet() owes ./checker/narrowing.Group.narrowed() owes ./checker/narrowing.Group.shrinking_edges() owes ./checker/narrowing.Group.step_of() owes ./checker/size_graph.SizeGraph owes room for claim 384837634949693115
-  Group.step_of owes ./checker/narrowing.Group.step_of() owes ./checker/size_graph.SizeGraph
-  Group.widen owes ./checker/narrowing.Group.narrowed() owes ./checker/narrowing.Group.step_of() owes ./checker/narrowing.Group.widen() owes ./checker/size_graph.SizeGraph owes room for claim 532934282021906687
+  Allowance.has_room_for
+  Allowance.is_used_up
+  Allowance.spent#default
+  Network.edges_at owes ./checker/size_graph.SizeGraph
+  Network.edges_in owes ./checker/size_graph.SizeGraph
+  Network.is_of owes ./checker/size_graph.SizeGraph
+  Network.meet owes ./checker/narrowing.Network.meet() owes ./checker/narrowing.Network.narrowed() owes ./checker/narrowing.Network.step_of() owes ./checker/size_graph.SizeGraph owes room for claim 3367799981114365246
+  Network.narrowed owes ./checker/narrowing.Network.narrowed() owes ./checker/narrowing.Network.step_of() owes ./checker/size_graph.SizeGraph owes room for claim 3833739638945463112
+  Network.new owes ./checker/narrowing.Network.new() owes ./checker/narrowing.agree() owes ./checker/size_graph.SizeGraph
+  Network.peel owes ./checker/components.postorder() owes ./checker/components.rank_by_reach() owes ./checker/components.ranks() owes ./checker/narrowing.Network.meet() owes ./checker/narrowing.Network.narrowed() owes ./checker/narrowing.Network.peel() owes ./checker/narrowing.Network.region_around() owes ./checker/narrowing.Network.remove() owes ./checker/narrowing.Network.ruled_out_in() owes ./checker/narrowing.Network.ruled_out_near() owes ./checker/narrowing.Network.shrinking_edges_in() owes ./checker/narrowing.Network.start_over() owes ./checker/narrowing.Network.step_of() owes ./checker/narrowing.Network.try_edge() owes ./checker/narrowing.Network.widen() owes ./checker/narrowing.agree() owes ./checker/narrowing.one_way_edges() owes ./checker/size_graph.SizeGraph owes room for claim 4406670045209644630
+  Network.region_around owes ./checker/narrowing.Network.region_around()
+  Network.remove owes ./checker/narrowing.Network.remove() owes ./checker/size_graph.SizeGraph owes room for claim 1495743331945696132
+  Network.ruled_out_in owes ./checker/components.postorder() owes ./checker/components.rank_by_reach() owes ./checker/components.ranks() owes ./checker/narrowing.Network.meet() owes ./checker/narrowing.Network.narrowed() owes ./checker/narrowing.Network.ruled_out_in() owes ./checker/narrowing.Network.shrinking_edges_in() owes ./checker/narrowing.Network.step_of() owes ./checker/narrowing.Network.try_edge() owes ./checker/narrowing.Network.widen() owes ./checker/narrowing.agree() owes ./checker/narrowing.one_way_edges() owes ./checker/size_graph.SizeGraph owes room for claim 1793216939565288116
+  Network.ruled_out_near owes ./checker/components.postorder() owes ./checker/components.rank_by_reach() owes ./checker/components.ranks() owes ./checker/narrowing.Network.meet() owes ./checker/narrowing.Network.narrowed() owes ./checker/narrowing.Network.region_around() owes ./checker/narrowing.Network.ruled_out_in() owes ./checker/narrowing.Network.ruled_out_near() owes ./checker/narrowing.Network.shrinking_edges_in() owes ./checker/narrowing.Network.step_of() owes ./checker/narrowing.Network.try_edge() owes ./checker/narrowing.Network.widen() owes ./checker/narrowing.agree() owes ./checker/narrowing.one_way_edges() owes ./checker/size_graph.SizeGraph owes room for claim 4222453208324963694
+  Network.seeded owes ./checker/narrowing.Network.narrowed() owes ./checker/narrowing.Network.seeded() owes ./checker/narrowing.Network.step_of() owes ./checker/size_graph.SizeGraph owes room for claim 3790324056867854858
+  Network.shrinking_edges owes ./checker/narrowing.Network.meet() owes ./checker/narrowing.Network.narrowed() owes ./checker/narrowing.Network.shrinking_edges() owes ./checker/narrowing.Network.step_of() owes ./checker/narrowing.Network.try_edge() owes ./checker/size_graph.SizeGraph owes room for claim 384837634949693115
+  Network.shrinking_edges_in owes ./checker/narrowing.Network.meet() owes ./checker/narrowing.Network.narrowed() owes ./checker/narrowing.Network.shrinking_edges_in() owes ./checker/narrowing.Network.step_of() owes ./checker/narrowing.Network.try_edge() owes ./checker/size_graph.SizeGraph owes room for claim 384837634949693115
+  Network.start_over owes ./checker/narrowing.Network.meet() owes ./checker/narrowing.Network.narrowed() owes ./checker/narrowing.Network.region_around() owes ./checker/narrowing.Network.start_over() owes ./checker/narrowing.Network.step_of() owes ./checker/size_graph.SizeGraph owes room for claim 1133443951487080088 owes room for claim 2481720232109910253
+  Network.step_of owes ./checker/narrowing.Network.step_of() owes ./checker/size_graph.SizeGraph
+  Network.try_edge owes ./checker/narrowing.Network.meet() owes ./checker/narrowing.Network.narrowed() owes ./checker/narrowing.Network.step_of() owes ./checker/narrowing.Network.try_edge() owes ./checker/size_graph.SizeGraph owes room for claim 4115188243903113538
+  Network.widen owes ./checker/narrowing.Network.narrowed() owes ./checker/narrowing.Network.step_of() owes ./checker/narrowing.Network.widen() owes ./checker/size_graph.SizeGraph owes room for claim 532934282021906687
+  Scope.name#cells
+  Scope.word_#cells
   Step.name#cells
   Step.word_#cells
   agree owes ./checker/narrowing.agree() owes ./checker/size_graph.SizeGraph
@@ -215,33 +235,31 @@ version 5
   all_spare owes ./checker/size_graph.SizeGraph
   are_near owes ./checker/size_graph.SizeGraph
   are_parts owes ./checker/size_graph.SizeGraph
-  are_ruled_out owes ./checker/size_graph.SizeGraph
   are_settled_except owes ./checker/size_graph.SizeGraph
   argument_count
   chosen
   contains
   demanded_of
+  edge_lowers owes ./checker/size_graph.SizeGraph
   ends_of
-  falling_edge_is_ruled_out owes ./checker/size_graph.SizeGraph
   fewer_are_unchanged owes room for claim 2319445559076416533 owes room for claim 267082241454906818
+  gains_little
+  gains_little never panics
   has_picked
   has_picked_changes owes ./checker/size_graph.SizeGraph
   is_link
   is_listed
   is_narrower
   is_part_of owes ./checker/size_graph.SizeGraph
-  is_ruled_out owes ./checker/size_graph.SizeGraph
   is_settled owes ./checker/size_graph.SizeGraph
   keeps owes ./checker/size_graph.SizeGraph
   largest
   leads_into
   links_of owes ./checker/size_graph.SizeGraph
-  loops_are_level owes ./checker/size_graph.SizeGraph
-  measure_falls owes ./checker/size_graph.SizeGraph owes room for claim 1083842334330457182
   measured
   meets owes ./checker/size_graph.SizeGraph
+  most_choices
   never_grows owes ./checker/size_graph.SizeGraph
-  never_rises owes ./checker/size_graph.SizeGraph
   next_step owes ./checker/size_graph.SizeGraph
   node_of
   none_grows owes ./checker/size_graph.SizeGraph
@@ -249,14 +267,17 @@ version 5
   overwrite
   passes_on owes ./checker/size_graph.SizeGraph
   push_all
-  rank_falls owes ./checker/size_graph.SizeGraph
   rank_of
   reach
-  remaining_edges owes ./checker/components.postorder() owes ./checker/components.rank_by_reach() owes ./checker/components.ranks() owes ./checker/narrowing.Group.another_choice() owes ./checker/narrowing.Group.meet() owes ./checker/narrowing.Group.narrowed() owes ./checker/narrowing.Group.new() owes ./checker/narrowing.Group.peel() owes ./checker/narrowing.Group.region_around() owes ./checker/narrowing.Group.remove() owes ./checker/narrowing.Group.ruled_out_in() owes ./checker/narrowing.Group.seeded() owes ./checker/narrowing.Group.shrinking_edges() owes ./checker/narrowing.Group.step_of() owes ./checker/narrowing.Group.widen() owes ./checker/narrowing.agree() owes ./checker/narrowing.one_way_edges() owes ./checker/narrowing.remaining_edges() owes ./checker/size_graph.SizeGraph
-  remaining_edges never panics owes ./checker/components.postorder() owes ./checker/components.rank_by_reach() owes ./checker/components.ranks() owes ./checker/narrowing.Group.another_choice() owes ./checker/narrowing.Group.meet() owes ./checker/narrowing.Group.narrowed() owes ./checker/narrowing.Group.new() owes ./checker/narrowing.Group.peel() owes ./checker/narrowing.Group.region_around() owes ./checker/narrowing.Group.remove() owes ./checker/narrowing.Group.ruled_out_in() owes ./checker/narrowing.Group.seeded() owes ./checker/narrowing.Group.shrinking_edges() owes ./checker/narrowing.Group.step_of() owes ./checker/narrowing.Group.widen() owes ./checker/narrowing.agree() owes ./checker/narrowing.one_way_edges() owes ./checker/narrowing.remaining_edges() owes ./checker/size_graph.SizeGraph
+  region_share
+  remaining_after_trying owes ./checker/components.postorder() owes ./checker/components.rank_by_reach() owes ./checker/components.ranks() owes ./checker/narrowing.Network.meet() owes ./checker/narrowing.Network.narrowed() owes ./checker/narrowing.Network.new() owes ./checker/narrowing.Network.peel() owes ./checker/narrowing.Network.region_around() owes ./checker/narrowing.Network.remove() owes ./checker/narrowing.Network.ruled_out_in() owes ./checker/narrowing.Network.ruled_out_near() owes ./checker/narrowing.Network.seeded() owes ./checker/narrowing.Network.shrinking_edges() owes ./checker/narrowing.Network.shrinking_edges_in() owes ./checker/narrowing.Network.start_over() owes ./checker/narrowing.Network.step_of() owes ./checker/narrowing.Network.try_edge() owes ./checker/narrowing.Network.widen() owes ./checker/narrowing.agree() owes ./checker/narrowing.one_way_edges() owes ./checker/narrowing.remaining_after_trying() owes ./checker/size_graph.SizeGraph
+  remaining_by_narrowing owes ./checker/components.postorder() owes ./checker/components.rank_by_reach() owes ./checker/components.ranks() owes ./checker/narrowing.Network.meet() owes ./checker/narrowing.Network.narrowed() owes ./checker/narrowing.Network.new() owes ./checker/narrowing.Network.peel() owes ./checker/narrowing.Network.region_around() owes ./checker/narrowing.Network.remove() owes ./checker/narrowing.Network.ruled_out_in() owes ./checker/narrowing.Network.ruled_out_near() owes ./checker/narrowing.Network.seeded() owes ./checker/narrowing.Network.shrinking_edges() owes ./checker/narrowing.Network.shrinking_edges_in() owes ./checker/narrowing.Network.start_over() owes ./checker/narrowing.Network.step_of() owes ./checker/narrowing.Network.try_edge() owes ./checker/narrowing.Network.widen() owes ./checker/narrowing.agree() owes ./checker/narrowing.one_way_edges() owes ./checker/narrowing.remaining_after_trying() owes ./checker/narrowing.remaining_by_narrowing() owes ./checker/size_graph.SizeGraph
+  remaining_by_narrowing never panics owes ./checker/components.postorder() owes ./checker/components.rank_by_reach() owes ./checker/components.ranks() owes ./checker/narrowing.Network.meet() owes ./checker/narrowing.Network.narrowed() owes ./checker/narrowing.Network.new() owes ./checker/narrowing.Network.peel() owes ./checker/narrowing.Network.region_around() owes ./checker/narrowing.Network.remove() owes ./checker/narrowing.Network.ruled_out_in() owes ./checker/narrowing.Network.ruled_out_near() owes ./checker/narrowing.Network.seeded() owes ./checker/narrowing.Network.shrinking_edges() owes ./checker/narrowing.Network.shrinking_edges_in() owes ./checker/narrowing.Network.start_over() owes ./checker/narrowing.Network.step_of() owes ./checker/narrowing.Network.try_edge() owes ./checker/narrowing.Network.widen() owes ./checker/narrowing.agree() owes ./checker/narrowing.one_way_edges() owes ./checker/narrowing.remaining_after_trying() owes ./checker/narrowing.remaining_by_narrowing() owes ./checker/size_graph.SizeGraph
   reward
+  slow_rate
   spares
-  step_falls owes ./checker/size_graph.SizeGraph owes room for claim 3894805624218983954 owes room for claim 568432041891864208
+  starting_room
+  starting_share
   strict_edge_is_ruled_out owes ./checker/size_graph.SizeGraph
   subset_is_smaller
   unchanged_count
@@ -290,10 +311,10 @@ version 5
 ./checker/search
   (its check supposed facts of unnamed instances)
   are_all_ids owes ./checker/size_graph.SizeGraph
-  find_cycle owes ./checker/closure.Closure owes ./checker/closure.by_caller() owes ./checker/closure.edges_of_last() owes ./checker/closure.find_cycle_through() owes ./checker/components.postorder() owes ./checker/components.rank_by_reach() owes ./checker/components.ranks() owes ./checker/detours.by_caller() owes ./checker/detours.leave_out() owes ./checker/detours.shortened() owes ./checker/graph_index.GraphIndex owes ./checker/groups.busiest_definition() owes ./checker/groups.component_ranks() owes ./checker/groups.find_cycle() owes ./checker/groups.is_nearly_all() owes ./checker/groups.recursive_groups() owes ./checker/measures.remaining_by_narrowing() owes ./checker/measures.remaining_edges() owes ./checker/measures.traced_back() owes ./checker/narrowing.Group.another_choice() owes ./checker/narrowing.Group.meet() owes ./checker/narrowing.Group.narrowed() owes ./checker/narrowing.Group.new() owes ./checker/narrowing.Group.peel() owes ./checker/narrowing.Group.region_around() owes ./checker/narrowing.Group.remove() owes ./checker/narrowing.Group.ruled_out_in() owes ./checker/narrowing.Group.seeded() owes ./checker/narrowing.Group.shrinking_edges() owes ./checker/narrowing.Group.step_of() owes ./checker/narrowing.Group.widen() owes ./checker/narrowing.agree() owes ./checker/narrowing.one_way_edges() owes ./checker/narrowing.remaining_edges() owes ./checker/size_graph.SizeGraph owes ./checker/stretches.Stretches owes ./checker/stretches.Stretches.between()
-  find_cycle never panics owes ./checker/closure.Closure owes ./checker/closure.by_caller() owes ./checker/closure.edges_of_last() owes ./checker/closure.find_cycle_through() owes ./checker/components.postorder() owes ./checker/components.rank_by_reach() owes ./checker/components.ranks() owes ./checker/detours.by_caller() owes ./checker/detours.leave_out() owes ./checker/detours.shortened() owes ./checker/graph_index.GraphIndex owes ./checker/groups.busiest_definition() owes ./checker/groups.component_ranks() owes ./checker/groups.find_cycle() owes ./checker/groups.is_nearly_all() owes ./checker/groups.recursive_groups() owes ./checker/measures.remaining_by_narrowing() owes ./checker/measures.remaining_edges() owes ./checker/measures.traced_back() owes ./checker/narrowing.Group.another_choice() owes ./checker/narrowing.Group.meet() owes ./checker/narrowing.Group.narrowed() owes ./checker/narrowing.Group.new() owes ./checker/narrowing.Group.peel() owes ./checker/narrowing.Group.region_around() owes ./checker/narrowing.Group.remove() owes ./checker/narrowing.Group.ruled_out_in() owes ./checker/narrowing.Group.seeded() owes ./checker/narrowing.Group.shrinking_edges() owes ./checker/narrowing.Group.step_of() owes ./checker/narrowing.Group.widen() owes ./checker/narrowing.agree() owes ./checker/narrowing.one_way_edges() owes ./checker/narrowing.remaining_edges() owes ./checker/size_graph.SizeGraph owes ./checker/stretches.Stretches owes ./checker/stretches.Stretches.between()
-  find_cycle_within owes ./checker/closure.Closure owes ./checker/closure.by_caller() owes ./checker/closure.edges_of_last() owes ./checker/closure.find_cycle_through() owes ./checker/components.postorder() owes ./checker/components.rank_by_reach() owes ./checker/components.ranks() owes ./checker/detours.by_caller() owes ./checker/detours.leave_out() owes ./checker/detours.shortened() owes ./checker/graph_index.GraphIndex owes ./checker/groups.busiest_definition() owes ./checker/groups.component_ranks() owes ./checker/groups.find_cycle() owes ./checker/groups.is_nearly_all() owes ./checker/groups.recursive_groups() owes ./checker/measures.remaining_by_narrowing() owes ./checker/measures.remaining_edges() owes ./checker/measures.traced_back() owes ./checker/narrowing.Group.another_choice() owes ./checker/narrowing.Group.meet() owes ./checker/narrowing.Group.narrowed() owes ./checker/narrowing.Group.new() owes ./checker/narrowing.Group.peel() owes ./checker/narrowing.Group.region_around() owes ./checker/narrowing.Group.remove() owes ./checker/narrowing.Group.ruled_out_in() owes ./checker/narrowing.Group.seeded() owes ./checker/narrowing.Group.shrinking_edges() owes ./checker/narrowing.Group.step_of() owes ./checker/narrowing.Group.widen() owes ./checker/narrowing.agree() owes ./checker/narrowing.one_way_edges() owes ./checker/narrowing.remaining_edges() owes ./checker/size_graph.SizeGraph owes ./checker/stretches.Stretches owes ./checker/stretches.Stretches.between()
-  find_cycle_within never panics owes ./checker/closure.Closure owes ./checker/closure.by_caller() owes ./checker/closure.edges_of_last() owes ./checker/closure.find_cycle_through() owes ./checker/components.postorder() owes ./checker/components.rank_by_reach() owes ./checker/components.ranks() owes ./checker/detours.by_caller() owes ./checker/detours.leave_out() owes ./checker/detours.shortened() owes ./checker/graph_index.GraphIndex owes ./checker/groups.busiest_definition() owes ./checker/groups.component_ranks() owes ./checker/groups.find_cycle() owes ./checker/groups.is_nearly_all() owes ./checker/groups.recursive_groups() owes ./checker/measures.remaining_by_narrowing() owes ./checker/measures.remaining_edges() owes ./checker/measures.traced_back() owes ./checker/narrowing.Group.another_choice() owes ./checker/narrowing.Group.meet() owes ./checker/narrowing.Group.narrowed() owes ./checker/narrowing.Group.new() owes ./checker/narrowing.Group.peel() owes ./checker/narrowing.Group.region_around() owes ./checker/narrowing.Group.remove() owes ./checker/narrowing.Group.ruled_out_in() owes ./checker/narrowing.Group.seeded() owes ./checker/narrowing.Group.shrinking_edges() owes ./checker/narrowing.Group.step_of() owes ./checker/narrowing.Group.widen() owes ./checker/narrowing.agree() owes ./checker/narrowing.one_way_edges() owes ./checker/narrowing.remaining_edges() owes ./checker/size_graph.SizeGraph owes ./checker/stretches.Stretches owes ./checker/stretches.Stretches.between()
+  find_cycle owes ./checker/closure.Closure owes ./checker/closure.by_caller() owes ./checker/closure.edges_of_last() owes ./checker/closure.find_cycle_through() owes ./checker/components.postorder() owes ./checker/components.rank_by_reach() owes ./checker/components.ranks() owes ./checker/detours.Remainder.cut_at() owes ./checker/detours.Remainder.try_split() owes ./checker/detours.leave_out() owes ./checker/detours.positions_by_caller() owes ./checker/detours.shortened() owes ./checker/graph_index.GraphIndex owes ./checker/groups.busiest_definition() owes ./checker/groups.component_ranks() owes ./checker/groups.find_cycle() owes ./checker/groups.is_nearly_all() owes ./checker/groups.recursive_groups() owes ./checker/groups.remaining_edges() owes ./checker/groups.rounds_for() owes ./checker/narrowing.Network.meet() owes ./checker/narrowing.Network.narrowed() owes ./checker/narrowing.Network.new() owes ./checker/narrowing.Network.peel() owes ./checker/narrowing.Network.region_around() owes ./checker/narrowing.Network.remove() owes ./checker/narrowing.Network.ruled_out_in() owes ./checker/narrowing.Network.ruled_out_near() owes ./checker/narrowing.Network.seeded() owes ./checker/narrowing.Network.shrinking_edges() owes ./checker/narrowing.Network.shrinking_edges_in() owes ./checker/narrowing.Network.start_over() owes ./checker/narrowing.Network.step_of() owes ./checker/narrowing.Network.try_edge() owes ./checker/narrowing.Network.widen() owes ./checker/narrowing.agree() owes ./checker/narrowing.one_way_edges() owes ./checker/narrowing.remaining_after_trying() owes ./checker/narrowing.remaining_by_narrowing() owes ./checker/size_graph.SizeGraph owes ./checker/stretches.Stretches owes ./checker/stretches.Stretches.between() owes ./checker/tracing.remaining_by_tracing() owes ./checker/tracing.traced_back()
+  find_cycle never panics owes ./checker/closure.Closure owes ./checker/closure.by_caller() owes ./checker/closure.edges_of_last() owes ./checker/closure.find_cycle_through() owes ./checker/components.postorder() owes ./checker/components.rank_by_reach() owes ./checker/components.ranks() owes ./checker/detours.Remainder.cut_at() owes ./checker/detours.Remainder.try_split() owes ./checker/detours.leave_out() owes ./checker/detours.positions_by_caller() owes ./checker/detours.shortened() owes ./checker/graph_index.GraphIndex owes ./checker/groups.busiest_definition() owes ./checker/groups.component_ranks() owes ./checker/groups.find_cycle() owes ./checker/groups.is_nearly_all() owes ./checker/groups.recursive_groups() owes ./checker/groups.remaining_edges() owes ./checker/groups.rounds_for() owes ./checker/narrowing.Network.meet() owes ./checker/narrowing.Network.narrowed() owes ./checker/narrowing.Network.new() owes ./checker/narrowing.Network.peel() owes ./checker/narrowing.Network.region_around() owes ./checker/narrowing.Network.remove() owes ./checker/narrowing.Network.ruled_out_in() owes ./checker/narrowing.Network.ruled_out_near() owes ./checker/narrowing.Network.seeded() owes ./checker/narrowing.Network.shrinking_edges() owes ./checker/narrowing.Network.shrinking_edges_in() owes ./checker/narrowing.Network.start_over() owes ./checker/narrowing.Network.step_of() owes ./checker/narrowing.Network.try_edge() owes ./checker/narrowing.Network.widen() owes ./checker/narrowing.agree() owes ./checker/narrowing.one_way_edges() owes ./checker/narrowing.remaining_after_trying() owes ./checker/narrowing.remaining_by_narrowing() owes ./checker/size_graph.SizeGraph owes ./checker/stretches.Stretches owes ./checker/stretches.Stretches.between() owes ./checker/tracing.remaining_by_tracing() owes ./checker/tracing.traced_back()
+  find_cycle_within owes ./checker/closure.Closure owes ./checker/closure.by_caller() owes ./checker/closure.edges_of_last() owes ./checker/closure.find_cycle_through() owes ./checker/components.postorder() owes ./checker/components.rank_by_reach() owes ./checker/components.ranks() owes ./checker/detours.Remainder.cut_at() owes ./checker/detours.Remainder.try_split() owes ./checker/detours.leave_out() owes ./checker/detours.positions_by_caller() owes ./checker/detours.shortened() owes ./checker/graph_index.GraphIndex owes ./checker/groups.busiest_definition() owes ./checker/groups.component_ranks() owes ./checker/groups.find_cycle() owes ./checker/groups.is_nearly_all() owes ./checker/groups.recursive_groups() owes ./checker/groups.remaining_edges() owes ./checker/groups.rounds_for() owes ./checker/narrowing.Network.meet() owes ./checker/narrowing.Network.narrowed() owes ./checker/narrowing.Network.new() owes ./checker/narrowing.Network.peel() owes ./checker/narrowing.Network.region_around() owes ./checker/narrowing.Network.remove() owes ./checker/narrowing.Network.ruled_out_in() owes ./checker/narrowing.Network.ruled_out_near() owes ./checker/narrowing.Network.seeded() owes ./checker/narrowing.Network.shrinking_edges() owes ./checker/narrowing.Network.shrinking_edges_in() owes ./checker/narrowing.Network.start_over() owes ./checker/narrowing.Network.step_of() owes ./checker/narrowing.Network.try_edge() owes ./checker/narrowing.Network.widen() owes ./checker/narrowing.agree() owes ./checker/narrowing.one_way_edges() owes ./checker/narrowing.remaining_after_trying() owes ./checker/narrowing.remaining_by_narrowing() owes ./checker/size_graph.SizeGraph owes ./checker/stretches.Stretches owes ./checker/stretches.Stretches.between() owes ./checker/tracing.remaining_by_tracing() owes ./checker/tracing.traced_back()
+  find_cycle_within never panics owes ./checker/closure.Closure owes ./checker/closure.by_caller() owes ./checker/closure.edges_of_last() owes ./checker/closure.find_cycle_through() owes ./checker/components.postorder() owes ./checker/components.rank_by_reach() owes ./checker/components.ranks() owes ./checker/detours.Remainder.cut_at() owes ./checker/detours.Remainder.try_split() owes ./checker/detours.leave_out() owes ./checker/detours.positions_by_caller() owes ./checker/detours.shortened() owes ./checker/graph_index.GraphIndex owes ./checker/groups.busiest_definition() owes ./checker/groups.component_ranks() owes ./checker/groups.find_cycle() owes ./checker/groups.is_nearly_all() owes ./checker/groups.recursive_groups() owes ./checker/groups.remaining_edges() owes ./checker/groups.rounds_for() owes ./checker/narrowing.Network.meet() owes ./checker/narrowing.Network.narrowed() owes ./checker/narrowing.Network.new() owes ./checker/narrowing.Network.peel() owes ./checker/narrowing.Network.region_around() owes ./checker/narrowing.Network.remove() owes ./checker/narrowing.Network.ruled_out_in() owes ./checker/narrowing.Network.ruled_out_near() owes ./checker/narrowing.Network.seeded() owes ./checker/narrowing.Network.shrinking_edges() owes ./checker/narrowing.Network.shrinking_edges_in() owes ./checker/narrowing.Network.start_over() owes ./checker/narrowing.Network.step_of() owes ./checker/narrowing.Network.try_edge() owes ./checker/narrowing.Network.widen() owes ./checker/narrowing.agree() owes ./checker/narrowing.one_way_edges() owes ./checker/narrowing.remaining_after_trying() owes ./checker/narrowing.remaining_by_narrowing() owes ./checker/size_graph.SizeGraph owes ./checker/stretches.Stretches owes ./checker/stretches.Stretches.between() owes ./checker/tracing.remaining_by_tracing() owes ./checker/tracing.traced_back()
   is_plainest owes ./checker/size_graph.SizeGraph
   is_true_of owes ./checker/size_graph.SizeGraph
   lone_loop_is_endless owes ./checker/size_graph.SizeGraph
@@ -372,8 +393,8 @@ version 5
   called_standing owes ./checker/size_graph.SizeGraph
   cycle_holds owes ./checker/size_graph.SizeGraph
   detours_are_needed owes ./checker/size_graph.SizeGraph
-  findings owes ./checker/closure.Closure owes ./checker/closure.by_caller() owes ./checker/closure.edges_of_last() owes ./checker/closure.find_cycle_through() owes ./checker/components.postorder() owes ./checker/components.rank_by_reach() owes ./checker/components.ranks() owes ./checker/detours.by_caller() owes ./checker/detours.leave_out() owes ./checker/detours.shortened() owes ./checker/graph_index.GraphIndex owes ./checker/groups.busiest_definition() owes ./checker/groups.component_ranks() owes ./checker/groups.find_cycle() owes ./checker/groups.is_nearly_all() owes ./checker/groups.recursive_groups() owes ./checker/measures.remaining_by_narrowing() owes ./checker/measures.remaining_edges() owes ./checker/measures.traced_back() owes ./checker/narrowing.Group.another_choice() owes ./checker/narrowing.Group.meet() owes ./checker/narrowing.Group.narrowed() owes ./checker/narrowing.Group.new() owes ./checker/narrowing.Group.peel() owes ./checker/narrowing.Group.region_around() owes ./checker/narrowing.Group.remove() owes ./checker/narrowing.Group.ruled_out_in() owes ./checker/narrowing.Group.seeded() owes ./checker/narrowing.Group.shrinking_edges() owes ./checker/narrowing.Group.step_of() owes ./checker/narrowing.Group.widen() owes ./checker/narrowing.agree() owes ./checker/narrowing.one_way_edges() owes ./checker/narrowing.remaining_edges() owes ./checker/partition.Partition.of() owes ./checker/partition.seated() owes ./checker/schedule.places() owes ./checker/size_graph.SizeGraph owes ./checker/stretches.Stretches owes ./checker/stretches.Stretches.between() owes ./checker/survey.findings() owes ./checker/survey.outcome_of() owes ./checker/survey.outgoing_edges() owes ./checker/survey.standing_of()
-  findings never panics owes ./checker/closure.Closure owes ./checker/closure.by_caller() owes ./checker/closure.edges_of_last() owes ./checker/closure.find_cycle_through() owes ./checker/components.postorder() owes ./checker/components.rank_by_reach() owes ./checker/components.ranks() owes ./checker/detours.by_caller() owes ./checker/detours.leave_out() owes ./checker/detours.shortened() owes ./checker/graph_index.GraphIndex owes ./checker/groups.busiest_definition() owes ./checker/groups.component_ranks() owes ./checker/groups.find_cycle() owes ./checker/groups.is_nearly_all() owes ./checker/groups.recursive_groups() owes ./checker/measures.remaining_by_narrowing() owes ./checker/measures.remaining_edges() owes ./checker/measures.traced_back() owes ./checker/narrowing.Group.another_choice() owes ./checker/narrowing.Group.meet() owes ./checker/narrowing.Group.narrowed() owes ./checker/narrowing.Group.new() owes ./checker/narrowing.Group.peel() owes ./checker/narrowing.Group.region_around() owes ./checker/narrowing.Group.remove() owes ./checker/narrowing.Group.ruled_out_in() owes ./checker/narrowing.Group.seeded() owes ./checker/narrowing.Group.shrinking_edges() owes ./checker/narrowing.Group.step_of() owes ./checker/narrowing.Group.widen() owes ./checker/narrowing.agree() owes ./checker/narrowing.one_way_edges() owes ./checker/narrowing.remaining_edges() owes ./checker/partition.Partition.of() owes ./checker/partition.seated() owes ./checker/schedule.places() owes ./checker/size_graph.SizeGraph owes ./checker/stretches.Stretches owes ./checker/stretches.Stretches.between() owes ./checker/survey.findings() owes ./checker/survey.outcome_of() owes ./checker/survey.outgoing_edges() owes ./checker/survey.standing_of()
+  findings owes ./checker/closure.Closure owes ./checker/closure.by_caller() owes ./checker/closure.edges_of_last() owes ./checker/closure.find_cycle_through() owes ./checker/components.postorder() owes ./checker/components.rank_by_reach() owes ./checker/components.ranks() owes ./checker/detours.Remainder.cut_at() owes ./checker/detours.Remainder.try_split() owes ./checker/detours.leave_out() owes ./checker/detours.positions_by_caller() owes ./checker/detours.shortened() owes ./checker/graph_index.GraphIndex owes ./checker/groups.busiest_definition() owes ./checker/groups.component_ranks() owes ./checker/groups.find_cycle() owes ./checker/groups.is_nearly_all() owes ./checker/groups.recursive_groups() owes ./checker/groups.remaining_edges() owes ./checker/groups.rounds_for() owes ./checker/narrowing.Network.meet() owes ./checker/narrowing.Network.narrowed() owes ./checker/narrowing.Network.new() owes ./checker/narrowing.Network.peel() owes ./checker/narrowing.Network.region_around() owes ./checker/narrowing.Network.remove() owes ./checker/narrowing.Network.ruled_out_in() owes ./checker/narrowing.Network.ruled_out_near() owes ./checker/narrowing.Network.seeded() owes ./checker/narrowing.Network.shrinking_edges() owes ./checker/narrowing.Network.shrinking_edges_in() owes ./checker/narrowing.Network.start_over() owes ./checker/narrowing.Network.step_of() owes ./checker/narrowing.Network.try_edge() owes ./checker/narrowing.Network.widen() owes ./checker/narrowing.agree() owes ./checker/narrowing.one_way_edges() owes ./checker/narrowing.remaining_after_trying() owes ./checker/narrowing.remaining_by_narrowing() owes ./checker/partition.Partition.of() owes ./checker/partition.seated() owes ./checker/schedule.places() owes ./checker/size_graph.SizeGraph owes ./checker/stretches.Stretches owes ./checker/stretches.Stretches.between() owes ./checker/survey.findings() owes ./checker/survey.outcome_of() owes ./checker/survey.outgoing_edges() owes ./checker/survey.standing_of() owes ./checker/tracing.remaining_by_tracing() owes ./checker/tracing.traced_back()
+  findings never panics owes ./checker/closure.Closure owes ./checker/closure.by_caller() owes ./checker/closure.edges_of_last() owes ./checker/closure.find_cycle_through() owes ./checker/components.postorder() owes ./checker/components.rank_by_reach() owes ./checker/components.ranks() owes ./checker/detours.Remainder.cut_at() owes ./checker/detours.Remainder.try_split() owes ./checker/detours.leave_out() owes ./checker/detours.positions_by_caller() owes ./checker/detours.shortened() owes ./checker/graph_index.GraphIndex owes ./checker/groups.busiest_definition() owes ./checker/groups.component_ranks() owes ./checker/groups.find_cycle() owes ./checker/groups.is_nearly_all() owes ./checker/groups.recursive_groups() owes ./checker/groups.remaining_edges() owes ./checker/groups.rounds_for() owes ./checker/narrowing.Network.meet() owes ./checker/narrowing.Network.narrowed() owes ./checker/narrowing.Network.new() owes ./checker/narrowing.Network.peel() owes ./checker/narrowing.Network.region_around() owes ./checker/narrowing.Network.remove() owes ./checker/narrowing.Network.ruled_out_in() owes ./checker/narrowing.Network.ruled_out_near() owes ./checker/narrowing.Network.seeded() owes ./checker/narrowing.Network.shrinking_edges() owes ./checker/narrowing.Network.shrinking_edges_in() owes ./checker/narrowing.Network.start_over() owes ./checker/narrowing.Network.step_of() owes ./checker/narrowing.Network.try_edge() owes ./checker/narrowing.Network.widen() owes ./checker/narrowing.agree() owes ./checker/narrowing.one_way_edges() owes ./checker/narrowing.remaining_after_trying() owes ./checker/narrowing.remaining_by_narrowing() owes ./checker/partition.Partition.of() owes ./checker/partition.seated() owes ./checker/schedule.places() owes ./checker/size_graph.SizeGraph owes ./checker/stretches.Stretches owes ./checker/stretches.Stretches.between() owes ./checker/survey.findings() owes ./checker/survey.outcome_of() owes ./checker/survey.outgoing_edges() owes ./checker/survey.standing_of() owes ./checker/tracing.remaining_by_tracing() owes ./checker/tracing.traced_back()
   group_at
   group_falls owes ./checker/size_graph.SizeGraph
   is_blamed owes ./checker/size_graph.SizeGraph
@@ -382,7 +403,7 @@ version 5
   is_true_of owes ./checker/size_graph.SizeGraph
   is_within owes ./checker/size_graph.SizeGraph
   loop_is_alone owes ./checker/size_graph.SizeGraph
-  outcome_of owes ./checker/closure.Closure owes ./checker/closure.by_caller() owes ./checker/closure.edges_of_last() owes ./checker/closure.find_cycle_through() owes ./checker/components.postorder() owes ./checker/components.rank_by_reach() owes ./checker/components.ranks() owes ./checker/detours.by_caller() owes ./checker/detours.leave_out() owes ./checker/detours.shortened() owes ./checker/graph_index.GraphIndex owes ./checker/groups.busiest_definition() owes ./checker/groups.component_ranks() owes ./checker/groups.find_cycle() owes ./checker/groups.is_nearly_all() owes ./checker/groups.recursive_groups() owes ./checker/measures.remaining_by_narrowing() owes ./checker/measures.remaining_edges() owes ./checker/measures.traced_back() owes ./checker/narrowing.Group.another_choice() owes ./checker/narrowing.Group.meet() owes ./checker/narrowing.Group.narrowed() owes ./checker/narrowing.Group.new() owes ./checker/narrowing.Group.peel() owes ./checker/narrowing.Group.region_around() owes ./checker/narrowing.Group.remove() owes ./checker/narrowing.Group.ruled_out_in() owes ./checker/narrowing.Group.seeded() owes ./checker/narrowing.Group.shrinking_edges() owes ./checker/narrowing.Group.step_of() owes ./checker/narrowing.Group.widen() owes ./checker/narrowing.agree() owes ./checker/narrowing.one_way_edges() owes ./checker/narrowing.remaining_edges() owes ./checker/size_graph.SizeGraph owes ./checker/stretches.Stretches owes ./checker/stretches.Stretches.between() owes ./checker/survey.outcome_of()
+  outcome_of owes ./checker/closure.Closure owes ./checker/closure.by_caller() owes ./checker/closure.edges_of_last() owes ./checker/closure.find_cycle_through() owes ./checker/components.postorder() owes ./checker/components.rank_by_reach() owes ./checker/components.ranks() owes ./checker/detours.Remainder.cut_at() owes ./checker/detours.Remainder.try_split() owes ./checker/detours.leave_out() owes ./checker/detours.positions_by_caller() owes ./checker/detours.shortened() owes ./checker/graph_index.GraphIndex owes ./checker/groups.busiest_definition() owes ./checker/groups.component_ranks() owes ./checker/groups.find_cycle() owes ./checker/groups.is_nearly_all() owes ./checker/groups.recursive_groups() owes ./checker/groups.remaining_edges() owes ./checker/groups.rounds_for() owes ./checker/narrowing.Network.meet() owes ./checker/narrowing.Network.narrowed() owes ./checker/narrowing.Network.new() owes ./checker/narrowing.Network.peel() owes ./checker/narrowing.Network.region_around() owes ./checker/narrowing.Network.remove() owes ./checker/narrowing.Network.ruled_out_in() owes ./checker/narrowing.Network.ruled_out_near() owes ./checker/narrowing.Network.seeded() owes ./checker/narrowing.Network.shrinking_edges() owes ./checker/narrowing.Network.shrinking_edges_in() owes ./checker/narrowing.Network.start_over() owes ./checker/narrowing.Network.step_of() owes ./checker/narrowing.Network.try_edge() owes ./checker/narrowing.Network.widen() owes ./checker/narrowing.agree() owes ./checker/narrowing.one_way_edges() owes ./checker/narrowing.remaining_after_trying() owes ./checker/narrowing.remaining_by_narrowing() owes ./checker/size_graph.SizeGraph owes ./checker/stretches.Stretches owes ./checker/stretches.Stretches.between() owes ./checker/survey.outcome_of() owes ./checker/tracing.remaining_by_tracing() owes ./checker/tracing.traced_back()
   outgoing_edges owes ./checker/size_graph.SizeGraph owes ./checker/survey.outgoing_edges()
   own_standing
   own_standing never panics
@@ -391,11 +412,20 @@ version 5
   severity never panics
   standing_of owes ./checker/size_graph.SizeGraph owes ./checker/survey.standing_of()
   step_is_alone owes ./checker/size_graph.SizeGraph
+./checker/tracing
+  (its check supposed facts of unnamed instances)
+  loops_keep_measure owes ./checker/size_graph.SizeGraph
+  measured
+  never_grows owes ./checker/size_graph.SizeGraph
+  remaining_by_tracing owes ./checker/size_graph.SizeGraph owes ./checker/tracing.remaining_by_tracing() owes ./checker/tracing.traced_back()
+  remaining_by_tracing never panics owes ./checker/size_graph.SizeGraph owes ./checker/tracing.remaining_by_tracing() owes ./checker/tracing.traced_back()
+  says
+  traced_back owes ./checker/tracing.traced_back()
 ./laws
   (its check supposed facts of unnamed instances)
   Limit.and_then
-  acceptance_rules_out_infinite_chains owes ./checker/closure.Closure owes ./checker/closure.find_cycle_through() owes ./checker/components.rank_by_reach() owes ./checker/components.ranks() owes ./checker/detours.leave_out() owes ./checker/detours.shortened() owes ./checker/graph_index.GraphIndex owes ./checker/groups.component_ranks() owes ./checker/groups.find_cycle() owes ./checker/groups.recursive_groups() owes ./checker/measures.remaining_by_narrowing() owes ./checker/measures.remaining_edges() owes ./checker/narrowing.Group.another_choice() owes ./checker/narrowing.Group.meet() owes ./checker/narrowing.Group.narrowed() owes ./checker/narrowing.Group.new() owes ./checker/narrowing.Group.peel() owes ./checker/narrowing.Group.ruled_out_in() owes ./checker/narrowing.Group.seeded() owes ./checker/narrowing.Group.shrinking_edges() owes ./checker/narrowing.Group.widen() owes ./checker/narrowing.one_way_edges() owes ./checker/narrowing.remaining_edges() owes ./checker/size_graph.SizeGraph owes ./checker/stretches.Stretches owes room for claim 2843083310069043588
-  all_safe_is_acceptance owes ./checker/closure.Closure owes ./checker/closure.find_cycle_through() owes ./checker/components.rank_by_reach() owes ./checker/components.ranks() owes ./checker/detours.leave_out() owes ./checker/detours.shortened() owes ./checker/graph_index.GraphIndex owes ./checker/groups.component_ranks() owes ./checker/groups.find_cycle() owes ./checker/groups.recursive_groups() owes ./checker/measures.remaining_by_narrowing() owes ./checker/measures.remaining_edges() owes ./checker/narrowing.Group.another_choice() owes ./checker/narrowing.Group.meet() owes ./checker/narrowing.Group.narrowed() owes ./checker/narrowing.Group.new() owes ./checker/narrowing.Group.peel() owes ./checker/narrowing.Group.ruled_out_in() owes ./checker/narrowing.Group.seeded() owes ./checker/narrowing.Group.shrinking_edges() owes ./checker/narrowing.Group.widen() owes ./checker/narrowing.one_way_edges() owes ./checker/narrowing.remaining_edges() owes ./checker/partition.Partition.of() owes ./checker/size_graph.SizeGraph owes ./checker/stretches.Stretches owes ./checker/survey.findings() owes ./checker/survey.outcome_of() owes room for claim 1534264065957567868
+  acceptance_rules_out_infinite_chains owes ./checker/closure.Closure owes ./checker/closure.find_cycle_through() owes ./checker/components.rank_by_reach() owes ./checker/components.ranks() owes ./checker/detours.Remainder.cut_at() owes ./checker/detours.Remainder.try_split() owes ./checker/detours.leave_out() owes ./checker/detours.shortened() owes ./checker/graph_index.GraphIndex owes ./checker/groups.component_ranks() owes ./checker/groups.find_cycle() owes ./checker/groups.recursive_groups() owes ./checker/groups.remaining_edges() owes ./checker/groups.rounds_for() owes ./checker/narrowing.Network.meet() owes ./checker/narrowing.Network.narrowed() owes ./checker/narrowing.Network.new() owes ./checker/narrowing.Network.peel() owes ./checker/narrowing.Network.ruled_out_in() owes ./checker/narrowing.Network.ruled_out_near() owes ./checker/narrowing.Network.seeded() owes ./checker/narrowing.Network.shrinking_edges() owes ./checker/narrowing.Network.shrinking_edges_in() owes ./checker/narrowing.Network.start_over() owes ./checker/narrowing.Network.try_edge() owes ./checker/narrowing.Network.widen() owes ./checker/narrowing.one_way_edges() owes ./checker/narrowing.remaining_after_trying() owes ./checker/narrowing.remaining_by_narrowing() owes ./checker/size_graph.SizeGraph owes ./checker/stretches.Stretches owes ./checker/tracing.remaining_by_tracing() owes room for claim 2843083310069043588
+  all_safe_is_acceptance owes ./checker/closure.Closure owes ./checker/closure.find_cycle_through() owes ./checker/components.rank_by_reach() owes ./checker/components.ranks() owes ./checker/detours.Remainder.cut_at() owes ./checker/detours.Remainder.try_split() owes ./checker/detours.leave_out() owes ./checker/detours.shortened() owes ./checker/graph_index.GraphIndex owes ./checker/groups.component_ranks() owes ./checker/groups.find_cycle() owes ./checker/groups.recursive_groups() owes ./checker/groups.remaining_edges() owes ./checker/groups.rounds_for() owes ./checker/narrowing.Network.meet() owes ./checker/narrowing.Network.narrowed() owes ./checker/narrowing.Network.new() owes ./checker/narrowing.Network.peel() owes ./checker/narrowing.Network.ruled_out_in() owes ./checker/narrowing.Network.ruled_out_near() owes ./checker/narrowing.Network.seeded() owes ./checker/narrowing.Network.shrinking_edges() owes ./checker/narrowing.Network.shrinking_edges_in() owes ./checker/narrowing.Network.start_over() owes ./checker/narrowing.Network.try_edge() owes ./checker/narrowing.Network.widen() owes ./checker/narrowing.one_way_edges() owes ./checker/narrowing.remaining_after_trying() owes ./checker/narrowing.remaining_by_narrowing() owes ./checker/partition.Partition.of() owes ./checker/size_graph.SizeGraph owes ./checker/stretches.Stretches owes ./checker/survey.findings() owes ./checker/survey.outcome_of() owes ./checker/tracing.remaining_by_tracing() owes room for claim 1534264065957567868
   all_safe_is_shrinking
   are_among
   cause_is_reached
@@ -408,7 +438,7 @@ version 5
   cycle_never_shrinks
   fewer_calls_shrink
   fits_in_memory
-  groups_are_exact owes ./checker/closure.Closure owes ./checker/closure.find_cycle_through() owes ./checker/components.rank_by_reach() owes ./checker/components.ranks() owes ./checker/detours.leave_out() owes ./checker/detours.shortened() owes ./checker/graph_index.GraphIndex owes ./checker/groups.component_ranks() owes ./checker/groups.find_cycle() owes ./checker/groups.recursive_groups() owes ./checker/measures.remaining_by_narrowing() owes ./checker/measures.remaining_edges() owes ./checker/narrowing.Group.another_choice() owes ./checker/narrowing.Group.meet() owes ./checker/narrowing.Group.narrowed() owes ./checker/narrowing.Group.new() owes ./checker/narrowing.Group.peel() owes ./checker/narrowing.Group.ruled_out_in() owes ./checker/narrowing.Group.seeded() owes ./checker/narrowing.Group.shrinking_edges() owes ./checker/narrowing.Group.widen() owes ./checker/narrowing.one_way_edges() owes ./checker/narrowing.remaining_edges() owes ./checker/partition.Partition.of() owes ./checker/size_graph.SizeGraph owes ./checker/stretches.Stretches owes ./checker/survey.findings() owes ./checker/survey.outcome_of() owes room for claim 4108211262922537769
+  groups_are_exact owes ./checker/closure.Closure owes ./checker/closure.find_cycle_through() owes ./checker/components.rank_by_reach() owes ./checker/components.ranks() owes ./checker/detours.Remainder.cut_at() owes ./checker/detours.Remainder.try_split() owes ./checker/detours.leave_out() owes ./checker/detours.shortened() owes ./checker/graph_index.GraphIndex owes ./checker/groups.component_ranks() owes ./checker/groups.find_cycle() owes ./checker/groups.recursive_groups() owes ./checker/groups.remaining_edges() owes ./checker/groups.rounds_for() owes ./checker/narrowing.Network.meet() owes ./checker/narrowing.Network.narrowed() owes ./checker/narrowing.Network.new() owes ./checker/narrowing.Network.peel() owes ./checker/narrowing.Network.ruled_out_in() owes ./checker/narrowing.Network.ruled_out_near() owes ./checker/narrowing.Network.seeded() owes ./checker/narrowing.Network.shrinking_edges() owes ./checker/narrowing.Network.shrinking_edges_in() owes ./checker/narrowing.Network.start_over() owes ./checker/narrowing.Network.try_edge() owes ./checker/narrowing.Network.widen() owes ./checker/narrowing.one_way_edges() owes ./checker/narrowing.remaining_after_trying() owes ./checker/narrowing.remaining_by_narrowing() owes ./checker/partition.Partition.of() owes ./checker/size_graph.SizeGraph owes ./checker/stretches.Stretches owes ./checker/survey.findings() owes ./checker/survey.outcome_of() owes ./checker/tracing.remaining_by_tracing() owes room for claim 4108211262922537769
   has_limit
   has_rise
   infinite_chain_stops_shrinking
@@ -420,30 +450,30 @@ version 5
   is_no_worse
   limit_exists
   limit_extends
-  limit_only_makes_unknown owes ./checker/closure.Closure owes ./checker/closure.find_cycle_through() owes ./checker/components.rank_by_reach() owes ./checker/components.ranks() owes ./checker/detours.leave_out() owes ./checker/detours.shortened() owes ./checker/graph_index.GraphIndex owes ./checker/groups.component_ranks() owes ./checker/groups.find_cycle() owes ./checker/groups.recursive_groups() owes ./checker/measures.remaining_by_narrowing() owes ./checker/measures.remaining_edges() owes ./checker/narrowing.Group.another_choice() owes ./checker/narrowing.Group.meet() owes ./checker/narrowing.Group.narrowed() owes ./checker/narrowing.Group.new() owes ./checker/narrowing.Group.peel() owes ./checker/narrowing.Group.ruled_out_in() owes ./checker/narrowing.Group.seeded() owes ./checker/narrowing.Group.shrinking_edges() owes ./checker/narrowing.Group.widen() owes ./checker/narrowing.one_way_edges() owes ./checker/narrowing.remaining_edges() owes ./checker/partition.Partition.of() owes ./checker/size_graph.SizeGraph owes ./checker/stretches.Stretches owes ./checker/survey.findings() owes ./checker/survey.outcome_of() owes room for claim 3291532561247284072
+  limit_only_makes_unknown owes ./checker/closure.Closure owes ./checker/closure.find_cycle_through() owes ./checker/components.rank_by_reach() owes ./checker/components.ranks() owes ./checker/detours.Remainder.cut_at() owes ./checker/detours.Remainder.try_split() owes ./checker/detours.leave_out() owes ./checker/detours.shortened() owes ./checker/graph_index.GraphIndex owes ./checker/groups.component_ranks() owes ./checker/groups.find_cycle() owes ./checker/groups.recursive_groups() owes ./checker/groups.remaining_edges() owes ./checker/groups.rounds_for() owes ./checker/narrowing.Network.meet() owes ./checker/narrowing.Network.narrowed() owes ./checker/narrowing.Network.new() owes ./checker/narrowing.Network.peel() owes ./checker/narrowing.Network.ruled_out_in() owes ./checker/narrowing.Network.ruled_out_near() owes ./checker/narrowing.Network.seeded() owes ./checker/narrowing.Network.shrinking_edges() owes ./checker/narrowing.Network.shrinking_edges_in() owes ./checker/narrowing.Network.start_over() owes ./checker/narrowing.Network.try_edge() owes ./checker/narrowing.Network.widen() owes ./checker/narrowing.one_way_edges() owes ./checker/narrowing.remaining_after_trying() owes ./checker/narrowing.remaining_by_narrowing() owes ./checker/partition.Partition.of() owes ./checker/size_graph.SizeGraph owes ./checker/stretches.Stretches owes ./checker/survey.findings() owes ./checker/survey.outcome_of() owes ./checker/tracing.remaining_by_tracing() owes room for claim 3291532561247284072
   link_of_repeated
-  looping_leads_to_cycle owes ./checker/closure.Closure owes ./checker/closure.find_cycle_through() owes ./checker/components.rank_by_reach() owes ./checker/components.ranks() owes ./checker/detours.leave_out() owes ./checker/detours.shortened() owes ./checker/graph_index.GraphIndex owes ./checker/groups.component_ranks() owes ./checker/groups.find_cycle() owes ./checker/groups.recursive_groups() owes ./checker/measures.remaining_by_narrowing() owes ./checker/measures.remaining_edges() owes ./checker/narrowing.Group.another_choice() owes ./checker/narrowing.Group.meet() owes ./checker/narrowing.Group.narrowed() owes ./checker/narrowing.Group.new() owes ./checker/narrowing.Group.peel() owes ./checker/narrowing.Group.ruled_out_in() owes ./checker/narrowing.Group.seeded() owes ./checker/narrowing.Group.shrinking_edges() owes ./checker/narrowing.Group.widen() owes ./checker/narrowing.one_way_edges() owes ./checker/narrowing.remaining_edges() owes ./checker/partition.Partition.of() owes ./checker/size_graph.SizeGraph owes ./checker/stretches.Stretches owes ./checker/survey.findings() owes ./checker/survey.outcome_of() owes room for claim 799512726747597367
-  more_information_keeps_acceptance owes ./checker/closure.Closure owes ./checker/closure.find_cycle_through() owes ./checker/components.rank_by_reach() owes ./checker/components.ranks() owes ./checker/detours.leave_out() owes ./checker/detours.shortened() owes ./checker/graph_index.GraphIndex owes ./checker/groups.component_ranks() owes ./checker/groups.find_cycle() owes ./checker/groups.recursive_groups() owes ./checker/measures.remaining_by_narrowing() owes ./checker/measures.remaining_edges() owes ./checker/narrowing.Group.another_choice() owes ./checker/narrowing.Group.meet() owes ./checker/narrowing.Group.narrowed() owes ./checker/narrowing.Group.new() owes ./checker/narrowing.Group.peel() owes ./checker/narrowing.Group.ruled_out_in() owes ./checker/narrowing.Group.seeded() owes ./checker/narrowing.Group.shrinking_edges() owes ./checker/narrowing.Group.widen() owes ./checker/narrowing.one_way_edges() owes ./checker/narrowing.remaining_edges() owes ./checker/size_graph.SizeGraph owes ./checker/stretches.Stretches owes room for claim 1697692310191573884
+  looping_leads_to_cycle owes ./checker/closure.Closure owes ./checker/closure.find_cycle_through() owes ./checker/components.rank_by_reach() owes ./checker/components.ranks() owes ./checker/detours.Remainder.cut_at() owes ./checker/detours.Remainder.try_split() owes ./checker/detours.leave_out() owes ./checker/detours.shortened() owes ./checker/graph_index.GraphIndex owes ./checker/groups.component_ranks() owes ./checker/groups.find_cycle() owes ./checker/groups.recursive_groups() owes ./checker/groups.remaining_edges() owes ./checker/groups.rounds_for() owes ./checker/narrowing.Network.meet() owes ./checker/narrowing.Network.narrowed() owes ./checker/narrowing.Network.new() owes ./checker/narrowing.Network.peel() owes ./checker/narrowing.Network.ruled_out_in() owes ./checker/narrowing.Network.ruled_out_near() owes ./checker/narrowing.Network.seeded() owes ./checker/narrowing.Network.shrinking_edges() owes ./checker/narrowing.Network.shrinking_edges_in() owes ./checker/narrowing.Network.start_over() owes ./checker/narrowing.Network.try_edge() owes ./checker/narrowing.Network.widen() owes ./checker/narrowing.one_way_edges() owes ./checker/narrowing.remaining_after_trying() owes ./checker/narrowing.remaining_by_narrowing() owes ./checker/partition.Partition.of() owes ./checker/size_graph.SizeGraph owes ./checker/stretches.Stretches owes ./checker/survey.findings() owes ./checker/survey.outcome_of() owes ./checker/tracing.remaining_by_tracing() owes room for claim 799512726747597367
+  more_information_keeps_acceptance owes ./checker/closure.Closure owes ./checker/closure.find_cycle_through() owes ./checker/components.rank_by_reach() owes ./checker/components.ranks() owes ./checker/detours.Remainder.cut_at() owes ./checker/detours.Remainder.try_split() owes ./checker/detours.leave_out() owes ./checker/detours.shortened() owes ./checker/graph_index.GraphIndex owes ./checker/groups.component_ranks() owes ./checker/groups.find_cycle() owes ./checker/groups.recursive_groups() owes ./checker/groups.remaining_edges() owes ./checker/groups.rounds_for() owes ./checker/narrowing.Network.meet() owes ./checker/narrowing.Network.narrowed() owes ./checker/narrowing.Network.new() owes ./checker/narrowing.Network.peel() owes ./checker/narrowing.Network.ruled_out_in() owes ./checker/narrowing.Network.ruled_out_near() owes ./checker/narrowing.Network.seeded() owes ./checker/narrowing.Network.shrinking_edges() owes ./checker/narrowing.Network.shrinking_edges_in() owes ./checker/narrowing.Network.start_over() owes ./checker/narrowing.Network.try_edge() owes ./checker/narrowing.Network.widen() owes ./checker/narrowing.one_way_edges() owes ./checker/narrowing.remaining_after_trying() owes ./checker/narrowing.remaining_by_narrowing() owes ./checker/size_graph.SizeGraph owes ./checker/stretches.Stretches owes ./checker/tracing.remaining_by_tracing() owes room for claim 1697692310191573884
   near_row_rises
-  order_is_ignored owes ./checker/closure.Closure owes ./checker/closure.find_cycle_through() owes ./checker/components.rank_by_reach() owes ./checker/components.ranks() owes ./checker/detours.leave_out() owes ./checker/detours.shortened() owes ./checker/graph_index.GraphIndex owes ./checker/groups.component_ranks() owes ./checker/groups.find_cycle() owes ./checker/groups.recursive_groups() owes ./checker/measures.remaining_by_narrowing() owes ./checker/measures.remaining_edges() owes ./checker/narrowing.Group.another_choice() owes ./checker/narrowing.Group.meet() owes ./checker/narrowing.Group.narrowed() owes ./checker/narrowing.Group.new() owes ./checker/narrowing.Group.peel() owes ./checker/narrowing.Group.ruled_out_in() owes ./checker/narrowing.Group.seeded() owes ./checker/narrowing.Group.shrinking_edges() owes ./checker/narrowing.Group.widen() owes ./checker/narrowing.one_way_edges() owes ./checker/narrowing.remaining_edges() owes ./checker/size_graph.SizeGraph owes ./checker/stretches.Stretches owes room for claim 879973380367708629
+  order_is_ignored owes ./checker/closure.Closure owes ./checker/closure.find_cycle_through() owes ./checker/components.rank_by_reach() owes ./checker/components.ranks() owes ./checker/detours.Remainder.cut_at() owes ./checker/detours.Remainder.try_split() owes ./checker/detours.leave_out() owes ./checker/detours.shortened() owes ./checker/graph_index.GraphIndex owes ./checker/groups.component_ranks() owes ./checker/groups.find_cycle() owes ./checker/groups.recursive_groups() owes ./checker/groups.remaining_edges() owes ./checker/groups.rounds_for() owes ./checker/narrowing.Network.meet() owes ./checker/narrowing.Network.narrowed() owes ./checker/narrowing.Network.new() owes ./checker/narrowing.Network.peel() owes ./checker/narrowing.Network.ruled_out_in() owes ./checker/narrowing.Network.ruled_out_near() owes ./checker/narrowing.Network.seeded() owes ./checker/narrowing.Network.shrinking_edges() owes ./checker/narrowing.Network.shrinking_edges_in() owes ./checker/narrowing.Network.start_over() owes ./checker/narrowing.Network.try_edge() owes ./checker/narrowing.Network.widen() owes ./checker/narrowing.one_way_edges() owes ./checker/narrowing.remaining_after_trying() owes ./checker/narrowing.remaining_by_narrowing() owes ./checker/size_graph.SizeGraph owes ./checker/stretches.Stretches owes ./checker/tracing.remaining_by_tracing() owes room for claim 879973380367708629
   passes
   passes_any_floor
   reach_falls
   reaches_by_call
-  refusal_ignores_order owes ./checker/closure.Closure owes ./checker/closure.find_cycle_through() owes ./checker/components.rank_by_reach() owes ./checker/components.ranks() owes ./checker/detours.leave_out() owes ./checker/detours.shortened() owes ./checker/graph_index.GraphIndex owes ./checker/groups.component_ranks() owes ./checker/groups.find_cycle() owes ./checker/groups.recursive_groups() owes ./checker/measures.remaining_by_narrowing() owes ./checker/measures.remaining_edges() owes ./checker/narrowing.Group.another_choice() owes ./checker/narrowing.Group.meet() owes ./checker/narrowing.Group.narrowed() owes ./checker/narrowing.Group.new() owes ./checker/narrowing.Group.peel() owes ./checker/narrowing.Group.ruled_out_in() owes ./checker/narrowing.Group.seeded() owes ./checker/narrowing.Group.shrinking_edges() owes ./checker/narrowing.Group.widen() owes ./checker/narrowing.one_way_edges() owes ./checker/narrowing.remaining_edges() owes ./checker/size_graph.SizeGraph owes ./checker/stretches.Stretches owes room for claim 4110005182732684582
+  refusal_ignores_order owes ./checker/closure.Closure owes ./checker/closure.find_cycle_through() owes ./checker/components.rank_by_reach() owes ./checker/components.ranks() owes ./checker/detours.Remainder.cut_at() owes ./checker/detours.Remainder.try_split() owes ./checker/detours.leave_out() owes ./checker/detours.shortened() owes ./checker/graph_index.GraphIndex owes ./checker/groups.component_ranks() owes ./checker/groups.find_cycle() owes ./checker/groups.recursive_groups() owes ./checker/groups.remaining_edges() owes ./checker/groups.rounds_for() owes ./checker/narrowing.Network.meet() owes ./checker/narrowing.Network.narrowed() owes ./checker/narrowing.Network.new() owes ./checker/narrowing.Network.peel() owes ./checker/narrowing.Network.ruled_out_in() owes ./checker/narrowing.Network.ruled_out_near() owes ./checker/narrowing.Network.seeded() owes ./checker/narrowing.Network.shrinking_edges() owes ./checker/narrowing.Network.shrinking_edges_in() owes ./checker/narrowing.Network.start_over() owes ./checker/narrowing.Network.try_edge() owes ./checker/narrowing.Network.widen() owes ./checker/narrowing.one_way_edges() owes ./checker/narrowing.remaining_after_trying() owes ./checker/narrowing.remaining_by_narrowing() owes ./checker/size_graph.SizeGraph owes ./checker/stretches.Stretches owes ./checker/tracing.remaining_by_tracing() owes room for claim 4110005182732684582
   repeats_nothing
   rise_is_no_shrinking
   rises
   route_falls
   row_has_bound
-  safety_rules_out_infinite_chains owes ./checker/closure.Closure owes ./checker/closure.find_cycle_through() owes ./checker/components.rank_by_reach() owes ./checker/components.ranks() owes ./checker/detours.leave_out() owes ./checker/detours.shortened() owes ./checker/graph_index.GraphIndex owes ./checker/groups.component_ranks() owes ./checker/groups.find_cycle() owes ./checker/groups.recursive_groups() owes ./checker/measures.remaining_by_narrowing() owes ./checker/measures.remaining_edges() owes ./checker/narrowing.Group.another_choice() owes ./checker/narrowing.Group.meet() owes ./checker/narrowing.Group.narrowed() owes ./checker/narrowing.Group.new() owes ./checker/narrowing.Group.peel() owes ./checker/narrowing.Group.ruled_out_in() owes ./checker/narrowing.Group.seeded() owes ./checker/narrowing.Group.shrinking_edges() owes ./checker/narrowing.Group.widen() owes ./checker/narrowing.one_way_edges() owes ./checker/narrowing.remaining_edges() owes ./checker/partition.Partition.of() owes ./checker/size_graph.SizeGraph owes ./checker/stretches.Stretches owes ./checker/survey.findings() owes ./checker/survey.outcome_of() owes room for claim 1118105933836708183
+  safety_rules_out_infinite_chains owes ./checker/closure.Closure owes ./checker/closure.find_cycle_through() owes ./checker/components.rank_by_reach() owes ./checker/components.ranks() owes ./checker/detours.Remainder.cut_at() owes ./checker/detours.Remainder.try_split() owes ./checker/detours.leave_out() owes ./checker/detours.shortened() owes ./checker/graph_index.GraphIndex owes ./checker/groups.component_ranks() owes ./checker/groups.find_cycle() owes ./checker/groups.recursive_groups() owes ./checker/groups.remaining_edges() owes ./checker/groups.rounds_for() owes ./checker/narrowing.Network.meet() owes ./checker/narrowing.Network.narrowed() owes ./checker/narrowing.Network.new() owes ./checker/narrowing.Network.peel() owes ./checker/narrowing.Network.ruled_out_in() owes ./checker/narrowing.Network.ruled_out_near() owes ./checker/narrowing.Network.seeded() owes ./checker/narrowing.Network.shrinking_edges() owes ./checker/narrowing.Network.shrinking_edges_in() owes ./checker/narrowing.Network.start_over() owes ./checker/narrowing.Network.try_edge() owes ./checker/narrowing.Network.widen() owes ./checker/narrowing.one_way_edges() owes ./checker/narrowing.remaining_after_trying() owes ./checker/narrowing.remaining_by_narrowing() owes ./checker/partition.Partition.of() owes ./checker/size_graph.SizeGraph owes ./checker/stretches.Stretches owes ./checker/survey.findings() owes ./checker/survey.outcome_of() owes ./checker/tracing.remaining_by_tracing() owes room for claim 1118105933836708183
   says_no_less
   some_row_rises
-  standing_ignores_order owes ./checker/closure.Closure owes ./checker/closure.find_cycle_through() owes ./checker/components.rank_by_reach() owes ./checker/components.ranks() owes ./checker/detours.leave_out() owes ./checker/detours.shortened() owes ./checker/graph_index.GraphIndex owes ./checker/groups.component_ranks() owes ./checker/groups.find_cycle() owes ./checker/groups.recursive_groups() owes ./checker/measures.remaining_by_narrowing() owes ./checker/measures.remaining_edges() owes ./checker/narrowing.Group.another_choice() owes ./checker/narrowing.Group.meet() owes ./checker/narrowing.Group.narrowed() owes ./checker/narrowing.Group.new() owes ./checker/narrowing.Group.peel() owes ./checker/narrowing.Group.ruled_out_in() owes ./checker/narrowing.Group.seeded() owes ./checker/narrowing.Group.shrinking_edges() owes ./checker/narrowing.Group.widen() owes ./checker/narrowing.one_way_edges() owes ./checker/narrowing.remaining_edges() owes ./checker/partition.Partition.of() owes ./checker/size_graph.SizeGraph owes ./checker/stretches.Stretches owes ./checker/survey.findings() owes ./checker/survey.outcome_of() owes room for claim 3304377357097612869
-  standing_is_exact owes ./checker/closure.Closure owes ./checker/closure.find_cycle_through() owes ./checker/components.rank_by_reach() owes ./checker/components.ranks() owes ./checker/detours.leave_out() owes ./checker/detours.shortened() owes ./checker/graph_index.GraphIndex owes ./checker/groups.component_ranks() owes ./checker/groups.find_cycle() owes ./checker/groups.recursive_groups() owes ./checker/measures.remaining_by_narrowing() owes ./checker/measures.remaining_edges() owes ./checker/narrowing.Group.another_choice() owes ./checker/narrowing.Group.meet() owes ./checker/narrowing.Group.narrowed() owes ./checker/narrowing.Group.new() owes ./checker/narrowing.Group.peel() owes ./checker/narrowing.Group.ruled_out_in() owes ./checker/narrowing.Group.seeded() owes ./checker/narrowing.Group.shrinking_edges() owes ./checker/narrowing.Group.widen() owes ./checker/narrowing.one_way_edges() owes ./checker/narrowing.remaining_edges() owes ./checker/partition.Partition.of() owes ./checker/size_graph.SizeGraph owes ./checker/stretches.Stretches owes ./checker/survey.findings() owes ./checker/survey.outcome_of() owes room for claim 2650503870721592624
+  standing_ignores_order owes ./checker/closure.Closure owes ./checker/closure.find_cycle_through() owes ./checker/components.rank_by_reach() owes ./checker/components.ranks() owes ./checker/detours.Remainder.cut_at() owes ./checker/detours.Remainder.try_split() owes ./checker/detours.leave_out() owes ./checker/detours.shortened() owes ./checker/graph_index.GraphIndex owes ./checker/groups.component_ranks() owes ./checker/groups.find_cycle() owes ./checker/groups.recursive_groups() owes ./checker/groups.remaining_edges() owes ./checker/groups.rounds_for() owes ./checker/narrowing.Network.meet() owes ./checker/narrowing.Network.narrowed() owes ./checker/narrowing.Network.new() owes ./checker/narrowing.Network.peel() owes ./checker/narrowing.Network.ruled_out_in() owes ./checker/narrowing.Network.ruled_out_near() owes ./checker/narrowing.Network.seeded() owes ./checker/narrowing.Network.shrinking_edges() owes ./checker/narrowing.Network.shrinking_edges_in() owes ./checker/narrowing.Network.start_over() owes ./checker/narrowing.Network.try_edge() owes ./checker/narrowing.Network.widen() owes ./checker/narrowing.one_way_edges() owes ./checker/narrowing.remaining_after_trying() owes ./checker/narrowing.remaining_by_narrowing() owes ./checker/partition.Partition.of() owes ./checker/size_graph.SizeGraph owes ./checker/stretches.Stretches owes ./checker/survey.findings() owes ./checker/survey.outcome_of() owes ./checker/tracing.remaining_by_tracing() owes room for claim 3304377357097612869
+  standing_is_exact owes ./checker/closure.Closure owes ./checker/closure.find_cycle_through() owes ./checker/components.rank_by_reach() owes ./checker/components.ranks() owes ./checker/detours.Remainder.cut_at() owes ./checker/detours.Remainder.try_split() owes ./checker/detours.leave_out() owes ./checker/detours.shortened() owes ./checker/graph_index.GraphIndex owes ./checker/groups.component_ranks() owes ./checker/groups.find_cycle() owes ./checker/groups.recursive_groups() owes ./checker/groups.remaining_edges() owes ./checker/groups.rounds_for() owes ./checker/narrowing.Network.meet() owes ./checker/narrowing.Network.narrowed() owes ./checker/narrowing.Network.new() owes ./checker/narrowing.Network.peel() owes ./checker/narrowing.Network.ruled_out_in() owes ./checker/narrowing.Network.ruled_out_near() owes ./checker/narrowing.Network.seeded() owes ./checker/narrowing.Network.shrinking_edges() owes ./checker/narrowing.Network.shrinking_edges_in() owes ./checker/narrowing.Network.start_over() owes ./checker/narrowing.Network.try_edge() owes ./checker/narrowing.Network.widen() owes ./checker/narrowing.one_way_edges() owes ./checker/narrowing.remaining_after_trying() owes ./checker/narrowing.remaining_by_narrowing() owes ./checker/partition.Partition.of() owes ./checker/size_graph.SizeGraph owes ./checker/stretches.Stretches owes ./checker/survey.findings() owes ./checker/survey.outcome_of() owes ./checker/tracing.remaining_by_tracing() owes room for claim 2650503870721592624
   standing_is_true
   state_of
-  verdict_is_exact owes ./checker/closure.Closure owes ./checker/closure.find_cycle_through() owes ./checker/components.rank_by_reach() owes ./checker/components.ranks() owes ./checker/detours.leave_out() owes ./checker/detours.shortened() owes ./checker/graph_index.GraphIndex owes ./checker/groups.component_ranks() owes ./checker/groups.find_cycle() owes ./checker/groups.recursive_groups() owes ./checker/measures.remaining_by_narrowing() owes ./checker/measures.remaining_edges() owes ./checker/narrowing.Group.another_choice() owes ./checker/narrowing.Group.meet() owes ./checker/narrowing.Group.narrowed() owes ./checker/narrowing.Group.new() owes ./checker/narrowing.Group.peel() owes ./checker/narrowing.Group.ruled_out_in() owes ./checker/narrowing.Group.seeded() owes ./checker/narrowing.Group.shrinking_edges() owes ./checker/narrowing.Group.widen() owes ./checker/narrowing.one_way_edges() owes ./checker/narrowing.remaining_edges() owes ./checker/size_graph.SizeGraph owes ./checker/stretches.Stretches owes room for claim 607550955989464400
+  verdict_is_exact owes ./checker/closure.Closure owes ./checker/closure.find_cycle_through() owes ./checker/components.rank_by_reach() owes ./checker/components.ranks() owes ./checker/detours.Remainder.cut_at() owes ./checker/detours.Remainder.try_split() owes ./checker/detours.leave_out() owes ./checker/detours.shortened() owes ./checker/graph_index.GraphIndex owes ./checker/groups.component_ranks() owes ./checker/groups.find_cycle() owes ./checker/groups.recursive_groups() owes ./checker/groups.remaining_edges() owes ./checker/groups.rounds_for() owes ./checker/narrowing.Network.meet() owes ./checker/narrowing.Network.narrowed() owes ./checker/narrowing.Network.new() owes ./checker/narrowing.Network.peel() owes ./checker/narrowing.Network.ruled_out_in() owes ./checker/narrowing.Network.ruled_out_near() owes ./checker/narrowing.Network.seeded() owes ./checker/narrowing.Network.shrinking_edges() owes ./checker/narrowing.Network.shrinking_edges_in() owes ./checker/narrowing.Network.start_over() owes ./checker/narrowing.Network.try_edge() owes ./checker/narrowing.Network.widen() owes ./checker/narrowing.one_way_edges() owes ./checker/narrowing.remaining_after_trying() owes ./checker/narrowing.remaining_by_narrowing() owes ./checker/size_graph.SizeGraph owes ./checker/stretches.Stretches owes ./checker/tracing.remaining_by_tracing() owes room for claim 607550955989464400
 ./meaning
   (its check supposed facts of unnamed instances)
   Order.compares
@@ -487,24 +517,24 @@ version 5
   (its check supposed facts of unnamed instances)
   Item.name#cells
   Item.word_#cells
-  accepted_numbers_stop owes ./checker/closure.Closure owes ./checker/closure.find_cycle_through() owes ./checker/components.rank_by_reach() owes ./checker/components.ranks() owes ./checker/detours.leave_out() owes ./checker/detours.shortened() owes ./checker/graph_index.GraphIndex owes ./checker/groups.component_ranks() owes ./checker/groups.find_cycle() owes ./checker/groups.recursive_groups() owes ./checker/measures.remaining_by_narrowing() owes ./checker/measures.remaining_edges() owes ./checker/narrowing.Group.another_choice() owes ./checker/narrowing.Group.meet() owes ./checker/narrowing.Group.narrowed() owes ./checker/narrowing.Group.new() owes ./checker/narrowing.Group.peel() owes ./checker/narrowing.Group.ruled_out_in() owes ./checker/narrowing.Group.seeded() owes ./checker/narrowing.Group.shrinking_edges() owes ./checker/narrowing.Group.widen() owes ./checker/narrowing.one_way_edges() owes ./checker/narrowing.remaining_edges() owes ./checker/size_graph.SizeGraph owes ./checker/stretches.Stretches owes room for claim 2843083310069043588
-  accepted_records_stop owes ./checker/closure.Closure owes ./checker/closure.find_cycle_through() owes ./checker/components.rank_by_reach() owes ./checker/components.ranks() owes ./checker/detours.leave_out() owes ./checker/detours.shortened() owes ./checker/graph_index.GraphIndex owes ./checker/groups.component_ranks() owes ./checker/groups.find_cycle() owes ./checker/groups.recursive_groups() owes ./checker/measures.remaining_by_narrowing() owes ./checker/measures.remaining_edges() owes ./checker/narrowing.Group.another_choice() owes ./checker/narrowing.Group.meet() owes ./checker/narrowing.Group.narrowed() owes ./checker/narrowing.Group.new() owes ./checker/narrowing.Group.peel() owes ./checker/narrowing.Group.ruled_out_in() owes ./checker/narrowing.Group.seeded() owes ./checker/narrowing.Group.shrinking_edges() owes ./checker/narrowing.Group.widen() owes ./checker/narrowing.one_way_edges() owes ./checker/narrowing.remaining_edges() owes ./checker/size_graph.SizeGraph owes ./checker/stretches.Stretches owes room for claim 2843083310069043588
-  accepted_texts_stop owes ./checker/closure.Closure owes ./checker/closure.find_cycle_through() owes ./checker/components.rank_by_reach() owes ./checker/components.ranks() owes ./checker/detours.leave_out() owes ./checker/detours.shortened() owes ./checker/graph_index.GraphIndex owes ./checker/groups.component_ranks() owes ./checker/groups.find_cycle() owes ./checker/groups.recursive_groups() owes ./checker/measures.remaining_by_narrowing() owes ./checker/measures.remaining_edges() owes ./checker/narrowing.Group.another_choice() owes ./checker/narrowing.Group.meet() owes ./checker/narrowing.Group.narrowed() owes ./checker/narrowing.Group.new() owes ./checker/narrowing.Group.peel() owes ./checker/narrowing.Group.ruled_out_in() owes ./checker/narrowing.Group.seeded() owes ./checker/narrowing.Group.shrinking_edges() owes ./checker/narrowing.Group.widen() owes ./checker/narrowing.one_way_edges() owes ./checker/narrowing.remaining_edges() owes ./checker/size_graph.SizeGraph owes ./checker/stretches.Stretches owes room for claim 2843083310069043588
-  check_numbers owes ./checker/closure.Closure owes ./checker/closure.by_caller() owes ./checker/closure.edges_of_last() owes ./checker/closure.find_cycle_through() owes ./checker/components.postorder() owes ./checker/components.rank_by_reach() owes ./checker/components.ranks() owes ./checker/detours.by_caller() owes ./checker/detours.leave_out() owes ./checker/detours.shortened() owes ./checker/graph_index.GraphIndex owes ./checker/groups.busiest_definition() owes ./checker/groups.component_ranks() owes ./checker/groups.find_cycle() owes ./checker/groups.is_nearly_all() owes ./checker/groups.recursive_groups() owes ./checker/measures.remaining_by_narrowing() owes ./checker/measures.remaining_edges() owes ./checker/measures.traced_back() owes ./checker/narrowing.Group.another_choice() owes ./checker/narrowing.Group.meet() owes ./checker/narrowing.Group.narrowed() owes ./checker/narrowing.Group.new() owes ./checker/narrowing.Group.peel() owes ./checker/narrowing.Group.region_around() owes ./checker/narrowing.Group.remove() owes ./checker/narrowing.Group.ruled_out_in() owes ./checker/narrowing.Group.seeded() owes ./checker/narrowing.Group.shrinking_edges() owes ./checker/narrowing.Group.step_of() owes ./checker/narrowing.Group.widen() owes ./checker/narrowing.agree() owes ./checker/narrowing.one_way_edges() owes ./checker/narrowing.remaining_edges() owes ./checker/size_graph.SizeGraph owes ./checker/stretches.Stretches owes ./checker/stretches.Stretches.between()
-  check_numbers_within owes ./checker/closure.Closure owes ./checker/closure.by_caller() owes ./checker/closure.edges_of_last() owes ./checker/closure.find_cycle_through() owes ./checker/components.postorder() owes ./checker/components.rank_by_reach() owes ./checker/components.ranks() owes ./checker/detours.by_caller() owes ./checker/detours.leave_out() owes ./checker/detours.shortened() owes ./checker/graph_index.GraphIndex owes ./checker/groups.busiest_definition() owes ./checker/groups.component_ranks() owes ./checker/groups.find_cycle() owes ./checker/groups.is_nearly_all() owes ./checker/groups.recursive_groups() owes ./checker/measures.remaining_by_narrowing() owes ./checker/measures.remaining_edges() owes ./checker/measures.traced_back() owes ./checker/narrowing.Group.another_choice() owes ./checker/narrowing.Group.meet() owes ./checker/narrowing.Group.narrowed() owes ./checker/narrowing.Group.new() owes ./checker/narrowing.Group.peel() owes ./checker/narrowing.Group.region_around() owes ./checker/narrowing.Group.remove() owes ./checker/narrowing.Group.ruled_out_in() owes ./checker/narrowing.Group.seeded() owes ./checker/narrowing.Group.shrinking_edges() owes ./checker/narrowing.Group.step_of() owes ./checker/narrowing.Group.widen() owes ./checker/narrowing.agree() owes ./checker/narrowing.one_way_edges() owes ./checker/narrowing.remaining_edges() owes ./checker/size_graph.SizeGraph owes ./checker/stretches.Stretches owes ./checker/stretches.Stretches.between()
-  check_records owes ./checker/closure.Closure owes ./checker/closure.by_caller() owes ./checker/closure.edges_of_last() owes ./checker/closure.find_cycle_through() owes ./checker/components.postorder() owes ./checker/components.rank_by_reach() owes ./checker/components.ranks() owes ./checker/detours.by_caller() owes ./checker/detours.leave_out() owes ./checker/detours.shortened() owes ./checker/graph_index.GraphIndex owes ./checker/groups.busiest_definition() owes ./checker/groups.component_ranks() owes ./checker/groups.find_cycle() owes ./checker/groups.is_nearly_all() owes ./checker/groups.recursive_groups() owes ./checker/measures.remaining_by_narrowing() owes ./checker/measures.remaining_edges() owes ./checker/measures.traced_back() owes ./checker/narrowing.Group.another_choice() owes ./checker/narrowing.Group.meet() owes ./checker/narrowing.Group.narrowed() owes ./checker/narrowing.Group.new() owes ./checker/narrowing.Group.peel() owes ./checker/narrowing.Group.region_around() owes ./checker/narrowing.Group.remove() owes ./checker/narrowing.Group.ruled_out_in() owes ./checker/narrowing.Group.seeded() owes ./checker/narrowing.Group.shrinking_edges() owes ./checker/narrowing.Group.step_of() owes ./checker/narrowing.Group.widen() owes ./checker/narrowing.agree() owes ./checker/narrowing.one_way_edges() owes ./checker/narrowing.remaining_edges() owes ./checker/size_graph.SizeGraph owes ./checker/stretches.Stretches owes ./checker/stretches.Stretches.between()
-  check_records_within owes ./checker/closure.Closure owes ./checker/closure.by_caller() owes ./checker/closure.edges_of_last() owes ./checker/closure.find_cycle_through() owes ./checker/components.postorder() owes ./checker/components.rank_by_reach() owes ./checker/components.ranks() owes ./checker/detours.by_caller() owes ./checker/detours.leave_out() owes ./checker/detours.shortened() owes ./checker/graph_index.GraphIndex owes ./checker/groups.busiest_definition() owes ./checker/groups.component_ranks() owes ./checker/groups.find_cycle() owes ./checker/groups.is_nearly_all() owes ./checker/groups.recursive_groups() owes ./checker/measures.remaining_by_narrowing() owes ./checker/measures.remaining_edges() owes ./checker/measures.traced_back() owes ./checker/narrowing.Group.another_choice() owes ./checker/narrowing.Group.meet() owes ./checker/narrowing.Group.narrowed() owes ./checker/narrowing.Group.new() owes ./checker/narrowing.Group.peel() owes ./checker/narrowing.Group.region_around() owes ./checker/narrowing.Group.remove() owes ./checker/narrowing.Group.ruled_out_in() owes ./checker/narrowing.Group.seeded() owes ./checker/narrowing.Group.shrinking_edges() owes ./checker/narrowing.Group.step_of() owes ./checker/narrowing.Group.widen() owes ./checker/narrowing.agree() owes ./checker/narrowing.one_way_edges() owes ./checker/narrowing.remaining_edges() owes ./checker/size_graph.SizeGraph owes ./checker/stretches.Stretches owes ./checker/stretches.Stretches.between()
-  check_texts owes ./checker/closure.Closure owes ./checker/closure.by_caller() owes ./checker/closure.edges_of_last() owes ./checker/closure.find_cycle_through() owes ./checker/components.postorder() owes ./checker/components.rank_by_reach() owes ./checker/components.ranks() owes ./checker/detours.by_caller() owes ./checker/detours.leave_out() owes ./checker/detours.shortened() owes ./checker/graph_index.GraphIndex owes ./checker/groups.busiest_definition() owes ./checker/groups.component_ranks() owes ./checker/groups.find_cycle() owes ./checker/groups.is_nearly_all() owes ./checker/groups.recursive_groups() owes ./checker/measures.remaining_by_narrowing() owes ./checker/measures.remaining_edges() owes ./checker/measures.traced_back() owes ./checker/narrowing.Group.another_choice() owes ./checker/narrowing.Group.meet() owes ./checker/narrowing.Group.narrowed() owes ./checker/narrowing.Group.new() owes ./checker/narrowing.Group.peel() owes ./checker/narrowing.Group.region_around() owes ./checker/narrowing.Group.remove() owes ./checker/narrowing.Group.ruled_out_in() owes ./checker/narrowing.Group.seeded() owes ./checker/narrowing.Group.shrinking_edges() owes ./checker/narrowing.Group.step_of() owes ./checker/narrowing.Group.widen() owes ./checker/narrowing.agree() owes ./checker/narrowing.one_way_edges() owes ./checker/narrowing.remaining_edges() owes ./checker/size_graph.SizeGraph owes ./checker/stretches.Stretches owes ./checker/stretches.Stretches.between()
-  check_texts_within owes ./checker/closure.Closure owes ./checker/closure.by_caller() owes ./checker/closure.edges_of_last() owes ./checker/closure.find_cycle_through() owes ./checker/components.postorder() owes ./checker/components.rank_by_reach() owes ./checker/components.ranks() owes ./checker/detours.by_caller() owes ./checker/detours.leave_out() owes ./checker/detours.shortened() owes ./checker/graph_index.GraphIndex owes ./checker/groups.busiest_definition() owes ./checker/groups.component_ranks() owes ./checker/groups.find_cycle() owes ./checker/groups.is_nearly_all() owes ./checker/groups.recursive_groups() owes ./checker/measures.remaining_by_narrowing() owes ./checker/measures.remaining_edges() owes ./checker/measures.traced_back() owes ./checker/narrowing.Group.another_choice() owes ./checker/narrowing.Group.meet() owes ./checker/narrowing.Group.narrowed() owes ./checker/narrowing.Group.new() owes ./checker/narrowing.Group.peel() owes ./checker/narrowing.Group.region_around() owes ./checker/narrowing.Group.remove() owes ./checker/narrowing.Group.ruled_out_in() owes ./checker/narrowing.Group.seeded() owes ./checker/narrowing.Group.shrinking_edges() owes ./checker/narrowing.Group.step_of() owes ./checker/narrowing.Group.widen() owes ./checker/narrowing.agree() owes ./checker/narrowing.one_way_edges() owes ./checker/narrowing.remaining_edges() owes ./checker/size_graph.SizeGraph owes ./checker/stretches.Stretches owes ./checker/stretches.Stretches.between()
-  check_with_laws owes ./checker/closure.Closure owes ./checker/closure.by_caller() owes ./checker/closure.edges_of_last() owes ./checker/closure.find_cycle_through() owes ./checker/components.postorder() owes ./checker/components.rank_by_reach() owes ./checker/components.ranks() owes ./checker/detours.by_caller() owes ./checker/detours.leave_out() owes ./checker/detours.shortened() owes ./checker/graph_index.GraphIndex owes ./checker/groups.busiest_definition() owes ./checker/groups.component_ranks() owes ./checker/groups.find_cycle() owes ./checker/groups.is_nearly_all() owes ./checker/groups.recursive_groups() owes ./checker/measures.remaining_by_narrowing() owes ./checker/measures.remaining_edges() owes ./checker/measures.traced_back() owes ./checker/narrowing.Group.another_choice() owes ./checker/narrowing.Group.meet() owes ./checker/narrowing.Group.narrowed() owes ./checker/narrowing.Group.new() owes ./checker/narrowing.Group.peel() owes ./checker/narrowing.Group.region_around() owes ./checker/narrowing.Group.remove() owes ./checker/narrowing.Group.ruled_out_in() owes ./checker/narrowing.Group.seeded() owes ./checker/narrowing.Group.shrinking_edges() owes ./checker/narrowing.Group.step_of() owes ./checker/narrowing.Group.widen() owes ./checker/narrowing.agree() owes ./checker/narrowing.one_way_edges() owes ./checker/narrowing.remaining_edges() owes ./checker/size_graph.SizeGraph owes ./checker/stretches.Stretches owes ./checker/stretches.Stretches.between()
+  accepted_numbers_stop owes ./checker/closure.Closure owes ./checker/closure.find_cycle_through() owes ./checker/components.rank_by_reach() owes ./checker/components.ranks() owes ./checker/detours.Remainder.cut_at() owes ./checker/detours.Remainder.try_split() owes ./checker/detours.leave_out() owes ./checker/detours.shortened() owes ./checker/graph_index.GraphIndex owes ./checker/groups.component_ranks() owes ./checker/groups.find_cycle() owes ./checker/groups.recursive_groups() owes ./checker/groups.remaining_edges() owes ./checker/groups.rounds_for() owes ./checker/narrowing.Network.meet() owes ./checker/narrowing.Network.narrowed() owes ./checker/narrowing.Network.new() owes ./checker/narrowing.Network.peel() owes ./checker/narrowing.Network.ruled_out_in() owes ./checker/narrowing.Network.ruled_out_near() owes ./checker/narrowing.Network.seeded() owes ./checker/narrowing.Network.shrinking_edges() owes ./checker/narrowing.Network.shrinking_edges_in() owes ./checker/narrowing.Network.start_over() owes ./checker/narrowing.Network.try_edge() owes ./checker/narrowing.Network.widen() owes ./checker/narrowing.one_way_edges() owes ./checker/narrowing.remaining_after_trying() owes ./checker/narrowing.remaining_by_narrowing() owes ./checker/size_graph.SizeGraph owes ./checker/stretches.Stretches owes ./checker/tracing.remaining_by_tracing() owes room for claim 2843083310069043588
+  accepted_records_stop owes ./checker/closure.Closure owes ./checker/closure.find_cycle_through() owes ./checker/components.rank_by_reach() owes ./checker/components.ranks() owes ./checker/detours.Remainder.cut_at() owes ./checker/detours.Remainder.try_split() owes ./checker/detours.leave_out() owes ./checker/detours.shortened() owes ./checker/graph_index.GraphIndex owes ./checker/groups.component_ranks() owes ./checker/groups.find_cycle() owes ./checker/groups.recursive_groups() owes ./checker/groups.remaining_edges() owes ./checker/groups.rounds_for() owes ./checker/narrowing.Network.meet() owes ./checker/narrowing.Network.narrowed() owes ./checker/narrowing.Network.new() owes ./checker/narrowing.Network.peel() owes ./checker/narrowing.Network.ruled_out_in() owes ./checker/narrowing.Network.ruled_out_near() owes ./checker/narrowing.Network.seeded() owes ./checker/narrowing.Network.shrinking_edges() owes ./checker/narrowing.Network.shrinking_edges_in() owes ./checker/narrowing.Network.start_over() owes ./checker/narrowing.Network.try_edge() owes ./checker/narrowing.Network.widen() owes ./checker/narrowing.one_way_edges() owes ./checker/narrowing.remaining_after_trying() owes ./checker/narrowing.remaining_by_narrowing() owes ./checker/size_graph.SizeGraph owes ./checker/stretches.Stretches owes ./checker/tracing.remaining_by_tracing() owes room for claim 2843083310069043588
+  accepted_texts_stop owes ./checker/closure.Closure owes ./checker/closure.find_cycle_through() owes ./checker/components.rank_by_reach() owes ./checker/components.ranks() owes ./checker/detours.Remainder.cut_at() owes ./checker/detours.Remainder.try_split() owes ./checker/detours.leave_out() owes ./checker/detours.shortened() owes ./checker/graph_index.GraphIndex owes ./checker/groups.component_ranks() owes ./checker/groups.find_cycle() owes ./checker/groups.recursive_groups() owes ./checker/groups.remaining_edges() owes ./checker/groups.rounds_for() owes ./checker/narrowing.Network.meet() owes ./checker/narrowing.Network.narrowed() owes ./checker/narrowing.Network.new() owes ./checker/narrowing.Network.peel() owes ./checker/narrowing.Network.ruled_out_in() owes ./checker/narrowing.Network.ruled_out_near() owes ./checker/narrowing.Network.seeded() owes ./checker/narrowing.Network.shrinking_edges() owes ./checker/narrowing.Network.shrinking_edges_in() owes ./checker/narrowing.Network.start_over() owes ./checker/narrowing.Network.try_edge() owes ./checker/narrowing.Network.widen() owes ./checker/narrowing.one_way_edges() owes ./checker/narrowing.remaining_after_trying() owes ./checker/narrowing.remaining_by_narrowing() owes ./checker/size_graph.SizeGraph owes ./checker/stretches.Stretches owes ./checker/tracing.remaining_by_tracing() owes room for claim 2843083310069043588
+  check_numbers owes ./checker/closure.Closure owes ./checker/closure.by_caller() owes ./checker/closure.edges_of_last() owes ./checker/closure.find_cycle_through() owes ./checker/components.postorder() owes ./checker/components.rank_by_reach() owes ./checker/components.ranks() owes ./checker/detours.Remainder.cut_at() owes ./checker/detours.Remainder.try_split() owes ./checker/detours.leave_out() owes ./checker/detours.positions_by_caller() owes ./checker/detours.shortened() owes ./checker/graph_index.GraphIndex owes ./checker/groups.busiest_definition() owes ./checker/groups.component_ranks() owes ./checker/groups.find_cycle() owes ./checker/groups.is_nearly_all() owes ./checker/groups.recursive_groups() owes ./checker/groups.remaining_edges() owes ./checker/groups.rounds_for() owes ./checker/narrowing.Network.meet() owes ./checker/narrowing.Network.narrowed() owes ./checker/narrowing.Network.new() owes ./checker/narrowing.Network.peel() owes ./checker/narrowing.Network.region_around() owes ./checker/narrowing.Network.remove() owes ./checker/narrowing.Network.ruled_out_in() owes ./checker/narrowing.Network.ruled_out_near() owes ./checker/narrowing.Network.seeded() owes ./checker/narrowing.Network.shrinking_edges() owes ./checker/narrowing.Network.shrinking_edges_in() owes ./checker/narrowing.Network.start_over() owes ./checker/narrowing.Network.step_of() owes ./checker/narrowing.Network.try_edge() owes ./checker/narrowing.Network.widen() owes ./checker/narrowing.agree() owes ./checker/narrowing.one_way_edges() owes ./checker/narrowing.remaining_after_trying() owes ./checker/narrowing.remaining_by_narrowing() owes ./checker/size_graph.SizeGraph owes ./checker/stretches.Stretches owes ./checker/stretches.Stretches.between() owes ./checker/tracing.remaining_by_tracing() owes ./checker/tracing.traced_back()
+  check_numbers_within owes ./checker/closure.Closure owes ./checker/closure.by_caller() owes ./checker/closure.edges_of_last() owes ./checker/closure.find_cycle_through() owes ./checker/components.postorder() owes ./checker/components.rank_by_reach() owes ./checker/components.ranks() owes ./checker/detours.Remainder.cut_at() owes ./checker/detours.Remainder.try_split() owes ./checker/detours.leave_out() owes ./checker/detours.positions_by_caller() owes ./checker/detours.shortened() owes ./checker/graph_index.GraphIndex owes ./checker/groups.busiest_definition() owes ./checker/groups.component_ranks() owes ./checker/groups.find_cycle() owes ./checker/groups.is_nearly_all() owes ./checker/groups.recursive_groups() owes ./checker/groups.remaining_edges() owes ./checker/groups.rounds_for() owes ./checker/narrowing.Network.meet() owes ./checker/narrowing.Network.narrowed() owes ./checker/narrowing.Network.new() owes ./checker/narrowing.Network.peel() owes ./checker/narrowing.Network.region_around() owes ./checker/narrowing.Network.remove() owes ./checker/narrowing.Network.ruled_out_in() owes ./checker/narrowing.Network.ruled_out_near() owes ./checker/narrowing.Network.seeded() owes ./checker/narrowing.Network.shrinking_edges() owes ./checker/narrowing.Network.shrinking_edges_in() owes ./checker/narrowing.Network.start_over() owes ./checker/narrowing.Network.step_of() owes ./checker/narrowing.Network.try_edge() owes ./checker/narrowing.Network.widen() owes ./checker/narrowing.agree() owes ./checker/narrowing.one_way_edges() owes ./checker/narrowing.remaining_after_trying() owes ./checker/narrowing.remaining_by_narrowing() owes ./checker/size_graph.SizeGraph owes ./checker/stretches.Stretches owes ./checker/stretches.Stretches.between() owes ./checker/tracing.remaining_by_tracing() owes ./checker/tracing.traced_back()
+  check_records owes ./checker/closure.Closure owes ./checker/closure.by_caller() owes ./checker/closure.edges_of_last() owes ./checker/closure.find_cycle_through() owes ./checker/components.postorder() owes ./checker/components.rank_by_reach() owes ./checker/components.ranks() owes ./checker/detours.Remainder.cut_at() owes ./checker/detours.Remainder.try_split() owes ./checker/detours.leave_out() owes ./checker/detours.positions_by_caller() owes ./checker/detours.shortened() owes ./checker/graph_index.GraphIndex owes ./checker/groups.busiest_definition() owes ./checker/groups.component_ranks() owes ./checker/groups.find_cycle() owes ./checker/groups.is_nearly_all() owes ./checker/groups.recursive_groups() owes ./checker/groups.remaining_edges() owes ./checker/groups.rounds_for() owes ./checker/narrowing.Network.meet() owes ./checker/narrowing.Network.narrowed() owes ./checker/narrowing.Network.new() owes ./checker/narrowing.Network.peel() owes ./checker/narrowing.Network.region_around() owes ./checker/narrowing.Network.remove() owes ./checker/narrowing.Network.ruled_out_in() owes ./checker/narrowing.Network.ruled_out_near() owes ./checker/narrowing.Network.seeded() owes ./checker/narrowing.Network.shrinking_edges() owes ./checker/narrowing.Network.shrinking_edges_in() owes ./checker/narrowing.Network.start_over() owes ./checker/narrowing.Network.step_of() owes ./checker/narrowing.Network.try_edge() owes ./checker/narrowing.Network.widen() owes ./checker/narrowing.agree() owes ./checker/narrowing.one_way_edges() owes ./checker/narrowing.remaining_after_trying() owes ./checker/narrowing.remaining_by_narrowing() owes ./checker/size_graph.SizeGraph owes ./checker/stretches.Stretches owes ./checker/stretches.Stretches.between() owes ./checker/tracing.remaining_by_tracing() owes ./checker/tracing.traced_back()
+  check_records_within owes ./checker/closure.Closure owes ./checker/closure.by_caller() owes ./checker/closure.edges_of_last() owes ./checker/closure.find_cycle_through() owes ./checker/components.postorder() owes ./checker/components.rank_by_reach() owes ./checker/components.ranks() owes ./checker/detours.Remainder.cut_at() owes ./checker/detours.Remainder.try_split() owes ./checker/detours.leave_out() owes ./checker/detours.positions_by_caller() owes ./checker/detours.shortened() owes ./checker/graph_index.GraphIndex owes ./checker/groups.busiest_definition() owes ./checker/groups.component_ranks() owes ./checker/groups.find_cycle() owes ./checker/groups.is_nearly_all() owes ./checker/groups.recursive_groups() owes ./checker/groups.remaining_edges() owes ./checker/groups.rounds_for() owes ./checker/narrowing.Network.meet() owes ./checker/narrowing.Network.narrowed() owes ./checker/narrowing.Network.new() owes ./checker/narrowing.Network.peel() owes ./checker/narrowing.Network.region_around() owes ./checker/narrowing.Network.remove() owes ./checker/narrowing.Network.ruled_out_in() owes ./checker/narrowing.Network.ruled_out_near() owes ./checker/narrowing.Network.seeded() owes ./checker/narrowing.Network.shrinking_edges() owes ./checker/narrowing.Network.shrinking_edges_in() owes ./checker/narrowing.Network.start_over() owes ./checker/narrowing.Network.step_of() owes ./checker/narrowing.Network.try_edge() owes ./checker/narrowing.Network.widen() owes ./checker/narrowing.agree() owes ./checker/narrowing.one_way_edges() owes ./checker/narrowing.remaining_after_trying() owes ./checker/narrowing.remaining_by_narrowing() owes ./checker/size_graph.SizeGraph owes ./checker/stretches.Stretches owes ./checker/stretches.Stretches.between() owes ./checker/tracing.remaining_by_tracing() owes ./checker/tracing.traced_back()
+  check_texts owes ./checker/closure.Closure owes ./checker/closure.by_caller() owes ./checker/closure.edges_of_last() owes ./checker/closure.find_cycle_through() owes ./checker/components.postorder() owes ./checker/components.rank_by_reach() owes ./checker/components.ranks() owes ./checker/detours.Remainder.cut_at() owes ./checker/detours.Remainder.try_split() owes ./checker/detours.leave_out() owes ./checker/detours.positions_by_caller() owes ./checker/detours.shortened() owes ./checker/graph_index.GraphIndex owes ./checker/groups.busiest_definition() owes ./checker/groups.component_ranks() owes ./checker/groups.find_cycle() owes ./checker/groups.is_nearly_all() owes ./checker/groups.recursive_groups() owes ./checker/groups.remaining_edges() owes ./checker/groups.rounds_for() owes ./checker/narrowing.Network.meet() owes ./checker/narrowing.Network.narrowed() owes ./checker/narrowing.Network.new() owes ./checker/narrowing.Network.peel() owes ./checker/narrowing.Network.region_around() owes ./checker/narrowing.Network.remove() owes ./checker/narrowing.Network.ruled_out_in() owes ./checker/narrowing.Network.ruled_out_near() owes ./checker/narrowing.Network.seeded() owes ./checker/narrowing.Network.shrinking_edges() owes ./checker/narrowing.Network.shrinking_edges_in() owes ./checker/narrowing.Network.start_over() owes ./checker/narrowing.Network.step_of() owes ./checker/narrowing.Network.try_edge() owes ./checker/narrowing.Network.widen() owes ./checker/narrowing.agree() owes ./checker/narrowing.one_way_edges() owes ./checker/narrowing.remaining_after_trying() owes ./checker/narrowing.remaining_by_narrowing() owes ./checker/size_graph.SizeGraph owes ./checker/stretches.Stretches owes ./checker/stretches.Stretches.between() owes ./checker/tracing.remaining_by_tracing() owes ./checker/tracing.traced_back()
+  check_texts_within owes ./checker/closure.Closure owes ./checker/closure.by_caller() owes ./checker/closure.edges_of_last() owes ./checker/closure.find_cycle_through() owes ./checker/components.postorder() owes ./checker/components.rank_by_reach() owes ./checker/components.ranks() owes ./checker/detours.Remainder.cut_at() owes ./checker/detours.Remainder.try_split() owes ./checker/detours.leave_out() owes ./checker/detours.positions_by_caller() owes ./checker/detours.shortened() owes ./checker/graph_index.GraphIndex owes ./checker/groups.busiest_definition() owes ./checker/groups.component_ranks() owes ./checker/groups.find_cycle() owes ./checker/groups.is_nearly_all() owes ./checker/groups.recursive_groups() owes ./checker/groups.remaining_edges() owes ./checker/groups.rounds_for() owes ./checker/narrowing.Network.meet() owes ./checker/narrowing.Network.narrowed() owes ./checker/narrowing.Network.new() owes ./checker/narrowing.Network.peel() owes ./checker/narrowing.Network.region_around() owes ./checker/narrowing.Network.remove() owes ./checker/narrowing.Network.ruled_out_in() owes ./checker/narrowing.Network.ruled_out_near() owes ./checker/narrowing.Network.seeded() owes ./checker/narrowing.Network.shrinking_edges() owes ./checker/narrowing.Network.shrinking_edges_in() owes ./checker/narrowing.Network.start_over() owes ./checker/narrowing.Network.step_of() owes ./checker/narrowing.Network.try_edge() owes ./checker/narrowing.Network.widen() owes ./checker/narrowing.agree() owes ./checker/narrowing.one_way_edges() owes ./checker/narrowing.remaining_after_trying() owes ./checker/narrowing.remaining_by_narrowing() owes ./checker/size_graph.SizeGraph owes ./checker/stretches.Stretches owes ./checker/stretches.Stretches.between() owes ./checker/tracing.remaining_by_tracing() owes ./checker/tracing.traced_back()
+  check_with_laws owes ./checker/closure.Closure owes ./checker/closure.by_caller() owes ./checker/closure.edges_of_last() owes ./checker/closure.find_cycle_through() owes ./checker/components.postorder() owes ./checker/components.rank_by_reach() owes ./checker/components.ranks() owes ./checker/detours.Remainder.cut_at() owes ./checker/detours.Remainder.try_split() owes ./checker/detours.leave_out() owes ./checker/detours.positions_by_caller() owes ./checker/detours.shortened() owes ./checker/graph_index.GraphIndex owes ./checker/groups.busiest_definition() owes ./checker/groups.component_ranks() owes ./checker/groups.find_cycle() owes ./checker/groups.is_nearly_all() owes ./checker/groups.recursive_groups() owes ./checker/groups.remaining_edges() owes ./checker/groups.rounds_for() owes ./checker/narrowing.Network.meet() owes ./checker/narrowing.Network.narrowed() owes ./checker/narrowing.Network.new() owes ./checker/narrowing.Network.peel() owes ./checker/narrowing.Network.region_around() owes ./checker/narrowing.Network.remove() owes ./checker/narrowing.Network.ruled_out_in() owes ./checker/narrowing.Network.ruled_out_near() owes ./checker/narrowing.Network.seeded() owes ./checker/narrowing.Network.shrinking_edges() owes ./checker/narrowing.Network.shrinking_edges_in() owes ./checker/narrowing.Network.start_over() owes ./checker/narrowing.Network.step_of() owes ./checker/narrowing.Network.try_edge() owes ./checker/narrowing.Network.widen() owes ./checker/narrowing.agree() owes ./checker/narrowing.one_way_edges() owes ./checker/narrowing.remaining_after_trying() owes ./checker/narrowing.remaining_by_narrowing() owes ./checker/size_graph.SizeGraph owes ./checker/stretches.Stretches owes ./checker/stretches.Stretches.between() owes ./checker/tracing.remaining_by_tracing() owes ./checker/tracing.traced_back()
   needs_no_search
-  report_on_numbers owes ./checker/closure.Closure owes ./checker/closure.by_caller() owes ./checker/closure.edges_of_last() owes ./checker/closure.find_cycle_through() owes ./checker/components.postorder() owes ./checker/components.rank_by_reach() owes ./checker/components.ranks() owes ./checker/detours.by_caller() owes ./checker/detours.leave_out() owes ./checker/detours.shortened() owes ./checker/graph_index.GraphIndex owes ./checker/groups.busiest_definition() owes ./checker/groups.component_ranks() owes ./checker/groups.find_cycle() owes ./checker/groups.is_nearly_all() owes ./checker/groups.recursive_groups() owes ./checker/measures.remaining_by_narrowing() owes ./checker/measures.remaining_edges() owes ./checker/measures.traced_back() owes ./checker/narrowing.Group.another_choice() owes ./checker/narrowing.Group.meet() owes ./checker/narrowing.Group.narrowed() owes ./checker/narrowing.Group.new() owes ./checker/narrowing.Group.peel() owes ./checker/narrowing.Group.region_around() owes ./checker/narrowing.Group.remove() owes ./checker/narrowing.Group.ruled_out_in() owes ./checker/narrowing.Group.seeded() owes ./checker/narrowing.Group.shrinking_edges() owes ./checker/narrowing.Group.step_of() owes ./checker/narrowing.Group.widen() owes ./checker/narrowing.agree() owes ./checker/narrowing.one_way_edges() owes ./checker/narrowing.remaining_edges() owes ./checker/partition.Partition.of() owes ./checker/partition.seated() owes ./checker/schedule.places() owes ./checker/size_graph.SizeGraph owes ./checker/stretches.Stretches owes ./checker/stretches.Stretches.between() owes ./checker/survey.findings() owes ./checker/survey.outcome_of() owes ./checker/survey.outgoing_edges() owes ./checker/survey.standing_of()
-  report_on_records owes ./checker/closure.Closure owes ./checker/closure.by_caller() owes ./checker/closure.edges_of_last() owes ./checker/closure.find_cycle_through() owes ./checker/components.postorder() owes ./checker/components.rank_by_reach() owes ./checker/components.ranks() owes ./checker/detours.by_caller() owes ./checker/detours.leave_out() owes ./checker/detours.shortened() owes ./checker/graph_index.GraphIndex owes ./checker/groups.busiest_definition() owes ./checker/groups.component_ranks() owes ./checker/groups.find_cycle() owes ./checker/groups.is_nearly_all() owes ./checker/groups.recursive_groups() owes ./checker/measures.remaining_by_narrowing() owes ./checker/measures.remaining_edges() owes ./checker/measures.traced_back() owes ./checker/narrowing.Group.another_choice() owes ./checker/narrowing.Group.meet() owes ./checker/narrowing.Group.narrowed() owes ./checker/narrowing.Group.new() owes ./checker/narrowing.Group.peel() owes ./checker/narrowing.Group.region_around() owes ./checker/narrowing.Group.remove() owes ./checker/narrowing.Group.ruled_out_in() owes ./checker/narrowing.Group.seeded() owes ./checker/narrowing.Group.shrinking_edges() owes ./checker/narrowing.Group.step_of() owes ./checker/narrowing.Group.widen() owes ./checker/narrowing.agree() owes ./checker/narrowing.one_way_edges() owes ./checker/narrowing.remaining_edges() owes ./checker/partition.Partition.of() owes ./checker/partition.seated() owes ./checker/schedule.places() owes ./checker/size_graph.SizeGraph owes ./checker/stretches.Stretches owes ./checker/stretches.Stretches.between() owes ./checker/survey.findings() owes ./checker/survey.outcome_of() owes ./checker/survey.outgoing_edges() owes ./checker/survey.standing_of()
-  report_on_texts owes ./checker/closure.Closure owes ./checker/closure.by_caller() owes ./checker/closure.edges_of_last() owes ./checker/closure.find_cycle_through() owes ./checker/components.postorder() owes ./checker/components.rank_by_reach() owes ./checker/components.ranks() owes ./checker/detours.by_caller() owes ./checker/detours.leave_out() owes ./checker/detours.shortened() owes ./checker/graph_index.GraphIndex owes ./checker/groups.busiest_definition() owes ./checker/groups.component_ranks() owes ./checker/groups.find_cycle() owes ./checker/groups.is_nearly_all() owes ./checker/groups.recursive_groups() owes ./checker/measures.remaining_by_narrowing() owes ./checker/measures.remaining_edges() owes ./checker/measures.traced_back() owes ./checker/narrowing.Group.another_choice() owes ./checker/narrowing.Group.meet() owes ./checker/narrowing.Group.narrowed() owes ./checker/narrowing.Group.new() owes ./checker/narrowing.Group.peel() owes ./checker/narrowing.Group.region_around() owes ./checker/narrowing.Group.remove() owes ./checker/narrowing.Group.ruled_out_in() owes ./checker/narrowing.Group.seeded() owes ./checker/narrowing.Group.shrinking_edges() owes ./checker/narrowing.Group.step_of() owes ./checker/narrowing.Group.widen() owes ./checker/narrowing.agree() owes ./checker/narrowing.one_way_edges() owes ./checker/narrowing.remaining_edges() owes ./checker/partition.Partition.of() owes ./checker/partition.seated() owes ./checker/schedule.places() owes ./checker/size_graph.SizeGraph owes ./checker/stretches.Stretches owes ./checker/stretches.Stretches.between() owes ./checker/survey.findings() owes ./checker/survey.outcome_of() owes ./checker/survey.outgoing_edges() owes ./checker/survey.standing_of()
-  report_with_laws owes ./checker/closure.Closure owes ./checker/closure.by_caller() owes ./checker/closure.edges_of_last() owes ./checker/closure.find_cycle_through() owes ./checker/components.postorder() owes ./checker/components.rank_by_reach() owes ./checker/components.ranks() owes ./checker/detours.by_caller() owes ./checker/detours.leave_out() owes ./checker/detours.shortened() owes ./checker/graph_index.GraphIndex owes ./checker/groups.busiest_definition() owes ./checker/groups.component_ranks() owes ./checker/groups.find_cycle() owes ./checker/groups.is_nearly_all() owes ./checker/groups.recursive_groups() owes ./checker/measures.remaining_by_narrowing() owes ./checker/measures.remaining_edges() owes ./checker/measures.traced_back() owes ./checker/narrowing.Group.another_choice() owes ./checker/narrowing.Group.meet() owes ./checker/narrowing.Group.narrowed() owes ./checker/narrowing.Group.new() owes ./checker/narrowing.Group.peel() owes ./checker/narrowing.Group.region_around() owes ./checker/narrowing.Group.remove() owes ./checker/narrowing.Group.ruled_out_in() owes ./checker/narrowing.Group.seeded() owes ./checker/narrowing.Group.shrinking_edges() owes ./checker/narrowing.Group.step_of() owes ./checker/narrowing.Group.widen() owes ./checker/narrowing.agree() owes ./checker/narrowing.one_way_edges() owes ./checker/narrowing.remaining_edges() owes ./checker/partition.Partition.of() owes ./checker/partition.seated() owes ./checker/schedule.places() owes ./checker/size_graph.SizeGraph owes ./checker/stretches.Stretches owes ./checker/stretches.Stretches.between() owes ./checker/survey.findings() owes ./checker/survey.outcome_of() owes ./checker/survey.outgoing_edges() owes ./checker/survey.standing_of()
-  safe_numbers_stop owes ./checker/closure.Closure owes ./checker/closure.find_cycle_through() owes ./checker/components.rank_by_reach() owes ./checker/components.ranks() owes ./checker/detours.leave_out() owes ./checker/detours.shortened() owes ./checker/graph_index.GraphIndex owes ./checker/groups.component_ranks() owes ./checker/groups.find_cycle() owes ./checker/groups.recursive_groups() owes ./checker/measures.remaining_by_narrowing() owes ./checker/measures.remaining_edges() owes ./checker/narrowing.Group.another_choice() owes ./checker/narrowing.Group.meet() owes ./checker/narrowing.Group.narrowed() owes ./checker/narrowing.Group.new() owes ./checker/narrowing.Group.peel() owes ./checker/narrowing.Group.ruled_out_in() owes ./checker/narrowing.Group.seeded() owes ./checker/narrowing.Group.shrinking_edges() owes ./checker/narrowing.Group.widen() owes ./checker/narrowing.one_way_edges() owes ./checker/narrowing.remaining_edges() owes ./checker/partition.Partition.of() owes ./checker/size_graph.SizeGraph owes ./checker/stretches.Stretches owes ./checker/survey.findings() owes ./checker/survey.outcome_of() owes room for claim 553485128236056784
-  safe_records_stop owes ./checker/closure.Closure owes ./checker/closure.find_cycle_through() owes ./checker/components.rank_by_reach() owes ./checker/components.ranks() owes ./checker/detours.leave_out() owes ./checker/detours.shortened() owes ./checker/graph_index.GraphIndex owes ./checker/groups.component_ranks() owes ./checker/groups.find_cycle() owes ./checker/groups.recursive_groups() owes ./checker/measures.remaining_by_narrowing() owes ./checker/measures.remaining_edges() owes ./checker/narrowing.Group.another_choice() owes ./checker/narrowing.Group.meet() owes ./checker/narrowing.Group.narrowed() owes ./checker/narrowing.Group.new() owes ./checker/narrowing.Group.peel() owes ./checker/narrowing.Group.ruled_out_in() owes ./checker/narrowing.Group.seeded() owes ./checker/narrowing.Group.shrinking_edges() owes ./checker/narrowing.Group.widen() owes ./checker/narrowing.one_way_edges() owes ./checker/narrowing.remaining_edges() owes ./checker/partition.Partition.of() owes ./checker/size_graph.SizeGraph owes ./checker/stretches.Stretches owes ./checker/survey.findings() owes ./checker/survey.outcome_of() owes room for claim 553485128236056784
-  safe_texts_stop owes ./checker/closure.Closure owes ./checker/closure.find_cycle_through() owes ./checker/components.rank_by_reach() owes ./checker/components.ranks() owes ./checker/detours.leave_out() owes ./checker/detours.shortened() owes ./checker/graph_index.GraphIndex owes ./checker/groups.component_ranks() owes ./checker/groups.find_cycle() owes ./checker/groups.recursive_groups() owes ./checker/measures.remaining_by_narrowing() owes ./checker/measures.remaining_edges() owes ./checker/narrowing.Group.another_choice() owes ./checker/narrowing.Group.meet() owes ./checker/narrowing.Group.narrowed() owes ./checker/narrowing.Group.new() owes ./checker/narrowing.Group.peel() owes ./checker/narrowing.Group.ruled_out_in() owes ./checker/narrowing.Group.seeded() owes ./checker/narrowing.Group.shrinking_edges() owes ./checker/narrowing.Group.widen() owes ./checker/narrowing.one_way_edges() owes ./checker/narrowing.remaining_edges() owes ./checker/partition.Partition.of() owes ./checker/size_graph.SizeGraph owes ./checker/stretches.Stretches owes ./checker/survey.findings() owes ./checker/survey.outcome_of() owes room for claim 553485128236056784
+  report_on_numbers owes ./checker/closure.Closure owes ./checker/closure.by_caller() owes ./checker/closure.edges_of_last() owes ./checker/closure.find_cycle_through() owes ./checker/components.postorder() owes ./checker/components.rank_by_reach() owes ./checker/components.ranks() owes ./checker/detours.Remainder.cut_at() owes ./checker/detours.Remainder.try_split() owes ./checker/detours.leave_out() owes ./checker/detours.positions_by_caller() owes ./checker/detours.shortened() owes ./checker/graph_index.GraphIndex owes ./checker/groups.busiest_definition() owes ./checker/groups.component_ranks() owes ./checker/groups.find_cycle() owes ./checker/groups.is_nearly_all() owes ./checker/groups.recursive_groups() owes ./checker/groups.remaining_edges() owes ./checker/groups.rounds_for() owes ./checker/narrowing.Network.meet() owes ./checker/narrowing.Network.narrowed() owes ./checker/narrowing.Network.new() owes ./checker/narrowing.Network.peel() owes ./checker/narrowing.Network.region_around() owes ./checker/narrowing.Network.remove() owes ./checker/narrowing.Network.ruled_out_in() owes ./checker/narrowing.Network.ruled_out_near() owes ./checker/narrowing.Network.seeded() owes ./checker/narrowing.Network.shrinking_edges() owes ./checker/narrowing.Network.shrinking_edges_in() owes ./checker/narrowing.Network.start_over() owes ./checker/narrowing.Network.step_of() owes ./checker/narrowing.Network.try_edge() owes ./checker/narrowing.Network.widen() owes ./checker/narrowing.agree() owes ./checker/narrowing.one_way_edges() owes ./checker/narrowing.remaining_after_trying() owes ./checker/narrowing.remaining_by_narrowing() owes ./checker/partition.Partition.of() owes ./checker/partition.seated() owes ./checker/schedule.places() owes ./checker/size_graph.SizeGraph owes ./checker/stretches.Stretches owes ./checker/stretches.Stretches.between() owes ./checker/survey.findings() owes ./checker/survey.outcome_of() owes ./checker/survey.outgoing_edges() owes ./checker/survey.standing_of() owes ./checker/tracing.remaining_by_tracing() owes ./checker/tracing.traced_back()
+  report_on_records owes ./checker/closure.Closure owes ./checker/closure.by_caller() owes ./checker/closure.edges_of_last() owes ./checker/closure.find_cycle_through() owes ./checker/components.postorder() owes ./checker/components.rank_by_reach() owes ./checker/components.ranks() owes ./checker/detours.Remainder.cut_at() owes ./checker/detours.Remainder.try_split() owes ./checker/detours.leave_out() owes ./checker/detours.positions_by_caller() owes ./checker/detours.shortened() owes ./checker/graph_index.GraphIndex owes ./checker/groups.busiest_definition() owes ./checker/groups.component_ranks() owes ./checker/groups.find_cycle() owes ./checker/groups.is_nearly_all() owes ./checker/groups.recursive_groups() owes ./checker/groups.remaining_edges() owes ./checker/groups.rounds_for() owes ./checker/narrowing.Network.meet() owes ./checker/narrowing.Network.narrowed() owes ./checker/narrowing.Network.new() owes ./checker/narrowing.Network.peel() owes ./checker/narrowing.Network.region_around() owes ./checker/narrowing.Network.remove() owes ./checker/narrowing.Network.ruled_out_in() owes ./checker/narrowing.Network.ruled_out_near() owes ./checker/narrowing.Network.seeded() owes ./checker/narrowing.Network.shrinking_edges() owes ./checker/narrowing.Network.shrinking_edges_in() owes ./checker/narrowing.Network.start_over() owes ./checker/narrowing.Network.step_of() owes ./checker/narrowing.Network.try_edge() owes ./checker/narrowing.Network.widen() owes ./checker/narrowing.agree() owes ./checker/narrowing.one_way_edges() owes ./checker/narrowing.remaining_after_trying() owes ./checker/narrowing.remaining_by_narrowing() owes ./checker/partition.Partition.of() owes ./checker/partition.seated() owes ./checker/schedule.places() owes ./checker/size_graph.SizeGraph owes ./checker/stretches.Stretches owes ./checker/stretches.Stretches.between() owes ./checker/survey.findings() owes ./checker/survey.outcome_of() owes ./checker/survey.outgoing_edges() owes ./checker/survey.standing_of() owes ./checker/tracing.remaining_by_tracing() owes ./checker/tracing.traced_back()
+  report_on_texts owes ./checker/closure.Closure owes ./checker/closure.by_caller() owes ./checker/closure.edges_of_last() owes ./checker/closure.find_cycle_through() owes ./checker/components.postorder() owes ./checker/components.rank_by_reach() owes ./checker/components.ranks() owes ./checker/detours.Remainder.cut_at() owes ./checker/detours.Remainder.try_split() owes ./checker/detours.leave_out() owes ./checker/detours.positions_by_caller() owes ./checker/detours.shortened() owes ./checker/graph_index.GraphIndex owes ./checker/groups.busiest_definition() owes ./checker/groups.component_ranks() owes ./checker/groups.find_cycle() owes ./checker/groups.is_nearly_all() owes ./checker/groups.recursive_groups() owes ./checker/groups.remaining_edges() owes ./checker/groups.rounds_for() owes ./checker/narrowing.Network.meet() owes ./checker/narrowing.Network.narrowed() owes ./checker/narrowing.Network.new() owes ./checker/narrowing.Network.peel() owes ./checker/narrowing.Network.region_around() owes ./checker/narrowing.Network.remove() owes ./checker/narrowing.Network.ruled_out_in() owes ./checker/narrowing.Network.ruled_out_near() owes ./checker/narrowing.Network.seeded() owes ./checker/narrowing.Network.shrinking_edges() owes ./checker/narrowing.Network.shrinking_edges_in() owes ./checker/narrowing.Network.start_over() owes ./checker/narrowing.Network.step_of() owes ./checker/narrowing.Network.try_edge() owes ./checker/narrowing.Network.widen() owes ./checker/narrowing.agree() owes ./checker/narrowing.one_way_edges() owes ./checker/narrowing.remaining_after_trying() owes ./checker/narrowing.remaining_by_narrowing() owes ./checker/partition.Partition.of() owes ./checker/partition.seated() owes ./checker/schedule.places() owes ./checker/size_graph.SizeGraph owes ./checker/stretches.Stretches owes ./checker/stretches.Stretches.between() owes ./checker/survey.findings() owes ./checker/survey.outcome_of() owes ./checker/survey.outgoing_edges() owes ./checker/survey.standing_of() owes ./checker/tracing.remaining_by_tracing() owes ./checker/tracing.traced_back()
+  report_with_laws owes ./checker/closure.Closure owes ./checker/closure.by_caller() owes ./checker/closure.edges_of_last() owes ./checker/closure.find_cycle_through() owes ./checker/components.postorder() owes ./checker/components.rank_by_reach() owes ./checker/components.ranks() owes ./checker/detours.Remainder.cut_at() owes ./checker/detours.Remainder.try_split() owes ./checker/detours.leave_out() owes ./checker/detours.positions_by_caller() owes ./checker/detours.shortened() owes ./checker/graph_index.GraphIndex owes ./checker/groups.busiest_definition() owes ./checker/groups.component_ranks() owes ./checker/groups.find_cycle() owes ./checker/groups.is_nearly_all() owes ./checker/groups.recursive_groups() owes ./checker/groups.remaining_edges() owes ./checker/groups.rounds_for() owes ./checker/narrowing.Network.meet() owes ./checker/narrowing.Network.narrowed() owes ./checker/narrowing.Network.new() owes ./checker/narrowing.Network.peel() owes ./checker/narrowing.Network.region_around() owes ./checker/narrowing.Network.remove() owes ./checker/narrowing.Network.ruled_out_in() owes ./checker/narrowing.Network.ruled_out_near() owes ./checker/narrowing.Network.seeded() owes ./checker/narrowing.Network.shrinking_edges() owes ./checker/narrowing.Network.shrinking_edges_in() owes ./checker/narrowing.Network.start_over() owes ./checker/narrowing.Network.step_of() owes ./checker/narrowing.Network.try_edge() owes ./checker/narrowing.Network.widen() owes ./checker/narrowing.agree() owes ./checker/narrowing.one_way_edges() owes ./checker/narrowing.remaining_after_trying() owes ./checker/narrowing.remaining_by_narrowing() owes ./checker/partition.Partition.of() owes ./checker/partition.seated() owes ./checker/schedule.places() owes ./checker/size_graph.SizeGraph owes ./checker/stretches.Stretches owes ./checker/stretches.Stretches.between() owes ./checker/survey.findings() owes ./checker/survey.outcome_of() owes ./checker/survey.outgoing_edges() owes ./checker/survey.standing_of() owes ./checker/tracing.remaining_by_tracing() owes ./checker/tracing.traced_back()
+  safe_numbers_stop owes ./checker/closure.Closure owes ./checker/closure.find_cycle_through() owes ./checker/components.rank_by_reach() owes ./checker/components.ranks() owes ./checker/detours.Remainder.cut_at() owes ./checker/detours.Remainder.try_split() owes ./checker/detours.leave_out() owes ./checker/detours.shortened() owes ./checker/graph_index.GraphIndex owes ./checker/groups.component_ranks() owes ./checker/groups.find_cycle() owes ./checker/groups.recursive_groups() owes ./checker/groups.remaining_edges() owes ./checker/groups.rounds_for() owes ./checker/narrowing.Network.meet() owes ./checker/narrowing.Network.narrowed() owes ./checker/narrowing.Network.new() owes ./checker/narrowing.Network.peel() owes ./checker/narrowing.Network.ruled_out_in() owes ./checker/narrowing.Network.ruled_out_near() owes ./checker/narrowing.Network.seeded() owes ./checker/narrowing.Network.shrinking_edges() owes ./checker/narrowing.Network.shrinking_edges_in() owes ./checker/narrowing.Network.start_over() owes ./checker/narrowing.Network.try_edge() owes ./checker/narrowing.Network.widen() owes ./checker/narrowing.one_way_edges() owes ./checker/narrowing.remaining_after_trying() owes ./checker/narrowing.remaining_by_narrowing() owes ./checker/partition.Partition.of() owes ./checker/size_graph.SizeGraph owes ./checker/stretches.Stretches owes ./checker/survey.findings() owes ./checker/survey.outcome_of() owes ./checker/tracing.remaining_by_tracing() owes room for claim 553485128236056784
+  safe_records_stop owes ./checker/closure.Closure owes ./checker/closure.find_cycle_through() owes ./checker/components.rank_by_reach() owes ./checker/components.ranks() owes ./checker/detours.Remainder.cut_at() owes ./checker/detours.Remainder.try_split() owes ./checker/detours.leave_out() owes ./checker/detours.shortened() owes ./checker/graph_index.GraphIndex owes ./checker/groups.component_ranks() owes ./checker/groups.find_cycle() owes ./checker/groups.recursive_groups() owes ./checker/groups.remaining_edges() owes ./checker/groups.rounds_for() owes ./checker/narrowing.Network.meet() owes ./checker/narrowing.Network.narrowed() owes ./checker/narrowing.Network.new() owes ./checker/narrowing.Network.peel() owes ./checker/narrowing.Network.ruled_out_in() owes ./checker/narrowing.Network.ruled_out_near() owes ./checker/narrowing.Network.seeded() owes ./checker/narrowing.Network.shrinking_edges() owes ./checker/narrowing.Network.shrinking_edges_in() owes ./checker/narrowing.Network.start_over() owes ./checker/narrowing.Network.try_edge() owes ./checker/narrowing.Network.widen() owes ./checker/narrowing.one_way_edges() owes ./checker/narrowing.remaining_after_trying() owes ./checker/narrowing.remaining_by_narrowing() owes ./checker/partition.Partition.of() owes ./checker/size_graph.SizeGraph owes ./checker/stretches.Stretches owes ./checker/survey.findings() owes ./checker/survey.outcome_of() owes ./checker/tracing.remaining_by_tracing() owes room for claim 553485128236056784
+  safe_texts_stop owes ./checker/closure.Closure owes ./checker/closure.find_cycle_through() owes ./checker/components.rank_by_reach() owes ./checker/components.ranks() owes ./checker/detours.Remainder.cut_at() owes ./checker/detours.Remainder.try_split() owes ./checker/detours.leave_out() owes ./checker/detours.shortened() owes ./checker/graph_index.GraphIndex owes ./checker/groups.component_ranks() owes ./checker/groups.find_cycle() owes ./checker/groups.recursive_groups() owes ./checker/groups.remaining_edges() owes ./checker/groups.rounds_for() owes ./checker/narrowing.Network.meet() owes ./checker/narrowing.Network.narrowed() owes ./checker/narrowing.Network.new() owes ./checker/narrowing.Network.peel() owes ./checker/narrowing.Network.ruled_out_in() owes ./checker/narrowing.Network.ruled_out_near() owes ./checker/narrowing.Network.seeded() owes ./checker/narrowing.Network.shrinking_edges() owes ./checker/narrowing.Network.shrinking_edges_in() owes ./checker/narrowing.Network.start_over() owes ./checker/narrowing.Network.try_edge() owes ./checker/narrowing.Network.widen() owes ./checker/narrowing.one_way_edges() owes ./checker/narrowing.remaining_after_trying() owes ./checker/narrowing.remaining_by_narrowing() owes ./checker/partition.Partition.of() owes ./checker/size_graph.SizeGraph owes ./checker/stretches.Stretches owes ./checker/survey.findings() owes ./checker/survey.outcome_of() owes ./checker/tracing.remaining_by_tracing() owes room for claim 553485128236056784
   standing_of_number
   standing_of_record
   standing_of_text
@@ -536,8 +566,8 @@ version 5
   are_edges_of owes ./checker/size_graph.SizeGraph
   are_graphs_of owes ./checker/size_graph.SizeGraph
   are_places_in
-  check owes ./checker/closure.Closure owes ./checker/closure.by_caller() owes ./checker/closure.edges_of_last() owes ./checker/closure.find_cycle_through() owes ./checker/components.postorder() owes ./checker/components.rank_by_reach() owes ./checker/components.ranks() owes ./checker/detours.by_caller() owes ./checker/detours.leave_out() owes ./checker/detours.shortened() owes ./checker/graph_index.GraphIndex owes ./checker/groups.busiest_definition() owes ./checker/groups.component_ranks() owes ./checker/groups.find_cycle() owes ./checker/groups.is_nearly_all() owes ./checker/groups.recursive_groups() owes ./checker/measures.remaining_by_narrowing() owes ./checker/measures.remaining_edges() owes ./checker/measures.traced_back() owes ./checker/narrowing.Group.another_choice() owes ./checker/narrowing.Group.meet() owes ./checker/narrowing.Group.narrowed() owes ./checker/narrowing.Group.new() owes ./checker/narrowing.Group.peel() owes ./checker/narrowing.Group.region_around() owes ./checker/narrowing.Group.remove() owes ./checker/narrowing.Group.ruled_out_in() owes ./checker/narrowing.Group.seeded() owes ./checker/narrowing.Group.shrinking_edges() owes ./checker/narrowing.Group.step_of() owes ./checker/narrowing.Group.widen() owes ./checker/narrowing.agree() owes ./checker/narrowing.one_way_edges() owes ./checker/narrowing.remaining_edges() owes ./checker/size_graph.SizeGraph owes ./checker/stretches.Stretches owes ./checker/stretches.Stretches.between()
-  check_within owes ./checker/closure.Closure owes ./checker/closure.by_caller() owes ./checker/closure.edges_of_last() owes ./checker/closure.find_cycle_through() owes ./checker/components.postorder() owes ./checker/components.rank_by_reach() owes ./checker/components.ranks() owes ./checker/detours.by_caller() owes ./checker/detours.leave_out() owes ./checker/detours.shortened() owes ./checker/graph_index.GraphIndex owes ./checker/groups.busiest_definition() owes ./checker/groups.component_ranks() owes ./checker/groups.find_cycle() owes ./checker/groups.is_nearly_all() owes ./checker/groups.recursive_groups() owes ./checker/measures.remaining_by_narrowing() owes ./checker/measures.remaining_edges() owes ./checker/measures.traced_back() owes ./checker/narrowing.Group.another_choice() owes ./checker/narrowing.Group.meet() owes ./checker/narrowing.Group.narrowed() owes ./checker/narrowing.Group.new() owes ./checker/narrowing.Group.peel() owes ./checker/narrowing.Group.region_around() owes ./checker/narrowing.Group.remove() owes ./checker/narrowing.Group.ruled_out_in() owes ./checker/narrowing.Group.seeded() owes ./checker/narrowing.Group.shrinking_edges() owes ./checker/narrowing.Group.step_of() owes ./checker/narrowing.Group.widen() owes ./checker/narrowing.agree() owes ./checker/narrowing.one_way_edges() owes ./checker/narrowing.remaining_edges() owes ./checker/size_graph.SizeGraph owes ./checker/stretches.Stretches owes ./checker/stretches.Stretches.between()
+  check owes ./checker/closure.Closure owes ./checker/closure.by_caller() owes ./checker/closure.edges_of_last() owes ./checker/closure.find_cycle_through() owes ./checker/components.postorder() owes ./checker/components.rank_by_reach() owes ./checker/components.ranks() owes ./checker/detours.Remainder.cut_at() owes ./checker/detours.Remainder.try_split() owes ./checker/detours.leave_out() owes ./checker/detours.positions_by_caller() owes ./checker/detours.shortened() owes ./checker/graph_index.GraphIndex owes ./checker/groups.busiest_definition() owes ./checker/groups.component_ranks() owes ./checker/groups.find_cycle() owes ./checker/groups.is_nearly_all() owes ./checker/groups.recursive_groups() owes ./checker/groups.remaining_edges() owes ./checker/groups.rounds_for() owes ./checker/narrowing.Network.meet() owes ./checker/narrowing.Network.narrowed() owes ./checker/narrowing.Network.new() owes ./checker/narrowing.Network.peel() owes ./checker/narrowing.Network.region_around() owes ./checker/narrowing.Network.remove() owes ./checker/narrowing.Network.ruled_out_in() owes ./checker/narrowing.Network.ruled_out_near() owes ./checker/narrowing.Network.seeded() owes ./checker/narrowing.Network.shrinking_edges() owes ./checker/narrowing.Network.shrinking_edges_in() owes ./checker/narrowing.Network.start_over() owes ./checker/narrowing.Network.step_of() owes ./checker/narrowing.Network.try_edge() owes ./checker/narrowing.Network.widen() owes ./checker/narrowing.agree() owes ./checker/narrowing.one_way_edges() owes ./checker/narrowing.remaining_after_trying() owes ./checker/narrowing.remaining_by_narrowing() owes ./checker/size_graph.SizeGraph owes ./checker/stretches.Stretches owes ./checker/stretches.Stretches.between() owes ./checker/tracing.remaining_by_tracing() owes ./checker/tracing.traced_back()
+  check_within owes ./checker/closure.Closure owes ./checker/closure.by_caller() owes ./checker/closure.edges_of_last() owes ./checker/closure.find_cycle_through() owes ./checker/components.postorder() owes ./checker/components.rank_by_reach() owes ./checker/components.ranks() owes ./checker/detours.Remainder.cut_at() owes ./checker/detours.Remainder.try_split() owes ./checker/detours.leave_out() owes ./checker/detours.positions_by_caller() owes ./checker/detours.shortened() owes ./checker/graph_index.GraphIndex owes ./checker/groups.busiest_definition() owes ./checker/groups.component_ranks() owes ./checker/groups.find_cycle() owes ./checker/groups.is_nearly_all() owes ./checker/groups.recursive_groups() owes ./checker/groups.remaining_edges() owes ./checker/groups.rounds_for() owes ./checker/narrowing.Network.meet() owes ./checker/narrowing.Network.narrowed() owes ./checker/narrowing.Network.new() owes ./checker/narrowing.Network.peel() owes ./checker/narrowing.Network.region_around() owes ./checker/narrowing.Network.remove() owes ./checker/narrowing.Network.ruled_out_in() owes ./checker/narrowing.Network.ruled_out_near() owes ./checker/narrowing.Network.seeded() owes ./checker/narrowing.Network.shrinking_edges() owes ./checker/narrowing.Network.shrinking_edges_in() owes ./checker/narrowing.Network.start_over() owes ./checker/narrowing.Network.step_of() owes ./checker/narrowing.Network.try_edge() owes ./checker/narrowing.Network.widen() owes ./checker/narrowing.agree() owes ./checker/narrowing.one_way_edges() owes ./checker/narrowing.remaining_after_trying() owes ./checker/narrowing.remaining_by_narrowing() owes ./checker/size_graph.SizeGraph owes ./checker/stretches.Stretches owes ./checker/stretches.Stretches.between() owes ./checker/tracing.remaining_by_tracing() owes ./checker/tracing.traced_back()
   detours_are_needed owes ./checker/size_graph.SizeGraph
   edge_loops_alike owes ./checker/size_graph.SizeGraph
   edge_of owes ./checker/size_graph.SizeGraph
@@ -567,7 +597,7 @@ version 5
   pick_of
   places_are_seats
   report_is_right owes ./checker/size_graph.SizeGraph
-  report_on owes ./checker/closure.Closure owes ./checker/closure.by_caller() owes ./checker/closure.edges_of_last() owes ./checker/closure.find_cycle_through() owes ./checker/components.postorder() owes ./checker/components.rank_by_reach() owes ./checker/components.ranks() owes ./checker/detours.by_caller() owes ./checker/detours.leave_out() owes ./checker/detours.shortened() owes ./checker/graph_index.GraphIndex owes ./checker/groups.busiest_definition() owes ./checker/groups.component_ranks() owes ./checker/groups.find_cycle() owes ./checker/groups.is_nearly_all() owes ./checker/groups.recursive_groups() owes ./checker/measures.remaining_by_narrowing() owes ./checker/measures.remaining_edges() owes ./checker/measures.traced_back() owes ./checker/narrowing.Group.another_choice() owes ./checker/narrowing.Group.meet() owes ./checker/narrowing.Group.narrowed() owes ./checker/narrowing.Group.new() owes ./checker/narrowing.Group.peel() owes ./checker/narrowing.Group.region_around() owes ./checker/narrowing.Group.remove() owes ./checker/narrowing.Group.ruled_out_in() owes ./checker/narrowing.Group.seeded() owes ./checker/narrowing.Group.shrinking_edges() owes ./checker/narrowing.Group.step_of() owes ./checker/narrowing.Group.widen() owes ./checker/narrowing.agree() owes ./checker/narrowing.one_way_edges() owes ./checker/narrowing.remaining_edges() owes ./checker/partition.Partition.of() owes ./checker/partition.seated() owes ./checker/schedule.places() owes ./checker/size_graph.SizeGraph owes ./checker/stretches.Stretches owes ./checker/stretches.Stretches.between() owes ./checker/survey.findings() owes ./checker/survey.outcome_of() owes ./checker/survey.outgoing_edges() owes ./checker/survey.standing_of()
+  report_on owes ./checker/closure.Closure owes ./checker/closure.by_caller() owes ./checker/closure.edges_of_last() owes ./checker/closure.find_cycle_through() owes ./checker/components.postorder() owes ./checker/components.rank_by_reach() owes ./checker/components.ranks() owes ./checker/detours.Remainder.cut_at() owes ./checker/detours.Remainder.try_split() owes ./checker/detours.leave_out() owes ./checker/detours.positions_by_caller() owes ./checker/detours.shortened() owes ./checker/graph_index.GraphIndex owes ./checker/groups.busiest_definition() owes ./checker/groups.component_ranks() owes ./checker/groups.find_cycle() owes ./checker/groups.is_nearly_all() owes ./checker/groups.recursive_groups() owes ./checker/groups.remaining_edges() owes ./checker/groups.rounds_for() owes ./checker/narrowing.Network.meet() owes ./checker/narrowing.Network.narrowed() owes ./checker/narrowing.Network.new() owes ./checker/narrowing.Network.peel() owes ./checker/narrowing.Network.region_around() owes ./checker/narrowing.Network.remove() owes ./checker/narrowing.Network.ruled_out_in() owes ./checker/narrowing.Network.ruled_out_near() owes ./checker/narrowing.Network.seeded() owes ./checker/narrowing.Network.shrinking_edges() owes ./checker/narrowing.Network.shrinking_edges_in() owes ./checker/narrowing.Network.start_over() owes ./checker/narrowing.Network.step_of() owes ./checker/narrowing.Network.try_edge() owes ./checker/narrowing.Network.widen() owes ./checker/narrowing.agree() owes ./checker/narrowing.one_way_edges() owes ./checker/narrowing.remaining_after_trying() owes ./checker/narrowing.remaining_by_narrowing() owes ./checker/partition.Partition.of() owes ./checker/partition.seated() owes ./checker/schedule.places() owes ./checker/size_graph.SizeGraph owes ./checker/stretches.Stretches owes ./checker/stretches.Stretches.between() owes ./checker/survey.findings() owes ./checker/survey.outcome_of() owes ./checker/survey.outgoing_edges() owes ./checker/survey.standing_of() owes ./checker/tracing.remaining_by_tracing() owes ./checker/tracing.traced_back()
   report_on.limit#default
   run_is_named owes ./checker/size_graph.SizeGraph
   smaller
